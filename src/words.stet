@@ -1,0 +1,17 @@
+// What players type for one another to read. None of it can hold a control character, so it can't
+// take over a terminal or pass for a line of the announcer's.
+import unicode
+
+pub const max_name_size = 20
+
+pub type Name = Text where is_printable(it, max_name_size) and not it.chars.any(c => c.is_space())
+
+fn is_printable(text: Str, max_characters: Int) -> Bool {
+  1 <= text.char_count() <= max_characters and not text.chars.any(c => c.is_unsafe_to_print())
+}
+
+pub fn is_same_name(a: Str, b: Str) -> Bool { unicode.name_key(a) == unicode.name_key(b) }
+
+expect Name.of("மீனா") is not none
+expect Name.of("") is none and Name.of("Mina K") is none and Name.of("Mina\u{1b}[2J") is none
+expect is_same_name("Zoë", "ZOË") and not is_same_name("Zoë", "Zoe")
