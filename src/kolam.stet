@@ -1,0 +1,91 @@
+// The pattern, and the loops in it.
+//
+// Two lines meet in every gap. Either they cross, and each goes on around the other dot, or they
+// are a pair of curves, and each stays with its own dot. On a side with no neighbor, a line curves.
+import server/store
+import ./grid { Arc, Dot, Gap, Side, Step }
+
+pub type Kolam { pub readonly dots: List<Dot>, crossings: Set<Gap> = Set() }
+
+pub Kolam is store.Row
+
+// Every gap starts as a pair of curves, so each dot has a ring of its own.
+pub fn Kolam.new(take dots: List<Dot>) -> Kolam { Kolam { dots } }
+
+// Returns none unless both are dots of this kolam, and side by side.
+pub fn Kolam.gap_between(self, a: Dot, b: Dot) -> Gap? {
+  if @dots.has(a) and @dots.has(b) { grid.gap_between(a, b) } else { none }
+}
+
+pub fn Kolam.gaps(self) -> List<Gap> {
+  @dots.flat_map(
+    dot => [Side.east, :south].filter_map(side => @gap_between(dot, try dot.beside(side)))
+  )
+}
+
+pub fn Kolam.arcs(self) -> List<Arc> { @dots.flat_map(dot => dot.arcs()) }
+
+pub fn Kolam.is_crossing(self, gap: Gap) -> Bool { @crossings.has(gap) }
+
+// Turns a crossing into a pair of curves, or a pair of curves into a crossing.
+pub fn Kolam.bend(edit self, gap: Gap) {
+  // One gap changes, and nothing else does.
+  claim @dots == old @dots
+  claim every other: Gap {
+    @is_crossing(other) == ((old self).is_crossing(other) != (other == gap))
+  }
+
+  if not @crossings.add(gap) { @crossings.swap_remove(gap) }
+}
+
+// Returns the neighbor on that side of the dot, if the lines between them cross.
+pub fn Kolam.across(self, dot: Dot, side: Side) -> Dot? {
+  neighbor = try dot.beside(side)
+  if @is_crossing(try @gap_between(dot, neighbor)) { neighbor } else { none }
+}
+
+// Where an ant goes next.
+pub fn Kolam.step_after(self, step: Step) -> Step {
+  (side, corner) = grid.ahead(step.arc.corner, step.is_clockwise)
+  dot = @across(step.arc.dot, side)
+    else return Step { ..step, arc: Arc { dot: step.arc.dot, corner } }
+  Step {
+    arc: Arc { dot, corner: grid.opposite(step.arc.corner) },
+    is_clockwise: not step.is_clockwise,
+  }
+}
+
+// Returns the steps that an ant takes from `start` until it's back there.
+pub fn Kolam.loop_from(self, start: Step) -> List<Step> {
+  var steps: List<Step> = [start], next = @step_after(start)
+  while next != start {
+    steps.push(next)
+    next = @step_after(next)
+  }
+
+  steps
+}
+
+// Returns the arcs of the loop that this arc is part of.
+pub fn Kolam.loop_through(self, arc: Arc) -> List<Arc> {
+  @loop_from(Step { arc, is_clockwise: true }).map(step => step.arc)
+}
+
+pub fn Kolam.loops(self) -> List<List<Arc>> {
+  var loops = List<List<Arc>>(), seen = Set<Arc>()
+  for arc in @arcs() {
+    if seen.has(arc) { continue }
+    found = @loop_through(arc)
+    seen.extend(found)
+    loops.push(found)
+  }
+
+  loops
+}
+
+// Whether one unbroken line goes all the way around every dot.
+pub fn Kolam.is_one_line(self) -> Bool {
+  dot = @dots.first() else return false
+  line = @loop_through(Arc { dot, corner: :north_east })
+  @arcs().all(arc => line.has(arc))
+}
