@@ -55,11 +55,48 @@ pub fn Kolam.step_after(self, step: Step) -> Step {
   }
 }
 
+// Lines never merge: two ants that are apart are still apart after a step.
+pub proof fn lines_never_merge(kolam: Kolam, a: Step, b: Step) {
+  claim if kolam.step_after(a) == kolam.step_after(b) { a == b }
+}
+
+// A number of its own for each step that there could be.
+spec fn serial_number(step: Step) -> Int {
+  arc = (step.arc.dot.row * 26 + step.arc.dot.column) * 4 + Int(step.arc.corner)
+  arc * 2 + if step.is_clockwise { 1 } else { 0 }
+}
+
+const possible_steps = 26 * 26 * 4 * 2
+
+// Whether these steps follow the line, and the last one leads back to the first.
+pub spec fn Kolam.is_loop(self, steps: [Step]) -> Bool {
+  steps.size > 0
+    and @step_after(steps[steps.size - 1]) == steps[0]
+    and every i in 1..steps.size { steps[i] == @step_after(steps[i - 1]) }
+}
+
 // Returns the steps that an ant takes from `start` until it's back there.
 pub fn Kolam.loop_from(self, start: Step) -> List<Step> {
+  // **Lines always close,** whatever the dots and the crossings are.
+  claim terminates
+  claim never panics
+  claim @is_loop(result) and result[0] == start
+
   var steps: List<Step> = [start], next = @step_after(start)
   while next != start {
+    invariant steps.size > 0 and steps[0] == start and next == @step_after(steps[steps.size - 1])
+    invariant every i in 1..steps.size { steps[i] == @step_after(steps[i - 1]) }
+    invariant steps.all_distinct(step => serial_number(step))
+    invariant steps.size <= possible_steps
+    decreases possible_steps - steps.size
+
+    // The ant can't rejoin its path partway along, and there are only so many steps to take.
+    prove every i in 1..steps.size { steps[i] != next } by {
+      lines_never_merge(self, steps[i - 1], steps[steps.size - 1])
+    }
+
     steps.push(next)
+    proof pigeonhole_in_range(steps, step => serial_number(step), 0, possible_steps)
     next = @step_after(next)
   }
 
