@@ -76,3 +76,20 @@ pub fn dots_in(picture: Str) -> List<Dot> {
 
   dots
 }
+
+// A dot is named as on a chessboard, but from the top, so `b3` is the second dot of the third row.
+pub fn Dot.name(self) -> Text { "{column_letter(@column)}{@row + 1}" }
+
+pub fn column_letter(column: Coordinate) -> Char { Char(u8(Int(u8('a')) + column)) }
+
+pub fn Dot.from_name(name: Str) -> Dot? {
+  letter = (try name.get(0)).lower_ascii()
+  column = try Coordinate.of(Int(letter) - Int(u8('a')))
+  number = try name.bytes[1..].parse_digits(10)
+  Dot { row: try Coordinate.of(number - 1), column }
+}
+
+expect Dot.from_name("B3") == Dot { row: 2, column: 1 }
+expect ["", "b", "3b", "b0", "b27", "b-1", "é1"].all(name => Dot.from_name(name) is none)
+
+test "a dot's name reads back as that dot" (dot: Dot) { expect Dot.from_name(dot.name()) == dot }
