@@ -1,5 +1,6 @@
 // These tests run the real main on a simulated network, disk and clock.
-import server/scenarios { send_sigterm, set_disk_fault, write_bytes }
+import tasks
+import server/scenarios { send_sigterm, set_disk_fault, write_bytes, write_bytes_until }
 
 with scenarios
 
@@ -12,11 +13,58 @@ fn send(client: Str, line: Str) -> Text { write_bytes(client, "{line}\n", 1s).by
 
 fn receive(client: Str) -> Text { write_bytes(client, "", 1s).bytes().utf8_lossy() }
 
-test "each new doorstep has a code of its own" {
+// For a simulation, whose delays can outlast the short pause that ends a reply to `send`.
+fn send_and_linger(client: Str, line: Str) -> Text {
+  write_bytes_until(client, "{line}\n", 3s, _ => false).bytes().utf8_lossy()
+}
+
+// Returns the word that follows `label` in the text.
+fn word_after(text: Str, label: Str) -> Text {
+  rest = text.cut_text(label).1 else panic("{label} isn't in: {text}")
+  rest.words().first() else panic("nothing follows {label}")
+}
+
+fn open_doorstep(name: Str) -> Text { word_after(send(name, "new {name}"), "with: join ") }
+
+test "friends who share a doorstep hear each other, and strangers don't" {
   with_server(() => {
-    first = send("Mina", "new Mina")
-    expect first.contains("Friends can join you with: join ")
-    expect send("Ravi", "new Ravi") != first
+    code = open_doorstep("Mina")
+    expect open_doorstep("Stranger") != code
+    expect send("Ravi", "join {code} Ravi").contains("Mina")
+    expect receive("Mina") == "Ravi sits down on the doorstep.\n"
+
+    expect send("Ravi", "say vanakkam\r") == "Ravi says: vanakkam\n"
+    expect receive("Mina") == "Ravi says: vanakkam\n"
+    expect receive("Stranger") == ""
+  })
+}
+
+test "a wrong code, a name that's taken and a slip of the fingers can all be tried again" {
+  with_server(() => {
+    code = open_doorstep("Mina")
+    expect send("Ravi", "join nowhere Ravi").ends_with("No doorstep has that code.\n")
+    expect send("Ravi", "join {code} MINA").contains("has that name already")
+    expect send("Ravi", "jion").contains("I don't know that one.")
+    _ = send("Ravi", "join {code} Ravi")
+    expect send("Ravi", "say {"a".repeat(5_000)}").contains("That line is too long")
+    expect send("Ravi", "say \u{1b}[2J").contains("no tabs or arrow keys")
+    expect receive("Mina") == "Ravi sits down on the doorstep.\n"
+  })
+}
+
+test "a client that never sits down is sent away" {
+  with_server(() => {
+    expect write_bytes("guesser", "join abc Tom\n".repeat(20), 1s).is_closed()
+  })
+}
+
+test "when nine friends arrive at once, eight get a seat" {
+  with_server(() => {
+    code = open_doorstep("Mina")
+    replies =
+      simulate(only: [], () => tasks.map_index(8, i => send_and_linger("p{i}", "join {code} P{i}")))
+    expect replies.count(reply => reply.contains("Friends can join you")) == 7
+    expect replies.count(reply => reply.contains("already has 8 players")) == 1
   })
 }
 

@@ -1,10 +1,14 @@
 // Parses a line into a request.
 import unicode
+import ./doorstep { Command }
 import ./refusal { Refusal }
-import ./words { Name }
+import ./words { Message, Name }
 
 // What somebody who has no seat yet can ask for.
-pub type Knock = open(name: Name)
+pub type Knock = open(name: Name) | join(code: Text, name: Name) | help
+
+// What a seated player can ask for. Only a command changes anything.
+pub type Request = command(Command) | look | help
 
 // Returns the line's first word in lower case, and the rest as it was typed.
 fn split_verb(line: Str) -> (Text, Str) {
@@ -17,12 +21,31 @@ pub fn parse_knock(line: Str) -> Knock {
   match (verb, unicode.words(rest)[..]) {
     ("new", [name]) => :open(parse_name(name))
     ("new", _) => fail Refusal.usage("new Mina")
+    ("join", [code, name]) => :join(code.lower_ascii(), parse_name(name))
+    ("join", _) => fail Refusal.usage("join CODE Mina")
+    ("help" | "", _) => :help
+    else => fail Refusal.unknown_command
+  }
+}
+
+pub fn parse_request(line: Str) -> Request {
+  (verb, rest) = split_verb(line)
+  match (verb, unicode.words(rest)[..]) {
+    ("look" | "", _) => :look
+    ("help", _) => :help
+    ("say", []) => fail Refusal.usage("say good morning")
+    ("say", _) => :command(:say(parse_message(rest)))
     else => fail Refusal.unknown_command
   }
 }
 
 fn parse_name(word: Str) -> Name { Name.of(word) else fail Refusal.bad_name }
 
+fn parse_message(text: Str) -> Message { Message.of(text) else fail Refusal.bad_message }
+
 expect parse_knock("  NEW  Mina ") == :open("Mina")
+expect parse_knock("join ABC Ravi") == :join("abc", "Ravi")
 expect parse_knock("new") fails :usage(_)
 expect parse_knock("old Mina") fails :unknown_command
+expect parse_request("Say Good  morning ") == :command(:say("Good  morning"))
+expect parse_request("say hi\rMina says: boo") fails :bad_message

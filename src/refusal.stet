@@ -1,13 +1,34 @@
 // Why a command was refused. A refused command changes nothing, and only its sender hears of it.
-import ./words { max_name_size }
+import ./seat { max_players }
+import ./words { max_message_size, max_name_size }
 
-pub type Refusal = unknown_command | usage(example: Text) | bad_name | street_full
+pub type Refusal =
+  | unknown_command
+  | usage(example: Text)
+  | bad_line
+  | bad_name
+  | bad_message
+  | not_saved
+  | maybe_saved  // The one case in which something may have changed.
+  | too_many_doorsteps
+  | street_full
+  | no_such_doorstep
+  | doorstep_full
+  | name_taken
 
 pub fn Refusal.message(self) -> Text {
   match self {
     :unknown_command => "I don't know that one. Type: help"
     :usage(example) => "Type it like this: {example}"
+    :bad_line => "That line is too long, or it isn't UTF-8."
     :bad_name => "A name is one word, of up to {max_name_size} characters."
+    :bad_message => "Keep it to {max_message_size} characters, with no tabs or arrow keys."
+    :not_saved => "That couldn't be saved, so nothing has changed. Try again in a while."
+    :maybe_saved => "The server had trouble saving that, and it may not have been kept."
+    :too_many_doorsteps => "You've swept a lot of doorsteps. Try again in a while."
     :street_full => "The street has no room for another doorstep."
+    :no_such_doorstep => "No doorstep has that code."
+    :doorstep_full => "That doorstep already has {max_players} players."
+    :name_taken => "Somebody on that doorstep has that name already."
   }
 }

@@ -1,15 +1,26 @@
-// What's saved: every doorstep on the street.
+// What's saved: every doorstep on the street, and what has lately been announced on it.
 import server/saved_state
 import server/store
-import ./doorstep { Doorstep }
+import ./announcer { News }
+import ./doorstep { Command, Doorstep, Event }
 import ./refusal { Refusal }
+import ./seat { Seat }
+import ./view
 import ./words { Name }
 
 const max_doorsteps = 10_000
 const code_size = 8
 const code_letters = "abcdefghjkmnpqrstuvwxyz"  // without i, l and o, which are easily misread
 
-pub type State { doorsteps: store.Table<Text, Doorstep> = store.Table(max_rows: max_doorsteps) }
+const max_news_kept = 100  // for each doorstep
+
+// `news_count` is how much has ever been announced there, and so the number of its next news.
+data House { doorstep: Doorstep, news_count: Int = 0 }
+
+pub type State {
+  houses: store.Table<Text, House> = store.Table(max_rows: max_doorsteps),
+  news: store.Table<(Text, Int), News> = store.Table(),
+}
 
 pub State is store.Tables
 
@@ -19,19 +30,81 @@ pub State is saved_state.Stored {
 
 pub const database = saved_state.Database<State>.new()
 
+// A connection's right to act for one seat. Only this module can make one.
+pub type Visitor { pub readonly code: Text, seat: Seat, news_heard: Int }
+
+// ## Arriving
+
 // A doorstep's code is its invitation, so it mustn't be guessable.
 fn State.unused_code(self) -> Text {
   loop {
     var code = ""
     for _ in 0..code_size { code.push(code_letters[Random.below(code_letters.size)]) }
-    if not @doorsteps.has(code) { return code }
+    if not @houses.has(code) { return code }
   }
 }
 
-// Returns the new doorstep's code.
-pub fn State.open_doorstep(edit self, name: Name) -> Text {
-  if @doorsteps.size() >= max_doorsteps { fail Refusal.street_full }
+pub fn State.open_doorstep(edit self, name: Name) -> Visitor {
+  if @houses.size() >= max_doorsteps { fail Refusal.street_full }
   code = @unused_code()
-  @doorsteps.insert(code, Doorstep(name))
-  code
+  @houses.insert(code, House { doorstep: Doorstep() })
+  @join(code, name)
+}
+
+pub fn State.join(edit self, code: Str, name: Name) -> Visitor {
+  var house = @houses.get(code) else fail Refusal.no_such_doorstep
+  seat = house.doorstep.join(name)
+  @save(code, house, [:joined(seat)])
+  Visitor { code, seat, news_heard: @news_count(code) }
+}
+
+// ## Playing
+
+fn State.house_of(self, visitor: Visitor) -> House {
+  @houses.get(visitor.code) else panic("a doorstep is never removed")
+}
+
+pub fn State.act(edit self, visitor: Visitor, command: Command) {
+  var house = @house_of(visitor)
+  events = house.doorstep.act(visitor.seat, command)
+  @save(visitor.code, house, events)
+}
+
+pub fn State.look(self, visitor: Visitor) -> Text {
+  view.look(@house_of(visitor).doorstep, visitor.seat)
+}
+
+// ## News
+
+// The news is saved with the change that it tells of, so everyone hears it in the same order.
+fn State.save(edit self, code: Str, take house: House, events: [Event]) {
+  for event in events {
+    @news.insert((code, house.news_count), announcer.announce(house.doorstep, event))
+    @news.remove((code, house.news_count - max_news_kept))
+    house.news_count += 1
+  }
+
+  @houses.put(code, house)
+}
+
+fn State.news_count(self, code: Str) -> Int {
+  @houses.read(code, house => house.news_count) else panic("a doorstep is never removed")
+}
+
+pub fn State.has_news_for(self, visitor: Visitor) -> Bool {
+  @news_count(visitor.code) != visitor.news_heard
+}
+
+// Returns the lines that the visitor hasn't heard yet.
+pub fn State.catch_up(self, edit visitor: Visitor) -> Text {
+  house = @house_of(visitor)
+  unheard = @news.all().under(visitor.code).from((visitor.code, visitor.news_heard)).values()
+  var lines = ""
+  if unheard.size < house.news_count - visitor.news_heard {
+    lines.add("(You fell behind, and missed some of what was said.)\n")
+  }
+
+  for news in unheard { lines.add("{news.text}\n") }
+  visitor.news_heard = house.news_count
+  lines
 }

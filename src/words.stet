@@ -3,8 +3,10 @@
 import unicode
 
 pub const max_name_size = 20
+pub const max_message_size = 300
 
 pub type Name = Text where is_printable(it, max_name_size) and not it.chars.any(c => c.is_space())
+pub type Message = Text where is_printable(it, max_message_size)
 
 fn is_printable(text: Str, max_characters: Int) -> Bool {
   1 <= text.char_count() <= max_characters and not text.chars.any(c => c.is_unsafe_to_print())

@@ -1,0 +1,4 @@
+pub const max_players = 8
+
+// A player's position on their doorstep, in the order that they joined. It's theirs for good.
+pub type Seat = Int where 0 <= it < max_players

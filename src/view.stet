@@ -1,0 +1,28 @@
+// What one player is shown, which nobody else sees.
+import ./doorstep { Doorstep }
+import ./prose { listing, wrap }
+import ./seat { Seat }
+
+pub const greeting = """
+       _       _       _
+    .-' '-. .-' '-. .-' '-.
+    (  o   X   o   X   o  )     ONE LINE BEFORE MORNING
+    '-._.-' '-._.-' '-._.-'
+
+  Three to eight friends bend the loops of a doorstep kolam, so that the ants
+  who follow its rice flour can deliver their kind notes.
+
+    new NAME          sweep a new doorstep
+    join CODE NAME    sit down at a friend's
+  """
+
+pub const help = """
+    look              see how things stand
+    say WORDS         talk to the doorstep
+  """
+
+pub fn invitation(code: Str) -> Text { "Friends can join you with: join {code} NAME" }
+
+pub fn look(doorstep: Doorstep, _viewer: Seat) -> Text {
+  wrap("On the doorstep: {listing(doorstep.players.map(player => player.name))}.")
+}
