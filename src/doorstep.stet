@@ -4,12 +4,12 @@ import ./refusal { Refusal }
 import ./seat { max_players, Seat }
 import ./words { Message, Name }
 
-pub data Player { name: Name }
+pub data Player { name: Name, is_here: Bool = true }
 
-pub type Command = say(Message)
+pub type Command = say(Message) | leave | come_back
 
 // Something that happened, which the whole doorstep may know.
-pub type Event = joined(Seat) | said(Seat, Message)
+pub type Event = joined(Seat) | left(Seat) | came_back(Seat) | said(Seat, Message)
 
 pub type Doorstep { pub readonly players: List<Player> = [] } where players.size <= max_players
 
@@ -20,6 +20,8 @@ pub fn Doorstep.new() -> Doorstep { Doorstep {} }
 // ## Seats
 
 pub fn Doorstep.name(self, seat: Seat) -> Name { @players[seat].name }
+
+pub fn Doorstep.seats(self) -> List<Seat> { List.filled_by(@players.size, i => Seat(i)) }
 
 pub fn Doorstep.seat_named(self, name: Str) -> Seat? {
   try @players.find_where(player => words.is_same_name(player.name, name))
@@ -38,5 +40,13 @@ pub fn Doorstep.join(edit self, name: Name) -> Seat {
 pub fn Doorstep.act(edit self, seat: Seat, command: Command) -> List<Event> {
   match command {
     :say(message) => [:said(seat, message)]
+    :leave => {
+      @players[seat].is_here = false
+      [:left(seat)]
+    }
+    :come_back => {
+      @players[seat].is_here = true
+      [:came_back(seat)]
+    }
   }
 }

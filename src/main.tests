@@ -1,6 +1,6 @@
 // These tests run the real main on a simulated network, disk and clock.
 import tasks
-import server/scenarios { send_sigterm, set_disk_fault, write_bytes, write_bytes_until }
+import server/scenarios { close, send_sigterm, set_disk_fault, write_bytes, write_bytes_until }
 
 with scenarios
 
@@ -65,6 +65,40 @@ test "when nine friends arrive at once, eight get a seat" {
       simulate(only: [], () => tasks.map_index(8, i => send_and_linger("p{i}", "join {code} P{i}")))
     expect replies.count(reply => reply.contains("Friends can join you")) == 7
     expect replies.count(reply => reply.contains("already has 8 players")) == 1
+  })
+}
+
+// Returns the line that the player was told to keep.
+fn way_back(welcome: Str) -> Text {
+  welcome.lines().last_where(line => line.starts_with("  return ") and not line.contains("CODE"))
+    else panic("no key is in: {welcome}")
+}
+
+test "a player who quits or is cut off can come back, but only with their own key" {
+  with_server(() => {
+    code = open_doorstep("Mina")
+    ravi = way_back(send("Ravi", "join {code} Ravi"))
+    _ = receive("Mina")
+    if each(true, false) { expect write_bytes("Ravi", "quit\n", 1s).is_closed() }
+    close("Ravi")
+    expect receive("Mina") == "Ravi steps indoors.\n"
+    expect send("Mina", "look").contains("Ravi (away)")
+
+    reply = write_bytes("thief", "return {code} {"0".repeat(32)}\n", 1s)
+    expect reply.bytes().ends_with("That key doesn't fit.\n") and reply.is_closed()
+    _ = send("Ravi", ravi)
+    expect receive("Mina") == "Ravi is back.\n"
+    expect send("Ravi", "say hello") == "Ravi says: hello\n"
+  })
+}
+
+test "a second connection takes a seat over, and the first one's end doesn't empty it" {
+  with_server(() => {
+    _ = send("second", way_back(send("first", "new Mina")))
+    reply = write_bytes("first", "", 1s)
+    expect reply.bytes().contains("from another connection") and reply.is_closed()
+    close("first")
+    expect not send("second", "look").contains("away")
   })
 }
 

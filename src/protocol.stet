@@ -5,10 +5,15 @@ import ./refusal { Refusal }
 import ./words { Message, Name }
 
 // What somebody who has no seat yet can ask for.
-pub type Knock = open(name: Name) | join(code: Text, name: Name) | help
+pub type Knock =
+  | open(name: Name)
+  | join(code: Text, name: Name)
+  | come_back(code: Text, key: Text)
+  | help
+  | quit
 
 // What a seated player can ask for. Only a command changes anything.
-pub type Request = command(Command) | look | help
+pub type Request = command(Command) | look | help | quit
 
 // Returns the line's first word in lower case, and the rest as it was typed.
 fn split_verb(line: Str) -> (Text, Str) {
@@ -23,7 +28,10 @@ pub fn parse_knock(line: Str) -> Knock {
     ("new", _) => fail Refusal.usage("new Mina")
     ("join", [code, name]) => :join(code.lower_ascii(), parse_name(name))
     ("join", _) => fail Refusal.usage("join CODE Mina")
+    ("return", [code, key]) => :come_back(code.lower_ascii(), key)
+    ("return", _) => fail Refusal.usage("return CODE KEY")
     ("help" | "", _) => :help
+    ("quit", []) => :quit
     else => fail Refusal.unknown_command
   }
 }
@@ -33,6 +41,7 @@ pub fn parse_request(line: Str) -> Request {
   match (verb, unicode.words(rest)[..]) {
     ("look" | "", _) => :look
     ("help", _) => :help
+    ("quit", []) => :quit
     ("say", []) => fail Refusal.usage("say good morning")
     ("say", _) => :command(:say(parse_message(rest)))
     else => fail Refusal.unknown_command

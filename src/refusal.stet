@@ -15,6 +15,8 @@ pub type Refusal =
   | no_such_doorstep
   | doorstep_full
   | name_taken
+  | wrong_key
+  | seat_taken_over
 
 pub fn Refusal.message(self) -> Text {
   match self {
@@ -29,6 +31,8 @@ pub fn Refusal.message(self) -> Text {
     :street_full => "The street has no room for another doorstep."
     :no_such_doorstep => "No doorstep has that code."
     :doorstep_full => "That doorstep already has {max_players} players."
-    :name_taken => "Somebody on that doorstep has that name already."
+    :name_taken => "Somebody there has that name already. If it's you, type: return CODE KEY"
+    :wrong_key => "That key doesn't fit."
+    :seat_taken_over => "You've taken your seat from another connection, so this one is closing."
   }
 }

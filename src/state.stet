@@ -1,4 +1,5 @@
 // What's saved: every doorstep on the street, and what has lately been announced on it.
+import sha256
 import server/saved_state
 import server/store
 import ./announcer { News }
@@ -14,8 +15,15 @@ const code_letters = "abcdefghjkmnpqrstuvwxyz"  // without i, l and o, which are
 
 const max_news_kept = 100  // for each doorstep
 
-// `news_count` is how much has ever been announced there, and so the number of its next news.
-data House { doorstep: Doorstep, news_count: Int = 0 }
+// Only the hash of a seat's key is saved. Each connection that uses the key begins a new visit,
+// which ends the one before.
+data Latch { key_hash: [u8; 32], visit: Int = 0 }
+
+data House {
+  doorstep: Doorstep,
+  latches: List<Latch> = [],  // one for each seat
+  news_count: Int = 0,        // how much has ever been announced, and so the next news's number
+}
 
 pub type State {
   houses: store.Table<Text, House> = store.Table(max_rows: max_doorsteps),
@@ -31,7 +39,13 @@ pub State is saved_state.Stored {
 pub const database = saved_state.Database<State>.new()
 
 // A connection's right to act for one seat. Only this module can make one.
-pub type Visitor { pub readonly code: Text, seat: Seat, news_heard: Int }
+pub type Visitor {
+  pub readonly code: Text,
+  seat: Seat,
+  visit: Int,
+  news_heard: Int,
+  has_looked: Bool = false,
+}
 
 // ## Arriving
 
@@ -44,24 +58,40 @@ fn State.unused_code(self) -> Text {
   }
 }
 
-pub fn State.open_doorstep(edit self, name: Name) -> Visitor {
+pub fn State.open_doorstep(edit self, name: Name, key: Str) -> Visitor {
   if @houses.size() >= max_doorsteps { fail Refusal.street_full }
   code = @unused_code()
   @houses.insert(code, House { doorstep: Doorstep() })
-  @join(code, name)
+  @join(code, name, key)
 }
 
-pub fn State.join(edit self, code: Str, name: Name) -> Visitor {
+pub fn State.join(edit self, code: Str, name: Name, key: Str) -> Visitor {
   var house = @houses.get(code) else fail Refusal.no_such_doorstep
   seat = house.doorstep.join(name)
+  house.latches.push(Latch { key_hash: sha256.sha256(key) })
   @save(code, house, [:joined(seat)])
-  Visitor { code, seat, news_heard: @news_count(code) }
+  Visitor { code, seat, visit: 0, news_heard: @news_count(code) }
+}
+
+pub fn State.come_back(edit self, code: Str, key: Str) -> Visitor {
+  var house = @houses.get(code) else fail Refusal.no_such_doorstep
+  key_hash = sha256.sha256(key)
+  seat: Seat =
+    house.latches.find_where(latch => latch.key_hash == key_hash) else fail Refusal.wrong_key
+  house.latches[seat].visit += 1
+  visit = house.latches[seat].visit
+  events = house.doorstep.act(seat, :come_back)
+  @save(code, house, events)
+  Visitor { code, seat, visit, news_heard: @news_count(code) }
 }
 
 // ## Playing
 
+// Everything that a visitor does or sees goes through this check.
 fn State.house_of(self, visitor: Visitor) -> House {
-  @houses.get(visitor.code) else panic("a doorstep is never removed")
+  house = @houses.get(visitor.code) else panic("a doorstep is never removed")
+  if house.latches[visitor.seat].visit != visitor.visit { fail Refusal.seat_taken_over }
+  house
 }
 
 pub fn State.act(edit self, visitor: Visitor, command: Command) {
@@ -105,6 +135,8 @@ pub fn State.catch_up(self, edit visitor: Visitor) -> Text {
   }
 
   for news in unheard { lines.add("{news.text}\n") }
+  if not visitor.has_looked { lines.add("{view.look(house.doorstep, visitor.seat)}\n") }
   visitor.news_heard = house.news_count
+  visitor.has_looked = true
   lines
 }

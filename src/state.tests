@@ -1,6 +1,7 @@
 test "a listener who falls far behind is told so, and then hears the rest in order" {
   var state = State {}
-  var mina = state.open_doorstep("Mina")
+  var mina = state.open_doorstep("Mina", "key")
+  _ = state.catch_up(edit mina)
   for i in 0..150 { state.act(mina, :say("{i}")) }
 
   lines = state.catch_up(edit mina).lines().map(line => copy line)

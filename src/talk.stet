@@ -1,4 +1,5 @@
 // Handles one connection. A command is answered only once its change is safely on disk.
+import codec
 import error
 import net
 import server/listener
@@ -27,66 +28,102 @@ pub fn handle_connection(edit connection: listener.Connection) {
 
   // A player may sit and listen for as long as they like. TCP keepalive drops a dead connection.
   connection.idle_timeout = forever
-  play(edit connection, edit visitor)
+  play(edit connection, edit visitor) catch reason {
+    // A shutdown leaves every morning as it is, to be taken up again after the restart.
+    if reason is not :draining { step_away(visitor) }
+    fail reason
+  }
+}
+
+// If this can't be saved, the others only see a player who has gone quiet.
+fn step_away(visitor: Visitor) {
+  change((state, _) => state.act(visitor, :leave)) catch _ {}
 }
 
 // ## At the gate
+
+type Answer = seated(Visitor) | ask_again | hang_up
 
 fn admit(edit connection: listener.Connection) -> Visitor? {
   for _ in 0..max_knocks {
     connection.mark_idle()
     line = connection.read_line(max_line_size)
-    visitor = answer_knock(edit connection, line) catch Refusal(reason) {
+    answer = answer_knock(edit connection, line) catch Refusal(reason) {
       connection.send("{reason.message()}\n")
-      continue
+      if reason is :wrong_key { Answer.hang_up } else { Answer.ask_again }
     }
 
-    if visitor is not none { return visitor }
+    match answer {
+      :seated(visitor) => return visitor
+      :ask_again => {}
+      :hang_up => return none
+    }
   }
 
   connection.send("Connect again when you're ready to sit down.\n")
   none
 }
 
-fn answer_knock(edit connection: listener.Connection, line: [u8]) -> Visitor? {
-  visitor = match protocol.parse_knock(decode(line)) {
+fn answer_knock(edit connection: listener.Connection, line: [u8]) -> Answer {
+  match protocol.parse_knock(decode(line)) {
     :open(name) => {
       if not rate.spend(new_doorsteps, "{connection.source()}", 1) {
         fail Refusal.too_many_doorsteps
       }
 
-      change((state, _) => state.open_doorstep(name))
+      key = new_key()
+      welcome(edit connection, change((state, _) => state.open_doorstep(name, key)), key)
     }
-    :join(code, name) => change((state, _) => state.join(code, name))
+    :join(code, name) => {
+      key = new_key()
+      welcome(edit connection, change((state, _) => state.join(code, name, key)), key)
+    }
+    :come_back(code, key) => :seated(change((state, _) => state.come_back(code, key)))
     :help => {
       connection.send("{view.greeting}\n")
-      return none
+      :ask_again
     }
+    :quit => :hang_up
   }
+}
 
-  connection.send("{view.invitation(visitor.code)}\n{database.state().look(visitor)}\n")
-  visitor
+fn new_key() -> Text { codec.hex(Random.bytes(16)) }
+
+fn welcome(edit connection: listener.Connection, visitor: Visitor, key: Str) -> Answer {
+  connection.send("{view.key_card(visitor.code, key)}\n{view.invitation(visitor.code)}\n")
+  :seated(visitor)
 }
 
 // ## On the doorstep
 
 fn play(edit connection: listener.Connection, edit visitor: Visitor) {
   loop {
-    connection.send(database.state().catch_up(edit visitor))
-    respond(edit connection, visitor) catch Refusal(reason) {
+    has_quit = converse(edit connection, edit visitor) catch Refusal(reason) {
       connection.send("{reason.message()}\n")
+      reason is :seat_taken_over
     }
+
+    if has_quit { return }
   }
 }
 
-// Answers the player's next line, or returns early if there's news.
-fn respond(edit connection: listener.Connection, visitor: Visitor) {
-  line = next_line(edit connection, visitor) else return
+// Sends any news, and answers the player's next line unless more news comes first. Returns whether
+// the player has quit.
+fn converse(edit connection: listener.Connection, edit visitor: Visitor) -> Bool {
+  connection.send(database.state().catch_up(edit visitor))
+  line = next_line(edit connection, visitor) else return false
   match protocol.parse_request(decode(line)) {
     :command(command) => change((state, _) => state.act(visitor, command))
     :look => connection.send("{database.state().look(visitor)}\n")
     :help => connection.send("{view.help}\n{view.invitation(visitor.code)}\n")
+    :quit => {
+      step_away(visitor)
+      connection.send("Mind the ants on your way in.\n")
+      return true
+    }
   }
+
+  false
 }
 
 fn next_line(edit connection: listener.Connection, visitor: Visitor) -> List<u8>? {

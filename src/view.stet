@@ -14,15 +14,23 @@ pub const greeting = """
 
     new NAME          sweep a new doorstep
     join CODE NAME    sit down at a friend's
+    return CODE KEY   take your own seat again
   """
 
 pub const help = """
     look              see how things stand
     say WORDS         talk to the doorstep
+    quit              step indoors; your seat and your notes are kept
   """
 
 pub fn invitation(code: Str) -> Text { "Friends can join you with: join {code} NAME" }
 
+pub fn key_card(code: Str, key: Str) -> Text {
+  "Keep this line to yourself. It's your only way back to this seat:\n  return {code} {key}"
+}
+
 pub fn look(doorstep: Doorstep, _viewer: Seat) -> Text {
-  wrap("On the doorstep: {listing(doorstep.players.map(player => player.name))}.")
+  names =
+    doorstep.players.map(player => "{player.name}{if player.is_here { "" } else { " (away)" }}")
+  wrap("On the doorstep: {listing(names)}.")
 }
