@@ -17,6 +17,7 @@ pub type Refusal =
   | name_taken
   | wrong_key
   | seat_taken_over
+  | nothing_to_write
 
 pub fn Refusal.message(self) -> Text {
   match self {
@@ -34,5 +35,6 @@ pub fn Refusal.message(self) -> Text {
     :name_taken => "Somebody there has that name already. If it's you, type: return CODE KEY"
     :wrong_key => "That key doesn't fit."
     :seat_taken_over => "You've taken your seat from another connection, so this one is closing."
+    :nothing_to_write => "You have no note to write just now."
   }
 }

@@ -1,0 +1,120 @@
+// The secret post: who is to write to whom, and the notes that haven't been delivered. Its fields
+// are private, so the rest of the program can only learn what these methods give out.
+import random { Rng }
+import server/store
+import ./grid { Arc, Dot }
+import ./kolam { Kolam }
+import ./refusal { Refusal }
+import ./seat { Seat }
+import ./words { Message }
+
+// A player with this many notes still riding gets a morning off from writing.
+pub const max_riding = 10
+
+// `ant` is where the note's ant waits for dawn.
+pub data Note { sender: Seat, friend: Seat, text: Message, ant: Arc }
+
+// Each player's place on this morning's pattern.
+pub type Stops = Map<Seat, Dot>
+
+pub type Post {
+  errands: Map<Seat, Seat> = Map(),  // the friend of each player who has yet to write
+  sealed: List<Note> = [],
+}
+  // Nobody is asked to write to themself.
+  claim every writer, friend in @errands { writer != friend }
+
+pub Post is store.Row
+
+pub fn Post.new() -> Post { Post {} }
+
+// ## What a player may know
+
+pub fn Post.errand_of(self, writer: Seat) -> Seat? { @errands.get(writer) }
+
+pub fn Post.notes_by(self, writer: Seat) -> List<Note> {
+  // **Privacy.** A player is given all of their own sealed notes, and nobody else's.
+  claim every note in result { note.sender == writer }
+  claim every note in @sealed {
+    if note.sender == writer { result.has(note) }
+  }
+
+  @sealed.filter(note => note.sender == writer)
+}
+
+// ## Before dawn
+
+// Returns a friend for each of the players, in the same order. Every such draw is equally likely.
+fn draw_friends(players: [Seat], edit rng: Rng) -> List<Seat> {
+  require players.size >= 2
+
+  // **The draw.** Everyone is drawn once, and not by themself.
+  claim is_permutation(result, players)
+  claim every i in 0..players.size { result[i] != players[i] }
+
+  var friends = copy players
+  while any i in 0..players.size { friends[i] == players[i] } {
+    invariant is_permutation(friends, players)
+
+    rng.shuffle(edit friends)
+  }
+
+  friends
+}
+
+pub fn Post.hand_out_errands(edit self, players: [Seat], edit rng: Rng) {
+  claim @sealed == old @sealed
+
+  friends = draw_friends(players, edit rng)
+  @errands = Map()
+  for i, writer in players {
+    if @sealed.count(note => note.sender == writer) < max_riding { @errands[writer] = friends[i] }
+  }
+}
+
+// Picks a spot whose loop misses the stop, if there is one. It doesn't depend on who wrote the
+// note, so the ant's journey can't give them away.
+fn starting_spot(kolam: Kolam, stop: Dot, edit rng: Rng) -> Arc {
+  astray = kolam.loops().filter(arcs => not arcs.any(arc => arc.dot == stop)).flat_map(arcs => arcs)
+  rng.choice(astray) else rng.choice(kolam.arcs()) else panic("a kolam has dots")
+}
+
+fn stop_of(stops: Stops, friend: Seat) -> Dot {
+  stops.get(friend) else panic("anyone who was ever drawn has a place, and so a stop")
+}
+
+// Seals a note for the writer's friend, and gives it to an ant.
+pub fn Post.write(
+  edit self,
+  writer: Seat,
+  text: Message,
+  kolam: Kolam,
+  stops: Stops,
+  edit rng: Rng,
+) {
+  claim succeeds == (old @errands).has(writer)
+  claim if fails { @sealed == old @sealed }
+  claim if succeeds {
+    @sealed.last() is some(note)
+      and @sealed == old @sealed + [note]
+      and note.sender == writer
+      and note.text == text
+      and (old @errands).get(writer) == note.friend
+      and not @errands.has(writer)
+  }
+
+  friend = @errands.swap_remove(writer) else fail Refusal.nothing_to_write
+  ant = starting_spot(kolam, stop_of(stops, friend), edit rng)
+  @sealed.push(Note { sender: writer, friend, text, ant })
+}
+
+// Puts the ants of earlier mornings on a new pattern.
+pub fn Post.ride_again(edit self, kolam: Kolam, stops: Stops, edit rng: Rng) {
+  // **Nothing is lost overnight.** Each note keeps its words, its sender and its friend.
+  claim @sealed.size == (old @sealed).size
+  claim every i, note in @sealed { note == Note { ..(old @sealed)[i], ant: note.ant } }
+
+  for edit note in @sealed {
+    note.ant = starting_spot(kolam, stop_of(stops, note.friend), edit rng)
+  }
+}

@@ -1,0 +1,48 @@
+import ./puzzle
+
+fn stops_on(kolam: Kolam, players: [Seat]) -> Stops {
+  Map.of(players, seat => (seat, kolam.dots[seat]))
+}
+
+test "all nine ways to pair up four friends come up" {
+  var rng = random.new(1)
+  draws = Set.of(List.filled_by(200, _ => draw_friends([0, 2, 3, 7], edit rng)))
+  expect draws.size == 9
+}
+
+test "everyone writes once and is written to once, and each ant starts astray" (seed: u32) {
+  var rng = random.new(seed), post = Post()
+  players: List<Seat> = [0, 1, 4, 6]
+  kolam = puzzle.lay_out(4, edit rng).kolam
+  stops = stops_on(kolam, players)
+  post.hand_out_errands(players, edit rng)
+  for writer in players {
+    post.write(writer, "from {writer}", kolam, stops, edit rng)
+    expect post.write(writer, "again", kolam, stops, edit rng) fails :nothing_to_write
+    expect post.notes_by(writer).map(note => note.text) == ["from {writer}"]
+  }
+
+  expect post.sealed.map(note => note.friend).sorted() == players
+  expect post.sealed.all(note => is_astray(note, kolam, stops))
+
+  tomorrow = puzzle.lay_out(3, edit rng).kolam
+  post.ride_again(tomorrow, stops_on(tomorrow, players), edit rng)
+  expect post.sealed.all(note => is_astray(note, tomorrow, stops_on(tomorrow, players)))
+}
+
+fn is_astray(note: Note, kolam: Kolam, stops: Stops) -> Bool {
+  kolam.dots.has(note.ant.dot)
+    and not kolam.loop_through(note.ant).any(arc => stops.get(note.friend) == arc.dot)
+}
+
+test "a player with ten notes riding gets a morning off" {
+  var rng = random.new(1), post = Post()
+  kolam = Kolam(grid.dots_in("ooo"))
+  for _ in 0..max_riding {
+    post.hand_out_errands([0, 1, 2], edit rng)
+    post.write(0, "hello", kolam, stops_on(kolam, [0, 1, 2]), edit rng)
+  }
+
+  post.hand_out_errands([0, 1, 2], edit rng)
+  expect post.errands.keys() == [1, 2]
+}
