@@ -1,14 +1,31 @@
 // Puts events into words, in the manner of a tram conductor. The whole doorstep hears all of it.
 import ./doorstep { Doorstep, Event }
 import ./prose { wrap }
+import ./view
 
-pub data News { text: Text }
+// After news that `reprints`, each player is shown how things stand.
+pub data News { text: Text, reprints: Bool = false }
+
+fn aside(text: Str) -> News { News { text: wrap(text) } }
+
+fn headline(text: Str) -> News { News { text: "\n{wrap(text)}", reprints: true } }
 
 pub fn announce(doorstep: Doorstep, event: Event) -> News {
   match event {
-    :joined(seat) => News { text: "{doorstep.name(seat)} sits down on the doorstep." }
-    :left(seat) => News { text: "{doorstep.name(seat)} steps indoors." }
-    :came_back(seat) => News { text: "{doorstep.name(seat)} is back." }
-    :said(seat, message) => News { text: wrap("{doorstep.name(seat)} says: {message}") }
+    :joined(seat) => aside("{doorstep.name(seat)} sits down on the doorstep.")
+    :left(seat) => aside("{doorstep.name(seat)} steps indoors.")
+    :came_back(seat) => aside("{doorstep.name(seat)} is back.")
+    :said(seat, message) => aside("{doorstep.name(seat)} says: {message}")
+    :named(seat, place) => {
+      is_ready = doorstep.start_refusal() is none
+      aside(
+        "{doorstep.name(seat)} names a dot: {place}.{if is_ready { " " + view.ready } else { "" }}"
+      )
+    }
+    :started(seat) => headline(
+      "Ding ding! {doorstep.name(seat)} brings out the rice flour for morning {doorstep.mornings}."
+    )
+    :wrote(seat) => aside("{doorstep.name(seat)} folds a note, and an ant carries it off.")
+    :bending_began => headline("Ding ding! The ants are at their posts, and the sky is still dark.")
   }
 }

@@ -1,17 +1,36 @@
 // One doorstep: its players, and the rules of their mornings. Nothing here waits or prints.
+import random { Rng }
 import server/store
+import ./morning { Morning }
+import ./post { Post }
+import ./puzzle { Company }
 import ./refusal { Refusal }
 import ./seat { max_players, Seat }
-import ./words { Message, Name }
+import ./words { Message, Name, Place }
 
-pub data Player { name: Name, is_here: Bool = true }
+pub data Player { name: Name, place: Place? = none, is_here: Bool = true }
 
-pub type Command = say(Message) | leave | come_back
+pub type Phase = gathering | writing(Morning) | bending(Morning)
+
+pub type Command = say(Message) | leave | come_back | name_place(Place) | start | write(Message)
 
 // Something that happened, which the whole doorstep may know.
-pub type Event = joined(Seat) | left(Seat) | came_back(Seat) | said(Seat, Message)
+pub type Event =
+  | joined(Seat)
+  | left(Seat)
+  | came_back(Seat)
+  | said(Seat, Message)
+  | named(Seat, Place)
+  | started(Seat)
+  | wrote(Seat)
+  | bending_began
 
-pub type Doorstep { pub readonly players: List<Player> = [] } where players.size <= max_players
+pub type Doorstep {
+  pub readonly players: List<Player> = [],
+  pub readonly phase: Phase = :gathering,
+  pub readonly mornings: Int = 0,  // how many have been started
+  pub readonly post: Post = Post(),
+} where players.size <= max_players
 
 pub Doorstep is store.Row
 
@@ -20,6 +39,10 @@ pub fn Doorstep.new() -> Doorstep { Doorstep {} }
 // ## Seats
 
 pub fn Doorstep.name(self, seat: Seat) -> Name { @players[seat].name }
+
+pub fn Doorstep.place(self, seat: Seat) -> Place {
+  @players[seat].place else panic("this is only asked about a player who has had a stop")
+}
 
 pub fn Doorstep.seats(self) -> List<Seat> { List.filled_by(@players.size, i => Seat(i)) }
 
@@ -34,19 +57,90 @@ pub fn Doorstep.join(edit self, name: Name) -> Seat {
   seat
 }
 
+// ## How things stand
+
+pub fn Doorstep.morning(self) -> Morning? {
+  match @phase {
+    :writing(morning) | :bending(morning) => morning
+    :gathering => none
+  }
+}
+
+pub fn Doorstep.present(self) -> List<Seat> { @seats().filter(seat => @players[seat].is_here) }
+
+// The players whom the game is waiting for. It never waits for one who's away.
+pub fn Doorstep.awaited(self) -> List<Seat> {
+  @present().filter(seat => match @phase {
+    :gathering => @players[seat].place is none
+    :writing(_) => @post.errand_of(seat) is not none
+    :bending(morning) => morning.turn == seat
+  })
+}
+
+pub fn Doorstep.start_refusal(self) -> Refusal? {
+  if @phase is not :gathering { return :morning_under_way }
+  if Company.of(@present().size) is none { return :too_few_players }
+  if @awaited().is_empty() { none } else { :places_missing }
+}
+
 // ## Commands
 
 // If this fails, discard the doorstep, since it may be partly changed.
-pub fn Doorstep.act(edit self, seat: Seat, command: Command) -> List<Event> {
+pub fn Doorstep.act(edit self, seat: Seat, command: Command, edit rng: Rng) -> List<Event> {
+  var events: List<Event> = [@carry_out(seat, command, edit rng)]
+  while @move_on() is some(event) { events.push(event) }
+  events
+}
+
+fn Doorstep.carry_out(edit self, seat: Seat, command: Command, edit rng: Rng) -> Event {
   match command {
-    :say(message) => [:said(seat, message)]
+    :say(message) => :said(seat, message)
     :leave => {
       @players[seat].is_here = false
-      [:left(seat)]
+      :left(seat)
     }
     :come_back => {
       @players[seat].is_here = true
-      [:came_back(seat)]
+      :came_back(seat)
+    }
+    :name_place(place) => {
+      if @morning() is some(morning) and morning.stops.has(seat) { fail Refusal.morning_under_way }
+      @players[seat].place = place
+      :named(seat, place)
+    }
+    :start => {
+      @start(edit rng)
+      :started(seat)
+    }
+    :write(text) => {
+      morning = @morning() else fail Refusal.nothing_to_write
+      @post.write(seat, text, morning.kolam, morning.stops, edit rng)
+      :wrote(seat)
+    }
+  }
+}
+
+fn Doorstep.start(edit self, edit rng: Rng) {
+  if @start_refusal() is some(reason) { fail reason }
+  writers = @present()
+  company = Company(writers.size)
+  residents = @seats().filter(seat => @players[seat].place is not none)
+  morning = Morning(company, residents, writers[rng.below(company)], edit rng)
+  @post.ride_again(morning.kolam, morning.stops, edit rng)
+  @post.hand_out_errands(writers, edit rng)
+  @mornings += 1
+  @phase = :writing(morning)
+}
+
+// Takes the morning's next step, unless it's waiting for somebody. An empty doorstep stays as it
+// is.
+fn Doorstep.move_on(edit self) -> Event? {
+  if @present().is_empty() or not @awaited().is_empty() { return none }
+  match @phase {
+    :gathering | :bending(_) => none
+    :writing(morning) => {
+      @phase = :bending(morning)
+      :bending_began
     }
   }
 }

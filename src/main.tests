@@ -102,6 +102,35 @@ test "a second connection takes a seat over, and the first one's end doesn't emp
   })
 }
 
+const trio: List<Text> = ["Mina", "Ravi", "Tom"]
+
+// Seats three players who each name a place, and returns their ways back.
+fn gather() -> List<Text> {
+  var welcomes: List<Text> = [send("Mina", "new Mina")]
+  code = word_after(welcomes[0], "with: join ")
+  for name in trio[1..] { welcomes.push(send(name, "join {code} {name}")) }
+  for name in trio { _ = send(name, "place {name}'s Gate") }
+  welcomes.map(welcome => way_back(welcome))
+}
+
+test "each player learns their own friend, and sees just their own ant" {
+  with_server(() => {
+    _ = gather()
+    expect receive("Mina").ends_with("When everyone is here, type: start\n")
+    expect send("Mina", "start").contains("Your secret friend is")
+    friends = trio.map(name => word_after(send(name, "look"), "secret friend is ").replace(",", ""))
+    expect friends == ["Ravi", "Tom", "Mina"] or friends == ["Tom", "Mina", "Ravi"]
+
+    for name in trio { _ = send(name, "write Be well.") }
+    for i, name in trio {
+      _ = receive(name)
+      picture = send(name, "look")
+      expect picture.count("@") == 2  // in the pattern, and in its legend
+      expect picture.contains("has a note for {friends[i]}")
+    }
+  })
+}
+
 test "a player is told when a command couldn't be saved" {
   with_server(() => {
     set_disk_fault(:full)

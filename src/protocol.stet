@@ -2,7 +2,7 @@
 import unicode
 import ./doorstep { Command }
 import ./refusal { Refusal }
-import ./words { Message, Name }
+import ./words { Message, Name, Place }
 
 // What somebody who has no seat yet can ask for.
 pub type Knock =
@@ -44,6 +44,11 @@ pub fn parse_request(line: Str) -> Request {
     ("quit", []) => :quit
     ("say", []) => fail Refusal.usage("say good morning")
     ("say", _) => :command(:say(parse_message(rest)))
+    ("place", []) => fail Refusal.usage("place Grandma's Balcony")
+    ("place", _) => :command(:name_place(Place.of(rest) else fail Refusal.bad_place))
+    ("start", []) => :command(:start)
+    ("write", []) => fail Refusal.usage("write You make the long way round feel short.")
+    ("write", _) => :command(:write(parse_message(rest)))
     else => fail Refusal.unknown_command
   }
 }

@@ -1,12 +1,13 @@
 // Why a command was refused. A refused command changes nothing, and only its sender hears of it.
 import ./seat { max_players }
-import ./words { max_message_size, max_name_size }
+import ./words { max_message_size, max_name_size, max_place_size }
 
 pub type Refusal =
   | unknown_command
   | usage(example: Text)
   | bad_line
   | bad_name
+  | bad_place
   | bad_message
   | not_saved
   | maybe_saved  // The one case in which something may have changed.
@@ -17,6 +18,9 @@ pub type Refusal =
   | name_taken
   | wrong_key
   | seat_taken_over
+  | too_few_players
+  | places_missing
+  | morning_under_way
   | nothing_to_write
 
 pub fn Refusal.message(self) -> Text {
@@ -25,6 +29,7 @@ pub fn Refusal.message(self) -> Text {
     :usage(example) => "Type it like this: {example}"
     :bad_line => "That line is too long, or it isn't UTF-8."
     :bad_name => "A name is one word, of up to {max_name_size} characters."
+    :bad_place => "Keep a place to {max_place_size} characters, with no tabs or arrow keys."
     :bad_message => "Keep it to {max_message_size} characters, with no tabs or arrow keys."
     :not_saved => "That couldn't be saved, so nothing has changed. Try again in a while."
     :maybe_saved => "The server had trouble saving that, and it may not have been kept."
@@ -35,6 +40,9 @@ pub fn Refusal.message(self) -> Text {
     :name_taken => "Somebody there has that name already. If it's you, type: return CODE KEY"
     :wrong_key => "That key doesn't fit."
     :seat_taken_over => "You've taken your seat from another connection, so this one is closing."
+    :too_few_players => "A morning needs three players on the doorstep."
+    :places_missing => "Not everyone has named a place yet."
+    :morning_under_way => "That will have to wait until this morning is over."
     :nothing_to_write => "You have no note to write just now."
   }
 }

@@ -1,4 +1,5 @@
 // What's saved: every doorstep on the street, and what has lately been announced on it.
+import random
 import sha256
 import server/saved_state
 import server/store
@@ -80,8 +81,7 @@ pub fn State.come_back(edit self, code: Str, key: Str) -> Visitor {
     house.latches.find_where(latch => latch.key_hash == key_hash) else fail Refusal.wrong_key
   house.latches[seat].visit += 1
   visit = house.latches[seat].visit
-  events = house.doorstep.act(seat, :come_back)
-  @save(code, house, events)
+  @apply(code, house, seat, :come_back)
   Visitor { code, seat, visit, news_heard: @news_count(code) }
 }
 
@@ -95,9 +95,14 @@ fn State.house_of(self, visitor: Visitor) -> House {
 }
 
 pub fn State.act(edit self, visitor: Visitor, command: Command) {
-  var house = @house_of(visitor)
-  events = house.doorstep.act(visitor.seat, command)
-  @save(visitor.code, house, events)
+  @apply(visitor.code, @house_of(visitor), visitor.seat, command)
+}
+
+fn State.apply(edit self, code: Str, take house: House, seat: Seat, command: Command) {
+  // Each command has a fresh seed, so nothing that players have seen predicts a secret draw.
+  var rng = random.new(Random.bytes(8).load_le64(0))
+  events = house.doorstep.act(seat, command, edit rng)
+  @save(code, house, events)
 }
 
 pub fn State.look(self, visitor: Visitor) -> Text {
@@ -125,7 +130,7 @@ pub fn State.has_news_for(self, visitor: Visitor) -> Bool {
   @news_count(visitor.code) != visitor.news_heard
 }
 
-// Returns the lines that the visitor hasn't heard yet.
+// Returns the news that the visitor hasn't heard yet, and then how things stand if that's due.
 pub fn State.catch_up(self, edit visitor: Visitor) -> Text {
   house = @house_of(visitor)
   unheard = @news.all().under(visitor.code).from((visitor.code, visitor.news_heard)).values()
@@ -135,7 +140,10 @@ pub fn State.catch_up(self, edit visitor: Visitor) -> Text {
   }
 
   for news in unheard { lines.add("{news.text}\n") }
-  if not visitor.has_looked { lines.add("{view.look(house.doorstep, visitor.seat)}\n") }
+  if not visitor.has_looked or unheard.any(news => news.reprints) {
+    lines.add("{view.look(house.doorstep, visitor.seat)}\n")
+  }
+
   visitor.news_heard = house.news_count
   visitor.has_looked = true
   lines

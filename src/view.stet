@@ -1,5 +1,7 @@
 // What one player is shown, which nobody else sees.
-import ./doorstep { Doorstep }
+import ./doorstep { Doorstep, Player }
+import ./drawing { Marks }
+import ./morning { Morning }
 import ./prose { listing, wrap }
 import ./seat { Seat }
 
@@ -18,10 +20,15 @@ pub const greeting = """
   """
 
 pub const help = """
+    place WORDS       name your dot after a place that you miss
+    start             begin a morning, once three or more have named a place
+    write WORDS       seal your unsigned note
     look              see how things stand
     say WORDS         talk to the doorstep
     quit              step indoors; your seat and your notes are kept
   """
+
+pub const ready = "When everyone is here, type: start"
 
 pub fn invitation(code: Str) -> Text { "Friends can join you with: join {code} NAME" }
 
@@ -29,8 +36,79 @@ pub fn key_card(code: Str, key: Str) -> Text {
   "Keep this line to yourself. It's your only way back to this seat:\n  return {code} {key}"
 }
 
-pub fn look(doorstep: Doorstep, _viewer: Seat) -> Text {
-  names =
-    doorstep.players.map(player => "{player.name}{if player.is_here { "" } else { " (away)" }}")
-  wrap("On the doorstep: {listing(names)}.")
+pub fn look(doorstep: Doorstep, viewer: Seat) -> Text {
+  lines = match doorstep.phase {
+    :gathering => gathering(doorstep, viewer)
+    :writing(morning) => writing(doorstep, morning, viewer)
+    :bending(morning) => bending(doorstep, morning, viewer)
+  }
+
+  lines.join("\n")
+}
+
+fn gathering(doorstep: Doorstep, viewer: Seat) -> List<Text> {
+  var lines: List<Text> = ["On the doorstep:"]
+  for player in doorstep.players {
+    lines.push("  {label(player)}{player.place.map(place => ", who misses {place}") else ""}")
+  }
+
+  lines.push(
+    if doorstep.players[viewer].place is none {
+      "Name a dot after a place that you miss, as in: place Grandma's Balcony"
+    } else if doorstep.start_refusal() is some(reason) {
+      reason.message()
+    } else {
+      ready
+    }
+  )
+  lines
+}
+
+fn writing(doorstep: Doorstep, morning: Morning, viewer: Seat) -> List<Text> {
+  if doorstep.post.errand_of(viewer) is not none { return errand(doorstep, morning, viewer) }
+  [wrap("Still writing: {names(doorstep, doorstep.awaited())}.")]
+}
+
+fn errand(doorstep: Doorstep, morning: Morning, viewer: Seat) -> List<Text> {
+  friend = doorstep.post.errand_of(viewer) else return []
+  [
+    wrap("Your secret friend is {doorstep.name(friend)}, who misses {doorstep.place(friend)}."),
+    "  {morning.prompt}",
+    "Leave it unsigned. If it's delivered, it's read aloud. Type: write WORDS",
+  ]
+}
+
+fn bending(doorstep: Doorstep, morning: Morning, viewer: Seat) -> List<Text> {
+  notes = doorstep.post.notes_by(viewer)
+  marks = Marks {
+    stops: morning.stops.map((seat, dot) => (dot, seat + 1)),
+    ants: notes.map(note => note.ant),
+  }
+
+  var lines: List<Text> = ["", drawing.draw(morning.kolam, marks), ""]
+  for seat, dot in morning.stops {
+    lines.push(
+      "  {seat + 1}  {dot.name()}  {doorstep.place(seat)}: {label(doorstep.players[seat])}"
+    )
+  }
+
+  for note in notes {
+    spot = "{note.ant.corner.label} of {note.ant.dot.name()}"
+    lines.push(
+      wrap(
+        "@  Your ant, {spot}, has a note for {doorstep.name(note.friend)} at stop {note.friend + 1}.",
+        "  ",
+      )
+    )
+  }
+
+  lines + errand(doorstep, morning, viewer)
+}
+
+fn label(player: Player) -> Text {
+  if player.is_here { player.name } else { "{player.name} (away)" }
+}
+
+pub fn names(doorstep: Doorstep, seats: [Seat]) -> Text {
+  listing(seats.map(seat => doorstep.name(seat)))
 }

@@ -3,9 +3,11 @@
 import unicode
 
 pub const max_name_size = 20
+pub const max_place_size = 40
 pub const max_message_size = 300
 
 pub type Name = Text where is_printable(it, max_name_size) and not it.chars.any(c => c.is_space())
+pub type Place = Text where is_printable(it, max_place_size)
 pub type Message = Text where is_printable(it, max_message_size)
 
 fn is_printable(text: Str, max_characters: Int) -> Bool {
