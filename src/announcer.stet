@@ -1,5 +1,6 @@
 // Puts events into words, in the manner of a tram conductor. The whole doorstep hears all of it.
 import ./doorstep { Doorstep, Event }
+import ./morning { Bend }
 import ./prose { wrap }
 import ./view
 
@@ -27,5 +28,19 @@ pub fn announce(doorstep: Doorstep, event: Event) -> News {
     )
     :wrote(seat) => aside("{doorstep.name(seat)} folds a note, and an ant carries it off.")
     :bending_began => headline("Ding ding! The ants are at their posts, and the sky is still dark.")
+    :bent(seat, bend) => headline("{doorstep.name(seat)} {describe(bend)}")
+    :turn_passed(seat) => headline("The flour passes to {doorstep.name(seat)}.")
+    :dawn => headline("Ding ding! Dawn.")
   }
+}
+
+fn describe(bend: Bend) -> Text {
+  shape = if bend.is_crossing { "a crossing" } else { "a pair of curves" }
+  effect = match (bend.loops_after - bend.loops_before).sign() {
+    -1 => "Two loops join."
+    1 => "A loop parts in two."
+    else => "The same loop takes a new way round."
+  }
+
+  "makes {shape} between {bend.gap.first.name()} and {bend.gap.second.name()}. {effect}"
 }

@@ -1,7 +1,8 @@
 // One doorstep: its players, and the rules of their mornings. Nothing here waits or prints.
 import random { Rng }
 import server/store
-import ./morning { Morning }
+import ./grid { Dot }
+import ./morning { Bend, Morning }
 import ./post { Post }
 import ./puzzle { Company }
 import ./refusal { Refusal }
@@ -12,7 +13,14 @@ pub data Player { name: Name, place: Place? = none, is_here: Bool = true }
 
 pub type Phase = gathering | writing(Morning) | bending(Morning)
 
-pub type Command = say(Message) | leave | come_back | name_place(Place) | start | write(Message)
+pub type Command =
+  | say(Message)
+  | leave
+  | come_back
+  | name_place(Place)
+  | start
+  | write(Message)
+  | bend(Dot, Dot)
 
 // Something that happened, which the whole doorstep may know.
 pub type Event =
@@ -24,6 +32,9 @@ pub type Event =
   | started(Seat)
   | wrote(Seat)
   | bending_began
+  | bent(Seat, Bend)
+  | turn_passed(Seat)
+  | dawn
 
 pub type Doorstep {
   pub readonly players: List<Player> = [],
@@ -73,7 +84,7 @@ pub fn Doorstep.awaited(self) -> List<Seat> {
   @present().filter(seat => match @phase {
     :gathering => @players[seat].place is none
     :writing(_) => @post.errand_of(seat) is not none
-    :bending(morning) => morning.turn == seat
+    :bending(morning) => morning.turn == seat and not morning.is_over()
   })
 }
 
@@ -117,6 +128,13 @@ fn Doorstep.carry_out(edit self, seat: Seat, command: Command, edit rng: Rng) ->
       @post.write(seat, text, morning.kolam, morning.stops, edit rng)
       :wrote(seat)
     }
+    :bend(a, b) => {
+      present = @present()
+      :bending(morning) = edit @phase else fail Refusal.not_bending
+      bend = morning.bend(seat, a, b)
+      _ = morning.pass_turn(present)
+      :bent(seat, bend)
+    }
   }
 }
 
@@ -135,12 +153,23 @@ fn Doorstep.start(edit self, edit rng: Rng) {
 // Takes the morning's next step, unless it's waiting for somebody. An empty doorstep stays as it
 // is.
 fn Doorstep.move_on(edit self) -> Event? {
-  if @present().is_empty() or not @awaited().is_empty() { return none }
+  present = @present()
+  if present.is_empty() or not @awaited().is_empty() { return none }
   match @phase {
-    :gathering | :bending(_) => none
+    :gathering => none
     :writing(morning) => {
       @phase = :bending(morning)
       :bending_began
+    }
+    :bending(morning) if morning.is_over() => {
+      @phase = :gathering
+      :dawn
+    }
+    :bending(morning) => {
+      var passed = morning
+      if not passed.pass_turn(present) { return none }
+      @phase = :bending(passed)
+      :turn_passed(passed.turn)
     }
   }
 }

@@ -28,6 +28,25 @@ fn Game.start_and_write(edit self) {
   for seat in @doorstep.awaited() { @act(seat, :write("{@doorstep.mornings} from {seat}")) }
 }
 
+// Takes the turn with a bend that changes the number of loops by `change`, if there is one, and
+// otherwise with the bend that comes closest.
+fn Game.bend(edit self, change: Int) {
+  morning = @morning()
+  wanted = morning.kolam.loops().size + change
+  gap = morning.kolam.gaps()
+      .min_by(gap => (puzzle.after_bends(morning.kolam, [gap]).loops().size - wanted).abs())
+    else panic("a kolam has gaps")
+  @act(morning.turn, :bend(gap.first, gap.second))
+}
+
+fn Game.bend_until_dawn(edit self, change: Int) {
+  while @doorstep.phase is :bending(_) { @bend(change) }
+}
+
+fn Game.benders(self) -> List<Seat> {
+  @events.filter_map(event => if event is :bent(seat, _) { seat } else { none })
+}
+
 test "a morning needs three players who are here, and a place from each" {
   var game = Game(2)
   expect game.act(0, :start) fails :too_few_players
@@ -70,4 +89,53 @@ test "a latecomer watches this morning, and can name a place for the next" {
   game.act(zoe, :name_place("Ferry Steps"))
   expect game.act(zoe, :write("hello")) fails :nothing_to_write
   expect game.doorstep.awaited() == [0, 1, 2]
+}
+
+test "only the player whose turn it is can bend, and only at a gap" {
+  var game = Game(3)
+  (b2, c2, c3) = (Dot { row: 1, column: 1 }, Dot { row: 1, column: 2 }, Dot { row: 2, column: 2 })
+  expect game.act(0, :bend(b2, c2)) fails :not_bending
+  game.start_and_write()
+  turn = game.morning().turn
+  expect game.act((turn + 1) % 3, :bend(b2, c2)) fails :not_your_turn
+  expect game.act(turn, :bend(b2, c3)) fails :no_such_gap
+  game.act(turn, :bend(c2, b2))
+  expect game.act(turn, :bend(c2, b2)) fails :not_your_turn
+}
+
+test "turns go around the doorstep twice, and then it's dawn" (company: Company, seed: u32) {
+  var game = Game(company, seed)
+  game.start_and_write()
+  first = game.morning().turn
+  game.bend_until_dawn(1)
+  expect game.benders() == List.filled_by(2 * company, i => Seat((first + i) % company))
+}
+
+test "players who keep joining loops make one line, and each has a turn" (
+  company: Company,
+  seed: u32,
+) {
+  var game = Game(company, seed)
+  game.start_and_write()
+  game.bend_until_dawn(-1)
+  expect game.events.any(event => event is :bent(_, Bend { loops_after: 1, .. }))
+  expect Set.of(game.benders()).size == company and game.benders().size < 2 * company
+}
+
+test "the turns of a player who's away go to the others, and never to a latecomer" {
+  var game = Game(3)
+  game.start_and_write()
+  zoe = game.doorstep.join("Zoe")
+  away = game.morning().turn
+  game.act(away, :leave)
+  game.bend_until_dawn(1)
+  expect game.benders().size == 6 and not game.benders().any(seat => seat == away or seat == zoe)
+}
+
+test "a morning that everyone has left goes on when one of them is back" {
+  var game = Game(3)
+  game.start_and_write()
+  for seat in 0..3 { game.act(seat, :leave) }
+  game.act(1, :come_back)
+  expect game.doorstep.awaited() == [1] and game.morning().turns_left == 6
 }

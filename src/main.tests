@@ -131,6 +131,31 @@ test "each player learns their own friend, and sees just their own ant" {
   })
 }
 
+fn gather_and_write() -> List<Text> {
+  ways_back = gather()
+  _ = send("Mina", "start")
+  for name in trio { _ = send(name, "write {name} thinks the world of you.") }
+  for name in trio { _ = receive(name) }
+  ways_back
+}
+
+fn benders_in(text: Str) -> List<Text> {
+  text.lines().filter(line => line.contains(" makes ")).map(line => copy line.cut(' ').0)
+}
+
+test "when everyone bends at once, each bend that's made is made in turn, and all hear the same" {
+  with_server(() => {
+    _ = gather_and_write()
+    first = trio.find_where(name => send(name, "look").contains("Your turn.")) else panic("no turn")
+    replies = simulate(only: [], () => tasks.map(trio, name => send_and_linger(name, "bend b2 c2")))
+    count = 3 - replies.count(reply => reply.contains("It isn't your turn."))
+    expect count >= 1
+    in_turn = List.filled_by(count, i => trio[(first + i) % 3])
+    expect replies.all(reply => benders_in(reply) == in_turn)
+    expect send("Mina", "look").contains("with {6 - count} turns until dawn")
+  })
+}
+
 test "a player is told when a command couldn't be saved" {
   with_server(() => {
     set_disk_fault(:full)

@@ -1,11 +1,12 @@
 // The part of a morning that everyone can see: the pattern, its stops, and whose turn it is.
 import random { Rng }
 import server/store
-import ./grid { Gap }
+import ./grid { Dot, Gap }
 import ./kolam { Kolam }
 import ./post { Stops }
 import ./puzzle { Company }
-import ./seat { Seat }
+import ./refusal { Refusal }
+import ./seat { max_players, Seat }
 
 const prompts: List<Text> = [
   "Thank them for something that they've probably forgotten doing.",
@@ -53,4 +54,48 @@ pub fn Morning.new(company: Company, residents: [Seat], first: Seat, edit rng: R
     turns_left: puzzle.turns_for(company),
     turn: first,
   }
+}
+
+// Dawn comes early once there's one line, so that nobody has to spend a turn breaking it.
+pub fn Morning.is_over(self) -> Bool { @turns_left == 0 or @kolam.is_one_line() }
+
+// What a turn did.
+pub data Bend { gap: Gap, is_crossing: Bool, loops_before: Int, loops_after: Int }
+
+pub fn Morning.bend(edit self, seat: Seat, a: Dot, b: Dot) -> Bend {
+  // **Turns.** The player whose turn it is can change any one gap, for one turn. Nobody else can.
+  claim succeeds
+    == (seat == old @turn and old @turns_left > 0 and (old @kolam).gap_between(a, b) is not none)
+  claim if fails { identical(self, old self) }
+  claim if succeeds {
+    @turns_left == old @turns_left - 1
+      and @kolam.dots == old @kolam.dots
+      and grid.gap_between(a, b) == result.gap
+      and every gap: Gap {
+        (@kolam.is_crossing(gap) != (old @kolam).is_crossing(gap)) == (gap == result.gap)
+      }
+  }
+
+  if seat != @turn or @turns_left == 0 { fail Refusal.not_your_turn }
+  gap = @kolam.gap_between(a, b) else fail Refusal.no_such_gap
+  loops_before = @kolam.loops().size
+  @kolam.bend(gap)
+  @turns_left -= 1
+  Bend { gap, is_crossing: @kolam.is_crossing(gap), loops_before, loops_after: @kolam.loops().size }
+}
+
+// Gives the turn to the next seat around that's present and has a stop. Returns false if none is.
+pub fn Morning.pass_turn(edit self, present: [Seat]) -> Bool {
+  // No turn is lost when a player is away.
+  claim identical(self, Morning { ..old self, turn: @turn })
+
+  for distance in 1..=max_players {
+    seat: Seat = (@turn + distance) % max_players
+    if present.has(seat) and @stops.has(seat) {
+      @turn = seat
+      return true
+    }
+  }
+
+  false
 }

@@ -1,6 +1,7 @@
 // Parses a line into a request.
 import unicode
 import ./doorstep { Command }
+import ./grid { Dot }
 import ./refusal { Refusal }
 import ./words { Message, Name, Place }
 
@@ -49,6 +50,9 @@ pub fn parse_request(line: Str) -> Request {
     ("start", []) => :command(:start)
     ("write", []) => fail Refusal.usage("write You make the long way round feel short.")
     ("write", _) => :command(:write(parse_message(rest)))
+    ("bend", [a, b]) if Dot.from_name(a) is some(first) and Dot.from_name(b) is some(second) =>
+      :command(:bend(first, second))
+    ("bend", _) => fail Refusal.usage("bend b2 c2")
     else => fail Refusal.unknown_command
   }
 }
@@ -63,3 +67,8 @@ expect parse_knock("new") fails :usage(_)
 expect parse_knock("old Mina") fails :unknown_command
 expect parse_request("Say Good  morning ") == :command(:say("Good  morning"))
 expect parse_request("say hi\rMina says: boo") fails :bad_message
+
+expect parse_request("bend a2 B2")
+  == :command(:bend(Dot { row: 1, column: 0 }, Dot { row: 1, column: 1 }))
+
+expect parse_request("bend a2 b99999999999999999999") fails :usage(_)

@@ -22,6 +22,9 @@ pub type Refusal =
   | places_missing
   | morning_under_way
   | nothing_to_write
+  | not_bending
+  | not_your_turn
+  | no_such_gap
 
 pub fn Refusal.message(self) -> Text {
   match self {
@@ -44,5 +47,8 @@ pub fn Refusal.message(self) -> Text {
     :places_missing => "Not everyone has named a place yet."
     :morning_under_way => "That will have to wait until this morning is over."
     :nothing_to_write => "You have no note to write just now."
+    :not_bending => "The pattern can be bent once the notes are written, and until dawn."
+    :not_your_turn => "It isn't your turn."
+    :no_such_gap => "A gap lies between two dots that are side by side, or one above the other."
   }
 }

@@ -23,6 +23,7 @@ pub const help = """
     place WORDS       name your dot after a place that you miss
     start             begin a morning, once three or more have named a place
     write WORDS       seal your unsigned note
+    bend b2 c2        on your turn, change the gap between two dots
     look              see how things stand
     say WORDS         talk to the doorstep
     quit              step indoors; your seat and your notes are kept
@@ -102,7 +103,20 @@ fn bending(doorstep: Doorstep, morning: Morning, viewer: Seat) -> List<Text> {
     )
   }
 
-  lines + errand(doorstep, morning, viewer)
+  lines + errand(doorstep, morning, viewer) + whose_turn(doorstep, morning, viewer)
+}
+
+fn whose_turn(doorstep: Doorstep, morning: Morning, viewer: Seat) -> List<Text> {
+  loops = morning.kolam.loops().size
+  turns = morning.turns_left.with_noun("turn", "turns")
+  [
+    "This kolam, {morning.title}, has {loops} loops, with {turns} until dawn.",
+    if morning.turn == viewer {
+      "Your turn. Change a gap to a crossing X or to curves ) (, as in: bend b2 c2"
+    } else {
+      "It's {doorstep.name(morning.turn)}'s turn."
+    },
+  ]
 }
 
 fn label(player: Player) -> Text {
