@@ -1,7 +1,9 @@
 // Puts events into words, in the manner of a tram conductor. The whole doorstep hears all of it.
+import ./dawn { Dawn, Ride }
 import ./doorstep { Doorstep, Event }
 import ./morning { Bend }
 import ./prose { wrap }
+import ./seat { Seat }
 import ./view
 
 // After news that `reprints`, each player is shown how things stand.
@@ -30,7 +32,7 @@ pub fn announce(doorstep: Doorstep, event: Event) -> News {
     :bending_began => headline("Ding ding! The ants are at their posts, and the sky is still dark.")
     :bent(seat, bend) => headline("{doorstep.name(seat)} {describe(bend)}")
     :turn_passed(seat) => headline("The flour passes to {doorstep.name(seat)}.")
-    :dawn => headline("Ding ding! Dawn.")
+    :dawn(dawn) => News { text: announce_dawn(doorstep, dawn), reprints: true }
   }
 }
 
@@ -43,4 +45,61 @@ fn describe(bend: Bend) -> Text {
   }
 
   "makes {shape} between {bend.gap.first.name()} and {bend.gap.second.name()}. {effect}"
+}
+
+// ## Dawn
+
+fn announce_dawn(doorstep: Doorstep, dawn: Dawn) -> Text {
+  service = match dawn.service {
+    :rides(rides) => announce_rides(doorstep, rides)
+    :tour(stops, friends) => announce_tour(doorstep, stops, friends)
+  }
+
+  "\n{view.picture(dawn.morning)}\n\n{service.join("\n")}\n"
+}
+
+fn announce_rides(doorstep: Doorstep, rides: [Ride]) -> List<Text> {
+  var lines: List<Text> = [
+    "Ding ding! Dawn. Stand clear of the rice flour for the morning service.",
+  ]
+  for i, ride in rides {
+    lines.push(wrap("Ant {i + 1}: {route(doorstep, ride)}", "  "))
+  }
+
+  stranded = rides.count(ride => not ride.is_delivery)
+  if stranded > 0 {
+    lines.push(
+      "We regret the delay to {stranded.with_noun("note", "notes")}. Still sealed, and riding again tomorrow."
+    )
+  }
+
+  lines
+}
+
+fn route(doorstep: Doorstep, ride: Ride) -> Text {
+  last = ride.stops.last() else return "A scenic circle, calling nowhere."
+  places = ride.stops.map(seat => doorstep.place(seat)).join(", ")
+  if ride.is_delivery {
+    "{places}, a delivery for {doorstep.name(last)}."
+  } else {
+    "{places}, and round again."
+  }
+}
+
+fn announce_tour(doorstep: Doorstep, stops: [Seat], friends: [Seat]) -> List<Text> {
+  var lines: List<Text> = [
+    "Ding ding ding! ONE UNBROKEN LINE before morning!",
+    "All ants are coupled together for the grand tour, calling at every stop:",
+  ]
+  for seat in stops {
+    call: Text = match friends.count(friend => friend == seat) {
+      0 => "a wave for"
+      1 => "a delivery for"
+      count => "{count} deliveries for"
+    }
+
+    lines.push(wrap("{doorstep.place(seat)}, {call} {doorstep.name(seat)}.", "  "))
+  }
+
+  lines + ["This line has no end. Thank you for riding."]
 }

@@ -1,6 +1,7 @@
 // One doorstep: its players, and the rules of their mornings. Nothing here waits or prints.
 import random { Rng }
 import server/store
+import ./dawn { Dawn }
 import ./grid { Dot }
 import ./morning { Bend, Morning }
 import ./post { Post }
@@ -34,7 +35,7 @@ pub type Event =
   | bending_began
   | bent(Seat, Bend)
   | turn_passed(Seat)
-  | dawn
+  | dawn(Dawn)
 
 pub type Doorstep {
   pub readonly players: List<Player> = [],
@@ -99,7 +100,7 @@ pub fn Doorstep.start_refusal(self) -> Refusal? {
 // If this fails, discard the doorstep, since it may be partly changed.
 pub fn Doorstep.act(edit self, seat: Seat, command: Command, edit rng: Rng) -> List<Event> {
   var events: List<Event> = [@carry_out(seat, command, edit rng)]
-  while @move_on() is some(event) { events.push(event) }
+  while @move_on(edit rng) is some(event) { events.push(event) }
   events
 }
 
@@ -152,7 +153,7 @@ fn Doorstep.start(edit self, edit rng: Rng) {
 
 // Takes the morning's next step, unless it's waiting for somebody. An empty doorstep stays as it
 // is.
-fn Doorstep.move_on(edit self) -> Event? {
+fn Doorstep.move_on(edit self, edit rng: Rng) -> Event? {
   present = @present()
   if present.is_empty() or not @awaited().is_empty() { return none }
   match @phase {
@@ -162,8 +163,10 @@ fn Doorstep.move_on(edit self) -> Event? {
       :bending_began
     }
     :bending(morning) if morning.is_over() => {
+      arrivals = @post.deliver(morning.kolam, morning.stops, edit rng)
+      journeys = dawn.watch(morning, arrivals)
       @phase = :gathering
-      :dawn
+      :dawn(journeys)
     }
     :bending(morning) => {
       var passed = morning

@@ -1,3 +1,6 @@
+import ./announcer
+import ./dawn { Ride }
+
 const names: List<Name> = ["Mina", "Ravi", "Tom", "Zoe", "Anu", "Ben", "Kit", "Lee"]
 
 // A doorstep, and all that has happened on it.
@@ -138,4 +141,60 @@ test "a morning that everyone has left goes on when one of them is back" {
   for seat in 0..3 { game.act(seat, :leave) }
   game.act(1, :come_back)
   expect game.doorstep.awaited() == [1] and game.morning().turns_left == 6
+}
+
+fn Game.last_dawn(self) -> Dawn {
+  @events.filter_map(event => if event is :dawn(dawn) { dawn } else { none }).last()
+    else panic("no dawn")
+}
+
+test "on one line, the ants tour every stop with every note" (company: Company, seed: u32) {
+  var game = Game(company, seed)
+  game.start_and_write()
+  game.bend_until_dawn(-1)
+  :tour(stops, friends) = game.last_dawn().service else panic("it should be a tour")
+  expect stops.sorted() == game.doorstep.seats() and friends.sorted() == game.doorstep.seats()
+}
+
+test "an ant is announced at each stop on its way, and goes no further than its delivery" (
+  seed: u32,
+) {
+  var game = Game(5, seed)
+  game.start_and_write()
+  notes = game.doorstep.seats().flat_map(seat => game.doorstep.post.notes_by(seat))
+  for _ in 0..5 { game.bend(-1) }
+  game.bend_until_dawn(0)
+  Dawn { morning, service } = game.last_dawn()
+  :rides(rides) = service else return
+
+  expected = notes.map(note => {
+    var ride = Ride { stops: [], is_delivery: false }
+    for arc in morning.kolam.loop_through(note.ant) {
+      seat =
+        morning.stops.keys().first_where(seat => morning.stops.get(seat) == arc.dot) else continue
+      if not ride.is_delivery { ride.stops.push_unique(seat) }
+      if seat == note.friend { ride.is_delivery = true }
+    }
+
+    ride
+  })
+
+  expect rides.sorted_by(ride => "{ride}") == expected.sorted_by(ride => "{ride}")
+}
+
+test "the journeys are announced like a tram service" {
+  var game = Game(3)
+  game.start_and_write()
+  rides: List<Ride> = [
+    Ride { stops: [2, 0], is_delivery: true },
+    Ride { stops: [1], is_delivery: false },
+    Ride { stops: [], is_delivery: false },
+  ]
+  event = Event.dawn(Dawn { morning: game.morning(), service: :rides(rides) })
+  expect announcer.announce(game.doorstep, event).text.trim_end().ends_with("""
+      Ant 1: Tom's Gate, Mina's Gate, a delivery for Mina.
+      Ant 2: Ravi's Gate, and round again.
+      Ant 3: A scenic circle, calling nowhere.
+    We regret the delay to 2 notes. Still sealed, and riding again tomorrow.
+    """)
 }

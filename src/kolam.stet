@@ -108,6 +108,39 @@ pub fn Kolam.loop_through(self, arc: Arc) -> List<Arc> {
   @loop_from(Step { arc, is_clockwise: true }).map(step => step.arc)
 }
 
+// Where an ant is after that many steps.
+pub spec fn Kolam.walk(self, start: Step, count: Int) -> Step {
+  if count <= 0 { start } else { @step_after(@walk(start, count - 1)) }
+}
+
+proof fn walk_stays_on_loop(kolam: Kolam, steps: [Step], count: Int) {
+  require kolam.is_loop(steps)
+  claim steps.has(kolam.walk(steps[0], count))
+  claim if 0 <= count < steps.size { kolam.walk(steps[0], count) == steps[count] }
+
+  if count > 0 { walk_stays_on_loop(kolam, steps, count - 1) }
+}
+
+// Whether an ant that follows the line from this arc ever walks beside the dot.
+pub fn Kolam.leads_to(self, arc: Arc, dot: Dot) -> Bool {
+  claim never panics
+  claim terminates
+  claim result == any count: Int {
+    @walk(Step { arc, is_clockwise: true }, count).arc.dot == dot
+  }
+
+  steps = @loop_from(Step { arc, is_clockwise: true })
+  prove every count: Int { steps.has(@walk(steps[0], count)) } by {
+    walk_stays_on_loop(self, steps, count)
+  }
+
+  prove every i in 0..steps.size { @walk(steps[0], i) == steps[i] } by {
+    walk_stays_on_loop(self, steps, i)
+  }
+
+  steps.any(step => step.arc.dot == dot)
+}
+
 pub fn Kolam.loops(self) -> List<List<Arc>> {
   var loops = List<List<Arc>>(), seen = Set<Arc>()
   for arc in @arcs() {

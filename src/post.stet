@@ -118,3 +118,35 @@ pub fn Post.ride_again(edit self, kolam: Kolam, stops: Stops, edit rng: Rng) {
     note.ant = starting_spot(kolam, stop_of(stops, note.friend), edit rng)
   }
 }
+
+// ## At dawn
+
+// Both lists are shuffled, since the doorstep has seen the order in which the notes were written.
+pub data Arrivals { notes: List<Note>, stranded: List<Arc> }
+
+fn arrives(note: Note, kolam: Kolam, stops: Stops) -> Bool {
+  stops.get(note.friend) is some(stop) and kolam.leads_to(note.ant, stop)
+}
+
+pub fn Post.deliver(edit self, kolam: Kolam, stops: Stops, edit rng: Rng) -> Arrivals {
+  // **Delivery.** The notes that are opened are those whose loop passes their friend's stop.
+  claim is_permutation(result.notes, (old @sealed).filter(note => arrives(note, kolam, stops)))
+  claim @sealed == (old @sealed).filter(note => not arrives(note, kolam, stops))
+
+  // No note is lost, or both delivered and kept.
+  claim result.notes.size + @sealed.size == (old @sealed).size
+  claim every note in old @sealed { result.notes.has(note) != @sealed.has(note) }
+
+  proof permutation_partition(
+    @sealed,
+    note => arrives(note, kolam, stops),
+    note => not arrives(note, kolam, stops),
+  )
+  var notes = @sealed.filter(note => arrives(note, kolam, stops))
+  @sealed.retain(note => not arrives(note, kolam, stops))
+  @errands = Map()
+  var stranded = @sealed.map(note => note.ant)
+  rng.shuffle(edit notes)
+  rng.shuffle(edit stranded)
+  Arrivals { notes, stranded }
+}

@@ -46,3 +46,35 @@ test "a player with ten notes riding gets a morning off" {
   post.hand_out_errands([0, 1, 2], edit rng)
   expect post.errands.keys() == [1, 2]
 }
+
+test "a note that's stranded today is delivered on a morning when the loops meet" {
+  var rng = random.new(1), post = Post(), kolam = Kolam(grid.dots_in("ooo"))
+  stops = stops_on(kolam, [0, 1, 2])
+  post.hand_out_errands([0, 1, 2], edit rng)
+  post.write(0, "hello", kolam, stops, edit rng)
+  today = post.deliver(kolam, stops, edit rng)
+  expect today.notes == [] and today.stranded.size == 1 and post.errand_of(1) is none
+
+  post.ride_again(kolam, stops, edit rng)
+  tomorrow = post.deliver(puzzle.after_bends(kolam, kolam.gaps()), stops, edit rng)
+  expect tomorrow.notes.map(note => note.text) == ["hello"] and post.sealed == []
+}
+
+test "the order of the deliveries isn't the order of writing" {
+  var rng = random.new(1), orders = Set<List<Seat>>()
+  kolam = Kolam(grid.dots_in("ooo"))
+  one_line = puzzle.after_bends(kolam, kolam.gaps())
+  for _ in 0..60 {
+    var post = Post()
+    post.hand_out_errands([0, 1, 2], edit rng)
+    for writer in 0..3 {
+      post.write(writer, "hello", kolam, stops_on(kolam, [0, 1, 2]), edit rng)
+    }
+
+    orders.add(
+      post.deliver(one_line, stops_on(kolam, [0, 1, 2]), edit rng).notes.map(note => note.sender)
+    )
+  }
+
+  expect orders.size == 6
+}

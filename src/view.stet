@@ -1,6 +1,7 @@
 // What one player is shown, which nobody else sees.
 import ./doorstep { Doorstep, Player }
 import ./drawing { Marks }
+import ./grid { Arc }
 import ./morning { Morning }
 import ./prose { listing, wrap }
 import ./seat { Seat }
@@ -79,14 +80,14 @@ fn errand(doorstep: Doorstep, morning: Morning, viewer: Seat) -> List<Text> {
   ]
 }
 
+pub fn picture(morning: Morning, ants: [Arc] = []) -> Text {
+  stops = morning.stops.map((seat, dot) => (dot, seat + 1))
+  drawing.draw(morning.kolam, Marks { stops, ants })
+}
+
 fn bending(doorstep: Doorstep, morning: Morning, viewer: Seat) -> List<Text> {
   notes = doorstep.post.notes_by(viewer)
-  marks = Marks {
-    stops: morning.stops.map((seat, dot) => (dot, seat + 1)),
-    ants: notes.map(note => note.ant),
-  }
-
-  var lines: List<Text> = ["", drawing.draw(morning.kolam, marks), ""]
+  var lines: List<Text> = ["", picture(morning, notes.map(note => note.ant)), ""]
   for seat, dot in morning.stops {
     lines.push(
       "  {seat + 1}  {dot.name()}  {doorstep.place(seat)}: {label(doorstep.players[seat])}"
