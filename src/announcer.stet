@@ -1,6 +1,7 @@
 // Puts events into words, in the manner of a tram conductor. The whole doorstep hears all of it.
 import ./dawn { Dawn, Ride }
 import ./doorstep { Doorstep, Event }
+import ./guessing { Answer }
 import ./morning { Bend }
 import ./prose { wrap }
 import ./seat { Seat }
@@ -33,6 +34,8 @@ pub fn announce(doorstep: Doorstep, event: Event) -> News {
     :bent(seat, bend) => headline("{doorstep.name(seat)} {describe(bend)}")
     :turn_passed(seat) => headline("The flour passes to {doorstep.name(seat)}.")
     :dawn(dawn) => News { text: announce_dawn(doorstep, dawn), reprints: true }
+    :finished_guessing(seat) => aside("{doorstep.name(seat)} has finished guessing.")
+    :revealed(answers) => News { text: announce_senders(doorstep, answers), reprints: true }
   }
 }
 
@@ -102,4 +105,24 @@ fn announce_tour(doorstep: Doorstep, stops: [Seat], friends: [Seat]) -> List<Tex
   }
 
   lines + ["This line has no end. Thank you for riding."]
+}
+
+// ## The senders
+
+fn announce_senders(doorstep: Doorstep, answers: [Answer]) -> Text {
+  var lines: List<Text> = ["", "Ding ding! Tickets, please. Here is who sent what."]
+  for i, answer in answers {
+    (friend, sender) = (doorstep.name(answer.note.friend), doorstep.name(answer.note.sender))
+    guessers = view.names(doorstep, answer.guessed_by)
+    lines.push(wrap("Note {i + 1}, for {friend}, was from {sender}. Guessed by {guessers}.", "  "))
+  }
+
+  scores = doorstep.seats().map(seat => answers.count(answer => answer.guessed_by.has(seat)))
+  if scores.max() is some(best) and best > 0 {
+    winners = view.names(doorstep, doorstep.seats().filter(seat => scores[seat] == best))
+    lines.push(wrap("The ticket inspector's cap goes to {winners}, with {best} right."))
+  }
+
+  lines.push("All change, please. The doorstep is swept for tomorrow.\n")
+  lines.join("\n")
 }

@@ -3,6 +3,7 @@ import random { Rng }
 import server/store
 import ./dawn { Dawn }
 import ./grid { Dot }
+import ./guessing { Answer, Round }
 import ./morning { Bend, Morning }
 import ./post { Post }
 import ./puzzle { Company }
@@ -12,7 +13,7 @@ import ./words { Message, Name, Place }
 
 pub data Player { name: Name, place: Place? = none, is_here: Bool = true }
 
-pub type Phase = gathering | writing(Morning) | bending(Morning)
+pub type Phase = gathering | writing(Morning) | bending(Morning) | guessing(Round)
 
 pub type Command =
   | say(Message)
@@ -22,6 +23,8 @@ pub type Command =
   | start
   | write(Message)
   | bend(Dot, Dot)
+  | guess(number: Int, suspect: Name)
+  | finish_guessing
 
 // Something that happened, which the whole doorstep may know.
 pub type Event =
@@ -36,6 +39,8 @@ pub type Event =
   | bent(Seat, Bend)
   | turn_passed(Seat)
   | dawn(Dawn)
+  | finished_guessing(Seat)
+  | revealed(List<Answer>)
 
 pub type Doorstep {
   pub readonly players: List<Player> = [],
@@ -74,7 +79,7 @@ pub fn Doorstep.join(edit self, name: Name) -> Seat {
 pub fn Doorstep.morning(self) -> Morning? {
   match @phase {
     :writing(morning) | :bending(morning) => morning
-    :gathering => none
+    :gathering | :guessing(_) => none
   }
 }
 
@@ -86,6 +91,7 @@ pub fn Doorstep.awaited(self) -> List<Seat> {
     :gathering => @players[seat].place is none
     :writing(_) => @post.errand_of(seat) is not none
     :bending(morning) => morning.turn == seat and not morning.is_over()
+    :guessing(round) => not round.finished.has(seat)
   })
 }
 
@@ -99,12 +105,13 @@ pub fn Doorstep.start_refusal(self) -> Refusal? {
 
 // If this fails, discard the doorstep, since it may be partly changed.
 pub fn Doorstep.act(edit self, seat: Seat, command: Command, edit rng: Rng) -> List<Event> {
-  var events: List<Event> = [@carry_out(seat, command, edit rng)]
+  var events = List<Event>()
+  if @carry_out(seat, command, edit rng) is some(event) { events.push(event) }
   while @move_on(edit rng) is some(event) { events.push(event) }
   events
 }
 
-fn Doorstep.carry_out(edit self, seat: Seat, command: Command, edit rng: Rng) -> Event {
+fn Doorstep.carry_out(edit self, seat: Seat, command: Command, edit rng: Rng) -> Event? {
   match command {
     :say(message) => :said(seat, message)
     :leave => {
@@ -136,6 +143,17 @@ fn Doorstep.carry_out(edit self, seat: Seat, command: Command, edit rng: Rng) ->
       _ = morning.pass_turn(present)
       :bent(seat, bend)
     }
+    :guess(number, name) => {
+      suspect = @seat_named(name) else fail Refusal.no_such_player
+      :guessing(round) = edit @phase else fail Refusal.not_guessing
+      round.guess(seat, number, suspect)
+      none  // The number of guesses that a player makes would hint at how many notes they wrote.
+    }
+    :finish_guessing => {
+      :guessing(round) = edit @phase else fail Refusal.not_guessing
+      round.finish(seat)
+      :finished_guessing(seat)
+    }
   }
 }
 
@@ -165,7 +183,7 @@ fn Doorstep.move_on(edit self, edit rng: Rng) -> Event? {
     :bending(morning) if morning.is_over() => {
       arrivals = @post.deliver(morning.kolam, morning.stops, edit rng)
       journeys = dawn.watch(morning, arrivals)
-      @phase = :gathering
+      @phase = if arrivals.notes.is_empty() { :gathering } else { :guessing(Round(arrivals.notes)) }
       :dawn(journeys)
     }
     :bending(morning) => {
@@ -173,6 +191,11 @@ fn Doorstep.move_on(edit self, edit rng: Rng) -> Event? {
       if not passed.pass_turn(present) { return none }
       @phase = :bending(passed)
       :turn_passed(passed.turn)
+    }
+    :guessing(round) => {
+      answers = try round.reveal(present)
+      @phase = :gathering
+      :revealed(answers)
     }
   }
 }

@@ -198,3 +198,43 @@ test "the journeys are announced like a tram service" {
     We regret the delay to 2 notes. Still sealed, and riding again tomorrow.
     """)
 }
+
+// Plays a morning in which every note is delivered, and returns the notes' senders in order.
+fn Game.deliver_all(edit self) -> List<Seat> {
+  @start_and_write()
+  @bend_until_dawn(-1)
+  :guessing(round) = @doorstep.phase else panic("they should be guessing")
+  round.letters(0)
+    .map(letter => Seat(letter.text.cut_last(' ').1?.to_int() else panic("no sender")))
+}
+
+test "the senders are named after the last player has finished, with those who guessed them" {
+  var game = Game(4)
+  sender = game.deliver_all()[0]
+  :guessing(round) = copy game.doorstep.phase else panic("they should be guessing")
+  friend = round.letters(0)[0].friend
+  [sharp, fickle] = game.doorstep.seats().filter(seat => seat != sender and seat != friend)[..]
+    else panic("there are two others")
+
+  expect game.act(sender, :guess(1, names[sender])) fails :own_note
+  expect game.act(sharp, :guess(1, names[friend])) fails :nobody_writes_to_themself
+  expect game.act(sharp, :guess(each(0, 5, Int.min_value()), "Mina")) fails :no_such_note
+  expect game.act(sharp, :guess(1, "Nobody")) fails :no_such_player
+  game.act(sharp, :guess(1, names[sender].lower_ascii()))
+  game.act(fickle, :guess(1, names[sender]))
+  game.act(fickle, :guess(1, names[sharp]))
+  for seat in 0..3 { game.act(seat, :finish_guessing) }
+  expect game.doorstep.awaited() == [3]
+
+  game.act(3, :finish_guessing)
+  some(:revealed(answers)) = game.events.last() else panic("it should be revealed")
+  expect answers.map(answer => answer.guessed_by) == [[sharp], [], [], []]
+  expect answers[0].note.sender == sender and game.doorstep.phase is :gathering
+}
+
+test "the senders aren't named to an empty doorstep" {
+  var game = Game(3)
+  _ = game.deliver_all()
+  for seat in 0..3 { game.act(seat, :leave) }
+  expect game.doorstep.phase is :guessing(_)
+}

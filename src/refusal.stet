@@ -25,6 +25,12 @@ pub type Refusal =
   | not_bending
   | not_your_turn
   | no_such_gap
+  | not_guessing
+  | no_such_note
+  | no_such_player
+  | own_note
+  | nobody_writes_to_themself
+  | already_done
 
 pub fn Refusal.message(self) -> Text {
   match self {
@@ -50,5 +56,11 @@ pub fn Refusal.message(self) -> Text {
     :not_bending => "The pattern can be bent once the notes are written, and until dawn."
     :not_your_turn => "It isn't your turn."
     :no_such_gap => "A gap lies between two dots that are side by side, or one above the other."
+    :not_guessing => "Guessing comes after dawn."
+    :no_such_note => "No note has that number."
+    :no_such_player => "Nobody on this doorstep has that name."
+    :own_note => "You wrote that one. Keep a straight face."
+    :nobody_writes_to_themself => "That's who it's for, and nobody writes to themself."
+    :already_done => "You've said so already. The others are still guessing."
   }
 }

@@ -113,7 +113,10 @@ fn converse(edit connection: listener.Connection, edit visitor: Visitor) -> Bool
   connection.send(database.state().catch_up(edit visitor))
   line = next_line(edit connection, visitor) else return false
   match protocol.parse_request(decode(line)) {
-    :command(command) => change((state, _) => state.act(visitor, command))
+    :command(command) => {
+      change((state, _) => state.act(visitor, command))
+      connection.send(view.acknowledge(command))
+    }
     :look => connection.send("{database.state().look(visitor)}\n")
     :help => connection.send("{view.help}\n{view.invitation(visitor.code)}\n")
     :quit => {

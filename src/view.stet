@@ -1,7 +1,8 @@
 // What one player is shown, which nobody else sees.
-import ./doorstep { Doorstep, Player }
+import ./doorstep { Command, Doorstep, Player }
 import ./drawing { Marks }
 import ./grid { Arc }
+import ./guessing { Round }
 import ./morning { Morning }
 import ./prose { listing, wrap }
 import ./seat { Seat }
@@ -25,6 +26,8 @@ pub const help = """
     start             begin a morning, once three or more have named a place
     write WORDS       seal your unsigned note
     bend b2 c2        on your turn, change the gap between two dots
+    guess 1 Ravi      after dawn, say who you think sent a note
+    done              finish guessing
     look              see how things stand
     say WORDS         talk to the doorstep
     quit              step indoors; your seat and your notes are kept
@@ -43,6 +46,7 @@ pub fn look(doorstep: Doorstep, viewer: Seat) -> Text {
     :gathering => gathering(doorstep, viewer)
     :writing(morning) => writing(doorstep, morning, viewer)
     :bending(morning) => bending(doorstep, morning, viewer)
+    :guessing(round) => guessing(doorstep, round, viewer)
   }
 
   lines.join("\n")
@@ -118,6 +122,37 @@ fn whose_turn(doorstep: Doorstep, morning: Morning, viewer: Seat) -> List<Text> 
       "It's {doorstep.name(morning.turn)}'s turn."
     },
   ]
+}
+
+fn guessing(doorstep: Doorstep, round: Round, viewer: Seat) -> List<Text> {
+  var lines = List<Text>()
+  for i, letter in round.letters(viewer) {
+    remark: Text = if letter.my_guess is some(suspect) {
+      " (you guessed {doorstep.name(suspect)})"
+    } else if letter.is_mine {
+      " (yours)"
+    } else {
+      ""
+    }
+
+    lines.push("Note {i + 1}, for {doorstep.name(letter.friend)}{remark}:")
+    lines.push(wrap("\"{letter.text}\"", "    "))
+  }
+
+  lines.push(
+    if round.finished.has(viewer) {
+      wrap("Still guessing: {names(doorstep, doorstep.awaited())}.")
+    } else {
+      "Who sent them? Guess each, as in: guess 1 NAME   Then type: done"
+    }
+  )
+  lines
+}
+
+// The answer to a command that isn't announced.
+pub fn acknowledge(command: Command) -> Text {
+  :guess(number, suspect) = command else return ""
+  "Pencilled in: note {number} is from {suspect}. When you've finished, type: done\n"
 }
 
 fn label(player: Player) -> Text {

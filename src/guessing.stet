@@ -1,0 +1,81 @@
+// The delivered notes, while everyone guesses who sent them. The senders are private to this
+// module.
+import server/store
+import ./post { Note }
+import ./refusal { Refusal }
+import ./seat { Seat }
+import ./words { Message }
+
+pub type Round {
+  notes: List<Note>,
+  guesses: Map<(Seat, Int), Seat> = Map(),  // by the guesser and the note's position
+  pub readonly finished: Set<Seat> = Set(),
+}
+
+pub Round is store.Row
+
+pub fn Round.new(take notes: List<Note>) -> Round { Round { notes } }
+
+// A note as one player sees it.
+pub data Letter { friend: Seat, text: Message, is_mine: Bool, my_guess: Seat? }
+
+pub fn Round.letters(self, viewer: Seat) -> List<Letter> {
+  List.filled_by(@notes.size, i => Letter {
+    friend: @notes[i].friend,
+    text: @notes[i].text,
+    is_mine: @notes[i].sender == viewer,
+    my_guess: @guesses.get((viewer, i)),
+  })
+}
+
+// **Unsigned.** Whichever of the others wrote a note, a player sees the same letter.
+pub proof fn senders_are_hidden(round: Round, other: Round, viewer: Seat) {
+  require identical(round.guesses, other.guesses), round.notes.size == other.notes.size
+  require every i, note in round.notes {
+    note.friend == other.notes[i].friend
+      and note.text == other.notes[i].text
+      and (note.sender == viewer) == (other.notes[i].sender == viewer)
+  }
+
+  claim round.letters(viewer) == other.letters(viewer)
+}
+
+// Notes are numbered from 1. Whether a guess is refused never depends on whether it's right.
+pub fn Round.guess(edit self, guesser: Seat, number: Int, suspect: Seat) {
+  claim succeeds
+    == (1 <= number <= @notes.size
+      and @notes[number - 1].sender != guesser
+      and @notes[number - 1].friend != suspect)
+  claim @notes == old @notes
+
+  if not (1 <= number <= @notes.size) { fail Refusal.no_such_note }
+  note = @notes[number - 1]
+  if note.sender == guesser { fail Refusal.own_note }
+  if note.friend == suspect { fail Refusal.nobody_writes_to_themself }
+  @guesses[(guesser, number - 1)] = suspect
+}
+
+// A player has to say that they've finished. If it followed from their guesses, one who had written
+// the only note would give that away by finishing at once.
+pub fn Round.finish(edit self, seat: Seat) {
+  if not @finished.add(seat) { fail Refusal.already_done }
+}
+
+pub data Answer { note: Note, guessed_by: List<Seat> }
+
+pub fn Round.reveal(self, present: [Seat]) -> List<Answer>? {
+  // The senders are named once everyone who's there has finished, and not before.
+  claim (result is not none) == (present.size > 0 and every seat in present { @finished.has(seat) })
+
+  if present.is_empty() or not present.all(seat => @finished.has(seat)) { return none }
+  List.filled_by(@notes.size, i => Answer { note: @notes[i], guessed_by: @right_guessers(i) })
+}
+
+fn Round.right_guessers(self, position: Int) -> List<Seat> {
+  sender = @notes[position].sender
+  @guesses
+    .filter((key, suspect) => key.1 == position and suspect == sender)
+    .keys()
+    .map(key => key.0)
+    .sorted()
+}
