@@ -19,6 +19,7 @@ pub fn announce(doorstep: Doorstep, event: Event) -> News {
     :joined(seat) => aside("{doorstep.name(seat)} sits down on the doorstep.")
     :left(seat) => aside("{doorstep.name(seat)} steps indoors.")
     :came_back(seat) => aside("{doorstep.name(seat)} is back.")
+    :skipped(seats) => aside("We go on without {view.names(doorstep, seats)}, who can type: wake")
     :said(seat, message) => aside("{doorstep.name(seat)} says: {message}")
     :named(seat, place) => {
       is_ready = doorstep.start_refusal() is none

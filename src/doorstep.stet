@@ -11,6 +11,9 @@ import ./refusal { Refusal }
 import ./seat { max_players, Seat }
 import ./words { Message, Name, Place }
 
+// How long the game has to stand still before a player can be skipped.
+const patience = 2m
+
 pub data Player { name: Name, place: Place? = none, is_here: Bool = true }
 
 pub type Phase = gathering | writing(Morning) | bending(Morning) | guessing(Round)
@@ -25,12 +28,14 @@ pub type Command =
   | bend(Dot, Dot)
   | guess(number: Int, suspect: Name)
   | finish_guessing
+  | skip
 
 // Something that happened, which the whole doorstep may know.
 pub type Event =
   | joined(Seat)
   | left(Seat)
   | came_back(Seat)
+  | skipped(List<Seat>)
   | said(Seat, Message)
   | named(Seat, Place)
   | started(Seat)
@@ -47,6 +52,7 @@ pub type Doorstep {
   pub readonly phase: Phase = :gathering,
   pub readonly mornings: Int = 0,  // how many have been started
   pub readonly post: Post = Post(),
+  last_move: Moment = Moment.epoch(),
 } where players.size <= max_players
 
 pub Doorstep is store.Row
@@ -67,10 +73,11 @@ pub fn Doorstep.seat_named(self, name: Str) -> Seat? {
   try @players.find_where(player => words.is_same_name(player.name, name))
 }
 
-pub fn Doorstep.join(edit self, name: Name) -> Seat {
+pub fn Doorstep.join(edit self, name: Name, now: Moment) -> Seat {
   if @seat_named(name) is not none { fail Refusal.name_taken }
   seat = Seat.of(@players.size) else fail Refusal.doorstep_full
   @players.push(Player { name })
+  @last_move = now
   seat
 }
 
@@ -104,14 +111,34 @@ pub fn Doorstep.start_refusal(self) -> Refusal? {
 // ## Commands
 
 // If this fails, discard the doorstep, since it may be partly changed.
-pub fn Doorstep.act(edit self, seat: Seat, command: Command, edit rng: Rng) -> List<Event> {
+pub fn Doorstep.act(
+  edit self,
+  seat: Seat,
+  command: Command,
+  now: Moment,
+  edit rng: Rng,
+) -> List<Event> {
   var events = List<Event>()
-  if @carry_out(seat, command, edit rng) is some(event) { events.push(event) }
+
+  // A player who was skipped is still connected, and wakes up by doing anything.
+  if not @players[seat].is_here and command is not :leave | :come_back {
+    @players[seat].is_here = true
+    events.push(:came_back(seat))
+  }
+
+  if @carry_out(seat, command, now, edit rng) is some(event) { events.push(event) }
   while @move_on(edit rng) is some(event) { events.push(event) }
+  if events.any(event => event is not :said(_, _)) { @last_move = now }
   events
 }
 
-fn Doorstep.carry_out(edit self, seat: Seat, command: Command, edit rng: Rng) -> Event? {
+fn Doorstep.carry_out(
+  edit self,
+  seat: Seat,
+  command: Command,
+  now: Moment,
+  edit rng: Rng,
+) -> Event? {
   match command {
     :say(message) => :said(seat, message)
     :leave => {
@@ -154,7 +181,23 @@ fn Doorstep.carry_out(edit self, seat: Seat, command: Command, edit rng: Rng) ->
       round.finish(seat)
       :finished_guessing(seat)
     }
+    :skip => :skipped(@skip(seat, now))
   }
+}
+
+// Counts the others whom the game is waiting for as away, and returns them.
+fn Doorstep.skip(edit self, seat: Seat, now: Moment) -> List<Seat> {
+  sleepers = @awaited().filter(other => other != seat)
+  if sleepers.is_empty() { fail Refusal.nobody_to_skip }
+
+  // If the clock has been set back, there's no telling how long it's been, and nobody is held up.
+  waited = now - @last_move
+  if 0s <= waited < patience {
+    fail Refusal.too_soon((patience - waited).ms().ceil_div(1_000))
+  }
+
+  for sleeper in sleepers { @players[sleeper].is_here = false }
+  sleepers
 }
 
 fn Doorstep.start(edit self, edit rng: Rng) {

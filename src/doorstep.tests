@@ -4,13 +4,13 @@ import ./dawn { Ride }
 const names: List<Name> = ["Mina", "Ravi", "Tom", "Zoe", "Anu", "Ben", "Kit", "Lee"]
 
 // A doorstep, and all that has happened on it.
-type Game { doorstep: Doorstep, rng: Rng, events: List<Event> = [] }
+type Game { doorstep: Doorstep, rng: Rng, now: Moment = Moment.epoch(), events: List<Event> = [] }
 
 // Everyone has joined and named a place.
 fn Game.new(player_count: Int, seed: u32 = 1) -> Game {
   var game = Game { doorstep: Doorstep(), rng: random.new(seed) }
   for name in names[..player_count] {
-    seat = game.doorstep.join(name)
+    seat = game.doorstep.join(name, game.now)
     game.act(seat, :name_place("{name}'s Gate"))
   }
 
@@ -20,7 +20,7 @@ fn Game.new(player_count: Int, seed: u32 = 1) -> Game {
 // As in the store, a refused command's draft is discarded.
 fn Game.act(edit self, seat: Seat, command: Command) {
   var draft = copy @doorstep
-  @events += draft.act(seat, command, edit @rng)
+  @events += draft.act(seat, command, @now, edit @rng)
   @doorstep = draft
 }
 
@@ -53,7 +53,7 @@ fn Game.benders(self) -> List<Seat> {
 test "a morning needs three players who are here, and a place from each" {
   var game = Game(2)
   expect game.act(0, :start) fails :too_few_players
-  tom = game.doorstep.join("Tom")
+  tom = game.doorstep.join("Tom", game.now)
   expect game.act(0, :start) fails :places_missing
   game.act(tom, :name_place("Tea Stall"))
   game.act(1, :leave)
@@ -88,7 +88,7 @@ test "nobody waits for a writer who has left, but they can still write when they
 test "a latecomer watches this morning, and can name a place for the next" {
   var game = Game(3)
   game.act(0, :start)
-  zoe = game.doorstep.join("Zoe")
+  zoe = game.doorstep.join("Zoe", game.now)
   game.act(zoe, :name_place("Ferry Steps"))
   expect game.act(zoe, :write("hello")) fails :nothing_to_write
   expect game.doorstep.awaited() == [0, 1, 2]
@@ -128,7 +128,7 @@ test "players who keep joining loops make one line, and each has a turn" (
 test "the turns of a player who's away go to the others, and never to a latecomer" {
   var game = Game(3)
   game.start_and_write()
-  zoe = game.doorstep.join("Zoe")
+  zoe = game.doorstep.join("Zoe", game.now)
   away = game.morning().turn
   game.act(away, :leave)
   game.bend_until_dawn(1)
@@ -237,4 +237,23 @@ test "the senders aren't named to an empty doorstep" {
   _ = game.deliver_all()
   for seat in 0..3 { game.act(seat, :leave) }
   expect game.doorstep.phase is :guessing(_)
+}
+
+test "a silent player can be skipped after two minutes, which talking doesn't prolong" {
+  var game = Game(3)
+  game.start_and_write()
+  sleeper = game.morning().turn
+  other: Seat = (sleeper + 1) % 3
+  game.now += 119_500ms
+  game.act(sleeper, :say("hmm"))
+  expect game.act(other, :skip) fails :too_soon(1)
+  game.now += each(500ms, -24h)
+  expect game.act(sleeper, :skip) fails :nobody_to_skip
+  game.act(other, :skip)
+  expect game.doorstep.awaited() == [other] and game.morning().turns_left == 6
+
+  // The next player gets two minutes of their own.
+  expect game.act((other + 1) % 3, :skip) fails :too_soon(120)
+  game.act(sleeper, :say("sorry!"))
+  expect game.doorstep.present() == [0, 1, 2]
 }

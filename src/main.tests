@@ -1,6 +1,8 @@
 // These tests run the real main on a simulated network, disk and clock.
 import tasks
-import server/scenarios { close, send_sigterm, set_disk_fault, write_bytes, write_bytes_until }
+import server/scenarios {
+  close, send_sigterm, set_disk_fault, wait, write_bytes, write_bytes_until,
+}
 
 with scenarios
 
@@ -153,6 +155,19 @@ test "when everyone bends at once, each bend that's made is made in turn, and al
     in_turn = List.filled_by(count, i => trio[(first + i) % 3])
     expect replies.all(reply => benders_in(reply) == in_turn)
     expect send("Mina", "look").contains("with {6 - count} turns until dawn")
+  })
+}
+
+test "players can sit in silence for an hour, and then go on without one of them" {
+  with_server(() => {
+    _ = gather()
+    _ = send("Mina", "start")
+    for name in trio[..2] { _ = send(name, "write Be well.") }
+    expect send("Mina", "skip").contains("Give them another")
+    wait(1h, jumps: 10)
+    expect send("Mina", "skip").contains("We go on without Tom")
+    expect receive("Tom").ends_with("You were skipped. To join in, type: wake\n")
+    expect send("Tom", "write Sorry, I was thinking.").starts_with("Tom is back.\nTom folds a note")
   })
 }
 

@@ -57,6 +57,8 @@ pub fn parse_request(line: Str) -> Request {
       :command(:guess(number, parse_name(name)))
     ("guess", _) => fail Refusal.usage("guess 1 Ravi")
     ("done", []) => :command(:finish_guessing)
+    ("skip", []) => :command(:skip)
+    ("wake", []) => :command(:come_back)
     else => fail Refusal.unknown_command
   }
 }

@@ -31,6 +31,8 @@ pub type Refusal =
   | own_note
   | nobody_writes_to_themself
   | already_done
+  | nobody_to_skip
+  | too_soon(seconds: Int)
 
 pub fn Refusal.message(self) -> Text {
   match self {
@@ -62,5 +64,7 @@ pub fn Refusal.message(self) -> Text {
     :own_note => "You wrote that one. Keep a straight face."
     :nobody_writes_to_themself => "That's who it's for, and nobody writes to themself."
     :already_done => "You've said so already. The others are still guessing."
+    :nobody_to_skip => "Nobody else is holding things up."
+    :too_soon(seconds) => "Give them another {seconds.with_noun("second", "seconds")}."
   }
 }

@@ -59,29 +59,29 @@ fn State.unused_code(self) -> Text {
   }
 }
 
-pub fn State.open_doorstep(edit self, name: Name, key: Str) -> Visitor {
+pub fn State.open_doorstep(edit self, name: Name, key: Str, now: Moment) -> Visitor {
   if @houses.size() >= max_doorsteps { fail Refusal.street_full }
   code = @unused_code()
   @houses.insert(code, House { doorstep: Doorstep() })
-  @join(code, name, key)
+  @join(code, name, key, now)
 }
 
-pub fn State.join(edit self, code: Str, name: Name, key: Str) -> Visitor {
+pub fn State.join(edit self, code: Str, name: Name, key: Str, now: Moment) -> Visitor {
   var house = @houses.get(code) else fail Refusal.no_such_doorstep
-  seat = house.doorstep.join(name)
+  seat = house.doorstep.join(name, now)
   house.latches.push(Latch { key_hash: sha256.sha256(key) })
   @save(code, house, [:joined(seat)])
   Visitor { code, seat, visit: 0, news_heard: @news_count(code) }
 }
 
-pub fn State.come_back(edit self, code: Str, key: Str) -> Visitor {
+pub fn State.come_back(edit self, code: Str, key: Str, now: Moment) -> Visitor {
   var house = @houses.get(code) else fail Refusal.no_such_doorstep
   key_hash = sha256.sha256(key)
   seat: Seat =
     house.latches.find_where(latch => latch.key_hash == key_hash) else fail Refusal.wrong_key
   house.latches[seat].visit += 1
   visit = house.latches[seat].visit
-  @apply(code, house, seat, :come_back)
+  @apply(code, house, seat, :come_back, now)
   Visitor { code, seat, visit, news_heard: @news_count(code) }
 }
 
@@ -94,14 +94,14 @@ fn State.house_of(self, visitor: Visitor) -> House {
   house
 }
 
-pub fn State.act(edit self, visitor: Visitor, command: Command) {
-  @apply(visitor.code, @house_of(visitor), visitor.seat, command)
+pub fn State.act(edit self, visitor: Visitor, command: Command, now: Moment) {
+  @apply(visitor.code, @house_of(visitor), visitor.seat, command, now)
 }
 
-fn State.apply(edit self, code: Str, take house: House, seat: Seat, command: Command) {
+fn State.apply(edit self, code: Str, take house: House, seat: Seat, command: Command, now: Moment) {
   // Each command has a fresh seed, so nothing that players have seen predicts a secret draw.
   var rng = random.new(Random.bytes(8).load_le64(0))
-  events = house.doorstep.act(seat, command, edit rng)
+  events = house.doorstep.act(seat, command, now, edit rng)
   @save(code, house, events)
 }
 

@@ -1,8 +1,10 @@
+const now = Moment.epoch()
+
 test "a listener who falls far behind is told so, and then hears the rest in order" {
   var state = State {}
-  var mina = state.open_doorstep("Mina", "key")
+  var mina = state.open_doorstep("Mina", "key", now)
   _ = state.catch_up(edit mina)
-  for i in 0..150 { state.act(mina, :say("{i}")) }
+  for i in 0..150 { state.act(mina, :say("{i}"), now) }
 
   lines = state.catch_up(edit mina).lines().map(line => copy line)
   expect lines[0].contains("You fell behind")

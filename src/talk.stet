@@ -37,7 +37,7 @@ pub fn handle_connection(edit connection: listener.Connection) {
 
 // If this can't be saved, the others only see a player who has gone quiet.
 fn step_away(visitor: Visitor) {
-  change((state, _) => state.act(visitor, :leave)) catch _ {}
+  change((state, tx) => state.act(visitor, :leave, tx.now)) catch _ {}
 }
 
 // ## At the gate
@@ -72,13 +72,13 @@ fn answer_knock(edit connection: listener.Connection, line: [u8]) -> Answer {
       }
 
       key = new_key()
-      welcome(edit connection, change((state, _) => state.open_doorstep(name, key)), key)
+      welcome(edit connection, change((state, tx) => state.open_doorstep(name, key, tx.now)), key)
     }
     :join(code, name) => {
       key = new_key()
-      welcome(edit connection, change((state, _) => state.join(code, name, key)), key)
+      welcome(edit connection, change((state, tx) => state.join(code, name, key, tx.now)), key)
     }
-    :come_back(code, key) => :seated(change((state, _) => state.come_back(code, key)))
+    :come_back(code, key) => :seated(change((state, tx) => state.come_back(code, key, tx.now)))
     :help => {
       connection.send("{view.greeting}\n")
       :ask_again
@@ -114,7 +114,7 @@ fn converse(edit connection: listener.Connection, edit visitor: Visitor) -> Bool
   line = next_line(edit connection, visitor) else return false
   match protocol.parse_request(decode(line)) {
     :command(command) => {
-      change((state, _) => state.act(visitor, command))
+      change((state, tx) => state.act(visitor, command, tx.now))
       connection.send(view.acknowledge(command))
     }
     :look => connection.send("{database.state().look(visitor)}\n")

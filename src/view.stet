@@ -30,6 +30,8 @@ pub const help = """
     done              finish guessing
     look              see how things stand
     say WORDS         talk to the doorstep
+    skip              go on without whoever has been silent for two minutes
+    wake              join in again, if you were skipped
     quit              step indoors; your seat and your notes are kept
   """
 
@@ -42,13 +44,14 @@ pub fn key_card(code: Str, key: Str) -> Text {
 }
 
 pub fn look(doorstep: Doorstep, viewer: Seat) -> Text {
-  lines = match doorstep.phase {
+  var lines = match doorstep.phase {
     :gathering => gathering(doorstep, viewer)
     :writing(morning) => writing(doorstep, morning, viewer)
     :bending(morning) => bending(doorstep, morning, viewer)
     :guessing(round) => guessing(doorstep, round, viewer)
   }
 
+  if not doorstep.players[viewer].is_here { lines.push("You were skipped. To join in, type: wake") }
   lines.join("\n")
 }
 
