@@ -26,6 +26,7 @@ pub type Command =
   | start
   | write(Message)
   | bend(Dot, Dot)
+  | trace
   | guess(number: Int, suspect: Name)
   | finish_guessing
   | skip
@@ -169,6 +170,12 @@ fn Doorstep.carry_out(
       bend = morning.bend(seat, a, b)
       _ = morning.pass_turn(present)
       :bent(seat, bend)
+    }
+    :trace => {
+      :bending(morning) = edit @phase else fail Refusal.not_bending
+      if @post.notes_by(seat).is_empty() { fail Refusal.no_ant }
+      morning.trace(seat)
+      none
     }
     :guess(number, name) => {
       suspect = @seat_named(name) else fail Refusal.no_such_player

@@ -171,6 +171,18 @@ test "players can sit in silence for an hour, and then go on without one of them
   })
 }
 
+test "turmeric shows one player their loop, once, and until the next bend" {
+  with_server(() => {
+    _ = gather_and_write()
+    expect send("Mina", "trace").contains("#@#")
+    expect send("Mina", "look").contains("#@#")
+    expect receive("Ravi") == "" and not send("Ravi", "look").contains("#")
+    for name in trio { _ = send(name, "bend b2 c2") }
+    expect not send("Mina", "look").contains("#")
+    expect send("Mina", "trace") == "You've used this morning's pinch of turmeric.\n"
+  })
+}
+
 test "a player is told when a command couldn't be saved" {
   with_server(() => {
     set_disk_fault(:full)

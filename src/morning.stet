@@ -30,6 +30,7 @@ pub type Morning {
   pub readonly stops: Stops,
   pub readonly turns_left: Size,
   pub readonly turn: Seat,
+  traced_at: Map<Seat, Int> = Map(),  // the turns that were left when a player used their turmeric
 }
 
 pub Morning is store.Row
@@ -98,4 +99,19 @@ pub fn Morning.pass_turn(edit self, present: [Seat]) -> Bool {
   }
 
   false
+}
+
+// ## Turmeric
+// Following a line by eye is the puzzle, so each player gets this help just once in a morning.
+
+pub fn Morning.has_turmeric(self, seat: Seat) -> Bool {
+  @stops.has(seat) and not @traced_at.has(seat)
+}
+
+// The tint lasts until the next bend.
+pub fn Morning.is_tracing(self, seat: Seat) -> Bool { @traced_at.get(seat) == @turns_left }
+
+pub fn Morning.trace(edit self, seat: Seat) {
+  if not @has_turmeric(seat) { fail Refusal.no_turmeric }
+  @traced_at[seat] = @turns_left
 }

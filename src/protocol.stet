@@ -53,6 +53,7 @@ pub fn parse_request(line: Str) -> Request {
     ("bend", [a, b]) if Dot.from_name(a) is some(first) and Dot.from_name(b) is some(second) =>
       :command(:bend(first, second))
     ("bend", _) => fail Refusal.usage("bend b2 c2")
+    ("trace", []) => :command(:trace)
     ("guess", [digits, name]) if digits.parse_digits(10) is some(number) =>
       :command(:guess(number, parse_name(name)))
     ("guess", _) => fail Refusal.usage("guess 1 Ravi")

@@ -25,6 +25,8 @@ pub type Refusal =
   | not_bending
   | not_your_turn
   | no_such_gap
+  | no_ant
+  | no_turmeric
   | not_guessing
   | no_such_note
   | no_such_player
@@ -55,9 +57,11 @@ pub fn Refusal.message(self) -> Text {
     :places_missing => "Not everyone has named a place yet."
     :morning_under_way => "That will have to wait until this morning is over."
     :nothing_to_write => "You have no note to write just now."
-    :not_bending => "The pattern can be bent once the notes are written, and until dawn."
+    :not_bending => "You can do that once the notes are written, and until dawn."
     :not_your_turn => "It isn't your turn."
     :no_such_gap => "A gap lies between two dots that are side by side, or one above the other."
+    :no_ant => "You have no ant to trace."
+    :no_turmeric => "You've used this morning's pinch of turmeric."
     :not_guessing => "Guessing comes after dawn."
     :no_such_note => "No note has that number."
     :no_such_player => "Nobody on this doorstep has that name."

@@ -94,8 +94,10 @@ fn State.house_of(self, visitor: Visitor) -> House {
   house
 }
 
-pub fn State.act(edit self, visitor: Visitor, command: Command, now: Moment) {
+// Returns the reply that only this visitor gets.
+pub fn State.act(edit self, visitor: Visitor, command: Command, now: Moment) -> Text {
   @apply(visitor.code, @house_of(visitor), visitor.seat, command, now)
+  view.acknowledge(@house_of(visitor).doorstep, visitor.seat, command)
 }
 
 fn State.apply(edit self, code: Str, take house: House, seat: Seat, command: Command, now: Moment) {

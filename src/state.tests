@@ -4,7 +4,7 @@ test "a listener who falls far behind is told so, and then hears the rest in ord
   var state = State {}
   var mina = state.open_doorstep("Mina", "key", now)
   _ = state.catch_up(edit mina)
-  for i in 0..150 { state.act(mina, :say("{i}"), now) }
+  for i in 0..150 { _ = state.act(mina, :say("{i}"), now) }
 
   lines = state.catch_up(edit mina).lines().map(line => copy line)
   expect lines[0].contains("You fell behind")

@@ -37,7 +37,7 @@ pub fn handle_connection(edit connection: listener.Connection) {
 
 // If this can't be saved, the others only see a player who has gone quiet.
 fn step_away(visitor: Visitor) {
-  change((state, tx) => state.act(visitor, :leave, tx.now)) catch _ {}
+  _ = change((state, tx) => state.act(visitor, :leave, tx.now)) catch _ {}
 }
 
 // ## At the gate
@@ -113,10 +113,7 @@ fn converse(edit connection: listener.Connection, edit visitor: Visitor) -> Bool
   connection.send(database.state().catch_up(edit visitor))
   line = next_line(edit connection, visitor) else return false
   match protocol.parse_request(decode(line)) {
-    :command(command) => {
-      change((state, tx) => state.act(visitor, command, tx.now))
-      connection.send(view.acknowledge(command))
-    }
+    :command(command) => connection.send(change((state, tx) => state.act(visitor, command, tx.now)))
     :look => connection.send("{database.state().look(visitor)}\n")
     :help => connection.send("{view.help}\n{view.invitation(visitor.code)}\n")
     :quit => {

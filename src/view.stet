@@ -26,6 +26,7 @@ pub const help = """
     start             begin a morning, once three or more have named a place
     write WORDS       seal your unsigned note
     bend b2 c2        on your turn, change the gap between two dots
+    trace             tint your ant's loop with turmeric, once each morning
     guess 1 Ravi      after dawn, say who you think sent a note
     done              finish guessing
     look              see how things stand
@@ -87,14 +88,21 @@ fn errand(doorstep: Doorstep, morning: Morning, viewer: Seat) -> List<Text> {
   ]
 }
 
-pub fn picture(morning: Morning, ants: [Arc] = []) -> Text {
+pub fn picture(morning: Morning, ants: [Arc] = [], is_tracing: Bool = false) -> Text {
   stops = morning.stops.map((seat, dot) => (dot, seat + 1))
-  drawing.draw(morning.kolam, Marks { stops, ants })
+  tinted: List<Arc> = if is_tracing {
+    ants.flat_map(ant => morning.kolam.loop_through(ant))
+  } else {
+    []
+  }
+
+  drawing.draw(morning.kolam, Marks { stops, ants, tinted })
 }
 
 fn bending(doorstep: Doorstep, morning: Morning, viewer: Seat) -> List<Text> {
   notes = doorstep.post.notes_by(viewer)
-  var lines: List<Text> = ["", picture(morning, notes.map(note => note.ant)), ""]
+  ants = notes.map(note => note.ant)
+  var lines: List<Text> = ["", picture(morning, ants, morning.is_tracing(viewer)), ""]
   for seat, dot in morning.stops {
     lines.push(
       "  {seat + 1}  {dot.name()}  {doorstep.place(seat)}: {label(doorstep.players[seat])}"
@@ -109,6 +117,12 @@ fn bending(doorstep: Doorstep, morning: Morning, viewer: Seat) -> List<Text> {
         "  ",
       )
     )
+  }
+
+  if morning.is_tracing(viewer) {
+    lines.push("  #  Turmeric marks where your ant can go, until the next bend.")
+  } else if morning.has_turmeric(viewer) and not ants.is_empty() {
+    lines.push("     You have one pinch of turmeric to show its loop. Type: trace")
   }
 
   lines + errand(doorstep, morning, viewer) + whose_turn(doorstep, morning, viewer)
@@ -153,9 +167,13 @@ fn guessing(doorstep: Doorstep, round: Round, viewer: Seat) -> List<Text> {
 }
 
 // The answer to a command that isn't announced.
-pub fn acknowledge(command: Command) -> Text {
-  :guess(number, suspect) = command else return ""
-  "Pencilled in: note {number} is from {suspect}. When you've finished, type: done\n"
+pub fn acknowledge(doorstep: Doorstep, viewer: Seat, command: Command) -> Text {
+  match command {
+    :guess(number, name) =>
+      "Pencilled in: note {number} is from {name}. When you've finished, type: done\n"
+    :trace => "{look(doorstep, viewer)}\n"
+    else => ""
+  }
 }
 
 fn label(player: Player) -> Text {
