@@ -14,7 +14,7 @@ pub type Knock =
   | quit
 
 // What a seated player can ask for. Only a command changes anything.
-pub type Request = command(Command) | look | help | quit
+pub type Request = command(Command) | look | notes | help | quit
 
 // Returns the line's first word in lower case, and the rest as it was typed.
 fn split_verb(line: Str) -> (Text, Str) {
@@ -41,6 +41,7 @@ pub fn parse_request(line: Str) -> Request {
   (verb, rest) = split_verb(line)
   match (verb, unicode.words(rest)[..]) {
     ("look" | "", _) => :look
+    ("notes", []) => :notes
     ("help", _) => :help
     ("quit", []) => :quit
     ("say", []) => fail Refusal.usage("say good morning")

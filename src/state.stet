@@ -5,9 +5,10 @@ import server/saved_state
 import server/store
 import ./announcer { News }
 import ./doorstep { Command, Doorstep, Event }
+import ./guessing { Answer }
 import ./refusal { Refusal }
 import ./seat { Seat }
-import ./view
+import ./view { Keepsake }
 import ./words { Name }
 
 const max_doorsteps = 10_000
@@ -15,6 +16,7 @@ const code_size = 8
 const code_letters = "abcdefghjkmnpqrstuvwxyz"  // without i, l and o, which are easily misread
 
 const max_news_kept = 100  // for each doorstep
+const max_keepsakes = 100  // for each player
 
 // Only the hash of a seat's key is saved. Each connection that uses the key begins a new visit,
 // which ends the one before.
@@ -29,6 +31,7 @@ data House {
 pub type State {
   houses: store.Table<Text, House> = store.Table(max_rows: max_doorsteps),
   news: store.Table<(Text, Int), News> = store.Table(),
+  tins: store.Table<(Text, Int), List<Keepsake>> = store.Table(),  // the notes that a seat received
 }
 
 pub State is store.Tables
@@ -119,6 +122,7 @@ fn State.save(edit self, code: Str, take house: House, events: [Event]) {
     @news.insert((code, house.news_count), announcer.announce(house.doorstep, event))
     @news.remove((code, house.news_count - max_news_kept))
     house.news_count += 1
+    if event is :revealed(answers) { @file_keepsakes(code, house.doorstep, answers) }
   }
 
   @houses.put(code, house)
@@ -149,4 +153,26 @@ pub fn State.catch_up(self, edit visitor: Visitor) -> Text {
   visitor.news_heard = house.news_count
   visitor.has_looked = true
   lines
+}
+
+// ## Keepsakes
+// A note may be delivered while its friend is away, so it's kept for them.
+
+fn State.file_keepsakes(edit self, code: Str, doorstep: Doorstep, answers: [Answer]) {
+  for answer in answers {
+    note = answer.note
+    var tin = @tins.get((code, note.friend)) else []
+    tin.push(Keepsake {
+      morning: doorstep.mornings,
+      sender: doorstep.name(note.sender),
+      text: note.text,
+    })
+
+    @tins.put((code, note.friend), copy tin.last_items(max_keepsakes))
+  }
+}
+
+pub fn State.keepsakes(self, visitor: Visitor) -> List<Keepsake> {
+  _ = @house_of(visitor)
+  @tins.get((visitor.code, visitor.seat)) else []
 }

@@ -1,3 +1,6 @@
+import ./grid { Arc, Dot }
+import ./post { Note }
+
 const now = Moment.epoch()
 
 test "a listener who falls far behind is told so, and then hears the rest in order" {
@@ -10,4 +13,19 @@ test "a listener who falls far behind is told so, and then hears the rest in ord
   expect lines[0].contains("You fell behind")
   expect lines[1..] == List.filled_by(100, i => "Mina says: {50 + i}")
   expect state.news.size() == max_news_kept and not state.has_news_for(mina)
+}
+
+test "a tin keeps its owner's latest hundred notes" {
+  var state = State {}
+  mina = state.open_doorstep("Mina", "key", now)
+  ravi = state.join(mina.code, "Ravi", "other key", now)
+  ant = Arc { dot: Dot { row: 0, column: 0 }, corner: :north_east }
+  answers = List.filled_by(101, i => Answer {
+    note: Note { sender: 1, friend: 0, text: "{i}", ant },
+    guessed_by: [],
+  })
+
+  state.save(mina.code, state.house_of(mina), [:revealed(answers)])
+  expect state.keepsakes(mina).map(kept => kept.text) == List.filled_by(100, i => "{i + 1}")
+  expect state.keepsakes(mina)[0].sender == "Ravi" and state.keepsakes(ravi) == []
 }

@@ -6,6 +6,7 @@ import ./guessing { Round }
 import ./morning { Morning }
 import ./prose { listing, wrap }
 import ./seat { Seat }
+import ./words { Message, Name }
 
 pub const greeting = """
        _       _       _
@@ -30,6 +31,7 @@ pub const help = """
     guess 1 Ravi      after dawn, say who you think sent a note
     done              finish guessing
     look              see how things stand
+    notes             read the notes that you've been sent
     say WORDS         talk to the doorstep
     skip              go on without whoever has been silent for two minutes
     wake              join in again, if you were skipped
@@ -153,7 +155,7 @@ fn guessing(doorstep: Doorstep, round: Round, viewer: Seat) -> List<Text> {
     }
 
     lines.push("Note {i + 1}, for {doorstep.name(letter.friend)}{remark}:")
-    lines.push(wrap("\"{letter.text}\"", "    "))
+    lines.push(quote(letter.text))
   }
 
   lines.push(
@@ -175,6 +177,21 @@ pub fn acknowledge(doorstep: Doorstep, viewer: Seat, command: Command) -> Text {
     else => ""
   }
 }
+
+// A note that has been delivered, and whose sender has been named.
+pub data Keepsake { morning: Int, sender: Name, text: Message }
+
+pub fn tin(keepsakes: [Keepsake]) -> Text {
+  if keepsakes.is_empty() {
+    return "Your tin is empty so far. The ants are doing their best."
+  }
+
+  keepsakes
+    .map(kept => "Morning {kept.morning}, from {kept.sender}:\n{quote(kept.text)}")
+    .join("\n")
+}
+
+fn quote(text: Message) -> Text { wrap("\"{text}\"", "    ") }
 
 fn label(player: Player) -> Text {
   if player.is_here { player.name } else { "{player.name} (away)" }
