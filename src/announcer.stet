@@ -31,7 +31,10 @@ pub fn announce(doorstep: Doorstep, event: Event) -> News {
       "Ding ding! {doorstep.name(seat)} brings out the rice flour for morning {doorstep.mornings}."
     )
     :wrote(seat) => aside("{doorstep.name(seat)} folds a note, and an ant carries it off.")
-    :bending_began => headline("Ding ding! The ants are at their posts, and the sky is still dark.")
+    :bending_began => headline(
+      "Ding ding! The ants are at their posts. At dawn each follows its own loop, straight on at every "
+        + "X, and delivers if that loop runs beside its stop. One unbroken line delivers everything."
+    )
     :bent(seat, bend) => headline("{doorstep.name(seat)} {describe(bend)}")
     :turn_passed(seat) => headline("The flour passes to {doorstep.name(seat)}.")
     :dawn(dawn) => News { text: announce_dawn(doorstep, dawn), reprints: true }
@@ -59,7 +62,7 @@ fn announce_dawn(doorstep: Doorstep, dawn: Dawn) -> Text {
     :tour(stops, friends) => announce_tour(doorstep, stops, friends)
   }
 
-  "\n{view.picture(dawn.morning)}\n\n{service.join("\n")}\n"
+  "\n{view.picture(dawn.morning, dawn.ants)}\n\n{service.join("\n")}\n"
 }
 
 fn announce_rides(doorstep: Doorstep, rides: [Ride]) -> List<Text> {
@@ -67,7 +70,7 @@ fn announce_rides(doorstep: Doorstep, rides: [Ride]) -> List<Text> {
     "Ding ding! Dawn. Stand clear of the rice flour for the morning service.",
   ]
   for i, ride in rides {
-    lines.push(wrap("Ant {i + 1}: {route(doorstep, ride)}", "  "))
+    lines.push(wrap("Ant {i + 1}, from {ride.from.name()}: {route(doorstep, ride)}", "  "))
   }
 
   stranded = rides.count(ride => not ride.is_delivery)

@@ -1,18 +1,20 @@
 // The ants' journeys at dawn, as everyone sees them. Nothing here says who wrote a note, what it
 // says, or whom an undelivered one is for.
-import ./grid { Arc }
+import ./grid { Arc, Dot }
 import ./morning { Morning }
 import ./post { Arrivals }
 import ./seat { Seat }
 
 // The stops that an ant calls at, in order. A delivery is made at the last of them.
-pub data Ride { stops: List<Seat>, is_delivery: Bool }
+pub data Ride { from: Dot, stops: List<Seat>, is_delivery: Bool }
 
 pub type Service =
   | rides(List<Ride>)                             // The deliveries come first, in the notes' order.
   | tour(stops: List<Seat>, friends: List<Seat>)  // There's one line, so the ants go together.
 
-pub data Dawn { morning: Morning, service: Service }
+// Where the ants waited is now shown to all. Who bent the line toward which is a clue to the
+// senders.
+pub data Dawn { morning: Morning, ants: List<Arc>, service: Service }
 
 // Returns each stop on an ant's loop once, in the order that the ant first reaches them.
 fn stops_along(morning: Morning, ant: Arc) -> List<Seat> {
@@ -27,21 +29,22 @@ fn stops_along(morning: Morning, ant: Arc) -> List<Seat> {
 }
 
 pub fn watch(morning: Morning, arrivals: Arrivals) -> Dawn {
+  ants = arrivals.notes.map(note => note.ant) + arrivals.stranded
   if morning.kolam.is_one_line() {
     stops = stops_along(morning, morning.kolam.arcs()[0])
-    return Dawn { morning, service: :tour(stops, arrivals.notes.map(note => note.friend)) }
+    return Dawn { morning, ants, service: :tour(stops, arrivals.notes.map(note => note.friend)) }
   }
 
   var rides = List<Ride>()
   for note in arrivals.notes {
     stops = stops_along(morning, note.ant)
     last = stops.find(note.friend) else panic("a delivered note's loop passes its friend")
-    rides.push(Ride { stops: stops[..last + 1], is_delivery: true })
+    rides.push(Ride { from: note.ant.dot, stops: stops[..last + 1], is_delivery: true })
   }
 
   for ant in arrivals.stranded {
-    rides.push(Ride { stops: stops_along(morning, ant), is_delivery: false })
+    rides.push(Ride { from: ant.dot, stops: stops_along(morning, ant), is_delivery: false })
   }
 
-  Dawn { morning, service: :rides(rides) }
+  Dawn { morning, ants, service: :rides(rides) }
 }

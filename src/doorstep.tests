@@ -164,11 +164,11 @@ test "an ant is announced at each stop on its way, and goes no further than its 
   notes = game.doorstep.seats().flat_map(seat => game.doorstep.post.notes_by(seat))
   for _ in 0..5 { game.bend(-1) }
   game.bend_until_dawn(0)
-  Dawn { morning, service } = game.last_dawn()
+  Dawn { morning, service, .. } = game.last_dawn()
   :rides(rides) = service else return
 
   expected = notes.map(note => {
-    var ride = Ride { stops: [], is_delivery: false }
+    var ride = Ride { from: note.ant.dot, stops: [], is_delivery: false }
     for arc in morning.kolam.loop_through(note.ant) {
       seat =
         morning.stops.keys().first_where(seat => morning.stops.get(seat) == arc.dot) else continue
@@ -185,16 +185,17 @@ test "an ant is announced at each stop on its way, and goes no further than its 
 test "the journeys are announced like a tram service" {
   var game = Game(3)
   game.start_and_write()
+  from = Dot { row: 1, column: 2 }
   rides: List<Ride> = [
-    Ride { stops: [2, 0], is_delivery: true },
-    Ride { stops: [1], is_delivery: false },
-    Ride { stops: [], is_delivery: false },
+    Ride { from, stops: [2, 0], is_delivery: true },
+    Ride { from, stops: [1], is_delivery: false },
+    Ride { from, stops: [], is_delivery: false },
   ]
-  event = Event.dawn(Dawn { morning: game.morning(), service: :rides(rides) })
+  event = Event.dawn(Dawn { morning: game.morning(), ants: [], service: :rides(rides) })
   expect announcer.announce(game.doorstep, event).text.trim_end().ends_with("""
-      Ant 1: Tom's Gate, Mina's Gate, a delivery for Mina.
-      Ant 2: Ravi's Gate, and round again.
-      Ant 3: A scenic circle, calling nowhere.
+      Ant 1, from c2: Tom's Gate, Mina's Gate, a delivery for Mina.
+      Ant 2, from c2: Ravi's Gate, and round again.
+      Ant 3, from c2: A scenic circle, calling nowhere.
     We regret the delay to 2 notes. Still sealed, and riding again tomorrow.
     """)
 }

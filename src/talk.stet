@@ -159,6 +159,8 @@ pub fn send_goodbye(socket: net.Conn, reason: listener.EndReason) {
   match reason {
     :full => _ = Net.write(socket, "The street is crowded. Try again in a while.\n")
     :draining => _ = Net.write(socket, "The server is closing. Your doorstep is saved.\n")
-    :idle | :too_long | :stopped(_) | :closed | :aborted => {}
+    :idle => _ = Net.write(socket, "Connect again when you're ready to sit down.\n")
+    :too_long => _ = Net.write(socket, "That line is too long.\n")
+    :stopped(_) | :closed | :aborted => {}
   }
 }

@@ -112,19 +112,16 @@ fn bending(doorstep: Doorstep, morning: Morning, viewer: Seat) -> List<Text> {
   }
 
   for note in notes {
-    spot = "{note.ant.corner.label} of {note.ant.dot.name()}"
+    bound_for = "{doorstep.name(note.friend)} at stop {note.friend + 1}"
     lines.push(
-      wrap(
-        "@  Your ant, {spot}, has a note for {doorstep.name(note.friend)} at stop {note.friend + 1}.",
-        "  ",
-      )
+      "  @  {note.ant.dot.name()}  Your ant ({note.ant.corner.label}) has a note for {bound_for}."
     )
   }
 
   if morning.is_tracing(viewer) {
-    lines.push("  #  Turmeric marks where your ant can go, until the next bend.")
+    lines.push("  #      Turmeric marks where your ant can go, until the next bend.")
   } else if morning.has_turmeric(viewer) and not ants.is_empty() {
-    lines.push("     You have one pinch of turmeric to show its loop. Type: trace")
+    lines.push("         You have one pinch of turmeric to show its loop. Type: trace")
   }
 
   lines + errand(doorstep, morning, viewer) + whose_turn(doorstep, morning, viewer)
