@@ -18,6 +18,7 @@ pub type Refusal =
   | name_taken
   | wrong_key
   | seat_taken_over
+  | swept
   | too_few_players
   | places_missing
   | morning_under_way
@@ -53,6 +54,7 @@ pub fn Refusal.message(self) -> Text {
     :name_taken => "Somebody there has that name already. If it's you, type: return CODE KEY"
     :wrong_key => "That key doesn't fit."
     :seat_taken_over => "You've taken your seat from another connection, so this one is closing."
+    :swept => "This doorstep stood unused for so long that it has been swept."
     :too_few_players => "A morning needs three players on the doorstep."
     :places_missing => "Not everyone has named a place yet."
     :morning_under_way => "That will have to wait until this morning is over."

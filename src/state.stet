@@ -26,10 +26,23 @@ data House {
   doorstep: Doorstep,
   latches: List<Latch> = [],  // one for each seat
   news_count: Int = 0,        // how much has ever been announced, and so the next news's number
+  last_used: Moment,
+}
+
+// A doorstep is kept for at least this long. After that, it's swept only if the street is full.
+fn House.kept_until(self) -> Moment {
+  @last_used + if @doorstep.mornings == 0 { 24h } else { 24h * 365 }
+}
+
+data HouseIndexes { kept_until: store.Index<Moment> }
+
+HouseIndexes is store.Indexes<Text, House> {
+  fn add_keys(edit self, _code: Text, house: House) { @kept_until.add(house.kept_until()) }
 }
 
 pub type State {
-  houses: store.Table<Text, House> = store.Table(max_rows: max_doorsteps),
+  houses: store.Table<Text, House, store.InMemory, HouseIndexes> =
+    store.Table(max_rows: max_doorsteps),
   news: store.Table<(Text, Int), News> = store.Table(),
   tins: store.Table<(Text, Int), List<Keepsake>> = store.Table(),  // the notes that a seat received
 }
@@ -62,10 +75,24 @@ fn State.unused_code(self) -> Text {
   }
 }
 
-pub fn State.open_doorstep(edit self, name: Name, key: Str, now: Moment) -> Visitor {
-  if @houses.size() >= max_doorsteps { fail Refusal.street_full }
+fn State.sweep_one(edit self, now: Moment) {
+  [code] = @houses.all_by(it => it.kept_until).before(now).limit(1).keys()[..]
+    else fail Refusal.street_full
+  @houses.remove(code)
+  for key in @news.all().under(code).keys() { @news.remove(key) }
+  for key in @tins.all().under(code).keys() { @tins.remove(key) }
+}
+
+pub fn State.open_doorstep(
+  edit self,
+  name: Name,
+  key: Str,
+  now: Moment,
+  room: Int = max_doorsteps,
+) -> Visitor {
+  if @houses.size() >= room { @sweep_one(now) }
   code = @unused_code()
-  @houses.insert(code, House { doorstep: Doorstep() })
+  @houses.insert(code, House { doorstep: Doorstep(), last_used: now })
   @join(code, name, key, now)
 }
 
@@ -73,8 +100,8 @@ pub fn State.join(edit self, code: Str, name: Name, key: Str, now: Moment) -> Vi
   var house = @houses.get(code) else fail Refusal.no_such_doorstep
   seat = house.doorstep.join(name, now)
   house.latches.push(Latch { key_hash: sha256.sha256(key) })
-  @save(code, house, [:joined(seat)])
-  Visitor { code, seat, visit: 0, news_heard: @news_count(code) }
+  @save(code, house, [:joined(seat)], now)
+  @admit(code, seat)
 }
 
 pub fn State.come_back(edit self, code: Str, key: Str, now: Moment) -> Visitor {
@@ -83,16 +110,20 @@ pub fn State.come_back(edit self, code: Str, key: Str, now: Moment) -> Visitor {
   seat: Seat =
     house.latches.find_where(latch => latch.key_hash == key_hash) else fail Refusal.wrong_key
   house.latches[seat].visit += 1
-  visit = house.latches[seat].visit
   @apply(code, house, seat, :come_back, now)
-  Visitor { code, seat, visit, news_heard: @news_count(code) }
+  @admit(code, seat)
+}
+
+fn State.admit(self, code: Str, seat: Seat) -> Visitor {
+  house = @houses.get(code) else panic("it has just been saved")
+  Visitor { code, seat, visit: house.latches[seat].visit, news_heard: house.news_count }
 }
 
 // ## Playing
 
 // Everything that a visitor does or sees goes through this check.
 fn State.house_of(self, visitor: Visitor) -> House {
-  house = @houses.get(visitor.code) else panic("a doorstep is never removed")
+  house = @houses.get(visitor.code) else fail Refusal.swept
   if house.latches[visitor.seat].visit != visitor.visit { fail Refusal.seat_taken_over }
   house
 }
@@ -107,7 +138,7 @@ fn State.apply(edit self, code: Str, take house: House, seat: Seat, command: Com
   // Each command has a fresh seed, so nothing that players have seen predicts a secret draw.
   var rng = random.new(Random.bytes(8).load_le64(0))
   events = house.doorstep.act(seat, command, now, edit rng)
-  @save(code, house, events)
+  @save(code, house, events, now)
 }
 
 pub fn State.look(self, visitor: Visitor) -> Text {
@@ -117,7 +148,7 @@ pub fn State.look(self, visitor: Visitor) -> Text {
 // ## News
 
 // The news is saved with the change that it tells of, so everyone hears it in the same order.
-fn State.save(edit self, code: Str, take house: House, events: [Event]) {
+fn State.save(edit self, code: Str, take house: House, events: [Event], now: Moment) {
   for event in events {
     @news.insert((code, house.news_count), announcer.announce(house.doorstep, event))
     @news.remove((code, house.news_count - max_news_kept))
@@ -125,15 +156,13 @@ fn State.save(edit self, code: Str, take house: House, events: [Event]) {
     if event is :revealed(answers) { @file_keepsakes(code, house.doorstep, answers) }
   }
 
+  house.last_used = now
   @houses.put(code, house)
 }
 
-fn State.news_count(self, code: Str) -> Int {
-  @houses.read(code, house => house.news_count) else panic("a doorstep is never removed")
-}
-
+// A doorstep that has been swept away counts as news, so that its visitors find out.
 pub fn State.has_news_for(self, visitor: Visitor) -> Bool {
-  @news_count(visitor.code) != visitor.news_heard
+  @houses.read(visitor.code, house => house.news_count) != visitor.news_heard
 }
 
 // Returns the news that the visitor hasn't heard yet, and then how things stand if that's due.

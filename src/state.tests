@@ -25,7 +25,33 @@ test "a tin keeps its owner's latest hundred notes" {
     guessed_by: [],
   })
 
-  state.save(mina.code, state.house_of(mina), [:revealed(answers)])
+  state.save(mina.code, state.house_of(mina), [:revealed(answers)], now)
   expect state.keepsakes(mina).map(kept => kept.text) == List.filled_by(100, i => "{i + 1}")
   expect state.keepsakes(mina)[0].sender == "Ravi" and state.keepsakes(ravi) == []
+}
+
+test "a full street sweeps an unplayed doorstep after a day, and a played one after a year" {
+  var state = State {}
+  mina = state.open_doorstep("Mina", "key", now)
+  for visitor in [
+    mina,
+    state.join(mina.code, "Ravi", "r", now),
+    state.join(mina.code, "Tom", "t", now),
+  ] {
+    _ = state.act(visitor, :name_place("Home"), now)
+  }
+
+  _ = state.act(mina, :start, now)
+  idler = state.open_doorstep("Idler", "key", now + 1h)
+  expect state.open_doorstep("Zoe", "key", now + 24h, room: 2) fails :street_full
+  zoe = state.open_doorstep("Zoe", "key", now + 26h, room: 2)
+  expect state.has_news_for(idler) and state.news.count_under(idler.code) == 0
+  expect state.look(idler) fails :swept
+
+  _ = state.act(zoe, :say("still here"), now + 24h * 365)
+  expect state.open_doorstep("Anu", "key", now + 24h * 365, room: 2) fails :street_full
+  _ = state.open_doorstep("Anu", "key", now + 24h * 365 + 1s, room: 3)
+  expect state.look(mina) succeeds
+  _ = state.open_doorstep("Ben", "key", now + 24h * 365 + 1s, room: 3)
+  expect state.look(mina) fails :swept
 }

@@ -100,7 +100,7 @@ fn play(edit connection: listener.Connection, edit visitor: Visitor) {
   loop {
     has_quit = converse(edit connection, edit visitor) catch Refusal(reason) {
       connection.send("{reason.message()}\n")
-      reason is :seat_taken_over
+      reason is :seat_taken_over | :swept
     }
 
     if has_quit { return }
