@@ -1,5 +1,6 @@
 import ./announcer
 import ./dawn { Ride }
+import ./view
 
 const names: List<Name> = ["Mina", "Ravi", "Tom", "Zoe", "Anu", "Ben", "Kit", "Lee"]
 
@@ -257,4 +258,96 @@ test "a silent player can be skipped after two minutes, which talking doesn't pr
   expect game.act((other + 1) % 3, :skip) fails :too_soon(120)
   game.act(sleeper, :say("sorry!"))
   expect game.doorstep.present() == [0, 1, 2]
+}
+
+// ## Whole games, against a plain list of notes
+
+data Written { sender: Seat, friend: Seat, text: Message, is_delivered: Bool = false }
+
+// Mostly what the game is waiting for, and now and then something that interrupts it.
+fn Game.pick_move(edit self, serial: Int) -> (Seat, Command) {
+  anyone: Seat = @rng.below(@doorstep.players.size)
+  note = Command.write("<note-{serial}>")
+  if @rng.chance(0.3) {
+    others: List<Command> = [
+      :leave,
+      :come_back,
+      :come_back,
+      :skip,
+      :trace,
+      :start,
+      :guess(1, "Tom"),
+      note,
+    ]
+    return (anyone, others[@rng.below(others.size)])
+  }
+
+  seat = @rng.choice(@doorstep.awaited()) else anyone
+  match @doorstep.phase {
+    :gathering =>
+      (seat, if @doorstep.players[seat].place is none { :name_place("Home") } else { :start })
+    :writing(_) => (seat, note)
+    :bending(morning) => {
+      gap = @rng.choice(morning.kolam.gaps()) else panic("a kolam has gaps")
+      (seat, :bend(gap.first, gap.second))
+    }
+    :guessing(_) => (seat, :finish_guessing)
+  }
+}
+
+test "whatever players do, no note is lost, repeated or shown early" (seed: u32) {
+  set_time_limit(120s)
+  var game = Game(3, seed), written = List<Written>()
+  for serial in 0..120 {
+    if serial % 30 == 29 {
+      _ = game.doorstep.join(names[game.doorstep.players.size], game.now)
+    }
+
+    game.now += 3m
+    game.events = []
+    (seat, command) = game.pick_move(serial)
+    errand = game.doorstep.post.errand_of(seat)
+    riding = game.doorstep.seats().flat_map(writer => game.doorstep.post.notes_by(writer))
+    game.act(seat, command) catch _ { continue }
+
+    if command is :write(text) {
+      written.push(Written { sender: seat, friend: errand else panic("nobody was drawn"), text })
+    }
+
+    for event in game.events {
+      if event is :dawn(Dawn { morning, .. }) {
+        for note in riding {
+          edit model =
+            written.first_where(each => each.text == note.text) else panic("it's made up")
+          line = morning.kolam.loop_through(note.ant)
+          model.is_delivered = line.any(arc => morning.stops.get(model.friend) == arc.dot)
+        }
+      }
+    }
+
+    check_notes(game, written)
+  }
+
+  expect game.doorstep.mornings >= 1
+}
+
+fn check_notes(game: Game, written: [Written]) {
+  doorstep = game.doorstep
+  var shown = game.events.map(event => announcer.announce(doorstep, event).text).join("\n")
+  for seat in doorstep.seats() {
+    shown.add(view.look(doorstep, seat))
+    riding = doorstep.post.notes_by(seat).map(note => (note.friend, note.text))
+    expected = written.filter(note => note.sender == seat and not note.is_delivered)
+    expect riding == expected.map(note => (note.friend, note.text))
+  }
+
+  expect written.all(note => note.sender != note.friend)
+  expect written.all(note => note.is_delivered or not shown.contains(note.text))
+  if game.events.any(event => event is :revealed(_)) { expect doorstep.phase is :gathering }
+
+  // While a player with a stop is here, the morning is always waiting for somebody who's here.
+  if doorstep.morning() is some(morning)
+      and doorstep.present().any(seat => morning.stops.has(seat)) {
+    expect not doorstep.awaited().is_empty()
+  }
 }

@@ -1,7 +1,7 @@
 // These tests run the real main on a simulated network, disk and clock.
 import tasks
 import server/scenarios {
-  close, send_sigterm, set_disk_fault, wait, write_bytes, write_bytes_until,
+  close, power_loss, send_sigterm, set_disk_fault, start, wait, write_bytes, write_bytes_until,
 }
 
 with scenarios
@@ -180,6 +180,65 @@ test "turmeric shows one player their loop, once, and until the next bend" {
     for name in trio { _ = send(name, "bend b2 c2") }
     expect not send("Mina", "look").contains("#")
     expect send("Mina", "trace") == "You've used this morning's pinch of turmeric.\n"
+  })
+}
+
+// Plays the rest of a morning's turns on one gap, which leaves the pattern as it began.
+fn dawdle() {
+  for _ in 0..3 {
+    for name in trio { _ = send(name, "bend b2 c2") }
+  }
+}
+
+test "stranded notes stay sealed through a power cut, and ride again with tomorrow's" {
+  with_server(() => {
+    ways_back = gather_and_write()
+    dawdle()
+    for name in trio { expect not receive(name).contains("thinks the world") }
+
+    power_loss()
+    start([])
+    for i, name in trio {
+      close(name)
+      expect send(name, ways_back[i]).ends_with("When everyone is here, type: start\n")
+    }
+
+    expect send("Tom", "start").contains("morning 2")
+    for name in trio { _ = send(name, "write Still true.") }
+    for name in trio {
+      _ = receive(name)
+      expect send(name, "look").count("Your ant") == 2
+    }
+  })
+}
+
+test "a restart leaves the pattern, the ants and the turn as they were" {
+  with_server(() => {
+    ways_back = gather_and_write()
+    before = trio.map(name => send(name, "look"))
+    send_sigterm()
+    start([])
+    for i, name in trio {
+      close(name)
+      expect send(name, ways_back[i]).ends_with(before[i])
+    }
+  })
+}
+
+test "whatever fails, a note that was announced is kept, and none is kept by halves" {
+  with_server(() => {
+    ways_back = gather()
+    _ = send("Mina", "start")
+    reply = simulate(() => send_and_linger("Mina", "write Be well."))
+
+    is_unwritten = send_and_linger("again", ways_back[0]).contains("Your secret friend is")
+    expect not (is_unwritten and reply.contains("Mina folds a note"))
+    for i in 1..3 {
+      _ = send_and_linger("again {i}", "{ways_back[i]}\nwrite You too.")
+    }
+
+    _ = send("again", "write Be well, again.")
+    expect send("again", "look").count("Your ant") == 1
   })
 }
 
