@@ -3,7 +3,7 @@
 // Two lines meet in every gap. Either they cross, and each goes on around the other dot, or they
 // are a pair of curves, and each stays with its own dot. On a side with no neighbor, a line curves.
 import server/store
-import ./grid { Arc, Dot, Gap, Side, Step }
+import ./grid { Arc, Corner, Dot, Gap, Side, Step }
 
 pub type Kolam { pub readonly dots: List<Dot>, crossings: Set<Gap> = Set() }
 
@@ -46,6 +46,9 @@ pub fn Kolam.across(self, dot: Dot, side: Side) -> Dot? {
 
 // Where an ant goes next.
 pub fn Kolam.step_after(self, step: Step) -> Step {
+  // A line never strays from the kolam's own dots.
+  claim if @dots.has(step.arc.dot) { @dots.has(result.arc.dot) }
+
   (side, corner) = grid.ahead(step.arc.corner, step.is_clockwise)
   dot = @across(step.arc.dot, side)
     else return Step { ..step, arc: Arc { dot: step.arc.dot, corner } }
@@ -153,9 +156,24 @@ pub fn Kolam.loops(self) -> List<List<Arc>> {
   loops
 }
 
+spec fn Kolam.is_covered_by(self, steps: [Step]) -> Bool {
+  every dot in @dots {
+    every corner: Corner {
+      any step in steps { step.arc == Arc { dot, corner } }
+    }
+  }
+}
+
 // Whether one unbroken line goes all the way around every dot.
 pub fn Kolam.is_one_line(self) -> Bool {
-  dot = @dots.first() else return false
-  line = @loop_through(Arc { dot, corner: :north_east })
-  @arcs().all(arc => line.has(arc))
+  claim if result {
+    any steps: List<Step> { @is_loop(steps) and @is_covered_by(steps) }
+  }
+
+  first = @dots.first() else return false
+  line = @loop_from(Step { arc: Arc { dot: first, corner: :north_east }, is_clockwise: true })
+  is_covered =
+    @dots.all(dot => Corner.all.all(corner => line.any(step => step.arc == Arc { dot, corner })))
+  prove if is_covered { @is_loop(line) and @is_covered_by(line) }
+  is_covered
 }

@@ -65,6 +65,13 @@ fn draw_friends(players: [Seat], edit rng: Rng) -> List<Seat> {
 pub fn Post.hand_out_errands(edit self, players: [Seat], edit rng: Rng) {
   claim @sealed == old @sealed
 
+  // Each player who hasn't the morning off is given a friend who is playing.
+  claim every writer in players {
+    if @sealed.count(note => note.sender == writer) < max_riding { @errands.has(writer) }
+  }
+
+  claim every writer, friend in @errands { players.has(writer) and players.has(friend) }
+
   friends = draw_friends(players, edit rng)
   @errands = Map()
   for i, writer in players {
