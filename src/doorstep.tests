@@ -139,6 +139,7 @@ test "the turns of a player who's away go to the others, and never to a latecome
 test "a morning that everyone has left goes on when one of them is back" {
   var game = Game(3)
   game.start_and_write()
+  if each(false, true) { _ = game.doorstep.join("Latecomer", game.now) }
   for seat in 0..3 { game.act(seat, :leave) }
   game.act(1, :come_back)
   expect game.doorstep.awaited() == [1] and game.morning().turns_left == 6

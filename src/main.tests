@@ -242,6 +242,16 @@ test "whatever fails, a note that was announced is kept, and none is kept by hal
   })
 }
 
+test "one address can't fill the street" {
+  with_server(() => {
+    for i in 0..60 {
+      expect send("c{i}", "new Mina").contains("Friends can join you")
+    }
+
+    expect send("one more", "new Mina").contains("You've swept a lot of doorsteps.")
+  })
+}
+
 test "a player is told when a command couldn't be saved" {
   with_server(() => {
     set_disk_fault(:full)

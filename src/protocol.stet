@@ -80,3 +80,7 @@ expect parse_request("bend a2 B2")
   == :command(:bend(Dot { row: 1, column: 0 }, Dot { row: 1, column: 1 }))
 
 expect parse_request("bend a2 b99999999999999999999") fails :usage(_)
+expect parse_request("guess 2 ravi") == :command(:guess(2, "ravi"))
+expect parse_request("guess Ravi") fails :usage(_)
+expect parse_request("place {"x".repeat(41)}") fails :bad_place
+expect parse_request("write {"x".repeat(301)}") fails :bad_message
