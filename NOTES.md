@@ -20,3 +20,30 @@
 5. Nobody is told that a note is mine until the guessing is over.
 6. Only the player whose turn it is can change the pattern, and only by one gap.
 7. Nobody is asked to write to themself, and nobody is left out of the draw.
+
+## Other rules that a player would notice
+- A gap has two states. Its pair of curves always keeps each line with its own dot.
+- A turn can't be passed.
+- The layout, the stops' dots, the prompt and the first player are drawn afresh each morning. A place
+  keeps its name until its player changes it, which they can't do between the start and dawn.
+- A morning starts with two or three more loops than players, so it takes more bends than there are
+  players to make one line, and there's at least one turn to spare.
+- An ant starts on a loop that misses its stop, if there is one, wherever its sender's stop is.
+- Everyone writes a new note each morning, even with an old one riding. The exception is a player
+  with ten still riding, and the friend that they drew gets no new note that morning.
+- Dawn shows where every ant waited, and the stops that it passed, but not whom a stranded one is for.
+- Nobody guesses their own note. A guess can be changed until the senders are named.
+- A player who quits, is cut off or is skipped is away, and nothing waits for them. Their turns go to
+  the others, even if fewer than three are left. If they're back before dawn, they can still write.
+- A player who's away still has a stop, and notes are delivered to it. `notes` keeps their last 100.
+- Somebody who joins during a morning can talk and guess, and plays from the next one.
+- A seat is never given up, even if its key is lost. Using a key closes its earlier connection.
+- After a restart, everything is as it was. A player who hasn't returned can be skipped.
+- A name is one word of up to 20 characters, a place has up to 40, and a note or a remark up to 300.
+  Names that differ only in case or in invisible characters are the same name.
+- A player whose client stops reading for over 100 announcements misses the older ones, and is told.
+- A client that has no seat is disconnected after 20 lines, ten silent minutes, a wrong key or a
+  line of over 2,048 bytes.
+- An address can open 60 doorsteps an hour, and the server holds 10,000. Only when it's full, a new
+  one replaces one that has been unused for a year, or for a day if it never had a morning. That is
+  the one way in which a sealed note can be lost.
