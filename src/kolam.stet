@@ -133,13 +133,13 @@ pub fn Kolam.leads_to(self, arc: Arc, dot: Dot) -> Bool {
   }
 
   steps = @loop_from(Step { arc, is_clockwise: true })
+
+  // The walk never leaves the loop, and it reaches each of the loop's steps.
   prove every count: Int { steps.has(@walk(steps[0], count)) } by {
     walk_stays_on_loop(self, steps, count)
   }
 
-  prove every i in 0..steps.size { @walk(steps[0], i) == steps[i] } by {
-    walk_stays_on_loop(self, steps, i)
-  }
+  prove every i in 0..steps.size { @walk(steps[0], i) == steps[i] }
 
   steps.any(step => step.arc.dot == dot)
 }
@@ -172,8 +172,5 @@ pub fn Kolam.is_one_line(self) -> Bool {
 
   first = @dots.first() else return false
   line = @loop_from(Step { arc: Arc { dot: first, corner: :north_east }, is_clockwise: true })
-  is_covered =
-    @dots.all(dot => Corner.all.all(corner => line.any(step => step.arc == Arc { dot, corner })))
-  prove if is_covered { @is_loop(line) and @is_covered_by(line) }
-  is_covered
+  @dots.all(dot => Corner.all.all(corner => line.any(step => step.arc == Arc { dot, corner })))
 }

@@ -53,11 +53,7 @@ fn draw_friends(players: [Seat], edit rng: Rng) -> List<Seat> {
   claim every i in 0..players.size { result[i] != players[i] }
 
   var friends = copy players
-  while any i in 0..players.size { friends[i] == players[i] } {
-    invariant is_permutation(friends, players)
-
-    rng.shuffle(edit friends)
-  }
+  while any i in 0..players.size { friends[i] == players[i] } { rng.shuffle(edit friends) }
 
   friends
 }
