@@ -66,8 +66,8 @@ in its own number of turns. That a pattern is always found is only tested.
 
 ## What's only tested
 
-- The printed picture: that it matches the loops, and that no line touches a dot. test/mornings.py
-  plays the built server by following the characters, on 24 full doorsteps at once.
+- That an ant's step is the one that the picture shows, and that no printed line touches a dot.
+  test/mornings.py plays the built server by following the characters, on 24 full doorsteps at once.
 - That nothing printed holds an undelivered note's words, in random games with players coming and
   going.
 - The announced journeys, the scoring of guesses, skipping, keys and the limits.

@@ -56,6 +56,12 @@ pub fn Dot.beside(self, side: Side) -> Dot? {
 
 // Returns none unless the dots are side by side.
 pub fn gap_between(a: Dot, b: Dot) -> Gap? {
+  // It's the same gap in whichever order its dots are named.
+  claim if result is some(gap) {
+    gap.first == Dot { row: min(a.row, b.row), column: min(a.column, b.column) }
+      and gap.second == Dot { row: max(a.row, b.row), column: max(a.column, b.column) }
+  }
+
   match (b.row - a.row, b.column - a.column) {
     (0, 1) | (1, 0) => Gap { first: a, second: b }
     (0, -1) | (-1, 0) => Gap { first: b, second: a }

@@ -14,6 +14,9 @@ pub fn Kolam.new(take dots: List<Dot>) -> Kolam { Kolam { dots } }
 
 // Returns none unless both are dots of this kolam, and side by side.
 pub fn Kolam.gap_between(self, a: Dot, b: Dot) -> Gap? {
+  claim (result is not none)
+    == (@dots.has(a) and @dots.has(b) and (a.row - b.row).abs() + (a.column - b.column).abs() == 1)
+
   if @dots.has(a) and @dots.has(b) { grid.gap_between(a, b) } else { none }
 }
 
