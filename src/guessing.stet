@@ -14,12 +14,24 @@ pub type Round {
 
 pub Round is store.Row
 
-pub fn Round.new(take notes: List<Note>) -> Round { Round { notes } }
+pub fn Round.new(take notes: List<Note>) -> Round {
+  claim result.notes == old notes and result.guesses.is_empty() and result.finished.is_empty()
+
+  Round { notes }
+}
 
 // A note as one player sees it.
 pub data Letter { friend: Seat, text: Message, is_mine: Bool, my_guess: Seat? }
 
 pub fn Round.letters(self, viewer: Seat) -> List<Letter> {
+  // A player is handed every delivered note, with their own latest guess at it.
+  claim result.size == @notes.size
+  claim every i, letter in result {
+    letter.friend == @notes[i].friend
+      and letter.text == @notes[i].text
+      and letter.my_guess == @guesses.get((viewer, i))
+  }
+
   List.filled_by(@notes.size, i => Letter {
     friend: @notes[i].friend,
     text: @notes[i].text,
@@ -46,7 +58,16 @@ pub fn Round.guess(edit self, guesser: Seat, number: Int, suspect: Seat) {
     == (1 <= number <= @notes.size
       and @notes[number - 1].sender != guesser
       and @notes[number - 1].friend != suspect)
-  claim @notes == old @notes
+  claim if fails { identical(self, old self) }
+
+  // The guess is kept, in place of that player's earlier one at that note. Nothing else changes.
+  claim identical(self, Round { ..old self, guesses: @guesses })
+  claim if succeeds {
+    every key: (Seat, Int) {
+      @guesses.get(key)
+        == if key.0 == guesser and key.1 == number - 1 { suspect } else { (old @guesses).get(key) }
+    }
+  }
 
   if not (1 <= number <= @notes.size) { fail Refusal.no_such_note }
   note = @notes[number - 1]
@@ -58,6 +79,13 @@ pub fn Round.guess(edit self, guesser: Seat, number: Int, suspect: Seat) {
 // A player has to say that they've finished. If it followed from their guesses, one who had written
 // the only note would give that away by finishing at once.
 pub fn Round.finish(edit self, seat: Seat) {
+  // A player finishes only for themself, and their guesses stand.
+  claim fails == (old @finished).has(seat)
+  claim identical(self, Round { ..old self, finished: @finished })
+  claim every other: Seat {
+    @finished.has(other) == (other == seat or (old @finished).has(other))
+  }
+
   if not @finished.add(seat) { fail Refusal.already_done }
 }
 
@@ -66,6 +94,15 @@ pub data Answer { note: Note, guessed_by: List<Seat> }
 pub fn Round.reveal(self, present: [Seat]) -> List<Answer>? {
   // The senders are named once everyone who's there has finished, and not before.
   claim (result is not none) == (present.size > 0 and every seat in present { @finished.has(seat) })
+
+  // **The real senders** are named, and a player is credited just if they last guessed that sender.
+  claim if result is some(answers) {
+    answers.map(answer => answer.note) == @notes and every i, answer in answers {
+      every seat: Seat {
+        answer.guessed_by.has(seat) == (@guesses.get((seat, i)) == answer.note.sender)
+      }
+    }
+  }
 
   if present.is_empty() or not present.all(seat => @finished.has(seat)) { return none }
   List.filled_by(@notes.size, i => Answer { note: @notes[i], guessed_by: @right_guessers(i) })
