@@ -21,8 +21,12 @@ pub type Post {
   errands: Map<Seat, Seat> = Map(),  // the friend of each player who has yet to write
   sealed: List<Note> = [],
 }
-  // Nobody is asked to write to themself.
+  // Nobody is asked to write to themself, and no two are asked to write to the same friend.
   claim every writer, friend in @errands { writer != friend }
+  // allow(slow-guard): there are at most eight errands
+  claim every writer, friend in @errands {
+    every other, other_friend in @errands { other == writer or other_friend != friend }
+  }
 
 pub Post is store.Row
 
@@ -58,19 +62,37 @@ fn draw_friends(players: [Seat], edit rng: Rng) -> List<Seat> {
   friends
 }
 
+pub spec fn Post.has_morning_off(self, writer: Seat) -> Bool {
+  @sealed.count(note => note.sender == writer) >= 10
+}
+
 pub fn Post.hand_out_errands(edit self, players: [Seat], edit rng: Rng) {
+  proved require players.all_distinct(player => player)
   claim @sealed == old @sealed
 
-  // Each player who hasn't the morning off is given a friend who is playing.
-  claim every writer in players {
-    if @sealed.count(note => note.sender == writer) < max_riding { @errands.has(writer) }
-  }
-
+  // Each player who hasn't the morning off is given a friend who is playing, and nobody else is.
+  claim every writer in players { @errands.has(writer) == not @has_morning_off(writer) }
   claim every writer, friend in @errands { players.has(writer) and players.has(friend) }
 
+  // **Nobody is left out.** Unless somebody has the morning off, each player is somebody's friend.
+  claim if every writer in players { not @has_morning_off(writer) } {
+    every friend in players {
+      any writer in players { @errands.get(writer) == friend }
+    }
+  }
+
   friends = draw_friends(players, edit rng)
+  proof permutation_distinct(friends, players, player => player)
   @errands = Map()
   for i, writer in players {
+    invariant every other, friend in @errands {
+      any j in 0..i { other == players[j] and friend == friends[j] }
+    }
+
+    invariant every j in 0..i {
+      @has_morning_off(players[j]) or @errands.get(players[j]) == friends[j]
+    }
+
     if @sealed.count(note => note.sender == writer) < max_riding { @errands[writer] = friends[i] }
   }
 }
