@@ -18,9 +18,24 @@ pub data Dawn { morning: Morning, ants: List<Arc>, service: Service }
 
 // Returns each stop on an ant's loop once, in the order that the ant first reaches them.
 fn stops_along(morning: Morning, ant: Arc) -> List<Seat> {
+  claim every seat: Seat {
+    result.has(seat) == (morning.stops.get(seat) is some(dot) and morning.kolam.leads_to(ant, dot))
+  }
+
   var stops = List<Seat>()
-  for arc in morning.kolam.loop_through(ant) {
+  line = morning.kolam.loop_through(ant)
+  for i, arc in line {
+    invariant every seat: Seat {
+      stops.has(seat) == any j in 0..i { morning.stops.get(seat) == line[j].dot }
+    }
+
+    spec before = stops
     for seat, dot in morning.stops {
+      invariant every other: Seat {
+        stops.has(other)
+          == (before.has(other) or (morning.stops.get(other) == arc.dot and not _rest.has(other)))
+      }
+
       if dot == arc.dot { stops.push_unique(seat) }
     }
   }
@@ -29,6 +44,16 @@ fn stops_along(morning: Morning, ant: Arc) -> List<Seat> {
 }
 
 pub fn watch(morning: Morning, arrivals: Arrivals) -> Dawn {
+  claim identical(result.morning, morning)
+
+  // **The tour.** The ants go together just when there's one line, and they call at every stop.
+  claim (result.service is :tour(_, _)) == morning.kolam.is_unbroken()
+  claim if result.service is :tour(stops, friends) {
+    friends == arrivals.notes.map(note => note.friend) and every seat, dot in morning.stops {
+      if morning.kolam.dots.has(dot) { stops.has(seat) }
+    }
+  }
+
   ants = arrivals.notes.map(note => note.ant) + arrivals.stranded
   if morning.kolam.is_one_line() {
     stops = stops_along(morning, morning.kolam.arcs()[0])

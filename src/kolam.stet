@@ -2,6 +2,8 @@
 //
 // Two lines meet in every gap. Either they cross, and each goes on around the other dot, or they
 // are a pair of curves, and each stays with its own dot. On a side with no neighbor, a line curves.
+part proofs/kolam
+
 import server/store
 import ./grid { Arc, Corner, Dot, Gap, Side, Step }
 
@@ -26,7 +28,11 @@ pub fn Kolam.gaps(self) -> List<Gap> {
   )
 }
 
-pub fn Kolam.arcs(self) -> List<Arc> { @dots.flat_map(dot => dot.arcs()) }
+pub fn Kolam.arcs(self) -> List<Arc> {
+  claim every arc in result { @dots.has(arc.dot) }
+
+  @dots.flat_map(dot => dot.arcs())
+}
 
 pub fn Kolam.is_crossing(self, gap: Gap) -> Bool { @crossings.has(gap) }
 
@@ -111,6 +117,11 @@ pub fn Kolam.loop_from(self, start: Step) -> List<Step> {
 
 // Returns the arcs of the loop that this arc is part of.
 pub fn Kolam.loop_through(self, arc: Arc) -> List<Arc> {
+  claim every dot: Dot { result.any(each => each.dot == dot) == @leads_to(arc, dot) }
+  claim if @dots.has(arc.dot) {
+    every each in result { @dots.has(each.dot) }
+  }
+
   @loop_from(Step { arc, is_clockwise: true }).map(step => step.arc)
 }
 
@@ -135,7 +146,14 @@ pub fn Kolam.leads_to(self, arc: Arc, dot: Dot) -> Bool {
     @walk(Step { arc, is_clockwise: true }, count).arc.dot == dot
   }
 
+  // One unbroken line leads from anywhere on the kolam to every dot.
+  claim if @is_unbroken() and @dots.has(arc.dot) and @dots.has(dot) { result }
+
   steps = @loop_from(Step { arc, is_clockwise: true })
+  proof one_line_from_anywhere(self, steps)
+  prove if @is_covered_by(steps) and @dots.has(dot) {
+    passes(steps, Arc { dot, corner: :north_east })
+  }
 
   // The walk never leaves the loop, and it reaches each of the loop's steps.
   prove every count: Int { steps.has(@walk(steps[0], count)) } by {
@@ -159,21 +177,28 @@ pub fn Kolam.loops(self) -> List<List<Arc>> {
   loops
 }
 
+spec fn passes(steps: [Step], arc: Arc) -> Bool {
+  any step in steps { step.arc == arc }
+}
+
 spec fn Kolam.is_covered_by(self, steps: [Step]) -> Bool {
   every dot in @dots {
-    every corner: Corner {
-      any step in steps { step.arc == Arc { dot, corner } }
-    }
+    every corner: Corner { passes(steps, Arc { dot, corner }) }
   }
 }
 
 // Whether one unbroken line goes all the way around every dot.
+pub spec fn Kolam.is_unbroken(self) -> Bool {
+  @dots.size > 0 and any steps: List<Step> { @is_loop(steps) and @is_covered_by(steps) }
+}
+
 pub fn Kolam.is_one_line(self) -> Bool {
-  claim if result {
-    any steps: List<Step> { @is_loop(steps) and @is_covered_by(steps) }
-  }
+  claim never panics
+  claim terminates
+  claim result == @is_unbroken()
 
   first = @dots.first() else return false
   line = @loop_from(Step { arc: Arc { dot: first, corner: :north_east }, is_clockwise: true })
+  proof one_line_from_anywhere(self, line)
   @dots.all(dot => Corner.all.all(corner => line.any(step => step.arc == Arc { dot, corner })))
 }

@@ -58,7 +58,11 @@ pub fn Morning.new(company: Company, residents: [Seat], first: Seat, edit rng: R
 }
 
 // Dawn comes early once there's one line, so that nobody has to spend a turn breaking it.
-pub fn Morning.is_over(self) -> Bool { @turns_left == 0 or @kolam.is_one_line() }
+pub fn Morning.is_over(self) -> Bool {
+  claim result == (@turns_left == 0 or @kolam.is_unbroken())
+
+  @turns_left == 0 or @kolam.is_one_line()
+}
 
 // What a turn did.
 pub data Bend { gap: Gap, is_crossing: Bool, loops_before: Int, loops_after: Int }
