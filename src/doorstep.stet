@@ -55,6 +55,11 @@ pub type Doorstep {
   pub readonly post: Post = Post(),
   last_move: Moment = Moment.epoch(),
 } where players.size <= max_players
+  // **Every sealed note rides,** on each morning until it's delivered.
+  claim match @phase {
+    :writing(morning) | :bending(morning) => @post.is_riding_on(morning.kolam, morning.stops)
+    :gathering | :guessing(_) => true
+  }
 
 pub Doorstep is store.Row
 

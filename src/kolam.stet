@@ -166,6 +166,10 @@ pub fn Kolam.leads_to(self, arc: Arc, dot: Dot) -> Bool {
 }
 
 pub fn Kolam.loops(self) -> List<List<Arc>> {
+  claim every arcs in result {
+    every arc in arcs { @dots.has(arc.dot) }
+  }
+
   var loops = List<List<Arc>>(), seen = Set<Arc>()
   for arc in @arcs() {
     if seen.has(arc) { continue }

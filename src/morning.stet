@@ -32,6 +32,9 @@ pub type Morning {
   pub readonly turn: Seat,
   traced_at: Map<Seat, Int> = Map(),  // the turns that were left when a player used their turmeric
 }
+  // Every stop is one of the kolam's dots.
+  // allow(slow-guard): there are at most eight stops
+  claim every _, dot in @stops { @kolam.dots.has(dot) }
 
 pub Morning is store.Row
 

@@ -32,6 +32,11 @@ pub Post is store.Row
 
 pub fn Post.new() -> Post { Post {} }
 
+// Whether every sealed note has an ant on this pattern, and a stop to go to.
+pub fn Post.is_riding_on(self, kolam: Kolam, stops: Stops) -> Bool {
+  @sealed.all(note => kolam.dots.has(note.ant.dot) and stops.has(note.friend))
+}
+
 // ## What a player may know
 
 pub fn Post.errand_of(self, writer: Seat) -> Seat? { @errands.get(writer) }
@@ -100,6 +105,8 @@ pub fn Post.hand_out_errands(edit self, players: [Seat], edit rng: Rng) {
 // Picks a spot whose loop misses the stop, if there is one. It doesn't depend on who wrote the
 // note, so the ant's journey can't give them away.
 fn starting_spot(kolam: Kolam, stop: Dot, edit rng: Rng) -> Arc {
+  claim kolam.dots.has(result.dot)
+
   astray = kolam.loops().filter(arcs => not arcs.any(arc => arc.dot == stop)).flat_map(arcs => arcs)
   rng.choice(astray) else rng.choice(kolam.arcs()) else panic("a kolam has dots")
 }
@@ -128,6 +135,8 @@ pub fn Post.write(
       and not @errands.has(writer)
   }
 
+  claim if (old self).is_riding_on(kolam, stops) { @is_riding_on(kolam, stops) }
+
   friend = @errands.swap_remove(writer) else fail Refusal.nothing_to_write
   ant = starting_spot(kolam, stop_of(stops, friend), edit rng)
   @sealed.push(Note { sender: writer, friend, text, ant })
@@ -138,6 +147,7 @@ pub fn Post.ride_again(edit self, kolam: Kolam, stops: Stops, edit rng: Rng) {
   // **Nothing is lost overnight.** Each note keeps its words, its sender and its friend.
   claim @sealed.size == (old @sealed).size
   claim every i, note in @sealed { note == Note { ..(old @sealed)[i], ant: note.ant } }
+  claim @is_riding_on(kolam, stops)
 
   for edit note in @sealed {
     note.ant = starting_spot(kolam, stop_of(stops, note.friend), edit rng)
@@ -161,6 +171,13 @@ pub fn Post.deliver(edit self, kolam: Kolam, stops: Stops, edit rng: Rng) -> Arr
   // No note is lost, or both delivered and kept.
   claim result.notes.size + @sealed.size == (old @sealed).size
   claim every note in old @sealed { result.notes.has(note) != @sealed.has(note) }
+
+  // One unbroken line delivers every note that's riding on it.
+  claim if kolam.is_unbroken()
+      and (old self).is_riding_on(kolam, stops)
+      and every _, dot in stops { kolam.dots.has(dot) } {
+    @sealed.is_empty()
+  }
 
   proof permutation_partition(
     @sealed,
