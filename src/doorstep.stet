@@ -1,8 +1,10 @@
 // One doorstep: its players, and the rules of their mornings. Nothing here waits or prints.
+part promises, proofs/doorstep
+
 import random { Rng }
 import server/store
 import ./dawn { Dawn }
-import ./grid { Dot }
+import ./grid { Dot, Gap }
 import ./guessing { Answer, Round }
 import ./morning { Bend, Morning }
 import ./post { Post }
@@ -73,7 +75,16 @@ pub fn Doorstep.place(self, seat: Seat) -> Place {
   @players[seat].place else panic("this is only asked about a player who has had a stop")
 }
 
-pub fn Doorstep.seats(self) -> List<Seat> { List.filled_by(@players.size, i => Seat(i)) }
+pub fn Doorstep.seats(self) -> List<Seat> {
+  claim every seat: Seat { result.has(seat) == (seat < @players.size) }
+
+  seats = List.filled_by(@players.size, i => Seat(i))
+  prove every seat: Seat {
+    if seat < @players.size { seats[seat] == seat }
+  }
+
+  seats
+}
 
 pub fn Doorstep.seat_named(self, name: Str) -> Seat? {
   try @players.find_where(player => words.is_same_name(player.name, name))
@@ -96,7 +107,11 @@ pub fn Doorstep.morning(self) -> Morning? {
   }
 }
 
-pub fn Doorstep.present(self) -> List<Seat> { @seats().filter(seat => @players[seat].is_here) }
+pub fn Doorstep.present(self) -> List<Seat> {
+  claim every seat: Seat { result.has(seat) == @is_present(seat) }
+
+  @seats().filter(seat => @players[seat].is_here)
+}
 
 // The players whom the game is waiting for. It never waits for one who's away.
 pub fn Doorstep.awaited(self) -> List<Seat> {
@@ -124,6 +139,11 @@ pub fn Doorstep.act(
   now: Moment,
   edit rng: Rng,
 ) -> List<Event> {
+  claim if succeeds { ends_with_any_climax(result) }
+  claim if succeeds { keeps_turns(old self, seat, command, self, result) }
+  claim if succeeds { starts_within_reach(old self, command, self, result) }
+  claim if succeeds { dawn_is_on_time(command, self, result) }
+
   var events = List<Event>()
 
   // A player who was skipped is still connected, and wakes up by doing anything.
@@ -133,7 +153,17 @@ pub fn Doorstep.act(
   }
 
   if @carry_out(seat, command, now, edit rng) is some(event) { events.push(event) }
-  while @move_on(edit rng) is some(event) { events.push(event) }
+  while @move_on(edit rng) is some(event) {
+    invariant ends_with_any_climax(events)
+    invariant if events.last() is some(:dawn(_) | :revealed(_)) { @is_at_rest() }
+    invariant keeps_turns(old self, seat, command, self, events)
+    invariant starts_within_reach(old self, command, self, events)
+    invariant if dawn_in(events) is some(dawn) { is_due(dawn) and @morning() is none }
+    invariant command is :leave or @is_present(seat)
+
+    events.push(event)
+  }
+
   if events.any(event => event is not :said(_, _)) { @last_move = now }
   events
 }
@@ -145,6 +175,13 @@ fn Doorstep.carry_out(
   now: Moment,
   edit rng: Rng,
 ) -> Event? {
+  claim if succeeds { result is not some(:dawn(_) | :revealed(_)) }
+  claim if succeeds { keeps_turns(old self, seat, command, self, []) }
+  claim if succeeds { starts_within_reach(old self, command, self, []) }
+  claim if succeeds and (command is :come_back or (old self).is_present(seat)) {
+    command is :leave or @is_present(seat)
+  }
+
   match command {
     :say(message) => :said(seat, message)
     :leave => {
@@ -227,6 +264,27 @@ fn Doorstep.start(edit self, edit rng: Rng) {
 // Takes the morning's next step, unless it's waiting for somebody. An empty doorstep stays as it
 // is.
 fn Doorstep.move_on(edit self, edit rng: Rng) -> Event? {
+  claim @players == old @players
+  claim if result is none { identical(self, old self) }
+  claim if (old self).is_at_rest() { result is none }
+  claim if result is some(:dawn(_) | :revealed(_)) { @is_at_rest() }
+  claim if result is some(:dawn(dawn)) {
+    is_due(dawn)
+      and @morning() is none
+      and (old self).morning() is some(was)
+      and identical(was, dawn.morning)
+  } else if (old self).morning() is some(was) {
+    @morning() is some(now)
+      and stands_still(was, now)
+      and (now.turn == was.turn or not @is_present(was.turn))
+  } else {
+    @morning() is none
+  }
+
+  claim if result is none and @phase is :bending(morning) and morning.is_over() {
+    every seat: Seat { not @is_present(seat) }
+  }
+
   present = @present()
   if present.is_empty() or not @awaited().is_empty() { return none }
   match @phase {

@@ -97,6 +97,16 @@ pub fn Morning.pass_turn(edit self, present: [Seat]) -> Bool {
   // No turn is lost when a player is away.
   claim identical(self, Morning { ..old self, turn: @turn })
 
+  // It goes to one who can play, and passes over nobody else who could.
+  spec from = old @turn
+  claim result == any seat in present { @stops.has(seat) }
+  claim if result { present.has(@turn) and @stops.has(@turn) } else { @turn == from }
+  claim every seat in present {
+    if @stops.has(seat) {
+      (@turn - from - 1).floor_mod(max_players) <= (seat - from - 1).floor_mod(max_players)
+    }
+  }
+
   for distance in 1..=max_players {
     seat: Seat = (@turn + distance) % max_players
     if present.has(seat) and @stops.has(seat) {
