@@ -7,7 +7,7 @@ import ./dawn { Dawn }
 import ./grid { Dot, Gap }
 import ./guessing { Answer, Round }
 import ./morning { Bend, Morning }
-import ./post { Post }
+import ./post { copies, Note, Post }
 import ./puzzle { Company }
 import ./refusal { Refusal }
 import ./seat { max_players, Seat }
@@ -91,6 +91,9 @@ pub fn Doorstep.seat_named(self, name: Str) -> Seat? {
 }
 
 pub fn Doorstep.join(edit self, name: Name, now: Moment) -> Seat {
+  // A newcomer changes nothing about the morning or its notes.
+  claim identical(@phase, old @phase) and identical(@post, old @post)
+
   if @seat_named(name) is not none { fail Refusal.name_taken }
   seat = Seat.of(@players.size) else fail Refusal.doorstep_full
   @players.push(Player { name })
@@ -139,10 +142,16 @@ pub fn Doorstep.act(
   now: Moment,
   edit rng: Rng,
 ) -> List<Event> {
+  claim @players.map(player => player.name) == (old @players).map(player => player.name)
   claim if succeeds { ends_with_any_climax(result) }
   claim if succeeds { keeps_turns(old self, seat, command, self, result) }
   claim if succeeds { starts_within_reach(old self, command, self, result) }
   claim if succeeds { dawn_is_on_time(command, self, result) }
+  claim if succeeds { loses_no_note(old self, seat, command, self, result) }
+  claim if succeeds { opens_notes_on_arrival(old self, command, self, result) }
+  claim if succeeds {
+    names_senders_when_done(old self, seat, command, self, result)
+  }
 
   var events = List<Event>()
 
@@ -159,6 +168,9 @@ pub fn Doorstep.act(
     invariant keeps_turns(old self, seat, command, self, events)
     invariant starts_within_reach(old self, command, self, events)
     invariant if dawn_in(events) is some(dawn) { is_due(dawn) and @morning() is none }
+    invariant loses_no_note(old self, seat, command, self, events)
+    invariant opens_notes_on_arrival(old self, command, self, events)
+    invariant names_senders_when_done(old self, seat, command, self, events)
     invariant command is :leave or @is_present(seat)
 
     events.push(event)
@@ -178,6 +190,9 @@ fn Doorstep.carry_out(
   claim if succeeds { result is not some(:dawn(_) | :revealed(_)) }
   claim if succeeds { keeps_turns(old self, seat, command, self, []) }
   claim if succeeds { starts_within_reach(old self, command, self, []) }
+  claim if succeeds { loses_no_note(old self, seat, command, self, []) }
+  claim if succeeds { opens_notes_on_arrival(old self, command, self, []) }
+  claim if succeeds { names_senders_when_done(old self, seat, command, self, []) }
   claim if succeeds and (command is :come_back or (old self).is_present(seat)) {
     command is :leave or @is_present(seat)
   }
@@ -279,6 +294,25 @@ fn Doorstep.move_on(edit self, edit rng: Rng) -> Event? {
       and (now.turn == was.turn or not @is_present(was.turn))
   } else {
     @morning() is none
+  }
+
+  claim match result {
+    some(:dawn(dawn)) => is_settled_by(dawn, self)
+      and (every note: Note {
+        copies(note, @post.riding()) + copies(note, @delivered())
+          == copies(note, (old @post).riding())
+      })
+      and every note in (old @post).riding() { @post.riding().has(note) or @delivered().has(note) }
+    some(:revealed(answers)) => identical(@post, old @post)
+      and @phase is :gathering
+      and old @phase is :guessing(round)
+      and answers.map(answer => answer.note) == round.delivered()
+      and every seat: Seat {
+        if @is_present(seat) { round.finished.has(seat) }
+      }
+    else => identical(@post, old @post)
+      and (old @phase is not :guessing(_) or result is none)
+      and (@phase is not :guessing(_) or result is none)
   }
 
   claim if result is none and @phase is :bending(morning) and morning.is_over() {

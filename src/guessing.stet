@@ -20,6 +20,8 @@ pub fn Round.new(take notes: List<Note>) -> Round {
   Round { notes }
 }
 
+pub spec fn Round.delivered(self) -> [Note] { @notes }
+
 // A note as one player sees it.
 pub data Letter { friend: Seat, text: Message, is_mine: Bool, my_guess: Seat? }
 

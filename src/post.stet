@@ -14,6 +14,13 @@ pub const max_riding = 10
 // `ant` is where the note's ant waits for dawn.
 pub data Note { sender: Seat, friend: Seat, text: Message, ant: Arc }
 
+// How many of these have the note's sender, friend and words, wherever their ants are.
+pub spec fn copies(note: Note, notes: [Note]) -> Int {
+  notes.count(
+    each => each.sender == note.sender and each.friend == note.friend and each.text == note.text
+  )
+}
+
 // Each player's place on this morning's pattern.
 pub type Stops = Map<Seat, Dot>
 
@@ -31,6 +38,8 @@ pub type Post {
 pub Post is store.Row
 
 pub fn Post.new() -> Post { Post {} }
+
+pub spec fn Post.riding(self) -> [Note] { @sealed }
 
 // Whether every sealed note has an ant on this pattern, and a stop to go to.
 pub fn Post.is_riding_on(self, kolam: Kolam, stops: Stops) -> Bool {
@@ -147,6 +156,7 @@ pub fn Post.ride_again(edit self, kolam: Kolam, stops: Stops, edit rng: Rng) {
   // **Nothing is lost overnight.** Each note keeps its words, its sender and its friend.
   claim @sealed.size == (old @sealed).size
   claim every i, note in @sealed { note == Note { ..(old @sealed)[i], ant: note.ant } }
+  claim every note: Note { copies(note, @sealed) == copies(note, old @sealed) }
   claim @is_riding_on(kolam, stops)
 
   for edit note in @sealed {
@@ -171,6 +181,9 @@ pub fn Post.deliver(edit self, kolam: Kolam, stops: Stops, edit rng: Rng) -> Arr
   // No note is lost, or both delivered and kept.
   claim result.notes.size + @sealed.size == (old @sealed).size
   claim every note in old @sealed { result.notes.has(note) != @sealed.has(note) }
+  claim every note: Note {
+    copies(note, result.notes) + copies(note, @sealed) == copies(note, old @sealed)
+  }
 
   // One unbroken line delivers every note that's riding on it.
   claim if kolam.is_unbroken()

@@ -80,3 +80,95 @@ spec fn is_due(dawn: Dawn) -> Bool {
   (dawn.morning.turns_left == 0 or dawn.morning.kolam.is_unbroken())
     and (dawn.service is :tour(_, _)) == dawn.morning.kolam.is_unbroken()
 }
+
+// ## Notes
+
+// The notes that have been read out, and whose senders are still to be named.
+pub spec fn Doorstep.delivered(self) -> [Note] {
+  if @phase is :guessing(round) { round.delivered() } else { [] }
+}
+
+pub spec fn Doorstep.copies_held(self, note: Note) -> Int {
+  copies(note, @post.riding()) + copies(note, @delivered())
+}
+
+pub spec fn answers_in(events: [Event]) -> [Answer] {
+  if events.last() is some(:revealed(answers)) { answers } else { [] }
+}
+
+// **No note is lost, repeated or made up.** Each comes from a `write` to the sender's secret
+// friend, and the doorstep holds it until its sender is named.
+spec fn loses_no_note(
+  before: Doorstep,
+  seat: Seat,
+  command: Command,
+  after: Doorstep,
+  events: [Event],
+) -> Bool {
+  every note: Note {
+    after.copies_held(note) + copies(note, answers_in(events).map(answer => answer.note))
+      == before.copies_held(note) + if writes(before, seat, command, note) { 1 } else { 0 }
+  }
+}
+
+pub spec fn writes(before: Doorstep, seat: Seat, command: Command, note: Note) -> Bool {
+  command is :write(text)
+    and note.text == text
+    and note.sender == seat
+    and before.post.errand_of(seat) == note.friend
+}
+
+// **Delivery.** A note is only opened by a dawn at which its ant reaches its stop. Only the start
+// of a new morning moves an ant.
+spec fn opens_notes_on_arrival(
+  before: Doorstep,
+  command: Command,
+  after: Doorstep,
+  events: [Event],
+) -> Bool {
+  ants_stay = command is :start or every note in before.post.riding() {
+    after.post.riding().has(note) or (dawn_in(events) is not none and after.delivered().has(note))
+  }
+
+  dawn = dawn_in(events)
+    else return ants_stay and (after.phase is not :guessing(_) or before.phase is :guessing(_))
+  ants_stay and is_settled_by(dawn, after)
+}
+
+// The notes that arrived are open and the rest are sealed. After the tour, none is left.
+spec fn is_settled_by(dawn: Dawn, after: Doorstep) -> Bool {
+  (every note in after.delivered() { reaches_friend(note, dawn.morning) })
+    and (every note in after.post.riding() { not reaches_friend(note, dawn.morning) })
+    and (dawn.service is :rides(_) or after.post.riding().is_empty())
+}
+
+spec fn reaches_friend(note: Note, morning: Morning) -> Bool {
+  morning.stops.get(note.friend) is some(stop) and morning.kolam.leads_to(note.ant, stop)
+}
+
+// **Unsigned.** The guessing goes on until everyone who's there has said for themself that they're
+// done. Only then are senders named, and just those of the delivered notes.
+spec fn names_senders_when_done(
+  before: Doorstep,
+  seat: Seat,
+  command: Command,
+  after: Doorstep,
+  events: [Event],
+) -> Bool {
+  :guessing(round) = before.phase else return events.last() is not some(:revealed(_))
+  if events.last() is some(:revealed(answers)) {
+    after.phase is :gathering
+      and answers.map(answer => answer.note) == round.delivered()
+      and (any other: Seat { after.is_present(other) })
+      and every other: Seat {
+        if after.is_present(other) {
+          round.finished.has(other) or (other == seat and command is :finish_guessing)
+        }
+      }
+  } else {
+    after.phase is :guessing(now) and now.delivered() == round.delivered() and every other: Seat {
+      now.finished.has(other)
+        == (round.finished.has(other) or (other == seat and command is :finish_guessing))
+    }
+  }
+}
