@@ -3,7 +3,7 @@
 part of doorstep
 
 // Dawn, or the naming of the senders, is the last thing that a command brings about.
-spec fn ends_with_any_climax(events: [Event]) -> Bool {
+pub spec fn ends_with_any_climax(events: [Event]) -> Bool {
   every i, event in events { i == events.size - 1 or event is not :dawn(_) | :revealed(_) }
 }
 
@@ -111,7 +111,7 @@ spec fn loses_no_note(
   }
 }
 
-pub spec fn writes(before: Doorstep, seat: Seat, command: Command, note: Note) -> Bool {
+spec fn writes(before: Doorstep, seat: Seat, command: Command, note: Note) -> Bool {
   command is :write(text)
     and note.text == text
     and note.sender == seat

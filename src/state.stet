@@ -1,4 +1,6 @@
 // What's saved: every doorstep on the street, and what has lately been announced on it.
+part keeping
+
 import random
 import sha256
 import server/saved_state
@@ -6,6 +8,7 @@ import server/store
 import ./announcer { News }
 import ./doorstep { Command, Doorstep, Event }
 import ./guessing { Answer }
+import ./post { copies, Note }
 import ./refusal { Refusal }
 import ./seat { Seat }
 import ./view { Keepsake }
@@ -50,7 +53,12 @@ pub type State {
 pub State is store.Tables
 
 pub State is saved_state.Stored {
-  fn rules(_before: State, _after: State, edit _tx: saved_state.Tx) {}
+  // This is proved of every change that the server can make, and costs nothing as it runs.
+  fn rules(before: State, after: State, edit tx: saved_state.Tx) {
+    if not tx.skips_proof {
+      proved require every code: Text { keeps_notes(before, after, code, tx.now) }
+    }
+  }
 }
 
 pub const database = saved_state.Database<State>.new()
@@ -68,6 +76,8 @@ pub type Visitor {
 
 // A doorstep's code is its invitation, so it mustn't be guessable.
 fn State.unused_code(self) -> Text {
+  claim @houses.row(result) is none
+
   loop {
     var code = ""
     for _ in 0..code_size { code.push(code_letters[Random.below(code_letters.size)]) }
@@ -76,6 +86,12 @@ fn State.unused_code(self) -> Text {
 }
 
 fn State.sweep_one(edit self, now: Moment) {
+  claim if succeeds {
+    every code: Text {
+      is_swept(old self, self, code, now) or is_untouched(old self, self, code)
+    }
+  }
+
   [code] = @houses.all_by(it => it.kept_until).before(now).limit(1).keys()[..]
     else fail Refusal.street_full
   @houses.remove(code)
@@ -90,8 +106,8 @@ pub fn State.open_doorstep(
   now: Moment,
   room: Int = max_doorsteps,
 ) -> Visitor {
-  if @houses.size() >= room { @sweep_one(now) }
   code = @unused_code()
+  if @houses.size() >= room { @sweep_one(now) }
   @houses.insert(code, House { doorstep: Doorstep(), last_used: now })
   @join(code, name, key, now)
 }
@@ -130,11 +146,22 @@ fn State.house_of(self, visitor: Visitor) -> House {
 
 // Returns the reply that only this visitor gets.
 pub fn State.act(edit self, visitor: Visitor, command: Command, now: Moment) -> Text {
+  claim if succeeds and command is :write(text) {
+    is_saved(old self, self, visitor.code, visitor.seat, text)
+  }
+
   @apply(visitor.code, @house_of(visitor), visitor.seat, command, now)
   view.acknowledge(@house_of(visitor).doorstep, visitor.seat, command)
 }
 
 fn State.apply(edit self, code: Str, take house: House, seat: Seat, command: Command, now: Moment) {
+  proved require @houses.row(code) is some(saved) and identical(saved.doorstep, house.doorstep)
+  claim if succeeds {
+    every each: Text { keeps_notes(old self, self, each, now) }
+  }
+
+  claim if succeeds and command is :write(text) { is_saved(old self, self, code, seat, text) }
+
   // Each command has a fresh seed, so nothing that players have seen predicts a secret draw.
   var rng = random.new(Random.bytes(8).load_le64(0))
   events = house.doorstep.act(seat, command, now, edit rng)
@@ -149,7 +176,26 @@ pub fn State.look(self, visitor: Visitor) -> Text {
 
 // The news is saved with the change that it tells of, so everyone hears it in the same order.
 fn State.save(edit self, code: Str, take house: House, events: [Event], now: Moment) {
-  for event in events {
+  proved require doorstep.ends_with_any_climax(events)
+  claim @houses.row(code) is some(saved) and identical(saved.doorstep, (old house).doorstep)
+  claim every other: Text { other == code or is_untouched(old self, self, other) }
+  claim tins_gain(
+    old self,
+    self,
+    code,
+    (old house).doorstep,
+    doorstep.answers_in(events).map(answer => answer.note),
+  )
+
+  for i, event in events {
+    invariant identical(house.doorstep, (old house).doorstep) and identical(@houses, old @houses)
+    invariant if i == events.size and events.last() is some(:revealed(answers)) {
+      tins_gain(old self, self, code, house.doorstep, answers.map(answer => answer.note))
+        and every other: Text { other == code or is_untouched(old self, self, other) }
+    } else {
+      identical(@tins, old @tins)
+    }
+
     @news.insert((code, house.news_count), announcer.announce(house.doorstep, event))
     @news.remove((code, house.news_count - max_news_kept))
     house.news_count += 1
@@ -188,7 +234,15 @@ pub fn State.catch_up(self, edit visitor: Visitor) -> Text {
 // A note may be delivered while its friend is away, so it's kept for them.
 
 fn State.file_keepsakes(edit self, code: Str, doorstep: Doorstep, answers: [Answer]) {
-  for answer in answers {
+  claim identical(@houses, old @houses)
+  claim tins_gain(old self, self, code, doorstep, answers.map(answer => answer.note))
+  claim every other: Text { other == code or is_untouched(old self, self, other) }
+
+  for i, answer in answers {
+    invariant identical(@houses, old @houses)
+    invariant tins_gain(old self, self, code, doorstep, answers[..i].map(each => each.note))
+    invariant every other: Text { other == code or is_untouched(old self, self, other) }
+
     note = answer.note
     var tin = @tins.get((code, note.friend)) else []
     tin.push(Keepsake {
@@ -202,6 +256,9 @@ fn State.file_keepsakes(edit self, code: Str, doorstep: Doorstep, answers: [Answ
 }
 
 pub fn State.keepsakes(self, visitor: Visitor) -> List<Keepsake> {
+  // A player is handed their own tin, and nobody else's.
+  claim if succeeds { result == @tin(visitor.code, visitor.seat) }
+
   _ = @house_of(visitor)
   @tins.get((visitor.code, visitor.seat)) else []
 }
