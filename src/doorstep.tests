@@ -2,7 +2,7 @@ import ./announcer
 import ./dawn { Ride }
 import ./view
 
-const names: List<Name> = ["Mina", "Ravi", "Tom", "Zoe", "Anu", "Ben", "Kit", "Lee"]
+pub const names: List<Name> = ["Mina", "Ravi", "Tom", "Zoe", "Anu", "Ben", "Kit", "Lee"]
 
 // A doorstep, and all that has happened on it.
 type Game { doorstep: Doorstep, rng: Rng, now: Moment = Moment.epoch(), events: List<Event> = [] }
@@ -266,10 +266,10 @@ test "a silent player can be skipped after two minutes, which talking doesn't pr
 data Written { sender: Seat, friend: Seat, text: Message, is_delivered: Bool = false }
 
 // Mostly what the game is waiting for, and now and then something that interrupts it.
-fn Game.pick_move(edit self, serial: Int) -> (Seat, Command) {
-  anyone: Seat = @rng.below(@doorstep.players.size)
+pub fn pick_move(doorstep: Doorstep, serial: Int, edit rng: Rng) -> (Seat, Command) {
+  anyone: Seat = rng.below(doorstep.players.size)
   note = Command.write("<note-{serial}>")
-  if @rng.chance(0.3) {
+  if rng.chance(0.3) {
     others: List<Command> = [
       :leave,
       :come_back,
@@ -280,16 +280,16 @@ fn Game.pick_move(edit self, serial: Int) -> (Seat, Command) {
       :guess(1, "Tom"),
       note,
     ]
-    return (anyone, others[@rng.below(others.size)])
+    return (anyone, others[rng.below(others.size)])
   }
 
-  seat = @rng.choice(@doorstep.awaited()) else anyone
-  match @doorstep.phase {
+  seat = rng.choice(doorstep.awaited()) else anyone
+  match doorstep.phase {
     :gathering =>
-      (seat, if @doorstep.players[seat].place is none { :name_place("Home") } else { :start })
+      (seat, if doorstep.players[seat].place is none { :name_place("Home") } else { :start })
     :writing(_) => (seat, note)
     :bending(morning) => {
-      gap = @rng.choice(morning.kolam.gaps()) else panic("a kolam has gaps")
+      gap = rng.choice(morning.kolam.gaps()) else panic("a kolam has gaps")
       (seat, :bend(gap.first, gap.second))
     }
     :guessing(_) => (seat, :finish_guessing)
@@ -306,7 +306,7 @@ test "whatever players do, no note is lost, repeated or shown early" (seed: u32)
 
     game.now += 3m
     game.events = []
-    (seat, command) = game.pick_move(serial)
+    (seat, command) = pick_move(game.doorstep, serial, edit game.rng)
     errand = game.doorstep.post.errand_of(seat)
     riding = game.doorstep.seats().flat_map(writer => game.doorstep.post.notes_by(writer))
     game.act(seat, command) catch _ { continue }
@@ -351,4 +351,21 @@ fn check_notes(game: Game, written: [Written]) {
       and doorstep.present().any(seat => morning.stops.has(seat)) {
     expect not doorstep.awaited().is_empty()
   }
+}
+
+// ## For tests of privacy
+
+// Who is to write to whom, and every note whose sender hasn't been named.
+pub data Secrets { post: post.Contents, delivered: List<Note> }
+
+pub fn secrets_of(doorstep: Doorstep) -> Secrets {
+  Secrets {
+    post: post.contents_of(doorstep.post),
+    delivered: if doorstep.phase is :guessing(round) { guessing.notes_in(round) } else { [] },
+  }
+}
+
+pub fn plant(edit doorstep: Doorstep, secrets: Secrets) {
+  post.plant(edit doorstep.post, secrets.post)
+  if edit doorstep.phase is :guessing(round) { guessing.plant(edit round, secrets.delivered) }
 }

@@ -1,5 +1,17 @@
 import ./puzzle
 
+// All that a Post keeps private, for tests that put other secrets in its place.
+pub data Contents { errands: Map<Seat, Seat>, sealed: List<Note> }
+
+pub fn contents_of(post: Post) -> Contents {
+  Contents { errands: post.errands, sealed: post.sealed }
+}
+
+pub fn plant(edit post: Post, contents: Contents) {
+  post.errands = contents.errands
+  post.sealed = contents.sealed
+}
+
 fn stops_on(kolam: Kolam, players: [Seat]) -> Stops {
   Map.of(players, seat => (seat, kolam.dots[seat]))
 }

@@ -3,6 +3,16 @@ import ./post { Note }
 
 const now = Moment.epoch()
 
+pub fn empty_state() -> State { State {} }
+
+pub fn doorstep_of(state: State, visitor: Visitor) -> Doorstep { state.house_of(visitor).doorstep }
+
+pub fn plant(edit state: State, visitor: Visitor, secrets: doorstep.Secrets) {
+  var house = state.house_of(visitor)
+  doorstep.plant(edit house.doorstep, secrets)
+  state.houses.put(visitor.code, house)
+}
+
 test "a listener who falls far behind is told so, and then hears the rest in order" {
   var state = State {}
   var mina = state.open_doorstep("Mina", "key", now)

@@ -1,0 +1,173 @@
+// Plays each game twice over: once as it is, and once in a twin whose secrets are all different.
+// One player, the viewer, has to be sent the very same characters by both.
+import clock { FakeRandom }
+import random { Rng }
+import ./doorstep { Command, Doorstep, names, pick_move, Secrets, secrets_of }
+import ./morning { Morning }
+import ./post { Note }
+import ./puzzle
+import ./refusal { Refusal }
+import ./seat { Seat }
+import ./state { doorstep_of, empty_state, State, Visitor }
+import ./view
+import ./words { max_message_size, Message }
+
+type World { state: State, visitors: List<Visitor> }
+
+fn World.new(player_count: Int) -> World {
+  var state = empty_state()
+  var visitors: List<Visitor> = [state.open_doorstep(names[0], "key", Moment.epoch())]
+  for name in names[1..player_count] {
+    visitors.push(state.join(visitors[0].code, name, "key", Moment.epoch()))
+  }
+
+  World { state, visitors }
+}
+
+fn World.doorstep(self) -> Doorstep { doorstep_of(@state, @visitors[0]) }
+
+// With the same seed, both worlds have the same luck.
+data Move { seat: Seat, command: Command, now: Moment, seed: u64 }
+
+type Reply = accepted(Text) | refused(Refusal)
+
+fn World.after(self, move: Move) -> (World, Reply) {
+  var next = copy self
+  with Random = FakeRandom { seed: move.seed } {
+    reply = next.state.act(@visitors[move.seat], move.command, move.now) catch Refusal(reason) {
+      return (copy self, :refused(reason))
+    }
+
+    (next, :accepted(reply))
+  }
+}
+
+// The news, and the answers to `look` and `notes`.
+fn World.read_all(edit self, viewer: Seat) -> Text {
+  news = @state.catch_up(edit @visitors[viewer])
+  "{news}\n{@state.look(@visitors[viewer])}\n{view.tin(@state.keepsakes(@visitors[viewer]))}"
+}
+
+// ## Other secrets
+
+fn other_words(edit rng: Rng) -> Message { "x".repeat(rng.between(1, max_message_size)) }
+
+fn pick(seats: [Seat], edit rng: Rng) -> Seat { rng.choice(seats) else panic("there's no seat") }
+
+// Returns secrets that the viewer mustn't be able to tell from the real ones, either before the
+// command or after it. Only what the command itself makes public is left as it is.
+fn disguise(
+  before: Doorstep,
+  command: Command,
+  after: Doorstep,
+  viewer: Seat,
+  edit rng: Rng,
+) -> Secrets {
+  var secrets = secrets_of(before)
+  others = before.seats().filter(seat => seat != viewer)
+  friends = before.morning()?.stops.keys()
+    else before.seats().filter(seat => before.players[seat].place is not none)
+  for writer in secrets.post.errands.keys() {
+    if writer != viewer {
+      secrets.post.errands[writer] = pick(friends.filter(seat => seat != writer), edit rng)
+    }
+  }
+
+  still_sealed = secrets_of(after).post.sealed.map(note => note.text)
+  last_pattern = pattern_at_dawn(before, command, after)
+  for edit note in secrets.post.sealed {
+    if note.sender == viewer { continue }
+
+    // The start of a morning shows who has so many notes riding that they have it off.
+    if command is not :start { note.sender = pick(others, edit rng) }
+    if not still_sealed.has(note.text) { continue }
+    note.text = other_words(edit rng)
+    note.friend = pick(friends.filter(friend => not passes(last_pattern, note, friend)), edit rng)
+  }
+
+  if after.phase is :guessing(_) {
+    for edit note in secrets.delivered {
+      if note.sender != viewer { note.sender = pick(others, edit rng) }
+    }
+  }
+
+  secrets
+}
+
+// Returns none unless the command brought dawn.
+fn pattern_at_dawn(before: Doorstep, command: Command, after: Doorstep) -> Morning? {
+  var morning = try before.morning()
+  if after.morning() is not none { return none }
+  :bend(a, b) = command else panic("only a bend brings dawn")
+  _ = morning.bend(morning.turn, a, b) catch _ { panic("that bend was accepted") }
+  morning
+}
+
+fn passes(dawn: Morning?, note: Note, friend: Seat) -> Bool {
+  dawn is some(morning)
+    and morning.stops.get(friend) is some(stop)
+    and morning.kolam.leads_to(note.ant, stop)
+}
+
+// ## Games
+
+// Half of the bends join two loops, so that some notes are delivered and some mornings end in a
+// tour.
+fn next_move(doorstep: Doorstep, serial: Int, edit rng: Rng) -> Move {
+  (seat, command) = pick_move(doorstep, serial, edit rng)
+  var move = Move { seat, command, now: Moment.epoch() + 70s * serial, seed: rng.next() }
+  if command is :bend(_, _) and doorstep.morning() is some(morning) and rng.chance(0.6) {
+    loop_count = morning.kolam.loops().size
+    gap = morning.kolam.gaps()
+        .first_where(gap => puzzle.after_bends(morning.kolam, [gap]).loops().size < loop_count)
+      else panic("some bend always joins")
+    move.command = :bend(gap.first, gap.second)
+  }
+
+  move
+}
+
+// What a viewer might try in order to learn something from the answer.
+fn probes(doorstep: Doorstep, serial: Int) -> List<Command> {
+  guesses = List.filled_by(
+    secrets_of(doorstep).delivered.size + 1,
+    i => Command.guess(i + 1, names[serial % doorstep.players.size]),
+  )
+  [:write("Be well."), :trace, :skip, :finish_guessing, :name_place("Elsewhere"), :start] + guesses
+}
+
+test "nothing that a player is sent depends on another's secrets" (seed: u32) {
+  set_time_limit(120s)
+  var rng = random.new(seed), real = World(rng.between(3, 5)), twin = copy real
+  viewer: Seat = rng.below(real.visitors.size)
+  for serial in 0..80 {
+    before = real.doorstep()
+    move = next_move(before, serial, edit rng)
+    (real_next, reply) = real.after(move)
+
+    // The twin keeps its own news, tins and all else, so a secret that's copied there is noticed.
+    secrets = disguise(before, move.command, real_next.doorstep(), viewer, edit rng)
+    state.plant(edit twin.state, twin.visitors[0], secrets)
+    for command in probes(before, serial) {
+      probe = Move { ..move, seat: viewer, command }
+      expect twin.after(probe).1 == real.after(probe).1
+    }
+
+    var twin_move = copy move
+    if move.seat != viewer and move.command is :write(_) {
+      twin_move.command = :write(other_words(edit rng))
+    }
+
+    (twin_next, twin_reply) = twin.after(twin_move)
+    if move.seat == viewer { expect twin_reply == reply }
+
+    // Another player can't guess at their own note, or trace with no ant. The viewer doesn't see
+    // them try.
+    if [reply, twin_reply].any(each => each is :refused(:own_note | :no_ant)) { continue }
+    real = real_next
+    twin = twin_next
+    expect twin.read_all(viewer) == real.read_all(viewer)
+  }
+
+  expect real.doorstep().mornings >= 1
+}
