@@ -1,4 +1,5 @@
 // These tests run the real main on a simulated network, disk and clock.
+import clock { FakeRandom }
 import tasks
 import server/scenarios {
   close, power_loss, send_sigterm, set_disk_fault, start, wait, write_bytes, write_bytes_until,
@@ -210,6 +211,48 @@ test "stranded notes stay sealed through a power cut, and ride again with tomorr
       expect send(name, "look").count("Your ant") == 2
     }
   })
+}
+
+fn main_with_fixed_luck() -> u8 {
+  with Random = FakeRandom.new() { main() }
+}
+
+// Returns all that Ravi is sent over two mornings on which Mina's notes are stranded.
+fn ravis_mornings(minas_note: Str) -> Text {
+  var heard = ""
+  scenarios.run(main_with_fixed_luck, settings: ["--listen", "127.0.0.1:8090"], () => {
+    _ = gather()
+    for _ in 0..2 {
+      _ = send("Mina", "start")
+      for name in trio {
+        reply = send(name, "write {if name == "Mina" { minas_note } else { "Be well." }}")
+        if name == "Ravi" { heard.add(reply) }
+      }
+
+      for line in [
+        "look", "notes", "help", "trace", "guess 1 Mina", "done", "write More.", "skip",
+      ] {
+        heard.add(send("Ravi", line))
+      }
+
+      for _ in 0..3 {
+        for name in trio {
+          reply = send(name, "bend b2 c2")
+          if name == "Ravi" { heard.add(reply) }
+        }
+      }
+
+      heard.add(send("Ravi", "notes"))
+    }
+  })
+
+  heard
+}
+
+test "a connection is sent the same bytes whatever another's sealed note says" {
+  heard = ravis_mornings("Hi.")
+  expect heard.contains("We regret the delay to 6 notes.")
+  expect heard == ravis_mornings("\u{1f41c}".repeat(300))
 }
 
 test "a restart leaves the pattern, the ants and the turn as they were" {

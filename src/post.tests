@@ -90,3 +90,37 @@ test "the order of the deliveries isn't the order of writing" {
 
   expect orders.size == 6
 }
+
+test "the order of the stranded ants isn't the order of writing" {
+  var rng = random.new(1)
+  kolam = Kolam(grid.dots_in("ooo"))
+  sealed = List.filled_by(3, i => Note {
+    sender: i,
+    friend: (i + 1) % 3,
+    text: "hello",
+    ant: Arc { dot: kolam.dots[i], corner: :north_east },
+  })
+
+  orders = List.filled_by(60, _ => {
+    var post = Post { sealed }
+    post.deliver(kolam, stops_on(kolam, [0, 1, 2]), edit rng).stranded
+  })
+
+  expect Set.of(orders).size == 6
+}
+
+test "where an ant starts doesn't depend on who wrote its note, or on what it says" (seed: u32) {
+  var layout_rng = random.new(seed)
+  kolam = puzzle.lay_out(4, edit layout_rng).kolam
+  stops = stops_on(kolam, [0, 1, 2, 3])
+  notes: List<(Seat, Message)> = [(1, "hello"), (2, "hello"), (3, "hello from far away")]
+  spots = notes.map(((writer, text)) => {
+    var rng = random.new(seed), post = Post { errands: Map.of_pairs([(writer, Seat(0))]) }
+    post.write(writer, text, kolam, stops, edit rng)
+    today = post.sealed[0].ant
+    post.ride_again(kolam, stops, edit rng)
+    (today, post.sealed[0].ant)
+  })
+
+  expect spots[1] == spots[0] and spots[2] == spots[0]
+}
