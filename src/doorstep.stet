@@ -117,13 +117,15 @@ pub fn Doorstep.present(self) -> List<Seat> {
 }
 
 // The players whom the game is waiting for. It never waits for one who's away.
-pub fn Doorstep.awaited(self) -> List<Seat> {
-  @present().filter(seat => match @phase {
+pub fn Doorstep.awaited(self) -> List<Seat> { @present().filter(seat => @holds_up(seat)) }
+
+fn Doorstep.holds_up(self, seat: Seat) -> Bool {
+  match @phase {
     :gathering => @players[seat].place is none
     :writing(_) => @post.errand_of(seat) is not none
     :bending(morning) => morning.turn == seat and not morning.is_over()
     :guessing(round) => not round.finished.has(seat)
-  })
+  }
 }
 
 pub fn Doorstep.start_refusal(self) -> Refusal? {

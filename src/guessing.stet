@@ -42,15 +42,22 @@ pub fn Round.letters(self, viewer: Seat) -> List<Letter> {
   })
 }
 
+// The same notes were read out, and the viewer has written and guessed the same in both. Any of the
+// others may have written the rest, and guessed anything.
+pub spec fn Round.is_alike(self, other: Round, viewer: Seat) -> Bool {
+  identical(@finished, other.finished)
+    and @notes.size == other.notes.size
+    and every i, note in @notes {
+      note.friend == other.notes[i].friend
+        and note.text == other.notes[i].text
+        and (note.sender == viewer) == (other.notes[i].sender == viewer)
+        and @guesses.get((viewer, i)) == other.guesses.get((viewer, i))
+    }
+}
+
 // **Unsigned.** Whichever of the others wrote a note, a player sees the same letter.
 pub proof fn senders_are_hidden(round: Round, other: Round, viewer: Seat) {
-  require identical(round.guesses, other.guesses), round.notes.size == other.notes.size
-  require every i, note in round.notes {
-    note.friend == other.notes[i].friend
-      and note.text == other.notes[i].text
-      and (note.sender == viewer) == (other.notes[i].sender == viewer)
-  }
-
+  require round.is_alike(other, viewer)
   claim round.letters(viewer) == other.letters(viewer)
 }
 

@@ -48,6 +48,15 @@ pub fn Post.is_riding_on(self, kolam: Kolam, stops: Stops) -> Bool {
 
 // ## What a player may know
 
+// The viewer has the same friend and the same notes in both, and the same players have yet to
+// write. The others' friends and sealed notes may be anything at all.
+pub spec fn Post.is_alike(self, other: Post, viewer: Seat) -> Bool {
+  @errands.get(viewer) == other.errands.get(viewer)
+    and @sealed.filter(note => note.sender == viewer)
+      == other.sealed.filter(note => note.sender == viewer)
+    and every writer: Seat { @errands.has(writer) == other.errands.has(writer) }
+}
+
 pub fn Post.errand_of(self, writer: Seat) -> Seat? { @errands.get(writer) }
 
 pub fn Post.notes_by(self, writer: Seat) -> List<Note> {

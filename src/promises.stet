@@ -172,3 +172,17 @@ spec fn names_senders_when_done(
     }
   }
 }
+
+// ## Secrets
+
+// Whether the two differ only in what the viewer mustn't know.
+pub spec fn Doorstep.is_alike(self, other: Doorstep, viewer: Seat) -> Bool {
+  @players == other.players
+    and @mornings == other.mornings
+    and @last_move == other.last_move
+    and @post.is_alike(other.post, viewer)
+    and match (@phase, other.phase) {
+      (:guessing(round), :guessing(other_round)) => round.is_alike(other_round, viewer)
+      else => identical(@phase, other.phase)
+    }
+}

@@ -1,9 +1,12 @@
 // What one player is shown, which nobody else sees.
+part proofs/view
+
 import ./doorstep { Command, Doorstep, Player }
 import ./drawing { Marks }
 import ./grid { Arc }
-import ./guessing { Round }
+import ./guessing { Letter, Round }
 import ./morning { Morning }
+import ./post { Note }
 import ./prose { listing, wrap }
 import ./seat { Seat }
 import ./words { Message, Name }
@@ -59,11 +62,7 @@ pub fn look(doorstep: Doorstep, viewer: Seat) -> Text {
 }
 
 fn gathering(doorstep: Doorstep, viewer: Seat) -> List<Text> {
-  var lines: List<Text> = ["On the doorstep:"]
-  for player in doorstep.players {
-    lines.push("  {label(player)}{player.place.map(place => ", who misses {place}") else ""}")
-  }
-
+  var lines = roll_call(doorstep.players)
   lines.push(
     if doorstep.players[viewer].place is none {
       "Name a dot after a place that you miss, as in: place Grandma's Balcony"
@@ -73,6 +72,15 @@ fn gathering(doorstep: Doorstep, viewer: Seat) -> List<Text> {
       ready
     }
   )
+  lines
+}
+
+fn roll_call(players: [Player]) -> List<Text> {
+  var lines: List<Text> = ["On the doorstep:"]
+  for player in players {
+    lines.push("  {label(player)}{player.place.map(place => ", who misses {place}") else ""}")
+  }
+
   lines
 }
 
@@ -102,7 +110,13 @@ pub fn picture(morning: Morning, ants: [Arc] = [], is_tracing: Bool = false) -> 
 }
 
 fn bending(doorstep: Doorstep, morning: Morning, viewer: Seat) -> List<Text> {
-  notes = doorstep.post.notes_by(viewer)
+  pattern(doorstep, morning, viewer, doorstep.post.notes_by(viewer))
+    + errand(doorstep, morning, viewer)
+    + whose_turn(doorstep, morning, viewer)
+}
+
+// The picture and its legend, with the ants of these notes.
+fn pattern(doorstep: Doorstep, morning: Morning, viewer: Seat, notes: [Note]) -> List<Text> {
   ants = notes.map(note => note.ant)
   var lines: List<Text> = ["", picture(morning, ants, morning.is_tracing(viewer)), ""]
   for seat, dot in morning.stops {
@@ -124,7 +138,7 @@ fn bending(doorstep: Doorstep, morning: Morning, viewer: Seat) -> List<Text> {
     lines.push("         You have one pinch of turmeric to show its loop. Type: trace")
   }
 
-  lines + errand(doorstep, morning, viewer) + whose_turn(doorstep, morning, viewer)
+  lines
 }
 
 fn whose_turn(doorstep: Doorstep, morning: Morning, viewer: Seat) -> List<Text> {
@@ -141,8 +155,20 @@ fn whose_turn(doorstep: Doorstep, morning: Morning, viewer: Seat) -> List<Text> 
 }
 
 fn guessing(doorstep: Doorstep, round: Round, viewer: Seat) -> List<Text> {
+  var lines = read_out(doorstep, round.letters(viewer))
+  lines.push(
+    if round.finished.has(viewer) {
+      wrap("Still guessing: {names(doorstep, doorstep.awaited())}.")
+    } else {
+      "Who sent them? Guess each, as in: guess 1 NAME   Then type: done"
+    }
+  )
+  lines
+}
+
+fn read_out(doorstep: Doorstep, letters: [Letter]) -> List<Text> {
   var lines = List<Text>()
-  for i, letter in round.letters(viewer) {
+  for i, letter in letters {
     remark: Text = if letter.my_guess is some(suspect) {
       " (you guessed {doorstep.name(suspect)})"
     } else if letter.is_mine {
@@ -155,13 +181,6 @@ fn guessing(doorstep: Doorstep, round: Round, viewer: Seat) -> List<Text> {
     lines.push(quote(letter.text))
   }
 
-  lines.push(
-    if round.finished.has(viewer) {
-      wrap("Still guessing: {names(doorstep, doorstep.awaited())}.")
-    } else {
-      "Who sent them? Guess each, as in: guess 1 NAME   Then type: done"
-    }
-  )
   lines
 }
 

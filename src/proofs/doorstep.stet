@@ -5,3 +5,14 @@ part of doorstep
 spec fn Doorstep.is_at_rest(self) -> Bool {
   @phase is :gathering or (@phase is :guessing(round) and round.finished.is_empty())
 }
+
+pub proof fn alike_wait_alike(a: Doorstep, b: Doorstep, viewer: Seat) {
+  require a.is_alike(b, viewer)
+  claim a.awaited() == b.awaited()
+  claim a.start_refusal() == b.start_refusal()
+
+  prove a.present() == b.present()
+  prove every seat in a.present() { a.holds_up(seat) == b.holds_up(seat) }
+
+  filter_same(a.present(), seat => a.holds_up(seat), seat => b.holds_up(seat))
+}

@@ -1,0 +1,28 @@
+// Proves that what a player is sent doesn't depend on the others' secrets. Nothing calls this code.
+// Each proof takes two doorsteps that are alike to one viewer. They may differ in all of the
+// others' sealed notes, secret friends and guesses, and in which of the others wrote each delivered
+// note.
+import ./announcer
+import ./doorstep { Doorstep, Event }
+import ./seat { Seat }
+import ./view
+
+pub proof fn look_keeps_secrets(a: Doorstep, b: Doorstep, viewer: Seat) {
+  require a.is_alike(b, viewer)
+  claim if view.look(a, viewer) returns text and view.look(b, viewer) returns other {
+    text == other
+  }
+
+  view.views_are_alike(a, b, viewer)
+}
+
+// An announcement tells no more than its event does.
+pub proof fn news_keeps_secrets(a: Doorstep, b: Doorstep, viewer: Seat, event: Event) {
+  require a.is_alike(b, viewer)
+  claim if announcer.announce(a, event) returns news
+      and announcer.announce(b, event) returns other {
+    news == other
+  }
+
+  doorstep.alike_wait_alike(a, b, viewer)
+}
