@@ -145,6 +145,12 @@ pub fn Doorstep.act(
   edit rng: Rng,
 ) -> List<Event> {
   claim @players.map(player => player.name) == (old @players).map(player => player.name)
+  claim if fails reason {
+    (old self).refusal(seat, command, now) == reason
+  } else {
+    (old self).refusal(seat, command, now) is none
+  }
+
   claim if succeeds { ends_with_any_climax(result) }
   claim if succeeds { keeps_turns(old self, seat, command, self, result) }
   claim if succeeds { starts_within_reach(old self, command, self, result) }
@@ -189,6 +195,12 @@ fn Doorstep.carry_out(
   now: Moment,
   edit rng: Rng,
 ) -> Event? {
+  claim if fails reason {
+    (old self).refusal_when_present(seat, command, now) == reason
+  } else {
+    (old self).refusal_when_present(seat, command, now) is none
+  }
+
   claim if succeeds { result is not some(:dawn(_) | :revealed(_)) }
   claim if succeeds { keeps_turns(old self, seat, command, self, []) }
   claim if succeeds { starts_within_reach(old self, command, self, []) }

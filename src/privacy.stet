@@ -3,7 +3,7 @@
 // others' sealed notes, secret friends and guesses, and in which of the others wrote each delivered
 // note.
 import ./announcer
-import ./doorstep { Doorstep, Event }
+import ./doorstep { Command, Doorstep, Event }
 import ./seat { Seat }
 import ./view
 
@@ -25,4 +25,28 @@ pub proof fn news_keeps_secrets(a: Doorstep, b: Doorstep, viewer: Seat, event: E
   }
 
   doorstep.alike_wait_alike(a, b, viewer)
+}
+
+// `Doorstep.act` claims that this is the refusal that it gives.
+pub proof fn refusals_keep_secrets(
+  a: Doorstep,
+  b: Doorstep,
+  viewer: Seat,
+  command: Command,
+  now: Moment,
+) {
+  require a.is_alike(b, viewer)
+  claim a.refusal(viewer, command, now) == b.refusal(viewer, command, now)
+
+  doorstep.alike_refuse_alike(a, b, viewer, command, now)
+}
+
+pub proof fn replies_keep_secrets(a: Doorstep, b: Doorstep, viewer: Seat, command: Command) {
+  require a.is_alike(b, viewer)
+  claim if view.acknowledge(a, viewer, command) returns text
+      and view.acknowledge(b, viewer, command) returns other {
+    text == other
+  }
+
+  view.views_are_alike(a, b, viewer)
 }

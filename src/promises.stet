@@ -81,6 +81,56 @@ spec fn is_due(dawn: Dawn) -> Bool {
     and (dawn.service is :tour(_, _)) == dawn.morning.kolam.is_unbroken()
 }
 
+// ## Refusals
+
+// Why the command is refused. Any other is accepted. A player who was skipped counts as back.
+pub spec fn Doorstep.refusal(self, seat: Seat, command: Command, now: Moment) -> Refusal? {
+  @with_present(seat).refusal_when_present(seat, command, now)
+}
+
+spec fn Doorstep.with_present(self, seat: Seat) -> Doorstep {
+  player = @players.get(seat) else return self
+  Doorstep { ..self, players: @players.with_item_at(seat, Player { ..player, is_here: true }) }
+}
+
+spec fn Doorstep.refusal_when_present(self, seat: Seat, command: Command, now: Moment) -> Refusal? {
+  match (command, @phase) {
+    (:say(_) | :leave | :come_back, _) => none
+    (:name_place(_), :writing(morning) | :bending(morning)) if morning.stops.has(seat) =>
+      :morning_under_way
+    (:name_place(_), _) => none
+    (:start, _) => @start_refusal()
+    (:write(_), :writing(_) | :bending(_)) if @post.errand_of(seat) is not none => none
+    (:write(_), _) => :nothing_to_write
+    (:bend(_, _), :bending(morning)) if seat != morning.turn or morning.turns_left == 0 =>
+      :not_your_turn
+    (:bend(a, b), :bending(morning)) => if morning.kolam.gap_between(a, b) is none {
+      :no_such_gap
+    } else {
+      none
+    }
+    (:trace, :bending(_)) if @post.notes_by(seat).is_empty() => :no_ant
+    (:trace, :bending(morning)) => if morning.has_turmeric(seat) { none } else { :no_turmeric }
+    (:bend(_, _) | :trace, _) => :not_bending
+    (:guess(_, name), _) if @seat_named(name) is none => :no_such_player
+    (:guess(number, name), :guessing(round)) => {
+      note = round.delivered().get(number - 1) else return :no_such_note
+      if note.sender == seat { return :own_note }
+      if note.friend == @seat_named(name) { :nobody_writes_to_themself } else { none }
+    }
+    (:finish_guessing, :guessing(round)) => if round.finished.has(seat) {
+      :already_done
+    } else {
+      none
+    }
+    (:guess(_, _) | :finish_guessing, _) => :not_guessing
+    (:skip, _) if @awaited().all(other => other == seat) => :nobody_to_skip
+    (:skip, _) if 0s <= now - @last_move < 2m =>
+      :too_soon((2m - (now - @last_move)).ms().ceil_div(1_000))
+    (:skip, _) => none
+  }
+}
+
 // ## Notes
 
 // The notes that have been read out, and whose senders are still to be named.

@@ -16,3 +16,16 @@ pub proof fn alike_wait_alike(a: Doorstep, b: Doorstep, viewer: Seat) {
 
   filter_same(a.present(), seat => a.holds_up(seat), seat => b.holds_up(seat))
 }
+
+pub proof fn alike_refuse_alike(
+  a: Doorstep,
+  b: Doorstep,
+  viewer: Seat,
+  command: Command,
+  now: Moment,
+) {
+  require a.is_alike(b, viewer)
+  claim a.refusal(viewer, command, now) == b.refusal(viewer, command, now)
+
+  alike_wait_alike(a.with_present(viewer), b.with_present(viewer), viewer)
+}
