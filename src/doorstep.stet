@@ -161,6 +161,11 @@ pub fn Doorstep.act(
     names_senders_when_done(old self, seat, command, self, result)
   }
 
+  // The senders aren't held back once everyone who's there has finished.
+  claim if succeeds and @phase is :guessing(round) and command is not :leave {
+    any other: Seat { @is_present(other) and not round.finished.has(other) }
+  }
+
   var events = List<Event>()
 
   // A player who was skipped is still connected, and wakes up by doing anything.
@@ -331,6 +336,10 @@ fn Doorstep.move_on(edit self, edit rng: Rng) -> Event? {
 
   claim if result is none and @phase is :bending(morning) and morning.is_over() {
     every seat: Seat { not @is_present(seat) }
+  }
+
+  claim if result is none and @phase is :guessing(round) and any seat: Seat { @is_present(seat) } {
+    any seat: Seat { @is_present(seat) and not round.finished.has(seat) }
   }
 
   present = @present()
