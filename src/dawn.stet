@@ -2,7 +2,7 @@
 // says, or whom an undelivered one is for.
 import ./grid { Arc, Dot }
 import ./morning { Morning }
-import ./post { Arrivals }
+import ./post { Traffic }
 import ./seat { Seat }
 
 // The stops that an ant calls at, in order. A delivery is made at the last of them.
@@ -43,31 +43,36 @@ fn stops_along(morning: Morning, ant: Arc) -> List<Seat> {
   stops
 }
 
-pub fn watch(morning: Morning, arrivals: Arrivals) -> Dawn {
+pub fn watch(morning: Morning, traffic: Traffic) -> Dawn {
   claim identical(result.morning, morning)
 
   // **The tour.** The ants go together just when there's one line, and they call at every stop.
   claim (result.service is :tour(_, _)) == morning.kolam.is_unbroken()
   claim if result.service is :tour(stops, friends) {
-    friends == arrivals.notes.map(note => note.friend) and every seat, dot in morning.stops {
-      if morning.kolam.dots.has(dot) { stops.has(seat) }
+    friends == traffic.deliveries.map(delivery => delivery.friend)
+      and every seat, dot in morning.stops {
+        if morning.kolam.dots.has(dot) { stops.has(seat) }
+      }
+  }
+
+  ants = traffic.deliveries.map(delivery => delivery.ant) + traffic.stranded
+  if morning.kolam.is_one_line() {
+    stops = stops_along(morning, morning.kolam.arcs()[0])
+    return Dawn {
+      morning,
+      ants,
+      service: :tour(stops, traffic.deliveries.map(delivery => delivery.friend)),
     }
   }
 
-  ants = arrivals.notes.map(note => note.ant) + arrivals.stranded
-  if morning.kolam.is_one_line() {
-    stops = stops_along(morning, morning.kolam.arcs()[0])
-    return Dawn { morning, ants, service: :tour(stops, arrivals.notes.map(note => note.friend)) }
-  }
-
   var rides = List<Ride>()
-  for note in arrivals.notes {
-    stops = stops_along(morning, note.ant)
-    last = stops.find(note.friend) else panic("a delivered note's loop passes its friend")
-    rides.push(Ride { from: note.ant.dot, stops: stops[..last + 1], is_delivery: true })
+  for delivery in traffic.deliveries {
+    stops = stops_along(morning, delivery.ant)
+    last = stops.find(delivery.friend) else panic("a delivered note's loop passes its friend")
+    rides.push(Ride { from: delivery.ant.dot, stops: stops[..last + 1], is_delivery: true })
   }
 
-  for ant in arrivals.stranded {
+  for ant in traffic.stranded {
     rides.push(Ride { from: ant.dot, stops: stops_along(morning, ant), is_delivery: false })
   }
 

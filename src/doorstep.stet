@@ -352,7 +352,7 @@ fn Doorstep.move_on(edit self, edit rng: Rng) -> Event? {
     }
     :bending(morning) if morning.is_over() => {
       arrivals = @post.deliver(morning.kolam, morning.stops, edit rng)
-      journeys = dawn.watch(morning, arrivals)
+      journeys = dawn.watch(morning, arrivals.traffic())
       @phase = if arrivals.notes.is_empty() { :gathering } else { :guessing(Round(arrivals.notes)) }
       :dawn(journeys)
     }

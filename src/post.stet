@@ -1,5 +1,7 @@
 // The secret post: who is to write to whom, and the notes that haven't been delivered. Its fields
 // are private, so the rest of the program can only learn what these methods give out.
+part proofs/post
+
 import random { Rng }
 import server/store
 import ./grid { Arc, Dot }
@@ -178,6 +180,17 @@ pub fn Post.ride_again(edit self, kolam: Kolam, stops: Stops, edit rng: Rng) {
 // Both lists are shuffled, since the doorstep has seen the order in which the notes were written.
 pub data Arrivals { notes: List<Note>, stranded: List<Arc> }
 
+// All that the doorstep may know of those, which leaves out every sender and every word.
+pub data Traffic { deliveries: List<Delivery>, stranded: List<Arc> }
+
+pub data Delivery { ant: Arc, friend: Seat }
+
+pub fn Arrivals.traffic(self) -> Traffic {
+  Traffic { deliveries: @notes.map(note => note.delivery()), stranded: @stranded }
+}
+
+fn Note.delivery(self) -> Delivery { Delivery { ant: @ant, friend: @friend } }
+
 fn arrives(note: Note, kolam: Kolam, stops: Stops) -> Bool {
   stops.get(note.friend) is some(stop) and kolam.leads_to(note.ant, stop)
 }
@@ -193,6 +206,9 @@ pub fn Post.deliver(edit self, kolam: Kolam, stops: Stops, edit rng: Rng) -> Arr
   claim every note: Note {
     copies(note, result.notes) + copies(note, @sealed) == copies(note, old @sealed)
   }
+
+  // The ants that are shown as stranded are those of the notes that stay sealed.
+  claim is_permutation(result.stranded, @sealed.map(note => note.ant))
 
   // One unbroken line delivers every note that's riding on it.
   claim if kolam.is_unbroken()
@@ -213,4 +229,37 @@ pub fn Post.deliver(edit self, kolam: Kolam, stops: Stops, edit rng: Rng) -> Arr
   rng.shuffle(edit notes)
   rng.shuffle(edit stranded)
   Arrivals { notes, stranded }
+}
+
+// The ants wait in the same spots, and deliver to the same friends. Each note may have any sender
+// and any words, and a stranded one may be for any friend whom its ant misses.
+spec fn ride_alike(a: [Note], b: [Note], kolam: Kolam, stops: Stops) -> Bool {
+  a.size == b.size and every i, note in a {
+    note.ant == b[i].ant
+      and arrives(note, kolam, stops) == arrives(b[i], kolam, stops)
+      and (note.friend == b[i].friend or not arrives(note, kolam, stops))
+  }
+}
+
+// **Dawn keeps secrets.** With the same luck, two posts whose ants ride alike make the same
+// traffic, in the same order. That's all that `dawn.watch` is told of the notes. Nothing calls
+// this.
+pub fn traffic_keeps_secrets(
+  take a: Post,
+  take b: Post,
+  kolam: Kolam,
+  stops: Stops,
+  rng: Rng,
+) -> Bool {
+  proved require ride_alike(a.sealed, b.sealed, kolam, stops)
+  claim result
+
+  proof filter_is_blind(a.sealed, b.sealed, kolam, stops)
+  var luck = copy rng, same_luck = copy rng
+  first = a.deliver(kolam, stops, edit luck)
+  second = b.deliver(kolam, stops, edit same_luck)
+  prove first.notes.size == second.notes.size and a.sealed.size == b.sealed.size
+  prove first.stranded == second.stranded
+  prove unsigned(first.notes) == unsigned(second.notes)
+  first.traffic() == second.traffic()
 }
