@@ -202,6 +202,32 @@ test "the journeys are announced like a tram service" {
     """)
 }
 
+fn Game.last_news(self) -> Text {
+  announcer.announce(@doorstep, @events.last() else panic("nothing has happened")).text
+}
+
+test "the tour announces how many notes it leaves at each stop" {
+  var game = Game(3)
+  game.start_and_write()
+  service = dawn.Service.tour([2, 0, 1], [1, 2, 1])
+  game.events.push(:dawn(Dawn { morning: game.morning(), ants: [], service }))
+  expect game.last_news().trim_end().ends_with("""
+      Tom's Gate, a delivery for Tom.
+      Mina's Gate, a wave for Mina.
+      Ravi's Gate, 2 deliveries for Ravi.
+    This line has no end. Thank you for riding.
+    """)
+}
+
+test "dawn's picture shows where every ant waited, delivered or not" (seed: u32) {
+  var game = Game(4, seed)
+  game.start_and_write()
+  ants = secrets_of(game.doorstep).post.sealed.map(note => note.ant)
+  for _ in 0..3 { game.bend(-1) }
+  game.bend_until_dawn(0)
+  expect game.last_news().contains(view.picture(game.last_dawn().morning, ants))
+}
+
 // Plays a morning in which every note is delivered, and returns the notes' senders in order.
 fn Game.deliver_all(edit self) -> List<Seat> {
   @start_and_write()
@@ -233,6 +259,41 @@ test "the senders are named after the last player has finished, with those who g
   some(:revealed(answers)) = game.events.last() else panic("it should be revealed")
   expect answers.map(answer => answer.guessed_by) == [[sharp], [], [], []]
   expect answers[0].note.sender == sender and game.doorstep.phase is :gathering
+}
+
+test "the notes are read out for the right friends, and announced with the right senders" {
+  var game = Game(4)
+  _ = game.deliver_all()
+  ant = secrets_of(game.doorstep).delivered[0].ant
+  notes: List<Note> = [
+    Note { sender: 2, friend: 1, text: "You listen.", ant },
+    Note { sender: 0, friend: 3, text: "You wait.", ant },
+    Note { sender: 1, friend: 0, text: "You hum.", ant },
+  ]
+  game.doorstep.phase = :guessing(Round(notes))
+  game.act(0, :guess(1, "Tom"))
+  game.act(3, :guess(1, "Tom"))
+  game.act(3, :guess(3, "Ravi"))
+  game.act(2, :guess(2, "Ravi"))
+  expect view.look(game.doorstep, 0) == """
+    Note 1, for Ravi (you guessed Tom):
+        "You listen."
+    Note 2, for Zoe (yours):
+        "You wait."
+    Note 3, for Mina:
+        "You hum."
+    Who sent them? Guess each, as in: guess 1 NAME   Then type: done
+    """
+
+  for seat in 0..4 { game.act(seat, :finish_guessing) }
+  expect game.last_news().trim() == """
+    Ding ding! Tickets, please. Here is who sent what.
+      Note 1, for Ravi, was from Tom. Guessed by Mina and Zoe.
+      Note 2, for Zoe, was from Mina. Guessed by nobody.
+      Note 3, for Mina, was from Ravi. Guessed by Zoe.
+    The ticket inspector's cap goes to Zoe, with 2 right.
+    All change, please. The doorstep is swept for tomorrow.
+    """
 }
 
 test "the senders aren't named to an empty doorstep" {

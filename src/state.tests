@@ -65,3 +65,27 @@ test "a full street sweeps an unplayed doorstep after a day, and a played one af
   _ = state.open_doorstep("Ben", "key", now + 24h * 365 + 1s, room: 3)
   expect state.look(mina) fails :swept
 }
+
+test "a connection whose seat was taken over can't see or do anything more" {
+  var state = State {}
+  var first = state.open_doorstep("Mina", "key", now)
+  second = state.come_back(first.code, "key", now)
+  expect state.look(first) fails :seat_taken_over
+  expect state.keepsakes(first) fails :seat_taken_over
+  expect state.catch_up(edit first) fails :seat_taken_over
+  expect state.act(first, :say("boo"), now) fails :seat_taken_over
+  expect state.keepsakes(second) == []
+}
+
+test "the secret draw can't be told from what the players did" {
+  var state = State {}, friends = Set<Seat>()
+  for _ in 0..30 {
+    mina = state.open_doorstep("Mina", "key", now)
+    others = doorstep.names[1..3].map(name => state.join(mina.code, name, name, now))
+    for visitor in [mina] + others { _ = state.act(visitor, :name_place("Home"), now) }
+    _ = state.act(mina, :start, now)
+    friends.add(doorstep_of(state, mina).post.errand_of(0) else panic("she has a friend"))
+  }
+
+  expect friends == Set.of([1, 2])
+}
