@@ -154,6 +154,7 @@ pub fn Doorstep.act(
   claim if succeeds { ends_with_any_climax(result) }
   claim if succeeds { keeps_turns(old self, seat, command, self, result) }
   claim if succeeds { starts_within_reach(old self, command, self, result) }
+  claim if succeeds { draws_everyone(old self, seat, command, self, result) }
   claim if succeeds { dawn_is_on_time(command, self, result) }
   claim if succeeds { loses_no_note(old self, seat, command, self, result) }
   claim if succeeds { opens_notes_on_arrival(old self, command, self, result) }
@@ -180,6 +181,7 @@ pub fn Doorstep.act(
     invariant if events.last() is some(:dawn(_) | :revealed(_)) { @is_at_rest() }
     invariant keeps_turns(old self, seat, command, self, events)
     invariant starts_within_reach(old self, command, self, events)
+    invariant draws_everyone(old self, seat, command, self, events)
     invariant if dawn_in(events) is some(dawn) { is_due(dawn) and @morning() is none }
     invariant loses_no_note(old self, seat, command, self, events)
     invariant opens_notes_on_arrival(old self, command, self, events)
@@ -209,6 +211,7 @@ fn Doorstep.carry_out(
   claim if succeeds { result is not some(:dawn(_) | :revealed(_)) }
   claim if succeeds { keeps_turns(old self, seat, command, self, []) }
   claim if succeeds { starts_within_reach(old self, command, self, []) }
+  claim if succeeds { draws_everyone(old self, seat, command, self, []) }
   claim if succeeds { loses_no_note(old self, seat, command, self, []) }
   claim if succeeds { opens_notes_on_arrival(old self, command, self, []) }
   claim if succeeds { names_senders_when_done(old self, seat, command, self, []) }
@@ -284,6 +287,8 @@ fn Doorstep.skip(edit self, seat: Seat, now: Moment) -> List<Seat> {
 }
 
 fn Doorstep.start(edit self, edit rng: Rng) {
+  claim if succeeds { @is_drawn() }
+
   if @start_refusal() is some(reason) { fail reason }
   writers = @present()
   company = Company(writers.size)

@@ -64,6 +64,39 @@ spec fn starts_within_reach(
   }
 }
 
+// **The draw** is made at the start, among those who are there. A player then keeps their friend
+// until they've written, or until dawn.
+spec fn draws_everyone(
+  before: Doorstep,
+  seat: Seat,
+  command: Command,
+  after: Doorstep,
+  events: [Event],
+) -> Bool {
+  if dawn_in(events) is not none { return true }
+  if command is :start { return after.is_drawn() }
+  every writer: Seat {
+    after.post.errand_of(writer)
+      == if writer == seat and command is :write(_) { none } else { before.post.errand_of(writer) }
+  }
+}
+
+// Everyone who's there writes, unless they have the morning off, and to somebody who's there.
+spec fn Doorstep.is_drawn(self) -> Bool {
+  (every writer: Seat {
+    if @post.errand_of(writer) is some(friend) {
+      @is_present(writer) and @is_present(friend) and not @post.has_morning_off(writer)
+    } else {
+      not @is_present(writer) or @post.has_morning_off(writer)
+    }
+  })
+    and every friend: Seat {
+      not @is_present(friend) or any writer: Seat {
+        @is_present(writer) and (@post.errand_of(writer) == friend or @post.has_morning_off(writer))
+      }
+    }
+}
+
 // **Dawn** comes as soon as there's one line or no turn is left, and never before. One line brings
 // the tour.
 spec fn dawn_is_on_time(command: Command, after: Doorstep, events: [Event]) -> Bool {
