@@ -78,12 +78,7 @@ pub fn Doorstep.place(self, seat: Seat) -> Place {
 pub fn Doorstep.seats(self) -> List<Seat> {
   claim every seat: Seat { result.has(seat) == (seat < @players.size) }
 
-  seats = List.filled_by(@players.size, i => Seat(i))
-  prove every seat: Seat {
-    if seat < @players.size { seats[seat] == seat }
-  }
-
-  seats
+  List.filled_by(@players.size, i => Seat(i))
 }
 
 pub fn Doorstep.seat_named(self, name: Str) -> Seat? {
@@ -144,6 +139,7 @@ pub fn Doorstep.act(
   now: Moment,
   edit rng: Rng,
 ) -> List<Event> {
+  // promises.stet says what each of these rules means.
   claim @players.map(player => player.name) == (old @players).map(player => player.name)
   claim if fails reason {
     (old self).refusal(seat, command, now) == reason
@@ -183,6 +179,8 @@ pub fn Doorstep.act(
     invariant starts_within_reach(old self, command, self, events)
     invariant draws_everyone(old self, seat, command, self, events)
     invariant if dawn_in(events) is some(dawn) { is_due(dawn) and @morning() is none }
+
+    // A step only moves notes along: from the post to the round, and from there to the answers.
     invariant loses_no_note(old self, seat, command, self, events)
     invariant opens_notes_on_arrival(old self, command, self, events)
     invariant names_senders_when_done(old self, seat, command, self, events)

@@ -99,7 +99,6 @@ pub fn Kolam.loop_from(self, start: Step) -> List<Step> {
     invariant steps.size > 0 and steps[0] == start and next == @step_after(steps[steps.size - 1])
     invariant every i in 1..steps.size { steps[i] == @step_after(steps[i - 1]) }
     invariant steps.all_distinct(step => serial_number(step))
-    invariant steps.size <= possible_steps
     decreases possible_steps - steps.size
 
     // The ant can't rejoin its path partway along, and there are only so many steps to take.

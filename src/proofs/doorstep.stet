@@ -11,9 +11,6 @@ pub proof fn alike_wait_alike(a: Doorstep, b: Doorstep, viewer: Seat) {
   claim a.awaited() == b.awaited()
   claim a.start_refusal() == b.start_refusal()
 
-  prove a.present() == b.present()
-  prove every seat in a.present() { a.holds_up(seat) == b.holds_up(seat) }
-
   filter_same(a.present(), seat => a.holds_up(seat), seat => b.holds_up(seat))
 }
 

@@ -12,10 +12,6 @@ proof fn loop_has_no_ends(kolam: Kolam, line: [Step], step: Step) {
   require kolam.is_loop(line)
   claim line.has(step) == line.has(kolam.step_after(step))
 
-  if line.find(step) is some(i) {
-    prove line[if i + 1 < line.size { i + 1 } else { 0 }] == kolam.step_after(step)
-  }
-
   if line.find(kolam.step_after(step)) is some(i) {
     lines_never_merge(kolam, line[if i > 0 { i - 1 } else { line.size - 1 }], step)
   }
@@ -30,8 +26,6 @@ proof fn joined_arcs_share_a_loop(kolam: Kolam, line: [Step], step: Step) {
   lines_run_both_ways(kolam, step)
   loop_has_no_ends(kolam, line, step)
   loop_has_no_ends(kolam, line, turned_around(next))
-  prove passes(line, step.arc) == (line.has(step) or line.has(turned_around(step)))
-  prove passes(line, next.arc) == (line.has(next) or line.has(turned_around(next)))
 }
 
 // A loop passes all of another loop's arcs, or none of them.
@@ -60,6 +54,5 @@ proof fn one_line_from_anywhere(kolam: Kolam, line: [Step]) {
 
     prove passes(whole, Arc { dot: line[0].arc.dot, corner: line[0].arc.corner })
     prove passes(line, line[0].arc)
-    prove passes(line, whole[0].arc)
   }
 }

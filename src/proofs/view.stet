@@ -6,8 +6,6 @@ proof fn gathering_alike(a: Doorstep, b: Doorstep, viewer: Seat) {
   claim if gathering(a, viewer) returns first and gathering(b, viewer) returns second {
     first == second
   }
-
-  doorstep.alike_wait_alike(a, b, viewer)
 }
 
 proof fn errand_alike(a: Doorstep, b: Doorstep, morning: Morning, viewer: Seat) {
@@ -25,7 +23,6 @@ proof fn writing_alike(a: Doorstep, b: Doorstep, morning: Morning, viewer: Seat)
   }
 
   doorstep.alike_wait_alike(a, b, viewer)
-  errand_alike(a, b, morning, viewer)
 }
 
 proof fn bending_alike(a: Doorstep, b: Doorstep, morning: Morning, viewer: Seat) {
@@ -36,7 +33,6 @@ proof fn bending_alike(a: Doorstep, b: Doorstep, morning: Morning, viewer: Seat)
   }
 
   errand_alike(a, b, morning, viewer)
-  prove a.post.notes_by(viewer) == b.post.notes_by(viewer)
 }
 
 proof fn guessing_alike(a: Doorstep, b: Doorstep, round: Round, other: Round, viewer: Seat) {
@@ -46,6 +42,8 @@ proof fn guessing_alike(a: Doorstep, b: Doorstep, round: Round, other: Round, vi
   }
 
   doorstep.alike_wait_alike(a, b, viewer)
+
+  // The letters are all that's read of the notes.
   guessing.senders_are_hidden(round, other, viewer)
 }
 
