@@ -147,7 +147,7 @@ pub fn Doorstep.act(
     (old self).refusal(seat, command, now) is none
   }
 
-  claim if succeeds { ends_with_any_climax(result) }
+  claim if succeeds { climax_comes_last(result) }
   claim if succeeds { keeps_turns(old self, seat, command, self, result) }
   claim if succeeds { starts_within_reach(old self, command, self, result) }
   claim if succeeds { draws_everyone(old self, seat, command, self, result) }
@@ -173,7 +173,7 @@ pub fn Doorstep.act(
 
   if @carry_out(seat, command, now, edit rng) is some(event) { events.push(event) }
   while @move_on(edit rng) is some(event) {
-    invariant ends_with_any_climax(events)
+    invariant climax_comes_last(events)
     invariant if events.last() is some(:dawn(_) | :revealed(_)) { @is_at_rest() }
     invariant keeps_turns(old self, seat, command, self, events)
     invariant starts_within_reach(old self, command, self, events)

@@ -2,7 +2,7 @@
 part of state
 
 // **No note is lost from the store.** It stays on its doorstep, sealed or read out, until the
-// guessing ends, and then it goes into its friend's tin. Nothing else ever goes into a tin.
+// guessing ends, and then it goes into its friend's tin. Nothing else goes into a doorstep's tins.
 spec fn keeps_notes(before: State, after: State, code: Str, now: Moment) -> Bool {
   was = before.houses.row(code)?.doorstep else return tins_are_same(before, after, code)
   doorstep = after.houses.row(code)?.doorstep else return is_swept(before, after, code, now)

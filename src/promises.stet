@@ -3,7 +3,7 @@
 part of doorstep
 
 // Dawn, or the naming of the senders, is the last thing that a command brings about.
-pub spec fn ends_with_any_climax(events: [Event]) -> Bool {
+pub spec fn climax_comes_last(events: [Event]) -> Bool {
   every i, event in events { i == events.size - 1 or event is not :dawn(_) | :revealed(_) }
 }
 

@@ -176,7 +176,7 @@ pub fn State.look(self, visitor: Visitor) -> Text {
 
 // The news is saved with the change that it tells of, so everyone hears it in the same order.
 fn State.save(edit self, code: Str, take house: House, events: [Event], now: Moment) {
-  proved require doorstep.ends_with_any_climax(events)
+  proved require doorstep.climax_comes_last(events)
   claim @houses.row(code) is some(saved) and identical(saved.doorstep, (old house).doorstep)
   claim every other: Text { other == code or is_untouched(old self, self, other) }
   claim tins_gain(
