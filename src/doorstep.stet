@@ -77,6 +77,7 @@ pub fn Doorstep.place(self, seat: Seat) -> Place {
 
 pub fn Doorstep.seats(self) -> List<Seat> {
   claim every seat: Seat { result.has(seat) == (seat < @players.size) }
+  claim result.all_distinct(seat => seat)
 
   List.filled_by(@players.size, i => Seat(i))
 }
@@ -107,6 +108,7 @@ pub fn Doorstep.morning(self) -> Morning? {
 
 pub fn Doorstep.present(self) -> List<Seat> {
   claim every seat: Seat { result.has(seat) == @is_present(seat) }
+  claim result.all_distinct(seat => seat)
 
   @seats().filter(seat => @players[seat].is_here)
 }
@@ -294,6 +296,15 @@ fn Doorstep.start(edit self, edit rng: Rng) {
   morning = Morning(company, residents, writers[rng.below(company)], edit rng)
   @post.ride_again(morning.kolam, morning.stops, edit rng)
   @post.hand_out_errands(writers, edit rng)
+
+  // The post's claims are about `writers`, who are just the players who are there.
+  prove every seat: Seat { writers.has(seat) == @is_present(seat) }
+  prove every friend in writers {
+    any writer in writers {
+      @post.errand_of(writer) == friend or @post.has_morning_off(writer)
+    }
+  }
+
   @mornings += 1
   @phase = :writing(morning)
 }
