@@ -161,7 +161,7 @@ pub fn Doorstep.act(
   }
 
   // The senders aren't held back once everyone who's there has finished.
-  claim if succeeds and @phase is :guessing(round) and command is not :leave {
+  claim if succeeds and @phase is :guessing(round) and any other: Seat { @is_present(other) } {
     any other: Seat { @is_present(other) and not round.finished.has(other) }
   }
 

@@ -98,7 +98,7 @@ spec fn Doorstep.is_drawn(self) -> Bool {
 }
 
 // **Dawn** comes as soon as there's one line or no turn is left, and never before. One line brings
-// the tour.
+// the tour, which calls at every stop.
 spec fn dawn_is_on_time(command: Command, after: Doorstep, events: [Event]) -> Bool {
   if dawn_in(events) is some(dawn) {
     is_due(dawn) and after.morning() is none
@@ -112,6 +112,11 @@ spec fn dawn_is_on_time(command: Command, after: Doorstep, events: [Event]) -> B
 spec fn is_due(dawn: Dawn) -> Bool {
   (dawn.morning.turns_left == 0 or dawn.morning.kolam.is_unbroken())
     and (dawn.service is :tour(_, _)) == dawn.morning.kolam.is_unbroken()
+    and if dawn.service is :tour(stops, _) {
+      every seat, _ in dawn.morning.stops { stops.has(seat) }
+    } else {
+      true
+    }
 }
 
 // ## Refusals
