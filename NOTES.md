@@ -9,6 +9,9 @@
 - **With three players the guess is easy.** Everyone gets one new note and nobody writes to
   themself, so whoever knows their own friend can work out the rest. The only cure is to leave
   somebody without a note, which seemed worse.
+- **May a stranded note's friend be narrowed down?** Dawn names the stops that a stranded ant passed,
+  and its note can't be for any of them. If it passed all but one, that tells whom it's for. The
+  journeys are the spec's, so they're kept.
 - **What is "tomorrow"?** The next morning that the players start on the same doorstep, whether
   that's a minute or a month later.
 
@@ -30,11 +33,13 @@
   players to make one line, and there's at least one turn to spare.
 - An ant starts on a loop that misses its stop, if there is one, wherever its sender's stop is.
 - Everyone writes a new note each morning, even with an old one riding. The exception is a player
-  with ten still riding, and the friend that they drew gets no new note that morning.
+  with ten still riding, and the friend that they drew gets no new note that morning. The others
+  can see who isn't writing.
 - Dawn shows where every ant waited, and the stops that it passed, but not whom a stranded one is for.
 - Nobody guesses their own note. A guess can be changed until the senders are named.
 - A player who quits, is cut off or is skipped is away, and nothing waits for them. Their turns go to
   the others, even if fewer than three are left. If they're back before dawn, they can still write.
+- A player who's away at the start isn't in that morning's draw.
 - A player who's away still has a stop, and notes are delivered to it. `notes` keeps their last 100.
 - Somebody who joins during a morning can talk and guess, and plays from the next one.
 - A seat is never given up, even if its key is lost. Using a key closes its earlier connection.

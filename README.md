@@ -43,34 +43,76 @@ If somebody holds the game up for two minutes, `skip` goes on without them until
 
 ## What's proved
 
-These are claims about single functions. That the commands call them at the right times and with the
-right values is only tested.
+The proofs are about calls that return, so they don't rule out a panic. They start from a command
+that has been parsed, and end before anything is sent.
 
+**Of the lines**
 - An ant always comes back to where it began, on any pattern, and only walks around the kolam's own
-  dots. A pattern is only called one line if a single loop passes every side of every dot.
-- The player whose turn it is can change any gap, which changes no other and costs one turn. Nobody
-  else can. Passing the turn on loses none. Whose turn comes next is only tested.
-- Dawn opens exactly the notes whose ant, by following the line, walks beside the friend's stop. The
-  rest stay sealed, and the next morning keeps their words, senders and friends.
-- The post gives a player their own sealed notes, and nobody else's.
-- A delivered note is handed to a guesser just the same whichever of the others wrote it, and a guess
-  is accepted whether it's right or wrong. The answers are given out only when everyone who's there
-  has finished.
-- The draw picks each player once, and nobody is asked to write to themself.
+  dots. A pattern is called one line just when a single loop passes every side of every dot.
+
+**Of every command on a doorstep** (src/promises.stet). That a connection's command is given its own
+seat is only tested.
+- Only the player whose turn it is can change the pattern, by the one gap that they name, for one
+  turn. A player who's there keeps their turn until they use it.
+- Dawn comes as soon as there's one line or no turn is left, and never before. One line brings the
+  tour, which calls at every stop and leaves no note sealed. Nothing else brings it.
+- Every sealed note has an ant and a stop on each morning. Dawn opens exactly the notes whose ant,
+  by following the line, walks beside the friend's stop, and nothing else opens one.
+- No note is lost, repeated or made up. Each keeps its words, its sender and its friend.
+- The senders are named once everyone who's there has finished guessing, and not before. They're the
+  real senders, and only those of the delivered notes.
+- At the start, everyone who's there and hasn't the morning off is given a friend who's there. It's
+  never themself, and no two have the same one. Unless somebody has the morning off, everyone who's
+  there is somebody's friend.
+- A command is refused only for the reasons listed in `Doorstep.refusal`, and is otherwise accepted.
+  That list uses the game's own tests of who's awaited, whether a morning can start, whose name is
+  whose and who has turmeric, which are only tested.
+
+**Of single functions.** That the commands call them with the right values is only tested.
+- A guess is accepted whether it's right or wrong, and is kept in place of that player's earlier
+  one. A player is credited for a note just if their last guess named its sender.
+- The turn passes to the next player around who's there and has a stop.
+
+**Of every change that the server saves** (src/keeping.stet). This takes the store's word for what its
+tables do.
+- A note that's accepted is saved. It stays on its doorstep until the guessing ends, and then goes
+  into its friend's tin with its sender's name. Nothing else goes into a doorstep's tins, which keep
+  their latest 100, and a player is handed only their own.
+- The one exception is a doorstep that's swept, which needs a year since its last recorded use, or a
+  day if it has counted no morning. That uses and mornings are recorded, and that only a full server
+  sweeps, are only tested.
+
+**Of secrets** (src/privacy.stet, and `traffic_keeps_secrets` in src/post.stet)
+- What `look` shows a player, the reply to their command, any refusal by the game's rules, and the
+  wording of a given event are all the same whatever the others' sealed notes, secret friends and
+  guesses are, and whichever of the others wrote each delivered note. They may show who has yet to
+  write.
+- With the same ants in the same order, and the same luck, dawn's picture and rides are made from
+  the same facts, whoever wrote the notes, whatever they say, and whichever of the stops that it
+  misses a stranded note is for.
+- That the same events are announced whatever the secrets are is only tested. Nothing is claimed of
+  timing, or of what players can work out from the rules (NOTES.md).
 
 ## What's checked as it runs
 
-Every morning starts within reach of one line. The server finds the bends that would make one, and
-tries them before it uses a pattern. It's proved that no morning starts without passing that check
-in its own number of turns. That a pattern is always found is only tested.
+- Every morning starts within reach of one line. The server finds the bends that would make one, and
+  tries them before it uses a pattern. It's proved that no command starts a morning that hasn't
+  passed that check in its own number of turns. That the check tries the bends faithfully, and that
+  a pattern is always found, are only tested.
+- A saved doorstep is checked as it's read from disk: its stops and ants are on its kolam, and its
+  draw gives nobody themself or another's friend.
 
 ## What's only tested
 
 - That an ant's step is the one that the picture shows, and that no printed line touches a dot.
   test/mornings.py plays the built server by following the characters, on 24 full doorsteps at once.
-- That nothing printed holds an undelivered note's words, in random games with players coming and
-  going.
-- The announced journeys, the scoring of guesses, skipping, keys and the limits.
+- That over a whole game, a player is sent the same news, `look`, `notes`, replies and refusals
+  whatever the others' secrets are. src/privacy.tests plays random games beside a twin with other
+  senders, words and friends. One game on a simulated network compares the bytes for two notes.
+- That where an ant starts doesn't depend on its note's sender or words, that dawn's order isn't the
+  order of writing, and that the draw differs from one doorstep to the next.
+- That the words printed say what happened: the journeys, the notes, the senders and the winner.
+- Parsing, skipping, keys and the limits.
 - That players who act at once all hear the same thing, and that what has been announced survives a
   crash or a power cut.
 
@@ -80,3 +122,6 @@ The rules never wait or print. `grid` and `kolam` are the lines, and `puzzle` la
 `morning` has the turns, `post` the sealed notes, `dawn` the journeys and `guessing` the senders.
 `doorstep` takes a command through them and returns events. `announcer` words those for everyone,
 and `view` shows one player their own side. `state` saves it all, and `talk` runs a connection.
+
+`promises`, `keeping` and `privacy` state the rules that are proved, and never run. The lemmas behind
+them are in src/proofs/.
