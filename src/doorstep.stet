@@ -175,6 +175,7 @@ pub fn Doorstep.act(
 
   if @carry_out(seat, command, now, edit rng) is some(event) { events.push(event) }
   while @move_on(edit rng) is some(event) {
+    // Dawn and the naming both leave the doorstep at rest, so no event follows either.
     invariant climax_comes_last(events)
     invariant if events.last() is some(:dawn(_) | :revealed(_)) { @is_at_rest() }
     invariant keeps_turns(old self, seat, command, self, events)

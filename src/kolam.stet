@@ -98,6 +98,8 @@ pub fn Kolam.loop_from(self, start: Step) -> List<Step> {
   while next != start {
     invariant steps.size > 0 and steps[0] == start and next == @step_after(steps[steps.size - 1])
     invariant every i in 1..steps.size { steps[i] == @step_after(steps[i - 1]) }
+
+    // No step is taken twice.
     invariant steps.all_distinct(step => serial_number(step))
     decreases possible_steps - steps.size
 
