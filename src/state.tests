@@ -1,5 +1,6 @@
 import ./grid { Arc, Dot }
 import ./post { Note }
+import ./puzzle
 
 const now = Moment.epoch()
 
@@ -88,4 +89,36 @@ test "the secret draw can't be told from what the players did" {
   }
 
   expect friends == Set.of([1, 2])
+}
+
+// ## Who hears what
+
+// Seats three players who each name a place. A player's key is their name.
+fn gather(edit state: State) -> List<Visitor> {
+  var visitors: List<Visitor> = [state.open_doorstep("Mina", "Mina", now)]
+  for name in doorstep.names[1..3] { visitors.push(state.join(visitors[0].code, name, name, now)) }
+  for visitor in visitors { _ = state.act(visitor, :name_place("Home"), now) }
+  visitors
+}
+
+fn play_to_one_line(edit state: State, visitors: [Visitor]) {
+  _ = state.act(visitors[0], :start, now)
+  for visitor in visitors { _ = state.act(visitor, :write("Be well."), now) }
+  while doorstep_of(state, visitors[0]).morning() is some(morning) {
+    gap = morning.kolam.gaps().min_by(gap => puzzle.after_bends(morning.kolam, [gap]).loops().size)
+      else panic("a kolam has gaps")
+    _ = state.act(visitors[morning.turn], :bend(gap.first, gap.second), now)
+  }
+}
+
+test "a player whose return ends the guessing is told who sent what" {
+  var state = State {}
+  visitors = gather(edit state)
+  play_to_one_line(edit state, visitors)
+  _ = state.act(visitors[0], :finish_guessing, now)
+  for visitor in visitors { _ = state.act(visitor, :leave, now) }
+
+  var mina = state.come_back(visitors[0].code, "Mina", now)
+  expect doorstep_of(state, mina).phase is :gathering
+  expect state.catch_up(edit mina).contains("Here is who sent what.")
 }
