@@ -122,3 +122,41 @@ test "a player whose return ends the guessing is told who sent what" {
   expect doorstep_of(state, mina).phase is :gathering
   expect state.catch_up(edit mina).contains("Here is who sent what.")
 }
+
+fn announced_since(state: State, code: Str, count: Int) -> List<News> {
+  state.news.all().under(code).from((code, count)).values()
+}
+
+fn news_count(state: State, code: Str) -> Int { state.houses.get(code)?.news_count else 0 }
+
+test "whoever is there is sent all that's announced, even what their own arrival brings" (
+  seed: u32,
+) {
+  var rng = random.new(seed), state = State {}
+  var visitors = gather(edit state)
+  code = visitors[0].code
+  for serial in 0..40 {
+    if rng.chance(0.2) {
+      for visitor in visitors { _ = state.act(visitor, :leave, now) }
+    }
+
+    for edit visitor in visitors { _ = state.catch_up(edit visitor) }
+    before = doorstep_of(state, visitors[0])
+    var count = news_count(state, code)
+    (seat, command) = doorstep.pick_move(before, serial, edit rng)
+    if serial == 20 {
+      visitors.push(state.join(code, "Zoe", "Zoe", now))
+      count += 1  // Nobody needs to be told that they've arrived.
+    } else if not before.players[seat].is_here {
+      visitors[seat] = state.come_back(code, before.name(seat), now)
+      count += 1
+    } else {
+      _ = state.act(visitors[seat], command, now) catch _ { continue }
+    }
+
+    for listener in doorstep_of(state, visitors[0]).present() {
+      heard = state.catch_up(edit visitors[listener])
+      for news in announced_since(state, code, count) { expect heard.contains(news.text) }
+    }
+  }
+}
