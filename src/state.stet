@@ -116,8 +116,9 @@ pub fn State.join(edit self, code: Str, name: Name, key: Str, now: Moment) -> Vi
   var house = @houses.get(code) else fail Refusal.no_such_doorstep
   seat = house.doorstep.join(name, now)
   house.latches.push(Latch { key_hash: sha256.sha256(key) })
+  visitor = house.admit(code, seat)
   @save(code, house, [:joined(seat)], now)
-  @admit(code, seat)
+  visitor
 }
 
 pub fn State.come_back(edit self, code: Str, key: Str, now: Moment) -> Visitor {
@@ -126,13 +127,14 @@ pub fn State.come_back(edit self, code: Str, key: Str, now: Moment) -> Visitor {
   seat: Seat =
     house.latches.find_where(latch => latch.key_hash == key_hash) else fail Refusal.wrong_key
   house.latches[seat].visit += 1
+  visitor = house.admit(code, seat)
   @apply(code, house, seat, :come_back, now)
-  @admit(code, seat)
+  visitor
 }
 
-fn State.admit(self, code: Str, seat: Seat) -> Visitor {
-  house = @houses.get(code) else panic("it has just been saved")
-  Visitor { code, seat, visit: house.latches[seat].visit, news_heard: house.news_count }
+// Call this before the arrival is announced, since an arrival can move the game on.
+fn House.admit(self, code: Str, seat: Seat) -> Visitor {
+  Visitor { code, seat, visit: @latches[seat].visit, news_heard: @news_count }
 }
 
 // ## Playing
