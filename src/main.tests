@@ -95,6 +95,16 @@ test "a player who quits or is cut off can come back, but only with their own ke
   })
 }
 
+test "a friend who's cut off before their welcome isn't waited for" {
+  with_server(() => {
+    code = open_doorstep("Mina")
+    _ = simulate(only: [:cancel], () => send_and_linger("Ravi", "join {code} Ravi"))
+    close("Ravi")
+    wait(10s)
+    expect not send("Mina", "look").contains("  Ravi\n")
+  })
+}
+
 test "a second connection takes a seat over, and the first one's end doesn't empty it" {
   with_server(() => {
     _ = send("second", way_back(send("first", "new Mina")))
