@@ -105,6 +105,29 @@ test "a friend who's cut off before their welcome isn't waited for" {
   })
 }
 
+test "wherever a visit is cut off, its player is then away" {
+  with_server(() => {
+    code = open_doorstep("Mina")
+    var knock = "join {code} Ravi"
+    if each(false, true) {
+      knock = way_back(send("earlier", knock))
+      close("earlier")
+    }
+
+    simulate(only: [:cancel], () => {
+      for line in [knock, "place Home", "look", "jump", "x".repeat(3_000), each("help", "quit")] {
+        if write_bytes_until("Ravi", "{line}\n", 3s, _ => false).is_closed() { break }
+      }
+    })
+
+    close("Ravi")
+    wait(10s)
+    _ = receive("Mina")
+    roll_call = send("Mina", "look")
+    expect roll_call.count("Ravi") == roll_call.count("Ravi (away)")
+  })
+}
+
 test "a second connection takes a seat over, and the first one's end doesn't empty it" {
   with_server(() => {
     _ = send("second", way_back(send("first", "new Mina")))
