@@ -24,15 +24,23 @@ pub const options: listener.Options = listener.Options {
 
 pub fn handle_connection(edit connection: listener.Connection) {
   connection.send("{view.greeting}\n")
-  var visitor = admit(edit connection) else return
+  arrival = admit(edit connection) else return
+  presence = Presence { visitor: arrival.visitor }
+  connection.send(arrival.welcome)
 
   // A player may sit and listen for as long as they like. TCP keepalive drops a dead connection.
   connection.idle_timeout = forever
-  play(edit connection, edit visitor) catch reason {
-    // A shutdown leaves every morning as it is, to be taken up again after the restart.
-    if reason is not :draining { step_away(visitor) }
-    fail reason
-  }
+  var visitor = copy arrival.visitor
+  play(edit connection, edit visitor)
+  presence.cancel_cleanup()  // They have quit, or the seat is no longer theirs.
+}
+
+// However a connection is cut off, even by a panic, its player is then away.
+unique type Presence { visitor: Visitor } cleanup drop_out(visitor)
+
+// A shutdown leaves every morning as it is, to be taken up again after the restart.
+fn drop_out(visitor: Visitor) {
+  if not listener.is_draining() { step_away(visitor) }
 }
 
 // If this can't be saved, the others only see a player who has gone quiet.
@@ -42,9 +50,12 @@ fn step_away(visitor: Visitor) {
 
 // ## At the gate
 
-type Answer = seated(Visitor) | ask_again | hang_up
+// The welcome is left for the caller to send, since sending can fail once the seat is taken.
+data Arrival { visitor: Visitor, welcome: Text = "" }
 
-fn admit(edit connection: listener.Connection) -> Visitor? {
+type Answer = seated(Arrival) | ask_again | hang_up
+
+fn admit(edit connection: listener.Connection) -> Arrival? {
   for _ in 0..max_knocks {
     connection.mark_idle()
     line = connection.read_line(max_line_size)
@@ -54,7 +65,7 @@ fn admit(edit connection: listener.Connection) -> Visitor? {
     }
 
     match answer {
-      :seated(visitor) => return visitor
+      :seated(arrival) => return arrival
       :ask_again => {}
       :hang_up => return none
     }
@@ -72,13 +83,14 @@ fn answer_knock(edit connection: listener.Connection, line: [u8]) -> Answer {
       }
 
       key = new_key()
-      welcome(edit connection, change((state, tx) => state.open_doorstep(name, key, tx.now)), key)
+      welcome(change((state, tx) => state.open_doorstep(name, key, tx.now)), key)
     }
     :join(code, name) => {
       key = new_key()
-      welcome(edit connection, change((state, tx) => state.join(code, name, key, tx.now)), key)
+      welcome(change((state, tx) => state.join(code, name, key, tx.now)), key)
     }
-    :come_back(code, key) => :seated(change((state, tx) => state.come_back(code, key, tx.now)))
+    :come_back(code, key) =>
+      :seated(Arrival { visitor: change((state, tx) => state.come_back(code, key, tx.now)) })
     :help => {
       connection.send("{view.greeting}\n")
       :ask_again
@@ -89,9 +101,11 @@ fn answer_knock(edit connection: listener.Connection, line: [u8]) -> Answer {
 
 fn new_key() -> Text { codec.hex(Random.bytes(16)) }
 
-fn welcome(edit connection: listener.Connection, visitor: Visitor, key: Str) -> Answer {
-  connection.send("{view.key_card(visitor.code, key)}\n{view.invitation(visitor.code)}\n")
-  :seated(visitor)
+fn welcome(visitor: Visitor, key: Str) -> Answer {
+  :seated(Arrival {
+    visitor,
+    welcome: "{view.key_card(visitor.code, key)}\n{view.invitation(visitor.code)}\n",
+  })
 }
 
 // ## On the doorstep
