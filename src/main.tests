@@ -138,6 +138,15 @@ test "a second connection takes a seat over, and the first one's end doesn't emp
   })
 }
 
+test "a key closes its earlier connection, even partway through a line that's too long" {
+  with_server(() => {
+    key = way_back(send("first", "new Mina"))
+    _ = write_bytes("first", "x".repeat(3_000), 1s)
+    _ = send("second", key)
+    expect write_bytes("first", "", 1s).is_closed()
+  })
+}
+
 const trio: List<Text> = ["Mina", "Ravi", "Tom"]
 
 // Seats three players who each name a place, and returns their ways back.
