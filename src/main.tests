@@ -147,6 +147,29 @@ test "a key closes its earlier connection, even partway through a line that's to
   })
 }
 
+test "wherever a line is broken off, its player hears the news, and then gets one answer" {
+  with_server(() => {
+    code = open_doorstep("Mina")
+    _ = send("Ravi", "join {code} Ravi")
+
+    // However a line that's too long is split up, none of it is taken for a command.
+    size = each(8, 2_048, 2_049, 2_056, 4_104, 20_000)
+    line = "{"say boo!".pad_start(size)}{each("\n", "\r\n")}"
+    at = min(each(1, 2_048, 2_049, 2_050, 4_097, 20_000), line.size - 1)
+    expect write_bytes("Ravi", line[..at], 1s).bytes().is_empty()
+    _ = send("Mina", "say hello")
+    expect receive("Ravi") == "Mina says: hello\n"
+
+    answer = if size <= 2_048 {
+      "Ravi says: boo!"
+    } else {
+      "That line is too long, or it isn't UTF-8."
+    }
+
+    expect send("Ravi", "{line[at..]}say bye") == "{answer}\nRavi says: bye\n"
+  })
+}
+
 const trio: List<Text> = ["Mina", "Ravi", "Tom"]
 
 // Seats three players who each name a place, and returns their ways back.
