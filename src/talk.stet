@@ -111,8 +111,13 @@ fn welcome(visitor: Visitor, key: Str) -> Answer {
 // ## On the doorstep
 
 fn play(edit connection: listener.Connection, edit visitor: Visitor) {
+  var is_mid_long_line = false
   loop {
-    has_quit = converse(edit connection, edit visitor) catch Refusal(reason) {
+    has_quit = converse(
+      edit connection,
+      edit visitor,
+      edit is_mid_long_line,
+    ) catch Refusal(reason) {
       connection.send("{reason.message()}\n")
       reason is :seat_taken_over | :swept
     }
@@ -123,9 +128,13 @@ fn play(edit connection: listener.Connection, edit visitor: Visitor) {
 
 // Sends any news, and answers the player's next line unless more news comes first. Returns whether
 // the player has quit.
-fn converse(edit connection: listener.Connection, edit visitor: Visitor) -> Bool {
+fn converse(
+  edit connection: listener.Connection,
+  edit visitor: Visitor,
+  edit is_mid_long_line: Bool,
+) -> Bool {
   connection.send(database.state().catch_up(edit visitor))
-  line = next_line(edit connection, visitor) else return false
+  line = next_line(edit connection, visitor, edit is_mid_long_line) else return false
   match protocol.parse_request(decode(line)) {
     :command(command) => connection.send(change((state, tx) => state.act(visitor, command, tx.now)))
     :look => connection.send("{database.state().look(visitor)}\n")
@@ -141,16 +150,26 @@ fn converse(edit connection: listener.Connection, edit visitor: Visitor) -> Bool
   false
 }
 
-fn next_line(edit connection: listener.Connection, visitor: Visitor) -> List<u8>? {
+// A line that's too long is dropped a piece at a time, so that news isn't kept waiting for its end.
+fn next_line(
+  edit connection: listener.Connection,
+  visitor: Visitor,
+  edit is_mid_long_line: Bool,
+) -> List<u8>? {
   news = database.watch(state => state.has_news_for(visitor)) catch _ {
     fail listener.EndReason.aborted
   }
 
   connection.mark_idle()
-  connection.read_line_or(max_line_size, news.key, () => news.is_due()) catch :too_long {
-    connection.skip_line()
-    fail Refusal.bad_line
+  line = connection.read_line_or(max_line_size, news.key, () => news.is_due()) catch :too_long {
+    connection.skip(max_line_size)
+    is_mid_long_line = true
+    return none
   }
+
+  if line is none or not is_mid_long_line { return line }
+  is_mid_long_line = false
+  fail Refusal.bad_line
 }
 
 fn decode(line: [u8]) -> Str { line.utf8() else fail Refusal.bad_line }
