@@ -322,6 +322,16 @@ test "a silent player can be skipped after two minutes, which talking doesn't pr
   expect game.doorstep.present() == [0, 1, 2]
 }
 
+test "a player can't keep the turn for ever by typing wake" {
+  var game = Game(3)
+  game.start_and_write()
+  staller = game.morning().turn
+  game.now += 100s
+  game.act(staller, :come_back)
+  game.now += 20s
+  expect game.act((staller + 1) % 3, :skip) succeeds
+}
+
 // ## Whole games, against a plain list of notes
 
 data Written { sender: Seat, friend: Seat, text: Message, is_delivered: Bool = false }
