@@ -332,6 +332,66 @@ test "a player can't keep the turn for ever by typing wake" {
   expect game.act((staller + 1) % 3, :skip) succeeds
 }
 
+// Returns a game of four that has just begun to wait for somebody, at one of its four stages.
+fn waiting_game(stage: Int) -> Game {
+  var game = Game(if stage == 0 { 3 } else { 4 })
+  game.now += 1h
+  match stage {
+    0 => _ = game.doorstep.join(names[3], game.now)
+    1 => game.act(0, :start)
+    2 => game.start_and_write()
+    else => _ = game.deliver_all()
+  }
+
+  game
+}
+
+test "while the game stands still, nothing that anyone does puts off a skip, or hastens it" (
+  seed: u32,
+) {
+  var rng = random.new(seed), game = waiting_game(rng.below(4))
+  sleeper = rng.choice(game.doorstep.awaited()) else panic("it's waiting for somebody")
+  skipper: Seat = (sleeper + 1) % 4
+  idling: List<Command> = [
+    :say("hmm"),
+    :come_back,
+    :leave,
+    :trace,
+    :guess(1, "Tom"),
+    :name_place("Elsewhere"),
+    :skip,
+  ]
+  for _ in 0..11 {
+    game.now += 10s
+    seat: Seat = rng.below(4)
+    command = idling[rng.below(idling.size)]
+    if seat == sleeper and command is :leave | :name_place(_) { continue }
+    if rng.chance(0.1) and game.doorstep.players.size < max_players {
+      _ = game.doorstep.join(names[game.doorstep.players.size], game.now)
+    }
+
+    game.act(seat, command) catch _ {}
+  }
+
+  expect game.act(skipper, :skip) fails :too_soon(10)
+  game.now += 10s
+  game.act(skipper, :skip)
+  expect not game.doorstep.players[sleeper].is_here
+}
+
+test "a player who arrives is given two minutes of their own" {
+  var game = waiting_game(each(1, 3))
+  game.act(2, :leave)
+  game.now += 1h
+  game.act(2, :come_back)
+  game.now += 119s
+  game.act(0, :skip) catch _ {}
+  expect game.doorstep.players[2].is_here
+  game.now += 1s
+  game.act(0, :skip)
+  expect not game.doorstep.players[2].is_here
+}
+
 // ## Whole games, against a plain list of notes
 
 data Written { sender: Seat, friend: Seat, text: Message, is_delivered: Bool = false }
