@@ -39,6 +39,8 @@
 - Nobody guesses their own note. A guess can be changed until the senders are named.
 - A player who quits, is cut off or is skipped is away, and nothing waits for them. Their turns go to
   the others, even if fewer than three are left. If they're back before dawn, they can still write.
+- The two minutes before a skip run from the game's last move, or from a player's own arrival if
+  that's later. Talking, guessing, tracing, naming a place and `wake` don't prolong them.
 - A player who's away at the start isn't in that morning's draw.
 - A player who's away still has a stop, and notes are delivered to it. `notes` keeps their last 100.
 - Somebody who joins during a morning can talk and guess, and plays from the next one.

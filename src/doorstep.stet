@@ -13,10 +13,15 @@ import ./refusal { Refusal }
 import ./seat { max_players, Seat }
 import ./words { Message, Name, Place }
 
-// How long the game has to stand still before a player can be skipped.
+// How long the game has to stand still, with a player there, before they can be skipped.
 const patience = 2m
 
-pub data Player { name: Name, place: Place? = none, is_here: Bool = true }
+pub data Player {
+  name: Name,
+  place: Place? = none,
+  is_here: Bool = true,
+  last_arrival: Moment = Moment.epoch(),
+}
 
 pub type Phase = gathering | writing(Morning) | bending(Morning) | guessing(Round)
 
@@ -49,6 +54,14 @@ pub type Event =
   | dawn(Dawn)
   | finished_guessing(Seat)
   | revealed(List<Answer>)
+
+// Whether the game has moved on. What a player can do over and over mustn't count, or they could
+// put off a skip for ever.
+table is_move(event: Event) -> Bool {
+  :started(_) or :wrote(_) or :bending_began or :bent(_, _) or :turn_passed(_)          => true
+  :dawn(_) or :finished_guessing(_) or :revealed(_)                                     => true
+  :joined(_) or :left(_) or :came_back(_) or :skipped(_) or :said(_, _) or :named(_, _) => false
+}
 
 pub type Doorstep {
   pub readonly players: List<Player> = [],
@@ -92,9 +105,15 @@ pub fn Doorstep.join(edit self, name: Name, now: Moment) -> Seat {
 
   if @seat_named(name) is not none { fail Refusal.name_taken }
   seat = Seat.of(@players.size) else fail Refusal.doorstep_full
-  @players.push(Player { name })
-  @last_move = now
+  @players.push(Player { name, last_arrival: now })
   seat
+}
+
+fn Doorstep.arrive(edit self, seat: Seat, now: Moment) {
+  edit player = @players[seat]
+  if player.is_here { return }
+  player.is_here = true
+  player.last_arrival = now
 }
 
 // ## How things stand
@@ -169,7 +188,7 @@ pub fn Doorstep.act(
 
   // A player who was skipped is still connected, and wakes up by doing anything.
   if not @players[seat].is_here and command is not :leave | :come_back {
-    @players[seat].is_here = true
+    @arrive(seat, now)
     events.push(:came_back(seat))
   }
 
@@ -192,7 +211,7 @@ pub fn Doorstep.act(
     events.push(event)
   }
 
-  if events.any(event => event is not :said(_, _)) { @last_move = now }
+  if events.any(event => is_move(event)) { @last_move = now }
   events
 }
 
@@ -227,7 +246,7 @@ fn Doorstep.carry_out(
       :left(seat)
     }
     :come_back => {
-      @players[seat].is_here = true
+      @arrive(seat, now)
       :came_back(seat)
     }
     :name_place(place) => {
@@ -272,17 +291,29 @@ fn Doorstep.carry_out(
   }
 }
 
-// Counts the others whom the game is waiting for as away, and returns them.
-fn Doorstep.skip(edit self, seat: Seat, now: Moment) -> List<Seat> {
-  sleepers = @awaited().filter(other => other != seat)
-  if sleepers.is_empty() { fail Refusal.nobody_to_skip }
+// If the clock has been set back, there's no telling how long it's been, and nobody is held up.
+fn patience_left(since: Moment, now: Moment) -> Duration {
+  waited = now - since
+  if 0s <= waited < patience { patience - waited } else { 0s }
+}
 
-  // If the clock has been set back, there's no telling how long it's been, and nobody is held up.
-  waited = now - @last_move
-  if 0s <= waited < patience {
-    fail Refusal.too_soon((patience - waited).ms().ceil_div(1_000))
+fn Doorstep.time_left(self, seat: Seat, now: Moment) -> Duration {
+  max(patience_left(@last_move, now), patience_left(@players[seat].last_arrival, now))
+}
+
+// Counts the others who have kept the game waiting for too long as away, and returns them.
+fn Doorstep.skip(edit self, seat: Seat, now: Moment) -> List<Seat> {
+  claim if fails reason {
+    (old self).refusal_when_present(seat, :skip, now) == reason
+  } else {
+    (old self).refusal_when_present(seat, :skip, now) is none
   }
 
+  others = @awaited().filter(other => other != seat)
+  soonest = others.map(other => @time_left(other, now)).min() else fail Refusal.nobody_to_skip
+  if soonest > 0s { fail Refusal.too_soon(soonest.ms().ceil_div(1_000)) }
+
+  sleepers = others.filter(other => @time_left(other, now) == 0s)
   for sleeper in sleepers { @players[sleeper].is_here = false }
   sleepers
 }

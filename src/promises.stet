@@ -123,12 +123,25 @@ spec fn is_due(dawn: Dawn) -> Bool {
 
 // Why the command is refused. Any other is accepted. A player who was skipped counts as back.
 pub spec fn Doorstep.refusal(self, seat: Seat, command: Command, now: Moment) -> Refusal? {
-  @with_present(seat).refusal_when_present(seat, command, now)
+  @with_present(seat, now).refusal_when_present(seat, command, now)
 }
 
-spec fn Doorstep.with_present(self, seat: Seat) -> Doorstep {
+spec fn Doorstep.with_present(self, seat: Seat, now: Moment) -> Doorstep {
   player = @players.get(seat) else return self
-  Doorstep { ..self, players: @players.with_item_at(seat, Player { ..player, is_here: true }) }
+  if player.is_here { return self }
+  back = Player { ..player, is_here: true, last_arrival: now }
+  Doorstep { ..self, players: @players.with_item_at(seat, back) }
+}
+
+// What's left of a player's two minutes, which run from the game's last move and from their
+// arrival. A time that's still to come, after the clock was set back, leaves nothing.
+spec fn Doorstep.grace(self, seat: Seat, now: Moment) -> Duration {
+  player = @players.get(seat) else return 0s
+  max(grace_since(@last_move, now), grace_since(player.last_arrival, now))
+}
+
+spec fn grace_since(start: Moment, now: Moment) -> Duration {
+  if 0s <= now - start < 2m { 2m - (now - start) } else { 0s }
 }
 
 spec fn Doorstep.refusal_when_present(self, seat: Seat, command: Command, now: Moment) -> Refusal? {
@@ -162,10 +175,11 @@ spec fn Doorstep.refusal_when_present(self, seat: Seat, command: Command, now: M
       none
     }
     (:guess(_, _) | :finish_guessing, _) => :not_guessing
-    (:skip, _) if @awaited().all(other => other == seat) => :nobody_to_skip
-    (:skip, _) if 0s <= now - @last_move < 2m =>
-      :too_soon((2m - (now - @last_move)).ms().ceil_div(1_000))
-    (:skip, _) => none
+    (:skip, _) => {
+      others = @awaited().filter(other => other != seat)
+      least = others.map(other => @grace(other, now)).min() else return :nobody_to_skip
+      if least > 0s { :too_soon(least.ms().ceil_div(1_000)) } else { none }
+    }
   }
 }
 

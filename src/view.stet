@@ -36,7 +36,7 @@ pub const help = """
     look              see how things stand
     notes             read the notes that you've been sent
     say WORDS         talk to the doorstep
-    skip              go on without whoever has been silent for two minutes
+    skip              go on without anyone who holds us up for two minutes
     wake              join in again, if you were skipped
     quit              step indoors; your seat and your notes are kept
   """

@@ -24,5 +24,5 @@ pub proof fn alike_refuse_alike(
   require a.is_alike(b, viewer)
   claim a.refusal(viewer, command, now) == b.refusal(viewer, command, now)
 
-  alike_wait_alike(a.with_present(viewer), b.with_present(viewer), viewer)
+  alike_wait_alike(a.with_present(viewer, now), b.with_present(viewer, now), viewer)
 }
