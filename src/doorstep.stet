@@ -169,6 +169,7 @@ pub fn Doorstep.act(
   }
 
   claim if succeeds { climax_comes_last(result) }
+  claim if succeeds { keeps_company(old self, seat, command, now, self) }
   claim if succeeds { keeps_turns(old self, seat, command, self, result) }
   claim if succeeds { starts_within_reach(old self, command, self, result) }
   claim if succeeds { draws_everyone(old self, seat, command, self, result) }
@@ -197,6 +198,7 @@ pub fn Doorstep.act(
     // Dawn and the naming both leave the doorstep at rest, so no event follows either.
     invariant climax_comes_last(events)
     invariant if events.last() is some(:dawn(_) | :revealed(_)) { @is_at_rest() }
+    invariant keeps_company(old self, seat, command, now, self)
     invariant keeps_turns(old self, seat, command, self, events)
     invariant starts_within_reach(old self, command, self, events)
     invariant draws_everyone(old self, seat, command, self, events)
@@ -206,7 +208,6 @@ pub fn Doorstep.act(
     invariant loses_no_note(old self, seat, command, self, events)
     invariant opens_notes_on_arrival(old self, command, self, events)
     invariant names_senders_when_done(old self, seat, command, self, events)
-    invariant command is :leave or @is_present(seat)
 
     events.push(event)
   }
@@ -229,15 +230,16 @@ fn Doorstep.carry_out(
   }
 
   claim if succeeds { result is not some(:dawn(_) | :revealed(_)) }
+  claim if succeeds and (command is :leave | :come_back or (old self).is_present(seat)) {
+    keeps_company(old self, seat, command, now, self)
+  }
+
   claim if succeeds { keeps_turns(old self, seat, command, self, []) }
   claim if succeeds { starts_within_reach(old self, command, self, []) }
   claim if succeeds { draws_everyone(old self, seat, command, self, []) }
   claim if succeeds { loses_no_note(old self, seat, command, self, []) }
   claim if succeeds { opens_notes_on_arrival(old self, command, self, []) }
   claim if succeeds { names_senders_when_done(old self, seat, command, self, []) }
-  claim if succeeds and (command is :come_back or (old self).is_present(seat)) {
-    command is :leave or @is_present(seat)
-  }
 
   match command {
     :say(message) => :said(seat, message)
@@ -298,6 +300,8 @@ fn patience_left(since: Moment, now: Moment) -> Duration {
 }
 
 fn Doorstep.time_left(self, seat: Seat, now: Moment) -> Duration {
+  claim result == @grace(seat, now)
+
   max(patience_left(@last_move, now), patience_left(@players[seat].last_arrival, now))
 }
 
@@ -309,12 +313,33 @@ fn Doorstep.skip(edit self, seat: Seat, now: Moment) -> List<Seat> {
     (old self).refusal_when_present(seat, :skip, now) is none
   }
 
+  claim if succeeds and (old self).is_present(seat) {
+    keeps_company(old self, seat, :skip, now, self)
+  }
+
   others = @awaited().filter(other => other != seat)
   soonest = others.map(other => @time_left(other, now)).min() else fail Refusal.nobody_to_skip
   if soonest > 0s { fail Refusal.too_soon(soonest.ms().ceil_div(1_000)) }
 
   sleepers = others.filter(other => @time_left(other, now) == 0s)
-  for sleeper in sleepers { @players[sleeper].is_here = false }
+  prove every other: Seat {
+    others.has(other) == (other != seat and @is_present(other) and @holds_up(other))
+  }
+
+  prove every other in others { sleepers.has(other) == (@grace(other, now) == 0s) }
+  prove every other: Seat {
+    sleepers.has(other)
+      == (other != seat and @is_present(other) and @holds_up(other) and @grace(other, now) == 0s)
+  }
+
+  for i, sleeper in sleepers {
+    invariant every other: Seat {
+      @is_present(other) == ((old self).is_present(other) and not sleepers[..i].has(other))
+    }
+
+    @players[sleeper].is_here = false
+  }
+
   sleepers
 }
 

@@ -20,6 +20,26 @@ spec fn Doorstep.is_present(self, seat: Seat) -> Bool {
   seat < @players.size and @players[seat].is_here
 }
 
+// **Who's there,** which the rules below depend on. A player comes and goes by their own commands.
+// Another's only sends them away if it's a skip, and they've kept the game waiting past their time.
+spec fn keeps_company(
+  before: Doorstep,
+  seat: Seat,
+  command: Command,
+  now: Moment,
+  after: Doorstep,
+) -> Bool {
+  every other: Seat {
+    after.is_present(other)
+      == if other == seat {
+        command is not :leave
+      } else {
+        before.is_present(other)
+          and not (command is :skip and before.holds_up(other) and before.grace(other, now) == 0s)
+      }
+  }
+}
+
 // **Turns.** Only a bend by the player in turn changes the pattern or uses a turn, and a morning
 // can only end in a dawn on that pattern. A player who's there keeps their turn until they use it.
 spec fn keeps_turns(
