@@ -228,6 +228,25 @@ test "dawn's picture shows where every ant waited, delivered or not" (seed: u32)
   expect game.last_news().contains(view.picture(game.last_dawn().morning, ants))
 }
 
+// The bending begins while Mina is away, and she comes back with her note still to write.
+fn Game.start_without_mina(edit self) {
+  @act(0, :start)
+  @act(0, :leave)
+  for seat in @doorstep.awaited() { @act(seat, :write("On time.")) }
+  @act(0, :come_back)
+}
+
+// Dawn shows where each ant waited, and everyone has seen who wrote late.
+test "a late note's ant doesn't wait where no other note's could have" {
+  var game = Game(3, u32(each(0..20)))
+  game.start_without_mina()
+  opening = game.morning()
+  for _ in 0..4 { game.bend(1) }
+  game.act(0, :write("Sorry I'm late."))
+  note = game.doorstep.post.notes_by(0)[0]
+  expect not opening.kolam.leads_to(note.ant, opening.stops.get(note.friend) else panic("no stop"))
+}
+
 // Plays a morning in which every note is delivered, and returns the notes' senders in order.
 fn Game.deliver_all(edit self) -> List<Seat> {
   @start_and_write()
