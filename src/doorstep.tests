@@ -247,6 +247,24 @@ test "a late note's ant doesn't wait where no other note's could have" {
   expect not opening.kolam.leads_to(note.ant, opening.stops.get(note.friend) else panic("no stop"))
 }
 
+// Returns all that Ravi is told at dawn, if Mina writes after that many bends.
+fn dawn_after_late_note(seed: u32, bends_before: Int) -> Text {
+  var game = Game(3, seed), rng = random.new(seed)
+  game.start_without_mina()
+  for bends in 0..6 {
+    if bends == bends_before { game.act(0, :write("Sorry I'm late.")) }
+
+    // One line takes at least four joins, so it can't come before the last bend.
+    game.bend(if bends < 2 { 1 } else { rng.between(-1, 1) })
+  }
+
+  game.last_news() + view.look(game.doorstep, 1)
+}
+
+test "with the same luck, dawn is the same whenever a note was written" (seed: u32) {
+  expect dawn_after_late_note(seed, each(1..6)) == dawn_after_late_note(seed, 0)
+}
+
 // Plays a morning in which every note is delivered, and returns the notes' senders in order.
 fn Game.deliver_all(edit self) -> List<Seat> {
   @start_and_write()
