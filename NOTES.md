@@ -31,7 +31,8 @@
   keeps its name until its player changes it, which they can't do between the start and dawn.
 - A morning starts with two or three more loops than players, so it takes more bends than there are
   players to make one line, and there's at least one turn to spare.
-- An ant starts on a loop that misses its stop, if there is one, wherever its sender's stop is.
+- An ant starts on a loop of the morning's opening pattern that misses its stop, wherever its sender's
+  stop is. So a note that's written late may find that its way is already open.
 - Everyone writes a new note each morning, even with an old one riding. The exception is a player
   with ten still riding, and the friend that they drew gets no new note that morning. The others
   can see who isn't writing.

@@ -262,7 +262,9 @@ fn Doorstep.carry_out(
     }
     :write(text) => {
       morning = @morning() else fail Refusal.nothing_to_write
-      @post.write(seat, text, morning.kolam, morning.stops, edit rng)
+
+      // A late note's ant starts as the others did, or its spot would show whose it is.
+      @post.write(seat, text, morning.opening(), morning.stops, edit rng)
       :wrote(seat)
     }
     :bend(a, b) => {

@@ -31,6 +31,7 @@ pub type Morning {
   pub readonly turns_left: Size,
   pub readonly turn: Seat,
   traced_at: Map<Seat, Int> = Map(),  // the turns that were left when a player used their turmeric
+  bent: List<Gap> = [],
 }
   // Every stop is one of the kolam's dots.
   // allow(slow-guard): there are at most eight stops
@@ -67,6 +68,13 @@ pub fn Morning.is_over(self) -> Bool {
   @turns_left == 0 or @kolam.is_one_line()
 }
 
+// The pattern that the morning started with. A second bend undoes the first, in any order.
+pub fn Morning.opening(self) -> Kolam {
+  claim result.dots == @kolam.dots
+
+  puzzle.after_bends(@kolam, @bent)
+}
+
 // What a turn did.
 pub data Bend { gap: Gap, is_crossing: Bool, loops_before: Int, loops_after: Int }
 
@@ -88,6 +96,7 @@ pub fn Morning.bend(edit self, seat: Seat, a: Dot, b: Dot) -> Bend {
   gap = @kolam.gap_between(a, b) else fail Refusal.no_such_gap
   loops_before = @kolam.loops().size
   @kolam.bend(gap)
+  @bent.push(gap)
   @turns_left -= 1
   Bend { gap, is_crossing: @kolam.is_crossing(gap), loops_before, loops_after: @kolam.loops().size }
 }
