@@ -160,3 +160,11 @@ test "whoever is there is sent all that's announced, even what their own arrival
     }
   }
 }
+
+test "a stranger who tries codes all year is unlikely to get onto any doorstep of a full street" {
+  var state = State {}
+  codes = List.filled_by(100, _ => state.open_doorstep("Mina", "key", now).code)
+  letters = Set.of(codes.join("").bytes).size
+  tries_in_a_year = 100_000.0 * 86_400.0 * 365.0
+  expect tries_in_a_year * 10_000.0 / F64(letters).powi(codes[0].size) < 0.01
+}
