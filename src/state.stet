@@ -74,9 +74,16 @@ pub type Visitor {
 
 // ## Arriving
 
+spec fn possible_codes(size: Int) -> Int {
+  if size <= 0 { 1 } else { code_letters.size * possible_codes(size - 1) }
+}
+
 // A doorstep's code is its invitation, so it mustn't be guessable.
 fn State.unused_code(self) -> Text {
   claim @houses.row(result) is none
+
+  // On a full street, a year of 100,000 tries a second has under one chance in 100 of getting in.
+  claim possible_codes(result.size) > 100 * max_doorsteps * 100_000 * 86_400 * 365
 
   loop {
     var code = ""
