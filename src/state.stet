@@ -15,7 +15,7 @@ import ./view { Keepsake }
 import ./words { Name }
 
 const max_doorsteps = 10_000
-const code_size = 8
+const code_size = 14
 const code_letters = "abcdefghjkmnpqrstuvwxyz"  // without i, l and o, which are easily misread
 
 const max_news_kept = 100  // for each doorstep
