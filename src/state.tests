@@ -123,6 +123,15 @@ test "a player whose return ends the guessing is told who sent what" {
   expect state.catch_up(edit mina).contains("Here is who sent what.")
 }
 
+test "a listener who has missed the start of a morning is still told their secret friend" {
+  var state = State {}
+  var visitors = gather(edit state)
+  _ = state.catch_up(edit visitors[0])
+  _ = state.act(visitors[1], :start, now)
+  for _ in 0..max_news_kept { _ = state.act(visitors[1], :say("la"), now) }
+  expect state.catch_up(edit visitors[0]).contains("Your secret friend is")
+}
+
 fn announced_since(state: State, code: Str, count: Int) -> List<News> {
   state.news.all().under(code).from((code, count)).values()
 }
