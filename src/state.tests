@@ -132,6 +132,20 @@ test "a listener who has missed the start of a morning is still told their secre
   expect state.catch_up(edit visitors[0]).contains("Your secret friend is")
 }
 
+test "however far behind a listener is, they end up seeing the game as it stands" {
+  var state = State {}
+  var visitors = gather(edit state)
+  _ = state.catch_up(edit visitors[0])
+  if each(false, true) {
+    play_to_one_line(edit state, visitors)
+  } else {
+    _ = state.act(visitors[1], :start, now)
+  }
+
+  for _ in 0..each(0, 99, 100, 101, 250) { _ = state.act(visitors[1], :say("la"), now) }
+  expect state.catch_up(edit visitors[0]).ends_with("{state.look(visitors[0])}\n")
+}
+
 fn announced_since(state: State, code: Str, count: Int) -> List<News> {
   state.news.all().under(code).from((code, count)).values()
 }
