@@ -49,7 +49,8 @@
 - After a restart, everything is as it was. A player who hasn't returned can be skipped.
 - A name is one word of up to 20 characters, a place has up to 40, and a note or a remark up to 300.
   Names that differ only in case or in invisible characters are the same name.
-- A player whose client stops reading for over 100 announcements misses the older ones, and is told.
+- A player whose client stops reading for over 100 announcements misses the older ones. They're told,
+  and shown how things stand.
 - A client that has no seat is disconnected after 20 lines, ten silent minutes, a wrong key or a
   line of over 2,048 bytes.
 - An address can open 60 doorsteps an hour, and the server holds 10,000. Only when it's full, a new

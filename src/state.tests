@@ -22,7 +22,8 @@ test "a listener who falls far behind is told so, and then hears the rest in ord
 
   lines = state.catch_up(edit mina).lines().map(line => copy line)
   expect lines[0].contains("You fell behind")
-  expect lines[1..] == List.filled_by(100, i => "Mina says: {50 + i}")
+  expect lines[1..101] == List.filled_by(100, i => "Mina says: {50 + i}")
+  expect lines[101..].join("\n") == state.look(mina)
   expect state.news.size() == max_news_kept and not state.has_news_for(mina)
 }
 
