@@ -10,10 +10,26 @@
   themself, so whoever knows their own friend can work out the rest. The only cure is to leave
   somebody without a note, which seemed worse.
 - **May a stranded note's friend be narrowed down?** Dawn names the stops that a stranded ant passed,
-  and its note can't be for any of them. If it passed all but one, that tells whom it's for. The
-  journeys are the spec's, so they're kept.
+  and its note can't be for any of them. If it passed all but one, that tells whom it's for, as it did
+  for about one stranded note in five in trial games of three. The journeys are the spec's, so
+  they're kept. The alternative is to announce only those that end in a delivery.
 - **What is "tomorrow"?** The next morning that the players start on the same doorstep, whether
   that's a minute or a month later.
+- **Does everyone always write?** Not with ten notes still riding, and then the friend that they drew
+  gets no new note. Without that limit a doorstep could grow for ever.
+- **Should a seat ever be freed?** None is. So a lost key, or a failure as somebody joins, uses up a
+  name and one of the eight seats, and an unwelcome guest can't be put out. If everyone with a stop
+  stays away mid-morning, latecomers can't finish it or start another. The alternative is to let
+  those who are there free a seat or call a morning off.
+- **Is the server open to strangers?** It's built for people who trust one another. One address can
+  fill the street in a week, and a doorstep that has had a morning then stays for a year. A seated
+  player's commands have no limit, and each saves the whole doorstep, which can be 100 KB. The
+  alternative is a password for `new`, and a limit on each seat's pace.
+- **May a player imitate the announcer?** A long remark can be padded so that its next line looks like
+  one of the announcer's, and a name can use another's look-alike letters. The alternative is to mark
+  every line of a player's words, and to keep names to one alphabet.
+- **Should the oldest doorsteps get new codes?** Those with 8 letters keep them, so that their
+  players' `return` lines work. A stranger could find one of a hundred such codes in a few hours.
 
 ## Rules that must always hold
 1. Every line closes, and no line touches a dot.

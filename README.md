@@ -112,10 +112,12 @@ tables do.
 - That over a whole game, a player is sent the same news, `look`, `notes`, replies and refusals
   whatever the others' secrets are. src/privacy.tests plays random games beside a twin with other
   senders, words and friends. One game on a simulated network compares the bytes for two notes.
-- That where an ant starts doesn't depend on its note's sender or words, that dawn's order isn't the
-  order of writing, and that the draw differs from one doorstep to the next.
+- That where an ant starts doesn't depend on its note's sender or words, or on when it was written,
+  that dawn's order isn't the order of writing, and that the draw differs from one doorstep to the
+  next.
 - That the words printed say what happened: the journeys, the notes, the senders and the winner.
-- Parsing, skipping, keys and the limits.
+- Parsing, keys and the limits. That a new code is long enough is proved, but not that it's random.
+- That whoever is there is sent what's announced, and that a player who's cut off is counted away.
 - That players who act at once all hear the same thing, and that what has been announced survives a
   crash or a power cut.
 

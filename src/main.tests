@@ -350,7 +350,7 @@ test "whatever fails, a note that was announced is kept, and none is kept by hal
   })
 }
 
-test "one address can't fill the street" {
+test "one address can only open 60 doorsteps at a time" {
   with_server(() => {
     for i in 0..60 {
       expect send("c{i}", "new Mina").contains("Friends can join you")

@@ -4,7 +4,7 @@ import unicode/wrapping
 
 const line_width = 78
 
-// Later lines are indented further, so a player's words can never begin a line of their own.
+// Later lines are indented further. A word that's wider than a line is left whole.
 pub fn wrap(text: Str, indent: Str = "") -> Text {
   width = F64(line_width - indent.size - 2)
   lines = wrapping.at_spaces(text, width, part => F64(unicode.display_width(part)))

@@ -1,5 +1,5 @@
 // What players type for one another to read. None of it can hold a control character, so it can't
-// take over a terminal or pass for a line of the announcer's.
+// take over a terminal or break a line.
 import unicode
 
 pub const max_name_size = 20
