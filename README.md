@@ -53,8 +53,8 @@ that has been parsed, and end before anything is sent.
 **Of every command on a doorstep** (src/promises.stet). That a connection's command is given its own
 seat is only tested.
 - A player who's there is only counted away by their own leaving, or by a skip while the game waits
-  for them and their two minutes are up. A skip sends away all such others. What starts those two
-  minutes is only tested.
+  for them and their two minutes are up. A skip sends away all such others. Whom the game waits
+  for, and what starts those two minutes, are only tested.
 - Only the player whose turn it is can change the pattern, by the one gap that they name, for one
   turn. A player who's there keeps their turn until they use it.
 - Dawn comes as soon as there's one line or no turn is left, and never before. One line brings the

@@ -416,6 +416,19 @@ test "while the game stands still, nothing that anyone does puts off a skip, or 
   expect not game.doorstep.players[sleeper].is_here
 }
 
+test "a note, a bend or the end of somebody's guessing gives the others two more minutes" {
+  var game = waiting_game(each(1..=3))
+  mover = game.doorstep.awaited()[0]
+  game.now += 1h
+  match game.doorstep.phase {
+    :writing(_) => game.act(mover, :write("Be well."))
+    :bending(_) => game.bend(0)
+    else => game.act(mover, :finish_guessing)
+  }
+
+  expect game.act(mover, :skip) fails :too_soon(120)
+}
+
 test "a player who arrives is given two minutes of their own" {
   var game = waiting_game(each(1, 3))
   game.act(2, :leave)

@@ -31,7 +31,7 @@ pub type Morning {
   pub readonly turns_left: Size,
   pub readonly turn: Seat,
   traced_at: Map<Seat, Int> = Map(),  // the turns that were left when a player used their turmeric
-  bent: List<Gap> = [],
+  bent: List<Gap> = [],               // each turn's gap, so far
 }
   // Every stop is one of the kolam's dots.
   // allow(slow-guard): there are at most eight stops
