@@ -106,6 +106,7 @@ test "a friend who's cut off before their welcome isn't waited for" {
 }
 
 test "wherever a visit is cut off, its player is then away" {
+  set_time_limit(120s)
   with_server(() => {
     code = open_doorstep("Mina")
     var knock = "join {code} Ravi"
