@@ -1,35 +1,7 @@
 # Notes
 
 ## Open questions about the spec
-- **Who hears a delivered note?** "Everyone guesses the senders", so a delivered note is read aloud
-  to the whole doorstep. Writers are told that before they write.
-- **Are the senders ever named?** Yes, once the guesses are in, or nobody would learn how they did.
-  The players can then work out by elimination who is behind a note that's still sealed, though
-  never what it says.
-- **With three players the guess is easy.** Everyone gets one new note and nobody writes to
-  themself, so whoever knows their own friend can work out the rest. The only cure is to leave
-  somebody without a note, which seemed worse.
-- **May a stranded note's friend be narrowed down?** Dawn names the stops that a stranded ant passed,
-  and its note can't be for any of them. If it passed all but one, that tells whom it's for, as it did
-  for about one stranded note in five in trial games of three. The journeys are the spec's, so
-  they're kept. The alternative is to announce only those that end in a delivery.
-- **What is "tomorrow"?** The next morning that the players start on the same doorstep, whether
-  that's a minute or a month later.
-- **Does everyone always write?** Not with ten notes still riding, and then the friend that they drew
-  gets no new note. Without that limit a doorstep could grow for ever.
-- **Should a seat ever be freed?** None is. So a lost key, or a failure as somebody joins, uses up a
-  name and one of the eight seats, and an unwelcome guest can't be put out. If everyone with a stop
-  stays away mid-morning, latecomers can't finish it or start another. The alternative is to let
-  those who are there free a seat or call a morning off.
-- **Is the server open to strangers?** It's built for people who trust one another. One address can
-  fill the street in a week, and a doorstep that has had a morning then stays for a year. A seated
-  player's commands have no limit, and each saves the whole doorstep, which can be 100 KB. The
-  alternative is a password for `new`, and a limit on each seat's pace.
-- **May a player imitate the announcer?** A long remark can be padded so that its next line looks like
-  one of the announcer's, and a name can use another's look-alike letters. The alternative is to mark
-  every line of a player's words, and to keep names to one alphabet.
-- **Should the oldest doorsteps get new codes?** Those with 8 letters keep them, so that their
-  players' `return` lines work. A stranger could find one of a hundred such codes in a few hours.
+None.
 
 ## Rules that must always hold
 1. Every line closes, and no line touches a dot.
@@ -43,6 +15,7 @@
 ## Other rules that a player would notice
 - A gap has two states. Its pair of curves always keeps each line with its own dot.
 - A turn can't be passed.
+- "Tomorrow" is the next morning that's started on the doorstep, be it a minute or a month later.
 - The layout, the stops' dots, the prompt and the first player are drawn afresh each morning. A place
   keeps its name until its player changes it, which they can't do between the start and dawn.
 - A morning starts with two or three more loops than players, so it takes more bends than there are
@@ -53,6 +26,11 @@
   with ten still riding, and the friend that they drew gets no new note that morning. The others
   can see who isn't writing.
 - Dawn shows where every ant waited, and the stops that it passed, but not whom a stranded one is for.
+- A delivered note is read aloud to the whole doorstep, and writers are told so before they write.
+  Its sender is named once the guesses are in.
+- Players may deduce what they can from the draw and the journeys. Three players can work out each
+  other's friends, a stranded note isn't for any stop that its ant passed, and the named senders
+  narrow down who is behind a sealed note.
 - Nobody guesses their own note. A guess can be changed until the senders are named.
 - A player who quits, is cut off or is skipped is away, and nothing waits for them. Their turns go to
   the others, even if fewer than three are left. If they're back before dawn, they can still write.
@@ -61,10 +39,14 @@
 - A player who's away at the start isn't in that morning's draw.
 - A player who's away still has a stop, and notes are delivered to it. `notes` keeps their last 100.
 - Somebody who joins during a morning can talk and guess, and plays from the next one.
-- A seat is never given up, even if its key is lost. Using a key closes its earlier connection.
+- A seat is never freed. A lost key, or a failure as somebody joins, uses up a name and one of the
+  eight seats, and an unwelcome guest can't be put out. Using a key closes its earlier connection.
 - After a restart, everything is as it was. A player who hasn't returned can be skipped.
 - A name is one word of up to 20 characters, a place has up to 40, and a note or a remark up to 300.
-  Names that differ only in case or in invisible characters are the same name.
+  Names that differ only in case or in invisible characters are the same name. A name may use any
+  alphabet, so two can look alike.
+- A new doorstep's code has 14 letters. Older ones keep their 8, though a stranger could find one of
+  a hundred such codes in a few hours.
 - A player whose client stops reading for over 100 announcements misses the older ones. They're told,
   and shown how things stand.
 - A client that has no seat is disconnected after 20 lines, ten silent minutes, a wrong key or a
@@ -72,3 +54,6 @@
 - An address can open 60 doorsteps an hour, and the server holds 10,000. Only when it's full, a new
   one replaces one that has been unused for a year, or for a day if it never had a morning. That is
   the one way in which a sealed note can be lost.
+- The server is for people who trust one another. `new` needs no password, so one address can fill
+  the street in a week. A seated player's commands have no limit on their pace, and each saves the
+  whole doorstep, which can be 100 KB.
