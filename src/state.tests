@@ -192,3 +192,50 @@ test "a stranger who tries codes all year is unlikely to get onto any doorstep o
   tries_in_a_year = 100_000.0 * 86_400.0 * 365.0
   expect tries_in_a_year * 10_000.0 / F64(letters).powi(codes[0].size) < 0.01
 }
+
+// ## Abandoned mornings
+
+const call_off_hint = "Everyone in this morning is away. To call it off, type: skip\n"
+const called_off = "Asha calls off the morning. Sealed notes ride again tomorrow.\n"
+
+// Mina, Ravi and Tom start a morning, the first `writers` of them write, and they all quit. Returns
+// their doorstep's code.
+fn abandon(edit state: State, writers: Int = 3) -> Text {
+  visitors = gather(edit state)
+  _ = state.act(visitors[0], :start, now)
+  for seat in 0..writers {
+    _ = state.act(visitors[seat], :write("Secret of {doorstep.names[seat]}."), now)
+  }
+
+  for visitor in visitors { _ = state.act(visitor, :leave, now) }
+  visitors[0].code
+}
+
+fn seat_latecomers(edit state: State, code: Str) -> List<Visitor> {
+  names: List<Name> = ["Asha", "Ben", "Cleo"]
+  visitors = names.map(name => state.join(code, name, name, now))
+  for visitor in visitors { _ = state.act(visitor, :name_place("Ferry Steps"), now) }
+  visitors
+}
+
+test "latecomers can call off a morning that its players have left, two minutes after its last move" {
+  var state = State {}
+  code = abandon(edit state)
+  var late = seat_latecomers(edit state, code)
+  expect state.act(late[0], :skip, now + 30s) fails :too_soon(90)
+  expect "{state.look(late[0])}\n".ends_with(call_off_hint)
+
+  _ = state.act(late[0], :skip, now + 120s)
+  for edit visitor in late {
+    heard = state.catch_up(edit visitor)
+    expect heard.contains(called_off) and heard.ends_with("{view.ready}\n")
+    expect not heard.contains("Secret of")
+  }
+}
+
+test "a latecomer to a morning that was left half written is told how to call it off" {
+  var state = State {}
+  code = abandon(edit state, writers: 1)
+  var asha = state.join(code, "Asha", "Asha", now)
+  expect state.catch_up(edit asha) == "Asha sits down on the doorstep.\n{call_off_hint}"
+}
