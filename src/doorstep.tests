@@ -534,6 +534,37 @@ fn check_notes(game: Game, written: [Written]) {
   }
 }
 
+test "wherever its players leave off, three newcomers can get a morning of their own" (seed: u32) {
+  var game = Game(3, seed)
+  for serial in 0..game.rng.below(30) {
+    game.now += 70s
+    (seat, command) = pick_move(game.doorstep, serial, edit game.rng)
+    game.act(seat, command) catch _ {}
+  }
+
+  // Each of them quits, or falls silent.
+  for seat in 0..3 {
+    if game.rng.chance(0.5) { game.act(seat, :leave) }
+  }
+
+  for name in names[3..6] {
+    seat = game.doorstep.join(name, game.now)
+    game.act(seat, :name_place("Ferry Steps"))
+  }
+
+  // It takes at most a skip for each silent player, and one for the morning.
+  for _ in 0..4 {
+    game.now += 2m
+    for seat in 3..6 {
+      game.act(seat, :finish_guessing) catch _ {}
+    }
+
+    game.act(3, :skip) catch _ {}
+  }
+
+  expect game.act(3, :start) succeeds
+}
+
 // ## For tests of privacy
 
 // Who is to write to whom, and every note whose sender hasn't been named.

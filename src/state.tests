@@ -239,3 +239,33 @@ test "a latecomer to a morning that was left half written is told how to call it
   var asha = state.join(code, "Asha", "Asha", now)
   expect state.catch_up(edit asha) == "Asha sits down on the doorstep.\n{call_off_hint}"
 }
+
+test "whoever is there is shown a way on, as soon as a morning waits for nobody" (seed: u32) {
+  var rng = random.new(seed), state = State {}
+  var visitors = gather(edit state)
+  code = visitors[0].code
+  _ = state.act(visitors[0], :start, now)
+  visitors.push(state.join(code, "Zoe", "Zoe", now))
+  var was_stuck = false
+  for serial in 0..30 {
+    (seat, command) = doorstep.pick_move(doorstep_of(state, visitors[0]), serial, edit rng)
+    _ = state.act(
+      visitors[seat],
+      if rng.chance(0.4) { :leave } else { command },
+      now + 70s * serial,
+    ) catch _ {
+      continue
+    }
+
+    after = doorstep_of(state, visitors[0])
+    is_stuck = after.morning() is not none and after.awaited().is_empty()
+    for listener, player in after.players {
+      heard = state.catch_up(edit visitors[listener])
+      if not player.is_here { continue }
+      expect "{state.look(visitors[listener])}\n".ends_with(call_off_hint) == is_stuck
+      if is_stuck and not was_stuck { expect heard.ends_with(call_off_hint) }
+    }
+
+    was_stuck = is_stuck
+  }
+}
