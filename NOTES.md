@@ -6,11 +6,13 @@ None.
 ## Rules that must always hold
 1. Every line closes, and no line touches a dot.
 2. Every morning starts within reach of one unbroken line, in the turns that we have.
-3. My note is delivered exactly when its ant's own loop passes my friend's place.
+3. My note is delivered exactly when, at dawn, its ant's own loop passes my friend's place.
 4. Nobody else can read my note until it's delivered. Until then it's never lost, and rides again.
 5. Nobody is told that a note is mine until the guessing is over.
 6. Only the player whose turn it is can change the pattern, and only by one gap.
 7. Nobody is asked to write to themself, and nobody is left out of the draw.
+8. A morning is never called off while somebody who has a stop in it is there.
+9. Calling off a morning loses no note, opens none, and tells nobody anything about anyone else's.
 
 ## Other rules that a player would notice
 - A gap has two states. Its pair of curves always keeps each line with its own dot.
@@ -36,6 +38,16 @@ None.
   the others, even if fewer than three are left. If they're back before dawn, they can still write.
 - The two minutes before a skip run from the game's last move, or from a player's own arrival if
   that's later. Talking, guessing, tracing, naming a place and `wake` don't prolong them.
+- A morning is abandoned while it's between its start and its dawn, and everyone with a stop in it is
+  away, whether or not they were in its draw. Whoever is there is shown that at once and by `look`, in
+  place of whose turn it is or who's still writing. If one of its players comes back, it goes on.
+- `skip` calls an abandoned morning off two minutes after the game's last move. Nothing that
+  latecomers do meanwhile is a move. A skip that sends somebody away never calls a morning off too.
+- A morning that's called off has no dawn and no guessing, but keeps its number. Every sealed note
+  rides again, even one whose way was clear, and a note that wasn't written is no longer owed.
+  Calling it off is a move, and is announced in the same words whether or not any note is sealed.
+- A skipped player who has a stop is told that everyone is away, but isn't offered `skip`, which like
+  any command would bring them back.
 - A player who's away at the start isn't in that morning's draw.
 - A player who's away still has a stop, and notes are delivered to it. `notes` keeps their last 100.
 - Somebody who joins during a morning can talk and guess, and plays from the next one.

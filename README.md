@@ -40,6 +40,7 @@ and a server that you trust.
 
 At any time there's `look`, `say WORDS`, `notes` for those that you've been sent, `help` and `quit`.
 If somebody holds the game up for two minutes, `skip` goes on without them until they `wake`.
+If everyone in a morning has gone, a latecomer's `skip` calls it off, and its notes ride again.
 
 ## What's proved
 
@@ -53,8 +54,8 @@ that has been parsed, and end before anything is sent.
 **Of every command on a doorstep** (src/promises.stet). That a connection's command is given its own
 seat is only tested.
 - A player who's there is only counted away by their own leaving, or by a skip while the game waits
-  for them and their two minutes are up. A skip sends away all such others. Whom the game waits
-  for, and what starts those two minutes, are only tested.
+  for them and their two minutes are up. A skip sends away all such others, unless it calls the
+  morning off. Whom the game waits for, and what starts those two minutes, are only tested.
 - Only the player whose turn it is can change the pattern, by the one gap that they name, for one
   turn. A player who's there keeps their turn until they use it.
 - Dawn comes as soon as there's one line or no turn is left, and never before. One line brings the

@@ -14,12 +14,24 @@ fn aside(text: Str) -> News { News { text: wrap(text) } }
 
 fn headline(text: Str) -> News { News { text: "\n{wrap(text)}", reprints: true } }
 
+// If the last player with a stop has gone, those who are left have to be shown what they can do.
+fn departure(doorstep: Doorstep, seats: [Seat], text: Str) -> News {
+  reprints = doorstep.is_abandoned() and seats.any(seat => doorstep.has_stop(seat))
+  News { text: wrap(text), reprints }
+}
+
 pub fn announce(doorstep: Doorstep, event: Event) -> News {
   match event {
     :joined(seat) => aside("{doorstep.name(seat)} sits down on the doorstep.")
-    :left(seat) => aside("{doorstep.name(seat)} steps indoors.")
+    :left(seat) => departure(doorstep, [seat], "{doorstep.name(seat)} steps indoors.")
     :came_back(seat) => aside("{doorstep.name(seat)} is back.")
-    :skipped(seats) => aside("We go on without {view.names(doorstep, seats)}, who can type: wake")
+    :skipped(seats) => departure(
+      doorstep,
+      seats,
+      "We go on without {view.names(doorstep, seats)}, who can type: wake",
+    )
+    :called_off(seat) =>
+      headline("{doorstep.name(seat)} calls off the morning. Sealed notes ride again tomorrow.")
     :said(seat, message) => aside("{doorstep.name(seat)} says: {message}")
     :named(seat, place) => {
       is_ready = doorstep.start_refusal() is none

@@ -13,7 +13,8 @@ import ./refusal { Refusal }
 import ./seat { max_players, Seat }
 import ./words { Message, Name, Place }
 
-// How long the game has to stand still, with a player there, before they can be skipped.
+// How long the game has to stand still before a player who's there can be skipped, or an abandoned
+// morning can be called off.
 const patience = 2m
 
 pub data Player {
@@ -44,6 +45,7 @@ pub type Event =
   | left(Seat)
   | came_back(Seat)
   | skipped(List<Seat>)
+  | called_off(Seat)
   | said(Seat, Message)
   | named(Seat, Place)
   | started(Seat)
@@ -59,7 +61,7 @@ pub type Event =
 // put off a skip for ever.
 table is_move(event: Event) -> Bool {
   :started(_) or :wrote(_) or :bending_began or :bent(_, _) or :turn_passed(_)          => true
-  :dawn(_) or :finished_guessing(_) or :revealed(_)                                     => true
+  :dawn(_) or :finished_guessing(_) or :revealed(_) or :called_off(_)                   => true
   :joined(_) or :left(_) or :came_back(_) or :skipped(_) or :said(_, _) or :named(_, _) => false
 }
 
@@ -144,6 +146,15 @@ fn Doorstep.holds_up(self, seat: Seat) -> Bool {
   }
 }
 
+pub fn Doorstep.has_stop(self, seat: Seat) -> Bool {
+  @morning() is some(morning) and morning.stops.has(seat)
+}
+
+// Whether a morning is under way that nobody who's there can play.
+pub fn Doorstep.is_abandoned(self) -> Bool {
+  @morning() is not none and not @present().any(seat => @has_stop(seat))
+}
+
 pub fn Doorstep.start_refusal(self) -> Refusal? {
   if @phase is not :gathering { return :morning_under_way }
   if Company.of(@present().size) is none { return :too_few_players }
@@ -186,6 +197,7 @@ pub fn Doorstep.act(
   }
 
   var events = List<Event>()
+  was_abandoned = @is_abandoned()
 
   // A player who was skipped is still connected, and wakes up by doing anything.
   if not @players[seat].is_here and command is not :leave | :come_back {
@@ -212,7 +224,9 @@ pub fn Doorstep.act(
     events.push(event)
   }
 
-  if events.any(event => is_move(event)) { @last_move = now }
+  // A latecomer's chatter can end the writing of an abandoned morning, but mustn't put off a skip.
+  stays_abandoned = was_abandoned and @is_abandoned()
+  if events.any(event => is_move(event)) and not stays_abandoned { @last_move = now }
   events
 }
 
@@ -223,6 +237,7 @@ fn Doorstep.carry_out(
   now: Moment,
   edit rng: Rng,
 ) -> Event? {
+  proved require command is :leave | :come_back or @is_present(seat)
   claim if fails reason {
     (old self).refusal_when_present(seat, command, now) == reason
   } else {
@@ -230,10 +245,7 @@ fn Doorstep.carry_out(
   }
 
   claim if succeeds { result is not some(:dawn(_) | :revealed(_)) }
-  claim if succeeds and (command is :leave | :come_back or (old self).is_present(seat)) {
-    keeps_company(old self, seat, command, now, self)
-  }
-
+  claim if succeeds { keeps_company(old self, seat, command, now, self) }
   claim if succeeds { keeps_turns(old self, seat, command, self, []) }
   claim if succeeds { starts_within_reach(old self, command, self, []) }
   claim if succeeds { draws_everyone(old self, seat, command, self, []) }
@@ -252,7 +264,7 @@ fn Doorstep.carry_out(
       :came_back(seat)
     }
     :name_place(place) => {
-      if @morning() is some(morning) and morning.stops.has(seat) { fail Refusal.morning_under_way }
+      if @has_stop(seat) { fail Refusal.morning_under_way }
       @players[seat].place = place
       :named(seat, place)
     }
@@ -291,6 +303,10 @@ fn Doorstep.carry_out(
       round.finish(seat)
       :finished_guessing(seat)
     }
+    :skip if @is_abandoned() => {
+      @call_off(now)
+      :called_off(seat)
+    }
     :skip => :skipped(@skip(seat, now))
   }
 }
@@ -307,8 +323,11 @@ fn Doorstep.time_left(self, seat: Seat, now: Moment) -> Duration {
   max(patience_left(@last_move, now), patience_left(@players[seat].last_arrival, now))
 }
 
+fn too_soon(left: Duration) -> Refusal { :too_soon(left.ms().ceil_div(1_000)) }
+
 // Counts the others who have kept the game waiting for too long as away, and returns them.
 fn Doorstep.skip(edit self, seat: Seat, now: Moment) -> List<Seat> {
+  proved require not calls_off(self, seat, :skip)
   claim if fails reason {
     (old self).refusal_when_present(seat, :skip, now) == reason
   } else {
@@ -321,7 +340,7 @@ fn Doorstep.skip(edit self, seat: Seat, now: Moment) -> List<Seat> {
 
   others = @awaited().filter(other => other != seat)
   soonest = others.map(other => @time_left(other, now)).min() else fail Refusal.nobody_to_skip
-  if soonest > 0s { fail Refusal.too_soon(soonest.ms().ceil_div(1_000)) }
+  if soonest > 0s { fail too_soon(soonest) }
 
   sleepers = others.filter(other => @time_left(other, now) == 0s)
   prove every other: Seat {
@@ -343,6 +362,14 @@ fn Doorstep.skip(edit self, seat: Seat, now: Moment) -> List<Seat> {
   }
 
   sleepers
+}
+
+// Ends the morning with no dawn. Its notes stay sealed, and the next start gives them new ants.
+fn Doorstep.call_off(edit self, now: Moment) {
+  left = patience_left(@last_move, now)
+  if left > 0s { fail too_soon(left) }
+  @post.cancel_errands()
+  @phase = :gathering
 }
 
 fn Doorstep.start(edit self, edit rng: Rng) {

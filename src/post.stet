@@ -122,6 +122,8 @@ pub fn Post.hand_out_errands(edit self, players: [Seat], edit rng: Rng) {
   }
 }
 
+pub fn Post.cancel_errands(edit self) { @errands = Map() }
+
 // Picks a spot whose loop misses the stop, if there is one. It doesn't depend on who wrote the
 // note, so the ant's journey can't give them away.
 fn starting_spot(kolam: Kolam, stop: Dot, edit rng: Rng) -> Arc {

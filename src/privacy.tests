@@ -97,7 +97,7 @@ fn disguise(
 // Returns none unless the command brought dawn.
 fn pattern_at_dawn(before: Doorstep, command: Command, after: Doorstep) -> Morning? {
   var morning = try before.morning()
-  if after.morning() is not none { return none }
+  if after.morning() is not none or command is :skip { return none }
   :bend(a, b) = command else panic("only a bend brings dawn")
   _ = morning.bend(morning.turn, a, b) catch _ { panic("that bend was accepted") }
   morning

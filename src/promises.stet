@@ -20,8 +20,16 @@ spec fn Doorstep.is_present(self, seat: Seat) -> Bool {
   seat < @players.size and @players[seat].is_here
 }
 
+// A skip during a morning, when neither its player nor anybody who's there has a stop.
+spec fn calls_off(before: Doorstep, seat: Seat, command: Command) -> Bool {
+  command is :skip and before.morning() is some(morning) and every other: Seat {
+    if morning.stops.has(other) { other != seat and not before.is_present(other) }
+  }
+}
+
 // **Who's there,** which the rules below depend on. A player comes and goes by their own commands.
 // Another's only sends them away if it's a skip, and they've kept the game waiting past their time.
+// A skip that calls a morning off sends nobody away.
 spec fn keeps_company(
   before: Doorstep,
   seat: Seat,
@@ -35,13 +43,15 @@ spec fn keeps_company(
         command is not :leave
       } else {
         before.is_present(other)
-          and not (command is :skip and before.holds_up(other) and before.grace(other, now) == 0s)
+          and (calls_off(before, seat, command)
+            or not (command is :skip and before.holds_up(other) and before.grace(other, now) == 0s))
       }
   }
 }
 
 // **Turns.** Only a bend by the player in turn changes the pattern or uses a turn, and a morning
-// can only end in a dawn on that pattern. A player who's there keeps their turn until they use it.
+// that isn't called off can only end in a dawn on that pattern. A player who's there keeps their
+// turn until they use it.
 spec fn keeps_turns(
   before: Doorstep,
   seat: Seat,
@@ -50,6 +60,7 @@ spec fn keeps_turns(
   events: [Event],
 ) -> Bool {
   was = before.morning() else return command is not :bend(_, _)
+  if calls_off(before, seat, command) { return latest_morning(after, events) is none }
   now = latest_morning(after, events) else return false
   :bend(a, b) = command
     else return stands_still(was, now) and (now.turn == was.turn or not after.is_present(was.turn))
@@ -85,7 +96,7 @@ spec fn starts_within_reach(
 }
 
 // **The draw** is made at the start, among those who are there. A player then keeps their friend
-// until they've written, or until dawn.
+// until they've written, or until the morning ends.
 spec fn draws_everyone(
   before: Doorstep,
   seat: Seat,
@@ -95,6 +106,10 @@ spec fn draws_everyone(
 ) -> Bool {
   if dawn_in(events) is not none { return true }
   if command is :start { return after.is_drawn() }
+  if calls_off(before, seat, command) {
+    return every writer: Seat { after.post.errand_of(writer) is none }
+  }
+
   every writer: Seat {
     after.post.errand_of(writer)
       == if writer == seat and command is :write(_) { none } else { before.post.errand_of(writer) }
@@ -195,6 +210,10 @@ spec fn Doorstep.refusal_when_present(self, seat: Seat, command: Command, now: M
       none
     }
     (:guess(_, _) | :finish_guessing, _) => :not_guessing
+    (:skip, _) if calls_off(self, seat, command) => {
+      left = grace_since(@last_move, now)
+      if left > 0s { :too_soon(left.ms().ceil_div(1_000)) } else { none }
+    }
     (:skip, _) => {
       others = @awaited().filter(other => other != seat)
       least = others.map(other => @grace(other, now)).min() else return :nobody_to_skip

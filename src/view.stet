@@ -86,7 +86,15 @@ fn roll_call(players: [Player]) -> List<Text> {
 
 fn writing(doorstep: Doorstep, morning: Morning, viewer: Seat) -> List<Text> {
   if doorstep.post.errand_of(viewer) is not none { return errand(doorstep, morning, viewer) }
+  if doorstep.is_abandoned() { return [abandoned(morning, viewer)] }
   [wrap("Still writing: {names(doorstep, doorstep.awaited())}.")]
+}
+
+// A viewer who has a stop was skipped. Their own `skip` would bring them back, and call nothing
+// off.
+fn abandoned(morning: Morning, viewer: Seat) -> Text {
+  offer = if morning.stops.has(viewer) { "" } else { " To call it off, type: skip" }
+  "Everyone in this morning is away.{offer}"
 }
 
 fn errand(doorstep: Doorstep, morning: Morning, viewer: Seat) -> List<Text> {
@@ -146,7 +154,9 @@ fn whose_turn(doorstep: Doorstep, morning: Morning, viewer: Seat) -> List<Text> 
   turns = morning.turns_left.with_noun("turn", "turns")
   [
     "This kolam, {morning.title}, has {loops} loops, with {turns} until dawn.",
-    if morning.turn == viewer {
+    if doorstep.is_abandoned() {
+      abandoned(morning, viewer)
+    } else if morning.turn == viewer {
       "Your turn. Change a gap to a crossing X or to curves ) (, as in: bend b2 c2"
     } else {
       "It's {doorstep.name(morning.turn)}'s turn."
