@@ -145,6 +145,45 @@ test "a morning that everyone has left goes on when one of them is back" {
   expect game.doorstep.awaited() == [1] and game.morning().turns_left == 6
 }
 
+test "a morning isn't abandoned while somebody with a stop is there, even if they weren't drawn" {
+  var game = Game(4)
+  game.act(3, :leave)
+  game.start_and_write()
+  for seat in 0..3 { game.act(seat, :leave) }
+  asha = game.doorstep.join("Asha", game.now)
+  game.act(3, :come_back)
+  game.now += 1h
+  expect game.act(3, :skip) fails :nobody_to_skip
+  expect view.look(game.doorstep, asha).ends_with("It's Zoe's turn.")
+  game.bend_until_dawn(1)
+  expect game.benders() == [3, 3, 3, 3, 3, 3]
+}
+
+test "calling a morning off opens no note, even one whose way is clear" (seed: u32) {
+  var game = Game(3, seed)
+  game.start_and_write()
+  while game.morning().kolam.loops().size > 2 { game.bend(-1) }
+  sealed = secrets_of(game.doorstep).post.sealed
+  for seat in 0..3 { game.act(seat, :leave) }
+  asha = game.doorstep.join("Asha", game.now)
+  game.now += 2m
+  game.act(asha, :skip)
+  expect game.doorstep.phase is :gathering and secrets_of(game.doorstep).post.sealed == sealed
+}
+
+test "a latecomer's talk doesn't put off calling off a morning that was left half written" {
+  var game = Game(3)
+  game.act(0, :start)
+  for seat in 0..3 { game.act(seat, :leave) }
+  game.now += 100s
+  asha = game.doorstep.join("Asha", game.now)
+  game.act(asha, each(Command.say("Hello?"), Command.name_place("Ferry Steps"), Command.come_back))
+  expect game.act(asha, :skip) fails :too_soon(20)
+  game.now += 20s
+  game.act(asha, :skip)
+  expect game.last_news() == "\nAsha calls off the morning. Sealed notes ride again tomorrow."
+}
+
 fn Game.last_dawn(self) -> Dawn {
   @events.filter_map(event => if event is :dawn(dawn) { dawn } else { none }).last()
     else panic("no dawn")

@@ -2,7 +2,8 @@
 import clock { FakeRandom }
 import tasks
 import server/scenarios {
-  close, power_loss, send_sigterm, set_disk_fault, start, wait, write_bytes, write_bytes_until,
+  close, kill, power_loss, send_sigterm, set_disk_fault, start, wait, write_bytes,
+  write_bytes_until,
 }
 
 with scenarios
@@ -276,6 +277,62 @@ test "stranded notes stay sealed through a power cut, and ride again with tomorr
       _ = receive(name)
       expect send(name, "look").count("Your ant") == 2
     }
+  })
+}
+
+// Seats three more players on the doorstep of that key, who each name a place.
+fn seat_latecomers(key: Str) -> List<Text> {
+  names: List<Text> = ["Asha", "Ben", "Cleo"]
+  for name in names {
+    expect not send(name, "join {word_after(key, "return ")} {name}").contains("Still writing")
+    _ = send(name, "place Ferry Steps")
+  }
+
+  names
+}
+
+test "a morning stays called off after a crash, and its one note rides again" {
+  with_server(() => {
+    ways_back = gather()
+    _ = send("Mina", "start")
+    _ = send("Mina", "write Be well.")
+    for name in trio { _ = send(name, "quit") }
+    _ = seat_latecomers(ways_back[0])
+    wait(2m)
+    expect send("Asha", "skip").contains("Asha calls off the morning.")
+
+    kill()
+    start([])
+    for name in trio { close(name) }
+    expect send("Ravi", ways_back[1]).ends_with("When everyone is here, type: start\n")
+    expect send("Ravi", "write Too late.") == "You have no note to write just now.\n"
+    _ = send("Mina", ways_back[0])
+    expect send("Mina", "start").contains("morning 2")
+    _ = send("Mina", "write Be well, again.")
+
+    // The latecomers haven't returned since the crash.
+    wait(2m)
+    _ = send("Mina", "skip")
+    expect send("Mina", "look").count("Your ant") == 2
+  })
+}
+
+test "when skips race a player's return, the morning is called off once, or else goes on" {
+  set_time_limit(120s)
+  with_server(() => {
+    ways_back = gather_and_write()
+    for name in trio { _ = send(name, "quit") }
+    late = seat_latecomers(ways_back[0])
+    wait(2m)
+    lines = late.map(name => (name, "skip")) + [("Tom again", ways_back[2])]
+    replies =
+      simulate(only: [], () => tasks.map(lines, ((name, line)) => send_and_linger(name, line)))
+
+    (before, after) = replies[0].cut_text("Tom is back.")
+    expect after is some(rest) and not rest.contains("calls off")
+    calls = before.count("calls off the morning")
+    expect calls <= 1 and replies[..3].all(reply => reply.count("calls off the morning") == calls)
+    expect replies[3].contains("Your turn.") == (calls == 0)
   })
 }
 

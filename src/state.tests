@@ -108,7 +108,8 @@ fn play_to_one_line(edit state: State, visitors: [Visitor]) {
   while doorstep_of(state, visitors[0]).morning() is some(morning) {
     gap = morning.kolam.gaps().min_by(gap => puzzle.after_bends(morning.kolam, [gap]).loops().size)
       else panic("a kolam has gaps")
-    _ = state.act(visitors[morning.turn], :bend(gap.first, gap.second), now)
+    bender = visitors.first_where(visitor => visitor.seat == morning.turn) else panic("no turn")
+    _ = state.act(bender, :bend(gap.first, gap.second), now)
   }
 }
 
@@ -238,6 +239,45 @@ test "a latecomer to a morning that was left half written is told how to call it
   code = abandon(edit state, writers: 1)
   var asha = state.join(code, "Asha", "Asha", now)
   expect state.catch_up(edit asha) == "Asha sits down on the doorstep.\n{call_off_hint}"
+}
+
+test "the notes of a morning that was called off are delivered with the next one's" {
+  var state = State {}
+  code = abandon(edit state)
+  var late = seat_latecomers(edit state, code)
+  _ = state.act(late[0], :skip, now + 2m)
+  play_to_one_line(edit state, late)
+  heard = state.catch_up(edit late[0])
+  expect heard.contains("for morning 2.") and heard.count("a delivery for") == 6
+  expect heard.count("\"Secret of") == 3 and heard.count("\"Be well.\"") == 3
+
+  for visitor in late { _ = state.act(visitor, :finish_guessing, now) }
+  senders = state.catch_up(edit late[0])
+  lines = heard.lines()
+  for name in doorstep.names[..3] {
+    at = lines.find("    \"Secret of {name}.\"") else panic("it was read aloud")
+    expect senders.contains("{lines[at - 1].trim_suffix(":")}, was from {name}.")
+  }
+}
+
+test "a morning goes on if one of its players is back, and it takes a second skip to call it off" {
+  var state = State {}
+  code = abandon(edit state)
+  var asha = copy seat_latecomers(edit state, code)[0]
+  tom = state.come_back(code, "Tom", now + 1h)
+  expect state.look(tom).contains("Your turn.")
+  expect state.catch_up(edit asha).ends_with("It's Tom's turn.\n")
+  expect state.act(asha, :skip, now + 1h + 119s) fails :too_soon(1)
+
+  later = now + 1h + 2m
+  _ = state.act(asha, :skip, later)
+  heard = state.catch_up(edit asha)
+  expect heard.starts_with("We go on without Tom") and heard.ends_with(call_off_hint)
+  expect state.look(tom).ends_with("is away.\nYou were skipped. To join in, type: wake")
+  expect state.act(tom, :skip, later) fails :nobody_to_skip
+
+  _ = state.act(asha, :skip, later)
+  expect state.catch_up(edit asha).contains(called_off)
 }
 
 test "whoever is there is shown a way on, as soon as a morning waits for nobody" (seed: u32) {
