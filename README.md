@@ -58,6 +58,9 @@ seat is only tested.
   morning off. Whom the game waits for, and what starts those two minutes, are only tested.
 - Only the player whose turn it is can change the pattern, by the one gap that they name, for one
   turn. A player who's there keeps their turn until they use it.
+- A morning only ends without a dawn by a skip, while nobody who has a stop in it is there. Such a
+  skip is accepted once the two minutes are up, and is announced. It leaves the doorstep between
+  mornings, with every note sealed as it was and none owed, and the morning still counted.
 - Dawn comes as soon as there's one line or no turn is left, and never before. One line brings the
   tour, which calls at every stop and leaves no note sealed. Nothing else brings it.
 - Every sealed note has an ant and a stop on each morning. Dawn opens exactly the notes whose ant,
@@ -112,13 +115,15 @@ tables do.
   test/mornings.py plays the built server by following the characters, on 24 full doorsteps at once.
 - That over a whole game, a player is sent the same news, `look`, `notes`, replies and refusals
   whatever the others' secrets are. src/privacy.tests plays random games beside a twin with other
-  senders, words and friends. One game on a simulated network compares the bytes for two notes.
+  senders, words and friends, and a morning that's called off. One game on a simulated network
+  compares the bytes for two notes.
 - That where an ant starts doesn't depend on its note's sender or words, or on when it was written,
   that dawn's order isn't the order of writing, and that the draw differs from one doorstep to the
   next.
 - That the words printed say what happened: the journeys, the notes, the senders and the winner.
 - Parsing, keys and the limits. That a new code is long enough is proved, but not that it's random.
 - That whoever is there is sent what's announced, and that a player who's cut off is counted away.
+- That whoever is there is shown that a morning is abandoned, as soon as it is.
 - That players who act at once all hear the same thing, and that what has been announced survives a
   crash or a power cut.
 

@@ -182,6 +182,8 @@ pub fn Doorstep.act(
   claim if succeeds { climax_comes_last(result) }
   claim if succeeds { keeps_company(old self, seat, command, now, self) }
   claim if succeeds { keeps_turns(old self, seat, command, self, result) }
+  claim if succeeds { calls_off_cleanly(old self, seat, command, self, result) }
+  claim if succeeds { spares_players(old self, self, result) }
   claim if succeeds { starts_within_reach(old self, command, self, result) }
   claim if succeeds { draws_everyone(old self, seat, command, self, result) }
   claim if succeeds { dawn_is_on_time(command, self, result) }
@@ -212,6 +214,7 @@ pub fn Doorstep.act(
     invariant if events.last() is some(:dawn(_) | :revealed(_)) { @is_at_rest() }
     invariant keeps_company(old self, seat, command, now, self)
     invariant keeps_turns(old self, seat, command, self, events)
+    invariant calls_off_cleanly(old self, seat, command, self, events)
     invariant starts_within_reach(old self, command, self, events)
     invariant draws_everyone(old self, seat, command, self, events)
     invariant if dawn_in(events) is some(dawn) { is_due(dawn) and @morning() is none }
@@ -247,6 +250,16 @@ fn Doorstep.carry_out(
   claim if succeeds { result is not some(:dawn(_) | :revealed(_)) }
   claim if succeeds { keeps_company(old self, seat, command, now, self) }
   claim if succeeds { keeps_turns(old self, seat, command, self, []) }
+  claim if succeeds {
+    calls_off_cleanly(
+      old self,
+      seat,
+      command,
+      self,
+      if result is some(event) { [event] } else { [] },
+    )
+  }
+
   claim if succeeds { starts_within_reach(old self, command, self, []) }
   claim if succeeds { draws_everyone(old self, seat, command, self, []) }
   claim if succeeds { loses_no_note(old self, seat, command, self, []) }
@@ -399,6 +412,7 @@ fn Doorstep.start(edit self, edit rng: Rng) {
 // is.
 fn Doorstep.move_on(edit self, edit rng: Rng) -> Event? {
   claim @players == old @players
+  claim result is not some(:called_off(_))
   claim if result is none { identical(self, old self) }
   claim if (old self).is_at_rest() { result is none }
   claim if result is some(:dawn(_) | :revealed(_)) { @is_at_rest() }

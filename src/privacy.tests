@@ -136,38 +136,70 @@ fn probes(doorstep: Doorstep, serial: Int) -> List<Command> {
   [:write("Be well."), :trace, :skip, :finish_guessing, :name_place("Elsewhere"), :start] + guesses
 }
 
+// Makes the move in both worlds, after giving the twin new secrets.
+fn play_both(
+  edit real: World,
+  edit twin: World,
+  viewer: Seat,
+  move: Move,
+  serial: Int,
+  edit rng: Rng,
+) {
+  before = real.doorstep()
+  (real_next, reply) = real.after(move)
+
+  // The twin keeps its own news, tins and all else, so a secret that's copied there is noticed.
+  secrets = disguise(before, move.command, real_next.doorstep(), viewer, edit rng)
+  state.plant(edit twin.state, twin.visitors[0], secrets)
+  for command in probes(before, serial) {
+    probe = Move { ..move, seat: viewer, command }
+    expect twin.after(probe).1 == real.after(probe).1
+  }
+
+  var twin_move = copy move
+  if move.seat != viewer and move.command is :write(_) {
+    twin_move.command = :write(other_words(edit rng))
+  }
+
+  (twin_next, twin_reply) = twin.after(twin_move)
+  if move.seat == viewer { expect twin_reply == reply }
+
+  // Another player can't guess at their own note, or trace with no ant. The viewer doesn't see
+  // them try.
+  if [reply, twin_reply].any(each => each is :refused(:own_note | :no_ant)) { return }
+  real = real_next
+  twin = twin_next
+  expect twin.read_all(viewer) == real.read_all(viewer)
+}
+
 test "nothing that a player is sent depends on another's secrets" (seed: u32) {
   set_time_limit(120s)
   var rng = random.new(seed), real = World(rng.between(3, 5)), twin = copy real
   viewer: Seat = rng.below(real.visitors.size)
   for serial in 0..80 {
-    before = real.doorstep()
-    move = next_move(before, serial, edit rng)
-    (real_next, reply) = real.after(move)
-
-    // The twin keeps its own news, tins and all else, so a secret that's copied there is noticed.
-    secrets = disguise(before, move.command, real_next.doorstep(), viewer, edit rng)
-    state.plant(edit twin.state, twin.visitors[0], secrets)
-    for command in probes(before, serial) {
-      probe = Move { ..move, seat: viewer, command }
-      expect twin.after(probe).1 == real.after(probe).1
-    }
-
-    var twin_move = copy move
-    if move.seat != viewer and move.command is :write(_) {
-      twin_move.command = :write(other_words(edit rng))
-    }
-
-    (twin_next, twin_reply) = twin.after(twin_move)
-    if move.seat == viewer { expect twin_reply == reply }
-
-    // Another player can't guess at their own note, or trace with no ant. The viewer doesn't see
-    // them try.
-    if [reply, twin_reply].any(each => each is :refused(:own_note | :no_ant)) { continue }
-    real = real_next
-    twin = twin_next
-    expect twin.read_all(viewer) == real.read_all(viewer)
+    move = next_move(real.doorstep(), serial, edit rng)
+    play_both(edit real, edit twin, viewer, move, serial, edit rng)
   }
 
   expect real.doorstep().mornings >= 1
+}
+
+test "calling a morning off tells nobody anything about another's notes" (seed: u32) {
+  set_time_limit(120s)
+  var rng = random.new(seed), real = World(4), twin = copy real
+  viewer: Seat = rng.below(4)
+
+  // Zoe is away at the start, with no place, and comes back to call the morning off.
+  trio: List<Seat> = [0, 1, 2]
+  var script = trio.map(seat => (seat, Command.name_place("Home")))
+  script += [(3, :leave), (0, :start)]
+  script += trio[..rng.between(0, 3)].map(seat => (seat, Command.write("From {seat}.")))
+  script += trio.map(seat => (seat, Command.leave))
+  script += [(3, :skip), (0, :come_back), (1, :come_back), (3, :name_place("Home")), (3, :start)]
+  for serial, (seat, command) in script {
+    move = Move { seat, command, now: Moment.epoch() + 2m * serial, seed: rng.next() }
+    play_both(edit real, edit twin, viewer, move, serial, edit rng)
+  }
+
+  expect real.doorstep().mornings == 2
 }

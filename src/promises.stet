@@ -81,6 +81,34 @@ spec fn stands_still(was: Morning, now: Morning) -> Bool {
     and now.turns_left == was.turns_left
 }
 
+// **Calling off** is announced just when it happens. It leaves the doorstep between mornings, with
+// every note sealed as it was, and the morning still counted.
+spec fn calls_off_cleanly(
+  before: Doorstep,
+  seat: Seat,
+  command: Command,
+  after: Doorstep,
+  events: [Event],
+) -> Bool {
+  if not calls_off(before, seat, command) {
+    return every event in events { event is not :called_off(_) }
+  }
+
+  events.last() is some(:called_off(caller))
+    and caller == seat
+    and (every event in events { event is :came_back(_) | :called_off(_) })
+    and after.phase is :gathering
+    and after.post.riding() == before.post.riding()
+    and after.mornings == before.mornings
+}
+
+// Nobody who's there, or who has just come back, has their morning taken away before its dawn.
+spec fn spares_players(before: Doorstep, after: Doorstep, events: [Event]) -> Bool {
+  morning = before.morning() else return true
+  latest_morning(after, events) is not none
+    or every seat, _ in morning.stops { not before.is_present(seat) and not after.is_present(seat) }
+}
+
 // **Within reach.** Only `start` begins a morning, and its turns are enough to make one line.
 spec fn starts_within_reach(
   before: Doorstep,
