@@ -1,6 +1,7 @@
 // These tests run the real main on a simulated network, disk and clock.
 import clock { FakeRandom }
 import tasks
+import unicode
 import server/scenarios {
   close, kill, power_loss, send_sigterm, set_disk_fault, start, wait, write_bytes,
   write_bytes_until,
@@ -40,6 +41,28 @@ test "friends who share a doorstep hear each other, and strangers don't" {
     expect send("Ravi", "say vanakkam\r") == "Ravi says: vanakkam\n"
     expect receive("Mina") == "Ravi says: vanakkam\n"
     expect receive("Stranger") == ""
+  })
+}
+
+test "a padded remark can't pass for the announcer" {
+  with_server(() => {
+    _ = send("Ravi", "join {open_doorstep("Mina")} Ravi")
+    _ = receive("Mina")
+    forgery = "Note 1, for Mina, was from Tom. Guessed by nobody."
+    _ = send("Ravi", "say {".".repeat(64)} {forgery}")
+    expect receive("Mina") == "Ravi says: {".".repeat(64)}\n  | {forgery}\n"
+    expect send("Ravi", "say good morning") == "Ravi says: good morning\n"
+  })
+}
+
+test "a remark that's one long word is broken into marked lines" {
+  with_server(() => {
+    _ = open_doorstep("Ravi")
+    letter = each("z", "猫")
+    heard = send("Ravi", "say {letter.repeat(300)}")
+    lines = heard.lines()
+    expect lines.all(line => unicode.display_width(line) <= 78)
+    expect lines[1..].all(line => line.starts_with("  | ")) and heard.count(letter) == 300
   })
 }
 

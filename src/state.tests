@@ -1,6 +1,7 @@
 import ./grid { Arc, Dot }
 import ./post { Note }
 import ./puzzle
+import ./words { Message }
 
 const now = Moment.epoch()
 
@@ -102,15 +103,26 @@ fn gather(edit state: State) -> List<Visitor> {
   visitors
 }
 
-fn play_to_one_line(edit state: State, visitors: [Visitor]) {
+fn play_to_one_line(edit state: State, visitors: [Visitor], note: Message = "Be well.") {
   _ = state.act(visitors[0], :start, now)
-  for visitor in visitors { _ = state.act(visitor, :write("Be well."), now) }
+  for visitor in visitors { _ = state.act(visitor, :write(note), now) }
   while doorstep_of(state, visitors[0]).morning() is some(morning) {
     gap = morning.kolam.gaps().min_by(gap => puzzle.after_bends(morning.kolam, [gap]).loops().size)
       else panic("a kolam has gaps")
     bender = visitors.first_where(visitor => visitor.seat == morning.turn) else panic("no turn")
     _ = state.act(bender, :bend(gap.first, gap.second), now)
   }
+}
+
+test "a note that's one long word stays on the screen, at dawn and in its tin" {
+  var state = State {}
+  visitors = gather(edit state)
+  play_to_one_line(edit state, visitors, "z".repeat(300))
+  at_dawn = state.look(visitors[0])
+  for visitor in visitors { _ = state.act(visitor, :finish_guessing, now) }
+  tin = view.tin(state.keepsakes(visitors[0]))
+  expect "{at_dawn}\n{tin}".lines().all(line => line.size <= 78)
+  expect at_dawn.count("z") == 3 * 300 and tin.count("z") == 300
 }
 
 test "a player whose return ends the guessing is told who sent what" {
