@@ -13,6 +13,7 @@ None.
 7. Nobody is asked to write to themself, and nobody is left out of the draw.
 8. A morning is never called off while somebody who has a stop in it is there.
 9. Calling off a morning loses no note, opens none, and tells nobody anything about anyone else's.
+10. Every line of a remark shows that a player said it.
 
 ## Other rules that a player would notice
 - A gap has two states. Its pair of curves always keeps each line with its own dot.
@@ -57,6 +58,12 @@ None.
 - A name is one word of up to 20 characters, a place has up to 40, and a note or a remark up to 300.
   Names that differ only in case or in invisible characters are the same name. A name may use any
   alphabet, so two can look alike.
+- Each line of a remark after its first begins with two spaces, a bar and a space. Any other line that
+  would, because of a bar in a name or a place, is indented by one more space.
+- No line of a remark or a note is wider than 78 columns, counting a joined emoji as two. Only a word
+  that can't fit is broken, and never between a letter and its marks. The exception is a letter with
+  more marks than a line can hold, since rule 10 comes first.
+- Names and places are never broken or marked, so a line with very wide ones can overrun the screen.
 - A new doorstep's code has 14 letters. Older ones keep their 8, though a stranger could find one of
   a hundred such codes in a few hours.
 - A player whose client stops reading for over 100 announcements misses the older ones. They're told,

@@ -121,6 +121,8 @@ tables do.
   that dawn's order isn't the order of writing, and that the draw differs from one doorstep to the
   next.
 - That the words printed say what happened: the journeys, the notes, the senders and the winner.
+- That every line of a remark is marked as a player's and no other line is, and that remarks and
+  notes stay within 78 columns with nothing lost.
 - Parsing, keys and the limits. That a new code is long enough is proved, but not that it's random.
 - That whoever is there is sent what's announced, and that a player who's cut off is counted away.
 - That whoever is there is shown that a morning is abandoned, as soon as it is.
@@ -132,7 +134,8 @@ tables do.
 The rules never wait or print. `grid` and `kolam` are the lines, and `puzzle` lays out a pattern.
 `morning` has the turns, `post` the sealed notes, `dawn` the journeys and `guessing` the senders.
 `doorstep` takes a command through them and returns events. `announcer` words those for everyone,
-and `view` shows one player their own side. `state` saves it all, and `talk` runs a connection.
+and `view` shows one player their own side, both in lines that `prose` lays out. `state` saves it
+all, and `talk` runs a connection.
 
 `promises`, `keeping` and `privacy` state the rules that are proved, and never run. The lemmas behind
 them are in src/proofs/.

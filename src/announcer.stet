@@ -3,7 +3,7 @@ import ./dawn { Dawn, Ride }
 import ./doorstep { Doorstep, Event }
 import ./guessing { Answer }
 import ./morning { Bend }
-import ./prose { wrap }
+import ./prose { wrap, wrap_remark }
 import ./seat { Seat }
 import ./view
 
@@ -32,7 +32,7 @@ pub fn announce(doorstep: Doorstep, event: Event) -> News {
     )
     :called_off(seat) =>
       headline("{doorstep.name(seat)} calls off the morning. Sealed notes ride again tomorrow.")
-    :said(seat, message) => aside("{doorstep.name(seat)} says: {message}")
+    :said(seat, message) => News { text: wrap_remark("{doorstep.name(seat)} says: {message}") }
     :named(seat, place) => {
       is_ready = doorstep.start_refusal() is none
       aside(

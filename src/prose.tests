@@ -2,7 +2,6 @@
 import random { Rng }
 import ./announcer
 import ./doorstep { Doorstep, pick_move }
-import ./seat { Seat }
 import ./view { Keepsake }
 import ./words { Message, Name, Place }
 
@@ -131,5 +130,17 @@ test "whatever players call themselves and their places, only a remark's lines b
     for text in news + doorstep.seats().map(viewer => view.look(doorstep, viewer)) {
       expect text.lines().first_where(line => line.starts_with("  | ")) == none
     }
+  }
+}
+
+test "a remark's first line and its later ones each hold 78 columns" {
+  expect remark_by("Ravi", "z".repeat(67)) == "Ravi says: {"z".repeat(67)}"
+  expect remark_by("Ravi", "z".repeat(74)) == "Ravi says:\n  | {"z".repeat(74)}"
+  expect remark_by("Ravi", "{"z".repeat(75)} ok") == "Ravi says: {"z".repeat(67)}\n  | zzzzzzzz ok"
+}
+
+test "an endless conjunct is broken between its letters, and keeps its last vowel sign" {
+  for size in 60..149 {
+    expect remark_by("Ravi", "{"क्".repeat(size)}का").ends_with("का")
   }
 }

@@ -7,7 +7,7 @@ import ./grid { Arc }
 import ./guessing { Letter, Round }
 import ./morning { Morning }
 import ./post { Note }
-import ./prose { listing, wrap }
+import ./prose { listing, unlike_remark, wrap, wrap_note }
 import ./seat { Seat }
 import ./words { Message, Name }
 
@@ -78,7 +78,8 @@ fn gathering(doorstep: Doorstep, viewer: Seat) -> List<Text> {
 fn roll_call(players: [Player]) -> List<Text> {
   var lines: List<Text> = ["On the doorstep:"]
   for player in players {
-    lines.push("  {label(player)}{player.place.map(place => ", who misses {place}") else ""}")
+    misses = player.place.map(place => ", who misses {place}") else ""
+    lines.push(unlike_remark("  {label(player)}{misses}"))
   }
 
   lines
@@ -217,7 +218,7 @@ pub fn tin(keepsakes: [Keepsake]) -> Text {
     .join("\n")
 }
 
-fn quote(text: Message) -> Text { wrap("\"{text}\"", "    ") }
+fn quote(text: Message) -> Text { wrap_note("\"{text}\"", "    ") }
 
 fn label(player: Player) -> Text {
   if player.is_here { player.name } else { "{player.name} (away)" }
