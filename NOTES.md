@@ -36,19 +36,21 @@ None.
   narrow down who is behind a sealed note.
 - Nobody guesses their own note. A guess can be changed until the senders are named.
 - A player who quits, is cut off or is skipped is away, and nothing waits for them. Their turns go to
-  the others, even if fewer than three are left. If they're back before dawn, they can still write.
+  the others, even if fewer than three are left. If they're back before the morning ends, they can
+  still write.
 - The two minutes before a skip run from the game's last move, or from a player's own arrival if
   that's later. Talking, guessing, tracing, naming a place and `wake` don't prolong them.
-- A morning is abandoned while it's between its start and its dawn, and everyone with a stop in it is
-  away, whether or not they were in its draw. Whoever is there is shown that at once and by `look`, in
-  place of whose turn it is or who's still writing. If one of its players comes back, it goes on.
+- A morning is abandoned while it's between its start and its dawn, and everyone with a stop in it
+  is away, whether or not they were in its draw. Whoever is there is shown that at once and by
+  `look`, in place of whose turn it is or who's still writing. If one of its players comes back, it
+  goes on.
 - `skip` calls an abandoned morning off two minutes after the game's last move. Nothing that
   latecomers do meanwhile is a move. A skip that sends somebody away never calls a morning off too.
 - A morning that's called off has no dawn and no guessing, but keeps its number. Every sealed note
   rides again, even one whose way was clear, and a note that wasn't written is no longer owed.
   Calling it off is a move, and is announced in the same words whether or not any note is sealed.
-- A skipped player who has a stop is told that everyone is away, but isn't offered `skip`, which like
-  any command would bring them back.
+- A skipped player who has a stop is told that everyone is away, but isn't offered `skip`, which
+  like any command would bring them back.
 - A player who's away at the start isn't in that morning's draw.
 - A player who's away still has a stop, and notes are delivered to it. `notes` keeps their last 100.
 - Somebody who joins during a morning can talk and guess, and plays from the next one.
@@ -58,11 +60,11 @@ None.
 - A name is one word of up to 20 characters, a place has up to 40, and a note or a remark up to 300.
   Names that differ only in case or in invisible characters are the same name. A name may use any
   alphabet, so two can look alike.
-- Each line of a remark after its first begins with two spaces, a bar and a space. Any other line that
-  would, because of a bar in a name or a place, is indented by one more space.
-- No line of a remark or a note is wider than 78 columns, counting a joined emoji as two. Only a word
-  that can't fit is broken, and never between a letter and its marks. The exception is a letter with
-  more marks than a line can hold, since rule 10 comes first.
+- Each line of a remark after its first begins with two spaces, a bar and a space. Any other line
+  that would, because of a bar in a name or a place, is indented by one more space.
+- No line of a remark or a note is wider than 78 columns, counting a joined emoji as two. Only a
+  word that can't fit is broken, and never between a letter and its marks. The exception is a letter
+  with more marks than a line can hold, since rule 10 comes first.
 - Names and places are never broken or marked, so a line with very wide ones can overrun the screen.
 - A new doorstep's code has 14 letters. Older ones keep their 8, though a stranger could find one of
   a hundred such codes in a few hours.
