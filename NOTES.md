@@ -7,13 +7,21 @@ None.
 1. Every line closes, and no line touches a dot.
 2. Every morning starts within reach of one unbroken line, in the turns that we have.
 3. My note is delivered exactly when, at dawn, its ant's own loop passes my friend's place.
-4. Nobody else can read my note until it's delivered. Until then it's never lost, and rides again.
+4. Nobody else can read my note until it's delivered. Until then it rides again, or comes back to me
+   if my friend is replaced. It's only lost if its doorstep is swept, or if it has come back, or
+   would, and I've given up the key that wrote it or had it taken away.
 5. Nobody is told that a note is mine until the guessing is over.
 6. Only the player whose turn it is can change the pattern, and only by one gap.
 7. Nobody is asked to write to themself, and nobody is left out of the draw.
 8. A morning is never called off while somebody who has a stop in it is there.
 9. Calling off a morning loses no note, opens none, and tells nobody anything about anyone else's.
 10. Every line of a remark shows that a player said it.
+11. A seat only changes hands once its own player has freed it, or two others have in that player's
+    absence. The old key then opens nothing.
+12. Taking a seat tells me no more about the sealed notes written from it than any newcomer could
+    learn.
+13. Freeing or taking a seat never delivers a note to a name that it wasn't for, names the wrong
+    sender, or tells anybody about another's sealed notes.
 
 ## Other rules that a player would notice
 - A gap has two states. Its pair of curves always keeps each line with its own dot.
@@ -27,14 +35,17 @@ None.
   stop is. So a note that's written late may find that its way is already open.
 - Everyone writes a new note each morning, even with an old one riding. The exception is a player
   with ten still riding, and the friend that they drew gets no new note that morning. The others
-  can see who isn't writing.
+  can see who isn't writing. Everyone has the morning off if 80 or more notes are riding at its start.
 - Dawn shows where every ant waited, and the stops that it passed, but not whom a stranded one is for.
 - A delivered note is read aloud to the whole doorstep, and writers are told so before they write.
   Its sender is named once the guesses are in.
 - Players may deduce what they can from the draw and the journeys. Three players can work out each
   other's friends, a stranded note isn't for any stop that its ant passed, and the named senders
-  narrow down who is behind a sealed note.
-- Nobody guesses their own note. A guess can be changed until the senders are named.
+  narrow down who is behind a sealed note. The morning after a replacement has fewer ants, and so
+  shows how many notes were for the player who was replaced.
+- Nobody guesses their own note. A guess can be changed until the senders are named. It may give a
+  seat's name or one of the last 50 different names that were replaced, and is right if it gives the
+  writer's name, whoever has that name now.
 - A player who quits, is cut off or is skipped is away, and nothing waits for them. Their turns go to
   the others, even if fewer than three are left. If they're back before the morning ends, they can
   still write.
@@ -54,9 +65,25 @@ None.
 - A player who's away at the start isn't in that morning's draw.
 - A player who's away still has a stop, and notes are delivered to it. `notes` keeps their last 100.
 - Somebody who joins during a morning can talk and guess, and plays from the next one.
-- A seat is never freed. A lost key, or a failure as somebody joins, uses up a name and one of the
-  eight seats, and an unwelcome guest can't be put out. Using a key closes its earlier connection.
-- After a restart, everything is as it was. A player who hasn't returned can be skipped.
+- Using a key closes its earlier connection.
+- `free NAME` only works between mornings. It frees your own seat at once. Another's takes two
+  players, while that player is away or hasn't returned since a restart, so an unwelcome guest who
+  stays can't be put out. The first player's request lapses if they go away, if the seat's player
+  comes back, or if a morning starts. Neither asking nor freeing is a move.
+- Freeing a seat closes its connection, and its key never fits again. Until it's taken, it counts as
+  an away player's, and is labelled "Zoe (seat free)".
+- Joining under a free seat's name takes it back at any time, with a new key, and with its place, its
+  tin and the notes riding for it. The name keeps its old spelling. Anyone with the code can do that.
+- Any other name gets an unused seat. Failing that, between mornings only, it replaces whoever was
+  freed longest ago, and starts at their stop number with no place and an empty tin.
+- Each sealed note for a player who's replaced goes into its writer's tin, or is destroyed unread if
+  the key that wrote it no longer fits. `notes` lists these last. They don't count toward its 100, so
+  they push no note out and are never pushed out. Freeing a seat destroys those in its tin.
+- Notes that were written under a seat's old key ride on under the writer's name. Whoever takes the
+  seat, even under that name, sees no ant or "(yours)" for them, may guess at them, and doesn't have
+  them counted toward their ten.
+- After a restart, everything is as it was, even a request to free a seat. A player who hasn't
+  returned can be skipped.
 - A name is one word of up to 20 characters, a place has up to 40, and a note or a remark up to 300.
   Names that differ only in case or in invisible characters are the same name. A name may use any
   alphabet, so two can look alike.
@@ -73,8 +100,8 @@ None.
 - A client that has no seat is disconnected after 20 lines, ten silent minutes, a wrong key or a
   line of over 2,048 bytes.
 - An address can open 60 doorsteps an hour, and the server holds 10,000. Only when it's full, a new
-  one replaces one that has been unused for a year, or for a day if it never had a morning. That is
-  the one way in which a sealed note can be lost.
+  one replaces one that has been unused for a year, or for a day if it never had a morning. Its notes
+  go with it.
 - The server is for people who trust one another. `new` needs no password, so one address can fill
-  the street in a week. A seated player's commands have no limit on their pace, and each saves the
-  whole doorstep, which can be 100 KB.
+  the street in a week, and one person with two seats counts as two players. A seated player's
+  commands have no limit on their pace, and each saves the whole doorstep, which can be 100 KB.
