@@ -128,7 +128,7 @@ fn announce_tour(doorstep: Doorstep, stops: [Seat], friends: [Seat]) -> List<Tex
 fn announce_senders(doorstep: Doorstep, answers: [Answer]) -> Text {
   var lines: List<Text> = ["", "Ding ding! Tickets, please. Here is who sent what."]
   for i, answer in answers {
-    (friend, sender) = (doorstep.name(answer.note.friend), doorstep.name(answer.note.sender))
+    (friend, sender) = (doorstep.name(answer.note.friend), doorstep.name_of(answer.note.sender))
     guessers = view.names(doorstep, answer.guessed_by)
     lines.push(wrap("Note {i + 1}, for {friend}, was from {sender}. Guessed by {guessers}.", "  "))
   }

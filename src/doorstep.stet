@@ -7,7 +7,7 @@ import ./dawn { Dawn }
 import ./grid { Dot, Gap }
 import ./guessing { Answer, Round }
 import ./morning { Bend, Morning }
-import ./post { copies, Note, Post }
+import ./post { copies, Note, Post, Sender }
 import ./puzzle { Company }
 import ./refusal { Refusal }
 import ./seat { max_players, Seat }
@@ -85,6 +85,10 @@ pub fn Doorstep.new() -> Doorstep { Doorstep {} }
 // ## Seats
 
 pub fn Doorstep.name(self, seat: Seat) -> Name { @players[seat].name }
+
+pub fn Doorstep.names(self) -> List<Name> { @players.map(player => player.name) }
+
+pub fn Doorstep.name_of(self, sender: Sender) -> Name { sender.name_among(@names()) }
 
 pub fn Doorstep.place(self, seat: Seat) -> Place {
   @players[seat].place else panic("this is only asked about a player who has had a stop")
@@ -308,7 +312,7 @@ fn Doorstep.carry_out(
     :guess(number, name) => {
       suspect = @seat_named(name) else fail Refusal.no_such_player
       :guessing(round) = edit @phase else fail Refusal.not_guessing
-      round.guess(seat, number, suspect)
+      round.guess(seat, number, :seated(suspect))
       none  // The number of guesses that a player makes would hint at how many notes they wrote.
     }
     :finish_guessing => {
@@ -477,7 +481,7 @@ fn Doorstep.move_on(edit self, edit rng: Rng) -> Event? {
       :turn_passed(passed.turn)
     }
     :guessing(round) => {
-      answers = try round.reveal(present)
+      answers = try round.reveal(present, @names())
       @phase = :gathering
       :revealed(answers)
     }

@@ -334,7 +334,7 @@ test "the senders are named after the last player has finished, with those who g
   game.act(3, :finish_guessing)
   some(:revealed(answers)) = game.events.last() else panic("it should be revealed")
   expect answers.map(answer => answer.guessed_by) == [[sharp], [], [], []]
-  expect answers[0].note.sender == sender and game.doorstep.phase is :gathering
+  expect answers[0].note.is_by(sender) and game.doorstep.phase is :gathering
 }
 
 test "the notes are read out for the right friends, and announced with the right senders" {
@@ -342,9 +342,9 @@ test "the notes are read out for the right friends, and announced with the right
   _ = game.deliver_all()
   ant = secrets_of(game.doorstep).delivered[0].ant
   notes: List<Note> = [
-    Note { sender: 2, friend: 1, text: "You listen.", ant },
-    Note { sender: 0, friend: 3, text: "You wait.", ant },
-    Note { sender: 1, friend: 0, text: "You hum.", ant },
+    Note { sender: :seated(2), friend: 1, text: "You listen.", ant },
+    Note { sender: :seated(0), friend: 3, text: "You wait.", ant },
+    Note { sender: :seated(1), friend: 0, text: "You hum.", ant },
   ]
   game.doorstep.phase = :guessing(Round(notes))
   game.act(0, :guess(1, "Tom"))
@@ -370,6 +370,19 @@ test "the notes are read out for the right friends, and announced with the right
     The ticket inspector's cap goes to Zoe, with 2 right.
     All change, please. The doorstep is swept for tomorrow.
     """
+}
+
+test "a guess is right if it gives the writer's name, whoever has that name now" {
+  var game = Game(4)
+  _ = game.deliver_all()
+  ant = secrets_of(game.doorstep).delivered[0].ant
+  note = Note { sender: :former("ZOE"), friend: 2, text: "You listen.", ant }
+  game.doorstep.phase = :guessing(Round([note]))
+  expect view.look(game.doorstep, 3).starts_with("Note 1, for Tom:")
+  game.act(0, :guess(1, "Ravi"))
+  game.act(3, :guess(1, "Zoe"))
+  for seat in 0..4 { game.act(seat, :finish_guessing) }
+  expect game.last_news().contains("Note 1, for Tom, was from ZOE. Guessed by Zoe.")
 }
 
 test "the senders aren't named to an empty doorstep" {

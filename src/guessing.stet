@@ -1,18 +1,33 @@
 // The delivered notes, while everyone guesses who sent them. The senders are private to this
 // module.
 import server/store
-import ./post { Note }
+import ./post { Note, Sender }
 import ./refusal { Refusal }
 import ./seat { Seat }
-import ./words { Message }
+import ./words { is_same_name, Message, Name }
 
 pub type Round {
   notes: List<Note>,
-  guesses: Map<(Seat, Int), Seat> = Map(),  // by the guesser and the note's position
+  guesses: Map<(Seat, Int), Sender> = Map(),  // by the guesser and the note's position
   pub readonly finished: Set<Seat> = Set(),
 }
 
-pub Round is store.Row
+pub Round is store.Row {
+  version = 2
+
+  fn upgrade(take old: RoundV1) -> Round {
+    guesses = Map.of_pairs(old.guesses.map((key, seat) => (key, Sender.seated(seat))))
+    Round { notes: old.notes, guesses, finished: old.finished }
+  }
+}
+
+type RoundV1 {
+  notes: List<Note>,
+  guesses: Map<(Seat, Int), Seat> = Map(),
+  finished: Set<Seat> = Set(),
+}
+
+pub RoundV1 is store.Row
 
 pub fn Round.new(take notes: List<Note>) -> Round {
   claim result.notes == old notes and result.guesses.is_empty() and result.finished.is_empty()
@@ -23,7 +38,7 @@ pub fn Round.new(take notes: List<Note>) -> Round {
 pub spec fn Round.delivered(self) -> [Note] { @notes }
 
 // A note as one player sees it.
-pub data Letter { friend: Seat, text: Message, is_mine: Bool, my_guess: Seat? }
+pub data Letter { friend: Seat, text: Message, is_mine: Bool, my_guess: Sender? }
 
 pub fn Round.letters(self, viewer: Seat) -> List<Letter> {
   // A player is handed every delivered note, with their own latest guess at it.
@@ -37,7 +52,7 @@ pub fn Round.letters(self, viewer: Seat) -> List<Letter> {
   List.filled_by(@notes.size, i => Letter {
     friend: @notes[i].friend,
     text: @notes[i].text,
-    is_mine: @notes[i].sender == viewer,
+    is_mine: @notes[i].is_by(viewer),
     my_guess: @guesses.get((viewer, i)),
   })
 }
@@ -50,7 +65,7 @@ pub spec fn Round.is_alike(self, other: Round, viewer: Seat) -> Bool {
     and every i, note in @notes {
       note.friend == other.notes[i].friend
         and note.text == other.notes[i].text
-        and (note.sender == viewer) == (other.notes[i].sender == viewer)
+        and note.is_by(viewer) == other.notes[i].is_by(viewer)
         and @guesses.get((viewer, i)) == other.guesses.get((viewer, i))
     }
 }
@@ -62,11 +77,11 @@ pub proof fn senders_are_hidden(round: Round, other: Round, viewer: Seat) {
 }
 
 // Notes are numbered from 1. Whether a guess is refused never depends on whether it's right.
-pub fn Round.guess(edit self, guesser: Seat, number: Int, suspect: Seat) {
+pub fn Round.guess(edit self, guesser: Seat, number: Int, suspect: Sender) {
   claim succeeds
     == (1 <= number <= @notes.size
-      and @notes[number - 1].sender != guesser
-      and @notes[number - 1].friend != suspect)
+      and not @notes[number - 1].is_by(guesser)
+      and suspect != :seated(@notes[number - 1].friend))
   claim if fails { identical(self, old self) }
 
   // The guess is kept, in place of that player's earlier one at that note. Nothing else changes.
@@ -80,8 +95,8 @@ pub fn Round.guess(edit self, guesser: Seat, number: Int, suspect: Seat) {
 
   if not (1 <= number <= @notes.size) { fail Refusal.no_such_note }
   note = @notes[number - 1]
-  if note.sender == guesser { fail Refusal.own_note }
-  if note.friend == suspect { fail Refusal.nobody_writes_to_themself }
+  if note.is_by(guesser) { fail Refusal.own_note }
+  if suspect == :seated(note.friend) { fail Refusal.nobody_writes_to_themself }
   @guesses[(guesser, number - 1)] = suspect
 }
 
@@ -100,27 +115,33 @@ pub fn Round.finish(edit self, seat: Seat) {
 
 pub data Answer { note: Note, guessed_by: List<Seat> }
 
-pub fn Round.reveal(self, present: [Seat]) -> List<Answer>? {
+// `names` has the name of each seat.
+pub fn Round.reveal(self, present: [Seat], names: [Name]) -> List<Answer>? {
   // The senders are named once everyone who's there has finished, and not before.
   claim (result is not none) == (present.size > 0 and every seat in present { @finished.has(seat) })
 
-  // **The real senders** are named, and a player is credited just if they last guessed that sender.
+  // **The real senders** are named, and a player is credited just if they last guessed that name.
   claim if result is some(answers) {
     answers.map(answer => answer.note) == @notes and every i, answer in answers {
       every seat: Seat {
-        answer.guessed_by.has(seat) == (@guesses.get((seat, i)) == answer.note.sender)
+        answer.guessed_by.has(seat)
+          == (@guesses.get((seat, i)) is some(suspect)
+            and is_same_name(suspect.name_among(names), answer.note.sender.name_among(names)))
       }
     }
   }
 
   if present.is_empty() or not present.all(seat => @finished.has(seat)) { return none }
-  List.filled_by(@notes.size, i => Answer { note: @notes[i], guessed_by: @right_guessers(i) })
+  List.filled_by(@notes.size, i => Answer {
+    note: @notes[i],
+    guessed_by: @right_guessers(i, names),
+  })
 }
 
-fn Round.right_guessers(self, position: Int) -> List<Seat> {
-  sender = @notes[position].sender
+fn Round.right_guessers(self, position: Int, names: [Name]) -> List<Seat> {
+  sender = @notes[position].sender.name_among(names)
   @guesses
-    .filter((key, suspect) => key.1 == position and suspect == sender)
+    .filter((key, suspect) => key.1 == position and is_same_name(suspect.name_among(names), sender))
     .keys()
     .map(key => key.0)
     .sorted()

@@ -26,7 +26,7 @@ spec fn is_saved(before: State, after: State, code: Str, writer: Seat, text: Str
   doorstep = after.houses.row(code)?.doorstep else return false
   friend = was.post.errand_of(writer) else return false
   every note: Note {
-    if note.sender == writer and note.friend == friend and note.text == text {
+    if note.is_by(writer) and note.friend == friend and note.text == text {
       doorstep.copies_held(note) == was.copies_held(note) + 1
     }
   }
@@ -55,10 +55,17 @@ spec fn topped_up(tin: [Keepsake], added: [Keepsake]) -> [Keepsake] {
 spec fn keepsakes_for(seat: Seat, doorstep: Doorstep, notes: [Note]) -> [Keepsake] {
   note = notes.last() else return []
   earlier = keepsakes_for(seat, doorstep, notes[..notes.size - 1])
-  if note.friend == seat and doorstep.players.get(note.sender) is some(sender) {
-    earlier + [Keepsake { morning: doorstep.mornings, sender: sender.name, text: note.text }]
+  if note.friend == seat and signature(doorstep, note) is some(sender) {
+    earlier + [Keepsake { morning: doorstep.mornings, sender, text: note.text }]
   } else {
     earlier
+  }
+}
+
+spec fn signature(doorstep: Doorstep, note: Note) -> Name? {
+  match note.sender {
+    :seated(seat) => doorstep.players.get(seat)?.name
+    :former(name) => name
   }
 }
 

@@ -8,13 +8,38 @@ import ./grid { Arc, Dot }
 import ./kolam { Kolam }
 import ./refusal { Refusal }
 import ./seat { Seat }
-import ./words { Message }
+import ./words { Message, Name }
 
 // A player with this many notes still riding gets a morning off from writing.
 pub const max_riding = 10
 
+// Who wrote a note, or is thought to have. One who no longer holds their seat's key is only a name.
+pub type Sender = seated(Seat) | former(Name)
+
+// `names` has the name of each seat.
+pub fn Sender.name_among(self, names: [Name]) -> Name {
+  match self {
+    :seated(seat) => names[seat]
+    :former(name) => name
+  }
+}
+
 // `ant` is where the note's ant waits for dawn.
-pub data Note { sender: Seat, friend: Seat, text: Message, ant: Arc }
+pub data Note { sender: Sender, friend: Seat, text: Message, ant: Arc }
+
+pub Note is store.Row {
+  version = 2
+
+  fn upgrade(take old: NoteV1) -> Note {
+    Note { sender: :seated(old.sender), friend: old.friend, text: old.text, ant: old.ant }
+  }
+}
+
+data NoteV1 { sender: Seat, friend: Seat, text: Message, ant: Arc }
+
+pub NoteV1 is store.Row
+
+pub fn Note.is_by(self, writer: Seat) -> Bool { @sender is :seated(seat) and seat == writer }
 
 // How many of these have the note's sender, friend and words, wherever their ants are.
 pub spec fn copies(note: Note, notes: [Note]) -> Int {
@@ -54,8 +79,8 @@ pub fn Post.is_riding_on(self, kolam: Kolam, stops: Stops) -> Bool {
 // write. The others' friends and sealed notes may be anything at all.
 pub spec fn Post.is_alike(self, other: Post, viewer: Seat) -> Bool {
   @errands.get(viewer) == other.errands.get(viewer)
-    and @sealed.filter(note => note.sender == viewer)
-      == other.sealed.filter(note => note.sender == viewer)
+    and @sealed.filter(note => note.is_by(viewer))
+      == other.sealed.filter(note => note.is_by(viewer))
     and every writer: Seat { @errands.has(writer) == other.errands.has(writer) }
 }
 
@@ -63,12 +88,12 @@ pub fn Post.errand_of(self, writer: Seat) -> Seat? { @errands.get(writer) }
 
 pub fn Post.notes_by(self, writer: Seat) -> List<Note> {
   // **Privacy.** A player is given all of their own sealed notes, and nobody else's.
-  claim every note in result { note.sender == writer }
+  claim every note in result { note.is_by(writer) }
   claim every note in @sealed {
-    if note.sender == writer { result.has(note) }
+    if note.is_by(writer) { result.has(note) }
   }
 
-  @sealed.filter(note => note.sender == writer)
+  @sealed.filter(note => note.is_by(writer))
 }
 
 // ## Before dawn
@@ -88,7 +113,7 @@ fn draw_friends(players: [Seat], edit rng: Rng) -> List<Seat> {
 }
 
 pub spec fn Post.has_morning_off(self, writer: Seat) -> Bool {
-  @sealed.count(note => note.sender == writer) >= 10
+  @sealed.count(note => note.is_by(writer)) >= 10
 }
 
 pub fn Post.hand_out_errands(edit self, players: [Seat], edit rng: Rng) {
@@ -118,7 +143,7 @@ pub fn Post.hand_out_errands(edit self, players: [Seat], edit rng: Rng) {
       @has_morning_off(players[j]) or @errands.get(players[j]) == friends[j]
     }
 
-    if @sealed.count(note => note.sender == writer) < max_riding { @errands[writer] = friends[i] }
+    if @sealed.count(note => note.is_by(writer)) < max_riding { @errands[writer] = friends[i] }
   }
 }
 
@@ -151,7 +176,7 @@ pub fn Post.write(
   claim if succeeds {
     @sealed.last() is some(note)
       and @sealed == old @sealed + [note]
-      and note.sender == writer
+      and note.is_by(writer)
       and note.text == text
       and (old @errands).get(writer) == note.friend
       and not @errands.has(writer)
@@ -161,7 +186,7 @@ pub fn Post.write(
 
   friend = @errands.swap_remove(writer) else fail Refusal.nothing_to_write
   ant = starting_spot(kolam, stop_of(stops, friend), edit rng)
-  @sealed.push(Note { sender: writer, friend, text, ant })
+  @sealed.push(Note { sender: :seated(writer), friend, text, ant })
 }
 
 // Puts the ants of earlier mornings on a new pattern.

@@ -73,7 +73,7 @@ test "a note that's stranded today is delivered on a morning when the loops meet
 }
 
 test "the order of the deliveries isn't the order of writing" {
-  var rng = random.new(1), orders = Set<List<Seat>>()
+  var rng = random.new(1), orders = Set<List<Sender>>()
   kolam = Kolam(grid.dots_in("ooo"))
   one_line = puzzle.after_bends(kolam, kolam.gaps())
   for _ in 0..60 {
@@ -95,7 +95,7 @@ test "the order of the stranded ants isn't the order of writing" {
   var rng = random.new(1)
   kolam = Kolam(grid.dots_in("ooo"))
   sealed = List.filled_by(3, i => Note {
-    sender: i,
+    sender: :seated(i),
     friend: (i + 1) % 3,
     text: "hello",
     ant: Arc { dot: kolam.dots[i], corner: :north_east },

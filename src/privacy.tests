@@ -76,10 +76,10 @@ fn disguise(
   still_sealed = secrets_of(after).post.sealed.map(note => note.text)
   last_pattern = pattern_at_dawn(before, command, after)
   for edit note in secrets.post.sealed {
-    if note.sender == viewer { continue }
+    if note.is_by(viewer) { continue }
 
     // The start of a morning shows who has so many notes riding that they have it off.
-    if command is not :start { note.sender = pick(others, edit rng) }
+    if command is not :start { note.sender = :seated(pick(others, edit rng)) }
     if not still_sealed.has(note.text) { continue }
     note.text = other_words(edit rng)
     note.friend = pick(friends.filter(friend => not passes(last_pattern, note, friend)), edit rng)
@@ -87,7 +87,7 @@ fn disguise(
 
   if after.phase is :guessing(_) {
     for edit note in secrets.delivered {
-      if note.sender != viewer { note.sender = pick(others, edit rng) }
+      if not note.is_by(viewer) { note.sender = :seated(pick(others, edit rng)) }
     }
   }
 

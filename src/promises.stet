@@ -229,7 +229,7 @@ spec fn Doorstep.refusal_when_present(self, seat: Seat, command: Command, now: M
     (:guess(_, name), _) if @seat_named(name) is none => :no_such_player
     (:guess(number, name), :guessing(round)) => {
       note = round.delivered().get(number - 1) else return :no_such_note
-      if note.sender == seat { return :own_note }
+      if note.is_by(seat) { return :own_note }
       if note.friend == @seat_named(name) { :nobody_writes_to_themself } else { none }
     }
     (:finish_guessing, :guessing(round)) => if round.finished.has(seat) {
@@ -283,7 +283,7 @@ spec fn loses_no_note(
 spec fn writes(before: Doorstep, seat: Seat, command: Command, note: Note) -> Bool {
   command is :write(text)
     and note.text == text
-    and note.sender == seat
+    and note.is_by(seat)
     and before.post.errand_of(seat) == note.friend
 }
 

@@ -257,7 +257,7 @@ fn State.file_keepsakes(edit self, code: Str, doorstep: Doorstep, answers: [Answ
     var tin = @tins.get((code, note.friend)) else []
     tin.push(Keepsake {
       morning: doorstep.mornings,
-      sender: doorstep.name(note.sender),
+      sender: doorstep.name_of(note.sender),
       text: note.text,
     })
 

@@ -34,7 +34,7 @@ test "a tin keeps its owner's latest hundred notes" {
   ravi = state.join(mina.code, "Ravi", "other key", now)
   ant = Arc { dot: Dot { row: 0, column: 0 }, corner: :north_east }
   answers = List.filled_by(101, i => Answer {
-    note: Note { sender: 1, friend: 0, text: "{i}", ant },
+    note: Note { sender: :seated(1), friend: 0, text: "{i}", ant },
     guessed_by: [],
   })
 

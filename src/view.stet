@@ -181,7 +181,7 @@ fn read_out(doorstep: Doorstep, letters: [Letter]) -> List<Text> {
   var lines = List<Text>()
   for i, letter in letters {
     remark: Text = if letter.my_guess is some(suspect) {
-      " (you guessed {doorstep.name(suspect)})"
+      " (you guessed {doorstep.name_of(suspect)})"
     } else if letter.is_mine {
       " (yours)"
     } else {
