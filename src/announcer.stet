@@ -52,6 +52,11 @@ pub fn announce(doorstep: Doorstep, event: Event) -> News {
     :dawn(dawn) => News { text: announce_dawn(doorstep, dawn), reprints: true }
     :finished_guessing(seat) => aside("{doorstep.name(seat)} has finished guessing.")
     :revealed(answers) => News { text: announce_senders(doorstep, answers), reprints: true }
+    :asked_to_free(asker, owner) => {
+      name = doorstep.name(owner)
+      aside("{doorstep.name(asker)} asks to free {name}'s seat. To agree, type: free {name}")
+    }
+    :freed(seat) => aside("{doorstep.name(seat)}'s seat is free.")
   }
 }
 

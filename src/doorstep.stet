@@ -38,6 +38,7 @@ pub type Command =
   | guess(number: Int, suspect: Name)
   | finish_guessing
   | skip
+  | free(Name)
 
 // Something that happened, which the whole doorstep may know.
 pub type Event =
@@ -56,13 +57,16 @@ pub type Event =
   | dawn(Dawn)
   | finished_guessing(Seat)
   | revealed(List<Answer>)
+  | asked_to_free(asker: Seat, owner: Seat)
+  | freed(Seat)
 
 // Whether the game has moved on. What a player can do over and over mustn't count, or they could
 // put off a skip for ever.
 table is_move(event: Event) -> Bool {
-  :started(_) or :wrote(_) or :bending_began or :bent(_, _) or :turn_passed(_)          => true
-  :dawn(_) or :finished_guessing(_) or :revealed(_) or :called_off(_)                   => true
+  :started(_) or :wrote(_) or :bending_began or :bent(_, _) or :turn_passed(_) => true
+  :dawn(_) or :finished_guessing(_) or :revealed(_) or :called_off(_) => true
   :joined(_) or :left(_) or :came_back(_) or :skipped(_) or :said(_, _) or :named(_, _) => false
+  :asked_to_free(_, _) or :freed(_)                                   => false
 }
 
 pub type Doorstep {
@@ -71,6 +75,8 @@ pub type Doorstep {
   pub readonly mornings: Int = 0,  // how many have been started
   pub readonly post: Post = Post(),
   last_move: Moment = Moment.epoch(),
+  pub readonly free_seats: List<Seat> = [],  // in the order that they were freed
+  requests: Map<Seat, Seat> = Map(),         // for a seat, who has asked to free it
 } where players.size <= max_players
   // **Every sealed note rides,** on each morning until it's delivered.
   claim match @phase {
@@ -116,10 +122,36 @@ pub fn Doorstep.join(edit self, name: Name, now: Moment) -> Seat {
 }
 
 fn Doorstep.arrive(edit self, seat: Seat, now: Moment) {
+  @requests.swap_remove(seat)
   edit player = @players[seat]
   if player.is_here { return }
   player.is_here = true
   player.last_arrival = now
+}
+
+fn Doorstep.depart(edit self, seat: Seat) {
+  @players[seat].is_here = false
+  @requests.retain((_, asker) => asker != seat)
+}
+
+// A player can free their own seat. Another's takes one player to ask, and a second to agree.
+fn Doorstep.free(edit self, seat: Seat, name: Name) -> Event {
+  if @phase is not :gathering { fail Refusal.morning_under_way }
+  owner = @seat_named(name) else fail Refusal.no_such_player
+  if @free_seats.has(owner) { fail Refusal.already_free }
+  if owner != seat {
+    if @players[owner].is_here { fail Refusal.still_here }
+    if @requests.get(owner) == seat { fail Refusal.already_asked }
+    if not @requests.has(owner) {
+      @requests[owner] = seat
+      return :asked_to_free(seat, owner)
+    }
+  }
+
+  @depart(owner)
+  @requests.swap_remove(owner)
+  @free_seats.push(owner)
+  :freed(owner)
 }
 
 // ## How things stand
@@ -273,7 +305,7 @@ fn Doorstep.carry_out(
   match command {
     :say(message) => :said(seat, message)
     :leave => {
-      @players[seat].is_here = false
+      @depart(seat)
       :left(seat)
     }
     :come_back => {
@@ -325,6 +357,7 @@ fn Doorstep.carry_out(
       :called_off(seat)
     }
     :skip => :skipped(@skip(seat, now))
+    :free(name) => @free(seat, name)
   }
 }
 
@@ -375,7 +408,7 @@ fn Doorstep.skip(edit self, seat: Seat, now: Moment) -> List<Seat> {
       @is_present(other) == ((old self).is_present(other) and not sleepers[..i].has(other))
     }
 
-    @players[sleeper].is_here = false
+    @depart(sleeper)
   }
 
   sleepers
@@ -408,6 +441,7 @@ fn Doorstep.start(edit self, edit rng: Rng) {
     }
   }
 
+  @requests = Map()
   @mornings += 1
   @phase = :writing(morning)
 }

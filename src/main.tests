@@ -455,3 +455,97 @@ test "a shutdown says goodbye to an idle client" {
     expect receive("Mina").contains("The server is closing.")
   })
 }
+
+// ## Freeing a seat
+
+const zoe_is_free = "Zoe's seat is free.\n"
+
+fn asks_for_zoe(name: Str) -> Text { "{name} asks to free Zoe's seat. To agree, type: free Zoe\n" }
+
+// Seats the trio and Zoe, and returns their ways back. Nobody has anything left to read.
+fn gather_with_zoe() -> List<Text> {
+  var ways_back = gather()
+  ways_back.push(way_back(send("Zoe", "join {word_after(ways_back[0], "return ")} Zoe")))
+  _ = send("Zoe", "place Ferry Steps")
+  for name in trio { _ = receive(name) }
+  ways_back
+}
+
+fn quit(name: Str) {
+  _ = send(name, "quit")
+  close(name)
+  for other in trio.filter(other => other != name) { _ = receive(other) }
+}
+
+test "two players free the seat of one who's away, and her key never fits again" {
+  with_server(() => {
+    ways_back = gather_with_zoe()
+    expect send("Mina", "help").contains("free NAME")
+    expect send("Mina", "free Zoe") == "They're still here.\n"
+    expect send("Mina", "free Kit") == "Nobody on this doorstep has that name.\n"
+    quit("Zoe")
+    expect send("Mina", "free Zoe") == asks_for_zoe("Mina")
+    expect send("Mina", "free Zoe") == "You've asked already.\n"
+    for name in trio[1..] { expect receive(name) == asks_for_zoe("Mina") }
+    expect send("Ravi", "free Zoe") == zoe_is_free
+    expect receive("Mina") == zoe_is_free and receive("Tom") == zoe_is_free
+    expect send("Mina", "look").contains("\n  Zoe (seat free), who misses Ferry Steps\n")
+    expect send("Tom", "free Zoe") == "That seat is free already.\n"
+
+    expect send("Zoe", ways_back[3]).ends_with("That key doesn't fit.\n")
+    kill()
+    start([])
+    expect send("Zoe again", ways_back[3]).ends_with("That key doesn't fit.\n")
+  })
+}
+
+test "a request lapses when its seat's player comes back, or its asker goes away" {
+  with_server(() => {
+    ways_back = gather_with_zoe()
+    quit("Zoe")
+    _ = send("Mina", "free Zoe")
+    _ = send("Zoe", ways_back[3])
+    quit("Zoe")
+    expect send("Ravi", "free Zoe") == asks_for_zoe("Ravi")
+    if each(true, false) { quit("Ravi") } else { close("Ravi") }
+    _ = receive("Tom")
+    expect send("Tom", "free Zoe") == asks_for_zoe("Tom")
+  })
+}
+
+test "a player who frees their own seat hears so, and their connection closes" {
+  with_server(() => {
+    _ = gather_with_zoe()
+    reply = write_bytes("Zoe", "free Zoe\nsay boo\n", 1s)
+    expect reply.bytes().utf8_lossy() == zoe_is_free and reply.is_closed()
+    expect receive("Mina") == zoe_is_free
+  })
+}
+
+test "a skipped player whose seat is freed hears so, and their connection closes" {
+  with_server(() => {
+    _ = send("Zoe", "join {word_after(gather()[0], "return ")} Zoe")
+    wait(2m)
+    expect send("Mina", "skip").contains("We go on without Zoe")
+    for name in trio[..2] { _ = send(name, "free Zoe") }
+    reply = write_bytes("Zoe", "", 1s)
+    expect reply.bytes().ends_with(asks_for_zoe("Mina") + zoe_is_free) and reply.is_closed()
+  })
+}
+
+test "when requests race a player's return, she's either back or her seat is free, and all agree" {
+  set_time_limit(120s)
+  with_server(() => {
+    ways_back = gather_with_zoe()
+    quit("Zoe")
+    lines = trio.map(name => (name, "free Zoe")) + [("Zoe", ways_back[3])]
+    replies =
+      simulate(only: [], () => tasks.map(lines, ((name, line)) => send_and_linger(name, line)))
+
+    is_free = replies[3].ends_with("That key doesn't fit.\n")
+    for reply in replies[..3] {
+      expect reply.count(zoe_is_free) == if is_free { 1 } else { 0 }
+      expect reply.contains("Zoe is back.") != is_free and reply.count("asks to free") <= 1
+    }
+  })
+}

@@ -238,6 +238,14 @@ spec fn Doorstep.refusal_when_present(self, seat: Seat, command: Command, now: M
       none
     }
     (:guess(_, _) | :finish_guessing, _) => :not_guessing
+    (:free(name), :gathering) => {
+      owner = @seat_named(name) else return :no_such_player
+      if @free_seats.has(owner) { return :already_free }
+      if owner == seat { return none }
+      if @is_present(owner) { return :still_here }
+      if @requests.get(owner) == seat { :already_asked } else { none }
+    }
+    (:free(_), _) => :morning_under_way
     (:skip, _) if calls_off(self, seat, command) => {
       left = grace_since(@last_move, now)
       if left > 0s { :too_soon(left.ms().ceil_div(1_000)) } else { none }

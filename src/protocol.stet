@@ -60,6 +60,8 @@ pub fn parse_request(line: Str) -> Request {
     ("guess", _) => fail Refusal.usage("guess 1 Ravi")
     ("done", []) => :command(:finish_guessing)
     ("skip", []) => :command(:skip)
+    ("free", [name]) => :command(:free(parse_name(name)))
+    ("free", _) => fail Refusal.usage("free NAME")
     ("wake", []) => :command(:come_back)
     else => fail Refusal.unknown_command
   }
@@ -82,5 +84,7 @@ expect parse_request("bend a2 B2")
 expect parse_request("bend a2 b99999999999999999999") fails :usage(_)
 expect parse_request("guess 2 ravi") == :command(:guess(2, "ravi"))
 expect parse_request("guess Ravi") fails :usage(_)
+expect parse_request("FREE zoe") == :command(:free("zoe"))
+expect parse_request("free") fails :usage(_)
 expect parse_request("place {"x".repeat(41)}") fails :bad_place
 expect parse_request("write {"x".repeat(301)}") fails :bad_message

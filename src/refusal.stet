@@ -1,6 +1,6 @@
 // Why a command was refused. A refused command changes nothing, and only its sender hears of it.
 import ./seat { max_players }
-import ./words { max_message_size, max_name_size, max_place_size }
+import ./words { max_message_size, max_name_size, max_place_size, Name }
 
 pub type Refusal =
   | unknown_command
@@ -18,6 +18,7 @@ pub type Refusal =
   | name_taken
   | wrong_key
   | seat_taken_over
+  | seat_freed(Name)
   | swept
   | too_few_players
   | places_missing
@@ -36,6 +37,9 @@ pub type Refusal =
   | already_done
   | nobody_to_skip
   | too_soon(seconds: Int)
+  | still_here
+  | already_asked
+  | already_free
 
 pub fn Refusal.message(self) -> Text {
   match self {
@@ -54,6 +58,7 @@ pub fn Refusal.message(self) -> Text {
     :name_taken => "Somebody there has that name already. If it's you, type: return CODE KEY"
     :wrong_key => "That key doesn't fit."
     :seat_taken_over => "You've taken your seat from another connection, so this one is closing."
+    :seat_freed(name) => "{name}'s seat is free."
     :swept => "This doorstep stood unused for so long that it has been swept."
     :too_few_players => "A morning needs three players on the doorstep."
     :places_missing => "Not everyone has named a place yet."
@@ -72,5 +77,8 @@ pub fn Refusal.message(self) -> Text {
     :already_done => "You've said so already. The others are still guessing."
     :nobody_to_skip => "Nobody else is holding things up."
     :too_soon(seconds) => "Give them another {seconds.with_noun("second", "seconds")}."
+    :still_here => "They're still here."
+    :already_asked => "You've asked already."
+    :already_free => "That seat is free already."
   }
 }

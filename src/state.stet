@@ -21,9 +21,9 @@ const code_letters = "abcdefghjkmnpqrstuvwxyz"  // without i, l and o, which are
 const max_news_kept = 100  // for each doorstep
 const max_keepsakes = 100  // for each player
 
-// Only the hash of a seat's key is saved. Each connection that uses the key begins a new visit,
-// which ends the one before.
-data Latch { key_hash: [u8; 32], visit: Int = 0 }
+// Only the hash of a seat's key is saved, and a free seat has none. Each connection that uses the
+// key begins a new visit, which ends the one before.
+data Latch { key_hash: [u8; 32]?, visit: Int = 0 }
 
 data House {
   doorstep: Doorstep,
@@ -67,7 +67,8 @@ pub const database = saved_state.Database<State>.new()
 pub type Visitor {
   pub readonly code: Text,
   seat: Seat,
-  visit: Int,
+  name: Name,
+  latch: Latch,  // as it was when they arrived
   news_heard: Int,
   has_looked: Bool = false,
 }
@@ -141,7 +142,7 @@ pub fn State.come_back(edit self, code: Str, key: Str, now: Moment) -> Visitor {
 
 // Call this before the arrival is announced, since an arrival can move the game on.
 fn House.admit(self, code: Str, seat: Seat) -> Visitor {
-  Visitor { code, seat, visit: @latches[seat].visit, news_heard: @news_count }
+  Visitor { code, seat, name: @doorstep.name(seat), latch: @latches[seat], news_heard: @news_count }
 }
 
 // ## Playing
@@ -149,7 +150,9 @@ fn House.admit(self, code: Str, seat: Seat) -> Visitor {
 // Everything that a visitor does or sees goes through this check.
 fn State.house_of(self, visitor: Visitor) -> House {
   house = @houses.get(visitor.code) else fail Refusal.swept
-  if house.latches[visitor.seat].visit != visitor.visit { fail Refusal.seat_taken_over }
+  latch = house.latches[visitor.seat]
+  if latch.key_hash != visitor.latch.key_hash { fail Refusal.seat_freed(visitor.name) }
+  if latch.visit != visitor.latch.visit { fail Refusal.seat_taken_over }
   house
 }
 
@@ -160,7 +163,10 @@ pub fn State.act(edit self, visitor: Visitor, command: Command, now: Moment) -> 
   }
 
   @apply(visitor.code, @house_of(visitor), visitor.seat, command, now)
-  view.acknowledge(@house_of(visitor).doorstep, visitor.seat, command)
+
+  // `house_of` would refuse a visitor who has just freed their own seat.
+  house = @houses.get(visitor.code) else panic("it has just been saved")
+  view.acknowledge(house.doorstep, visitor.seat, command)
 }
 
 fn State.apply(edit self, code: Str, take house: House, seat: Seat, command: Command, now: Moment) {
@@ -174,6 +180,7 @@ fn State.apply(edit self, code: Str, take house: House, seat: Seat, command: Com
   // Each command has a fresh seed, so nothing that players have seen predicts a secret draw.
   var rng = random.new(Random.bytes(8).load_le64(0))
   events = house.doorstep.act(seat, command, now, edit rng)
+  for free in house.doorstep.free_seats { house.latches[free].key_hash = none }
   @save(code, house, events, now)
 }
 

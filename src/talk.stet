@@ -119,7 +119,7 @@ fn play(edit connection: listener.Connection, edit visitor: Visitor) {
       edit is_mid_long_line,
     ) catch Refusal(reason) {
       connection.send("{reason.message()}\n")
-      reason is :seat_taken_over | :swept
+      reason is :seat_taken_over | :seat_freed(_) | :swept
     }
 
     if has_quit { return }

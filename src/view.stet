@@ -38,6 +38,7 @@ pub const help = """
     say WORDS         talk to the doorstep
     skip              go on without anyone who holds us up for two minutes
     wake              join in again, if you were skipped
+    free NAME         free your own seat, or with a friend, an away player's
     quit              step indoors; your seat and your notes are kept
   """
 
@@ -62,7 +63,7 @@ pub fn look(doorstep: Doorstep, viewer: Seat) -> Text {
 }
 
 fn gathering(doorstep: Doorstep, viewer: Seat) -> List<Text> {
-  var lines = roll_call(doorstep.players)
+  var lines = roll_call(doorstep.players, doorstep.free_seats)
   lines.push(
     if doorstep.players[viewer].place is none {
       "Name a dot after a place that you miss, as in: place Grandma's Balcony"
@@ -75,11 +76,11 @@ fn gathering(doorstep: Doorstep, viewer: Seat) -> List<Text> {
   lines
 }
 
-fn roll_call(players: [Player]) -> List<Text> {
+fn roll_call(players: [Player], free_seats: [Seat]) -> List<Text> {
   var lines: List<Text> = ["On the doorstep:"]
-  for player in players {
+  for seat, player in players {
     misses = player.place.map(place => ", who misses {place}") else ""
-    lines.push(unlike_remark("  {label(player)}{misses}"))
+    lines.push(unlike_remark("  {label(player, free_seats.has(seat))}{misses}"))
   }
 
   lines
@@ -129,9 +130,8 @@ fn pattern(doorstep: Doorstep, morning: Morning, viewer: Seat, notes: [Note]) ->
   ants = notes.map(note => note.ant)
   var lines: List<Text> = ["", picture(morning, ants, morning.is_tracing(viewer)), ""]
   for seat, dot in morning.stops {
-    lines.push(
-      "  {seat + 1}  {dot.name()}  {doorstep.place(seat)}: {label(doorstep.players[seat])}"
-    )
+    owner = label(doorstep.players[seat], doorstep.free_seats.has(seat))
+    lines.push("  {seat + 1}  {dot.name()}  {doorstep.place(seat)}: {owner}")
   }
 
   for note in notes {
@@ -220,7 +220,8 @@ pub fn tin(keepsakes: [Keepsake]) -> Text {
 
 fn quote(text: Message) -> Text { wrap_note("\"{text}\"", "    ") }
 
-fn label(player: Player) -> Text {
+fn label(player: Player, is_free: Bool) -> Text {
+  if is_free { return "{player.name} (seat free)" }
   if player.is_here { player.name } else { "{player.name} (away)" }
 }
 
