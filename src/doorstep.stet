@@ -135,12 +135,12 @@ fn Doorstep.depart(edit self, seat: Seat) {
 }
 
 // A player can free their own seat. Another's takes one player to ask, and a second to agree.
-fn Doorstep.free(edit self, seat: Seat, name: Name) -> Event {
+fn Doorstep.free(edit self, seat: Seat, name: Name, unreturned: [Seat]) -> Event {
   if @phase is not :gathering { fail Refusal.morning_under_way }
   owner = @seat_named(name) else fail Refusal.no_such_player
   if @free_seats.has(owner) { fail Refusal.already_free }
   if owner != seat {
-    if @players[owner].is_here { fail Refusal.still_here }
+    if @players[owner].is_here and not unreturned.has(owner) { fail Refusal.still_here }
     if @requests.get(owner) == seat { fail Refusal.already_asked }
     if not @requests.has(owner) {
       @requests[owner] = seat
@@ -199,20 +199,22 @@ pub fn Doorstep.start_refusal(self) -> Refusal? {
 
 // ## Commands
 
-// If this fails, discard the doorstep, since it may be partly changed.
+// `unreturned` has the players who haven't connected since the server started. If this fails,
+// discard the doorstep, since it may be partly changed.
 pub fn Doorstep.act(
   edit self,
   seat: Seat,
   command: Command,
   now: Moment,
+  unreturned: [Seat],
   edit rng: Rng,
 ) -> List<Event> {
   // promises.stet says what each of these rules means.
   claim @players.map(player => player.name) == (old @players).map(player => player.name)
   claim if fails reason {
-    (old self).refusal(seat, command, now) == reason
+    (old self).refusal(seat, command, now, unreturned) == reason
   } else {
-    (old self).refusal(seat, command, now) is none
+    (old self).refusal(seat, command, now, unreturned) is none
   }
 
   claim if succeeds { climax_comes_last(result) }
@@ -243,7 +245,7 @@ pub fn Doorstep.act(
     events.push(:came_back(seat))
   }
 
-  if @carry_out(seat, command, now, edit rng) is some(event) { events.push(event) }
+  if @carry_out(seat, command, now, unreturned, edit rng) is some(event) { events.push(event) }
   while @move_on(edit rng) is some(event) {
     // Dawn and the naming both leave the doorstep at rest, so no event follows either.
     invariant climax_comes_last(events)
@@ -274,13 +276,14 @@ fn Doorstep.carry_out(
   seat: Seat,
   command: Command,
   now: Moment,
+  unreturned: [Seat],
   edit rng: Rng,
 ) -> Event? {
   proved require command is :leave | :come_back or @is_present(seat)
   claim if fails reason {
-    (old self).refusal_when_present(seat, command, now) == reason
+    (old self).refusal_when_present(seat, command, now, unreturned) == reason
   } else {
-    (old self).refusal_when_present(seat, command, now) is none
+    (old self).refusal_when_present(seat, command, now, unreturned) is none
   }
 
   claim if succeeds { result is not some(:dawn(_) | :revealed(_)) }
@@ -357,7 +360,7 @@ fn Doorstep.carry_out(
       :called_off(seat)
     }
     :skip => :skipped(@skip(seat, now))
-    :free(name) => @free(seat, name)
+    :free(name) => @free(seat, name, unreturned)
   }
 }
 
@@ -379,9 +382,9 @@ fn too_soon(left: Duration) -> Refusal { :too_soon(left.ms().ceil_div(1_000)) }
 fn Doorstep.skip(edit self, seat: Seat, now: Moment) -> List<Seat> {
   proved require not calls_off(self, seat, :skip)
   claim if fails reason {
-    (old self).refusal_when_present(seat, :skip, now) == reason
+    (old self).refusal_when_present(seat, :skip, now, []) == reason
   } else {
-    (old self).refusal_when_present(seat, :skip, now) is none
+    (old self).refusal_when_present(seat, :skip, now, []) is none
   }
 
   claim if succeeds and (old self).is_present(seat) {

@@ -21,7 +21,7 @@ fn Game.new(player_count: Int, seed: u32 = 1) -> Game {
 // As in the store, a refused command's draft is discarded.
 fn Game.act(edit self, seat: Seat, command: Command) {
   var draft = copy @doorstep
-  @events += draft.act(seat, command, @now, edit @rng)
+  @events += draft.act(seat, command, @now, [], edit @rng)
   @doorstep = draft
 }
 

@@ -549,3 +549,37 @@ test "when requests race a player's return, she's either back or her seat is fre
     }
   })
 }
+
+fn restart(connected: [Text]) {
+  send_sigterm()
+  start([])
+  for name in connected { close(name) }
+}
+
+test "a player who hasn't returned since a restart can have their seat freed" {
+  with_server(() => {
+    ways_back = gather_with_zoe()
+    restart(trio + ["Zoe"])
+    for i in 0..2 { _ = send(trio[i], ways_back[i]) }
+    expect send("Zoe", "join {word_after(ways_back[0], "return ")} Zoe")
+      .ends_with("return CODE KEY\nIf you've lost the key, two players can type: free NAME\n")
+    expect send("Mina", "free Zoe").ends_with(asks_for_zoe("Mina"))
+    expect send("Ravi", "free Zoe").ends_with(zoe_is_free)
+    expect send("Mina", "free Ravi").ends_with("They're still here.\n")
+    expect send("Mina", "look").contains("Zoe (seat free)")
+  })
+}
+
+test "a request outlasts a restart, but not its seat's player's return after one" {
+  with_server(() => {
+    ways_back = gather_with_zoe()
+    restart(trio + ["Zoe"])
+    _ = send("Mina", ways_back[0])
+    _ = send("Mina", "free Zoe")
+    has_returned = each(false, true)
+    if has_returned { _ = send("Zoe", ways_back[3]) }
+    restart(["Mina"])
+    _ = send("Ravi", ways_back[1])
+    expect send("Ravi", "free Zoe") == if has_returned { asks_for_zoe("Ravi") } else { zoe_is_free }
+  })
+}

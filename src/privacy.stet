@@ -34,11 +34,12 @@ pub proof fn refusals_keep_secrets(
   viewer: Seat,
   command: Command,
   now: Moment,
+  unreturned: [Seat],
 ) {
   require a.is_alike(b, viewer)
-  claim a.refusal(viewer, command, now) == b.refusal(viewer, command, now)
+  claim a.refusal(viewer, command, now, unreturned) == b.refusal(viewer, command, now, unreturned)
 
-  doorstep.alike_refuse_alike(a, b, viewer, command, now)
+  doorstep.alike_refuse_alike(a, b, viewer, command, now, unreturned)
 }
 
 pub proof fn replies_keep_secrets(a: Doorstep, b: Doorstep, viewer: Seat, command: Command) {

@@ -185,8 +185,14 @@ spec fn is_due(dawn: Dawn) -> Bool {
 // ## Refusals
 
 // Why the command is refused. Any other is accepted. A player who was skipped counts as back.
-pub spec fn Doorstep.refusal(self, seat: Seat, command: Command, now: Moment) -> Refusal? {
-  @with_present(seat, now).refusal_when_present(seat, command, now)
+pub spec fn Doorstep.refusal(
+  self,
+  seat: Seat,
+  command: Command,
+  now: Moment,
+  unreturned: [Seat],
+) -> Refusal? {
+  @with_present(seat, now).refusal_when_present(seat, command, now, unreturned)
 }
 
 spec fn Doorstep.with_present(self, seat: Seat, now: Moment) -> Doorstep {
@@ -207,7 +213,13 @@ spec fn grace_since(start: Moment, now: Moment) -> Duration {
   if 0s <= now - start < 2m { 2m - (now - start) } else { 0s }
 }
 
-spec fn Doorstep.refusal_when_present(self, seat: Seat, command: Command, now: Moment) -> Refusal? {
+spec fn Doorstep.refusal_when_present(
+  self,
+  seat: Seat,
+  command: Command,
+  now: Moment,
+  unreturned: [Seat],
+) -> Refusal? {
   match (command, @phase) {
     (:say(_) | :leave | :come_back, _) => none
     (:name_place(_), :writing(morning) | :bending(morning)) if morning.stops.has(seat) =>
@@ -242,7 +254,7 @@ spec fn Doorstep.refusal_when_present(self, seat: Seat, command: Command, now: M
       owner = @seat_named(name) else return :no_such_player
       if @free_seats.has(owner) { return :already_free }
       if owner == seat { return none }
-      if @is_present(owner) { return :still_here }
+      if @is_present(owner) and not unreturned.has(owner) { return :still_here }
       if @requests.get(owner) == seat { :already_asked } else { none }
     }
     (:free(_), _) => :morning_under_way

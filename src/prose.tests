@@ -114,6 +114,7 @@ test "whatever players call themselves and their places, only a remark's lines b
       seat,
       :name_place(Place("| {"猫".repeat(rng.between(1, 30))} | | | |")),
       now,
+      [],
       edit rng,
     )
   }
@@ -123,7 +124,7 @@ test "whatever players call themselves and their places, only a remark's lines b
     (seat, picked) = pick_move(doorstep, serial, edit rng)
     command = if picked is :write(_) { :write("| ".repeat(149) + "|") } else { picked }
     var draft = copy doorstep
-    events = draft.act(seat, command, now, edit rng) catch _ { continue }
+    events = draft.act(seat, command, now, [], edit rng) catch _ { continue }
     doorstep = draft
 
     news = events.map(event => announcer.announce(doorstep, event).text)

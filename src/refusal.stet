@@ -55,7 +55,8 @@ pub fn Refusal.message(self) -> Text {
     :street_full => "The street has no room for another doorstep."
     :no_such_doorstep => "No doorstep has that code."
     :doorstep_full => "That doorstep already has {max_players} players."
-    :name_taken => "Somebody there has that name already. If it's you, type: return CODE KEY"
+    :name_taken => "Somebody there has that name already. If it's you, type: return CODE KEY\n"
+      + "If you've lost the key, two players can type: free NAME"
     :wrong_key => "That key doesn't fit."
     :seat_taken_over => "You've taken your seat from another connection, so this one is closing."
     :seat_freed(name) => "{name}'s seat is free."

@@ -48,6 +48,9 @@ pub type State {
     store.Table(max_rows: max_doorsteps),
   news: store.Table<(Text, Int), News> = store.Table(),
   tins: store.Table<(Text, Int), List<Keepsake>> = store.Table(),  // the notes that a seat received
+
+  // The seats of each doorstep that have been connected to since the server started.
+  visited: store.Table<Text, Set<Seat>, store.Unsaved> = store.Table(),
 }
 
 pub State is store.Tables
@@ -103,6 +106,7 @@ fn State.sweep_one(edit self, now: Moment) {
   [code] = @houses.all_by(it => it.kept_until).before(now).limit(1).keys()[..]
     else fail Refusal.street_full
   @houses.remove(code)
+  @visited.remove(code)
   for key in @news.all().under(code).keys() { @news.remove(key) }
   for key in @tins.all().under(code).keys() { @tins.remove(key) }
 }
@@ -124,7 +128,7 @@ pub fn State.join(edit self, code: Str, name: Name, key: Str, now: Moment) -> Vi
   var house = @houses.get(code) else fail Refusal.no_such_doorstep
   seat = house.doorstep.join(name, now)
   house.latches.push(Latch { key_hash: sha256.sha256(key) })
-  visitor = house.admit(code, seat)
+  visitor = @admit(code, house, seat)
   @save(code, house, [:joined(seat)], now)
   visitor
 }
@@ -135,14 +139,23 @@ pub fn State.come_back(edit self, code: Str, key: Str, now: Moment) -> Visitor {
   seat: Seat =
     house.latches.find_where(latch => latch.key_hash == key_hash) else fail Refusal.wrong_key
   house.latches[seat].visit += 1
-  visitor = house.admit(code, seat)
+  visitor = @admit(code, house, seat)
   @apply(code, house, seat, :come_back, now)
   visitor
 }
 
 // Call this before the arrival is announced, since an arrival can move the game on.
-fn House.admit(self, code: Str, seat: Seat) -> Visitor {
-  Visitor { code, seat, name: @doorstep.name(seat), latch: @latches[seat], news_heard: @news_count }
+fn State.admit(edit self, code: Str, house: House, seat: Seat) -> Visitor {
+  var visited = @visited.get(code) else Set()
+  visited.add(seat)
+  @visited.put(code, visited)
+  Visitor {
+    code,
+    seat,
+    name: house.doorstep.name(seat),
+    latch: house.latches[seat],
+    news_heard: house.news_count,
+  }
 }
 
 // ## Playing
@@ -179,7 +192,9 @@ fn State.apply(edit self, code: Str, take house: House, seat: Seat, command: Com
 
   // Each command has a fresh seed, so nothing that players have seen predicts a secret draw.
   var rng = random.new(Random.bytes(8).load_le64(0))
-  events = house.doorstep.act(seat, command, now, edit rng)
+  visited = @visited.get(code) else Set()
+  unreturned = house.doorstep.seats().filter(each => not visited.has(each))
+  events = house.doorstep.act(seat, command, now, unreturned, edit rng)
   for free in house.doorstep.free_seats { house.latches[free].key_hash = none }
   @save(code, house, events, now)
 }
