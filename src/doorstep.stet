@@ -111,17 +111,34 @@ pub fn Doorstep.seat_named(self, name: Str) -> Seat? {
   try @players.find_where(player => words.is_same_name(player.name, name))
 }
 
+// Where somebody who joins will sit.
+pub type Vacancy = unused | own(Seat)
+
+pub fn Doorstep.vacancy_for(self, name: Name) -> Vacancy {
+  if @seat_named(name) is some(seat) {
+    if not @free_seats.has(seat) { fail Refusal.name_taken }
+    return :own(seat)
+  }
+
+  if @players.size == max_players { fail Refusal.doorstep_full }
+  :unused
+}
+
+// Gives a newcomer an unused seat.
 pub fn Doorstep.join(edit self, name: Name, now: Moment) -> Seat {
+  require @players.size < max_players and @seat_named(name) is none
+
   // A newcomer changes nothing about the morning or its notes.
   claim identical(@phase, old @phase) and identical(@post, old @post)
 
-  if @seat_named(name) is not none { fail Refusal.name_taken }
-  seat = Seat.of(@players.size) else fail Refusal.doorstep_full
+  seat = Seat(@players.size)
   @players.push(Player { name, last_arrival: now })
   seat
 }
 
+// Only a new key can bring a player back to a free seat, which is then theirs.
 fn Doorstep.arrive(edit self, seat: Seat, now: Moment) {
+  @free_seats.retain(free => free != seat)
   @requests.swap_remove(seat)
   edit player = @players[seat]
   if player.is_here { return }
@@ -151,6 +168,7 @@ fn Doorstep.free(edit self, seat: Seat, name: Name, unreturned: [Seat]) -> Event
   @depart(owner)
   @requests.swap_remove(owner)
   @free_seats.push(owner)
+  @post.disown(owner, @name(owner))
   :freed(owner)
 }
 

@@ -550,6 +550,20 @@ test "when requests race a player's return, she's either back or her seat is fre
   })
 }
 
+test "when two join under a free seat's name at once, one takes it, with a new key" {
+  with_server(() => {
+    old_way = gather_with_zoe()[3].trim()
+    _ = send("Zoe", "free Zoe")
+    knock = "join {word_after(old_way, "return ")} Zoe"
+    replies = simulate(only: [], () => tasks.map_index(2, i => send_and_linger("p{i}", knock)))
+    [welcome] = replies.filter(reply => not reply.contains("has that name already"))[..]
+      else panic("one should get in: {replies}")
+    expect receive("Mina") == "{zoe_is_free}Zoe is back.\n"
+    expect send("old", old_way).ends_with("That key doesn't fit.\n")
+    expect send("new", way_back(welcome)).contains("Zoe, who misses Ferry Steps")
+  })
+}
+
 fn restart(connected: [Text]) {
   send_sigterm()
   start([])

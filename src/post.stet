@@ -202,6 +202,16 @@ pub fn Post.ride_again(edit self, kolam: Kolam, stops: Stops, edit rng: Rng) {
   }
 }
 
+// ## When a seat changes hands
+
+// From now on the writer's notes only have their name, so whoever takes the seat is a stranger to
+// them.
+pub fn Post.disown(edit self, writer: Seat, name: Name) {
+  for edit note in @sealed {
+    if note.is_by(writer) { note.sender = :former(name) }
+  }
+}
+
 // ## At dawn
 
 // Both lists are shuffled, since the doorstep has seen the order in which the notes were written.

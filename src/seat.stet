@@ -1,4 +1,5 @@
 pub const max_players = 8
 
-// A player's position on their doorstep, in the order that they joined. It's theirs for good.
+// A player's position on their doorstep, in the order that they joined. It's theirs until it's
+// freed.
 pub type Seat = Int where 0 <= it < max_players

@@ -126,18 +126,31 @@ pub fn State.open_doorstep(
 
 pub fn State.join(edit self, code: Str, name: Name, key: Str, now: Moment) -> Visitor {
   var house = @houses.get(code) else fail Refusal.no_such_doorstep
-  seat = house.doorstep.join(name, now)
-  house.latches.push(Latch { key_hash: sha256.sha256(key) })
-  visitor = @admit(code, house, seat)
-  @save(code, house, [:joined(seat)], now)
-  visitor
+  key_hash = sha256.sha256(key)
+  match house.doorstep.vacancy_for(name) {
+    :unused => {
+      seat = house.doorstep.join(name, now)
+      house.latches.push(Latch { key_hash })
+      visitor = @admit(code, house, seat)
+      @save(code, house, [:joined(seat)], now)
+      visitor
+    }
+    :own(seat) => {
+      house.latches[seat].key_hash = key_hash
+      @welcome_back(code, house, seat, now)
+    }
+  }
 }
 
 pub fn State.come_back(edit self, code: Str, key: Str, now: Moment) -> Visitor {
-  var house = @houses.get(code) else fail Refusal.no_such_doorstep
+  house = @houses.get(code) else fail Refusal.no_such_doorstep
   key_hash = sha256.sha256(key)
   seat: Seat =
     house.latches.find_where(latch => latch.key_hash == key_hash) else fail Refusal.wrong_key
+  @welcome_back(code, house, seat, now)
+}
+
+fn State.welcome_back(edit self, code: Str, take house: House, seat: Seat, now: Moment) -> Visitor {
   house.latches[seat].visit += 1
   visitor = @admit(code, house, seat)
   @apply(code, house, seat, :come_back, now)

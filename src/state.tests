@@ -321,3 +321,148 @@ test "whoever is there is shown a way on, as soon as a morning waits for nobody"
     was_stuck = is_stuck
   }
 }
+
+// ## Taking a seat
+
+// A doorstep whose players are known by their names. A player's first key is their name.
+type Friends { state: State, code: Text, visitors: Map<Text, Visitor> }
+
+// Everyone has joined and named a place.
+fn Friends.new(count: Int) -> Friends {
+  var state = State {}
+  mina = state.open_doorstep("Mina", "Mina", now)
+  var friends = Friends { state, code: mina.code, visitors: Map.of_pairs([("Mina", mina)]) }
+  for name in doorstep.names[1..count] { friends.join(name, name) }
+  for name in doorstep.names[..count] { friends.act(name, :name_place("{name}'s Gate")) }
+  friends
+}
+
+fn Friends.visitor(self, name: Str) -> Visitor { @visitors.get(name) else panic("who's {name}?") }
+
+fn Friends.doorstep(self) -> Doorstep { @state.houses.get(@code)?.doorstep else panic("swept") }
+
+fn Friends.join(edit self, name: Name, key: Str = "a new key") {
+  @visitors[name] = @state.join(@code, name, key, now)
+}
+
+fn Friends.act(edit self, name: Str, command: Command) {
+  _ = @state.act(@visitor(name), command, now)
+}
+
+fn Friends.hear(edit self, name: Str) -> Text {
+  edit visitor = @visitors.get(name) else panic("who's {name}?")
+  @state.catch_up(edit visitor)
+}
+
+fn Friends.look(self, name: Str) -> Text { @state.look(@visitor(name)) }
+
+fn Friends.notes(self, name: Str) -> Text { view.tin(@state.keepsakes(@visitor(name))) }
+
+fn Friends.present(self) -> List<Name> { @doorstep().present().map(seat => @doorstep().name(seat)) }
+
+// Between mornings, seals a note as if it had been stranded.
+fn Friends.strand(edit self, writer: Str, friend: Str, text: Message) {
+  var secrets = doorstep.secrets_of(@doorstep())
+  secrets.post.sealed.push(Note {
+    sender: :seated(@visitor(writer).seat),
+    friend: @visitor(friend).seat,
+    text,
+    ant: Arc { dot: Dot { row: 0, column: 0 }, corner: :north_east },
+  })
+
+  plant(edit @state, @visitor(writer), secrets)
+}
+
+// The player quits, and Mina and Ravi free their seat.
+fn Friends.free(edit self, name: Name) {
+  @act(name, :leave)
+  for asker in ["Mina", "Ravi"] { @act(asker, :free(name)) }
+}
+
+fn Friends.start_and_write(edit self) {
+  @act(@present()[0], :start)
+  for seat in @doorstep().awaited() { @act(@doorstep().name(seat), :write("Be well.")) }
+}
+
+fn Friends.make_one_line(edit self) {
+  while @doorstep().morning() is some(morning) {
+    gap = morning.kolam.gaps().min_by(gap => puzzle.after_bends(morning.kolam, [gap]).loops().size)
+      else panic("a kolam has gaps")
+    @act(@doorstep().name(morning.turn), :bend(gap.first, gap.second))
+  }
+}
+
+fn Friends.finish_guessing(edit self) {
+  for name in @present() { @act(name, :finish_guessing) }
+}
+
+fn Friends.play_morning(edit self) {
+  @start_and_write()
+  @make_one_line()
+  @finish_guessing()
+}
+
+// The number under which a note was read out.
+fn Friends.number_of(self, text: Str) -> Int {
+  1
+    + (doorstep.secrets_of(@doorstep()).delivered.find_where(note => note.text == text)
+      else panic("it wasn't delivered"))
+}
+
+test "whoever takes a seat back gets its tin and its post, but is a stranger to its old notes" {
+  var friends = Friends(4)
+  friends.play_morning()
+  tin = friends.notes("Zoe")
+  friends.strand("Mina", "Zoe", "For Zoe.")
+  friends.strand("Zoe", "Tom", "For Tom.")
+  friends.free("Zoe")
+  _ = friends.hear("Tom")
+  friends.join("Zoe")
+  expect friends.hear("Tom") == "Zoe is back.\n"
+  expect friends.notes("Zoe") == tin and tin.count("Morning 1, from") == 1
+  expect friends.look("Tom").contains("\n  Zoe, who misses Zoe's Gate\n")
+
+  friends.start_and_write()
+  expect friends.look("Zoe").count("Your ant") == 1
+  friends.make_one_line()
+  number = friends.number_of("For Tom.")
+  expect friends.look("Zoe").contains("Note {number}, for Tom:\n    \"For Tom.\"")
+  expect friends.look("Zoe").count("(yours)") == 1
+  friends.act("Zoe", :guess(number, "Zoe"))
+  friends.finish_guessing()
+  expect friends.hear("Tom").contains("Note {number}, for Tom, was from Zoe. Guessed by Zoe.")
+  expect friends.notes("Zoe").contains("Morning 2, from Mina:\n    \"For Zoe.\"")
+}
+
+test "once a seat is taken back, the old key and its connection open nothing, and the new key fits" {
+  var friends = Friends(4)
+  var earlier = friends.visitor("Zoe")
+  friends.free("Zoe")
+  friends.join("ZOE")
+  expect friends.state.come_back(friends.code, "Zoe", now) fails :wrong_key
+  expect friends.state.catch_up(edit earlier) fails :seat_freed("Zoe")
+  expect friends.state.keepsakes(earlier) fails :seat_freed(_)
+  expect friends.state.act(earlier, :leave, now) fails :seat_freed(_)
+  expect friends.join("Zoe", "a third key") fails :name_taken
+  expect friends.state.come_back(friends.code, "a new key", now).seat == 3
+}
+
+test "a seat can be taken back during a morning, and its old notes give no ant to trace" {
+  var friends = Friends(4)
+  friends.strand("Zoe", "Tom", "For Tom.")
+  friends.free("Zoe")
+  friends.start_and_write()
+  for name in friends.present() { friends.act(name, :leave) }
+  friends.join("Zoe")
+  expect friends.hear("Zoe").contains("Your turn.") and not friends.look("Zoe").has('@')
+  expect friends.act("Zoe", :trace) fails :no_ant
+}
+
+test "notes that were written under an old key don't count toward the new one's ten" {
+  var friends = Friends(4)
+  for _ in 0..10 { friends.strand("Zoe", "Tom", "For Tom.") }
+  friends.free("Zoe")
+  friends.join("Zoe")
+  friends.act("Mina", :start)
+  expect friends.look("Zoe").starts_with("Your secret friend is")
+}
