@@ -3,7 +3,7 @@ import ./dawn { Dawn, Ride }
 import ./doorstep { Doorstep, Event }
 import ./guessing { Answer }
 import ./morning { Bend }
-import ./prose { wrap, wrap_remark }
+import ./prose { wrap, wrap_if_wide, wrap_remark }
 import ./seat { Seat }
 import ./view
 
@@ -23,6 +23,11 @@ fn departure(doorstep: Doorstep, seats: [Seat], text: Str) -> News {
 pub fn announce(doorstep: Doorstep, event: Event) -> News {
   match event {
     :joined(seat) => aside("{doorstep.name(seat)} sits down on the doorstep.")
+    :replaced(seat, old_name) => News {
+      text: wrap_if_wide(
+        "{doorstep.name(seat)} sits down in {old_name}'s old seat. Any notes for {old_name} go back to their writers."
+      ),
+    }
     :left(seat) => departure(doorstep, [seat], "{doorstep.name(seat)} steps indoors.")
     :came_back(seat) => aside("{doorstep.name(seat)} is back.")
     :skipped(seats) => departure(

@@ -43,6 +43,7 @@ pub type Command =
 // Something that happened, which the whole doorstep may know.
 pub type Event =
   | joined(Seat)
+  | replaced(Seat, old_name: Name)
   | left(Seat)
   | came_back(Seat)
   | skipped(List<Seat>)
@@ -63,10 +64,10 @@ pub type Event =
 // Whether the game has moved on. What a player can do over and over mustn't count, or they could
 // put off a skip for ever.
 table is_move(event: Event) -> Bool {
-  :started(_) or :wrote(_) or :bending_began or :bent(_, _) or :turn_passed(_) => true
-  :dawn(_) or :finished_guessing(_) or :revealed(_) or :called_off(_) => true
+  :started(_) or :wrote(_) or :bending_began or :bent(_, _) or :turn_passed(_)          => true
+  :dawn(_) or :finished_guessing(_) or :revealed(_) or :called_off(_)                   => true
   :joined(_) or :left(_) or :came_back(_) or :skipped(_) or :said(_, _) or :named(_, _) => false
-  :asked_to_free(_, _) or :freed(_)                                   => false
+  :asked_to_free(_, _) or :freed(_) or :replaced(_, _)                                  => false
 }
 
 pub type Doorstep {
@@ -112,7 +113,7 @@ pub fn Doorstep.seat_named(self, name: Str) -> Seat? {
 }
 
 // Where somebody who joins will sit.
-pub type Vacancy = unused | own(Seat)
+pub type Vacancy = unused | own(Seat) | replacing(Seat)
 
 pub fn Doorstep.vacancy_for(self, name: Name) -> Vacancy {
   if @seat_named(name) is some(seat) {
@@ -120,8 +121,10 @@ pub fn Doorstep.vacancy_for(self, name: Name) -> Vacancy {
     return :own(seat)
   }
 
-  if @players.size == max_players { fail Refusal.doorstep_full }
-  :unused
+  if @players.size < max_players { return :unused }
+  seat = @free_seats.first() else fail Refusal.doorstep_full
+  if @phase is not :gathering { fail Refusal.morning_under_way }
+  :replacing(seat)
 }
 
 // Gives a newcomer an unused seat.
@@ -134,6 +137,15 @@ pub fn Doorstep.join(edit self, name: Name, now: Moment) -> Seat {
   seat = Seat(@players.size)
   @players.push(Player { name, last_arrival: now })
   seat
+}
+
+// Gives a newcomer a free seat, and returns the sealed notes that were for its last player.
+pub fn Doorstep.replace(edit self, seat: Seat, name: Name, now: Moment) -> List<Note> {
+  require @phase is :gathering and @free_seats.has(seat) and @seat_named(name) is none
+
+  @free_seats.retain(free => free != seat)
+  @players[seat] = Player { name, last_arrival: now }
+  @post.recall(seat)
 }
 
 // Only a new key can bring a player back to a free seat, which is then theirs.

@@ -564,6 +564,22 @@ test "when two join under a free seat's name at once, one takes it, with a new k
   })
 }
 
+test "when two newcomers race a player for her free seat, just one of them gets it" {
+  set_time_limit(120s)
+  with_server(() => {
+    code = open_doorstep("Mina")
+    for i in 0..6 { _ = send("p{i}", "join {code} P{i}") }
+    _ = send("first", "join {code} Zoe\nfree Zoe")
+    names: List<Text> = ["Asha", "Cleo", "Zoe"]
+    replies = simulate(
+      only: [],
+      () => tasks.map(names, name => send_and_linger(name, "join {code} {name}")),
+    )
+    expect replies.count(reply => reply.contains("Friends can join you")) == 1
+    expect replies.count(reply => reply.contains("already has 8 players")) == 2
+  })
+}
+
 fn restart(connected: [Text]) {
   send_sigterm()
   start([])

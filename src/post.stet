@@ -212,6 +212,13 @@ pub fn Post.disown(edit self, writer: Seat, name: Name) {
   }
 }
 
+// Takes out the notes for a friend who is being replaced.
+pub fn Post.recall(edit self, friend: Seat) -> List<Note> {
+  recalled = @sealed.filter(note => note.friend == friend)
+  @sealed.retain(note => note.friend != friend)
+  recalled
+}
+
 // ## At dawn
 
 // Both lists are shuffled, since the doorstep has seen the order in which the notes were written.

@@ -9,7 +9,6 @@ import ./puzzle
 import ./refusal { Refusal }
 import ./seat { Seat }
 import ./state { doorstep_of, empty_state, State, Visitor }
-import ./view
 import ./words { max_message_size, Message }
 
 type World { state: State, visitors: List<Visitor> }
@@ -45,7 +44,7 @@ fn World.after(self, move: Move) -> (World, Reply) {
 // The news, and the answers to `look` and `notes`.
 fn World.read_all(edit self, viewer: Seat) -> Text {
   news = @state.catch_up(edit @visitors[viewer])
-  "{news}\n{@state.look(@visitors[viewer])}\n{view.tin(@state.keepsakes(@visitors[viewer]))}"
+  "{news}\n{@state.look(@visitors[viewer])}\n{@state.notes(@visitors[viewer])}"
 }
 
 // ## Other secrets

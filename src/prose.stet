@@ -14,6 +14,11 @@ pub fn wrap(text: Str, indent: Str = "") -> Text {
   "{indent}{lines.join("\n{indent}  ")}".lines().map(line => unlike_remark(line)).join("\n")
 }
 
+// Like `wrap`, but a text that fits on one line may fill it.
+pub fn wrap_if_wide(text: Str) -> Text {
+  if unicode.display_width(text) <= line_width { text } else { wrap(text) }
+}
+
 // A name or a place may have a bar in it. If that falls where a remark's would, it's moved along.
 pub fn unlike_remark(line: Str) -> Text {
   if line.starts_with(remark_margin) { " {line}" } else { line }

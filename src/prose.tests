@@ -52,7 +52,8 @@ fn remark_by(name: Name, message: Message) -> Text {
 }
 
 fn note_saying(text: Message) -> Text {
-  view.tin([Keepsake { morning: 1, sender: "Mina", text }]).trim_prefix("Morning 1, from Mina:\n")
+  view.tin([Keepsake { morning: 1, sender: "Mina", text }], [])
+    .trim_prefix("Morning 1, from Mina:\n")
 }
 
 fn fits_screen(text: Str) -> Bool { text.lines().all(line => unicode.display_width(line) <= 78) }

@@ -11,7 +11,7 @@ import ./guessing { Answer }
 import ./post { copies, Note }
 import ./refusal { Refusal }
 import ./seat { Seat }
-import ./view { Keepsake }
+import ./view { Keepsake, Unread }
 import ./words { Name }
 
 const max_doorsteps = 10_000
@@ -48,6 +48,10 @@ pub type State {
     store.Table(max_rows: max_doorsteps),
   news: store.Table<(Text, Int), News> = store.Table(),
   tins: store.Table<(Text, Int), List<Keepsake>> = store.Table(),  // the notes that a seat received
+
+  // The notes that came back to a seat. If they shared the tin's hundred places, the gaps that they
+  // left would tell the seat's next holder of them.
+  returned: store.Table<(Text, Int), List<Unread>> = store.Table(),
 
   // The seats of each doorstep that have been connected to since the server started.
   visited: store.Table<Text, Set<Seat>, store.Unsaved> = store.Table(),
@@ -109,6 +113,7 @@ fn State.sweep_one(edit self, now: Moment) {
   @visited.remove(code)
   for key in @news.all().under(code).keys() { @news.remove(key) }
   for key in @tins.all().under(code).keys() { @tins.remove(key) }
+  for key in @returned.all().under(code).keys() { @returned.remove(key) }
 }
 
 pub fn State.open_doorstep(
@@ -138,6 +143,15 @@ pub fn State.join(edit self, code: Str, name: Name, key: Str, now: Moment) -> Vi
     :own(seat) => {
       house.latches[seat].key_hash = key_hash
       @welcome_back(code, house, seat, now)
+    }
+    :replacing(seat) => {
+      old_name = house.doorstep.name(seat)
+      @return_unread(code, old_name, house.doorstep.replace(seat, name, now))
+      @tins.remove((code, seat))
+      house.latches[seat] = Latch { key_hash }
+      visitor = @admit(code, house, seat)
+      @save(code, house, [:replaced(seat, old_name)], now)
+      visitor
     }
   }
 }
@@ -208,7 +222,11 @@ fn State.apply(edit self, code: Str, take house: House, seat: Seat, command: Com
   visited = @visited.get(code) else Set()
   unreturned = house.doorstep.seats().filter(each => not visited.has(each))
   events = house.doorstep.act(seat, command, now, unreturned, edit rng)
-  for free in house.doorstep.free_seats { house.latches[free].key_hash = none }
+  for free in house.doorstep.free_seats {
+    house.latches[free].key_hash = none
+    @returned.remove((code, free))
+  }
+
   @save(code, house, events, now)
 }
 
@@ -300,7 +318,26 @@ fn State.file_keepsakes(edit self, code: Str, doorstep: Doorstep, answers: [Answ
   }
 }
 
-pub fn State.keepsakes(self, visitor: Visitor) -> List<Keepsake> {
+// A note whose writer's key no longer fits has nobody to go back to.
+fn State.return_unread(edit self, code: Str, friend: Name, notes: [Note]) {
+  for note in notes {
+    :seated(writer) = note.sender else continue
+    var unread = @returned.get((code, writer)) else []
+    unread.push(Unread { friend, text: note.text })
+    @returned.put((code, writer), unread)
+  }
+}
+
+pub fn State.notes(self, visitor: Visitor) -> Text {
+  view.tin(@keepsakes(visitor), @unread(visitor))
+}
+
+fn State.unread(self, visitor: Visitor) -> List<Unread> {
+  _ = @house_of(visitor)
+  @returned.get((visitor.code, visitor.seat)) else []
+}
+
+fn State.keepsakes(self, visitor: Visitor) -> List<Keepsake> {
   // A player is handed their own tin, and nobody else's.
   claim if succeeds { result == @tin(visitor.code, visitor.seat) }
 

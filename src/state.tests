@@ -120,7 +120,7 @@ test "a note that's one long word stays on the screen, at dawn and in its tin" {
   play_to_one_line(edit state, visitors, "z".repeat(300))
   at_dawn = state.look(visitors[0])
   for visitor in visitors { _ = state.act(visitor, :finish_guessing, now) }
-  tin = view.tin(state.keepsakes(visitors[0]))
+  tin = state.notes(visitors[0])
   expect "{at_dawn}\n{tin}".lines().all(line => line.size <= 78)
   expect at_dawn.count("z") == 3 * 300 and tin.count("z") == 300
 }
@@ -356,7 +356,7 @@ fn Friends.hear(edit self, name: Str) -> Text {
 
 fn Friends.look(self, name: Str) -> Text { @state.look(@visitor(name)) }
 
-fn Friends.notes(self, name: Str) -> Text { view.tin(@state.keepsakes(@visitor(name))) }
+fn Friends.notes(self, name: Str) -> Text { @state.notes(@visitor(name)) }
 
 fn Friends.present(self) -> List<Name> { @doorstep().present().map(seat => @doorstep().name(seat)) }
 
@@ -441,7 +441,7 @@ test "once a seat is taken back, the old key and its connection open nothing, an
   friends.join("ZOE")
   expect friends.state.come_back(friends.code, "Zoe", now) fails :wrong_key
   expect friends.state.catch_up(edit earlier) fails :seat_freed("Zoe")
-  expect friends.state.keepsakes(earlier) fails :seat_freed(_)
+  expect friends.state.notes(earlier) fails :seat_freed(_)
   expect friends.state.act(earlier, :leave, now) fails :seat_freed(_)
   expect friends.join("Zoe", "a third key") fails :name_taken
   expect friends.state.come_back(friends.code, "a new key", now).seat == 3
@@ -465,4 +465,107 @@ test "notes that were written under an old key don't count toward the new one's 
   friends.join("Zoe")
   friends.act("Mina", :start)
   expect friends.look("Zoe").starts_with("Your secret friend is")
+}
+
+// ## Replacing a player
+
+const returned_to_mina = "Returned unread, for Zoe:\n    \"For Zoe.\""
+
+// Every seat is used, everyone has a note in their tin, and Zoe's seat is free. There may be a note
+// riding for her from Mina, and one from her for Tom.
+fn without_zoe(has_notes: Bool = true) -> Friends {
+  var friends = Friends(8)
+  friends.play_morning()
+  if has_notes {
+    friends.strand("Mina", "Zoe", "For Zoe.")
+    friends.strand("Zoe", "Tom", "For Tom.")
+  }
+
+  friends.free("Zoe")
+  for name in friends.present() { _ = friends.hear(name) }
+  friends
+}
+
+test "a newcomer replaces a player whose seat is free, and her post goes back to its writers" {
+  var friends = without_zoe()
+  tin = friends.notes("Mina")
+  friends.join("Asha")
+  expect friends.hear("Tom")
+    == "Asha sits down in Zoe's old seat. Any notes for Zoe go back to their writers.\n"
+  expect friends.notes("Asha").starts_with("Your tin is empty")
+  expect friends.notes("Mina") == "{tin}\n{returned_to_mina}"
+  expect friends.act("Mina", :start) fails :places_missing
+  expect friends.state.look(friends.visitor("Zoe")) fails :seat_freed("Zoe")
+  expect friends.act("Mina", :free("Zoe")) fails :no_such_player
+
+  friends.act("Asha", :name_place("Tea Stall"))
+  friends.start_and_write()
+  legend = friends.look("Asha")
+  expect legend.lines().any(line => line.starts_with("  4  ") and line.ends_with("Tea Stall: Asha"))
+  expect legend.count("Your ant") == 1 and friends.look("Mina").count("Your ant") == 1
+  friends.make_one_line()
+  friends.finish_guessing()
+  expect friends.notes("Tom").contains("Morning 2, from Zoe:\n    \"For Tom.\"")
+  for name in friends.present() {
+    expect not friends.hear(name).contains("For Zoe.")
+    expect friends.notes(name).contains("For Zoe.") == (name == "Mina")
+  }
+}
+
+test "a returned note is destroyed with its writer's key, before or after it comes back" {
+  var friends = without_zoe()
+  tin = friends.notes("Mina")
+  is_returned_first = each(true, false)
+  if is_returned_first { friends.join("Asha") }
+  friends.act("Mina", :free("Mina"))
+  friends.join("Mina")
+  if not is_returned_first { friends.join("Asha") }
+  expect friends.notes("Mina") == tin and friends.state.returned.size() == 0
+  expect doorstep.secrets_of(friends.doorstep()).post.sealed.map(note => note.text) == ["For Tom."]
+}
+
+test "a returned note pushes nothing out of a full tin, and isn't pushed out" {
+  var friends = without_zoe()
+  for i in 0..100 { friends.strand("Tom", "Mina", "Before {i}.") }
+  friends.join("Asha")
+  friends.act("Asha", :leave)
+  friends.play_morning()
+  notes = friends.notes("Mina")
+  expect notes.count("Morning 2, from") == 100 and notes.ends_with(returned_to_mina)
+
+  friends.strand("Mina", "Tom", "For Tom.")
+  friends.free("Tom")
+  friends.join("Cleo")
+  expect friends.notes("Mina") == "{notes}\nReturned unread, for Tom:\n    \"For Tom.\""
+}
+
+test "free seats are given out between mornings, in the order that they were freed" {
+  var friends = Friends(8)
+  for name in [Name("Tom"), Name("Zoe")] { friends.act(name, :free(name)) }
+  friends.join("Tom")
+  friends.act("Tom", :free("Tom"))
+  friends.start_and_write()
+  expect friends.join("Asha") fails :morning_under_way
+  friends.make_one_line()
+  expect friends.join("Asha") fails :morning_under_way
+  friends.finish_guessing()
+  friends.join("Asha")
+  friends.join("Cleo")
+  expect friends.join("Dev") fails :doorstep_full
+  expect friends.doorstep().names()[..5] == ["Mina", "Ravi", "Cleo", "Asha", "Anu"]
+}
+
+test "a newcomer gets an unused seat before a free one" {
+  var friends = Friends(4)
+  friends.act("Zoe", :free("Zoe"))
+  if each(false, true) { friends.start_and_write() }
+  friends.join("Asha")
+  expect friends.visitor("Asha").seat == 4 and friends.doorstep().free_seats == [3]
+}
+
+test "a doorstep's returned notes are swept with it" {
+  var friends = without_zoe()
+  friends.join("Asha")
+  _ = friends.state.open_doorstep("Dev", "key", now + 24h * 366, room: 1)
+  expect friends.state.returned.size() == 0 and not friends.state.visited.has(friends.code)
 }

@@ -138,7 +138,7 @@ fn converse(
   match protocol.parse_request(decode(line)) {
     :command(command) => connection.send(change((state, tx) => state.act(visitor, command, tx.now)))
     :look => connection.send("{database.state().look(visitor)}\n")
-    :notes => connection.send("{view.tin(database.state().keepsakes(visitor))}\n")
+    :notes => connection.send("{database.state().notes(visitor)}\n")
     :help => connection.send("{view.help}\n{view.invitation(visitor.code)}\n")
     :quit => {
       step_away(visitor)

@@ -208,14 +208,18 @@ pub fn acknowledge(doorstep: Doorstep, viewer: Seat, command: Command) -> Text {
 // A note that has been delivered, and whose sender has been named.
 pub data Keepsake { morning: Int, sender: Name, text: Message }
 
-pub fn tin(keepsakes: [Keepsake]) -> Text {
-  if keepsakes.is_empty() {
+// A note that has come back to its writer, since its friend was replaced.
+pub data Unread { friend: Name, text: Message }
+
+pub fn tin(keepsakes: [Keepsake], unread: [Unread]) -> Text {
+  if keepsakes.is_empty() and unread.is_empty() {
     return "Your tin is empty so far. The ants are doing their best."
   }
 
-  keepsakes
-    .map(kept => "Morning {kept.morning}, from {kept.sender}:\n{quote(kept.text)}")
-    .join("\n")
+  delivered =
+    keepsakes.map(kept => "Morning {kept.morning}, from {kept.sender}:\n{quote(kept.text)}")
+  returned = unread.map(note => "Returned unread, for {note.friend}:\n{quote(note.text)}")
+  (delivered + returned).join("\n")
 }
 
 fn quote(text: Message) -> Text { wrap_note("\"{text}\"", "    ") }
