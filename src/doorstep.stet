@@ -17,6 +17,8 @@ import ./words { Message, Name, Place }
 // morning can be called off.
 const patience = 2m
 
+const max_replaced_names = 50
+
 pub data Player {
   name: Name,
   place: Place? = none,
@@ -78,6 +80,7 @@ pub type Doorstep {
   last_move: Moment = Moment.epoch(),
   pub readonly free_seats: List<Seat> = [],  // in the order that they were freed
   requests: Map<Seat, Seat> = Map(),         // for a seat, who has asked to free it
+  replaced_names: List<Name> = [],           // the latest last, and none twice
 } where players.size <= max_players
   // **Every sealed note rides,** on each morning until it's delivered.
   claim match @phase {
@@ -112,6 +115,12 @@ pub fn Doorstep.seat_named(self, name: Str) -> Seat? {
   try @players.find_where(player => words.is_same_name(player.name, name))
 }
 
+// A replaced name is known whether or not it has a note riding, or a guess would tell which have.
+fn Doorstep.suspect_named(self, name: Str) -> Sender? {
+  if @seat_named(name) is some(seat) { return :seated(seat) }
+  :former(try @replaced_names.first_where(each => words.is_same_name(each, name)))
+}
+
 // Where somebody who joins will sit.
 pub type Vacancy = unused | own(Seat) | replacing(Seat)
 
@@ -142,6 +151,11 @@ pub fn Doorstep.join(edit self, name: Name, now: Moment) -> Seat {
 // Gives a newcomer a free seat, and returns the sealed notes that were for its last player.
 pub fn Doorstep.replace(edit self, seat: Seat, name: Name, now: Moment) -> List<Note> {
   require @phase is :gathering and @free_seats.has(seat) and @seat_named(name) is none
+
+  old_name = @name(seat)
+  @replaced_names.retain(each => not words.is_same_name(each, old_name))
+  @replaced_names.push(old_name)
+  if @replaced_names.size > max_replaced_names { _ = @replaced_names.remove(0) }
 
   @free_seats.retain(free => free != seat)
   @players[seat] = Player { name, last_arrival: now }
@@ -375,9 +389,9 @@ fn Doorstep.carry_out(
       none
     }
     :guess(number, name) => {
-      suspect = @seat_named(name) else fail Refusal.no_such_player
+      suspect = @suspect_named(name) else fail Refusal.no_such_player
       :guessing(round) = edit @phase else fail Refusal.not_guessing
-      round.guess(seat, number, :seated(suspect))
+      round.guess(seat, number, suspect)
       none  // The number of guesses that a player makes would hint at how many notes they wrote.
     }
     :finish_guessing => {

@@ -238,7 +238,7 @@ spec fn Doorstep.refusal_when_present(
     (:trace, :bending(_)) if @post.notes_by(seat).is_empty() => :no_ant
     (:trace, :bending(morning)) => if morning.has_turmeric(seat) { none } else { :no_turmeric }
     (:bend(_, _) | :trace, _) => :not_bending
-    (:guess(_, name), _) if @seat_named(name) is none => :no_such_player
+    (:guess(_, name), _) if @suspect_named(name) is none => :no_such_player
     (:guess(number, name), :guessing(round)) => {
       note = round.delivered().get(number - 1) else return :no_such_note
       if note.is_by(seat) { return :own_note }

@@ -563,6 +563,71 @@ test "a newcomer gets an unused seat before a free one" {
   expect friends.visitor("Asha").seat == 4 and friends.doorstep().free_seats == [3]
 }
 
+test "a replaced player's note is guessed and named as hers, and not as her seat's" {
+  var friends = without_zoe()
+  friends.join("Asha")
+  friends.act("Asha", :name_place("Tea Stall"))
+  friends.start_and_write()
+  friends.make_one_line()
+  number = friends.number_of("For Tom.")
+  friends.act("Tom", :guess(number, "zoe"))
+  friends.act(each("Ravi", "Asha"), :guess(number, "Asha"))
+  expect friends.look("Tom").contains("Note {number}, for Tom (you guessed Zoe):")
+  friends.finish_guessing()
+  for name in friends.present() {
+    expect friends.hear(name).contains("Note {number}, for Tom, was from Zoe. Guessed by Tom.")
+  }
+}
+
+test "a replaced player who joins again in another seat doesn't get her old notes back" {
+  var friends = without_zoe()
+  friends.free("Lee")
+  friends.join("Asha")
+  friends.join("Zoe")
+  for name in ["Asha", "Zoe"] { friends.act(name, :name_place("Tea Stall")) }
+  friends.start_and_write()
+  expect friends.look("Zoe").count("Your ant") == 1
+  friends.make_one_line()
+  number = friends.number_of("For Tom.")
+  friends.act("Tom", :guess(number, "Zoe"))
+  friends.finish_guessing()
+  expect friends.hear("Tom").contains("Note {number}, for Tom, was from Zoe. Guessed by Tom.")
+}
+
+test "a replaced name can be guessed even if it had no note riding" {
+  var friends = without_zoe(has_notes: false)
+  friends.join("Asha")
+  friends.act("Asha", :name_place("Tea Stall"))
+  friends.start_and_write()
+  friends.make_one_line()
+  for name in friends.present() {
+    if doorstep.secrets_of(friends.doorstep()).delivered[0].is_by(friends.visitor(name).seat) {
+      expect friends.act(name, :guess(1, "Zoe")) fails :own_note
+    } else {
+      expect friends.act(name, :guess(1, "Zoe")) succeeds
+    }
+  }
+}
+
+test "the last fifty replaced names can be guessed, however often each was replaced" {
+  var friends = without_zoe()
+  guests = List.filled_by(50, i => Name("Guest{i}"))
+  for name in guests + [guests[48], guests[49]] {
+    friends.join(name)
+    friends.act(name, :free(name))
+  }
+
+  friends.join("Asha")
+  expect friends.act("Mina", :guess(1, "Zoe")) fails :no_such_player
+  for name in guests {
+    expect friends.act("Mina", :guess(1, name)) fails :not_guessing
+  }
+
+  friends.act("Asha", :leave)
+  friends.play_morning()
+  expect friends.notes("Tom").contains("from Zoe:\n    \"For Tom.\"")
+}
+
 test "a doorstep's returned notes are swept with it" {
   var friends = without_zoe()
   friends.join("Asha")
