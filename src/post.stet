@@ -13,6 +13,10 @@ import ./words { Message, Name }
 // A player with this many notes still riding gets a morning off from writing.
 pub const max_riding = 10
 
+// With this many riding in all, everyone does, since the notes of old keys count toward nobody's
+// ten.
+const max_riding_in_all = 80
+
 // Who wrote a note, or is thought to have. One who no longer holds their seat's key is only a name.
 pub type Sender = seated(Seat) | former(Name)
 
@@ -113,7 +117,7 @@ fn draw_friends(players: [Seat], edit rng: Rng) -> List<Seat> {
 }
 
 pub spec fn Post.has_morning_off(self, writer: Seat) -> Bool {
-  @sealed.count(note => note.is_by(writer)) >= 10
+  @sealed.count(note => note.is_by(writer)) >= 10 or @sealed.size >= 80
 }
 
 pub fn Post.hand_out_errands(edit self, players: [Seat], edit rng: Rng) {
@@ -143,7 +147,9 @@ pub fn Post.hand_out_errands(edit self, players: [Seat], edit rng: Rng) {
       @has_morning_off(players[j]) or @errands.get(players[j]) == friends[j]
     }
 
-    if @sealed.count(note => note.is_by(writer)) < max_riding { @errands[writer] = friends[i] }
+    if @sealed.size < max_riding_in_all and @sealed.count(note => note.is_by(writer)) < max_riding {
+      @errands[writer] = friends[i]
+    }
   }
 }
 

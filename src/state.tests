@@ -381,6 +381,7 @@ fn Friends.free(edit self, name: Name) {
 
 fn Friends.start_and_write(edit self) {
   @act(@present()[0], :start)
+  if @doorstep().phase is not :writing(_) { return }  // They all have the morning off.
   for seat in @doorstep().awaited() { @act(@doorstep().name(seat), :write("Be well.")) }
 }
 
@@ -465,6 +466,18 @@ test "notes that were written under an old key don't count toward the new one's 
   friends.join("Zoe")
   friends.act("Mina", :start)
   expect friends.look("Zoe").starts_with("Your secret friend is")
+}
+
+test "everyone has the morning off if eighty notes are riding, and those still ride" {
+  var friends = Friends(4)
+  riding = each(79, 80, 87)
+  for _ in 0..riding { friends.strand("Zoe", "Tom", "For Tom.") }
+  friends.free("Zoe")
+  friends.join("Zoe")
+  friends.start_and_write()
+  friends.make_one_line()
+  expect friends.look("Mina").count("Be well.") == if riding < 80 { 4 } else { 0 }
+  expect friends.look("Mina").count("For Tom.") == riding
 }
 
 // ## Replacing a player
