@@ -4,12 +4,12 @@ import clock { FakeRandom }
 import random { Rng }
 import ./doorstep { Command, Doorstep, names, pick_move, Secrets, secrets_of }
 import ./morning { Morning }
-import ./post { Note }
+import ./post { Note, Sender }
 import ./puzzle
 import ./refusal { Refusal }
 import ./seat { Seat }
 import ./state { doorstep_of, empty_state, State, Visitor }
-import ./words { max_message_size, Message }
+import ./words { max_message_size, Message, Name }
 
 type World { state: State, visitors: List<Visitor> }
 
@@ -41,6 +41,17 @@ fn World.after(self, move: Move) -> (World, Reply) {
   }
 }
 
+// Whoever joins becomes that seat's visitor.
+fn World.join(edit self, name: Name, key: Str) -> Reply {
+  visitor = @state.join(@visitors[0].code, name, key, Moment.epoch()) catch Refusal(reason) {
+    return :refused(reason)
+  }
+
+  seat = @doorstep().seat_named(name) else panic("they have joined")
+  @visitors[seat] = visitor
+  :accepted("")
+}
+
 // The news, and the answers to `look` and `notes`.
 fn World.read_all(edit self, viewer: Seat) -> Text {
   news = @state.catch_up(edit @visitors[viewer])
@@ -53,6 +64,12 @@ fn other_words(edit rng: Rng) -> Message { "x".repeat(rng.between(1, max_message
 
 fn pick(seats: [Seat], edit rng: Rng) -> Seat { rng.choice(seats) else panic("there's no seat") }
 
+// Any of the others, or an earlier holder of any seat, even the viewer's.
+fn other_sender(doorstep: Doorstep, viewer: Seat, edit rng: Rng) -> Sender {
+  seat = pick(doorstep.seats(), edit rng)
+  if seat == viewer { :former(doorstep.name(seat)) } else { :seated(seat) }
+}
+
 // Returns secrets that the viewer mustn't be able to tell from the real ones, either before the
 // command or after it. Only what the command itself makes public is left as it is.
 fn disguise(
@@ -63,7 +80,6 @@ fn disguise(
   edit rng: Rng,
 ) -> Secrets {
   var secrets = secrets_of(before)
-  others = before.seats().filter(seat => seat != viewer)
   friends = before.morning()?.stops.keys()
     else before.seats().filter(seat => before.players[seat].place is not none)
   for writer in secrets.post.errands.keys() {
@@ -78,7 +94,7 @@ fn disguise(
     if note.is_by(viewer) { continue }
 
     // The start of a morning shows who has so many notes riding that they have it off.
-    if command is not :start { note.sender = :seated(pick(others, edit rng)) }
+    if command is not :start { note.sender = other_sender(before, viewer, edit rng) }
     if not still_sealed.has(note.text) { continue }
     note.text = other_words(edit rng)
     note.friend = pick(friends.filter(friend => not passes(last_pattern, note, friend)), edit rng)
@@ -86,7 +102,7 @@ fn disguise(
 
   if after.phase is :guessing(_) {
     for edit note in secrets.delivered {
-      if not note.is_by(viewer) { note.sender = :seated(pick(others, edit rng)) }
+      if not note.is_by(viewer) { note.sender = other_sender(before, viewer, edit rng) }
     }
   }
 
@@ -128,11 +144,17 @@ fn next_move(doorstep: Doorstep, serial: Int, edit rng: Rng) -> Move {
 
 // What a viewer might try in order to learn something from the answer.
 fn probes(doorstep: Doorstep, serial: Int) -> List<Command> {
-  guesses = List.filled_by(
-    secrets_of(doorstep).delivered.size + 1,
-    i => Command.guess(i + 1, names[serial % doorstep.players.size]),
-  )
-  [:write("Be well."), :trace, :skip, :finish_guessing, :name_place("Elsewhere"), :start] + guesses
+  name = names[serial % doorstep.players.size]  // Its player may have been replaced.
+  guesses = List.filled_by(secrets_of(doorstep).delivered.size + 1, i => Command.guess(i + 1, name))
+  [
+    :write("Be well."),
+    :trace,
+    :skip,
+    :finish_guessing,
+    :name_place("Elsewhere"),
+    :start,
+    :free(name),
+  ] + guesses
 }
 
 // Makes the move in both worlds, after giving the twin new secrets.
@@ -201,4 +223,77 @@ test "calling a morning off tells nobody anything about another's notes" (seed: 
   }
 
   expect real.doorstep().mornings == 2
+}
+
+// ## Seats that change hands
+
+// Eight players have had a morning that stranded every note.
+fn after_a_stranding() -> World {
+  var world = World(8)
+  now = Moment.epoch()
+  for visitor in world.visitors { _ = world.state.act(visitor, :name_place("Home"), now) }
+  _ = world.state.act(world.visitors[0], :start, now)
+  for seat, visitor in world.visitors { _ = world.state.act(visitor, :write("From {seat}."), now) }
+  while world.doorstep().morning() is some(morning) {
+    gap = morning.kolam.gaps()[0]
+    _ = world.state.act(world.visitors[morning.turn], :bend(gap.first, gap.second), now)
+  }
+
+  world
+}
+
+test "freeing and taking seats tells nobody anything about another's notes" (seed: u32) {
+  set_time_limit(120s)
+  var rng = random.new(seed), real = after_a_stranding(), twin = copy real
+
+  // In the twin, only Mina's note is riding. She keeps her seat, and newcomers have written
+  // nothing.
+  var secrets = secrets_of(real.doorstep()), viewers: List<Seat> = [0]
+  secrets.post.sealed.retain(note => note.is_by(0))
+  state.plant(edit twin.state, twin.visitors[0], secrets)
+
+  for serial in 0..30 {
+    seat: Seat = rng.between(1, 7)
+    owner = real.doorstep().name(seat)
+    if rng.chance(0.4) {
+      name = if rng.chance(0.5) { owner } else { Name("Guest{serial}") }
+      reply = real.join(name, "key {serial}")
+      expect twin.join(name, "key {serial}") == reply
+      if reply is :accepted(_) {
+        viewers.push(real.doorstep().seat_named(name) else panic("they have joined"))
+      }
+    } else {
+      move = Move {
+        seat: if rng.chance(0.5) { seat } else { rng.below(8) },
+        command: if rng.chance(0.2) { :leave } else { :free(owner) },
+        now: Moment.epoch(),
+        seed: rng.next(),
+      }
+
+      (real_next, reply) = real.after(move)
+      (twin_next, twin_reply) = twin.after(move)
+      expect twin_reply == reply
+      real = real_next
+      twin = twin_next
+    }
+
+    viewers.retain(viewer => not real.doorstep().free_seats.has(viewer))
+    for viewer in viewers { expect twin.read_all(viewer) == real.read_all(viewer) }
+  }
+}
+
+test "a game tells whoever has taken a seat nothing of the notes that were written from it" (
+  seed: u32,
+) {
+  set_time_limit(120s)
+  var rng = random.new(seed), real = after_a_stranding()
+  _ = real.state.act(real.visitors[3], :free("Zoe"), Moment.epoch())
+  expect real.join(if rng.chance(0.5) { "Zoe" } else { "Asha" }, "new key") == :accepted("")
+  expect not secrets_of(real.doorstep()).post.sealed.any(note => note.is_by(3))
+
+  var twin = copy real
+  for serial in 0..50 {
+    move = next_move(real.doorstep(), serial, edit rng)
+    play_both(edit real, edit twin, 3, move, serial, edit rng)
+  }
 }

@@ -576,6 +576,20 @@ test "a newcomer gets an unused seat before a free one" {
   expect friends.visitor("Asha").seat == 4 and friends.doorstep().free_seats == [3]
 }
 
+test "everyone is sent the same about a replacement, whether or not any note was riding" {
+  var with_notes = without_zoe(), with_none = copy with_notes
+  var secrets = doorstep.secrets_of(with_none.doorstep())
+  secrets.post.sealed = []
+  plant(edit with_none.state, with_none.visitor("Mina"), secrets)
+  with_notes.join("Asha")
+  with_none.join("Asha")
+  for name in with_notes.present() {
+    expect with_notes.hear(name) == with_none.hear(name)
+    expect with_notes.look(name) == with_none.look(name)
+    expect (with_notes.notes(name) == with_none.notes(name)) == (name != "Mina")
+  }
+}
+
 test "a replaced player's note is guessed and named as hers, and not as her seat's" {
   var friends = without_zoe()
   friends.join("Asha")
