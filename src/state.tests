@@ -661,3 +661,117 @@ test "a doorstep's returned notes are swept with it" {
   _ = friends.state.open_doorstep("Dev", "key", now + 24h * 366, room: 1)
   expect friends.state.returned.size() == 0 and not friends.state.visited.has(friends.code)
 }
+
+// ## Seats changing hands, against a plain list of notes
+
+// Where the ticket says that a note is.
+type Fate = riding | delivered | returned | gone
+
+data Tracked {
+  writer: Name,
+  friend: Name,
+  text: Message,
+  key_fits: Bool = true,
+  fate: Fate = :riding,
+}
+
+type Model { names: List<Name>, free: List<Name> = [], notes: List<Tracked> = [] }
+
+fn Model.free_seat(edit self, name: Name) {
+  @free.push(name)
+  for edit note in @notes {
+    if note.writer != name { continue }
+    note.key_fits = false
+    if note.fate is :returned { note.fate = :gone }
+  }
+}
+
+fn Model.join(edit self, name: Name) -> Refusal? {
+  if @free.has(name) {
+    @free.retain(each => each != name)
+    return none
+  }
+
+  if @names.has(name) { return :name_taken }
+  if @free.is_empty() { return :doorstep_full }
+  replaced = @free.remove(0)
+  @names = @names.map(each => if each == replaced { name } else { each })
+  for edit note in @notes {
+    if note.friend != replaced { continue }
+    if note.fate is :delivered { note.fate = :gone }
+    if note.fate is :riding {
+      note.fate = if note.key_fits { :returned } else { :gone }
+    }
+  }
+
+  none
+}
+
+fn Model.check_tin(self, name: Name, tin: Str) {
+  for note in @notes {
+    heading = match note.fate {
+      :delivered if note.friend == name => ", from {note.writer}"
+      :returned if note.writer == name => "Returned unread, for {note.friend}"
+      else => {
+        expect not tin.contains(note.text)
+        continue
+      }
+    }
+
+    expect tin.contains("{heading}:\n    \"{note.text}\"") and tin.count(note.text) == 1
+  }
+}
+
+test "however seats change hands, each note reaches only its friend or its writer's key" (
+  seed: u32,
+) {
+  set_time_limit(120s)
+  var rng = random.new(seed), friends = Friends(8), model = Model { names: doorstep.names }
+  everyone: List<Name> = doorstep.names + [Name("Asha"), Name("Cleo"), Name("Dev")]
+  var old_keys = List<Text>(), keys = Map<Text, Text>()
+  for name in doorstep.names { keys[name] = name }
+  for serial in 0..60 {
+    present = friends.present()
+    player = rng.choice(present) else panic("three always stay")
+    other = rng.choice(model.names) else panic("there are eight")
+    match rng.below(24) {
+      0..=8 if other != player => {
+        friends.strand(player, other, "<{serial}>")
+        model.notes.push(Tracked { writer: player, friend: other, text: "<{serial}>" })
+      }
+      9..=13 if present.size > 3 => {
+        friends.act(player, :free(player))
+        model.free_seat(player)
+        old_keys.push(keys.swap_remove(player) else panic("they had a key"))
+      }
+      14 => {
+        friends.play_morning()
+        for edit note in model.notes {
+          if note.fate is :riding { note.fate = :delivered }
+        }
+      }
+      else => {
+        name = rng.choice(everyone) else panic("there are names")
+        friends.join(name, "key {serial}") catch Refusal(reason) {
+          expect model.join(name) == reason
+          continue
+        }
+
+        expect model.join(name) is none
+        keys[name] = "key {serial}"
+        friends.act(name, :name_place("Home"))
+      }
+    }
+
+    expect friends.doorstep().names() == model.names
+    for name in friends.present() { model.check_tin(name, friends.notes(name)) }
+  }
+
+  for key in old_keys {
+    expect friends.state.come_back(friends.code, key, now) fails :wrong_key
+  }
+
+  for _, key in keys {
+    expect friends.state.come_back(friends.code, key, now) succeeds
+  }
+}

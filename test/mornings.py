@@ -144,20 +144,56 @@ def second_morning(yesterdays_players):
         assert all(name == NAMES[int(sender)] != NAMES[seat] for name, _, sender in notes)
 
 
+def strand(players, morning):
+    players[0].ask("start")
+    for seat, player in enumerate(players):
+        player.ask(f"write {note_from(seat, morning)}")
+    turn = next(seat for seat, player in enumerate(players) if "Your turn." in player.look())
+    for taken in range(16):
+        players[(turn + taken) % 8].ask("bend c2 d2")
+
+
 def longest_backlog(_):
     """Strands every note for ten mornings, and then delivers all eighty on one line."""
     players = gather()
     for morning in range(10):
-        players[0].ask("start")
-        for seat, player in enumerate(players):
-            player.ask(f"write {note_from(seat, morning)}")
-        turn = next(seat for seat, player in enumerate(players) if "Your turn." in player.look())
-        for taken in range(16):
-            players[(turn + taken) % 8].ask("bend c2 d2")
+        strand(players, morning)
 
     play_morning(players, 10, random.Random(0), is_careful=True)
     assert "You have no note to write" in players[0].heard
     assert [player.ask("notes").count(", from ") for player in players] == [10] * 8
+
+
+def hand_over(player, name, next_name):
+    """The player frees their seat. Returns whoever then joins under the next name."""
+    code = re.search(r"with: join (\w+)", player.welcome)[1]
+    player.socket.sendall(f"free {name}\n".encode())
+    assert player.lines.read().endswith(f"{name}'s seat is free.\n")
+    newcomer = Player(f"join {code} {next_name}")
+    newcomer.ask("place " + "\U0001f3e1" * 40)
+    return newcomer
+
+
+def changing_hands(_):
+    """With eighty notes riding, one seat is taken back, and another goes through fifty names."""
+    players = gather()
+    for morning in range(10):
+        strand(players, morning)
+
+    players[6] = hand_over(players[6], NAMES[6], NAMES[6])
+    guests = [NAMES[7]] + [f"{i}".ljust(20, "\u732b") for i in range(50)]
+    for name, next_name in zip(guests, guests[1:]):
+        players[7] = hand_over(players[7], name, next_name)
+    returned = [re.findall(r'unread, for (\w+):\n +"<\d:(\d)>', player.ask("notes")) for player in players]
+    assert all(note == (NAMES[7], str(seat)) for seat, notes in enumerate(returned) for note in notes)
+    assert returned[6] == returned[7] == []
+
+    # Ten were for the player who was replaced. Each of the rest is read out, along with the new ones.
+    views = play_morning(players, 10, random.Random(0), is_careful=True)
+    assert [view.count("Your ant") for view in views[6:]] == [1, 1]
+    tins = "".join(player.ask("notes") for player in players)
+    assert len(re.findall(r'from \w+:\n +"<\d:\d>', tins)) == 70
+    assert tins.count(f"from {NAMES[7]}:") == 10
 
 
 def serve(play, inputs, stop):
@@ -173,6 +209,6 @@ def serve(play, inputs, stop):
 
 
 doorsteps, _ = serve(first_morning, range(DOORSTEPS), subprocess.Popen.kill)
-for play, inputs in (second_morning, doorsteps), (longest_backlog, [0]):
+for play, inputs in (second_morning, doorsteps), (longest_backlog, [0]), (changing_hands, [0]):
     _, exit_code = serve(play, inputs, subprocess.Popen.terminate)
     assert exit_code == 0
