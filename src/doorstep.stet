@@ -112,7 +112,7 @@ pub fn Doorstep.seats(self) -> List<Seat> {
 }
 
 pub fn Doorstep.seat_named(self, name: Str) -> Seat? {
-  try @players.find_where(player => words.is_same_name(player.name, name))
+  try @names().find_where(each => words.is_same_name(each, name))
 }
 
 // A replaced name is known whether or not it has a note riding, or a guess would tell which have.
@@ -152,6 +152,15 @@ pub fn Doorstep.join(edit self, name: Name, now: Moment) -> Seat {
 pub fn Doorstep.replace(edit self, seat: Seat, name: Name, now: Moment) -> List<Note> {
   require @phase is :gathering and @free_seats.has(seat) and @seat_named(name) is none
 
+  // **No note goes to a name that it wasn't for.** The rest ride on as they were.
+  claim result == (old @post).riding().filter(note => note.friend == seat)
+  claim @post.riding() == (old @post).riding().filter(note => note.friend != seat)
+  claim @players == (old @players).with_item_at(seat, Player { name, last_arrival: now })
+  claim @phase is :gathering
+  claim every other: Seat {
+    @free_seats.has(other) == (other != seat and (old @free_seats).has(other))
+  }
+
   old_name = @name(seat)
   @replaced_names.retain(each => not words.is_same_name(each, old_name))
   @replaced_names.push(old_name)
@@ -162,23 +171,35 @@ pub fn Doorstep.replace(edit self, seat: Seat, name: Name, now: Moment) -> List<
   @post.recall(seat)
 }
 
-// Only a new key can bring a player back to a free seat, which is then theirs.
 fn Doorstep.arrive(edit self, seat: Seat, now: Moment) {
-  @free_seats.retain(free => free != seat)
-  @requests.swap_remove(seat)
   edit player = @players[seat]
   if player.is_here { return }
   player.is_here = true
   player.last_arrival = now
 }
 
-fn Doorstep.depart(edit self, seat: Seat) {
-  @players[seat].is_here = false
-  @requests.retain((_, asker) => asker != seat)
-}
-
 // A player can free their own seat. Another's takes one player to ask, and a second to agree.
 fn Doorstep.free(edit self, seat: Seat, name: Name, unreturned: [Seat]) -> Event {
+  proved require @is_present(seat)
+  claim if fails reason {
+    (old self).refusal_to_free(seat, name, unreturned) == reason
+  } else {
+    (old self).refusal_to_free(seat, name, unreturned) is none
+  }
+
+  claim if succeeds {
+    result is :asked_to_free(_, _) | :freed(_) and @phase is :gathering
+  }
+
+  claim if succeeds {
+    keeps_company(old self, seat, :free(name), Moment.epoch(), self)
+  }
+
+  claim if succeeds { frees_fairly(old self, seat, :free(name), unreturned, self) }
+  claim if succeeds { asks_fairly(old self, seat, :free(name), unreturned, self) }
+  claim if succeeds { loses_no_note(old self, seat, :free(name), self, []) }
+  claim if seat_freed(old self, seat, :free(name)) is none { identical(@post, old @post) }
+
   if @phase is not :gathering { fail Refusal.morning_under_way }
   owner = @seat_named(name) else fail Refusal.no_such_player
   if @free_seats.has(owner) { fail Refusal.already_free }
@@ -191,11 +212,26 @@ fn Doorstep.free(edit self, seat: Seat, name: Name, unreturned: [Seat]) -> Event
     }
   }
 
-  @depart(owner)
-  @requests.swap_remove(owner)
+  @players[owner].is_here = false
   @free_seats.push(owner)
   @post.disown(owner, @name(owner))
   :freed(owner)
+}
+
+// A request to free a seat lapses if its asker goes away, its owner comes back or a morning starts.
+// Any command but leaving shows that its player is back.
+fn Doorstep.drop_lapsed_requests(edit self, seat: Seat, command: Command) {
+  claim every owner, asker in @requests { (old @requests).get(owner) == asker }
+  claim has_no_lapsed_request(self, seat, command)
+
+  present = @present()
+  is_between_mornings = @phase is :gathering
+  @requests.retain(
+    (owner, asker) => is_between_mornings
+      and present.has(asker)
+      and (owner != seat or command is :leave)
+      and not @free_seats.has(owner)
+  )
 }
 
 // ## How things stand
@@ -263,6 +299,9 @@ pub fn Doorstep.act(
 
   claim if succeeds { climax_comes_last(result) }
   claim if succeeds { keeps_company(old self, seat, command, now, self) }
+  claim if succeeds { frees_fairly(old self, seat, command, unreturned, self) }
+  claim if succeeds { asks_fairly(old self, seat, command, unreturned, self) }
+  claim if succeeds { has_no_lapsed_request(self, seat, command) }
   claim if succeeds { keeps_turns(old self, seat, command, self, result) }
   claim if succeeds { calls_off_cleanly(old self, seat, command, self, result) }
   claim if succeeds { spares_players(old self, self, result) }
@@ -270,7 +309,10 @@ pub fn Doorstep.act(
   claim if succeeds { draws_everyone(old self, seat, command, self, result) }
   claim if succeeds { dawn_is_on_time(command, self, result) }
   claim if succeeds { loses_no_note(old self, seat, command, self, result) }
-  claim if succeeds { opens_notes_on_arrival(old self, command, self, result) }
+  claim if succeeds {
+    opens_notes_on_arrival(old self, seat, command, self, result)
+  }
+
   claim if succeeds {
     names_senders_when_done(old self, seat, command, self, result)
   }
@@ -290,11 +332,15 @@ pub fn Doorstep.act(
   }
 
   if @carry_out(seat, command, now, unreturned, edit rng) is some(event) { events.push(event) }
+  @drop_lapsed_requests(seat, command)
   while @move_on(edit rng) is some(event) {
     // Dawn and the naming both leave the doorstep at rest, so no event follows either.
     invariant climax_comes_last(events)
     invariant if events.last() is some(:dawn(_) | :revealed(_)) { @is_at_rest() }
     invariant keeps_company(old self, seat, command, now, self)
+    invariant frees_fairly(old self, seat, command, unreturned, self)
+    invariant asks_fairly(old self, seat, command, unreturned, self)
+    invariant has_no_lapsed_request(self, seat, command)
     invariant keeps_turns(old self, seat, command, self, events)
     invariant calls_off_cleanly(old self, seat, command, self, events)
     invariant starts_within_reach(old self, command, self, events)
@@ -303,7 +349,7 @@ pub fn Doorstep.act(
 
     // A step only moves notes along: from the post to the round, and from there to the answers.
     invariant loses_no_note(old self, seat, command, self, events)
-    invariant opens_notes_on_arrival(old self, command, self, events)
+    invariant opens_notes_on_arrival(old self, seat, command, self, events)
     invariant names_senders_when_done(old self, seat, command, self, events)
 
     events.push(event)
@@ -332,6 +378,8 @@ fn Doorstep.carry_out(
 
   claim if succeeds { result is not some(:dawn(_) | :revealed(_)) }
   claim if succeeds { keeps_company(old self, seat, command, now, self) }
+  claim if succeeds { frees_fairly(old self, seat, command, unreturned, self) }
+  claim if succeeds { asks_fairly(old self, seat, command, unreturned, self) }
   claim if succeeds { keeps_turns(old self, seat, command, self, []) }
   claim if succeeds {
     calls_off_cleanly(
@@ -346,17 +394,18 @@ fn Doorstep.carry_out(
   claim if succeeds { starts_within_reach(old self, command, self, []) }
   claim if succeeds { draws_everyone(old self, seat, command, self, []) }
   claim if succeeds { loses_no_note(old self, seat, command, self, []) }
-  claim if succeeds { opens_notes_on_arrival(old self, command, self, []) }
+  claim if succeeds { opens_notes_on_arrival(old self, seat, command, self, []) }
   claim if succeeds { names_senders_when_done(old self, seat, command, self, []) }
 
   match command {
     :say(message) => :said(seat, message)
     :leave => {
-      @depart(seat)
+      @players[seat].is_here = false
       :left(seat)
     }
     :come_back => {
       @arrive(seat, now)
+      @free_seats.retain(free => free != seat)  // Only a new key can bring a player back to one.
       :came_back(seat)
     }
     :name_place(place) => {
@@ -455,7 +504,7 @@ fn Doorstep.skip(edit self, seat: Seat, now: Moment) -> List<Seat> {
       @is_present(other) == ((old self).is_present(other) and not sleepers[..i].has(other))
     }
 
-    @depart(sleeper)
+    @players[sleeper].is_here = false
   }
 
   sleepers
@@ -488,7 +537,6 @@ fn Doorstep.start(edit self, edit rng: Rng) {
     }
   }
 
-  @requests = Map()
   @mornings += 1
   @phase = :writing(morning)
 }
@@ -497,6 +545,7 @@ fn Doorstep.start(edit self, edit rng: Rng) {
 // is.
 fn Doorstep.move_on(edit self, edit rng: Rng) -> Event? {
   claim @players == old @players
+  claim @free_seats == old @free_seats and identical(@requests, old @requests)
   claim result is not some(:called_off(_))
   claim if result is none { identical(self, old self) }
   claim if (old self).is_at_rest() { result is none }

@@ -531,6 +531,15 @@ test "a request is for one seat, and outlasts the comings and goings of others" 
   expect game.doorstep.free_seats == [3] and game.last_news() == "Zoe's seat is free."
 }
 
+test "a request stands if a skipped player, who is already away, hangs up" {
+  var game = Game(4)
+  game.act(3, :leave)
+  game.act(0, :free("Zoe"))
+  game.act(3, :leave)
+  game.act(1, :free("Zoe"))
+  expect game.doorstep.free_seats == [3]
+}
+
 test "no seat is freed from a morning's start until its guessing is over" {
   var game = waiting_game(each(1..=3))
   game.act(3, :leave)

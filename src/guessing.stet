@@ -1,9 +1,9 @@
 // The delivered notes, while everyone guesses who sent them. The senders are private to this
 // module.
 import server/store
-import ./post { Note, Sender }
+import ./post { name_in, Note, Sender }
 import ./refusal { Refusal }
-import ./seat { Seat }
+import ./seat { max_players, Seat }
 import ./words { is_same_name, Message, Name }
 
 pub type Round {
@@ -123,11 +123,7 @@ pub fn Round.reveal(self, present: [Seat], names: [Name]) -> List<Answer>? {
   // **The real senders** are named, and a player is credited just if they last guessed that name.
   claim if result is some(answers) {
     answers.map(answer => answer.note) == @notes and every i, answer in answers {
-      every seat: Seat {
-        answer.guessed_by.has(seat)
-          == (@guesses.get((seat, i)) is some(suspect)
-            and is_same_name(suspect.name_among(names), answer.note.sender.name_among(names)))
-      }
+      every seat: Seat { answer.guessed_by.has(seat) == @is_right(seat, i, names) }
     }
   }
 
@@ -138,11 +134,30 @@ pub fn Round.reveal(self, present: [Seat], names: [Name]) -> List<Answer>? {
   })
 }
 
+// Whether the player's guess at a note gives its writer's name.
+spec fn Round.is_right(self, guesser: Seat, position: Int, names: [Name]) -> Bool {
+  @guesses.get((guesser, position)) is some(suspect)
+    and @notes.get(position) is some(note)
+    and name_in(names, suspect) is some(guessed)
+    and name_in(names, note.sender) is some(real)
+    and is_same_name(guessed, real)
+}
+
 fn Round.right_guessers(self, position: Int, names: [Name]) -> List<Seat> {
+  claim every seat: Seat { result.has(seat) == @is_right(seat, position, names) }
+
   sender = @notes[position].sender.name_among(names)
-  @guesses
-    .filter((key, suspect) => key.1 == position and is_same_name(suspect.name_among(names), sender))
-    .keys()
-    .map(key => key.0)
-    .sorted()
+  var right = List<Seat>()
+  for seat in 0..max_players {
+    invariant every other: Seat {
+      right.has(other) == (other < seat and @is_right(other, position, names))
+    }
+
+    if @guesses.get((seat, position)) is some(suspect)
+        and is_same_name(suspect.name_among(names), sender) {
+      right.push(seat)
+    }
+  }
+
+  right
 }

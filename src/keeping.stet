@@ -3,16 +3,126 @@ part of state
 
 // **No note is lost from the store.** It stays on its doorstep, sealed or read out, until the
 // guessing ends, and then it goes into its friend's tin. Nothing else goes into a doorstep's tins.
+// Freeing a seat and replacing its player have rules of their own.
 spec fn keeps_notes(before: State, after: State, code: Str, now: Moment) -> Bool {
   was = before.houses.row(code)?.doorstep else return tins_are_same(before, after, code)
   doorstep = after.houses.row(code)?.doorstep else return is_swept(before, after, code, now)
-  filed = if doorstep.phase is :guessing(_) { [] } else { was.delivered() }
-  tins_gain(before, after, code, doorstep, filed) and every note: Note {
-    doorstep.copies_held(note) + copies(note, filed) >= was.copies_held(note)
+  moves_notes_along(before, after, code, was, doorstep) or any seat: Seat {
+    frees_seat(before, after, code, was, doorstep, seat)
+      or replaces_player(before, after, code, was, doorstep, seat)
   }
 }
 
-// The one exception is a doorstep that has been unused for a year, or for a day if it never had a
+spec fn moves_notes_along(
+  before: State,
+  after: State,
+  code: Str,
+  was: Doorstep,
+  doorstep: Doorstep,
+) -> Bool {
+  filed = if doorstep.phase is :guessing(_) { [] } else { was.delivered() }
+  keeps_names(was, doorstep)
+    and keeps_unread(before, after, code, doorstep)
+    and tins_gain(before, after, code, doorstep, filed)
+    and every note: Note {
+      doorstep.copies_held(note) + copies(note, filed) >= was.copies_held(note)
+    }
+}
+
+// Freeing a seat leaves every note riding, and those from that seat under its player's name.
+spec fn frees_seat(
+  before: State,
+  after: State,
+  code: Str,
+  was: Doorstep,
+  doorstep: Doorstep,
+  seat: Seat,
+) -> Bool {
+  player = was.players.get(seat) else return false
+  was.phase is :gathering
+    and doorstep.phase is :gathering
+    and doorstep.free_seats.has(seat)
+    and post.is_disowning(was.post.riding(), doorstep.post.riding(), seat, player.name)
+    and keeps_names(was, doorstep)
+    and keeps_unread(before, after, code, doorstep)
+    and tins_gain(before, after, code, doorstep, [])
+}
+
+// Only a free seat gets a new name. Its tin is emptied, and each note for it goes back to the seat
+// that wrote it, unless that has been freed since. The others ride on.
+spec fn replaces_player(
+  before: State,
+  after: State,
+  code: Str,
+  was: Doorstep,
+  doorstep: Doorstep,
+  seat: Seat,
+) -> Bool {
+  player = was.players.get(seat) else return false
+  recalled = was.post.riding().filter(note => note.friend == seat)
+  was.phase is :gathering
+    and doorstep.phase is :gathering
+    and was.free_seats.has(seat)
+    and doorstep.post.riding() == was.post.riding().filter(note => note.friend != seat)
+    and after.tin(code, seat) == []
+    and unread_gain(before, after, code, player.name, recalled)
+    and every other: Seat {
+      other == seat
+        or (after.tin(code, other) == before.tin(code, other)
+          and doorstep.players.get(other) == was.players.get(other))
+    }
+}
+
+spec fn keeps_names(was: Doorstep, doorstep: Doorstep) -> Bool {
+  every seat, player in was.players { doorstep.players.get(seat)?.name == player.name }
+}
+
+spec fn State.unread_in(self, code: Str, seat: Seat) -> [Unread] {
+  @returned.row((code, seat)) else []
+}
+
+// A returned note is kept until its writer's seat is free.
+spec fn keeps_unread(before: State, after: State, code: Str, doorstep: Doorstep) -> Bool {
+  every seat: Seat {
+    after.unread_in(code, seat) == before.unread_in(code, seat)
+      or (doorstep.free_seats.has(seat) and after.unread_in(code, seat) == [])
+  }
+}
+
+spec fn unread_gain(before: State, after: State, code: Str, friend: Name, notes: [Note]) -> Bool {
+  every seat: Seat {
+    after.unread_in(code, seat) == before.unread_in(code, seat) + unread_for(seat, friend, notes)
+  }
+}
+
+spec fn unread_for(writer: Seat, friend: Name, notes: [Note]) -> [Unread] {
+  note = notes.last() else return []
+  earlier = unread_for(writer, friend, notes[..notes.size - 1])
+  if note.sender == :seated(writer) {
+    earlier + [Unread { friend, text: note.text }]
+  } else {
+    earlier
+  }
+}
+
+// **A key** is only changed while its seat is free, and freeing a seat leaves it with no key and no
+// returned note.
+spec fn keeps_keys(before: State, after: State, code: Str) -> Bool {
+  was = before.houses.row(code) else return true
+  house = after.houses.row(code) else return true
+  every seat: Seat {
+    if was.latches.get(seat) is some(earlier) and not was.doorstep.free_seats.has(seat) {
+      house.latches.get(seat) is some(latch)
+        and if house.doorstep.free_seats.has(seat) {
+          latch.key_hash is none and after.unread_in(code, seat) == []
+        } else {
+          latch.key_hash == earlier.key_hash
+        }
+    }
+  }
+}
+
+// The other exception is a doorstep that has been unused for a year, or for a day if it never had a
 // morning.
 spec fn is_swept(before: State, after: State, code: Str, now: Moment) -> Bool {
   after.houses.row(code) is none
@@ -70,9 +180,21 @@ spec fn signature(doorstep: Doorstep, note: Note) -> Name? {
 }
 
 spec fn tins_are_same(before: State, after: State, code: Str) -> Bool {
-  every seat: Seat { after.tin(code, seat) == before.tin(code, seat) }
+  every seat: Seat {
+    after.tin(code, seat) == before.tin(code, seat)
+      and after.unread_in(code, seat) == before.unread_in(code, seat)
+  }
 }
 
 spec fn is_untouched(before: State, after: State, code: Str) -> Bool {
   identical(after.houses.row(code), before.houses.row(code)) and tins_are_same(before, after, code)
+}
+
+spec fn locks_free_seats(was: House, house: House) -> Bool {
+  house.latches.size == was.latches.size and every seat: Seat {
+    if house.latches.get(seat) is some(latch) {
+      latch.key_hash
+        == if house.doorstep.free_seats.has(seat) { none } else { was.latches[seat].key_hash }
+    }
+  }
 }

@@ -28,6 +28,13 @@ pub fn Sender.name_among(self, names: [Name]) -> Name {
   }
 }
 
+pub spec fn name_in(names: [Name], sender: Sender) -> Name? {
+  match sender {
+    :seated(seat) => names.get(seat)
+    :former(name) => name
+  }
+}
+
 // `ant` is where the note's ant waits for dawn.
 pub data Note { sender: Sender, friend: Seat, text: Message, ant: Arc }
 
@@ -210,9 +217,19 @@ pub fn Post.ride_again(edit self, kolam: Kolam, stops: Stops, edit rng: Rng) {
 
 // ## When a seat changes hands
 
+// Every note is as it was, except that the writer's have their name in place of their seat.
+pub spec fn is_disowning(before: [Note], after: [Note], writer: Seat, name: Name) -> Bool {
+  after.size == before.size and every i, note in before {
+    after[i]
+      == if note.sender == :seated(writer) { Note { ..note, sender: :former(name) } } else { note }
+  }
+}
+
 // From now on the writer's notes only have their name, so whoever takes the seat is a stranger to
 // them.
 pub fn Post.disown(edit self, writer: Seat, name: Name) {
+  claim is_disowning(old @sealed, @sealed, writer, name)
+
   for edit note in @sealed {
     if note.is_by(writer) { note.sender = :former(name) }
   }

@@ -6,6 +6,7 @@ import ./announcer
 import ./doorstep { Command, Doorstep, Event }
 import ./seat { Seat }
 import ./view
+import ./words { Name }
 
 pub proof fn look_keeps_secrets(a: Doorstep, b: Doorstep, viewer: Seat) {
   require a.is_alike(b, viewer)
@@ -40,6 +41,16 @@ pub proof fn refusals_keep_secrets(
   claim a.refusal(viewer, command, now, unreturned) == b.refusal(viewer, command, now, unreturned)
 
   doorstep.alike_refuse_alike(a, b, viewer, command, now, unreturned)
+}
+
+// Whoever joins is refused, or given their seat, whatever anybody's secrets are.
+pub proof fn joining_keeps_secrets(a: Doorstep, b: Doorstep, viewer: Seat, name: Name) {
+  require a.is_alike(b, viewer)
+  claim if a.vacancy_for(name) returns vacancy {
+    b.vacancy_for(name) returns other and other == vacancy
+  }
+
+  claim if a.vacancy_for(name) fails reason { b.vacancy_for(name) fails other and other == reason }
 }
 
 pub proof fn replies_keep_secrets(a: Doorstep, b: Doorstep, viewer: Seat, command: Command) {

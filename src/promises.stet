@@ -29,7 +29,7 @@ spec fn calls_off(before: Doorstep, seat: Seat, command: Command) -> Bool {
 
 // **Who's there,** which the rules below depend on. A player comes and goes by their own commands.
 // Another's only sends them away if it's a skip, and they've kept the game waiting past their time.
-// A skip that calls a morning off sends nobody away.
+// A skip that calls a morning off sends nobody away. A player whose seat is freed is then away.
 spec fn keeps_company(
   before: Doorstep,
   seat: Seat,
@@ -39,13 +39,78 @@ spec fn keeps_company(
 ) -> Bool {
   every other: Seat {
     after.is_present(other)
-      == if other == seat {
+      == if seat_freed(before, seat, command) == other {
+        false
+      } else if other == seat {
         command is not :leave
       } else {
         before.is_present(other)
           and (calls_off(before, seat, command)
             or not (command is :skip and before.holds_up(other) and before.grace(other, now) == 0s))
       }
+  }
+}
+
+// The seat that an accepted command frees: its player's own, or one that has been asked for.
+pub spec fn seat_freed(before: Doorstep, seat: Seat, command: Command) -> Seat? {
+  :free(name) = command else return none
+  owner = try before.seat_named(name)
+  if owner == seat or before.requests.has(owner) { owner } else { none }
+}
+
+spec fn Doorstep.is_absent(self, seat: Seat, unreturned: [Seat]) -> Bool {
+  not @is_present(seat) or unreturned.has(seat)
+}
+
+// **Freeing.** A seat is only freed between mornings, by its own player, or in their absence by one
+// who agrees to somebody else's request. It then stays free until it's come back to.
+spec fn frees_fairly(
+  before: Doorstep,
+  seat: Seat,
+  command: Command,
+  unreturned: [Seat],
+  after: Doorstep,
+) -> Bool {
+  every owner: Seat {
+    if seat_freed(before, seat, command) == owner {
+      after.free_seats.has(owner)
+        and before.phase is :gathering
+        and after.phase is :gathering
+        and (owner == seat
+          or (before.is_absent(owner, unreturned) and before.requests.get(owner) != seat))
+    } else if after.free_seats.has(owner) {
+      before.free_seats.has(owner)
+    } else {
+      (owner == seat and command is :come_back) or not before.free_seats.has(owner)
+    }
+  }
+}
+
+// **A request** is only made by another player's `free`, in the owner's absence.
+spec fn asks_fairly(
+  before: Doorstep,
+  seat: Seat,
+  command: Command,
+  unreturned: [Seat],
+  after: Doorstep,
+) -> Bool {
+  every owner, asker in after.requests {
+    before.requests.get(owner) == asker
+      or (asker == seat
+        and owner != seat
+        and command is :free(name)
+        and before.seat_named(name) == owner
+        and before.is_absent(owner, unreturned))
+  }
+}
+
+// No request outlasts its asker's going away, the owner's return, a start or the freeing itself.
+spec fn has_no_lapsed_request(after: Doorstep, seat: Seat, command: Command) -> Bool {
+  every owner, asker in after.requests {
+    after.is_present(asker)
+      and (owner != seat or command is :leave)
+      and after.phase is :gathering
+      and not after.free_seats.has(owner)
   }
 }
 
@@ -250,14 +315,7 @@ spec fn Doorstep.refusal_when_present(
       none
     }
     (:guess(_, _) | :finish_guessing, _) => :not_guessing
-    (:free(name), :gathering) => {
-      owner = @seat_named(name) else return :no_such_player
-      if @free_seats.has(owner) { return :already_free }
-      if owner == seat { return none }
-      if @is_present(owner) and not unreturned.has(owner) { return :still_here }
-      if @requests.get(owner) == seat { :already_asked } else { none }
-    }
-    (:free(_), _) => :morning_under_way
+    (:free(name), _) => @refusal_to_free(seat, name, unreturned)
     (:skip, _) if calls_off(self, seat, command) => {
       left = grace_since(@last_move, now)
       if left > 0s { :too_soon(left.ms().ceil_div(1_000)) } else { none }
@@ -268,6 +326,15 @@ spec fn Doorstep.refusal_when_present(
       if least > 0s { :too_soon(least.ms().ceil_div(1_000)) } else { none }
     }
   }
+}
+
+spec fn Doorstep.refusal_to_free(self, seat: Seat, name: Name, unreturned: [Seat]) -> Refusal? {
+  if @phase is not :gathering { return :morning_under_way }
+  owner = @seat_named(name) else return :no_such_player
+  if @free_seats.has(owner) { return :already_free }
+  if owner == seat { return none }
+  if not @is_absent(owner, unreturned) { return :still_here }
+  if @requests.get(owner) == seat { :already_asked } else { none }
 }
 
 // ## Notes
@@ -286,7 +353,8 @@ pub spec fn answers_in(events: [Event]) -> [Answer] {
 }
 
 // **No note is lost, repeated or made up.** Each comes from a `write` to the sender's secret
-// friend, and the doorstep holds it until its sender is named.
+// friend, and the doorstep holds it until its sender is named. Freeing a seat only leaves its
+// player's name on their notes.
 spec fn loses_no_note(
   before: Doorstep,
   seat: Seat,
@@ -294,6 +362,11 @@ spec fn loses_no_note(
   after: Doorstep,
   events: [Event],
 ) -> Bool {
+  if seat_freed(before, seat, command) is some(owner) {
+    return before.players.get(owner) is some(player)
+      and post.is_disowning(before.post.riding(), after.post.riding(), owner, player.name)
+  }
+
   every note: Note {
     after.copies_held(note) + copies(note, answers_in(events).map(answer => answer.note))
       == before.copies_held(note) + if writes(before, seat, command, note) { 1 } else { 0 }
@@ -311,10 +384,13 @@ spec fn writes(before: Doorstep, seat: Seat, command: Command, note: Note) -> Bo
 // of a new morning moves an ant.
 spec fn opens_notes_on_arrival(
   before: Doorstep,
+  seat: Seat,
   command: Command,
   after: Doorstep,
   events: [Event],
 ) -> Bool {
+  // `loses_no_note` says all that freeing a seat does to the notes.
+  if seat_freed(before, seat, command) is not none { return after.phase is :gathering }
   ants_stay = command is :start or every note in before.post.riding() {
     after.post.riding().has(note) or (dawn_in(events) is not none and after.delivered().has(note))
   }
@@ -369,6 +445,9 @@ pub spec fn Doorstep.is_alike(self, other: Doorstep, viewer: Seat) -> Bool {
   @players == other.players
     and @mornings == other.mornings
     and @last_move == other.last_move
+    and @free_seats == other.free_seats
+    and identical(@requests, other.requests)
+    and @replaced_names == other.replaced_names
     and @post.is_alike(other.post, viewer)
     and match (@phase, other.phase) {
       (:guessing(round), :guessing(other_round)) => round.is_alike(other_round, viewer)

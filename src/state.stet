@@ -10,7 +10,7 @@ import ./doorstep { Command, Doorstep, Event }
 import ./guessing { Answer }
 import ./post { copies, Note }
 import ./refusal { Refusal }
-import ./seat { Seat }
+import ./seat { max_players, Seat }
 import ./view { Keepsake, Unread }
 import ./words { Name }
 
@@ -64,6 +64,7 @@ pub State is saved_state.Stored {
   fn rules(before: State, after: State, edit tx: saved_state.Tx) {
     if not tx.skips_proof {
       proved require every code: Text { keeps_notes(before, after, code, tx.now) }
+      proved require every code: Text { keeps_keys(before, after, code) }
     }
   }
 }
@@ -112,8 +113,10 @@ fn State.sweep_one(edit self, now: Moment) {
   @houses.remove(code)
   @visited.remove(code)
   for key in @news.all().under(code).keys() { @news.remove(key) }
-  for key in @tins.all().under(code).keys() { @tins.remove(key) }
-  for key in @returned.all().under(code).keys() { @returned.remove(key) }
+  for seat in 0..max_players {
+    @tins.remove((code, seat))
+    @returned.remove((code, seat))
+  }
 }
 
 pub fn State.open_doorstep(
@@ -130,6 +133,12 @@ pub fn State.open_doorstep(
 }
 
 pub fn State.join(edit self, code: Str, name: Name, key: Str, now: Moment) -> Visitor {
+  claim if succeeds {
+    every each: Text {
+      keeps_notes(old self, self, each, now) and keeps_keys(old self, self, each)
+    }
+  }
+
   var house = @houses.get(code) else fail Refusal.no_such_doorstep
   key_hash = sha256.sha256(key)
   match house.doorstep.vacancy_for(name) {
@@ -145,15 +154,33 @@ pub fn State.join(edit self, code: Str, name: Name, key: Str, now: Moment) -> Vi
       @welcome_back(code, house, seat, now)
     }
     :replacing(seat) => {
-      old_name = house.doorstep.name(seat)
-      @return_unread(code, old_name, house.doorstep.replace(seat, name, now))
-      @tins.remove((code, seat))
       house.latches[seat] = Latch { key_hash }
-      visitor = @admit(code, house, seat)
-      @save(code, house, [:replaced(seat, old_name)], now)
-      visitor
+      @replace_player(code, house, seat, name, now)
     }
   }
+}
+
+fn State.replace_player(
+  edit self,
+  code: Str,
+  take house: House,
+  seat: Seat,
+  name: Name,
+  now: Moment,
+) -> Visitor {
+  claim every other: Text { other == code or is_untouched(old self, self, other) }
+  claim @houses.row(code) is some(saved)
+    and saved.latches == (old house).latches
+    and replaces_player(old self, self, code, (old house).doorstep, saved.doorstep, seat)
+    and every free in saved.doorstep.free_seats { (old house).doorstep.free_seats.has(free) }
+
+  old_name = house.doorstep.name(seat)
+  recalled = house.doorstep.replace(seat, name, now)
+  @return_unread(code, old_name, recalled)
+  @tins.remove((code, seat))
+  visitor = @admit(code, house, seat)
+  @save(code, house, [:replaced(seat, old_name)], now)
+  visitor
 }
 
 pub fn State.come_back(edit self, code: Str, key: Str, now: Moment) -> Visitor {
@@ -165,6 +192,8 @@ pub fn State.come_back(edit self, code: Str, key: Str, now: Moment) -> Visitor {
 }
 
 fn State.welcome_back(edit self, code: Str, take house: House, seat: Seat, now: Moment) -> Visitor {
+  proved require @houses.row(code) is some(saved) and identical(saved.doorstep, house.doorstep)
+
   house.latches[seat].visit += 1
   visitor = @admit(code, house, seat)
   @apply(code, house, seat, :come_back, now)
@@ -189,6 +218,10 @@ fn State.admit(edit self, code: Str, house: House, seat: Seat) -> Visitor {
 
 // Everything that a visitor does or sees goes through this check.
 fn State.house_of(self, visitor: Visitor) -> House {
+  claim if succeeds {
+    result.latches[visitor.seat].key_hash == visitor.latch.key_hash
+  }
+
   house = @houses.get(visitor.code) else fail Refusal.swept
   latch = house.latches[visitor.seat]
   if latch.key_hash != visitor.latch.key_hash { fail Refusal.seat_freed(visitor.name) }
@@ -216,18 +249,38 @@ fn State.apply(edit self, code: Str, take house: House, seat: Seat, command: Com
   }
 
   claim if succeeds and command is :write(text) { is_saved(old self, self, code, seat, text) }
+  claim if succeeds {
+    every other: Text { other == code or is_untouched(old self, self, other) }
+  }
+
+  claim if succeeds {
+    @houses.row(code) is some(saved)
+      and locks_free_seats(old house, saved)
+      and every free in saved.doorstep.free_seats { @unread_in(code, free) == [] }
+  }
 
   // Each command has a fresh seed, so nothing that players have seen predicts a secret draw.
   var rng = random.new(Random.bytes(8).load_le64(0))
   visited = @visited.get(code) else Set()
   unreturned = house.doorstep.seats().filter(each => not visited.has(each))
   events = house.doorstep.act(seat, command, now, unreturned, edit rng)
-  for free in house.doorstep.free_seats {
-    house.latches[free].key_hash = none
-    @returned.remove((code, free))
+  @lock_free_seats(code, edit house)
+  @save(code, house, events, now)
+}
+
+// Whoever takes a free seat may be a stranger, so it has no key and no returned notes.
+fn State.lock_free_seats(edit self, code: Str, edit house: House) {
+  claim locks_free_seats(old house, house)
+  claim every other: Text { other == code or is_untouched(old self, self, other) }
+  claim every seat: Seat {
+    @unread_in(code, seat)
+      == if house.doorstep.free_seats.has(seat) { [] } else { (old self).unread_in(code, seat) }
   }
 
-  @save(code, house, events, now)
+  for seat in house.doorstep.free_seats {
+    house.latches[seat].key_hash = none
+    @returned.remove((code, seat))
+  }
 }
 
 pub fn State.look(self, visitor: Visitor) -> Text {
@@ -239,7 +292,9 @@ pub fn State.look(self, visitor: Visitor) -> Text {
 // The news is saved with the change that it tells of, so everyone hears it in the same order.
 fn State.save(edit self, code: Str, take house: House, events: [Event], now: Moment) {
   proved require doorstep.climax_comes_last(events)
-  claim @houses.row(code) is some(saved) and identical(saved.doorstep, (old house).doorstep)
+  claim @houses.row(code) is some(saved)
+    and identical(saved.doorstep, (old house).doorstep)
+    and saved.latches == (old house).latches
   claim every other: Text { other == code or is_untouched(old self, self, other) }
   claim tins_gain(
     old self,
@@ -320,7 +375,13 @@ fn State.file_keepsakes(edit self, code: Str, doorstep: Doorstep, answers: [Answ
 
 // A note whose writer's key no longer fits has nobody to go back to.
 fn State.return_unread(edit self, code: Str, friend: Name, notes: [Note]) {
-  for note in notes {
+  claim unread_gain(old self, self, code, friend, notes)
+  claim every other: Text { other == code or is_untouched(old self, self, other) }
+
+  for i, note in notes {
+    invariant unread_gain(old self, self, code, friend, notes[..i])
+    invariant every other: Text { other == code or is_untouched(old self, self, other) }
+
     :seated(writer) = note.sender else continue
     var unread = @returned.get((code, writer)) else []
     unread.push(Unread { friend, text: note.text })
@@ -333,6 +394,8 @@ pub fn State.notes(self, visitor: Visitor) -> Text {
 }
 
 fn State.unread(self, visitor: Visitor) -> List<Unread> {
+  claim if succeeds { result == @unread_in(visitor.code, visitor.seat) }
+
   _ = @house_of(visitor)
   @returned.get((visitor.code, visitor.seat)) else []
 }

@@ -80,7 +80,7 @@ fn roll_call(players: [Player], free_seats: [Seat]) -> List<Text> {
   var lines: List<Text> = ["On the doorstep:"]
   for seat, player in players {
     misses = player.place.map(place => ", who misses {place}") else ""
-    lines.push(unlike_remark("  {label(player, free_seats.has(seat))}{misses}"))
+    lines.push(unlike_remark("  {label(player, free_seats.has(Seat(seat)))}{misses}"))
   }
 
   lines
