@@ -31,18 +31,20 @@ None.
   keeps its name until its player changes it, which they can't do between the start and dawn.
 - A morning starts with two or three more loops than players, so it takes more bends than there are
   players to make one line, and there's at least one turn to spare.
-- An ant starts on a loop of the morning's opening pattern that misses its stop, wherever its sender's
-  stop is. So a note that's written late may find that its way is already open.
+- An ant starts on a loop of the morning's opening pattern that misses its stop, wherever its
+  sender's stop is. So a note that's written late may find that its way is already open.
 - Everyone writes a new note each morning, even with an old one riding. The exception is a player
-  with ten still riding, and the friend that they drew gets no new note that morning. The others
-  can see who isn't writing. Everyone has the morning off if 80 or more notes are riding at its start.
-- Dawn shows where every ant waited, and the stops that it passed, but not whom a stranded one is for.
+  with ten still riding, and the friend that they drew gets no new note that morning. The others can
+  see who isn't writing. Everyone has the morning off if 80 or more notes are riding at its start.
+- Dawn shows where every ant waited, and the stops that it passed, but not whom a stranded one is
+  for.
 - A delivered note is read aloud to the whole doorstep, and writers are told so before they write.
   Its sender is named once the guesses are in.
 - Players may deduce what they can from the draw and the journeys. Three players can work out each
   other's friends, a stranded note isn't for any stop that its ant passed, and the named senders
   narrow down who is behind a sealed note. The morning after a replacement has fewer ants, and so
-  shows how many notes were for the player who was replaced.
+  shows how many notes were for the player who was replaced. If a player who had ten riding writes
+  again, one of those was theirs.
 - Nobody guesses their own note. A guess can be changed until the senders are named. It may give a
   seat's name or one of the last 50 different names that were replaced, and is right if it gives the
   writer's name, whoever has that name now.

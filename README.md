@@ -28,7 +28,7 @@ and a server that you trust.
 ## A morning
 
 1. One player types `new Mina`, and is given a code. The others type `join CODE Ravi`. Each gets a
-   `return CODE KEY` line to keep, which is the only way back to their seat.
+   `return CODE KEY` line to keep, which is their way back to their seat.
 2. Everyone names a place that they miss, as in `place Grandma's Balcony`, and anyone types `start`.
 3. You're told your secret friend, and given a prompt. `write You make Mondays easier.` gives your
    note to an ant that only you can see.
@@ -42,6 +42,10 @@ At any time there's `look`, `say WORDS`, `notes` for those that you've been sent
 If somebody holds the game up for two minutes, `skip` goes on without them until they `wake`.
 If everyone in a morning has gone, a latecomer's `skip` calls it off, and its notes ride again.
 
+Between mornings, `free NAME` frees your own seat, or an away player's if a second player types it
+too. A friend who has lost their key can then `join` under their old name. Once all eight seats are
+used, a new name takes a free one, and the notes for its last player go back to their writers.
+
 ## What's proved
 
 The proofs are about calls that return, so they don't rule out a panic. They start from a command
@@ -53,9 +57,14 @@ that has been parsed, and end before anything is sent.
 
 **Of every command on a doorstep** (src/promises.stet). That a connection's command is given its own
 seat is only tested.
-- A player who's there is only counted away by their own leaving, or by a skip while the game waits
-  for them and their two minutes are up. A skip sends away all such others, unless it calls the
-  morning off. Whom the game waits for, and what starts those two minutes, are only tested.
+- A player who's there is only counted away by their own leaving, by the freeing of their seat, or
+  by a skip while the game waits for them and their two minutes are up. A skip sends away all such
+  others, unless it calls the morning off. Whom the game waits for, and what starts those two
+  minutes, are only tested.
+- A seat is only freed between mornings, by its own player, or in their absence by one who agrees to
+  another's request. A request is only made in their absence, and doesn't outlast their return, its
+  asker's going away or a start. That nothing else makes it lapse, and who counts as not having
+  returned since a restart, are only tested.
 - Only the player whose turn it is can change the pattern, by the one gap that they name, for one
   turn. A player who's there keeps their turn until they use it.
 - A morning only ends without a dawn by a skip, while nobody who has a stop in it is there. Such a
@@ -65,7 +74,8 @@ seat is only tested.
   tour, which calls at every stop and leaves no note sealed. Nothing else brings it.
 - Every sealed note has an ant and a stop on each morning. Dawn opens exactly the notes whose ant,
   by following the line, walks beside the friend's stop, and nothing else opens one.
-- No note is lost, repeated or made up. Each keeps its words, its sender and its friend.
+- No note is lost, repeated or made up. Each keeps its words, its sender and its friend, except that
+  freeing a seat leaves its player's name on their sealed notes in place of the seat.
 - The senders are named once everyone who's there has finished guessing, and not before. They're the
   real senders, and only those of the delivered notes.
 - At the start, everyone who's there and hasn't the morning off is given a friend who's there. It's
@@ -77,23 +87,30 @@ seat is only tested.
 
 **Of single functions.** That the commands call them with the right values is only tested.
 - A guess is accepted whether it's right or wrong, and is kept in place of that player's earlier
-  one. A player is credited for a note just if their last guess named its sender.
+  one. A player is credited for a note just if their last guess gave its writer's name.
 - The turn passes to the next player around who's there and has a stop.
 
 **Of every change that the server saves** (src/keeping.stet). This takes the store's word for what its
 tables do.
 - A note that's accepted is saved. It stays on its doorstep until the guessing ends, and then goes
-  into its friend's tin with its sender's name. Nothing else goes into a doorstep's tins, which keep
-  their latest 100, and a player is handed only their own.
-- The one exception is a doorstep that's swept, which needs a year since its last recorded use, or a
-  day if it has counted no morning. That uses and mornings are recorded, and that only a full server
-  sweeps, are only tested.
+  into its friend's tin with its sender's name. Tins keep their latest 100 of those, and a player is
+  handed only their own.
+- Only a free seat gets a new name, and only between mornings. Its tin is then emptied, and every
+  sealed note for it goes to the tin of the seat that wrote it, or is destroyed if that seat has been
+  freed since. The other notes ride on. Nothing else goes into a tin, and a returned note stays until
+  its seat is freed. Which seat a newcomer gets is only tested.
+- Freeing a seat leaves it with no key and no returned note, and a seat that isn't free keeps its
+  key. That an old key or its connection then opens nothing is only tested.
+- The only other way to lose a note is for its doorstep to be swept, which needs a year since its
+  last recorded use, or a day if it has counted no morning. That uses and mornings are recorded, and
+  that only a full server sweeps, are only tested.
 
 **Of secrets** (src/privacy.stet, and `traffic_keeps_secrets` in src/post.stet)
 - What `look` shows a player, the reply to their command, any refusal by the game's rules, and the
   wording of a given event are all the same whatever the others' sealed notes, secret friends and
   guesses are, and whichever of the others wrote each delivered note. They may show who has yet to
-  write.
+  write. Notes that were written from the player's own seat under an earlier key count as others'.
+- Whether somebody can join, and in which seat, doesn't depend on those secrets either.
 - With the same ants in the same order, and the same luck, dawn's picture and rides are made from
   the same facts, whoever wrote the notes, whatever they say, and whichever of the stops that it
   misses a stranded note is for.
@@ -115,14 +132,15 @@ tables do.
   test/mornings.py plays the built server by following the characters, on 24 full doorsteps at once.
 - That over a whole game, a player is sent the same news, `look`, `notes`, replies and refusals
   whatever the others' secrets are. src/privacy.tests plays random games beside a twin with other
-  senders, words and friends, and a morning that's called off. One game on a simulated network
-  compares the bytes for two notes.
+  senders, words and friends, a morning that's called off, and seats that change hands. One game on
+  a simulated network compares the bytes for two notes.
 - That where an ant starts doesn't depend on its note's sender or words, or on when it was written,
   that dawn's order isn't the order of writing, and that the draw differs from one doorstep to the
   next.
 - That the words printed say what happened: the journeys, the notes, the senders and the winner.
 - That every line of a remark is marked as a player's and no other line is, and that remarks and
   notes stay within 78 columns with nothing lost.
+- Which replaced names can be guessed.
 - Parsing, keys and the limits. That a new code is long enough is proved, but not that it's random.
 - That whoever is there is sent what's announced, and that a player who's cut off is counted away.
 - That whoever is there is shown that a morning is abandoned, as soon as it is.

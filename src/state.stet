@@ -394,6 +394,7 @@ pub fn State.notes(self, visitor: Visitor) -> Text {
 }
 
 fn State.unread(self, visitor: Visitor) -> List<Unread> {
+  // A player is handed only the notes that came back to their own seat.
   claim if succeeds { result == @unread_in(visitor.code, visitor.seat) }
 
   _ = @house_of(visitor)
