@@ -50,7 +50,12 @@ data NoteV1 { sender: Seat, friend: Seat, text: Message, ant: Arc }
 
 pub NoteV1 is store.Row
 
-pub fn Note.is_by(self, writer: Seat) -> Bool { @sender is :seated(seat) and seat == writer }
+pub fn Note.is_by(self, writer: Seat) -> Bool {
+  // Many claims rest on this. A note that's only signed with a name is no player's own.
+  claim result == (@sender == :seated(writer))
+
+  @sender is :seated(seat) and seat == writer
+}
 
 // How many of these have the note's sender, friend and words, wherever their ants are.
 pub spec fn copies(note: Note, notes: [Note]) -> Int {
