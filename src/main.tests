@@ -101,6 +101,15 @@ fn way_back(welcome: Str) -> Text {
     else panic("no key is in: {welcome}")
 }
 
+const keep_this_line = "Keep this line to yourself. It's your way back to this seat:"
+
+test "a new player is told to keep their key" {
+  with_server(() => {
+    welcome = send("Mina", "new Mina")
+    expect welcome.contains("\n{keep_this_line}\n{way_back(welcome)}\n")
+  })
+}
+
 test "a player who quits or is cut off can come back, but only with their own key" {
   with_server(() => {
     code = open_doorstep("Mina")

@@ -47,7 +47,7 @@ pub const ready = "When everyone is here, type: start"
 pub fn invitation(code: Str) -> Text { "Friends can join you with: join {code} NAME" }
 
 pub fn key_card(code: Str, key: Str) -> Text {
-  "Keep this line to yourself. It's your only way back to this seat:\n  return {code} {key}"
+  "Keep this line to yourself. It's your way back to this seat:\n  return {code} {key}"
 }
 
 pub fn look(doorstep: Doorstep, viewer: Seat) -> Text {
