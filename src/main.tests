@@ -622,3 +622,101 @@ test "a request outlasts a restart, but not its seat's player's return after one
     expect send("Ravi", "free Zoe") == if has_returned { asks_for_zoe("Ravi") } else { zoe_is_free }
   })
 }
+
+// ## Missed notes
+
+const while_away = "While you were away, "
+
+// The trio bend gap after gap until dawn, and finish any guessing. Returns the naming of the
+// senders.
+fn bend_blindly() -> Text {
+  for gap in [
+    "b2 c2", "b2 b3", "c2 c3", "b3 c3", "c2 d2", "c3 d3", "a2 b2", "b1 b2", "c1 c2", "a3 b3",
+  ] {
+    name = trio.first_where(each => send(each, "look").ends_with("as in: bend b2 c2\n")) else break
+    _ = send(name, "bend {gap}")
+  }
+
+  for name in trio[1..] { _ = send(name, "done") }
+  send("Mina", "done")
+}
+
+// Zoe's one note is written, she types `farewell`, and the others play until it's delivered.
+// Returns her way back, and what she has missed.
+fn miss_a_note(farewell: Str = "quit") -> (Text, Text) {
+  zoe = gather_with_zoe()[3].trim()
+  _ = send("Mina", "start")
+  for name in trio + ["Zoe"] { _ = send(name, "write You make Mondays easier.") }
+  for _ in 0..3 {
+    for name in trio + ["Zoe"] { _ = send(name, "bend b2 c2") }
+  }
+
+  _ = send("Zoe", farewell)
+  close("Zoe")
+  for morning in 2..50 {
+    _ = send("Mina", "start")
+    for name in trio { _ = send(name, "write Be well.") }
+    rest = bend_blindly().cut_text("for Zoe, was from ").1 else continue
+    for name in trio { _ = receive(name) }
+    heading = "Morning {morning}, from {rest.cut('.').0}:"
+    return (zoe, "{while_away}1 note came for you.\n{heading}\n    \"You make Mondays easier.\"\n")
+  }
+
+  panic("her note never arrived")
+}
+
+test "a missed note is shown once, just before its friend is back, whenever the server is killed" {
+  with_server(() => {
+    (zoe, missed) = miss_a_note()
+    is_killed_first = each(false, true)
+    if is_killed_first {
+      kill()
+      start([])
+    }
+
+    expect send("Zoe", zoe).contains("seat again\n{missed}Zoe is back.\nOn the doorstep:\n")
+    if not is_killed_first {
+      for name in trio { expect receive(name) == "Zoe is back.\n" }
+    }
+
+    expect send("Zoe", "notes").count("Mondays") == 1
+    _ = send("Zoe", "quit")
+    expect send("second", zoe).contains("seat again\nZoe is back.\n")
+    kill()
+    start([])
+    expect send("third", zoe).contains("seat again\nZoe is back.\n")
+  })
+}
+
+test "a player who takes her seat back gets her key, the invitation and then her missed note" {
+  with_server(() => {
+    (zoe, missed) = miss_a_note("free Zoe")
+    code = word_after(zoe, "return ")
+    welcome = send("Zoe", "join {code} Zoe")
+    invitation = "Friends can join you with: join {code} NAME"
+    expect welcome.contains(
+      "{keep_this_line}\n{way_back(welcome)}\n{invitation}\n{missed}Zoe is back.\n"
+    )
+  })
+}
+
+test "when two connections use a key at once, just one is shown the missed note" {
+  set_time_limit(120s)
+  with_server(() => {
+    (zoe, missed) = miss_a_note()
+    replies = simulate(only: [], () => tasks.map_index(2, i => send_and_linger("p{i}", zoe)))
+    expect replies.join("").count(missed) == 1
+  })
+}
+
+test "whatever fails, a missed note isn't shown twice, and it stays in its tin" {
+  set_time_limit(120s)
+  with_server(() => {
+    (zoe, missed) = miss_a_note()
+    first = simulate(() => send_and_linger("Zoe", zoe))
+    second = send_and_linger("again", zoe)
+    expect (first + second).count(while_away) <= 1
+    if first.contains("Zoe is back.") { expect first.contains(missed) }
+    expect send("again", "notes").count("Mondays") == 1
+  })
+}

@@ -30,6 +30,7 @@ data House {
   latches: List<Latch> = [],  // one for each seat
   news_count: Int = 0,        // how much has ever been announced, and so the next news's number
   last_used: Moment,
+  missed_dawn: List<Seat> = [],  // who didn't hear the latest dawn's notes read aloud
 }
 
 // A doorstep is kept for at least this long. After that, it's swept only if the street is full.
@@ -52,6 +53,10 @@ pub type State {
   // The notes that came back to a seat. If they shared the tin's hundred places, the gaps that they
   // left would tell the seat's next holder of them.
   returned: store.Table<(Text, Int), List<Unread>> = store.Table(),
+
+  // A copy of each note that a seat's player has missed, from when its sender is named until
+  // they're shown it.
+  missed: store.Table<(Text, Int), List<Keepsake>> = store.Table(),
 
   // The seats of each doorstep that have been connected to since the server started.
   visited: store.Table<Text, Set<Seat>, store.Unsaved> = store.Table(),
@@ -115,6 +120,7 @@ fn State.sweep_one(edit self, now: Moment) {
   for key in @news.all().under(code).keys() { @news.remove(key) }
   for seat in 0..max_players {
     @tins.remove((code, seat))
+    @missed.remove((code, seat))
     @returned.remove((code, seat))
   }
 }
@@ -178,6 +184,7 @@ fn State.replace_player(
   recalled = house.doorstep.replace(seat, name, now)
   @return_unread(code, old_name, recalled)
   @tins.remove((code, seat))
+  @missed.remove((code, seat))
   visitor = @admit(code, house, seat)
   @save(code, house, [:replaced(seat, old_name)], now)
   visitor
@@ -264,6 +271,11 @@ fn State.apply(edit self, code: Str, take house: House, seat: Seat, command: Com
   visited = @visited.get(code) else Set()
   unreturned = house.doorstep.seats().filter(each => not visited.has(each))
   events = house.doorstep.act(seat, command, now, unreturned, edit rng)
+  if events.last() is some(:dawn(_)) {
+    listeners = house.doorstep.present().filter(each => visited.has(each))
+    house.missed_dawn = house.doorstep.seats().filter(each => not listeners.has(each))
+  }
+
   @lock_free_seats(code, edit house)
   @save(code, house, events, now)
 }
@@ -316,7 +328,9 @@ fn State.save(edit self, code: Str, take house: House, events: [Event], now: Mom
     @news.insert((code, house.news_count), announcer.announce(house.doorstep, event))
     @news.remove((code, house.news_count - max_news_kept))
     house.news_count += 1
-    if event is :revealed(answers) { @file_keepsakes(code, house.doorstep, answers) }
+    if event is :revealed(answers) {
+      @file_keepsakes(code, house.doorstep, answers, house.missed_dawn)
+    }
   }
 
   house.last_used = now
@@ -351,7 +365,13 @@ pub fn State.catch_up(self, edit visitor: Visitor) -> Text {
 // ## Keepsakes
 // A note may be delivered while its friend is away, so it's kept for them.
 
-fn State.file_keepsakes(edit self, code: Str, doorstep: Doorstep, answers: [Answer]) {
+fn State.file_keepsakes(
+  edit self,
+  code: Str,
+  doorstep: Doorstep,
+  answers: [Answer],
+  missed_dawn: [Seat],
+) {
   claim identical(@houses, old @houses)
   claim tins_gain(old self, self, code, doorstep, answers.map(answer => answer.note))
   claim every other: Text { other == code or is_untouched(old self, self, other) }
@@ -362,15 +382,33 @@ fn State.file_keepsakes(edit self, code: Str, doorstep: Doorstep, answers: [Answ
     invariant every other: Text { other == code or is_untouched(old self, self, other) }
 
     note = answer.note
-    var tin = @tins.get((code, note.friend)) else []
-    tin.push(Keepsake {
+    keepsake = Keepsake {
       morning: doorstep.mornings,
       sender: doorstep.name_of(note.sender),
       text: note.text,
-    })
+    }
 
-    @tins.put((code, note.friend), copy tin.last_items(max_keepsakes))
+    @tins.put((code, note.friend), with_latest(@tins.get((code, note.friend)) else [], keepsake))
+    if missed_dawn.has(note.friend) {
+      @missed.put(
+        (code, note.friend),
+        with_latest(@missed.get((code, note.friend)) else [], keepsake),
+      )
+    }
   }
+}
+
+fn with_latest(take keepsakes: List<Keepsake>, latest: Keepsake) -> List<Keepsake> {
+  keepsakes.push(latest)
+  copy keepsakes.last_items(max_keepsakes)
+}
+
+// Returns what the visitor is shown of the notes that they missed, which are then no longer missed.
+pub fn State.hand_over_missed(edit self, visitor: Visitor) -> Text {
+  _ = @house_of(visitor)
+  keepsakes = @missed.get((visitor.code, visitor.seat)) else []
+  @missed.remove((visitor.code, visitor.seat))
+  view.missed(keepsakes)
 }
 
 // A note whose writer's key no longer fits has nobody to go back to.

@@ -662,6 +662,171 @@ test "a doorstep's returned notes are swept with it" {
   expect friends.state.returned.size() == 0 and not friends.state.visited.has(friends.code)
 }
 
+// ## Missed notes
+
+const mondays = "You make Mondays easier."
+const one_missed = "While you were away, 1 note came for you.\n"
+const missed_mondays = "{one_missed}Morning 2, from Mina:\n    \"{mondays}\"\n"
+
+fn Friends.missed(edit self, name: Str) -> Text { @state.hand_over_missed(@visitor(name)) }
+
+// The player uses their first key. Returns what they're shown of the notes that they missed.
+fn Friends.come_back(edit self, name: Name) -> Text {
+  @visitors[name] = @state.come_back(@code, name, now)
+  @missed(name)
+}
+
+// Morning 1 is over, and Mina's note for Zoe is still riding.
+fn with_note_for_zoe(count: Int = 4) -> Friends {
+  var friends = Friends(count)
+  friends.play_morning()
+  friends.strand("Mina", "Zoe", mondays)
+  friends
+}
+
+test "a player is shown the note that came while she was away, once, and nobody else is" {
+  var friends = with_note_for_zoe()
+  friends.act("Zoe", :leave)
+  friends.play_morning()
+  others = friends.present()
+  for name in others { _ = friends.hear(name) }
+  tins = doorstep.names[..4].map(name => friends.notes(name))
+
+  expect friends.come_back("Zoe") == missed_mondays
+  expect friends.hear("Zoe").starts_with("Zoe is back.\nOn the doorstep:\n")
+  for name in others { expect friends.hear(name) == "Zoe is back.\n" }
+  for name in others { expect friends.come_back(name) == "" }
+  expect doorstep.names[..4].map(name => friends.notes(name)) == tins
+  expect friends.notes("Zoe").count(mondays) == 1
+  friends.act("Zoe", :leave)
+  expect friends.come_back("Zoe") == ""
+}
+
+test "missed notes come oldest first, even to a player who returns during the bending" {
+  var friends = Friends(4)
+  friends.play_morning()
+  for _ in 0..2 { friends.waste_morning() }
+  friends.strand("Mina", "Zoe", mondays)
+  friends.act("Zoe", :leave)
+  friends.play_morning()
+  friends.strand("Tom", "Zoe", "Thank you for the umbrella.")
+  friends.play_morning()
+  friends.start_and_write()
+  expect friends.come_back("Zoe") == """
+    While you were away, 2 notes came for you.
+    Morning 4, from Mina:
+        "You make Mondays easier."
+    Morning 5, from Tom:
+        "Thank you for the umbrella."
+
+    """
+  heard = friends.hear("Zoe")
+  expect heard.starts_with("Zoe is back.\n") and heard.contains("turns until dawn")
+  expect friends.notes("Zoe").count(", from ") == 3
+}
+
+// Plays the rest of a morning's turns on one gap, which strands every note.
+fn Friends.dawdle(edit self) {
+  while @doorstep().morning() is some(morning) {
+    gap = morning.kolam.gaps()[0]
+    @act(@doorstep().name(morning.turn), :bend(gap.first, gap.second))
+  }
+}
+
+// Plays a morning that delivers nothing, and throws its notes away.
+fn Friends.waste_morning(edit self) {
+  @start_and_write()
+  @dawdle()
+  var secrets = doorstep.secrets_of(@doorstep())
+  secrets.post.sealed = []
+  plant(edit @state, @visitor("Mina"), secrets)
+}
+
+test "a player who quits during the bending misses her note just if it's delivered" {
+  var friends = Friends(4)
+  friends.start_and_write()
+  friends.act("Zoe", :leave)
+  if each(true, false) {
+    friends.make_one_line()
+    friends.finish_guessing()
+    expect friends.come_back("Zoe") == "{one_missed}{friends.notes("Zoe")}\n"
+  } else {
+    friends.dawdle()
+    expect friends.come_back("Zoe") == ""
+  }
+}
+
+test "a player who was there at dawn has missed nothing, even if she was away at the last one" {
+  var friends = Friends(4)
+  friends.act("Zoe", :leave)
+  friends.play_morning()
+  friends.strand("Mina", "Zoe", mondays)
+  friends.start_and_write()
+  expect friends.come_back("Zoe") == ""
+  friends.make_one_line()
+  friends.act("Zoe", :leave)
+  friends.finish_guessing()
+  expect friends.come_back("Zoe") == "" and friends.notes("Zoe").contains(mondays)
+}
+
+test "a return during the guessing names no sender, and that note waits for the next return" {
+  var friends = with_note_for_zoe()
+  friends.act("Zoe", :leave)
+  friends.play_morning()
+  friends.strand("Tom", "Zoe", "Guess who.")
+  friends.start_and_write()
+  friends.make_one_line()
+  expect friends.come_back("Zoe") == missed_mondays
+  expect friends.hear("Zoe").contains(", for Zoe:\n    \"Guess who.\"")
+  expect friends.come_back("Zoe") == ""
+  friends.finish_guessing()
+  expect friends.come_back("Zoe") == "{one_missed}Morning 3, from Tom:\n    \"Guess who.\"\n"
+}
+
+test "a player whose return ends the guessing is shown the note that she missed" {
+  var friends = with_note_for_zoe()
+  friends.act("Zoe", :leave)
+  friends.start_and_write()
+  friends.make_one_line()
+  expect friends.come_back("Zoe") == ""
+  friends.act("Zoe", :finish_guessing)
+  for name in friends.present().reversed() { friends.act(name, :leave) }
+  expect friends.come_back("Zoe") == missed_mondays and friends.doorstep().phase is :gathering
+}
+
+test "only the latest hundred missed notes are counted and shown, and the rest never are" {
+  var friends = with_note_for_zoe()
+  friends.act("Zoe", :leave)
+  friends.play_morning()
+  count = each(99, 100)
+  for i in 0..count { friends.strand("Tom", "Zoe", "Note {i}.") }
+  friends.play_morning()
+  shown = friends.come_back("Zoe")
+  expect shown == "While you were away, 100 notes came for you.\n{friends.notes("Zoe")}\n"
+  expect shown.count(", from ") == 100 and shown.contains(mondays) == (count == 99)
+  expect friends.come_back("Zoe") == ""
+}
+
+test "a free seat's missed notes go to whoever takes it back, and not to whoever replaces her" {
+  var friends = with_note_for_zoe(8)
+  friends.act("Zoe", :free("Zoe"))
+  friends.play_morning()
+  name = each(Name("Zoe"), Name("Asha"))
+  friends.join(name, name)
+  expect friends.missed(name) == if name == "Zoe" { missed_mondays } else { "" }
+  friends.act(name, :leave)
+  expect friends.come_back(name) == ""
+}
+
+test "a doorstep's missed notes are swept with it" {
+  var friends = with_note_for_zoe()
+  friends.act("Zoe", :leave)
+  friends.play_morning()
+  expect friends.state.missed.size() == 1
+  _ = friends.state.open_doorstep("Dev", "key", now + 24h * 366, room: 1)
+  expect friends.state.missed.size() == 0
+}
+
 // ## Seats changing hands, against a plain list of notes
 
 // Where the ticket says that a note is.

@@ -51,7 +51,7 @@ fn step_away(visitor: Visitor) {
 // ## At the gate
 
 // The welcome is left for the caller to send, since sending can fail once the seat is taken.
-data Arrival { visitor: Visitor, welcome: Text = "" }
+data Arrival { visitor: Visitor, welcome: Text }
 
 type Answer = seated(Arrival) | ask_again | hang_up
 
@@ -83,14 +83,13 @@ fn answer_knock(edit connection: listener.Connection, line: [u8]) -> Answer {
       }
 
       key = new_key()
-      welcome(change((state, tx) => state.open_doorstep(name, key, tx.now)), key)
+      welcome(arrive((state, tx) => state.open_doorstep(name, key, tx.now)), key)
     }
     :join(code, name) => {
       key = new_key()
-      welcome(change((state, tx) => state.join(code, name, key, tx.now)), key)
+      welcome(arrive((state, tx) => state.join(code, name, key, tx.now)), key)
     }
-    :come_back(code, key) =>
-      :seated(Arrival { visitor: change((state, tx) => state.come_back(code, key, tx.now)) })
+    :come_back(code, key) => :seated(arrive((state, tx) => state.come_back(code, key, tx.now)))
     :help => {
       connection.send("{view.greeting}\n")
       :ask_again
@@ -101,10 +100,20 @@ fn answer_knock(edit connection: listener.Connection, line: [u8]) -> Answer {
 
 fn new_key() -> Text { codec.hex(Random.bytes(16)) }
 
-fn welcome(visitor: Visitor, key: Str) -> Answer {
+// The change that seats a player also hands over their missed notes, so only one connection gets
+// them.
+fn arrive(take_seat: saved_state.Edit<State, Visitor, Refusal>) -> Arrival {
+  change((state, tx) => {
+    visitor = take_seat(edit state, edit tx)
+    Arrival { visitor, welcome: state.hand_over_missed(visitor) }
+  })
+}
+
+fn welcome(arrival: Arrival, key: Str) -> Answer {
+  code = arrival.visitor.code
   :seated(Arrival {
-    visitor,
-    welcome: "{view.key_card(visitor.code, key)}\n{view.invitation(visitor.code)}\n",
+    ..arrival,
+    welcome: "{view.key_card(code, key)}\n{view.invitation(code)}\n{arrival.welcome}",
   })
 }
 

@@ -222,6 +222,13 @@ pub fn tin(keepsakes: [Keepsake], unread: [Unread]) -> Text {
   (delivered + returned).join("\n")
 }
 
+// What a player is shown as they come back, which is nothing if they've missed nothing.
+pub fn missed(keepsakes: [Keepsake]) -> Text {
+  if keepsakes.is_empty() { return "" }
+  count = keepsakes.size.with_noun("note", "notes")
+  "While you were away, {count} came for you.\n{tin(keepsakes, [])}\n"
+}
+
 fn quote(text: Message) -> Text { wrap_note("\"{text}\"", "    ") }
 
 fn label(player: Player, is_free: Bool) -> Text {
