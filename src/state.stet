@@ -242,11 +242,17 @@ pub fn State.act(edit self, visitor: Visitor, command: Command, now: Moment) -> 
     is_saved(old self, self, visitor.code, visitor.seat, text)
   }
 
-  @apply(visitor.code, @house_of(visitor), visitor.seat, command, now)
+  var house = @house_of(visitor)
+
+  // A skipped player who wakes was connected all along, and has heard their notes read aloud.
+  wakes = not house.doorstep.players[visitor.seat].is_here and command is not :leave
+  if wakes { house.missed_dawn.retain(seat => seat != visitor.seat) }
+  @apply(visitor.code, house, visitor.seat, command, now)
+  if wakes { @missed.remove((visitor.code, visitor.seat)) }
 
   // `house_of` would refuse a visitor who has just freed their own seat.
-  house = @houses.get(visitor.code) else panic("it has just been saved")
-  view.acknowledge(house.doorstep, visitor.seat, command)
+  saved = @houses.get(visitor.code) else panic("it has just been saved")
+  view.acknowledge(saved.doorstep, visitor.seat, command)
 }
 
 fn State.apply(edit self, code: Str, take house: House, seat: Seat, command: Command, now: Moment) {

@@ -1,4 +1,5 @@
 import ./grid { Arc, Dot }
+import ./morning { Morning }
 import ./post { Note }
 import ./puzzle
 import ./words { Message }
@@ -385,12 +386,14 @@ fn Friends.start_and_write(edit self) {
   for seat in @doorstep().awaited() { @act(@doorstep().name(seat), :write("Be well.")) }
 }
 
+fn Friends.join_loops(edit self, morning: Morning) {
+  gap = morning.kolam.gaps().min_by(gap => puzzle.after_bends(morning.kolam, [gap]).loops().size)
+    else panic("a kolam has gaps")
+  @act(@doorstep().name(morning.turn), :bend(gap.first, gap.second))
+}
+
 fn Friends.make_one_line(edit self) {
-  while @doorstep().morning() is some(morning) {
-    gap = morning.kolam.gaps().min_by(gap => puzzle.after_bends(morning.kolam, [gap]).loops().size)
-      else panic("a kolam has gaps")
-    @act(@doorstep().name(morning.turn), :bend(gap.first, gap.second))
-  }
+  while @doorstep().morning() is some(morning) { @join_loops(morning) }
 }
 
 fn Friends.finish_guessing(edit self) {
@@ -816,6 +819,57 @@ test "a free seat's missed notes go to whoever takes it back, and not to whoever
   expect friends.missed(name) == if name == "Zoe" { missed_mondays } else { "" }
   friends.act(name, :leave)
   expect friends.come_back(name) == ""
+}
+
+// Zoe is skipped on morning 1 and stays connected, and the note for her has just been delivered.
+fn with_zoe_asleep() -> Friends {
+  var friends = Friends(4)
+  friends.act("Mina", :start)
+  for name in doorstep.names[..3] { friends.act(name, :write("Be well.")) }
+  _ = friends.state.act(friends.visitor("Mina"), :skip, now + 2m)
+  friends.make_one_line()
+  friends
+}
+
+test "a skipped player who wakes has missed nothing, whether or not the guessing is over" {
+  var friends = with_zoe_asleep()
+  is_over = each(true, false)
+  if is_over { friends.finish_guessing() }
+  friends.act("Zoe", each(Command.come_back, Command.say("hello")))
+  if not is_over { friends.finish_guessing() }
+  expect not friends.hear("Zoe").contains("While you were away")
+  friends.act("Zoe", :leave)
+  expect friends.come_back("Zoe") == "" and friends.notes("Zoe").contains("Be well.")
+}
+
+test "a skipped player who never wakes has missed her note" {
+  var friends = with_zoe_asleep()
+  friends.finish_guessing()
+  notes = friends.notes("Zoe")
+  expect friends.act("Zoe", :trace) fails :not_bending
+  if each(true, false) { friends.act("Zoe", :leave) }
+  expect friends.come_back("Zoe") == "{one_missed}{notes}\n"
+}
+
+test "a player who hasn't returned since a restart misses her note" {
+  var friends = Friends(4)
+  friends.start_and_write()
+
+  // Only the last bend is made after the restart, and the player after its maker isn't back yet.
+  while friends.doorstep().morning() is some(morning) and morning.kolam.loops().size > 2 {
+    friends.join_loops(morning)
+  }
+
+  turn = friends.doorstep().morning()?.turn else panic("there are still two loops")
+  absent = friends.doorstep().name((turn + 1) % 4)
+  friends.state.visited.remove(friends.code)
+  others = friends.present().filter(name => name != absent)
+  for name in others { _ = friends.come_back(name) }
+  friends.make_one_line()
+  for name in others { friends.act(name, :finish_guessing) }
+  _ = friends.state.act(friends.visitor(others[0]), :skip, now + 2m)
+  expect friends.come_back(absent) == "{one_missed}{friends.notes(absent)}\n"
+  for name in others { expect friends.come_back(name) == "" }
 }
 
 test "a doorstep's missed notes are swept with it" {
