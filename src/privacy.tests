@@ -52,10 +52,11 @@ fn World.join(edit self, name: Name, key: Str) -> Reply {
   :accepted("")
 }
 
-// The news, and the answers to `look` and `notes`.
+// The missed notes that a return would show, the news, and the answers to `look` and `notes`.
 fn World.read_all(edit self, viewer: Seat) -> Text {
+  missed = @state.hand_over_missed(@visitors[viewer])
   news = @state.catch_up(edit @visitors[viewer])
-  "{news}\n{@state.look(@visitors[viewer])}\n{@state.notes(@visitors[viewer])}"
+  "{missed}{news}\n{@state.look(@visitors[viewer])}\n{@state.notes(@visitors[viewer])}"
 }
 
 // ## Other secrets

@@ -872,6 +872,57 @@ test "a player who hasn't returned since a restart misses her note" {
   for name in others { expect friends.come_back(name) == "" }
 }
 
+test "however players come and go, each is shown just the notes that they missed" (seed: u32) {
+  set_time_limit(120s)
+  var rng = random.new(seed), friends = Friends(4), missed = List<Note>()
+  for serial in 0..150 {
+    before = friends.doorstep()
+    (seat, command) = doorstep.pick_move(before, serial, edit rng)
+    (name, is_away) = (before.name(seat), not before.players[seat].is_here)
+    if rng.chance(if is_away { 0.6 } else { 0.1 }) {
+      shown = friends.come_back(name).lines().filter_map(line => line.strip_prefix("    ")).join("")
+      unsigned = doorstep.secrets_of(friends.doorstep()).delivered
+      due = missed.filter(note => note.friend == seat and not unsigned.has(note))
+      expect shown == due.map(note => "\"{note.text}\"").join("")
+      missed.retain(note => not due.has(note))
+    } else {
+      var draft = copy friends.state
+      _ = draft.act(friends.visitor(name), command, now + 70s * serial) catch _ { continue }
+      friends.state = draft
+      if is_away and command is not :leave { missed.retain(note => note.friend != seat) }
+    }
+
+    after = friends.doorstep()
+    if before.phase is not :guessing(_) {
+      missed += doorstep.secrets_of(after).delivered
+        .filter(note => not after.players[note.friend].is_here)
+    }
+  }
+}
+
+test "a note isn't missed if its dawn was saved with no record of who was away" {
+  var friends = with_note_for_zoe()
+  friends.act("Zoe", :leave)
+  friends.start_and_write()
+  friends.make_one_line()
+  is_over = each(true, false)
+  if is_over { friends.finish_guessing() }
+
+  // This keeps only what earlier releases saved.
+  House { doorstep: saved, latches, news_count: count, last_used, .. } =
+    friends.state.house_of(friends.visitor("Zoe"))
+  friends.state = State { news: friends.state.news, tins: friends.state.tins }
+  friends.state.houses.put(friends.code, House {
+    doorstep: saved,
+    latches,
+    news_count: count,
+    last_used,
+  })
+
+  if not is_over { friends.finish_guessing() }
+  expect friends.come_back("Zoe") == "" and friends.notes("Zoe").count(mondays) == 1
+}
+
 test "a doorstep's missed notes are swept with it" {
   var friends = with_note_for_zoe()
   friends.act("Zoe", :leave)
@@ -892,6 +943,7 @@ data Tracked {
   text: Message,
   key_fits: Bool = true,
   fate: Fate = :riding,
+  is_missed: Bool = false,
 }
 
 type Model { names: List<Name>, free: List<Name> = [], notes: List<Tracked> = [] }
@@ -941,6 +993,14 @@ fn Model.check_tin(self, name: Name, tin: Str) {
   }
 }
 
+fn Model.check_missed(edit self, name: Name, shown: Str) {
+  for edit note in @notes {
+    is_due = note.is_missed and note.fate is :delivered and note.friend == name
+    expect shown.count(note.text) == if is_due { 1 } else { 0 }
+    if is_due { note.is_missed = false }
+  }
+}
+
 test "however seats change hands, each note reaches only its friend or its writer's key" (
   seed: u32,
 ) {
@@ -966,7 +1026,9 @@ test "however seats change hands, each note reaches only its friend or its write
       14 => {
         friends.play_morning()
         for edit note in model.notes {
-          if note.fate is :riding { note.fate = :delivered }
+          if note.fate is not :riding { continue }
+          note.fate = :delivered
+          note.is_missed = not present.has(note.friend)
         }
       }
       else => {
@@ -977,6 +1039,7 @@ test "however seats change hands, each note reaches only its friend or its write
         }
 
         expect model.join(name) is none
+        model.check_missed(name, friends.missed(name))
         keys[name] = "key {serial}"
         friends.act(name, :name_place("Home"))
       }

@@ -131,8 +131,12 @@ def first_morning(number):
     return players
 
 
+def come_back(first_visit):
+    return Player(re.search(r"return \w+ [0-9a-f]{32}", first_visit.welcome)[0])
+
+
 def second_morning(yesterdays_players):
-    players = [Player(re.search(r"return \w+ [0-9a-f]{32}", old.welcome)[0]) for old in yesterdays_players]
+    players = [come_back(old) for old in yesterdays_players]
     play_morning(players, 2, random.Random(0), is_careful=True)
     assert "ONE UNBROKEN LINE" in players[0].heard
 
@@ -196,6 +200,21 @@ def changing_hands(_):
     assert tins.count(f"from {NAMES[7]}:") == 10
 
 
+def longest_absence(_):
+    """One player stays away while all the notes that can ride for them are delivered."""
+    players = gather()
+    for morning in range(10):
+        strand(players, morning)
+
+    away = players.pop()
+    away.socket.sendall(b"quit\n")
+    away.lines.read()
+    play_morning(players, 10, random.Random(0), is_careful=True)
+    back = come_back(away)
+    assert f"While you were away, 10 notes came for you.\n{back.ask('notes')}{NAMES[7]} is back." in back.welcome
+    assert not any("While you were away" in come_back(player).welcome for player in players + [away])
+
+
 def serve(play, inputs, stop):
     server = subprocess.Popen([os.environ["PROGRAM"], "--listen", f"127.0.0.1:{PORT}"], stdout=subprocess.PIPE)
     try:
@@ -209,6 +228,6 @@ def serve(play, inputs, stop):
 
 
 doorsteps, _ = serve(first_morning, range(DOORSTEPS), subprocess.Popen.kill)
-for play, inputs in (second_morning, doorsteps), (longest_backlog, [0]), (changing_hands, [0]):
+for play, inputs in (second_morning, doorsteps), (longest_backlog, [0]), (changing_hands, [0]), (longest_absence, [0]):
     _, exit_code = serve(play, inputs, subprocess.Popen.terminate)
     assert exit_code == 0
