@@ -20,7 +20,7 @@ spec fn moves_notes_along(
   was: Doorstep,
   doorstep: Doorstep,
 ) -> Bool {
-  filed = if doorstep.phase is :guessing(_) { [] } else { was.delivered() }
+  filed = named(was, doorstep)
   keeps_names(was, doorstep)
     and keeps_unread(before, after, code, doorstep)
     and tins_gain(before, after, code, doorstep, filed)
@@ -48,8 +48,8 @@ spec fn frees_seat(
     and tins_gain(before, after, code, doorstep, [])
 }
 
-// Only a free seat gets a new name. Its tin is emptied, and each note for it goes back to the seat
-// that wrote it, unless that has been freed since. The others ride on.
+// Only a free seat gets a new name. Its tin and its missed notes are emptied, and each note for it
+// goes back to the seat that wrote it, unless that has been freed since. The others ride on.
 spec fn replaces_player(
   before: State,
   after: State,
@@ -65,6 +65,7 @@ spec fn replaces_player(
     and was.free_seats.has(seat)
     and doorstep.post.riding() == was.post.riding().filter(note => note.friend != seat)
     and after.tin(code, seat) == []
+    and after.missed_by(code, seat) == []
     and unread_gain(before, after, code, player.name, recalled)
     and every other: Seat {
       other == seat
@@ -179,6 +180,50 @@ spec fn signature(doorstep: Doorstep, note: Note) -> Name? {
   }
 }
 
+spec fn State.missed_by(self, code: Str, seat: Seat) -> [Keepsake] {
+  @missed.row((code, seat)) else []
+}
+
+pub spec fn State.waiting_for(self, visitor: Visitor) -> [Keepsake] {
+  @missed_by(visitor.code, visitor.seat)
+}
+
+// **A missed note is set aside once,** as its sender is named, and only for its friend, if they
+// missed its dawn. All else that can happen to a seat's missed notes is that they're emptied.
+spec fn keeps_missed(before: State, after: State, code: Str) -> Bool {
+  was = before.houses.row(code) else return true
+  doorstep = after.houses.row(code)?.doorstep else return true
+  every seat: Seat {
+    after.missed_by(code, seat) == []
+      or misses(before, after, code, doorstep, named(was.doorstep, doorstep), was.missed_dawn, seat)
+  }
+}
+
+// The notes whose senders were named between the two.
+spec fn named(was: Doorstep, doorstep: Doorstep) -> [Note] {
+  if doorstep.phase is :guessing(_) { [] } else { was.delivered() }
+}
+
+// If the seat missed their dawn, its missed notes have gained just those of these that are for it,
+// and kept the latest hundred.
+spec fn misses(
+  before: State,
+  after: State,
+  code: Str,
+  doorstep: Doorstep,
+  notes: [Note],
+  missed_dawn: [Seat],
+  seat: Seat,
+) -> Bool {
+  earlier = before.missed_by(code, seat)
+  after.missed_by(code, seat)
+    == if missed_dawn.has(seat) {
+      topped_up(earlier, keepsakes_for(seat, doorstep, notes))
+    } else {
+      earlier
+    }
+}
+
 spec fn tins_are_same(before: State, after: State, code: Str) -> Bool {
   every seat: Seat {
     after.tin(code, seat) == before.tin(code, seat)
@@ -187,7 +232,9 @@ spec fn tins_are_same(before: State, after: State, code: Str) -> Bool {
 }
 
 spec fn is_untouched(before: State, after: State, code: Str) -> Bool {
-  identical(after.houses.row(code), before.houses.row(code)) and tins_are_same(before, after, code)
+  identical(after.houses.row(code), before.houses.row(code))
+    and tins_are_same(before, after, code)
+    and every seat: Seat { after.missed_by(code, seat) == before.missed_by(code, seat) }
 }
 
 spec fn locks_free_seats(was: House, house: House) -> Bool {

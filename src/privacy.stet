@@ -1,10 +1,11 @@
 // Proves that what a player is sent doesn't depend on the others' secrets. Nothing calls this code.
-// Each proof takes two doorsteps that are alike to one viewer. They may differ in all of the
+// Most proofs take two doorsteps that are alike to one viewer. They may differ in all of the
 // others' sealed notes, secret friends and guesses, and in which of the others wrote each delivered
 // note.
 import ./announcer
 import ./doorstep { Command, Doorstep, Event }
 import ./seat { Seat }
+import ./state { State, Visitor }
 import ./view
 import ./words { Name }
 
@@ -61,4 +62,13 @@ pub proof fn replies_keep_secrets(a: Doorstep, b: Doorstep, viewer: Seat, comman
   }
 
   view.views_are_alike(a, b, viewer)
+}
+
+// What a returning player is handed depends on nothing but their own missed notes, and
+// `keeps_missed` says that those have had their senders named. The states may differ in all else.
+pub fn missed_notes_keep_secrets(edit a: State, edit b: State, visitor: Visitor) -> Bool {
+  proved require a.waiting_for(visitor) == b.waiting_for(visitor)
+  claim if succeeds { result }
+
+  a.hand_over_missed(visitor) == b.hand_over_missed(visitor)
 }

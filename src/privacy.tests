@@ -54,7 +54,7 @@ fn World.join(edit self, name: Name, key: Str) -> Reply {
 
 // The missed notes that a return would show, the news, and the answers to `look` and `notes`.
 fn World.read_all(edit self, viewer: Seat) -> Text {
-  missed = @state.hand_over_missed(@visitors[viewer])
+  missed = view.missed(@state.hand_over_missed(@visitors[viewer]))
   news = @state.catch_up(edit @visitors[viewer])
   "{missed}{news}\n{@state.look(@visitors[viewer])}\n{@state.notes(@visitors[viewer])}"
 }

@@ -70,6 +70,7 @@ pub State is saved_state.Stored {
     if not tx.skips_proof {
       proved require every code: Text { keeps_notes(before, after, code, tx.now) }
       proved require every code: Text { keeps_keys(before, after, code) }
+      proved require every code: Text { keeps_missed(before, after, code) }
     }
   }
 }
@@ -141,7 +142,9 @@ pub fn State.open_doorstep(
 pub fn State.join(edit self, code: Str, name: Name, key: Str, now: Moment) -> Visitor {
   claim if succeeds {
     every each: Text {
-      keeps_notes(old self, self, each, now) and keeps_keys(old self, self, each)
+      keeps_notes(old self, self, each, now)
+        and keeps_keys(old self, self, each)
+        and keeps_missed(old self, self, each)
     }
   }
 
@@ -179,6 +182,9 @@ fn State.replace_player(
     and saved.latches == (old house).latches
     and replaces_player(old self, self, code, (old house).doorstep, saved.doorstep, seat)
     and every free in saved.doorstep.free_seats { (old house).doorstep.free_seats.has(free) }
+  claim every other: Seat {
+    other == seat or @missed_by(code, other) == (old self).missed_by(code, other)
+  }
 
   old_name = house.doorstep.name(seat)
   recalled = house.doorstep.replace(seat, name, now)
@@ -261,6 +267,20 @@ fn State.apply(edit self, code: Str, take house: House, seat: Seat, command: Com
     every each: Text { keeps_notes(old self, self, each, now) }
   }
 
+  claim if succeeds {
+    @houses.row(code) is some(saved) and every each: Seat {
+      misses(
+        old self,
+        self,
+        code,
+        saved.doorstep,
+        named((old house).doorstep, saved.doorstep),
+        (old house).missed_dawn,
+        each,
+      )
+    }
+  }
+
   claim if succeeds and command is :write(text) { is_saved(old self, self, code, seat, text) }
   claim if succeeds {
     every other: Text { other == code or is_untouched(old self, self, other) }
@@ -321,14 +341,36 @@ fn State.save(edit self, code: Str, take house: House, events: [Event], now: Mom
     (old house).doorstep,
     doorstep.answers_in(events).map(answer => answer.note),
   )
+  claim every seat: Seat {
+    misses(
+      old self,
+      self,
+      code,
+      (old house).doorstep,
+      doorstep.answers_in(events).map(answer => answer.note),
+      (old house).missed_dawn,
+      seat,
+    )
+  }
 
   for i, event in events {
     invariant identical(house.doorstep, (old house).doorstep) and identical(@houses, old @houses)
     invariant if i == events.size and events.last() is some(:revealed(answers)) {
       tins_gain(old self, self, code, house.doorstep, answers.map(answer => answer.note))
+        and (every seat: Seat {
+          misses(
+            old self,
+            self,
+            code,
+            house.doorstep,
+            answers.map(answer => answer.note),
+            house.missed_dawn,
+            seat,
+          )
+        })
         and every other: Text { other == code or is_untouched(old self, self, other) }
     } else {
-      identical(@tins, old @tins)
+      identical(@tins, old @tins) and identical(@missed, old @missed)
     }
 
     @news.insert((code, house.news_count), announcer.announce(house.doorstep, event))
@@ -380,11 +422,19 @@ fn State.file_keepsakes(
 ) {
   claim identical(@houses, old @houses)
   claim tins_gain(old self, self, code, doorstep, answers.map(answer => answer.note))
+  claim every seat: Seat {
+    misses(old self, self, code, doorstep, answers.map(answer => answer.note), missed_dawn, seat)
+  }
+
   claim every other: Text { other == code or is_untouched(old self, self, other) }
 
   for i, answer in answers {
     invariant identical(@houses, old @houses)
     invariant tins_gain(old self, self, code, doorstep, answers[..i].map(each => each.note))
+    invariant every seat: Seat {
+      misses(old self, self, code, doorstep, answers[..i].map(each => each.note), missed_dawn, seat)
+    }
+
     invariant every other: Text { other == code or is_untouched(old self, self, other) }
 
     note = answer.note
@@ -409,12 +459,25 @@ fn with_latest(take keepsakes: List<Keepsake>, latest: Keepsake) -> List<Keepsak
   copy keepsakes.last_items(max_keepsakes)
 }
 
-// Returns what the visitor is shown of the notes that they missed, which are then no longer missed.
-pub fn State.hand_over_missed(edit self, visitor: Visitor) -> Text {
+// Returns the notes that the visitor missed, which are then no longer missed.
+pub fn State.hand_over_missed(edit self, visitor: Visitor) -> List<Keepsake> {
+  // **A player is handed their own missed notes, once.** Nothing else changes, so no tin does.
+  claim if succeeds {
+    result == (old self).waiting_for(visitor) and @waiting_for(visitor) == []
+  }
+
+  claim identical(self, State { ..old self, missed: @missed })
+  claim every code: Text {
+    every seat: Seat {
+      (code == visitor.code and seat == visitor.seat)
+        or @missed_by(code, seat) == (old self).missed_by(code, seat)
+    }
+  }
+
   _ = @house_of(visitor)
   keepsakes = @missed.get((visitor.code, visitor.seat)) else []
   @missed.remove((visitor.code, visitor.seat))
-  view.missed(keepsakes)
+  keepsakes
 }
 
 // A note whose writer's key no longer fits has nobody to go back to.

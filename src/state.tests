@@ -671,7 +671,9 @@ const mondays = "You make Mondays easier."
 const one_missed = "While you were away, 1 note came for you.\n"
 const missed_mondays = "{one_missed}Morning 2, from Mina:\n    \"{mondays}\"\n"
 
-fn Friends.missed(edit self, name: Str) -> Text { @state.hand_over_missed(@visitor(name)) }
+fn Friends.missed(edit self, name: Str) -> Text {
+  view.missed(@state.hand_over_missed(@visitor(name)))
+}
 
 // The player uses their first key. Returns what they're shown of the notes that they missed.
 fn Friends.come_back(edit self, name: Name) -> Text {

@@ -105,7 +105,7 @@ fn new_key() -> Text { codec.hex(Random.bytes(16)) }
 fn arrive(take_seat: saved_state.Edit<State, Visitor, Refusal>) -> Arrival {
   change((state, tx) => {
     visitor = take_seat(edit state, edit tx)
-    Arrival { visitor, welcome: state.hand_over_missed(visitor) }
+    Arrival { visitor, welcome: view.missed(state.hand_over_missed(visitor)) }
   })
 }
 
