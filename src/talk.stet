@@ -26,7 +26,7 @@ pub fn handle_connection(edit connection: listener.Connection) {
   connection.send("{view.greeting}\n")
   arrival = admit(edit connection) else return
   presence = Presence { visitor: arrival.visitor }
-  connection.send(arrival.welcome)
+  connection.send(take arrival.welcome)  // With missed notes, it's too large to keep for the visit.
 
   // A player may sit and listen for as long as they like. TCP keepalive drops a dead connection.
   connection.idle_timeout = forever
