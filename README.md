@@ -46,6 +46,9 @@ Between mornings, `free NAME` frees your own seat, or an away player's if a seco
 too. A friend who has lost their key can then `join` under their old name. Once all eight seats are
 used, a new name takes a free one, and the notes for its last player go back to their writers.
 
+When you come back, by `return` or by taking your seat back, you alone are shown the notes that were
+delivered while you were away, once. One that's still being guessed at waits for your next return.
+
 ## What's proved
 
 The proofs are about calls that return, so they don't rule out a panic. They start from a command
@@ -101,6 +104,11 @@ tables do.
   its seat is freed. Which seat a newcomer gets is only tested.
 - Freeing a seat leaves it with no key and no returned note, and a seat that isn't free keeps its
   key. That an old key or its connection then opens nothing is only tested.
+- A note is only set aside as missed when its sender is named, for its friend's seat, if that seat
+  was recorded as missing its dawn. The latest 100 are kept. Handing them over gives a player just
+  their own, leaves none to hand over again, and changes no tin. Whoever replaces a player has none.
+  Who is recorded at dawn, that waking clears them and other commands don't, and that a return shows
+  what's handed over, are only tested.
 - The only other way to lose a note is for its doorstep to be swept, which needs a year since its
   last recorded use, or a day if it has counted no morning. That uses and mornings are recorded, and
   that only a full server sweeps, are only tested.
@@ -111,6 +119,7 @@ tables do.
   guesses are, and whichever of the others wrote each delivered note. They may show who has yet to
   write. Notes that were written from the player's own seat under an earlier key count as others'.
 - Whether somebody can join, and in which seat, doesn't depend on those secrets either.
+- What a returning player is handed depends only on the notes that were set aside for their seat.
 - With the same ants in the same order, and the same luck, dawn's picture and rides are made from
   the same facts, whoever wrote the notes, whatever they say, and whichever of the stops that it
   misses a stranded note is for.
@@ -130,10 +139,10 @@ tables do.
 
 - That an ant's step is the one that the picture shows, and that no printed line touches a dot.
   test/mornings.py plays the built server by following the characters, on 24 full doorsteps at once.
-- That over a whole game, a player is sent the same news, `look`, `notes`, replies and refusals
-  whatever the others' secrets are. src/privacy.tests plays random games beside a twin with other
-  senders, words and friends, a morning that's called off, and seats that change hands. One game on
-  a simulated network compares the bytes for two notes.
+- That over a whole game, a player is sent the same news, `look`, `notes`, missed notes, replies and
+  refusals whatever the others' secrets are. src/privacy.tests plays random games beside a twin with
+  other senders, words and friends, a morning that's called off, and seats that change hands. One
+  game on a simulated network compares the bytes for two notes.
 - That where an ant starts doesn't depend on its note's sender or words, or on when it was written,
   that dawn's order isn't the order of writing, and that the draw differs from one doorstep to the
   next.
