@@ -51,80 +51,85 @@ delivered while you were away, once. One that's still being guessed at waits for
 
 ## What's proved
 
-The proofs are about calls that return, so they don't rule out a panic. They start from a command
-that has been parsed, and end before anything is sent.
+The proofs start from a command that has been parsed, and end before anything is sent. They don't
+rule out a panic. They all rest on two things that are only tested: that a key or a connection leads
+to its own seat, and that a typed name is matched to the right player.
+
+A player is "there" unless the game counts them away. So one whose connection has died unnoticed, or
+who hasn't returned since a restart, can still be there.
 
 **Of the lines**
 - An ant always comes back to where it began, on any pattern, and only walks around the kolam's own
-  dots. A pattern is called one line just when a single loop passes every side of every dot.
+  dots. A pattern is called one line exactly when a single loop passes every side of every dot.
 
-**Of every command on a doorstep** (src/promises.stet). That a connection's command is given its own
-seat is only tested.
-- A player who's there is only counted away by their own leaving, by the freeing of their seat, or
-  by a skip while the game waits for them and their two minutes are up. A skip sends away all such
-  others, unless it calls the morning off. Whom the game waits for, and what starts those two
-  minutes, are only tested.
-- A seat is only freed between mornings, by its own player, or in their absence by one who agrees to
-  another's request. A request is only made in their absence, and doesn't outlast their return, its
-  asker's going away or a start. That nothing else makes it lapse, and who counts as not having
-  returned since a restart, are only tested.
+**Of every command by a seated player** (src/promises.stet)
+- A player is only counted away if they leave, their seat is freed, or they're skipped. Unless it
+  calls the morning off, a skip sends away exactly those others who have kept the game waiting for
+  two minutes. Whom the game waits for, and what starts the two minutes, are only tested, and
+  REVIEWS.md has a bug in the latter.
+- A seat is only freed between mornings: by its own player, or in their absence by two others, of
+  whom one asks and one agrees. A request lapses if the player returns, the asker goes away or a
+  morning starts. That nothing else makes it lapse, and who is absent after a restart, are only
+  tested.
 - Only the player whose turn it is can change the pattern, by the one gap that they name, for one
   turn. A player who's there keeps their turn until they use it.
-- A morning only ends without a dawn by a skip, while nobody who has a stop in it is there. Such a
-  skip is accepted once the two minutes are up, and is announced. It leaves the doorstep between
-  mornings, with every note sealed as it was and none owed, and the morning still counted.
+- A morning only ends without a dawn if a skip calls it off, while nobody who has a stop in it is
+  there. That skip is accepted once the two minutes are up, and is announced. Every note stays
+  sealed, nobody owes one any more, and the morning keeps its number.
 - Dawn comes as soon as there's one line or no turn is left, and never before. One line brings the
   tour, which calls at every stop and leaves no note sealed. Nothing else brings it.
 - Every sealed note has an ant and a stop on each morning. Dawn opens exactly the notes whose ant,
   by following the line, walks beside the friend's stop, and nothing else opens one.
-- No note is lost, repeated or made up. Each keeps its words, its sender and its friend, except that
-  freeing a seat leaves its player's name on their sealed notes in place of the seat.
+- No note is lost, repeated or made up. Each keeps its words, its sender and its friend. If its
+  writer's seat is freed, it keeps their name, but no longer belongs to that seat.
 - The senders are named once everyone who's there has finished guessing, and not before. They're the
   real senders, and only those of the delivered notes.
-- At the start, everyone who's there and hasn't the morning off is given a friend who's there. It's
-  never themself, and no two have the same one. Unless somebody has the morning off, everyone who's
-  there is somebody's friend.
-- A command is refused only for the reasons listed in `Doorstep.refusal`, and is otherwise accepted.
-  That list uses the game's own tests of who's awaited, whether a morning can start, whose name is
-  whose and who has turmeric, which are only tested.
+- At the start, everyone who's there is given a friend who's there, unless they have the morning off
+  because too many notes are riding. It's never themself, and no two have the same one. If nobody
+  has the morning off, everyone who's there is somebody's friend.
+- The game refuses a command exactly when `Doorstep.refusal` lists a reason. Three things that the
+  list asks are only tested: whom the game waits for, whether a morning can start, and who can
+  still `trace`.
 
 **Of single functions.** That the commands call them with the right values is only tested.
-- A guess is accepted whether it's right or wrong, and is kept in place of that player's earlier
-  one. A player is credited for a note just if their last guess gave its writer's name.
+- A guess is accepted whether it's right or wrong, unless it's at your own note or names the note's
+  friend. It replaces your earlier one. You're credited exactly when your last guess gave the
+  writer's name.
 - The turn passes to the next player around who's there and has a stop.
 
-**Of every change that the server saves** (src/keeping.stet). This takes the store's word for what its
-tables do.
+**Of what the server saves** (src/keeping.stet). These take it on trust that the store's tables work.
+A player's tin is what `notes` shows them.
 - A note that's accepted is saved. It stays on its doorstep until the guessing ends, and then goes
   into its friend's tin with its sender's name. Tins keep their latest 100 of those, and a player is
   handed only their own.
-- Only a free seat gets a new name, and only between mornings. Its tin is then emptied, and every
-  sealed note for it goes to the tin of the seat that wrote it, or is destroyed if that seat has been
-  freed since. The other notes ride on. Nothing else goes into a tin, and a returned note stays until
-  its seat is freed. Which seat a newcomer gets is only tested.
-- Freeing a seat leaves it with no key and no returned note, and a seat that isn't free keeps its
-  key. That an old key or its connection then opens nothing is only tested.
-- A note is only set aside as missed when its sender is named, for its friend's seat, if that seat
-  was recorded as missing its dawn. The latest 100 are kept. Handing them over gives a player just
-  their own, leaves none to hand over again, and changes no tin. Whoever replaces a player has none.
-  Who is recorded at dawn, that waking clears them and other commands don't, and that a return shows
-  what's handed over, are only tested.
+- A player can only be replaced while their seat is free, and between mornings. Their tin and their
+  missed notes are then emptied. Each sealed note for them goes back to its writer's tin, or is
+  destroyed if the writer's seat has been freed since. The other notes ride on, and nothing else
+  goes into a tin. Which seat a newcomer gets is only tested. So is that a free seat keeps its tin
+  and the notes riding for it until then, or when it's taken back under its old name.
+- A seat keeps its key, and the notes that came back to it, until it's freed. It then has neither.
+  That the old key and its connection open nothing is only tested.
+- A note only becomes a missed note as its sender is named, and only for its friend, if they were
+  recorded as missing its dawn. A player is handed just their own missed notes, at most 100 and
+  never twice, and that changes no tin. That you do get the notes that you missed is only tested:
+  who is recorded at dawn, that the notes are kept until you return or wake, and that a return
+  shows them.
 - The only other way to lose a note is for its doorstep to be swept, which needs a year since its
   last recorded use, or a day if it has counted no morning. That uses and mornings are recorded, and
   that only a full server sweeps, are only tested.
 
-**Of secrets** (src/privacy.stet, and `traffic_keeps_secrets` in src/post.stet)
-- What `look` shows a player, the reply to their command, any refusal by the game's rules, and the
-  wording of a given event are all the same whatever the others' sealed notes, secret friends and
-  guesses are, and whichever of the others wrote each delivered note. They may show who has yet to
-  write. Notes that were written from the player's own seat under an earlier key count as others'.
-- Whether somebody can join, and in which seat, doesn't depend on those secrets either.
-- What a returning player is handed depends only on the notes that were set aside for their seat.
-- With the same ants in the same order, and the same luck, dawn's picture and rides are made from
-  the same facts, whoever wrote the notes, whatever they say, and whichever of the stops that it
-  misses a stranded note is for.
-- That the same events are announced whatever the secrets are is only tested. Nothing is claimed of
-  timing, or of what players can work out from the rules (NOTES.md).
+**Of secrets** (src/privacy.stet, and `traffic_keeps_secrets` in src/post.stet). The others' secrets
+are their sealed notes, secret friends and guesses, and who wrote each note that's being guessed at.
+Notes that were written from your seat under an earlier key count as theirs. Who has yet to write is
+no secret.
+- At any point in a game, `look`, the reply to your command, a refusal by the game's rules and the
+  wording of an announcement are the same whatever the others' secrets are.
+- So is whether you can join, and in which seat.
+- All that dawn's picture and journeys take from the notes is where each ant waited, and whom it
+  delivered to, if anyone. That an ant's spot doesn't give its writer away is only tested.
+- That the secrets don't steer the game itself, such as who goes first or what gets announced, is
+  only tested. Nothing is claimed of timing, or of what players can work out from the rules
+  (NOTES.md).
 
 ## What's checked as it runs
 
