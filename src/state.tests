@@ -528,6 +528,49 @@ test "a newcomer replaces a player whose seat is free, and her post goes back to
   }
 }
 
+fn every_seat_is_used(free: Str) -> Text {
+  """
+    Every seat is used. Free now: {free}.
+    If one is yours, join under that name, spelt just so.
+    To replace one, and empty their tin, type: join CODE NAME replacing OLDNAME
+    """
+}
+
+fn Friends.refusal_to_join(edit self, name: Name) -> Text {
+  @join(name) catch Refusal(reason) { return reason.message() }
+  "{name} got in."
+}
+
+test "a slip in a name replaces nobody, and is answered with the free seats" {
+  var friends = Friends(8)
+  friends.play_morning()
+  freed: List<Name> = ["Tom", "Zoe"]
+  tins = freed.map(name => friends.notes(name))
+  for name in freed { friends.free(name) }
+  _ = friends.hear("Mina")
+  expect friends.refusal_to_join("Zoë") == every_seat_is_used("Tom and Zoe")
+  expect friends.hear("Mina") == ""
+
+  friends.join("zoe")
+  friends.join("Tom")
+  expect friends.hear("Mina") == "Zoe is back.\nTom is back.\n"
+  expect [friends.notes("Tom"), friends.notes("zoe")] == tins[..]
+  expect tins.all(tin => tin.starts_with("Morning 1, from"))
+}
+
+test "İpek doesn't replace herself by joining as ipek" {
+  var friends = Friends(7)
+  friends.join("İpek")
+  friends.act("İpek", :name_place("Ferry Steps"))
+  friends.play_morning()
+  tin = friends.notes("İpek")
+  friends.free("İpek")
+  expect friends.refusal_to_join("ipek") == every_seat_is_used("İpek")
+  friends.join("İpek")
+  expect friends.hear("Mina").ends_with("İpek is back.\n")
+  expect friends.notes("İpek") == tin and tin.starts_with("Morning 1, from")
+}
+
 test "a returned note is destroyed with its writer's key, before or after it comes back" {
   var friends = without_zoe()
   tin = friends.notes("Mina")
