@@ -74,6 +74,13 @@ spec fn replaces_player(
     }
 }
 
+// **A join costs nobody anything.** Every seat, free or not, keeps its name, its tin and its post.
+spec fn replaces_nobody(before: State, after: State, code: Str) -> Bool {
+  was = before.houses.row(code)?.doorstep else return false
+  doorstep = after.houses.row(code)?.doorstep else return false
+  moves_notes_along(before, after, code, was, doorstep)
+}
+
 spec fn keeps_names(was: Doorstep, doorstep: Doorstep) -> Bool {
   every seat, player in was.players { doorstep.players.get(seat)?.name == player.name }
 }

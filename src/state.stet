@@ -148,6 +148,8 @@ pub fn State.join(edit self, code: Str, name: Name, key: Str, now: Moment) -> Vi
     }
   }
 
+  claim if succeeds { replaces_nobody(old self, self, code) }
+
   var house = @houses.get(code) else fail Refusal.no_such_doorstep
   key_hash = sha256.sha256(key)
   match house.doorstep.vacancy_for(name) {
