@@ -28,6 +28,7 @@
     sender, or tells anybody about another's sealed notes.
 14. No note that I missed is shown to me as missed twice, or to anybody else at all.
 15. Being shown a missed note changes nothing in anybody's tin.
+16. Nobody is replaced unless the newcomer named them.
 
 ## Other rules that a player would notice
 - A gap has two states. Its pair of curves always keeps each line with its own dot.
@@ -90,8 +91,10 @@
   an away player's, and is labelled "Zoe (seat free)".
 - Joining under a free seat's name takes it back at any time, with a new key, and with its place, its
   tin and the notes riding for it. The name keeps its old spelling. Anyone with the code can do that.
-- Any other name gets an unused seat. Failing that, between mornings only, it replaces whoever was
-  freed longest ago, and starts at their stop number with no place and an empty tin.
+- Any other name gets an unused seat. Failing that, between mornings only, it's refused with a list
+  of the free seats in the order that they were freed, unless `replacing OLDNAME` names one of them.
+  It then starts at their stop number with no place and an empty tin. Wherever a plain `join` would
+  get another answer, those two words are ignored.
 - Each sealed note for a player who's replaced goes into its writer's tin, or is destroyed unread if
   the key that wrote it no longer fits. `notes` lists these last. They don't count toward its 100, so
   they push no note out and are never pushed out. Freeing a seat destroys those in its tin.
@@ -101,8 +104,8 @@
 - After a restart, everything is as it was, even a request to free a seat. A player who hasn't
   returned can be skipped.
 - A name is one word of up to 20 characters, a place has up to 40, and a note or a remark up to 300.
-  Names that differ only in case or in invisible characters are the same name. A name may use any
-  alphabet, so two can look alike.
+  Names that differ only in case or in invisible characters are the same name, apart from the Turkish
+  i (README.md). A name may use any alphabet, so two can look alike.
 - Each line of a remark after its first begins with two spaces, a bar and a space. Any other line
   that would, because of a bar in a name or a place, is indented by one more space.
 - No line of a remark or a note is wider than 78 columns, counting a joined emoji as two. Only a

@@ -44,7 +44,11 @@ If everyone in a morning has gone, a latecomer's `skip` calls it off, and its no
 
 Between mornings, `free NAME` frees your own seat, or an away player's if a second player types it
 too. A friend who has lost their key can then `join` under their old name. Once all eight seats are
-used, a new name takes a free one, and the notes for its last player go back to their writers.
+used, a newcomer has to name a free one, as in `join CODE Asha replacing Zoe`. That empties Zoe's
+tin, and the notes riding for her go back to their writers. A plain `join` never replaces anybody.
+
+Names match in any case, except that the Turkish dotted and dotless i don't match across case. So
+İpek isn't "ipek", and Işık isn't "ışık".
 
 When you come back, by `return` or by taking your seat back, you alone are shown the notes that were
 delivered while you were away, once. One that's still being guessed at waits for your next return.
@@ -105,8 +109,9 @@ A player's tin is what `notes` shows them.
 - A player can only be replaced while their seat is free, and between mornings. Their tin and their
   missed notes are then emptied. Each sealed note for them goes back to its writer's tin, or is
   destroyed if the writer's seat has been freed since. The other notes ride on, and nothing else
-  goes into a tin. Which seat a newcomer gets is only tested. So is that a free seat keeps its tin
-  and the notes riding for it until then, or when it's taken back under its old name.
+  goes into a tin.
+- A join replaces nobody but the player whom it names. Every other seat, even one that it takes back,
+  keeps its name, its tin and the notes riding for it. Which seat a newcomer gets is only tested.
 - A seat keeps its key, and the notes that came back to it, until it's freed. It then has neither.
   That the old key and its connection open nothing is only tested.
 - A note only becomes a missed note as its sender is named, and only for its friend, if they were

@@ -124,16 +124,21 @@ fn Doorstep.suspect_named(self, name: Str) -> Sender? {
 // Where somebody who joins will sit.
 pub type Vacancy = unused | own(Seat) | replacing(Seat)
 
-pub fn Doorstep.vacancy_for(self, name: Name) -> Vacancy {
+// Replacing a player can't be undone, and an unknown name may be a slip, so it has to be asked for.
+pub fn Doorstep.vacancy_for(self, name: Name, replacing: Str?) -> Vacancy {
   if @seat_named(name) is some(seat) {
     if not @free_seats.has(seat) { fail Refusal.name_taken }
     return :own(seat)
   }
 
   if @players.size < max_players { return :unused }
-  seat = @free_seats.first() else fail Refusal.doorstep_full
+  if @free_seats.is_empty() { fail Refusal.doorstep_full }
   if @phase is not :gathering { fail Refusal.morning_under_way }
-  :replacing(seat)
+  if replacing is some(old_name) and @seat_named(old_name) is some(seat) and @free_seats.has(seat) {
+    return :replacing(seat)
+  }
+
+  fail Refusal.every_seat_used(@free_seats.map(seat => @name(seat)))
 }
 
 // Gives a newcomer an unused seat.

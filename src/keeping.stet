@@ -74,11 +74,15 @@ spec fn replaces_player(
     }
 }
 
-// **A join costs nobody anything.** Every seat, free or not, keeps its name, its tin and its post.
-spec fn replaces_nobody(before: State, after: State, code: Str) -> Bool {
+// **Nobody is replaced unless the newcomer named them.** Every other seat, free or not, keeps its
+// name, its tin and its post.
+spec fn replaces_only(before: State, after: State, code: Str, old_name: Str?) -> Bool {
   was = before.houses.row(code)?.doorstep else return false
   doorstep = after.houses.row(code)?.doorstep else return false
   moves_notes_along(before, after, code, was, doorstep)
+    or (old_name is some(name)
+      and was.seat_named(name) is some(seat)
+      and replaces_player(before, after, code, was, doorstep, seat))
 }
 
 spec fn keeps_names(was: Doorstep, doorstep: Doorstep) -> Bool {

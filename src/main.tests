@@ -582,10 +582,31 @@ test "when two newcomers race a player for her free seat, just one of them gets 
     names: List<Text> = ["Asha", "Cleo", "Zoe"]
     replies = simulate(
       only: [],
-      () => tasks.map(names, name => send_and_linger(name, "join {code} {name}")),
+      () => tasks.map(names, name => send_and_linger(name, "join {code} {name} replacing Zoe")),
     )
     expect replies.count(reply => reply.contains("Friends can join you")) == 1
     expect replies.count(reply => reply.contains("already has 8 players")) == 2
+  })
+}
+
+test "a newcomer to a full doorstep is given no key until they name a free seat" {
+  with_server(() => {
+    code = open_doorstep("Mina")
+    for i in 0..6 { _ = send("p{i}", "join {code} P{i}") }
+    _ = send("first", "join {code} Zoe\nfree Zoe")
+    for name in ["Mina", "Asha"] { _ = receive(name) }
+    expect send(
+      "Asha",
+      "join {code} Asha{each("", " replacing Mina", " replacing {"z".repeat(21)}")}",
+    ) == """
+      Every seat is used. Free now: Zoe.
+      If one is yours, join under that name, spelt just so.
+      To replace one, and empty their tin, type: join CODE NAME replacing OLDNAME
+
+      """
+    expect receive("Mina") == ""
+    expect send("Asha", "join {code} Asha replacing zoe").starts_with(keep_this_line)
+    expect receive("Mina").starts_with("Asha sits down in Zoe's old seat.")
   })
 }
 

@@ -45,13 +45,21 @@ pub proof fn refusals_keep_secrets(
 }
 
 // Whoever joins is refused, or given their seat, whatever anybody's secrets are.
-pub proof fn joining_keeps_secrets(a: Doorstep, b: Doorstep, viewer: Seat, name: Name) {
+pub proof fn joining_keeps_secrets(
+  a: Doorstep,
+  b: Doorstep,
+  viewer: Seat,
+  name: Name,
+  replacing: Str?,
+) {
   require a.is_alike(b, viewer)
-  claim if a.vacancy_for(name) returns vacancy {
-    b.vacancy_for(name) returns other and other == vacancy
+  claim if a.vacancy_for(name, replacing) returns vacancy {
+    b.vacancy_for(name, replacing) returns other and other == vacancy
   }
 
-  claim if a.vacancy_for(name) fails reason { b.vacancy_for(name) fails other and other == reason }
+  claim if a.vacancy_for(name, replacing) fails reason {
+    b.vacancy_for(name, replacing) fails other and other == reason
+  }
 }
 
 pub proof fn replies_keep_secrets(a: Doorstep, b: Doorstep, viewer: Seat, command: Command) {

@@ -42,8 +42,9 @@ fn World.after(self, move: Move) -> (World, Reply) {
 }
 
 // Whoever joins becomes that seat's visitor.
-fn World.join(edit self, name: Name, key: Str) -> Reply {
-  visitor = @state.join(@visitors[0].code, name, key, Moment.epoch()) catch Refusal(reason) {
+fn World.join(edit self, name: Name, key: Str, replacing: Str?) -> Reply {
+  code = @visitors[0].code
+  visitor = @state.join(code, name, key, Moment.epoch(), replacing) catch Refusal(reason) {
     return :refused(reason)
   }
 
@@ -258,8 +259,9 @@ test "freeing and taking seats tells nobody anything about another's notes" (see
     owner = real.doorstep().name(seat)
     if rng.chance(0.4) {
       name = if rng.chance(0.5) { owner } else { Name("Guest{serial}") }
-      reply = real.join(name, "key {serial}")
-      expect twin.join(name, "key {serial}") == reply
+      replacing: Text? = if rng.chance(0.8) { owner } else { none }
+      reply = real.join(name, "key {serial}", replacing)
+      expect twin.join(name, "key {serial}", replacing) == reply
       if reply is :accepted(_) {
         viewers.push(real.doorstep().seat_named(name) else panic("they have joined"))
       }
@@ -289,7 +291,7 @@ test "a game tells whoever has taken a seat nothing of the notes that were writt
   set_time_limit(120s)
   var rng = random.new(seed), real = after_a_stranding()
   _ = real.state.act(real.visitors[3], :free("Zoe"), Moment.epoch())
-  expect real.join(if rng.chance(0.5) { "Zoe" } else { "Asha" }, "new key") == :accepted("")
+  expect real.join(if rng.chance(0.5) { "Zoe" } else { "Asha" }, "new key", "Zoe") == :accepted("")
   expect not secrets_of(real.doorstep()).post.sealed.any(note => note.is_by(3))
 
   var twin = copy real

@@ -8,7 +8,7 @@ import ./words { Message, Name, Place }
 // What somebody who has no seat yet can ask for.
 pub type Knock =
   | open(name: Name)
-  | join(code: Text, name: Name)
+  | join(code: Text, name: Name, replacing: Text?)
   | come_back(code: Text, key: Text)
   | help
   | quit
@@ -27,7 +27,9 @@ pub fn parse_knock(line: Str) -> Knock {
   match (verb, unicode.words(rest)[..]) {
     ("new", [name]) => :open(parse_name(name))
     ("new", _) => fail Refusal.usage("new Mina")
-    ("join", [code, name]) => :join(code.lower_ascii(), parse_name(name))
+    ("join", [code, name]) => :join(code.lower_ascii(), parse_name(name), none)
+    ("join", [code, name, word, old_name]) if word.lower_ascii() == "replacing" =>
+      :join(code.lower_ascii(), parse_name(name), old_name)
     ("join", _) => fail Refusal.usage("join CODE Mina")
     ("return", [code, key]) => :come_back(code.lower_ascii(), key)
     ("return", _) => fail Refusal.usage("return CODE KEY")
@@ -72,7 +74,10 @@ fn parse_name(word: Str) -> Name { Name.of(word) else fail Refusal.bad_name }
 fn parse_message(text: Str) -> Message { Message.of(text) else fail Refusal.bad_message }
 
 expect parse_knock("  NEW  Mina ") == :open("Mina")
-expect parse_knock("join ABC Ravi") == :join("abc", "Ravi")
+expect parse_knock("join ABC Ravi") == :join("abc", "Ravi", none)
+expect parse_knock("join abc Asha REPLACING zoe") == :join("abc", "Asha", "zoe")
+expect parse_knock("join abc Asha replacing") fails :usage(_)
+expect parse_knock("join abc Asha for Zoe") fails :usage(_)
 expect parse_knock("new") fails :usage(_)
 expect parse_knock("old Mina") fails :unknown_command
 expect parse_request("Say Good  morning ") == :command(:say("Good  morning"))

@@ -139,7 +139,14 @@ pub fn State.open_doorstep(
   @join(code, name, key, now)
 }
 
-pub fn State.join(edit self, code: Str, name: Name, key: Str, now: Moment) -> Visitor {
+pub fn State.join(
+  edit self,
+  code: Str,
+  name: Name,
+  key: Str,
+  now: Moment,
+  replacing: Str? = none,
+) -> Visitor {
   claim if succeeds {
     every each: Text {
       keeps_notes(old self, self, each, now)
@@ -148,11 +155,11 @@ pub fn State.join(edit self, code: Str, name: Name, key: Str, now: Moment) -> Vi
     }
   }
 
-  claim if succeeds { replaces_nobody(old self, self, code) }
+  claim if succeeds { replaces_only(old self, self, code, replacing) }
 
   var house = @houses.get(code) else fail Refusal.no_such_doorstep
   key_hash = sha256.sha256(key)
-  match house.doorstep.vacancy_for(name) {
+  match house.doorstep.vacancy_for(name, replacing) {
     :unused => {
       seat = house.doorstep.join(name, now)
       house.latches.push(Latch { key_hash })
@@ -268,6 +275,8 @@ fn State.apply(edit self, code: Str, take house: House, seat: Seat, command: Com
   claim if succeeds {
     every each: Text { keeps_notes(old self, self, each, now) }
   }
+
+  claim if succeeds and command is not :free(_) { replaces_only(old self, self, code, none) }
 
   claim if succeeds {
     @houses.row(code) is some(saved) and every each: Seat {

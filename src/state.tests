@@ -342,8 +342,8 @@ fn Friends.visitor(self, name: Str) -> Visitor { @visitors.get(name) else panic(
 
 fn Friends.doorstep(self) -> Doorstep { @state.houses.get(@code)?.doorstep else panic("swept") }
 
-fn Friends.join(edit self, name: Name, key: Str = "a new key") {
-  @visitors[name] = @state.join(@code, name, key, now)
+fn Friends.join(edit self, name: Name, key: Str = "a new key", replacing: Str? = none) {
+  @visitors[name] = @state.join(@code, name, key, now, replacing)
 }
 
 fn Friends.act(edit self, name: Str, command: Command) {
@@ -505,7 +505,7 @@ fn without_zoe(has_notes: Bool = true) -> Friends {
 test "a newcomer replaces a player whose seat is free, and her post goes back to its writers" {
   var friends = without_zoe()
   tin = friends.notes("Mina")
-  friends.join("Asha")
+  friends.join("Asha", replacing: "Zoe")
   expect friends.hear("Tom")
     == "Asha sits down in Zoe's old seat. Any notes for Zoe go back to their writers.\n"
   expect friends.notes("Asha").starts_with("Your tin is empty")
@@ -536,8 +536,8 @@ fn every_seat_is_used(free: Str) -> Text {
     """
 }
 
-fn Friends.refusal_to_join(edit self, name: Name) -> Text {
-  @join(name) catch Refusal(reason) { return reason.message() }
+fn Friends.refusal_to_join(edit self, name: Name, replacing: Str? = none) -> Text {
+  @join(name, replacing: replacing) catch Refusal(reason) { return reason.message() }
   "{name} got in."
 }
 
@@ -549,6 +549,10 @@ test "a slip in a name replaces nobody, and is answered with the free seats" {
   for name in freed { friends.free(name) }
   _ = friends.hear("Mina")
   expect friends.refusal_to_join("Zoë") == every_seat_is_used("Tom and Zoe")
+  for old_name in ["Mina", "Nobody"] {
+    expect friends.refusal_to_join("Asha", old_name) == every_seat_is_used("Tom and Zoe")
+  }
+
   expect friends.hear("Mina") == ""
 
   friends.join("zoe")
@@ -565,20 +569,44 @@ test "İpek doesn't replace herself by joining as ipek" {
   friends.play_morning()
   tin = friends.notes("İpek")
   friends.free("İpek")
+  _ = friends.hear("Mina")
   expect friends.refusal_to_join("ipek") == every_seat_is_used("İpek")
   friends.join("İpek")
-  expect friends.hear("Mina").ends_with("İpek is back.\n")
+  expect friends.hear("Mina") == "İpek is back.\n"
   expect friends.notes("İpek") == tin and tin.starts_with("Morning 1, from")
+}
+
+test "a newcomer replaces just the player whom they name" {
+  var friends = Friends(8)
+  friends.play_morning()
+  tin = friends.notes("Tom")
+  for name in [Name("Tom"), Name("Zoe")] { friends.free(name) }
+  _ = friends.hear("Mina")
+  friends.join("Asha", replacing: "zoe")
+  expect friends.hear("Mina")
+    == "Asha sits down in Zoe's old seat. Any notes for Zoe go back to their writers.\n"
+  expect friends.look("Mina").contains("Tom (seat free)")
+  friends.join("Tom", replacing: "Tom")
+  expect friends.hear("Mina") == "Tom is back.\n" and friends.notes("Tom") == tin
+}
+
+test "whom a join would replace is ignored unless it needs somebody's seat" {
+  var friends = Friends(8)
+  expect friends.join("Asha", replacing: "Zoe") fails :doorstep_full
+  for name in [Name("Tom"), Name("Zoe")] { friends.free(name) }
+  expect friends.join("Mina", replacing: "Zoe") fails :name_taken
+  friends.join("Tom", replacing: "Zoe")
+  expect friends.visitor("Tom").seat == 2 and friends.doorstep().free_seats == [3]
 }
 
 test "a returned note is destroyed with its writer's key, before or after it comes back" {
   var friends = without_zoe()
   tin = friends.notes("Mina")
   is_returned_first = each(true, false)
-  if is_returned_first { friends.join("Asha") }
+  if is_returned_first { friends.join("Asha", replacing: "Zoe") }
   friends.act("Mina", :free("Mina"))
   friends.join("Mina")
-  if not is_returned_first { friends.join("Asha") }
+  if not is_returned_first { friends.join("Asha", replacing: "Zoe") }
   expect friends.notes("Mina") == tin and friends.state.returned.size() == 0
   expect doorstep.secrets_of(friends.doorstep()).post.sealed.map(note => note.text) == ["For Tom."]
 }
@@ -586,7 +614,7 @@ test "a returned note is destroyed with its writer's key, before or after it com
 test "a returned note pushes nothing out of a full tin, and isn't pushed out" {
   var friends = without_zoe()
   for i in 0..100 { friends.strand("Tom", "Mina", "Before {i}.") }
-  friends.join("Asha")
+  friends.join("Asha", replacing: "Zoe")
   friends.act("Asha", :leave)
   friends.play_morning()
   notes = friends.notes("Mina")
@@ -594,32 +622,35 @@ test "a returned note pushes nothing out of a full tin, and isn't pushed out" {
 
   friends.strand("Mina", "Tom", "For Tom.")
   friends.free("Tom")
-  friends.join("Cleo")
+  friends.join("Cleo", replacing: "Tom")
   expect friends.notes("Mina") == "{notes}\nReturned unread, for Tom:\n    \"For Tom.\""
 }
 
-test "free seats are given out between mornings, in the order that they were freed" {
+test "free seats are given out between mornings, and listed in the order that they were freed" {
   var friends = Friends(8)
   for name in [Name("Tom"), Name("Zoe")] { friends.act(name, :free(name)) }
   friends.join("Tom")
   friends.act("Tom", :free("Tom"))
   friends.start_and_write()
-  expect friends.join("Asha") fails :morning_under_way
+  replacing = each<Str?>(none, "Zoe")
+  expect friends.join("Asha", replacing: replacing) fails :morning_under_way
   friends.make_one_line()
-  expect friends.join("Asha") fails :morning_under_way
+  expect friends.join("Asha", replacing: replacing) fails :morning_under_way
   friends.finish_guessing()
-  friends.join("Asha")
-  friends.join("Cleo")
+  expect friends.refusal_to_join("Asha") == every_seat_is_used("Zoe and Tom")
+  friends.join("Asha", replacing: "Zoe")
+  friends.join("Cleo", replacing: "Tom")
   expect friends.join("Dev") fails :doorstep_full
   expect friends.doorstep().names()[..5] == ["Mina", "Ravi", "Cleo", "Asha", "Anu"]
 }
 
 test "a newcomer gets an unused seat before a free one" {
-  var friends = Friends(4)
+  count = each(4, 7)
+  var friends = Friends(count)
   friends.act("Zoe", :free("Zoe"))
   if each(false, true) { friends.start_and_write() }
-  friends.join("Asha")
-  expect friends.visitor("Asha").seat == 4 and friends.doorstep().free_seats == [3]
+  friends.join("Asha", replacing: each<Str?>(none, "Zoe", "Nobody"))
+  expect friends.visitor("Asha").seat == count and friends.doorstep().free_seats == [3]
 }
 
 test "everyone is sent the same about a replacement, whether or not any note was riding" {
@@ -627,8 +658,8 @@ test "everyone is sent the same about a replacement, whether or not any note was
   var secrets = doorstep.secrets_of(with_none.doorstep())
   secrets.post.sealed = []
   plant(edit with_none.state, with_none.visitor("Mina"), secrets)
-  with_notes.join("Asha")
-  with_none.join("Asha")
+  with_notes.join("Asha", replacing: "Zoe")
+  with_none.join("Asha", replacing: "Zoe")
   for name in with_notes.present() {
     expect with_notes.hear(name) == with_none.hear(name)
     expect with_notes.look(name) == with_none.look(name)
@@ -638,7 +669,7 @@ test "everyone is sent the same about a replacement, whether or not any note was
 
 test "a replaced player's note is guessed and named as hers, and not as her seat's" {
   var friends = without_zoe()
-  friends.join("Asha")
+  friends.join("Asha", replacing: "Zoe")
   friends.act("Asha", :name_place("Tea Stall"))
   friends.start_and_write()
   friends.make_one_line()
@@ -655,8 +686,8 @@ test "a replaced player's note is guessed and named as hers, and not as her seat
 test "a replaced player who joins again in another seat doesn't get her old notes back" {
   var friends = without_zoe()
   friends.free("Lee")
-  friends.join("Asha")
-  friends.join("Zoe")
+  friends.join("Asha", replacing: "Zoe")
+  friends.join("Zoe", replacing: "Lee")
   for name in ["Asha", "Zoe"] { friends.act(name, :name_place("Tea Stall")) }
   friends.start_and_write()
   expect friends.look("Zoe").count("Your ant") == 1
@@ -669,7 +700,7 @@ test "a replaced player who joins again in another seat doesn't get her old note
 
 test "a replaced name can be guessed even if it had no note riding" {
   var friends = without_zoe(has_notes: false)
-  friends.join("Asha")
+  friends.join("Asha", replacing: "Zoe")
   friends.act("Asha", :name_place("Tea Stall"))
   friends.start_and_write()
   friends.make_one_line()
@@ -686,11 +717,11 @@ test "the last fifty replaced names can be guessed, however often each was repla
   var friends = without_zoe()
   guests = List.filled_by(50, i => Name("Guest{i}"))
   for name in guests + [guests[48], guests[49]] {
-    friends.join(name)
+    friends.join(name, replacing: friends.doorstep().name(3))
     friends.act(name, :free(name))
   }
 
-  friends.join("Asha")
+  friends.join("Asha", replacing: guests[49])
   expect friends.act("Mina", :guess(1, "Zoe")) fails :no_such_player
   for name in guests {
     expect friends.act("Mina", :guess(1, name)) fails :not_guessing
@@ -703,7 +734,7 @@ test "the last fifty replaced names can be guessed, however often each was repla
 
 test "a doorstep's returned notes are swept with it" {
   var friends = without_zoe()
-  friends.join("Asha")
+  friends.join("Asha", replacing: "Zoe")
   _ = friends.state.open_doorstep("Dev", "key", now + 24h * 366, room: 1)
   expect friends.state.returned.size() == 0 and not friends.state.visited.has(friends.code)
 }
@@ -860,7 +891,7 @@ test "a free seat's missed notes go to whoever takes it back, and not to whoever
   friends.act("Zoe", :free("Zoe"))
   friends.play_morning()
   name = each(Name("Zoe"), Name("Asha"))
-  friends.join(name, name)
+  friends.join(name, name, replacing: "Zoe")
   expect friends.missed(name) == if name == "Zoe" { missed_mondays } else { "" }
   friends.act(name, :leave)
   expect friends.come_back(name) == ""
@@ -1002,7 +1033,7 @@ fn Model.free_seat(edit self, name: Name) {
   }
 }
 
-fn Model.join(edit self, name: Name) -> Refusal? {
+fn Model.join(edit self, name: Name, replacing: Text?) -> Refusal? {
   if @free.has(name) {
     @free.retain(each => each != name)
     return none
@@ -1010,7 +1041,9 @@ fn Model.join(edit self, name: Name) -> Refusal? {
 
   if @names.has(name) { return :name_taken }
   if @free.is_empty() { return :doorstep_full }
-  replaced = @free.remove(0)
+  replaced = copy @free.first_where(each => replacing == each)
+    else return :every_seat_used(@free.map(each => Text(each)))
+  @free.retain(each => each != replaced)
   @names = @names.map(each => if each == replaced { name } else { each })
   for edit note in @notes {
     if note.friend != replaced { continue }
@@ -1078,12 +1111,18 @@ test "however seats change hands, each note reaches only its friend or its write
       }
       else => {
         name = rng.choice(everyone) else panic("there are names")
-        friends.join(name, "key {serial}") catch Refusal(reason) {
-          expect model.join(name) == reason
+        replacing: Text? = match rng.below(8) {
+          0 => none
+          1 => other
+          else => rng.choice(model.free) else other
+        }
+
+        friends.join(name, "key {serial}", replacing) catch Refusal(reason) {
+          expect model.join(name, replacing) == reason
           continue
         }
 
-        expect model.join(name) is none
+        expect model.join(name, replacing) is none
         model.check_missed(name, friends.missed(name))
         keys[name] = "key {serial}"
         friends.act(name, :name_place("Home"))

@@ -85,9 +85,9 @@ fn answer_knock(edit connection: listener.Connection, line: [u8]) -> Answer {
       key = new_key()
       welcome(arrive((state, tx) => state.open_doorstep(name, key, tx.now)), key)
     }
-    :join(code, name) => {
+    :join(code, name, replacing) => {
       key = new_key()
-      welcome(arrive((state, tx) => state.join(code, name, key, tx.now)), key)
+      welcome(arrive((state, tx) => state.join(code, name, key, tx.now, replacing)), key)
     }
     :come_back(code, key) => :seated(arrive((state, tx) => state.come_back(code, key, tx.now)))
     :help => {

@@ -31,4 +31,5 @@ pub fn is_same_name(a: Str, b: Str) -> Bool {
 expect Name.of("மீனா") is not none
 expect Name.of("") is none and Name.of("Mina K") is none and Name.of("Mina\u{1b}[2J") is none
 expect is_same_name("Zoë", "ZOË") and not is_same_name("Zoë", "Zoe")
+expect not is_same_name("İpek", "ipek") and not is_same_name("Işık", "ışık")
 expect is_same_name("Mina", "Mi\u{200b}na") and Name.of("\u{200b}") is none

@@ -173,7 +173,7 @@ def hand_over(player, name, next_name):
     code = re.search(r"with: join (\w+)", player.welcome)[1]
     player.socket.sendall(f"free {name}\n".encode())
     assert player.lines.read().endswith(f"{name}'s seat is free.\n")
-    newcomer = Player(f"join {code} {next_name}")
+    newcomer = Player(f"join {code} {next_name} replacing {name}")
     newcomer.ask("place " + "\U0001f3e1" * 40)
     return newcomer
 
