@@ -644,6 +644,29 @@ test "a request outlasts a restart, but not its seat's player's return after one
   })
 }
 
+// ## Coming back
+
+test "a writer who has just returned isn't skipped, and typing wake gives him no longer" {
+  with_server(() => {
+    ways_back = gather()
+    _ = send("Mina", "start")
+    for name in trio[..2] { _ = send(name, "write Be well.") }
+    if each(false, true) {
+      _ = send("Tom earlier", ways_back[2])
+      restart(trio)
+      _ = send("Mina", ways_back[0])
+    }
+
+    wait(130s)
+    _ = send("Tom again", ways_back[2])
+    expect send("Mina", "skip").contains("Give them another")
+    wait(100s)
+    _ = send("Tom again", "wake")
+    wait(20s)
+    expect send("Mina", "skip").contains("We go on without Tom")
+  })
+}
+
 // ## Missed notes
 
 const while_away = "While you were away, "

@@ -326,7 +326,7 @@ test "whoever is there is shown a way on, as soon as a morning waits for nobody"
 // ## Taking a seat
 
 // A doorstep whose players are known by their names. A player's first key is their name.
-type Friends { state: State, code: Text, visitors: Map<Text, Visitor> }
+type Friends { state: State, code: Text, visitors: Map<Text, Visitor>, now: Moment = now }
 
 // Everyone has joined and named a place.
 fn Friends.new(count: Int) -> Friends {
@@ -343,17 +343,20 @@ fn Friends.visitor(self, name: Str) -> Visitor { @visitors.get(name) else panic(
 fn Friends.doorstep(self) -> Doorstep { @state.houses.get(@code)?.doorstep else panic("swept") }
 
 fn Friends.join(edit self, name: Name, key: Str = "a new key", replacing: Str? = none) {
-  @visitors[name] = @state.join(@code, name, key, now, replacing)
+  @visitors[name] = @state.join(@code, name, key, @now, replacing)
 }
 
 fn Friends.act(edit self, name: Str, command: Command) {
-  _ = @state.act(@visitor(name), command, now)
+  _ = @state.act(@visitor(name), command, @now)
 }
 
 fn Friends.hear(edit self, name: Str) -> Text {
   edit visitor = @visitors.get(name) else panic("who's {name}?")
   @state.catch_up(edit visitor)
 }
+
+// Forgets all that a restart does.
+fn Friends.restart(edit self) { @state.visited.remove(@code) }
 
 fn Friends.look(self, name: Str) -> Text { @state.look(@visitor(name)) }
 
@@ -751,7 +754,7 @@ fn Friends.missed(edit self, name: Str) -> Text {
 
 // The player uses their first key. Returns what they're shown of the notes that they missed.
 fn Friends.come_back(edit self, name: Name) -> Text {
-  @visitors[name] = @state.come_back(@code, name, now)
+  @visitors[name] = @state.come_back(@code, name, @now)
   @missed(name)
 }
 
@@ -938,7 +941,7 @@ test "a player who hasn't returned since a restart misses her note" {
 
   turn = friends.doorstep().morning()?.turn else panic("there are still two loops")
   absent = friends.doorstep().name((turn + 1) % 4)
-  friends.state.visited.remove(friends.code)
+  friends.restart()
   others = friends.present().filter(name => name != absent)
   for name in others { _ = friends.come_back(name) }
   friends.make_one_line()
@@ -1006,6 +1009,59 @@ test "a doorstep's missed notes are swept with it" {
   expect friends.state.missed.size() == 1
   _ = friends.state.open_doorstep("Dev", "key", now + 24h * 366, room: 1)
   expect friends.state.missed.size() == 0
+}
+
+// ## A returning player's two minutes
+
+test "players who return after a restart have two minutes to guess, and the others are skipped" {
+  var friends = Friends(4)
+  friends.start_and_write()
+  friends.make_one_line()
+  friends.act("Mina", :finish_guessing)
+  friends.restart()
+  friends.now += 130s
+  _ = friends.come_back("Mina")
+  if each(false, true) {
+    friends.act("Mina", :skip)
+    expect friends.hear("Mina").contains("We go on without Ravi, Tom and Zoe")
+    return
+  }
+
+  others = doorstep.names[1..4]
+  for name in others { _ = friends.come_back(name) }
+  expect friends.act("Mina", :skip) fails :too_soon(120)
+  notes = doorstep.secrets_of(friends.doorstep()).delivered
+  at = notes.find_where(note => not note.is_by(1)) else panic("Ravi wrote only one")
+  friends.act("Ravi", :guess(at + 1, friends.doorstep().name_of(notes[at].sender)))
+  for name in others { friends.act(name, :finish_guessing) }
+  expect friends.hear("Mina").contains("Guessed by Ravi.")
+}
+
+test "a return from a silent connection gives two minutes, once, and once more after a restart" {
+  var friends = Friends(4)
+  friends.start_and_write()
+  while friends.doorstep().morning() is some(morning) and morning.turn != 2 {
+    friends.join_loops(morning)
+  }
+
+  friends.now += 130s
+  _ = friends.come_back("Tom")
+  expect friends.act("Mina", :skip) fails :too_soon(120)
+
+  friends.now += 100s
+  is_restarted = each(false, true)
+  if is_restarted {
+    friends.restart()
+    _ = friends.come_back("Mina")
+  }
+
+  _ = friends.come_back("Tom")
+  friends.act("Tom", :come_back)
+  left = if is_restarted { 120 } else { 20 }
+  expect friends.act("Mina", :skip) fails Refusal.too_soon(left)
+  friends.now += 1s * left
+  friends.act("Mina", :skip)
+  expect friends.hear("Mina").contains("We go on without Tom")
 }
 
 // ## Seats changing hands, against a plain list of notes
