@@ -1064,6 +1064,81 @@ test "a return from a silent connection gives two minutes, once, and once more a
   expect friends.hear("Mina").contains("We go on without Tom")
 }
 
+// When the ticket says that each player's two minutes began.
+type Timekeeper {
+  began: List<Moment> = List.filled(4, now),
+  has_arrived: Set<Seat> = Set(),  // since both the last move and the last restart
+}
+
+fn Timekeeper.arrive(edit self, seat: Seat, at: Moment) {
+  @began[seat] = at
+  @has_arrived.add(seat)
+}
+
+// All that a move can change, as the players see it.
+fn progress(doorstep: Doorstep) -> Text {
+  unwritten = doorstep.seats().count(seat => doorstep.post.errand_of(seat) is not none)
+  match doorstep.phase {
+    :gathering => "gathering"
+    :writing(_) => "writing {unwritten}"
+    :bending(morning) => "bending {unwritten} {morning.turn} {morning.turns_left}"
+    :guessing(round) => "guessing {round.finished.size}"
+  }
+}
+
+// Tries a skip on a copy of the doorstep.
+fn Timekeeper.check_skip(self, take friends: Friends, skipper: Seat) {
+  before = friends.doorstep()
+  others = before.awaited().filter(seat => seat != skipper)
+  left = others.map(seat => 120 - (friends.now - @began[seat]).seconds()).min() else return
+  if left > 0 {
+    expect friends.act(before.name(skipper), :skip) fails Refusal.too_soon(left)
+    return
+  }
+
+  friends.act(before.name(skipper), :skip)
+  for seat in others {
+    expect friends.doorstep().players[seat].is_here == (friends.now - @began[seat] < 2m)
+  }
+}
+
+test "however players return, each has just the time that they're due before a skip" (seed: u32) {
+  set_time_limit(120s)
+  var rng = random.new(seed), friends = Friends(4), keeper = Timekeeper {}
+  var connected = Set.of(friends.doorstep().seats())
+  friends.act("Mina", :start)
+  for serial in 0..80 {
+    // Often no time passes, so that a return and a move can come at the same moment.
+    if rng.chance(0.5) { friends.now += 1s * rng.below(100) }
+    if rng.chance(0.05) {
+      friends.restart()
+      connected = Set()
+      keeper.has_arrived = Set()
+    }
+
+    before = friends.doorstep()
+    (seat, command) = doorstep.pick_move(before, serial, edit rng)
+    (name, is_away) = (before.name(seat), not before.players[seat].is_here)
+    if connected.add(seat) or rng.chance(0.4) {
+      _ = friends.come_back(name)
+      if is_away or not keeper.has_arrived.has(seat) { keeper.arrive(seat, friends.now) }
+    } else {
+      var draft = copy friends
+      draft.act(name, command) catch _ { continue }
+      friends = draft
+      if is_away and command is not :leave { keeper.arrive(seat, friends.now) }
+    }
+
+    after = friends.doorstep()
+    if progress(after) != progress(before)
+        and not (before.is_abandoned() and after.is_abandoned()) {
+      keeper = Timekeeper { began: List.filled(4, friends.now) }
+    }
+
+    for skipper in connected { keeper.check_skip(copy friends, skipper) }
+  }
+}
+
 // ## Seats changing hands, against a plain list of notes
 
 // Where the ticket says that a note is.
