@@ -29,6 +29,8 @@
 14. No note that I missed is shown to me as missed twice, or to anybody else at all.
 15. Being shown a missed note changes nothing in anybody's tin.
 16. Nobody is replaced unless the newcomer named them.
+17. Returning gives me time to play, but only once between moves, unless I've been away or the server
+    restarts.
 
 ## Other rules that a player would notice
 - A gap has two states. Its pair of curves always keeps each line with its own dot.
@@ -60,6 +62,9 @@
   still write.
 - The two minutes before a skip run from the game's last move, or from a player's own arrival if
   that's later. Talking, guessing, tracing, naming a place and `wake` don't prolong them.
+- A player arrives by joining, by waking after a skip, or by `return`. A `return` doesn't count if
+  she's still there, and has already arrived since both the last move and the last restart. A move
+  that her arrival brings about, such as the turn passing to her, comes after that arrival.
 - A morning is abandoned while it's between its start and its dawn, and everyone with a stop in it
   is away, whether or not they were in its draw. Whoever is there is shown that at once and by
   `look`, in place of whose turn it is or who's still writing. If one of its players comes back, it

@@ -40,6 +40,7 @@ and a server that you trust.
 
 At any time there's `look`, `say WORDS`, `notes` for those that you've been sent, `help` and `quit`.
 If somebody holds the game up for two minutes, `skip` goes on without them until they `wake`.
+A `return` gives you a fresh two minutes, though just once between moves if you never left.
 If everyone in a morning has gone, a latecomer's `skip` calls it off, and its notes ride again.
 
 Between mornings, `free NAME` frees your own seat, or an away player's if a second player types it
@@ -69,8 +70,10 @@ who hasn't returned since a restart, can still be there.
 **Of every command by a seated player** (src/promises.stet)
 - A player is only counted away if they leave, their seat is freed, or they're skipped. Unless it
   calls the morning off, a skip sends away exactly those others who have kept the game waiting for
-  two minutes. Whom the game waits for, and what starts the two minutes, are only tested, and
-  REVIEWS.md has a bug in the latter.
+  two minutes. Whom the game waits for is only tested.
+- Apart from a move, a player's two minutes start afresh exactly when they come back from being away,
+  or `return` without having arrived since both the last move and the last restart. What counts as
+  a move, and the record of who has arrived since then or since a restart, are only tested.
 - A seat is only freed between mornings: by its own player, or in their absence by two others, of
   whom one asks and one agrees. A request lapses if the player returns, the asker goes away or a
   morning starts. That nothing else makes it lapse, and who is absent after a restart, are only

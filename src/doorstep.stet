@@ -31,7 +31,8 @@ pub type Phase = gathering | writing(Morning) | bending(Morning) | guessing(Roun
 pub type Command =
   | say(Message)
   | leave
-  | come_back
+  | come_back  // on a new connection
+  | wake
   | name_place(Place)
   | start
   | write(Message)
@@ -81,6 +82,9 @@ pub type Doorstep {
   pub readonly free_seats: List<Seat> = [],  // in the order that they were freed
   requests: Map<Seat, Seat> = Map(),         // for a seat, who has asked to free it
   replaced_names: List<Name> = [],           // the latest last, and none twice
+
+  // Who has arrived since the last move. Their times can't tell, as they may tie with the move's.
+  arrivals: Set<Seat> = Set(),
 } where players.size <= max_players
   // **Every sealed note rides,** on each morning until it's delivered.
   claim match @phase {
@@ -150,6 +154,7 @@ pub fn Doorstep.join(edit self, name: Name, now: Moment) -> Seat {
 
   seat = Seat(@players.size)
   @players.push(Player { name, last_arrival: now })
+  @arrivals.add(seat)
   seat
 }
 
@@ -173,14 +178,16 @@ pub fn Doorstep.replace(edit self, seat: Seat, name: Name, now: Moment) -> List<
 
   @free_seats.retain(free => free != seat)
   @players[seat] = Player { name, last_arrival: now }
+  @arrivals.add(seat)
   @post.recall(seat)
 }
 
+// Starts the player's two minutes afresh.
 fn Doorstep.arrive(edit self, seat: Seat, now: Moment) {
   edit player = @players[seat]
-  if player.is_here { return }
   player.is_here = true
   player.last_arrival = now
+  @arrivals.add(seat)
 }
 
 // A player can free their own seat. Another's takes one player to ask, and a second to agree.
@@ -304,6 +311,7 @@ pub fn Doorstep.act(
 
   claim if succeeds { climax_comes_last(result) }
   claim if succeeds { keeps_company(old self, seat, command, now, self) }
+  claim if succeeds { gives_time(old self, seat, command, now, unreturned, self) }
   claim if succeeds { frees_fairly(old self, seat, command, unreturned, self) }
   claim if succeeds { asks_fairly(old self, seat, command, unreturned, self) }
   claim if succeeds { has_no_lapsed_request(self, seat, command) }
@@ -331,9 +339,10 @@ pub fn Doorstep.act(
   was_abandoned = @is_abandoned()
 
   // A player who was skipped is still connected, and wakes up by doing anything.
-  if not @players[seat].is_here and command is not :leave | :come_back {
+  if not @players[seat].is_here and command is not :leave | :come_back | :wake {
     @arrive(seat, now)
     events.push(:came_back(seat))
+    proof alike_wait_alike(self, (old self).with_present(seat, now), seat)
   }
 
   if @carry_out(seat, command, now, unreturned, edit rng) is some(event) { events.push(event) }
@@ -343,6 +352,7 @@ pub fn Doorstep.act(
     invariant climax_comes_last(events)
     invariant if events.last() is some(:dawn(_) | :revealed(_)) { @is_at_rest() }
     invariant keeps_company(old self, seat, command, now, self)
+    invariant gives_time(old self, seat, command, now, unreturned, self)
     invariant frees_fairly(old self, seat, command, unreturned, self)
     invariant asks_fairly(old self, seat, command, unreturned, self)
     invariant has_no_lapsed_request(self, seat, command)
@@ -362,7 +372,11 @@ pub fn Doorstep.act(
 
   // A latecomer's chatter can end the writing of an abandoned morning, but mustn't put off a skip.
   stays_abandoned = was_abandoned and @is_abandoned()
-  if events.any(event => is_move(event)) and not stays_abandoned { @last_move = now }
+  if events.any(event => is_move(event)) and not stays_abandoned {
+    @last_move = now
+    @arrivals = Set()
+  }
+
   events
 }
 
@@ -374,7 +388,7 @@ fn Doorstep.carry_out(
   unreturned: [Seat],
   edit rng: Rng,
 ) -> Event? {
-  proved require command is :leave | :come_back or @is_present(seat)
+  proved require command is :leave | :come_back | :wake or @is_present(seat)
   claim if fails reason {
     (old self).refusal_when_present(seat, command, now, unreturned) == reason
   } else {
@@ -383,6 +397,7 @@ fn Doorstep.carry_out(
 
   claim if succeeds { result is not some(:dawn(_) | :revealed(_)) }
   claim if succeeds { keeps_company(old self, seat, command, now, self) }
+  claim if succeeds { gives_time(old self, seat, command, now, unreturned, self) }
   claim if succeeds { frees_fairly(old self, seat, command, unreturned, self) }
   claim if succeeds { asks_fairly(old self, seat, command, unreturned, self) }
   claim if succeeds { keeps_turns(old self, seat, command, self, []) }
@@ -409,8 +424,14 @@ fn Doorstep.carry_out(
       :left(seat)
     }
     :come_back => {
-      @arrive(seat, now)
+      // If every return gave two more minutes, a player could stall for ever.
+      is_repeat = @players[seat].is_here and @arrivals.has(seat) and not unreturned.has(seat)
+      if not is_repeat { @arrive(seat, now) }
       @free_seats.retain(free => free != seat)  // Only a new key can bring a player back to one.
+      :came_back(seat)
+    }
+    :wake => {
+      if not @players[seat].is_here { @arrive(seat, now) }
       :came_back(seat)
     }
     :name_place(place) => {

@@ -177,7 +177,7 @@ test "a latecomer's talk doesn't put off calling off a morning that was left hal
   for seat in 0..3 { game.act(seat, :leave) }
   game.now += 100s
   asha = game.doorstep.join("Asha", game.now)
-  game.act(asha, each(Command.say("Hello?"), Command.name_place("Ferry Steps"), Command.come_back))
+  game.act(asha, each<Command>(:say("Hello?"), :name_place("Ferry Steps"), :come_back, :wake))
   expect game.act(asha, :skip) fails :too_soon(20)
   game.now += 20s
   game.act(asha, :skip)
@@ -416,7 +416,7 @@ test "a player can't keep the turn for ever by typing wake" {
   game.start_and_write()
   staller = game.morning().turn
   game.now += 100s
-  game.act(staller, :come_back)
+  game.act(staller, :wake)
   game.now += 20s
   expect game.act((staller + 1) % 3, :skip) succeeds
 }
@@ -443,7 +443,7 @@ test "while the game stands still, nothing that anyone does puts off a skip, or 
   skipper: Seat = (sleeper + 1) % 4
   idling: List<Command> = [
     :say("hmm"),
-    :come_back,
+    :wake,
     :leave,
     :trace,
     :guess(1, "Tom"),
@@ -485,13 +485,20 @@ test "a player who arrives is given two minutes of their own" {
   var game = waiting_game(each(1, 3))
   game.act(2, :leave)
   game.now += 1h
-  game.act(2, :come_back)
+  game.act(2, each(Command.come_back, Command.wake))
   game.now += 119s
   game.act(0, :skip) catch _ {}
   expect game.doorstep.players[2].is_here
   game.now += 1s
   game.act(0, :skip)
   expect not game.doorstep.players[2].is_here
+}
+
+test "a newcomer who names no place can't put off a skip by returning" {
+  var game = waiting_game(0)
+  game.now += 100s
+  game.act(3, :come_back)
+  expect game.act(0, :skip) fails :too_soon(20)
 }
 
 // ## Freeing a seat
@@ -563,16 +570,7 @@ pub fn pick_move(doorstep: Doorstep, serial: Int, edit rng: Rng) -> (Seat, Comma
   anyone: Seat = rng.below(doorstep.players.size)
   note = Command.write("<note-{serial}>")
   if rng.chance(0.3) {
-    others: List<Command> = [
-      :leave,
-      :come_back,
-      :come_back,
-      :skip,
-      :trace,
-      :start,
-      :guess(1, "Tom"),
-      note,
-    ]
+    others: List<Command> = [:leave, :wake, :wake, :skip, :trace, :start, :guess(1, "Tom"), note]
     return (anyone, others[rng.below(others.size)])
   }
 

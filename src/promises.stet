@@ -51,6 +51,28 @@ spec fn keeps_company(
   }
 }
 
+// **Time to play.** A player's two minutes start afresh when they're back from being away, and at
+// their first return since the last move or since a restart. Only a move starts anybody else's.
+spec fn gives_time(
+  before: Doorstep,
+  seat: Seat,
+  command: Command,
+  now: Moment,
+  unreturned: [Seat],
+  after: Doorstep,
+) -> Bool {
+  arrives = if before.is_present(seat) {
+    command is :come_back and (unreturned.has(seat) or not before.arrivals.has(seat))
+  } else {
+    command is not :leave
+  }
+
+  every other: Seat {
+    after.players.get(other)?.last_arrival
+      == if other == seat and arrives { now } else { before.players.get(other)?.last_arrival }
+  }
+}
+
 // The seat that an accepted command frees: its player's own, or one that has been asked for.
 pub spec fn seat_freed(before: Doorstep, seat: Seat, command: Command) -> Seat? {
   :free(name) = command else return none
@@ -286,7 +308,7 @@ spec fn Doorstep.refusal_when_present(
   unreturned: [Seat],
 ) -> Refusal? {
   match (command, @phase) {
-    (:say(_) | :leave | :come_back, _) => none
+    (:say(_) | :leave | :come_back | :wake, _) => none
     (:name_place(_), :writing(morning) | :bending(morning)) if morning.stops.has(seat) =>
       :morning_under_way
     (:name_place(_), _) => none

@@ -64,7 +64,7 @@ pub fn parse_request(line: Str) -> Request {
     ("skip", []) => :command(:skip)
     ("free", [name]) => :command(:free(parse_name(name)))
     ("free", _) => fail Refusal.usage("free NAME")
-    ("wake", []) => :command(:come_back)
+    ("wake", []) => :command(:wake)
     else => fail Refusal.unknown_command
   }
 }

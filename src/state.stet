@@ -217,12 +217,13 @@ fn State.welcome_back(edit self, code: Str, take house: House, seat: Seat, now: 
   proved require @houses.row(code) is some(saved) and identical(saved.doorstep, house.doorstep)
 
   house.latches[seat].visit += 1
-  visitor = @admit(code, house, seat)
+
+  // The rules ask whether this is their first visit since a restart, so it's recorded afterwards.
   @apply(code, house, seat, :come_back, now)
-  visitor
+  @admit(code, house, seat)
 }
 
-// Call this before the arrival is announced, since an arrival can move the game on.
+// Pass the house as it was before the arrival was announced, since an arrival can move the game on.
 fn State.admit(edit self, code: Str, house: House, seat: Seat) -> Visitor {
   var visited = @visited.get(code) else Set()
   visited.add(seat)

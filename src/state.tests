@@ -914,7 +914,7 @@ test "a skipped player who wakes has missed nothing, whether or not the guessing
   var friends = with_zoe_asleep()
   is_over = each(true, false)
   if is_over { friends.finish_guessing() }
-  friends.act("Zoe", each(Command.come_back, Command.say("hello")))
+  friends.act("Zoe", each(Command.wake, Command.say("hello")))
   if not is_over { friends.finish_guessing() }
   expect not friends.hear("Zoe").contains("While you were away")
   friends.act("Zoe", :leave)
@@ -1056,7 +1056,7 @@ test "a return from a silent connection gives two minutes, once, and once more a
   }
 
   _ = friends.come_back("Tom")
-  friends.act("Tom", :come_back)
+  friends.act("Tom", :wake)
   left = if is_restarted { 120 } else { 20 }
   expect friends.act("Mina", :skip) fails Refusal.too_soon(left)
   friends.now += 1s * left
