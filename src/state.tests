@@ -851,6 +851,37 @@ test "a player who was there at dawn has missed nothing, even if she was away at
   expect friends.come_back("Zoe") == "" and friends.notes("Zoe").contains(mondays)
 }
 
+test "a player who's there at dawn misses her note unless she finishes guessing or wakes" {
+  var friends = Friends(4)
+  friends.start_and_write()
+  friends.make_one_line()
+  ending = each("skipped", "quits", "finishes and quits", "skipped and wakes")
+  if ending.starts_with("finishes") { friends.act("Zoe", :finish_guessing) }
+  if ending.ends_with("quits") { friends.act("Zoe", :leave) }
+  for name in doorstep.names[..3] { friends.act(name, :finish_guessing) }
+  friends.now += 2m
+  if ending.starts_with("skipped") { friends.act("Mina", :skip) }
+  if ending.ends_with("wakes") { friends.act("Zoe", :wake) }
+
+  notes = friends.notes("Zoe")
+  expect notes.starts_with("Morning 1, from ") and notes.ends_with(":\n    \"Be well.\"")
+  expect friends.come_back("Zoe")
+    == if ending is "skipped" | "quits" { "{one_missed}{notes}\n" } else { "" }
+  expect friends.come_back("Zoe") == ""
+}
+
+test "a player who's away at dawn but finishes guessing has missed nothing" {
+  var friends = with_note_for_zoe()
+  friends.act("Zoe", :leave)
+  friends.start_and_write()
+  friends.make_one_line()
+  expect friends.come_back("Zoe") == ""
+  expect friends.hear("Zoe").contains(", for Zoe:\n    \"{mondays}\"")
+  friends.finish_guessing()
+  friends.act("Zoe", :leave)
+  expect friends.come_back("Zoe") == "" and friends.notes("Zoe").count(mondays) == 1
+}
+
 test "a return during the guessing names no sender, and that note waits for the next return" {
   var friends = with_note_for_zoe()
   friends.act("Zoe", :leave)
