@@ -200,14 +200,29 @@ pub spec fn State.waiting_for(self, visitor: Visitor) -> [Keepsake] {
 }
 
 // **A missed note is set aside once,** as its sender is named, and only for its friend, if they
-// missed its dawn. All else that can happen to a seat's missed notes is that they're emptied.
+// haven't finished guessing. All else that can happen to a seat's missed notes is that they're
+// emptied.
 spec fn keeps_missed(before: State, after: State, code: Str) -> Bool {
   was = before.houses.row(code) else return true
   doorstep = after.houses.row(code)?.doorstep else return true
   every seat: Seat {
     after.missed_by(code, seat) == []
-      or misses(before, after, code, doorstep, named(was.doorstep, doorstep), was.missed_dawn, seat)
+      or misses(
+        before,
+        after,
+        code,
+        doorstep,
+        named(was.doorstep, doorstep),
+        not has_finished(was.doorstep, doorstep, seat),
+        seat,
+      )
   }
+}
+
+// Whether the player had typed `done` as the senders were named. Anyone who was there then had.
+spec fn has_finished(was: Doorstep, doorstep: Doorstep, seat: Seat) -> Bool {
+  (was.phase is :guessing(round) and round.finished.has(seat))
+    or doorstep.players.get(seat)?.is_here == true
 }
 
 // The notes whose senders were named between the two.
@@ -215,24 +230,20 @@ spec fn named(was: Doorstep, doorstep: Doorstep) -> [Note] {
   if doorstep.phase is :guessing(_) { [] } else { was.delivered() }
 }
 
-// If the seat missed their dawn, its missed notes have gained just those of these that are for it,
-// and kept the latest hundred.
+// If the seat misses them, its missed notes have gained just those of these that are for it, and
+// kept the latest hundred.
 spec fn misses(
   before: State,
   after: State,
   code: Str,
   doorstep: Doorstep,
   notes: [Note],
-  missed_dawn: [Seat],
+  is_missing: Bool,
   seat: Seat,
 ) -> Bool {
   earlier = before.missed_by(code, seat)
   after.missed_by(code, seat)
-    == if missed_dawn.has(seat) {
-      topped_up(earlier, keepsakes_for(seat, doorstep, notes))
-    } else {
-      earlier
-    }
+    == if is_missing { topped_up(earlier, keepsakes_for(seat, doorstep, notes)) } else { earlier }
 }
 
 spec fn tins_are_same(before: State, after: State, code: Str) -> Bool {

@@ -287,7 +287,7 @@ fn State.apply(edit self, code: Str, take house: House, seat: Seat, command: Com
         code,
         saved.doorstep,
         named((old house).doorstep, saved.doorstep),
-        (old house).missed_dawn,
+        not has_finished((old house).doorstep, saved.doorstep, each),
         each,
       )
     }
@@ -360,7 +360,7 @@ fn State.save(edit self, code: Str, take house: House, events: [Event], now: Mom
       code,
       (old house).doorstep,
       doorstep.answers_in(events).map(answer => answer.note),
-      (old house).missed_dawn,
+      (old house).missed_dawn.has(seat),
       seat,
     )
   }
@@ -376,7 +376,7 @@ fn State.save(edit self, code: Str, take house: House, events: [Event], now: Mom
             code,
             house.doorstep,
             answers.map(answer => answer.note),
-            house.missed_dawn,
+            house.missed_dawn.has(seat),
             seat,
           )
         })
@@ -435,7 +435,15 @@ fn State.file_keepsakes(
   claim identical(@houses, old @houses)
   claim tins_gain(old self, self, code, doorstep, answers.map(answer => answer.note))
   claim every seat: Seat {
-    misses(old self, self, code, doorstep, answers.map(answer => answer.note), missed_dawn, seat)
+    misses(
+      old self,
+      self,
+      code,
+      doorstep,
+      answers.map(answer => answer.note),
+      missed_dawn.has(seat),
+      seat,
+    )
   }
 
   claim every other: Text { other == code or is_untouched(old self, self, other) }
@@ -444,7 +452,15 @@ fn State.file_keepsakes(
     invariant identical(@houses, old @houses)
     invariant tins_gain(old self, self, code, doorstep, answers[..i].map(each => each.note))
     invariant every seat: Seat {
-      misses(old self, self, code, doorstep, answers[..i].map(each => each.note), missed_dawn, seat)
+      misses(
+        old self,
+        self,
+        code,
+        doorstep,
+        answers[..i].map(each => each.note),
+        missed_dawn.has(seat),
+        seat,
+      )
     }
 
     invariant every other: Text { other == code or is_untouched(old self, self, other) }

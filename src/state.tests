@@ -984,28 +984,34 @@ test "a player who hasn't returned since a restart misses her note" {
 
 test "however players come and go, each is shown just the notes that they missed" (seed: u32) {
   set_time_limit(120s)
-  var rng = random.new(seed), friends = Friends(4), missed = List<Note>()
+  var rng = random.new(seed), friends = Friends(4), missed = List<Note>(), done = Set<Seat>()
   for serial in 0..150 {
     before = friends.doorstep()
     (seat, command) = doorstep.pick_move(before, serial, edit rng)
     (name, is_away) = (before.name(seat), not before.players[seat].is_here)
-    if rng.chance(if is_away { 0.6 } else { 0.1 }) {
+    is_return = rng.chance(if is_away { 0.6 } else { 0.1 })
+    var shown = ""
+    if is_return {
       shown = friends.come_back(name).lines().filter_map(line => line.strip_prefix("    ")).join("")
-      unsigned = doorstep.secrets_of(friends.doorstep()).delivered
-      due = missed.filter(note => note.friend == seat and not unsigned.has(note))
-      expect shown == due.map(note => "\"{note.text}\"").join("")
-      missed.retain(note => not due.has(note))
     } else {
       var draft = copy friends.state
       _ = draft.act(friends.visitor(name), command, now + 70s * serial) catch _ { continue }
       friends.state = draft
-      if is_away and command is not :leave { missed.retain(note => note.friend != seat) }
+      if command is :finish_guessing { done.add(seat) }
     }
 
-    after = friends.doorstep()
-    if before.phase is not :guessing(_) {
-      missed += doorstep.secrets_of(after).delivered
-        .filter(note => not after.players[note.friend].is_here)
+    if friends.doorstep().phase is not :guessing(_) {
+      missed += doorstep.secrets_of(before).delivered.filter(note => not done.has(note.friend))
+      done = Set()
+    }
+
+    if is_return {
+      due = missed.filter(note => note.friend == seat)
+      expect shown == due.map(note => "\"{note.text}\"").join("")
+    }
+
+    if is_return or (is_away and command is not :leave) {
+      missed.retain(note => note.friend != seat)
     }
   }
 }
