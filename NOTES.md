@@ -1,11 +1,7 @@
 # Notes
 
 ## Open questions about the spec
-- What should a player be shown who returns while the others are still guessing at a note that she
-  missed? Its heading would name the sender, against rule 5. So for now she reads it unsigned, as
-  everyone does, and it stays missed until her first return after the senders are named.
-- Does a player miss a note if she hasn't returned since a restart, and hasn't been skipped? The game
-  doesn't call her away, but she can't hear that dawn, so for now she does.
+None.
 
 ## Rules that must always hold
 1. Every line closes, and no line touches a dot.
@@ -78,14 +74,14 @@
   like any command would bring them back.
 - A player who's away at the start isn't in that morning's draw.
 - A player who's away still has a stop, and notes are delivered to it. `notes` keeps their last 100.
-- A note is missed if its friend is away, or her seat is free, at the dawn that delivers it. When she
-  next uses `return`, or takes her seat back by `join`, she alone is shown her latest 100 missed notes,
-  oldest first, just before "Zoe is back." They're then no longer missed, even if her connection
-  fails before she has read them.
+- A note is missed exactly when its friend hasn't finished guessing, by `done`, as its sender is
+  named, wherever she was at dawn. When she next uses `return`, or takes her seat back by `join`, she
+  alone is shown her latest 100 missed notes, oldest first, just before "Zoe is back." They're then
+  no longer missed, even if her connection fails before she has read them.
 - A skipped player who wakes on the same connection has no missed notes left. `look`, `notes`, `help`,
   `quit` and a refused command don't wake her.
-- Whoever replaces a player has missed nothing. Nor is a note missed if its dawn came before the
-  server kept track of that.
+- Whoever replaces a player has missed nothing. What an earlier release counted as missed, or didn't,
+  stays so, unless its sender was still to be named.
 - Somebody who joins during a morning can talk and guess, and plays from the next one.
 - Using a key closes its earlier connection.
 - `free NAME` only works between mornings. It frees your own seat at once. Another's takes two

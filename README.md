@@ -51,8 +51,9 @@ tin, and the notes riding for her go back to their writers. A plain `join` never
 Names match in any case, except that the Turkish dotted and dotless i don't match across case. So
 İpek isn't "ipek", and Işık isn't "ışık".
 
-When you come back, by `return` or by taking your seat back, you alone are shown the notes that were
-delivered while you were away, once. One that's still being guessed at waits for your next return.
+You've missed a note if its sender is named before you've typed `done`. When you come back, by
+`return` or by taking your seat back, you alone are shown the notes that you missed, once. One that's
+still being guessed at is read unsigned, as everyone reads it.
 
 ## What's proved
 
@@ -90,7 +91,8 @@ who hasn't returned since a restart, can still be there.
 - No note is lost, repeated or made up. Each keeps its words, its sender and its friend. If its
   writer's seat is freed, it keeps their name, but no longer belongs to that seat.
 - The senders are named once everyone who's there has finished guessing, and not before. They're the
-  real senders, and only those of the delivered notes.
+  real senders, and only those of the delivered notes. Each of those is marked as missed exactly when
+  its friend hasn't typed `done`.
 - At the start, everyone who's there is given a friend who's there, unless they have the morning off
   because too many notes are riding. It's never themself, and no two have the same one. If nobody
   has the morning off, everyone who's there is somebody's friend.
@@ -117,11 +119,10 @@ A player's tin is what `notes` shows them.
   keeps its name, its tin and the notes riding for it. Which seat a newcomer gets is only tested.
 - A seat keeps its key, and the notes that came back to it, until it's freed. It then has neither.
   That the old key and its connection open nothing is only tested.
-- A note only becomes a missed note as its sender is named, and only for its friend, if they were
-  recorded as missing its dawn. A player is handed just their own missed notes, at most 100 and
-  never twice, and that changes no tin. That you do get the notes that you missed is only tested:
-  who is recorded at dawn, that the notes are kept until you return or wake, and that a return
-  shows them.
+- A note only becomes a missed note as its sender is named, and only for its friend, if they
+  haven't finished guessing. A player is handed just their own missed notes, at most 100 and never
+  twice, and that changes no tin. That they're kept until you return or wake, and that a return
+  shows them, are only tested.
 - The only other way to lose a note is for its doorstep to be swept, which needs a year since its
   last recorded use, or a day if it has counted no morning. That uses and mornings are recorded, and
   that only a full server sweeps, are only tested.

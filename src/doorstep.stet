@@ -600,6 +600,7 @@ fn Doorstep.move_on(edit self, edit rng: Rng) -> Event? {
       and @phase is :gathering
       and old @phase is :guessing(round)
       and answers.map(answer => answer.note) == round.delivered()
+      and (every answer in answers { answer.is_missed != round.finished.has(answer.note.friend) })
       and every seat: Seat {
         if @is_present(seat) { round.finished.has(seat) }
       }

@@ -113,7 +113,11 @@ pub fn Round.finish(edit self, seat: Seat) {
   if not @finished.add(seat) { fail Refusal.already_done }
 }
 
-pub data Answer { note: Note, guessed_by: List<Seat> }
+pub data Answer {
+  note: Note,
+  guessed_by: List<Seat>,
+  is_missed: Bool,  // Its friend hasn't finished guessing, so nothing shows that they've read it.
+}
 
 // `names` has the name of each seat.
 pub fn Round.reveal(self, present: [Seat], names: [Name]) -> List<Answer>? {
@@ -127,10 +131,15 @@ pub fn Round.reveal(self, present: [Seat], names: [Name]) -> List<Answer>? {
     }
   }
 
+  claim if result is some(answers) {
+    every answer in answers { answer.is_missed != @finished.has(answer.note.friend) }
+  }
+
   if present.is_empty() or not present.all(seat => @finished.has(seat)) { return none }
   List.filled_by(@notes.size, i => Answer {
     note: @notes[i],
     guessed_by: @right_guessers(i, names),
+    is_missed: not @finished.has(@notes[i].friend),
   })
 }
 

@@ -246,6 +246,23 @@ spec fn misses(
     == if is_missing { topped_up(earlier, keepsakes_for(seat, doorstep, notes)) } else { earlier }
 }
 
+// Each seat misses the notes that are for it if they're marked as missed, and not otherwise.
+spec fn misses_as_marked(
+  before: State,
+  after: State,
+  code: Str,
+  doorstep: Doorstep,
+  answers: [Answer],
+) -> Bool {
+  every seat: Seat {
+    every is_missing: Bool {
+      if every answer in answers { answer.note.friend != seat or answer.is_missed == is_missing } {
+        misses(before, after, code, doorstep, answers.map(answer => answer.note), is_missing, seat)
+      }
+    }
+  }
+}
+
 spec fn tins_are_same(before: State, after: State, code: Str) -> Bool {
   every seat: Seat {
     after.tin(code, seat) == before.tin(code, seat)

@@ -434,7 +434,8 @@ spec fn reaches_friend(note: Note, morning: Morning) -> Bool {
 }
 
 // **Unsigned.** The guessing goes on until everyone who's there has said for themself that they're
-// done. Only then are senders named, and just those of the delivered notes.
+// done. Only then are senders named, and just those of the delivered notes. A note is missed
+// exactly when its friend hasn't said so.
 spec fn names_senders_when_done(
   before: Doorstep,
   seat: Seat,
@@ -446,6 +447,11 @@ spec fn names_senders_when_done(
   if events.last() is some(:revealed(answers)) {
     after.phase is :gathering
       and answers.map(answer => answer.note) == round.delivered()
+      and (every answer in answers {
+        answer.is_missed
+          != (round.finished.has(answer.note.friend)
+            or (answer.note.friend == seat and command is :finish_guessing))
+      })
       and (any other: Seat { after.is_present(other) })
       and every other: Seat {
         if after.is_present(other) {

@@ -30,8 +30,9 @@ data House {
   latches: List<Latch> = [],  // one for each seat
   news_count: Int = 0,        // how much has ever been announced, and so the next news's number
   last_used: Moment,
-  missed_dawn: List<Seat> = [],  // who didn't hear the latest dawn's notes read aloud
 }
+
+House is store.Row { removed = ["missed_dawn"] }
 
 // A doorstep is kept for at least this long. After that, it's swept only if the street is full.
 fn House.kept_until(self) -> Moment {
@@ -258,11 +259,10 @@ pub fn State.act(edit self, visitor: Visitor, command: Command, now: Moment) -> 
     is_saved(old self, self, visitor.code, visitor.seat, text)
   }
 
-  var house = @house_of(visitor)
+  house = @house_of(visitor)
 
   // A skipped player who wakes was connected all along, and has heard their notes read aloud.
   wakes = not house.doorstep.players[visitor.seat].is_here and command is not :leave
-  if wakes { house.missed_dawn.retain(seat => seat != visitor.seat) }
   @apply(visitor.code, house, visitor.seat, command, now)
   if wakes { @missed.remove((visitor.code, visitor.seat)) }
 
@@ -309,11 +309,6 @@ fn State.apply(edit self, code: Str, take house: House, seat: Seat, command: Com
   visited = @visited.get(code) else Set()
   unreturned = house.doorstep.seats().filter(each => not visited.has(each))
   events = house.doorstep.act(seat, command, now, unreturned, edit rng)
-  if events.last() is some(:dawn(_)) {
-    listeners = house.doorstep.present().filter(each => visited.has(each))
-    house.missed_dawn = house.doorstep.seats().filter(each => not listeners.has(each))
-  }
-
   @lock_free_seats(code, edit house)
   @save(code, house, events, now)
 }
@@ -353,33 +348,13 @@ fn State.save(edit self, code: Str, take house: House, events: [Event], now: Mom
     (old house).doorstep,
     doorstep.answers_in(events).map(answer => answer.note),
   )
-  claim every seat: Seat {
-    misses(
-      old self,
-      self,
-      code,
-      (old house).doorstep,
-      doorstep.answers_in(events).map(answer => answer.note),
-      (old house).missed_dawn.has(seat),
-      seat,
-    )
-  }
+  claim misses_as_marked(old self, self, code, (old house).doorstep, doorstep.answers_in(events))
 
   for i, event in events {
     invariant identical(house.doorstep, (old house).doorstep) and identical(@houses, old @houses)
     invariant if i == events.size and events.last() is some(:revealed(answers)) {
       tins_gain(old self, self, code, house.doorstep, answers.map(answer => answer.note))
-        and (every seat: Seat {
-          misses(
-            old self,
-            self,
-            code,
-            house.doorstep,
-            answers.map(answer => answer.note),
-            house.missed_dawn.has(seat),
-            seat,
-          )
-        })
+        and misses_as_marked(old self, self, code, house.doorstep, answers)
         and every other: Text { other == code or is_untouched(old self, self, other) }
     } else {
       identical(@tins, old @tins) and identical(@missed, old @missed)
@@ -388,9 +363,7 @@ fn State.save(edit self, code: Str, take house: House, events: [Event], now: Mom
     @news.insert((code, house.news_count), announcer.announce(house.doorstep, event))
     @news.remove((code, house.news_count - max_news_kept))
     house.news_count += 1
-    if event is :revealed(answers) {
-      @file_keepsakes(code, house.doorstep, answers, house.missed_dawn)
-    }
+    if event is :revealed(answers) { @file_keepsakes(code, house.doorstep, answers) }
   }
 
   house.last_used = now
@@ -425,44 +398,16 @@ pub fn State.catch_up(self, edit visitor: Visitor) -> Text {
 // ## Keepsakes
 // A note may be delivered while its friend is away, so it's kept for them.
 
-fn State.file_keepsakes(
-  edit self,
-  code: Str,
-  doorstep: Doorstep,
-  answers: [Answer],
-  missed_dawn: [Seat],
-) {
+fn State.file_keepsakes(edit self, code: Str, doorstep: Doorstep, answers: [Answer]) {
   claim identical(@houses, old @houses)
   claim tins_gain(old self, self, code, doorstep, answers.map(answer => answer.note))
-  claim every seat: Seat {
-    misses(
-      old self,
-      self,
-      code,
-      doorstep,
-      answers.map(answer => answer.note),
-      missed_dawn.has(seat),
-      seat,
-    )
-  }
-
+  claim misses_as_marked(old self, self, code, doorstep, answers)
   claim every other: Text { other == code or is_untouched(old self, self, other) }
 
   for i, answer in answers {
     invariant identical(@houses, old @houses)
     invariant tins_gain(old self, self, code, doorstep, answers[..i].map(each => each.note))
-    invariant every seat: Seat {
-      misses(
-        old self,
-        self,
-        code,
-        doorstep,
-        answers[..i].map(each => each.note),
-        missed_dawn.has(seat),
-        seat,
-      )
-    }
-
+    invariant misses_as_marked(old self, self, code, doorstep, answers[..i])
     invariant every other: Text { other == code or is_untouched(old self, self, other) }
 
     note = answer.note
@@ -473,7 +418,7 @@ fn State.file_keepsakes(
     }
 
     @tins.put((code, note.friend), with_latest(@tins.get((code, note.friend)) else [], keepsake))
-    if missed_dawn.has(note.friend) {
+    if answer.is_missed {
       @missed.put(
         (code, note.friend),
         with_latest(@missed.get((code, note.friend)) else [], keepsake),

@@ -37,6 +37,7 @@ test "a tin keeps its owner's latest hundred notes" {
   answers = List.filled_by(101, i => Answer {
     note: Note { sender: :seated(1), friend: 0, text: "{i}", ant },
     guessed_by: [],
+    is_missed: false,
   })
 
   state.save(mina.code, state.house_of(mina), [:revealed(answers)], now)
@@ -838,17 +839,15 @@ test "a player who quits during the bending misses her note just if it's deliver
   }
 }
 
-test "a player who was there at dawn has missed nothing, even if she was away at the last one" {
-  var friends = Friends(4)
+test "a player who quits after dawn misses her note, even if she finished guessing yesterday" {
+  var friends = with_note_for_zoe()
   friends.act("Zoe", :leave)
-  friends.play_morning()
-  friends.strand("Mina", "Zoe", mondays)
   friends.start_and_write()
   expect friends.come_back("Zoe") == ""
   friends.make_one_line()
   friends.act("Zoe", :leave)
   friends.finish_guessing()
-  expect friends.come_back("Zoe") == "" and friends.notes("Zoe").contains(mondays)
+  expect friends.come_back("Zoe") == missed_mondays and friends.notes("Zoe").contains(mondays)
 }
 
 test "a player who's there at dawn misses her note unless she finishes guessing or wakes" {
@@ -882,7 +881,7 @@ test "a player who's away at dawn but finishes guessing has missed nothing" {
   expect friends.come_back("Zoe") == "" and friends.notes("Zoe").count(mondays) == 1
 }
 
-test "a return during the guessing names no sender, and that note waits for the next return" {
+test "a return during the guessing names no sender, and that note is missed if she leaves again" {
   var friends = with_note_for_zoe()
   friends.act("Zoe", :leave)
   friends.play_morning()
@@ -892,11 +891,12 @@ test "a return during the guessing names no sender, and that note waits for the 
   expect friends.come_back("Zoe") == missed_mondays
   expect friends.hear("Zoe").contains(", for Zoe:\n    \"Guess who.\"")
   expect friends.come_back("Zoe") == ""
+  friends.act("Zoe", :leave)
   friends.finish_guessing()
   expect friends.come_back("Zoe") == "{one_missed}Morning 3, from Tom:\n    \"Guess who.\"\n"
 }
 
-test "a player whose return ends the guessing is shown the note that she missed" {
+test "a player whose return ends the guessing has missed nothing, and those who left it have" {
   var friends = with_note_for_zoe()
   friends.act("Zoe", :leave)
   friends.start_and_write()
@@ -904,7 +904,8 @@ test "a player whose return ends the guessing is shown the note that she missed"
   expect friends.come_back("Zoe") == ""
   friends.act("Zoe", :finish_guessing)
   for name in friends.present().reversed() { friends.act(name, :leave) }
-  expect friends.come_back("Zoe") == missed_mondays and friends.doorstep().phase is :gathering
+  expect friends.come_back("Zoe") == "" and friends.doorstep().phase is :gathering
+  expect friends.come_back("Tom").starts_with("{one_missed}Morning 2, from ")
 }
 
 test "only the latest hundred missed notes are counted and shown, and the rest never are" {
@@ -1016,7 +1017,7 @@ test "however players come and go, each is shown just the notes that they missed
   }
 }
 
-test "a note isn't missed if its dawn was saved with no record of who was away" {
+test "a note isn't missed if its sender was named before missed notes were saved" {
   var friends = with_note_for_zoe()
   friends.act("Zoe", :leave)
   friends.start_and_write()
@@ -1025,18 +1026,10 @@ test "a note isn't missed if its dawn was saved with no record of who was away" 
   if is_over { friends.finish_guessing() }
 
   // This keeps only what earlier releases saved.
-  House { doorstep: saved, latches, news_count: count, last_used, .. } =
-    friends.state.house_of(friends.visitor("Zoe"))
-  friends.state = State { news: friends.state.news, tins: friends.state.tins }
-  friends.state.houses.put(friends.code, House {
-    doorstep: saved,
-    latches,
-    news_count: count,
-    last_used,
-  })
-
+  friends.state.missed = store.Table()
   if not is_over { friends.finish_guessing() }
-  expect friends.come_back("Zoe") == "" and friends.notes("Zoe").count(mondays) == 1
+  expect friends.come_back("Zoe") == if is_over { "" } else { missed_mondays }
+  expect friends.notes("Zoe").count(mondays) == 1
 }
 
 test "a doorstep's missed notes are swept with it" {
