@@ -1169,6 +1169,61 @@ test "however players return, each has just the time that they're due before a s
   }
 }
 
+// ## Those who haven't returned since a restart
+
+test "after a restart, a morning is played by just those who have returned" {
+  stop_count = each(8, 7)
+  var friends = Friends(stop_count)
+  friends.play_morning()
+  if stop_count == 7 { friends.join("Lee") }
+  friends.restart()
+  _ = friends.come_back("Mina")
+  expect friends.hear("Mina").count("(away)") == 7 and friends.look("Mina").count("(away)") == 7
+  expect friends.act("Mina", :start) fails :too_few_players
+
+  trio = doorstep.names[..3]
+  for name in trio[1..] { _ = friends.come_back(name) }
+  friends.act("Mina", :start)
+  for name in trio {
+    expect trio.any(
+      other => other != name and friends.look(name).starts_with("Your secret friend is {other},")
+    )
+    friends.act(name, :write("Be well."))
+  }
+
+  pattern = friends.look("Mina")
+  expect pattern.contains("with 6 turns until dawn") and pattern.count("'s Gate: ") == stop_count
+  expect pattern.count("(away)") == stop_count - 3
+  _ = friends.come_back("Zoe")
+  expect friends.act("Zoe", :write("Me too.")) fails :nothing_to_write
+}
+
+test "a newcomer who's the first to come after a restart sees everyone else away" {
+  var friends = Friends(4)
+  friends.restart()
+  friends.join("Asha")
+  expect friends.hear("Asha").count("(away)") == 4 and friends.look("Asha").contains("\n  Asha\n")
+}
+
+test "a morning waits for one who hasn't returned since a restart, but only until it's over" {
+  var friends = Friends(4)
+  friends.start_and_write()
+  friends.make_one_line()
+  friends.act("Zoe", :finish_guessing)
+  friends.restart()
+  for name in doorstep.names[..2] {
+    _ = friends.come_back(name)
+    friends.act(name, :finish_guessing)
+  }
+
+  expect friends.look("Mina").ends_with("Still guessing: Tom.")
+  _ = friends.come_back("Tom")
+  friends.act("Tom", :finish_guessing)
+  expect friends.hear("Mina").contains("\n  Zoe (away), who misses")
+  friends.act("Mina", :start)
+  expect friends.doorstep().awaited() == [0, 1, 2]
+}
+
 // ## Seats changing hands, against a plain list of notes
 
 // Where the ticket says that a note is.
