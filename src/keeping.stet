@@ -154,6 +154,19 @@ spec fn is_saved(before: State, after: State, code: Str, writer: Seat, text: Str
   }
 }
 
+// **Nobody is drawn who hasn't been connected since the server last started.** They're away as the
+// morning starts, and neither write nor are written to.
+spec fn leaves_out_unreturned(before: State, after: State, code: Str, starter: Seat) -> Bool {
+  doorstep = after.houses.row(code)?.doorstep else return false
+  doorstep.morning() is none or every seat: Seat {
+    seat == starter
+      or (before.visited.row(code) is some(visited) and visited.has(seat))
+      or (doorstep.players.get(seat)?.is_here != true
+        and doorstep.post.errand_of(seat) is none
+        and every writer: Seat { doorstep.post.errand_of(writer) != seat })
+  }
+}
+
 spec fn State.tin(self, code: Str, seat: Seat) -> [Keepsake] { @tins.row((code, seat)) else [] }
 
 // Each tin has gained just those of these notes that are for its owner, and kept its latest

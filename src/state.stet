@@ -294,6 +294,7 @@ fn State.apply(edit self, code: Str, take house: House, seat: Seat, command: Com
   }
 
   claim if succeeds and command is :write(text) { is_saved(old self, self, code, seat, text) }
+  claim if succeeds and command is :start { leaves_out_unreturned(old self, self, code, seat) }
   claim if succeeds {
     every other: Text { other == code or is_untouched(old self, self, other) }
   }
