@@ -27,6 +27,7 @@ None.
 16. Nobody is replaced unless the newcomer named them.
 17. Returning gives me time to play, but only once between moves, unless I've been away or the server
     restarts.
+18. Nobody is drawn who hasn't been connected since the server last started.
 
 ## Other rules that a player would notice
 - A gap has two states. Its pair of curves always keeps each line with its own dot.
@@ -85,9 +86,9 @@ None.
 - Somebody who joins during a morning can talk and guess, and plays from the next one.
 - Using a key closes its earlier connection.
 - `free NAME` only works between mornings. It frees your own seat at once. Another's takes two
-  players, while that player is away or hasn't returned since a restart, so an unwelcome guest who
-  stays can't be put out. The first player's request lapses if they go away, if the seat's player
-  comes back, or if a morning starts. Neither asking nor freeing is a move.
+  players, while that player is away, so an unwelcome guest who stays can't be put out. The first
+  player's request lapses if they go away, if the seat's player comes back, or if a morning starts.
+  Neither asking nor freeing is a move.
 - Freeing a seat closes its connection, and its key never fits again. Until it's taken, it counts as
   an away player's, and is labelled "Zoe (seat free)".
 - Joining under a free seat's name takes it back at any time, with a new key, and with its place, its
@@ -102,8 +103,10 @@ None.
 - Notes that were written under a seat's old key ride on under the writer's name. Whoever takes the
   seat, even under that name, sees no ant or "(yours)" for them, may guess at them, and doesn't have
   them counted toward their ten.
-- After a restart, everything is as it was, even a request to free a seat. A player who hasn't
-  returned can be skipped.
+- After a restart, a morning that was under way is as it was, and waits for those who haven't
+  returned until they're skipped. Between mornings they're away, and they stay so in the morning that
+  then starts. A request to free a seat still stands, even if its asker hasn't returned, unless the
+  asker's own seat is freed.
 - A name is one word of up to 20 characters, a place has up to 40, and a note or a remark up to 300.
   Names that differ only in case or in invisible characters are the same name, apart from the Turkish
   i (README.md). A name may use any alphabet, so two can look alike.

@@ -42,6 +42,8 @@ At any time there's `look`, `say WORDS`, `notes` for those that you've been sent
 If somebody holds the game up for two minutes, `skip` goes on without them until they `wake`.
 A `return` gives you a fresh two minutes, though just once between moves if you never left.
 If everyone in a morning has gone, a latecomer's `skip` calls it off, and its notes ride again.
+After a restart, a morning that's under way waits for its players. Between mornings, whoever hasn't
+returned is away.
 
 Between mornings, `free NAME` frees your own seat, or an away player's if a second player types it
 too. A friend who has lost their key can then `join` under their old name. Once all eight seats are
@@ -61,24 +63,24 @@ The proofs start from a command that has been parsed, and end before anything is
 rule out a panic. They all rest on two things that are only tested: that a key or a connection leads
 to its own seat, and that a typed name is matched to the right player.
 
-A player is "there" unless the game counts them away. So one whose connection has died unnoticed, or
-who hasn't returned since a restart, can still be there.
+A player is "there" unless the game counts them away. So one whose connection has died unnoticed can
+still be there. So can one who hasn't returned since a restart, until that morning is over.
 
 **Of the lines**
 - An ant always comes back to where it began, on any pattern, and only walks around the kolam's own
   dots. A pattern is called one line exactly when a single loop passes every side of every dot.
 
 **Of every command by a seated player** (src/promises.stet)
-- A player is only counted away if they leave, their seat is freed, or they're skipped. Unless it
-  calls the morning off, a skip sends away exactly those others who have kept the game waiting for
-  two minutes. Whom the game waits for is only tested.
+- A player is only counted away if they leave, their seat is freed or they're skipped, or between
+  mornings if they haven't returned since a restart. Unless it calls the morning off, a skip sends
+  away exactly those others who have kept the game waiting for two minutes. Whom the game waits for
+  is only tested.
 - Apart from a move, a player's two minutes start afresh exactly when they come back from being away,
   or `return` without having arrived since both the last move and the last restart. What counts as
   a move, and the record of who has arrived since then or since a restart, are only tested.
 - A seat is only freed between mornings: by its own player, or in their absence by two others, of
   whom one asks and one agrees. A request lapses if the player returns, the asker goes away or a
-  morning starts. That nothing else makes it lapse, and who is absent after a restart, are only
-  tested.
+  morning starts. That nothing else makes it lapse, not even a restart, is only tested.
 - Only the player whose turn it is can change the pattern, by the one gap that they name, for one
   turn. A player who's there keeps their turn until they use it.
 - A morning only ends without a dawn if a skip calls it off, while nobody who has a stop in it is
@@ -117,6 +119,8 @@ A player's tin is what `notes` shows them.
   goes into a tin.
 - A join replaces nobody but the player whom it names. Every other seat, even one that it takes back,
   keeps its name, its tin and the notes riding for it. Which seat a newcomer gets is only tested.
+- Nobody is drawn but the player who starts the morning, and those who are recorded as having been
+  connected since the server started. That the record is right is only tested.
 - A seat keeps its key, and the notes that came back to it, until it's freed. It then has neither.
   That the old key and its connection open nothing is only tested.
 - A note only becomes a missed note as its sender is named, and only for its friend, if they

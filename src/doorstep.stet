@@ -190,6 +190,25 @@ fn Doorstep.arrive(edit self, seat: Seat, now: Moment) {
   @arrivals.add(seat)
 }
 
+// Between mornings, whoever hasn't returned since a restart is away. A morning that was under way
+// at the restart still waits for them.
+pub fn Doorstep.count_away(edit self, unreturned: [Seat]) {
+  claim identical(self, Doorstep { ..old self, players: @players })
+  claim @players.size == (old @players).size and every seat, player in old @players {
+    @players[seat]
+      == if @phase is :gathering and unreturned.has(Seat(seat)) {
+        Player { ..player, is_here: false }
+      } else {
+        player
+      }
+  }
+
+  if @phase is not :gathering { return }
+  for seat, edit player in @players {
+    if unreturned.has(Seat(seat)) { player.is_here = false }
+  }
+}
+
 // A player can free their own seat. Another's takes one player to ask, and a second to agree.
 fn Doorstep.free(edit self, seat: Seat, name: Name, unreturned: [Seat]) -> Event {
   proved require @is_present(seat)
@@ -231,16 +250,16 @@ fn Doorstep.free(edit self, seat: Seat, name: Name, unreturned: [Seat]) -> Event
 }
 
 // A request to free a seat lapses if its asker goes away, its owner comes back or a morning starts.
-// Any command but leaving shows that its player is back.
-fn Doorstep.drop_lapsed_requests(edit self, seat: Seat, command: Command) {
+// Any command but leaving shows that its player is back. A restart isn't the asker's going away.
+fn Doorstep.drop_lapsed_requests(edit self, seat: Seat, command: Command, unreturned: [Seat]) {
   claim every owner, asker in @requests { (old @requests).get(owner) == asker }
-  claim has_no_lapsed_request(self, seat, command)
+  claim has_no_lapsed_request(self, seat, command, unreturned)
 
   present = @present()
   is_between_mornings = @phase is :gathering
   @requests.retain(
     (owner, asker) => is_between_mornings
-      and present.has(asker)
+      and (present.has(asker) or (unreturned.has(asker) and not @free_seats.has(asker)))
       and (owner != seat or command is :leave)
       and not @free_seats.has(owner)
   )
@@ -314,7 +333,7 @@ pub fn Doorstep.act(
   claim if succeeds { gives_time(old self, seat, command, now, unreturned, self) }
   claim if succeeds { frees_fairly(old self, seat, command, unreturned, self) }
   claim if succeeds { asks_fairly(old self, seat, command, unreturned, self) }
-  claim if succeeds { has_no_lapsed_request(self, seat, command) }
+  claim if succeeds { has_no_lapsed_request(self, seat, command, unreturned) }
   claim if succeeds { keeps_turns(old self, seat, command, self, result) }
   claim if succeeds { calls_off_cleanly(old self, seat, command, self, result) }
   claim if succeeds { spares_players(old self, self, result) }
@@ -346,7 +365,7 @@ pub fn Doorstep.act(
   }
 
   if @carry_out(seat, command, now, unreturned, edit rng) is some(event) { events.push(event) }
-  @drop_lapsed_requests(seat, command)
+  @drop_lapsed_requests(seat, command, unreturned)
   while @move_on(edit rng) is some(event) {
     // Dawn and the naming both leave the doorstep at rest, so no event follows either.
     invariant climax_comes_last(events)
@@ -355,7 +374,7 @@ pub fn Doorstep.act(
     invariant gives_time(old self, seat, command, now, unreturned, self)
     invariant frees_fairly(old self, seat, command, unreturned, self)
     invariant asks_fairly(old self, seat, command, unreturned, self)
-    invariant has_no_lapsed_request(self, seat, command)
+    invariant has_no_lapsed_request(self, seat, command, unreturned)
     invariant keeps_turns(old self, seat, command, self, events)
     invariant calls_off_cleanly(old self, seat, command, self, events)
     invariant starts_within_reach(old self, command, self, events)

@@ -290,6 +290,8 @@ fn dawdle() {
   }
 }
 
+const too_few = "A morning needs three players on the doorstep.\n"
+
 test "stranded notes stay sealed through a power cut, and ride again with tomorrow's" {
   with_server(() => {
     ways_back = gather_and_write()
@@ -300,7 +302,8 @@ test "stranded notes stay sealed through a power cut, and ride again with tomorr
     start([])
     for i, name in trio {
       close(name)
-      expect send(name, ways_back[i]).ends_with("When everyone is here, type: start\n")
+      expect send(name, ways_back[i])
+        .ends_with(if i < 2 { too_few } else { "When everyone is here, type: start\n" })
     }
 
     expect send("Tom", "start").contains("morning 2")
@@ -336,15 +339,14 @@ test "a morning stays called off after a crash, and its one note rides again" {
     kill()
     start([])
     for name in trio { close(name) }
-    expect send("Ravi", ways_back[1]).ends_with("When everyone is here, type: start\n")
+    expect send("Ravi", ways_back[1]).ends_with(too_few)
     expect send("Ravi", "write Too late.") == "You have no note to write just now.\n"
-    _ = send("Mina", ways_back[0])
+    for i in [0, 2] { _ = send(trio[i], ways_back[i]) }
     expect send("Mina", "start").contains("morning 2")
-    _ = send("Mina", "write Be well, again.")
 
-    // The latecomers haven't returned since the crash.
-    wait(2m)
-    _ = send("Mina", "skip")
+    // The latecomers haven't returned since the crash, so nobody waits for them to write.
+    for name in trio { _ = send(name, "write Be well, again.") }
+    _ = receive("Mina")
     expect send("Mina", "look").count("Your ant") == 2
   })
 }

@@ -18,6 +18,15 @@ pub proof fn look_keeps_secrets(a: Doorstep, b: Doorstep, viewer: Seat) {
   view.views_are_alike(a, b, viewer)
 }
 
+// Who is counted away after a restart depends on no secret, so the other proofs still apply.
+pub fn restarts_keep_secrets(edit a: Doorstep, edit b: Doorstep, viewer: Seat, unreturned: [Seat]) {
+  proved require a.is_alike(b, viewer)
+  claim a.is_alike(b, viewer)
+
+  a.count_away(unreturned)
+  b.count_away(unreturned)
+}
+
 // An announcement tells no more than its event does.
 pub proof fn news_keeps_secrets(a: Doorstep, b: Doorstep, viewer: Seat, event: Event) {
   require a.is_alike(b, viewer)

@@ -127,9 +127,15 @@ spec fn asks_fairly(
 }
 
 // No request outlasts its asker's going away, the owner's return, a start or the freeing itself.
-spec fn has_no_lapsed_request(after: Doorstep, seat: Seat, command: Command) -> Bool {
+// An asker who hasn't returned since a restart only goes away by losing their seat.
+spec fn has_no_lapsed_request(
+  after: Doorstep,
+  seat: Seat,
+  command: Command,
+  unreturned: [Seat],
+) -> Bool {
   every owner, asker in after.requests {
-    after.is_present(asker)
+    (after.is_present(asker) or (unreturned.has(asker) and not after.free_seats.has(asker)))
       and (owner != seat or command is :leave)
       and after.phase is :gathering
       and not after.free_seats.has(owner)

@@ -238,6 +238,11 @@ fn State.admit(edit self, code: Str, house: House, seat: Seat) -> Visitor {
   }
 }
 
+fn State.unreturned(self, code: Str, doorstep: Doorstep) -> List<Seat> {
+  visited = @visited.get(code) else Set()
+  doorstep.seats().filter(seat => not visited.has(seat))
+}
+
 // ## Playing
 
 // Everything that a visitor does or sees goes through this check.
@@ -307,8 +312,8 @@ fn State.apply(edit self, code: Str, take house: House, seat: Seat, command: Com
 
   // Each command has a fresh seed, so nothing that players have seen predicts a secret draw.
   var rng = random.new(Random.bytes(8).load_le64(0))
-  visited = @visited.get(code) else Set()
-  unreturned = house.doorstep.seats().filter(each => not visited.has(each))
+  unreturned = @unreturned(code, house.doorstep)
+  house.doorstep.count_away(unreturned)
   events = house.doorstep.act(seat, command, now, unreturned, edit rng)
   @lock_free_seats(code, edit house)
   @save(code, house, events, now)
@@ -329,8 +334,12 @@ fn State.lock_free_seats(edit self, code: Str, edit house: House) {
   }
 }
 
-pub fn State.look(self, visitor: Visitor) -> Text {
-  view.look(@house_of(visitor).doorstep, visitor.seat)
+pub fn State.look(self, visitor: Visitor) -> Text { @look_at(@house_of(visitor).doorstep, visitor) }
+
+// What's saved may be from before a restart, or from the last step of a morning that outlasted one.
+fn State.look_at(self, take doorstep: Doorstep, visitor: Visitor) -> Text {
+  doorstep.count_away(@unreturned(visitor.code, doorstep))
+  view.look(doorstep, visitor.seat)
 }
 
 // ## News
@@ -388,7 +397,7 @@ pub fn State.catch_up(self, edit visitor: Visitor) -> Text {
 
   for news in unheard { lines.add("{news.text}\n") }
   if not visitor.has_looked or has_missed_some or unheard.any(news => news.reprints) {
-    lines.add("{view.look(house.doorstep, visitor.seat)}\n")
+    lines.add("{@look_at(take house.doorstep, visitor)}\n")
   }
 
   visitor.news_heard = house.news_count

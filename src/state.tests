@@ -1224,6 +1224,26 @@ test "a morning waits for one who hasn't returned since a restart, but only unti
   expect friends.doorstep().awaited() == [0, 1, 2]
 }
 
+test "a request stands until its asker returns from a restart and leaves, or loses their seat" {
+  var friends = Friends(5)
+  friends.act("Zoe", :leave)
+  friends.act("Anu", :free("Zoe"))
+  for _ in 0..2 {
+    friends.restart()
+    for name in doorstep.names[..2] { _ = friends.come_back(name) }
+  }
+
+  anu = each("stays away", "returns", "returns and quits", "is freed")
+  if anu.starts_with("returns") { _ = friends.come_back("Anu") }
+  if anu.ends_with("quits") { friends.act("Anu", :leave) }
+  if anu == "is freed" {
+    for asker in ["Mina", "Ravi"] { friends.act(asker, :free("Anu")) }
+  }
+
+  friends.act("Mina", :free("Zoe"))
+  expect friends.doorstep().free_seats.has(3) == (anu is "stays away" | "returns")
+}
+
 // ## Seats changing hands, against a plain list of notes
 
 // Where the ticket says that a note is.
