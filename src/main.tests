@@ -669,6 +669,29 @@ test "a writer who has just returned isn't skipped, and typing wake gives him no
   })
 }
 
+// ## While saves are failing
+
+const not_saved = "That couldn't be saved, so nothing has changed. Try again in a while.\n"
+
+test "a player whose quit can't be saved is told so, and stays connected" {
+  with_server(() => {
+    _ = gather_with_zoe()
+    _ = send("Mina", "start")
+    for name in trio + ["Zoe"] { _ = send(name, "write Be well.") }
+    for name in trio { _ = receive(name) }
+    pattern = send("Zoe", "look")
+
+    set_disk_fault(:full)
+    expect send("Zoe", "quit") == not_saved
+    expect send("Zoe", "look") == pattern
+    set_disk_fault(:ok)
+    wait(1m)
+    reply = write_bytes("Zoe", "quit\n", 1s)
+    expect reply.bytes().utf8_lossy() == "Mind the ants on your way in.\n" and reply.is_closed()
+    for name in trio { expect receive(name).starts_with("Zoe steps indoors.\n") }
+  })
+}
+
 // ## Missed notes
 
 const while_away = "While you were away, "
