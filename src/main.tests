@@ -2,6 +2,7 @@
 import clock { FakeRandom }
 import tasks
 import unicode
+import ./view
 import server/scenarios {
   close, kill, power_loss, send_sigterm, set_disk_fault, start, wait, write_bytes,
   write_bytes_until,
@@ -692,22 +693,59 @@ test "a player whose quit can't be saved is told so, and stays connected" {
   })
 }
 
+type Stage = gathering | writing | bending | guessing
+
+// Returns a player whom the game has been waiting for, if it waits for anyone.
+fn stall_at(stage: Stage) -> Text {
+  _ = if stage is :bending { gather_and_write() } else { gather() }
+  if stage is :writing { _ = send("Mina", "start") }
+  while stage is :guessing and not send("Mina", "look").contains("Who sent them?") {
+    play_blindly()
+  }
+
+  wait(2m)
+  for name in trio { _ = receive(name) }
+  trio.first_where(name => send(name, "look").contains("Your turn.")) else "Mina"
+}
+
+test "whatever a player types while saves fail, she's told so, unless there's nothing to save" {
+  set_time_limit(120s)
+  with_server(() => {
+    player = stall_at(each(Stage.all))
+    other = if player == "Tom" { "Ravi" } else { "Tom" }
+
+    // These come from `help`, so that a new command is tried too.
+    examples = view.help.lines().map(line => line.trim().cut_text("  ").0.replace("NAME", player))
+    line = each(examples)
+    set_disk_fault(:full, optional: true)
+    first = write_bytes(player, "{line}\n", 1s)
+    expect not first.is_closed() and receive(other) == ""
+
+    set_disk_fault(:ok)
+    wait(1m)
+    answer = first.bytes().utf8_lossy()
+    if answer == not_saved {
+      expect send(player, line) != not_saved
+    } else {
+      expect send(player, line) == answer and receive(other) == ""
+    }
+  })
+}
+
 // ## Missed notes
 
 const while_away = "While you were away, "
 
-// The trio bend gap after gap until dawn, and finish any guessing. Returns the naming of the
-// senders.
-fn bend_blindly() -> Text {
+// The trio start a morning, write, and bend gap after gap until dawn.
+fn play_blindly() {
+  _ = send("Mina", "start")
+  for name in trio { _ = send(name, "write Be well.") }
   for gap in [
     "b2 c2", "b2 b3", "c2 c3", "b3 c3", "c2 d2", "c3 d3", "a2 b2", "b1 b2", "c1 c2", "a3 b3",
   ] {
     name = trio.first_where(each => send(each, "look").ends_with("as in: bend b2 c2\n")) else break
     _ = send(name, "bend {gap}")
   }
-
-  for name in trio[1..] { _ = send(name, "done") }
-  send("Mina", "done")
 }
 
 // Zoe's one note is written, she types `farewell`, and the others play until it's delivered.
@@ -723,9 +761,9 @@ fn miss_a_note(farewell: Str = "quit") -> (Text, Text) {
   _ = send("Zoe", farewell)
   close("Zoe")
   for morning in 2..50 {
-    _ = send("Mina", "start")
-    for name in trio { _ = send(name, "write Be well.") }
-    rest = bend_blindly().cut_text("for Zoe, was from ").1 else continue
+    play_blindly()
+    for name in trio[1..] { _ = send(name, "done") }
+    rest = send("Mina", "done").cut_text("for Zoe, was from ").1 else continue
     for name in trio { _ = receive(name) }
     heading = "Morning {morning}, from {rest.cut('.').0}:"
     return (zoe, "{while_away}1 note came for you.\n{heading}\n    \"You make Mondays easier.\"\n")
