@@ -25,6 +25,9 @@ Each player then connects, as with `nc 127.0.0.1 7070`. To let other machines in
 `0.0.0.0:7070`. Nothing is encrypted, either on the wire or in the data folder, so play on a network
 and a server that you trust.
 
+While saves are failing, as on a full disk, a command is refused and its player stays connected. That
+goes for `quit` too. Someone who's cut off meanwhile still counts as there, and has to be skipped.
+
 ## A morning
 
 1. One player types `new Mina`, and is given a code. The others type `join CODE Ravi`. Each gets a
@@ -170,6 +173,7 @@ no secret.
 - Which replaced names can be guessed.
 - Parsing, keys and the limits. That a new code is long enough is proved, but not that it's random.
 - That whoever is there is sent what's announced, and that a player who's cut off is counted away.
+- That no command looks accepted while saves are failing.
 - That whoever is there is shown that a morning is abandoned, as soon as it is.
 - That players who act at once all hear the same thing, and that what has been announced survives a
   crash or a power cut.

@@ -693,6 +693,35 @@ test "a player whose quit can't be saved is told so, and stays connected" {
   })
 }
 
+test "a player who's cut off while saves fail has to be skipped" {
+  with_server(() => {
+    _ = gather()
+    _ = send("Mina", "start")
+    for name in trio[..2] { _ = send(name, "write Be well.") }
+    set_disk_fault(:full)
+    close("Tom")
+    wait(10s)
+    set_disk_fault(:ok)
+    wait(2m)
+    expect send("Mina", "skip").contains("We go on without Tom")
+  })
+}
+
+test "a return that can't be saved doesn't put its player in the draw" {
+  with_server(() => {
+    ways_back = gather_with_zoe()
+    restart(trio + ["Zoe"])
+    set_disk_fault(:full)
+    expect send("Zoe", ways_back[3]).ends_with(not_saved)
+    set_disk_fault(:ok)
+    wait(1m)
+    for i, name in trio { _ = send(name, ways_back[i]) }
+    _ = send("Mina", "start")
+    for name in trio { _ = send(name, "write Be well.") }
+    expect send("Mina", "look").contains("with 6 turns until dawn")
+  })
+}
+
 type Stage = gathering | writing | bending | guessing
 
 // Returns a player whom the game has been waiting for, if it waits for anyone.

@@ -6,6 +6,7 @@ import server/listener
 import server/rate
 import server/rules
 import server/saved_state
+import ./doorstep { Command }
 import ./protocol
 import ./refusal { Refusal }
 import ./state { database, State, Visitor }
@@ -40,12 +41,10 @@ unique type Presence { visitor: Visitor } cleanup drop_out(visitor)
 
 // A shutdown leaves every morning as it is, to be taken up again after the restart.
 fn drop_out(visitor: Visitor) {
-  if not listener.is_draining() { step_away(visitor) }
-}
+  if listener.is_draining() { return }
 
-// If this can't be saved, the others only see a player who has gone quiet.
-fn step_away(visitor: Visitor) {
-  _ = change((state, tx) => state.act(visitor, :leave, tx.now)) catch _ {}
+  // If this can't be saved, there's nobody to tell, and the others see a player who has gone quiet.
+  _ = act(visitor, :leave) catch _ {}
 }
 
 // ## At the gate
@@ -145,12 +144,12 @@ fn converse(
   connection.send(database.state().catch_up(edit visitor))
   line = next_line(edit connection, visitor, edit is_mid_long_line) else return false
   match protocol.parse_request(decode(line)) {
-    :command(command) => connection.send(change((state, tx) => state.act(visitor, command, tx.now)))
+    :command(command) => connection.send(act(visitor, command))
     :look => connection.send("{database.state().look(visitor)}\n")
     :notes => connection.send("{database.state().notes(visitor)}\n")
     :help => connection.send("{view.help}\n{view.invitation(visitor.code)}\n")
     :quit => {
-      step_away(visitor)
+      _ = act(visitor, :leave)
       connection.send("Mind the ants on your way in.\n")
       return true
     }
@@ -184,6 +183,10 @@ fn next_line(
 fn decode(line: [u8]) -> Str { line.utf8() else fail Refusal.bad_line }
 
 // ## Saving
+
+fn act(visitor: Visitor, command: Command) -> Text {
+  change((state, tx) => state.act(visitor, command, tx.now))
+}
 
 // Runs `apply` on a draft of the State, and waits until its edits are on disk. If it fails, they're
 // discarded.
