@@ -72,7 +72,8 @@ None.
   rides again, even one whose way was clear, and a note that wasn't written is no longer owed.
   Calling it off is a move, and is announced in the same words whether or not any note is sealed.
 - A skipped player who has a stop is told that everyone is away, but isn't offered `skip`, which
-  like any command would bring them back.
+  like any command would bring them back. But one who still owes a note sees her prompt, and isn't
+  told that everyone is away, unless the bending has begun, when she's shown both.
 - A player who's away at the start isn't in that morning's draw.
 - A player who's away still has a stop, and notes are delivered to it. `notes` keeps their last 100.
 - A note is missed exactly when its friend hasn't finished guessing, by `done`, as its sender is

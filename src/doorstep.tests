@@ -184,6 +184,23 @@ test "a latecomer's talk doesn't put off calling off a morning that was left hal
   expect game.last_news() == "\nAsha calls off the morning. Sealed notes ride again tomorrow."
 }
 
+test "a skipped player who owes a note sees her prompt, and only in the bending that all are away" {
+  var game = Game(4)
+  game.act(0, :start)
+  for seat in 0..2 { game.act(seat, :write("Be well.")) }
+  game.act(2, :leave)
+  game.now += 100s
+  game.act(2, :come_back)
+  game.now += 20s
+  game.act(0, :skip)
+  is_bending = each(false, true)
+  if is_bending { game.act(2, :write("Be well.")) }
+  for seat in 0..3 { game.act(seat, :leave) }
+  shown = view.look(game.doorstep, 3)
+  expect shown.contains("Your secret friend is")
+  expect shown.contains("Everyone in this morning is away.") == is_bending
+}
+
 fn Game.last_dawn(self) -> Dawn {
   @events.filter_map(event => if event is :dawn(dawn) { dawn } else { none }).last()
     else panic("no dawn")
