@@ -210,12 +210,12 @@ pub fn Doorstep.count_away(edit self, unreturned: [Seat]) {
 }
 
 // A player can free their own seat. Another's takes one player to ask, and a second to agree.
-fn Doorstep.free(edit self, seat: Seat, name: Name, unreturned: [Seat]) -> Event {
+fn Doorstep.free(edit self, seat: Seat, name: Name) -> Event {
   proved require @is_present(seat)
   claim if fails reason {
-    (old self).refusal_to_free(seat, name, unreturned) == reason
+    (old self).refusal_to_free(seat, name) == reason
   } else {
-    (old self).refusal_to_free(seat, name, unreturned) is none
+    (old self).refusal_to_free(seat, name) is none
   }
 
   claim if succeeds {
@@ -226,8 +226,8 @@ fn Doorstep.free(edit self, seat: Seat, name: Name, unreturned: [Seat]) -> Event
     keeps_company(old self, seat, :free(name), Moment.epoch(), self)
   }
 
-  claim if succeeds { frees_fairly(old self, seat, :free(name), unreturned, self) }
-  claim if succeeds { asks_fairly(old self, seat, :free(name), unreturned, self) }
+  claim if succeeds { frees_fairly(old self, seat, :free(name), self) }
+  claim if succeeds { asks_fairly(old self, seat, :free(name), self) }
   claim if succeeds { loses_no_note(old self, seat, :free(name), self, []) }
   claim if seat_freed(old self, seat, :free(name)) is none { identical(@post, old @post) }
 
@@ -235,7 +235,7 @@ fn Doorstep.free(edit self, seat: Seat, name: Name, unreturned: [Seat]) -> Event
   owner = @seat_named(name) else fail Refusal.no_such_player
   if @free_seats.has(owner) { fail Refusal.already_free }
   if owner != seat {
-    if @players[owner].is_here and not unreturned.has(owner) { fail Refusal.still_here }
+    if @players[owner].is_here { fail Refusal.still_here }
     if @requests.get(owner) == seat { fail Refusal.already_asked }
     if not @requests.has(owner) {
       @requests[owner] = seat
@@ -310,8 +310,8 @@ pub fn Doorstep.start_refusal(self) -> Refusal? {
 
 // ## Commands
 
-// `unreturned` has the players who haven't connected since the server started. If this fails,
-// discard the doorstep, since it may be partly changed.
+// `unreturned` has the players who hadn't connected since the server started, until this command.
+// Call `count_away` first. If this fails, discard the doorstep, since it may be partly changed.
 pub fn Doorstep.act(
   edit self,
   seat: Seat,
@@ -323,16 +323,16 @@ pub fn Doorstep.act(
   // promises.stet says what each of these rules means.
   claim @players.map(player => player.name) == (old @players).map(player => player.name)
   claim if fails reason {
-    (old self).refusal(seat, command, now, unreturned) == reason
+    (old self).refusal(seat, command, now) == reason
   } else {
-    (old self).refusal(seat, command, now, unreturned) is none
+    (old self).refusal(seat, command, now) is none
   }
 
   claim if succeeds { climax_comes_last(result) }
   claim if succeeds { keeps_company(old self, seat, command, now, self) }
   claim if succeeds { gives_time(old self, seat, command, now, unreturned, self) }
-  claim if succeeds { frees_fairly(old self, seat, command, unreturned, self) }
-  claim if succeeds { asks_fairly(old self, seat, command, unreturned, self) }
+  claim if succeeds { frees_fairly(old self, seat, command, self) }
+  claim if succeeds { asks_fairly(old self, seat, command, self) }
   claim if succeeds { has_no_lapsed_request(self, seat, command, unreturned) }
   claim if succeeds { keeps_turns(old self, seat, command, self, result) }
   claim if succeeds { calls_off_cleanly(old self, seat, command, self, result) }
@@ -372,8 +372,8 @@ pub fn Doorstep.act(
     invariant if events.last() is some(:dawn(_) | :revealed(_)) { @is_at_rest() }
     invariant keeps_company(old self, seat, command, now, self)
     invariant gives_time(old self, seat, command, now, unreturned, self)
-    invariant frees_fairly(old self, seat, command, unreturned, self)
-    invariant asks_fairly(old self, seat, command, unreturned, self)
+    invariant frees_fairly(old self, seat, command, self)
+    invariant asks_fairly(old self, seat, command, self)
     invariant has_no_lapsed_request(self, seat, command, unreturned)
     invariant keeps_turns(old self, seat, command, self, events)
     invariant calls_off_cleanly(old self, seat, command, self, events)
@@ -409,16 +409,16 @@ fn Doorstep.carry_out(
 ) -> Event? {
   proved require command is :leave | :come_back | :wake or @is_present(seat)
   claim if fails reason {
-    (old self).refusal_when_present(seat, command, now, unreturned) == reason
+    (old self).refusal_when_present(seat, command, now) == reason
   } else {
-    (old self).refusal_when_present(seat, command, now, unreturned) is none
+    (old self).refusal_when_present(seat, command, now) is none
   }
 
   claim if succeeds { result is not some(:dawn(_) | :revealed(_)) }
   claim if succeeds { keeps_company(old self, seat, command, now, self) }
   claim if succeeds { gives_time(old self, seat, command, now, unreturned, self) }
-  claim if succeeds { frees_fairly(old self, seat, command, unreturned, self) }
-  claim if succeeds { asks_fairly(old self, seat, command, unreturned, self) }
+  claim if succeeds { frees_fairly(old self, seat, command, self) }
+  claim if succeeds { asks_fairly(old self, seat, command, self) }
   claim if succeeds { keeps_turns(old self, seat, command, self, []) }
   claim if succeeds {
     calls_off_cleanly(
@@ -498,7 +498,7 @@ fn Doorstep.carry_out(
       :called_off(seat)
     }
     :skip => :skipped(@skip(seat, now))
-    :free(name) => @free(seat, name, unreturned)
+    :free(name) => @free(seat, name)
   }
 }
 
@@ -520,9 +520,9 @@ fn too_soon(left: Duration) -> Refusal { :too_soon(left.ms().ceil_div(1_000)) }
 fn Doorstep.skip(edit self, seat: Seat, now: Moment) -> List<Seat> {
   proved require not calls_off(self, seat, :skip)
   claim if fails reason {
-    (old self).refusal_when_present(seat, :skip, now, []) == reason
+    (old self).refusal_when_present(seat, :skip, now) == reason
   } else {
-    (old self).refusal_when_present(seat, :skip, now, []) is none
+    (old self).refusal_when_present(seat, :skip, now) is none
   }
 
   claim if succeeds and (old self).is_present(seat) {

@@ -45,12 +45,11 @@ pub proof fn refusals_keep_secrets(
   viewer: Seat,
   command: Command,
   now: Moment,
-  unreturned: [Seat],
 ) {
   require a.is_alike(b, viewer)
-  claim a.refusal(viewer, command, now, unreturned) == b.refusal(viewer, command, now, unreturned)
+  claim a.refusal(viewer, command, now) == b.refusal(viewer, command, now)
 
-  doorstep.alike_refuse_alike(a, b, viewer, command, now, unreturned)
+  doorstep.alike_refuse_alike(a, b, viewer, command, now)
 }
 
 // Whoever joins is refused, or given their seat, whatever anybody's secrets are.

@@ -80,26 +80,15 @@ pub spec fn seat_freed(before: Doorstep, seat: Seat, command: Command) -> Seat? 
   if owner == seat or before.requests.has(owner) { owner } else { none }
 }
 
-spec fn Doorstep.is_absent(self, seat: Seat, unreturned: [Seat]) -> Bool {
-  not @is_present(seat) or unreturned.has(seat)
-}
-
 // **Freeing.** A seat is only freed between mornings, by its own player, or in their absence by one
 // who agrees to somebody else's request. It then stays free until it's come back to.
-spec fn frees_fairly(
-  before: Doorstep,
-  seat: Seat,
-  command: Command,
-  unreturned: [Seat],
-  after: Doorstep,
-) -> Bool {
+spec fn frees_fairly(before: Doorstep, seat: Seat, command: Command, after: Doorstep) -> Bool {
   every owner: Seat {
     if seat_freed(before, seat, command) == owner {
       after.free_seats.has(owner)
         and before.phase is :gathering
         and after.phase is :gathering
-        and (owner == seat
-          or (before.is_absent(owner, unreturned) and before.requests.get(owner) != seat))
+        and (owner == seat or (not before.is_present(owner) and before.requests.get(owner) != seat))
     } else if after.free_seats.has(owner) {
       before.free_seats.has(owner)
     } else {
@@ -109,20 +98,14 @@ spec fn frees_fairly(
 }
 
 // **A request** is only made by another player's `free`, in the owner's absence.
-spec fn asks_fairly(
-  before: Doorstep,
-  seat: Seat,
-  command: Command,
-  unreturned: [Seat],
-  after: Doorstep,
-) -> Bool {
+spec fn asks_fairly(before: Doorstep, seat: Seat, command: Command, after: Doorstep) -> Bool {
   every owner, asker in after.requests {
     before.requests.get(owner) == asker
       or (asker == seat
         and owner != seat
         and command is :free(name)
         and before.seat_named(name) == owner
-        and before.is_absent(owner, unreturned))
+        and not before.is_present(owner))
   }
 }
 
@@ -278,14 +261,8 @@ spec fn is_due(dawn: Dawn) -> Bool {
 // ## Refusals
 
 // Why the command is refused. Any other is accepted. A player who was skipped counts as back.
-pub spec fn Doorstep.refusal(
-  self,
-  seat: Seat,
-  command: Command,
-  now: Moment,
-  unreturned: [Seat],
-) -> Refusal? {
-  @with_present(seat, now).refusal_when_present(seat, command, now, unreturned)
+pub spec fn Doorstep.refusal(self, seat: Seat, command: Command, now: Moment) -> Refusal? {
+  @with_present(seat, now).refusal_when_present(seat, command, now)
 }
 
 spec fn Doorstep.with_present(self, seat: Seat, now: Moment) -> Doorstep {
@@ -306,13 +283,7 @@ spec fn grace_since(start: Moment, now: Moment) -> Duration {
   if 0s <= now - start < 2m { 2m - (now - start) } else { 0s }
 }
 
-spec fn Doorstep.refusal_when_present(
-  self,
-  seat: Seat,
-  command: Command,
-  now: Moment,
-  unreturned: [Seat],
-) -> Refusal? {
+spec fn Doorstep.refusal_when_present(self, seat: Seat, command: Command, now: Moment) -> Refusal? {
   match (command, @phase) {
     (:say(_) | :leave | :come_back | :wake, _) => none
     (:name_place(_), :writing(morning) | :bending(morning)) if morning.stops.has(seat) =>
@@ -343,7 +314,7 @@ spec fn Doorstep.refusal_when_present(
       none
     }
     (:guess(_, _) | :finish_guessing, _) => :not_guessing
-    (:free(name), _) => @refusal_to_free(seat, name, unreturned)
+    (:free(name), _) => @refusal_to_free(seat, name)
     (:skip, _) if calls_off(self, seat, command) => {
       left = grace_since(@last_move, now)
       if left > 0s { :too_soon(left.ms().ceil_div(1_000)) } else { none }
@@ -356,12 +327,12 @@ spec fn Doorstep.refusal_when_present(
   }
 }
 
-spec fn Doorstep.refusal_to_free(self, seat: Seat, name: Name, unreturned: [Seat]) -> Refusal? {
+spec fn Doorstep.refusal_to_free(self, seat: Seat, name: Name) -> Refusal? {
   if @phase is not :gathering { return :morning_under_way }
   owner = @seat_named(name) else return :no_such_player
   if @free_seats.has(owner) { return :already_free }
   if owner == seat { return none }
-  if not @is_absent(owner, unreturned) { return :still_here }
+  if @is_present(owner) { return :still_here }
   if @requests.get(owner) == seat { :already_asked } else { none }
 }
 

@@ -162,7 +162,7 @@ pub fn State.join(
   key_hash = sha256.sha256(key)
   match house.doorstep.vacancy_for(name, replacing) {
     :unused => {
-      seat = house.doorstep.join(name, now)
+      seat = house.doorstep.join(name, now)  // allow(slow-guard): there are at most eight names
       house.latches.push(Latch { key_hash })
       visitor = @admit(code, house, seat)
       @save(code, house, [:joined(seat)], now)
@@ -262,6 +262,14 @@ fn State.house_of(self, visitor: Visitor) -> House {
 pub fn State.act(edit self, visitor: Visitor, command: Command, now: Moment) -> Text {
   claim if succeeds and command is :write(text) {
     is_saved(old self, self, visitor.code, visitor.seat, text)
+  }
+
+  claim if succeeds {
+    every each: Text { keeps_notes(old self, self, each, now) }
+  }
+
+  claim if succeeds {
+    every each: Text { keeps_missed(old self, self, each) }
   }
 
   house = @house_of(visitor)

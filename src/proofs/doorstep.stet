@@ -20,10 +20,9 @@ pub proof fn alike_refuse_alike(
   viewer: Seat,
   command: Command,
   now: Moment,
-  unreturned: [Seat],
 ) {
   require a.is_alike(b, viewer)
-  claim a.refusal(viewer, command, now, unreturned) == b.refusal(viewer, command, now, unreturned)
+  claim a.refusal(viewer, command, now) == b.refusal(viewer, command, now)
 
   alike_wait_alike(a.with_present(viewer, now), b.with_present(viewer, now), viewer)
 }
