@@ -200,6 +200,20 @@ def changing_hands(_):
     assert tins.count(f"from {NAMES[7]}:") == 10
 
 
+def longest_refusal(_):
+    """Every seat is free, and the newcomer's lines are as long as they can be."""
+    players = gather()
+    code = re.search(r"with: join (\w+)", players[0].welcome)[1]
+    for name, player in reversed(list(zip(NAMES, players))):
+        player.socket.sendall(f"free {name}\n".encode())
+        player.lines.read()
+
+    newcomer = Player(f"join {code} Asha replacing ".ljust(2048, "z"))
+    assert re.findall("[A-H]{20}", newcomer.welcome) == NAMES[::-1]
+    assert all(len(line) <= 78 for line in newcomer.welcome.split("\n"))
+    assert f"Asha sits down in {NAMES[3]}'s" in newcomer.ask(f"join {code} Asha replacing {NAMES[3]}")
+
+
 def longest_absence(_):
     """One player stays away while all the notes that can ride for them are delivered."""
     players = gather()
@@ -228,6 +242,7 @@ def serve(play, inputs, stop):
 
 
 doorsteps, _ = serve(first_morning, range(DOORSTEPS), subprocess.Popen.kill)
-for play, inputs in (second_morning, doorsteps), (longest_backlog, [0]), (changing_hands, [0]), (longest_absence, [0]):
+extremes = longest_backlog, changing_hands, longest_refusal, longest_absence
+for play, inputs in [(second_morning, doorsteps)] + [(play, [0]) for play in extremes]:
     _, exit_code = serve(play, inputs, subprocess.Popen.terminate)
     assert exit_code == 0
