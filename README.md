@@ -67,7 +67,7 @@ rule out a panic. They all rest on two things that are only tested: that a key o
 to its own seat, and that a typed name is matched to the right player.
 
 A player is "there" unless the game counts them away. So one whose connection has died unnoticed can
-still be there. So can one who hasn't returned since a restart, until that morning is over.
+still be there. So can one who hasn't returned since a restart, in a morning that it interrupted.
 
 **Of the lines**
 - An ant always comes back to where it began, on any pattern, and only walks around the kolam's own
@@ -82,8 +82,8 @@ still be there. So can one who hasn't returned since a restart, until that morni
   or `return` without having arrived since both the last move and the last restart. What counts as
   a move, and the record of who has arrived since then or since a restart, are only tested.
 - A seat is only freed between mornings: by its own player, or in their absence by two others, of
-  whom one asks and one agrees. A request lapses if the player returns, the asker goes away or a
-  morning starts. That nothing else makes it lapse, not even a restart, is only tested.
+  whom one asks and one agrees. A request lapses if the player returns, a morning starts, or the
+  asker goes away other than by a restart. That nothing else makes it lapse is only tested.
 - Only the player whose turn it is can change the pattern, by the one gap that they name, for one
   turn. A player who's there keeps their turn until they use it.
 - A morning only ends without a dawn if a skip calls it off, while nobody who has a stop in it is
