@@ -2,6 +2,9 @@
 import clock { FakeRandom }
 import tasks
 import unicode
+import ./grid { Dot }
+import ./kolam { Kolam }
+import ./puzzle
 import ./view
 import server/scenarios {
   close, kill, power_loss, send_sigterm, set_disk_fault, start, wait, write_bytes,
@@ -854,5 +857,182 @@ test "whatever fails, a missed note isn't shown twice, and it stays in its tin" 
     expect (first + second).count(while_away) <= 1
     if first.contains("Zoe is back.") { expect first.contains(missed) }
     expect send("again", "notes").count("Mondays") == 1
+  })
+}
+
+// ## Slips, and lines that are no command
+
+const unknown = "I don't know that one. Type: help\n"
+
+test "a client with no seat is greeted again, told how to sit down, and let go without a word" {
+  with_server(() => {
+    greeting = "{view.greeting}\n"
+    expect receive("guest") == greeting
+    for line in ["help", ""] { expect send("guest", line) == greeting }
+    expect send("guest", "look") == unknown
+    for line in ["new", "new Mina K"] {
+      expect send("guest", line) == "Type it like this: new Mina\n"
+    }
+
+    expect send("guest", "new {"a".repeat(21)}") == "A name is one word, of up to 20 characters.\n"
+    expect send("guest", "return abc") == "Type it like this: return CODE KEY\n"
+    reply = write_bytes("guest", "quit\n", 1s)
+    expect reply.bytes().is_empty() and reply.is_closed()
+  })
+}
+
+test "a client with no seat is told why it's sent away, after twenty lines or one that's too long" {
+  with_server(() => {
+    for client in ["looker", "rambler"] { _ = receive(client) }
+    for _ in 0..19 { expect send("looker", "look") == unknown }
+    last = write_bytes("looker", "look\n", 1s)
+    expect last.bytes().utf8_lossy() == "{unknown}Connect again when you're ready to sit down.\n"
+    expect last.is_closed()
+
+    long = write_bytes("rambler", "{"x".repeat(2_049)}\n", 1s)
+    expect long.bytes().utf8_lossy() == "That line is too long.\n" and long.is_closed()
+  })
+}
+
+test "an empty line is a look, and nobody else hears a player's slips" {
+  with_server(() => {
+    _ = gather_and_guess()
+    expect send("Mina", "") == send("Mina", "look")
+    expect send("Mina", "say") == "Type it like this: say good morning\n"
+    expect send("Mina", "done now") == unknown
+    reply = write_bytes("Mina", concat(["say ", [0xff], "\n"]), 1s)
+    expect reply.bytes().utf8_lossy() == "That line is too long, or it isn't UTF-8.\n"
+    expect not reply.is_closed() and send("Mina", "look").starts_with("Note 1, for ")
+    expect receive("Ravi") == ""
+  })
+}
+
+// ## Turns and guesses
+
+const quartet: List<Text> = ["Mina", "Ravi", "Tom", "Zoe"]
+
+// Reads the pattern back from the characters of a player's `look`.
+fn kolam_in(shown: Str) -> Kolam {
+  lines = shown.lines()
+  rows = lines[2..].split_where(line => line.is_empty())[0]
+  var dots = List<Dot>()
+  for row in 0..rows.size / 4 {
+    for column in 0..26 {
+      if rows[2 + 4 * row].get(7 + 8 * column) is some('o' | '1'..='8') {
+        dots.push(Dot { row, column })
+      }
+    }
+  }
+
+  var kolam = Kolam(dots)
+  for gap in kolam.gaps() {
+    y = 2 + 2 * (gap.first.row + gap.second.row)
+    if rows[y][7 + 4 * (gap.first.column + gap.second.column)] == 'X' { kolam.bend(gap) }
+  }
+
+  kolam
+}
+
+// Each of the four writes a note that has their name in it. Returns their ways back.
+fn gather_four_and_write() -> List<Text> {
+  ways_back = gather_with_zoe()
+  _ = send("Mina", "start")
+  for name in quartet { _ = send(name, "write {name} thinks the world of you.") }
+  for name in quartet { _ = receive(name) }
+  ways_back
+}
+
+fn whose_turn(players: [Text]) -> Text? {
+  players.first_where(name => send(name, "look").ends_with("as in: bend b2 c2\n"))
+}
+
+// The four write, and make one line. Returns their ways back, with nothing left to read.
+fn gather_and_guess() -> List<Text> {
+  ways_back = gather_four_and_write()
+  while whose_turn(quartet) is some(name) {
+    gap = puzzle.gap_that_changes_loops(kolam_in(send(name, "look")), -1)
+    _ = send(name, "bend {gap.first.name()} {gap.second.name()}")
+  }
+
+  for name in quartet { _ = receive(name) }
+  ways_back
+}
+
+// The number under which the writer's note was read out.
+fn number_of_note_by(writer: Str) -> Int {
+  (earlier, _) = send("Mina", "look").cut_text("\"{writer} thinks")
+  earlier.count("Note ")
+}
+
+test "a player who has finished guessing is told so, and can still make a guess that counts" {
+  with_server(() => {
+    _ = gather_and_guess()
+    expect send("Mina", "done") == "Mina has finished guessing.\n"
+    expect send("Mina", "done") == "You've said so already. The others are still guessing.\n"
+    expect send("Mina", "look").ends_with("\nStill guessing: Ravi, Tom and Zoe.\n")
+    number = number_of_note_by("Tom")
+    expect send("Mina", "guess {number} Tom")
+      == "Pencilled in: note {number} is from Tom. When you've finished, type: done\n"
+
+    for name in quartet[1..] { _ = send(name, "done") }
+    expect receive("Mina")
+      .lines()
+      .any(
+        line => line.starts_with("  Note {number}, ")
+          and line.ends_with("from Tom. Guessed by Mina.")
+      )
+  })
+}
+
+test "the cap is shared in the order of the seats, and isn't mentioned if nobody was right" {
+  with_server(() => {
+    _ = gather_and_guess()
+    have_guessed = each(true, false)
+    if have_guessed {
+      number = number_of_note_by("Zoe")
+      for name in ["Tom", "Mina"] { _ = send(name, "guess {number} Zoe") }
+    }
+
+    for name in trio { _ = send(name, "done") }
+    for heard in [send("Zoe", "done")] + trio.map(name => receive(name)) {
+      expect heard.contains("Here is who sent what.") and heard.contains(" cap ") == have_guessed
+      expect heard.contains("\nThe ticket inspector's cap goes to Mina and Tom, with 1 right.\n")
+        == have_guessed
+    }
+  })
+}
+
+test "a newcomer to the guessing is shown every note, is waited for, and can win the cap" {
+  with_server(() => {
+    ways_back = gather_and_guess()
+    welcome = send("Asha", "join {word_after(ways_back[0], "return ")} Asha")
+    expect welcome.count("thinks the world of you.") == 4 and not welcome.contains("(yours)")
+    _ = receive("Mina")
+    expect send("Mina", "place Tea Stall") == "Mina names a dot: Tea Stall.\n"
+    for name in quartet { _ = send(name, "done") }
+    expect send("Mina", "look").ends_with("\nStill guessing: Asha.\n")
+
+    _ = send("Asha", "guess 1 {word_after(welcome, "\n    \"")}")
+    expect send("Asha", "done").contains("cap goes to Asha, with 1 right.\n")
+    expect send("Mina", "look").ends_with("\nNot everyone has named a place yet.\n")
+  })
+}
+
+test "when a player quits on his turn, the next is told so and shown the pattern" {
+  with_server(() => {
+    ways_back = gather_four_and_write()
+
+    // The first turn is drawn, so it's passed along to Tom by players who quit and return.
+    while whose_turn(quartet) is some(name) and name != "Tom" {
+      quit(name)
+      _ = send(name, ways_back[quartet.find(name) else panic("they're one of the four")])
+    }
+
+    _ = receive("Zoe")
+    _ = send("Tom", "quit")
+    heard = receive("Zoe")
+    expect heard == "Tom steps indoors.\n\nThe flour passes to Zoe.\n{send("Zoe", "look")}"
+    expect heard.contains("Gate: Tom (away)\n")
+      and heard.contains("with 8 turns until dawn.\nYour turn.")
   })
 }

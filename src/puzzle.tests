@@ -1,3 +1,14 @@
+// Returns a gap whose bend changes the number of loops by `change`, or else one that comes closest.
+pub fn gap_that_changes_loops(kolam: Kolam, change: Int) -> Gap {
+  wanted = kolam.loops().size + change
+  gap = kolam.gaps().min_by(gap => (after_bends(kolam, [gap]).loops().size - wanted).abs())
+    else panic("a kolam has gaps")
+
+  // Some bend always joins two loops.
+  if change == -1 { expect after_bends(kolam, [gap]).loops().size == wanted }
+  gap
+}
+
 test "a morning has several loops, and enough turns to join them" (company: Company, seed: u32) {
   var rng = random.new(seed)
   puzzle = lay_out(company, edit rng)
