@@ -1,5 +1,5 @@
-// One doorstep: its players, and the rules of their mornings. Nothing here waits or prints.
-part promises, proofs/doorstep
+// One doorstep, and how a command takes its mornings forward. Nothing here waits or prints.
+part presence, seating, promises, proofs/doorstep
 
 import random { Rng }
 import server/store
@@ -12,12 +12,6 @@ import ./puzzle { Company }
 import ./refusal { Refusal }
 import ./seat { max_players, Seat }
 import ./words { Message, Name, Place }
-
-// How long the game has to stand still before a player who's there can be skipped, or an abandoned
-// morning can be called off.
-const patience = 2m
-
-const max_replaced_names = 50
 
 pub data Player {
   name: Name,
@@ -64,15 +58,6 @@ pub type Event =
   | asked_to_free(asker: Seat, owner: Seat)
   | freed(Seat)
 
-// Whether the game has moved on. What a player can do over and over mustn't count, or they could
-// put off a skip for ever.
-table is_move(event: Event) -> Bool {
-  :started(_) or :wrote(_) or :bending_began or :bent(_, _) or :turn_passed(_)          => true
-  :dawn(_) or :finished_guessing(_) or :revealed(_) or :called_off(_)                   => true
-  :joined(_) or :left(_) or :came_back(_) or :skipped(_) or :said(_, _) or :named(_, _) => false
-  :asked_to_free(_, _) or :freed(_) or :replaced(_, _)                                  => false
-}
-
 pub type Doorstep {
   pub readonly players: List<Player> = [],
   pub readonly phase: Phase = :gathering,
@@ -96,7 +81,7 @@ pub Doorstep is store.Row
 
 pub fn Doorstep.new() -> Doorstep { Doorstep {} }
 
-// ## Seats
+// ## How things stand
 
 pub fn Doorstep.name(self, seat: Seat) -> Name { @players[seat].name }
 
@@ -115,158 +100,6 @@ pub fn Doorstep.seats(self) -> List<Seat> {
   List.filled_by(@players.size, i => Seat(i))
 }
 
-pub fn Doorstep.seat_named(self, name: Str) -> Seat? {
-  try @names().find_where(each => words.is_same_name(each, name))
-}
-
-// A replaced name is known whether or not it has a note riding, or a guess would tell which have.
-fn Doorstep.suspect_named(self, name: Str) -> Sender? {
-  if @seat_named(name) is some(seat) { return :seated(seat) }
-  :former(try @replaced_names.first_where(each => words.is_same_name(each, name)))
-}
-
-// Where somebody who joins will sit.
-pub type Vacancy = unused | own(Seat) | replacing(Seat)
-
-// Replacing a player can't be undone, and an unknown name may be a slip, so it has to be asked for.
-pub fn Doorstep.vacancy_for(self, name: Name, replacing: Str?) -> Vacancy {
-  if @seat_named(name) is some(seat) {
-    if not @free_seats.has(seat) { fail Refusal.name_taken }
-    return :own(seat)
-  }
-
-  if @players.size < max_players { return :unused }
-  if @free_seats.is_empty() { fail Refusal.doorstep_full }
-  if @phase is not :gathering { fail Refusal.morning_under_way }
-  if replacing is some(old_name) and @seat_named(old_name) is some(seat) and @free_seats.has(seat) {
-    return :replacing(seat)
-  }
-
-  fail Refusal.every_seat_used(@free_seats.map(seat => @name(seat)))
-}
-
-// Gives a newcomer an unused seat.
-pub fn Doorstep.join(edit self, name: Name, now: Moment) -> Seat {
-  require @players.size < max_players and @seat_named(name) is none
-
-  // A newcomer changes nothing about the morning or its notes.
-  claim identical(@phase, old @phase) and identical(@post, old @post)
-
-  seat = Seat(@players.size)
-  @players.push(Player { name, last_arrival: now })
-  @arrivals.add(seat)
-  seat
-}
-
-// Gives a newcomer a free seat, and returns the sealed notes that were for its last player.
-pub fn Doorstep.replace(edit self, seat: Seat, name: Name, now: Moment) -> List<Note> {
-  require @phase is :gathering and @free_seats.has(seat) and @seat_named(name) is none
-
-  // **No note goes to a name that it wasn't for.** The rest ride on as they were.
-  claim result == (old @post).riding().filter(note => note.friend == seat)
-  claim @post.riding() == (old @post).riding().filter(note => note.friend != seat)
-  claim @players == (old @players).with_item_at(seat, Player { name, last_arrival: now })
-  claim @phase is :gathering
-  claim every other: Seat {
-    @free_seats.has(other) == (other != seat and (old @free_seats).has(other))
-  }
-
-  old_name = @name(seat)
-  @replaced_names.retain(each => not words.is_same_name(each, old_name))
-  @replaced_names.push(old_name)
-  if @replaced_names.size > max_replaced_names { _ = @replaced_names.remove(0) }
-
-  @free_seats.retain(free => free != seat)
-  @players[seat] = Player { name, last_arrival: now }
-  @arrivals.add(seat)
-  @post.recall(seat)
-}
-
-// Starts the player's two minutes afresh.
-fn Doorstep.arrive(edit self, seat: Seat, now: Moment) {
-  edit player = @players[seat]
-  player.is_here = true
-  player.last_arrival = now
-  @arrivals.add(seat)
-}
-
-// Between mornings, whoever hasn't returned since a restart is away. A morning that was under way
-// at the restart still waits for them.
-pub fn Doorstep.count_away(edit self, unreturned: [Seat]) {
-  claim identical(self, Doorstep { ..old self, players: @players })
-  claim @players.size == (old @players).size and every seat, player in old @players {
-    @players[seat]
-      == if @phase is :gathering and unreturned.has(Seat(seat)) {
-        Player { ..player, is_here: false }
-      } else {
-        player
-      }
-  }
-
-  if @phase is not :gathering { return }
-  for seat, edit player in @players {
-    if unreturned.has(Seat(seat)) { player.is_here = false }
-  }
-}
-
-// A player can free their own seat. Another's takes one player to ask, and a second to agree.
-fn Doorstep.free(edit self, seat: Seat, name: Name) -> Event {
-  proved require @is_present(seat)
-  claim if fails reason {
-    (old self).refusal_to_free(seat, name) == reason
-  } else {
-    (old self).refusal_to_free(seat, name) is none
-  }
-
-  claim if succeeds {
-    result is :asked_to_free(_, _) | :freed(_) and @phase is :gathering
-  }
-
-  claim if succeeds {
-    keeps_company(old self, seat, :free(name), Moment.epoch(), self)
-  }
-
-  claim if succeeds { frees_fairly(old self, seat, :free(name), self) }
-  claim if succeeds { asks_fairly(old self, seat, :free(name), self) }
-  claim if succeeds { loses_no_note(old self, seat, :free(name), self, []) }
-  claim if seat_freed(old self, seat, :free(name)) is none { identical(@post, old @post) }
-
-  if @phase is not :gathering { fail Refusal.morning_under_way }
-  owner = @seat_named(name) else fail Refusal.no_such_player
-  if @free_seats.has(owner) { fail Refusal.already_free }
-  if owner != seat {
-    if @players[owner].is_here { fail Refusal.still_here }
-    if @requests.get(owner) == seat { fail Refusal.already_asked }
-    if not @requests.has(owner) {
-      @requests[owner] = seat
-      return :asked_to_free(seat, owner)
-    }
-  }
-
-  @players[owner].is_here = false
-  @free_seats.push(owner)
-  @post.disown(owner, @name(owner))
-  :freed(owner)
-}
-
-// A request to free a seat lapses if its asker goes away, its owner comes back or a morning starts.
-// Any command but leaving shows that its player is back. A restart isn't the asker's going away.
-fn Doorstep.drop_lapsed_requests(edit self, seat: Seat, command: Command, unreturned: [Seat]) {
-  claim every owner, asker in @requests { (old @requests).get(owner) == asker }
-  claim has_no_lapsed_request(self, seat, command, unreturned)
-
-  present = @present()
-  is_between_mornings = @phase is :gathering
-  @requests.retain(
-    (owner, asker) => is_between_mornings
-      and (present.has(asker) or (unreturned.has(asker) and not @free_seats.has(asker)))
-      and (owner != seat or command is :leave)
-      and not @free_seats.has(owner)
-  )
-}
-
-// ## How things stand
-
 pub fn Doorstep.morning(self) -> Morning? {
   match @phase {
     :writing(morning) | :bending(morning) => morning
@@ -274,32 +107,8 @@ pub fn Doorstep.morning(self) -> Morning? {
   }
 }
 
-pub fn Doorstep.present(self) -> List<Seat> {
-  claim every seat: Seat { result.has(seat) == @is_present(seat) }
-  claim result.all_distinct(seat => seat)
-
-  @seats().filter(seat => @players[seat].is_here)
-}
-
-// The players whom the game is waiting for. It never waits for one who's away.
-pub fn Doorstep.awaited(self) -> List<Seat> { @present().filter(seat => @holds_up(seat)) }
-
-fn Doorstep.holds_up(self, seat: Seat) -> Bool {
-  match @phase {
-    :gathering => @players[seat].place is none
-    :writing(_) => @post.errand_of(seat) is not none
-    :bending(morning) => morning.turn == seat and not morning.is_over()
-    :guessing(round) => not round.finished.has(seat)
-  }
-}
-
 pub fn Doorstep.has_stop(self, seat: Seat) -> Bool {
   @morning() is some(morning) and morning.stops.has(seat)
-}
-
-// Whether a morning is under way that nobody who's there can play.
-pub fn Doorstep.is_abandoned(self) -> Bool {
-  @morning() is not none and not @present().any(seat => @has_stop(seat))
 }
 
 pub fn Doorstep.start_refusal(self) -> Refusal? {
@@ -502,66 +311,7 @@ fn Doorstep.carry_out(
   }
 }
 
-// If the clock has been set back, there's no telling how long it's been, and nobody is held up.
-fn patience_left(since: Moment, now: Moment) -> Duration {
-  waited = now - since
-  if 0s <= waited < patience { patience - waited } else { 0s }
-}
-
-fn Doorstep.time_left(self, seat: Seat, now: Moment) -> Duration {
-  claim result == @grace(seat, now)
-
-  max(patience_left(@last_move, now), patience_left(@players[seat].last_arrival, now))
-}
-
-fn too_soon(left: Duration) -> Refusal { :too_soon(left.ms().ceil_div(1_000)) }
-
-// Counts the others who have kept the game waiting for too long as away, and returns them.
-fn Doorstep.skip(edit self, seat: Seat, now: Moment) -> List<Seat> {
-  proved require not calls_off(self, seat, :skip)
-  claim if fails reason {
-    (old self).refusal_when_present(seat, :skip, now) == reason
-  } else {
-    (old self).refusal_when_present(seat, :skip, now) is none
-  }
-
-  claim if succeeds and (old self).is_present(seat) {
-    keeps_company(old self, seat, :skip, now, self)
-  }
-
-  others = @awaited().filter(other => other != seat)
-  soonest = others.map(other => @time_left(other, now)).min() else fail Refusal.nobody_to_skip
-  if soonest > 0s { fail too_soon(soonest) }
-
-  sleepers = others.filter(other => @time_left(other, now) == 0s)
-  prove every other: Seat {
-    others.has(other) == (other != seat and @is_present(other) and @holds_up(other))
-  }
-
-  prove every other in others { sleepers.has(other) == (@grace(other, now) == 0s) }
-  prove every other: Seat {
-    sleepers.has(other)
-      == (other != seat and @is_present(other) and @holds_up(other) and @grace(other, now) == 0s)
-  }
-
-  for i, sleeper in sleepers {
-    invariant every other: Seat {
-      @is_present(other) == ((old self).is_present(other) and not sleepers[..i].has(other))
-    }
-
-    @players[sleeper].is_here = false
-  }
-
-  sleepers
-}
-
-// Ends the morning with no dawn. Its notes stay sealed, and the next start gives them new ants.
-fn Doorstep.call_off(edit self, now: Moment) {
-  left = patience_left(@last_move, now)
-  if left > 0s { fail too_soon(left) }
-  @post.cancel_errands()
-  @phase = :gathering
-}
+// ## Mornings
 
 fn Doorstep.start(edit self, edit rng: Rng) {
   claim if succeeds { @is_drawn() }

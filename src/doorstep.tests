@@ -409,35 +409,6 @@ test "the senders aren't named to an empty doorstep" {
   expect game.doorstep.phase is :guessing(_)
 }
 
-test "a silent player can be skipped after two minutes, which talking doesn't prolong" {
-  var game = Game(3)
-  game.start_and_write()
-  sleeper = game.morning().turn
-  other: Seat = (sleeper + 1) % 3
-  game.now += 119_500ms
-  game.act(sleeper, :say("hmm"))
-  expect game.act(other, :skip) fails :too_soon(1)
-  game.now += each(500ms, -24h)
-  expect game.act(sleeper, :skip) fails :nobody_to_skip
-  game.act(other, :skip)
-  expect game.doorstep.awaited() == [other] and game.morning().turns_left == 6
-
-  // The next player gets two minutes of their own.
-  expect game.act((other + 1) % 3, :skip) fails :too_soon(120)
-  game.act(sleeper, :say("sorry!"))
-  expect game.doorstep.present() == [0, 1, 2]
-}
-
-test "a player can't keep the turn for ever by typing wake" {
-  var game = Game(3)
-  game.start_and_write()
-  staller = game.morning().turn
-  game.now += 100s
-  game.act(staller, :wake)
-  game.now += 20s
-  expect game.act((staller + 1) % 3, :skip) succeeds
-}
-
 // Returns a game of four that has just begun to wait for somebody, at one of its four stages.
 fn waiting_game(stage: Int) -> Game {
   var game = Game(if stage == 0 { 3 } else { 4 })
@@ -450,132 +421,6 @@ fn waiting_game(stage: Int) -> Game {
   }
 
   game
-}
-
-test "while the game stands still, nothing that anyone does puts off a skip, or hastens it" (
-  seed: u32,
-) {
-  var rng = random.new(seed), game = waiting_game(rng.below(4))
-  sleeper = rng.choice(game.doorstep.awaited()) else panic("it's waiting for somebody")
-  skipper: Seat = (sleeper + 1) % 4
-  idling: List<Command> = [
-    :say("hmm"),
-    :wake,
-    :leave,
-    :trace,
-    :guess(1, "Tom"),
-    :name_place("Elsewhere"),
-    :skip,
-  ]
-  for _ in 0..11 {
-    game.now += 10s
-    seat: Seat = rng.below(4)
-    command = idling[rng.below(idling.size)]
-    if seat == sleeper and command is :leave | :name_place(_) { continue }
-    if rng.chance(0.1) and game.doorstep.players.size < max_players {
-      _ = game.doorstep.join(names[game.doorstep.players.size], game.now)
-    }
-
-    game.act(seat, command) catch _ {}
-  }
-
-  expect game.act(skipper, :skip) fails :too_soon(10)
-  game.now += 10s
-  game.act(skipper, :skip)
-  expect not game.doorstep.players[sleeper].is_here
-}
-
-test "a note, a bend or the end of somebody's guessing gives the others two more minutes" {
-  var game = waiting_game(each(1..=3))
-  mover = game.doorstep.awaited()[0]
-  game.now += 1h
-  match game.doorstep.phase {
-    :writing(_) => game.act(mover, :write("Be well."))
-    :bending(_) => game.bend(0)
-    else => game.act(mover, :finish_guessing)
-  }
-
-  expect game.act(mover, :skip) fails :too_soon(120)
-}
-
-test "a player who arrives is given two minutes of their own" {
-  var game = waiting_game(each(1, 3))
-  game.act(2, :leave)
-  game.now += 1h
-  game.act(2, each(Command.come_back, Command.wake))
-  game.now += 119s
-  game.act(0, :skip) catch _ {}
-  expect game.doorstep.players[2].is_here
-  game.now += 1s
-  game.act(0, :skip)
-  expect not game.doorstep.players[2].is_here
-}
-
-test "a newcomer who names no place can't put off a skip by returning" {
-  var game = waiting_game(0)
-  game.now += 100s
-  game.act(3, :come_back)
-  expect game.act(0, :skip) fails :too_soon(20)
-}
-
-// ## Freeing a seat
-
-test "a request to free a seat lapses when its asker is skipped or frees their own, or at a start" {
-  var game = Game(5)
-  game.act(3, :leave)
-  asha = game.doorstep.join("Asha", game.now)
-  game.act(asha, :free("Zoe"))
-  match each(0..3) {
-    0 => {
-      game.now += 2m
-      game.act(0, :skip)
-    }
-    1 => game.act(asha, :free("Asha"))
-    else => {
-      game.act(asha, :name_place("Ferry Steps"))
-      _ = game.deliver_all()
-      for seat in game.doorstep.present() { game.act(seat, :finish_guessing) }
-    }
-  }
-
-  game.act(0, :free("Zoe"))
-  expect game.last_news() == "Mina asks to free Zoe's seat. To agree, type: free Zoe"
-}
-
-test "a request is for one seat, and outlasts the comings and goings of others" {
-  var game = Game(5)
-  for seat in 2..5 { game.act(seat, :leave) }
-  game.act(0, :free("Zoe"))
-  game.act(1, :free("Tom"))
-  game.act(0, :free("Anu"))
-  expect game.doorstep.free_seats == []
-  game.act(4, :come_back)
-  game.act(1, :leave)
-  game.act(4, :free("zoe"))
-  expect game.doorstep.free_seats == [3] and game.last_news() == "Zoe's seat is free."
-}
-
-test "a request stands if a skipped player, who is already away, hangs up" {
-  var game = Game(4)
-  game.act(3, :leave)
-  game.act(0, :free("Zoe"))
-  game.act(3, :leave)
-  game.act(1, :free("Zoe"))
-  expect game.doorstep.free_seats == [3]
-}
-
-test "no seat is freed from a morning's start until its guessing is over" {
-  var game = waiting_game(each(1..=3))
-  game.act(3, :leave)
-  expect game.act(0, :free(each("Zoe", "Mina", "Kit"))) fails :morning_under_way
-}
-
-test "a free seat keeps its stop, but isn't in the draw" {
-  var game = Game(4)
-  game.act(3, :free("Zoe"))
-  game.start_and_write()
-  expect view.look(game.doorstep, 0).contains("Zoe's Gate: Zoe (seat free)\n")
-  expect secrets_of(game.doorstep).post.sealed.map(note => note.friend).sorted() == [0, 1, 2]
 }
 
 // ## Whole games, against a plain list of notes
