@@ -120,7 +120,7 @@ pub fn Doorstep.start_refusal(self) -> Refusal? {
 // ## Commands
 
 // `unreturned` has the players who hadn't connected since the server started, until this command.
-// Call `count_away` first. If this fails, discard the doorstep, since it may be partly changed.
+// If this fails, discard the doorstep, since it may be partly changed.
 pub fn Doorstep.act(
   edit self,
   seat: Seat,
@@ -129,82 +129,72 @@ pub fn Doorstep.act(
   unreturned: [Seat],
   edit rng: Rng,
 ) -> List<Event> {
+  spec before = (old self).as_it_stands(unreturned)
+
   // promises.stet says what each of these rules means.
   claim @players.map(player => player.name) == (old @players).map(player => player.name)
   claim if fails reason {
-    (old self).refusal(seat, command, now) == reason
+    before.refusal(seat, command, now) == reason
   } else {
-    (old self).refusal(seat, command, now) is none
+    before.refusal(seat, command, now) is none
   }
 
   claim if succeeds { climax_comes_last(result) }
-  claim if succeeds { keeps_company(old self, seat, command, now, self) }
-  claim if succeeds { gives_time(old self, seat, command, now, unreturned, self) }
-  claim if succeeds { frees_fairly(old self, seat, command, self) }
-  claim if succeeds { asks_fairly(old self, seat, command, self) }
+  claim if succeeds { keeps_company(before, seat, command, now, self) }
+  claim if succeeds { gives_time(before, seat, command, now, unreturned, self) }
+  claim if succeeds { frees_fairly(before, seat, command, self) }
+  claim if succeeds { asks_fairly(before, seat, command, self) }
   claim if succeeds { has_no_lapsed_request(self, seat, command, unreturned) }
-  claim if succeeds { keeps_turns(old self, seat, command, self, result) }
-  claim if succeeds { calls_off_cleanly(old self, seat, command, self, result) }
-  claim if succeeds { spares_players(old self, self, result) }
-  claim if succeeds { starts_within_reach(old self, command, self, result) }
-  claim if succeeds { draws_everyone(old self, seat, command, self, result) }
+  claim if succeeds { keeps_turns(before, seat, command, self, result) }
+  claim if succeeds { calls_off_cleanly(before, seat, command, self, result) }
+  claim if succeeds { spares_players(before, self, result) }
+  claim if succeeds { starts_within_reach(before, command, self, result) }
+  claim if succeeds { draws_everyone(before, seat, command, self, result) }
   claim if succeeds { dawn_is_on_time(command, self, result) }
-  claim if succeeds { loses_no_note(old self, seat, command, self, result) }
-  claim if succeeds {
-    opens_notes_on_arrival(old self, seat, command, self, result)
-  }
+  claim if succeeds { loses_no_note(before, seat, command, self, result) }
+  claim if succeeds { opens_notes_on_arrival(before, seat, command, self, result) }
 
-  claim if succeeds {
-    names_senders_when_done(old self, seat, command, self, result)
-  }
+  claim if succeeds { names_senders_when_done(before, seat, command, self, result) }
 
   // The senders aren't held back once everyone who's there has finished.
   claim if succeeds and @phase is :guessing(round) and any other: Seat { @is_present(other) } {
     any other: Seat { @is_present(other) and not round.finished.has(other) }
   }
 
-  var events = List<Event>()
+  self = @as_it_stands(unreturned)
   was_abandoned = @is_abandoned()
-
-  // A player who was skipped is still connected, and wakes up by doing anything.
-  if not @players[seat].is_here and command is not :leave | :come_back | :wake {
-    @arrive(seat, now)
-    events.push(:came_back(seat))
-    proof alike_wait_alike(self, (old self).with_present(seat, now), seat)
+  var events = List<Event>()
+  if @hear_from(seat, command, now, unreturned) is some(event) { events.push(event) }
+  proof if before.wakes(seat, command) {
+    alike_wait_alike(self, before.with_present(seat, now), seat)
   }
 
-  if @carry_out(seat, command, now, unreturned, edit rng) is some(event) { events.push(event) }
+  if @carry_out(seat, command, now, edit rng) is some(event) { events.push(event) }
   @drop_lapsed_requests(seat, command, unreturned)
   while @move_on(edit rng) is some(event) {
     // Dawn and the naming both leave the doorstep at rest, so no event follows either.
     invariant climax_comes_last(events)
     invariant if events.last() is some(:dawn(_) | :revealed(_)) { @is_at_rest() }
-    invariant keeps_company(old self, seat, command, now, self)
-    invariant gives_time(old self, seat, command, now, unreturned, self)
-    invariant frees_fairly(old self, seat, command, self)
-    invariant asks_fairly(old self, seat, command, self)
+    invariant keeps_company(before, seat, command, now, self)
+    invariant gives_time(before, seat, command, now, unreturned, self)
+    invariant frees_fairly(before, seat, command, self)
+    invariant asks_fairly(before, seat, command, self)
     invariant has_no_lapsed_request(self, seat, command, unreturned)
-    invariant keeps_turns(old self, seat, command, self, events)
-    invariant calls_off_cleanly(old self, seat, command, self, events)
-    invariant starts_within_reach(old self, command, self, events)
-    invariant draws_everyone(old self, seat, command, self, events)
+    invariant keeps_turns(before, seat, command, self, events)
+    invariant calls_off_cleanly(before, seat, command, self, events)
+    invariant starts_within_reach(before, command, self, events)
+    invariant draws_everyone(before, seat, command, self, events)
     invariant if dawn_in(events) is some(dawn) { is_due(dawn) and @morning() is none }
 
     // A step only moves notes along: from the post to the round, and from there to the answers.
-    invariant loses_no_note(old self, seat, command, self, events)
-    invariant opens_notes_on_arrival(old self, seat, command, self, events)
-    invariant names_senders_when_done(old self, seat, command, self, events)
+    invariant loses_no_note(before, seat, command, self, events)
+    invariant opens_notes_on_arrival(before, seat, command, self, events)
+    invariant names_senders_when_done(before, seat, command, self, events)
 
     events.push(event)
   }
 
-  // A latecomer's chatter can end the writing of an abandoned morning, but mustn't put off a skip.
-  stays_abandoned = was_abandoned and @is_abandoned()
-  if events.any(event => is_move(event)) and not stays_abandoned {
-    @last_move = now
-    @arrivals = Set()
-  }
-
+  @record_move(events, was_abandoned, now)
   events
 }
 
@@ -213,10 +203,9 @@ fn Doorstep.carry_out(
   seat: Seat,
   command: Command,
   now: Moment,
-  unreturned: [Seat],
   edit rng: Rng,
 ) -> Event? {
-  proved require command is :leave | :come_back | :wake or @is_present(seat)
+  proved require command is :leave or @is_present(seat)
   claim if fails reason {
     (old self).refusal_when_present(seat, command, now) == reason
   } else {
@@ -225,7 +214,10 @@ fn Doorstep.carry_out(
 
   claim if succeeds { result is not some(:dawn(_) | :revealed(_)) }
   claim if succeeds { keeps_company(old self, seat, command, now, self) }
-  claim if succeeds { gives_time(old self, seat, command, now, unreturned, self) }
+  claim every other: Seat {
+    @players.get(other)?.last_arrival == (old @players).get(other)?.last_arrival
+  }
+
   claim if succeeds { frees_fairly(old self, seat, command, self) }
   claim if succeeds { asks_fairly(old self, seat, command, self) }
   claim if succeeds { keeps_turns(old self, seat, command, self, []) }
@@ -248,20 +240,14 @@ fn Doorstep.carry_out(
   match command {
     :say(message) => :said(seat, message)
     :leave => {
-      @players[seat].is_here = false
+      @go_away(seat)
       :left(seat)
     }
     :come_back => {
-      // If every return gave two more minutes, a player could stall for ever.
-      is_repeat = @players[seat].is_here and @arrivals.has(seat) and not unreturned.has(seat)
-      if not is_repeat { @arrive(seat, now) }
       @free_seats.retain(free => free != seat)  // Only a new key can bring a player back to one.
-      :came_back(seat)
+      none
     }
-    :wake => {
-      if not @players[seat].is_here { @arrive(seat, now) }
-      :came_back(seat)
-    }
+    :wake => none  // `hear_from` has done all that it asks.
     :name_place(place) => {
       if @has_stop(seat) { fail Refusal.morning_under_way }
       @players[seat].place = place
@@ -395,9 +381,9 @@ fn Doorstep.move_on(edit self, edit rng: Rng) -> Event? {
       :bending_began
     }
     :bending(morning) if morning.is_over() => {
-      arrivals = @post.deliver(morning.kolam, morning.stops, edit rng)
-      journeys = dawn.watch(morning, arrivals.traffic())
-      @phase = if arrivals.notes.is_empty() { :gathering } else { :guessing(Round(arrivals.notes)) }
+      outcome = @post.deliver(morning.kolam, morning.stops, edit rng)
+      journeys = dawn.watch(morning, outcome.traffic())
+      @phase = if outcome.notes.is_empty() { :gathering } else { :guessing(Round(outcome.notes)) }
       :dawn(journeys)
     }
     :bending(morning) => {

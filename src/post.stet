@@ -250,14 +250,14 @@ pub fn Post.recall(edit self, friend: Seat) -> List<Note> {
 // ## At dawn
 
 // Both lists are shuffled, since the doorstep has seen the order in which the notes were written.
-pub data Arrivals { notes: List<Note>, stranded: List<Arc> }
+pub data Outcome { notes: List<Note>, stranded: List<Arc> }
 
 // All that the doorstep may know of those, which leaves out every sender and every word.
 pub data Traffic { deliveries: List<Delivery>, stranded: List<Arc> }
 
 pub data Delivery { ant: Arc, friend: Seat }
 
-pub fn Arrivals.traffic(self) -> Traffic {
+pub fn Outcome.traffic(self) -> Traffic {
   Traffic { deliveries: @notes.map(note => note.delivery()), stranded: @stranded }
 }
 
@@ -267,7 +267,7 @@ fn arrives(note: Note, kolam: Kolam, stops: Stops) -> Bool {
   stops.get(note.friend) is some(stop) and kolam.leads_to(note.ant, stop)
 }
 
-pub fn Post.deliver(edit self, kolam: Kolam, stops: Stops, edit rng: Rng) -> Arrivals {
+pub fn Post.deliver(edit self, kolam: Kolam, stops: Stops, edit rng: Rng) -> Outcome {
   // **Delivery.** The notes that are opened are those whose loop passes their friend's stop.
   claim is_permutation(result.notes, (old @sealed).filter(note => arrives(note, kolam, stops)))
   claim @sealed == (old @sealed).filter(note => not arrives(note, kolam, stops))
@@ -300,7 +300,7 @@ pub fn Post.deliver(edit self, kolam: Kolam, stops: Stops, edit rng: Rng) -> Arr
   var stranded = @sealed.map(note => note.ant)
   rng.shuffle(edit notes)
   rng.shuffle(edit stranded)
-  Arrivals { notes, stranded }
+  Outcome { notes, stranded }
 }
 
 // The ants wait in the same spots, and deliver to the same friends. Each note may have any sender

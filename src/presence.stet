@@ -1,4 +1,5 @@
 // Who's there, whom the game is waiting for, and the two minutes that they have before a skip.
+// Only this file changes `is_here`, `last_arrival`, `last_move` and `arrivals`.
 part of doorstep
 
 // How long the game has to stand still before a player who's there can be skipped, or an abandoned
@@ -31,6 +32,8 @@ pub fn Doorstep.is_abandoned(self) -> Bool {
   @morning() is not none and not @present().any(seat => @has_stop(seat))
 }
 
+// ## Coming and going
+
 // Starts the player's two minutes afresh.
 fn Doorstep.arrive(edit self, seat: Seat, now: Moment) {
   edit player = @players[seat]
@@ -39,23 +42,48 @@ fn Doorstep.arrive(edit self, seat: Seat, now: Moment) {
   @arrivals.add(seat)
 }
 
-// Between mornings, whoever hasn't returned since a restart is away. A morning that was under way
-// at the restart still waits for them.
-pub fn Doorstep.count_away(edit self, unreturned: [Seat]) {
-  claim identical(self, Doorstep { ..old self, players: @players })
-  claim @players.size == (old @players).size and every seat, player in old @players {
-    @players[seat]
-      == if @phase is :gathering and unreturned.has(Seat(seat)) {
+fn Doorstep.go_away(edit self, seat: Seat) { @players[seat].is_here = false }
+
+// A player who was skipped is still connected, and wakes up by doing anything but leaving.
+pub fn Doorstep.wakes(self, seat: Seat, command: Command) -> Bool {
+  not @players[seat].is_here and command is not :leave
+}
+
+// Records what a command shows of its player, and returns the announcement if they're back.
+fn Doorstep.hear_from(
+  edit self,
+  seat: Seat,
+  command: Command,
+  now: Moment,
+  unreturned: [Seat],
+) -> Event? {
+  wakes = @wakes(seat, command)
+
+  // If every return gave two more minutes, a player could stall for ever.
+  is_first_return = command is :come_back and (unreturned.has(seat) or not @arrivals.has(seat))
+  if wakes or is_first_return { @arrive(seat, now) }
+  if wakes or command is :come_back | :wake { :came_back(seat) } else { none }
+}
+
+// What's saved may be from before a restart. Between mornings, whoever hasn't returned since then
+// is away. A morning that was under way at the restart still waits for them.
+pub fn Doorstep.as_it_stands(take self, unreturned: [Seat]) -> Doorstep {
+  claim identical(result, Doorstep { ..old self, players: result.players })
+  claim result.players.size == (old @players).size and every seat, player in old @players {
+    result.players[seat]
+      == if result.phase is :gathering and unreturned.has(Seat(seat)) {
         Player { ..player, is_here: false }
       } else {
         player
       }
   }
 
-  if @phase is not :gathering { return }
+  if @phase is not :gathering { return self }
   for seat, edit player in @players {
     if unreturned.has(Seat(seat)) { player.is_here = false }
   }
+
+  self
 }
 
 // ## The two minutes
@@ -67,6 +95,16 @@ table is_move(event: Event) -> Bool {
   :dawn(_) or :finished_guessing(_) or :revealed(_) or :called_off(_)                   => true
   :joined(_) or :left(_) or :came_back(_) or :skipped(_) or :said(_, _) or :named(_, _) => false
   :asked_to_free(_, _) or :freed(_) or :replaced(_, _)                                  => false
+}
+
+// A move starts everyone's two minutes afresh. A latecomer's chatter can end the writing of an
+// abandoned morning, but mustn't put off a skip.
+fn Doorstep.record_move(edit self, events: [Event], was_abandoned: Bool, now: Moment) {
+  stays_abandoned = was_abandoned and @is_abandoned()
+  if events.any(event => is_move(event)) and not stays_abandoned {
+    @last_move = now
+    @arrivals = Set()
+  }
 }
 
 // If the clock has been set back, there's no telling how long it's been, and nobody is held up.
@@ -116,7 +154,7 @@ fn Doorstep.skip(edit self, seat: Seat, now: Moment) -> List<Seat> {
       @is_present(other) == ((old self).is_present(other) and not sleepers[..i].has(other))
     }
 
-    @players[sleeper].is_here = false
+    @go_away(sleeper)
   }
 
   sleepers

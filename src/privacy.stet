@@ -19,12 +19,9 @@ pub proof fn look_keeps_secrets(a: Doorstep, b: Doorstep, viewer: Seat) {
 }
 
 // Who is counted away after a restart depends on no secret, so the other proofs still apply.
-pub fn restarts_keep_secrets(edit a: Doorstep, edit b: Doorstep, viewer: Seat, unreturned: [Seat]) {
-  proved require a.is_alike(b, viewer)
-  claim a.is_alike(b, viewer)
-
-  a.count_away(unreturned)
-  b.count_away(unreturned)
+pub proof fn restarts_keep_secrets(a: Doorstep, b: Doorstep, viewer: Seat, unreturned: [Seat]) {
+  require a.is_alike(b, viewer)
+  claim a.as_it_stands(unreturned).is_alike(b.as_it_stands(unreturned), viewer)
 }
 
 // An announcement tells no more than its event does.

@@ -43,8 +43,8 @@ pub fn Doorstep.join(edit self, name: Name, now: Moment) -> Seat {
   claim identical(@phase, old @phase) and identical(@post, old @post)
 
   seat = Seat(@players.size)
-  @players.push(Player { name, last_arrival: now })
-  @arrivals.add(seat)
+  @players.push(Player { name })
+  @arrive(seat, now)
   seat
 }
 
@@ -67,8 +67,8 @@ pub fn Doorstep.replace(edit self, seat: Seat, name: Name, now: Moment) -> List<
   if @replaced_names.size > max_replaced_names { _ = @replaced_names.remove(0) }
 
   @free_seats.retain(free => free != seat)
-  @players[seat] = Player { name, last_arrival: now }
-  @arrivals.add(seat)
+  @players[seat] = Player { name }
+  @arrive(seat, now)
   @post.recall(seat)
 }
 
@@ -108,7 +108,7 @@ fn Doorstep.free(edit self, seat: Seat, name: Name) -> Event {
     }
   }
 
-  @players[owner].is_here = false
+  @go_away(owner)
   @free_seats.push(owner)
   @post.disown(owner, @name(owner))
   :freed(owner)

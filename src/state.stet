@@ -275,7 +275,7 @@ pub fn State.act(edit self, visitor: Visitor, command: Command, now: Moment) -> 
   house = @house_of(visitor)
 
   // A skipped player who wakes was connected all along, and has heard their notes read aloud.
-  wakes = not house.doorstep.players[visitor.seat].is_here and command is not :leave
+  wakes = house.doorstep.wakes(visitor.seat, command)
   @apply(visitor.code, house, visitor.seat, command, now)
   if wakes { @missed.remove((visitor.code, visitor.seat)) }
 
@@ -321,7 +321,6 @@ fn State.apply(edit self, code: Str, take house: House, seat: Seat, command: Com
   // Each command has a fresh seed, so nothing that players have seen predicts a secret draw.
   var rng = random.new(Random.bytes(8).load_le64(0))
   unreturned = @unreturned(code, house.doorstep)
-  house.doorstep.count_away(unreturned)
   events = house.doorstep.act(seat, command, now, unreturned, edit rng)
   @lock_free_seats(code, edit house)
   @save(code, house, events, now)
@@ -344,10 +343,9 @@ fn State.lock_free_seats(edit self, code: Str, edit house: House) {
 
 pub fn State.look(self, visitor: Visitor) -> Text { @look_at(@house_of(visitor).doorstep, visitor) }
 
-// What's saved may be from before a restart, or from the last step of a morning that outlasted one.
 fn State.look_at(self, take doorstep: Doorstep, visitor: Visitor) -> Text {
-  doorstep.count_away(@unreturned(visitor.code, doorstep))
-  view.look(doorstep, visitor.seat)
+  unreturned = @unreturned(visitor.code, doorstep)
+  view.look(doorstep.as_it_stands(unreturned), visitor.seat)
 }
 
 // ## News
