@@ -32,14 +32,10 @@ fn Game.start_and_write(edit self) {
   for seat in @doorstep.awaited() { @act(seat, :write("{@doorstep.mornings} from {seat}")) }
 }
 
-// Takes the turn with a bend that changes the number of loops by `change`, if there is one, and
-// otherwise with the bend that comes closest.
+// Takes the turn with a bend that changes the number of loops by `change`, or comes closest.
 fn Game.bend(edit self, change: Int) {
   morning = @morning()
-  wanted = morning.kolam.loops().size + change
-  gap = morning.kolam.gaps()
-      .min_by(gap => (puzzle.after_bends(morning.kolam, [gap]).loops().size - wanted).abs())
-    else panic("a kolam has gaps")
+  gap = puzzle.gap_that_changes_loops(morning.kolam, change)
   @act(morning.turn, :bend(gap.first, gap.second))
 }
 

@@ -8,7 +8,7 @@ import ./post { Note, Sender }
 import ./puzzle
 import ./refusal { Refusal }
 import ./seat { Seat }
-import ./state { doorstep_of, empty_state, State, Visitor }
+import ./state { doorstep_of, empty_state, Friends, State, Visitor }
 import ./words { max_message_size, Message, Name }
 
 type World { state: State, visitors: List<Visitor> }
@@ -134,10 +134,7 @@ fn next_move(doorstep: Doorstep, serial: Int, edit rng: Rng) -> Move {
   (seat, command) = pick_move(doorstep, serial, edit rng)
   var move = Move { seat, command, now: Moment.epoch() + 70s * serial, seed: rng.next() }
   if command is :bend(_, _) and doorstep.morning() is some(morning) and rng.chance(0.6) {
-    loop_count = morning.kolam.loops().size
-    gap = morning.kolam.gaps()
-        .first_where(gap => puzzle.after_bends(morning.kolam, [gap]).loops().size < loop_count)
-      else panic("some bend always joins")
+    gap = puzzle.gap_that_changes_loops(morning.kolam, -1)
     move.command = :bend(gap.first, gap.second)
   }
 
@@ -229,19 +226,13 @@ test "calling a morning off tells nobody anything about another's notes" (seed: 
 
 // ## Seats that change hands
 
-// Eight players have had a morning that stranded every note.
+// Eight players have had a morning that stranded every note. `disguise` tells them by their words.
 fn after_a_stranding() -> World {
-  var world = World(8)
-  now = Moment.epoch()
-  for visitor in world.visitors { _ = world.state.act(visitor, :name_place("Home"), now) }
-  _ = world.state.act(world.visitors[0], :start, now)
-  for seat, visitor in world.visitors { _ = world.state.act(visitor, :write("From {seat}."), now) }
-  while world.doorstep().morning() is some(morning) {
-    gap = morning.kolam.gaps()[0]
-    _ = world.state.act(world.visitors[morning.turn], :bend(gap.first, gap.second), now)
-  }
-
-  world
+  var friends = Friends(8)
+  friends.act("Mina", :start)
+  for name in names { friends.act(name, :write("From {name}.")) }
+  friends.dawdle()
+  World { state: friends.state, visitors: friends.visitors.values() }
 }
 
 test "freeing and taking seats tells nobody anything about another's notes" (seed: u32) {

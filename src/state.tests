@@ -1,4 +1,4 @@
-import ./grid { Arc, Dot }
+import ./grid { Arc, Dot, Gap }
 import ./morning { Morning }
 import ./post { Note }
 import ./puzzle
@@ -15,6 +15,143 @@ pub fn plant(edit state: State, visitor: Visitor, secrets: doorstep.Secrets) {
   doorstep.plant(edit house.doorstep, secrets)
   state.houses.put(visitor.code, house)
 }
+
+// ## Friends on a doorstep
+
+// A doorstep whose players are known by their names. A player's first key is their name.
+pub type Friends {
+  pub state: State,
+  code: Text,
+  pub visitors: Map<Text, Visitor>,
+  now: Moment = now,
+}
+
+// Everyone has joined and named a place.
+pub fn Friends.new(count: Int) -> Friends {
+  var state = State {}
+  mina = state.open_doorstep("Mina", "Mina", now)
+  var friends = Friends { state, code: mina.code, visitors: Map.of_pairs([("Mina", mina)]) }
+  for name in doorstep.names[1..count] { friends.join(name, name) }
+  for name in doorstep.names[..count] { friends.act(name, :name_place("{name}'s Gate")) }
+  friends
+}
+
+fn Friends.visitor(self, name: Str) -> Visitor { @visitors.get(name) else panic("who's {name}?") }
+
+fn Friends.doorstep(self) -> Doorstep { @state.houses.get(@code)?.doorstep else panic("swept") }
+
+fn Friends.join(edit self, name: Name, key: Str = "a new key", replacing: Str? = none) {
+  @visitors[name] = @state.join(@code, name, key, @now, replacing)
+}
+
+pub fn Friends.act(edit self, name: Str, command: Command) {
+  _ = @state.act(@visitor(name), command, @now)
+}
+
+// The player uses their first key. Returns what they're shown of the notes that they missed.
+fn Friends.come_back(edit self, name: Name) -> Text {
+  @visitors[name] = @state.come_back(@code, name, @now)
+  @missed(name)
+}
+
+// Forgets all that a restart does.
+fn Friends.restart(edit self) { @state.visited.remove(@code) }
+
+fn Friends.all_leave(edit self) {
+  for name in @present() { @act(name, :leave) }
+}
+
+// The player quits, and Mina and Ravi free their seat.
+fn Friends.free(edit self, name: Name) {
+  @act(name, :leave)
+  for asker in ["Mina", "Ravi"] { @act(asker, :free(name)) }
+}
+
+fn Friends.present(self) -> List<Name> { @doorstep().present().map(seat => @doorstep().name(seat)) }
+
+// ### What they're shown
+
+fn Friends.hear(edit self, name: Str) -> Text {
+  edit visitor = @visitors.get(name) else panic("who's {name}?")
+  @state.catch_up(edit visitor)
+}
+
+fn Friends.look(self, name: Str) -> Text { @state.look(@visitor(name)) }
+
+fn Friends.notes(self, name: Str) -> Text { @state.notes(@visitor(name)) }
+
+fn Friends.missed(edit self, name: Str) -> Text {
+  view.missed(@state.hand_over_missed(@visitor(name)))
+}
+
+// ### Their mornings
+
+// Everyone who's drawn writes the same note.
+fn Friends.start_and_write(edit self, note: Message = "Be well.") {
+  @act(@present()[0], :start)
+  if @doorstep().phase is not :writing(_) { return }  // They all have the morning off.
+  for seat in @doorstep().awaited() { @act(@doorstep().name(seat), :write(note)) }
+}
+
+fn Friends.bend(edit self, morning: Morning, gap: Gap) {
+  @act(@doorstep().name(morning.turn), :bend(gap.first, gap.second))
+}
+
+fn Friends.join_loops(edit self, morning: Morning) {
+  @bend(morning, puzzle.gap_that_changes_loops(morning.kolam, -1))
+}
+
+fn Friends.make_one_line(edit self) {
+  while @doorstep().morning() is some(morning) { @join_loops(morning) }
+}
+
+// Plays the rest of a morning's turns on one gap, which strands every note.
+pub fn Friends.dawdle(edit self) {
+  while @doorstep().morning() is some(morning) { @bend(morning, morning.kolam.gaps()[0]) }
+}
+
+fn Friends.finish_guessing(edit self) {
+  for name in @present() { @act(name, :finish_guessing) }
+}
+
+fn Friends.play_morning(edit self) {
+  @start_and_write()
+  @make_one_line()
+  @finish_guessing()
+}
+
+// ### Their secrets
+
+// Between mornings, seals a note as if it had been stranded.
+fn Friends.strand(edit self, writer: Str, friend: Str, text: Message) {
+  var secrets = doorstep.secrets_of(@doorstep())
+  secrets.post.sealed.push(Note {
+    sender: :seated(@visitor(writer).seat),
+    friend: @visitor(friend).seat,
+    text,
+    ant: Arc { dot: Dot { row: 0, column: 0 }, corner: :north_east },
+  })
+
+  plant(edit @state, @visitor(writer), secrets)
+}
+
+// Plays a morning that delivers nothing, and throws its notes away.
+fn Friends.waste_morning(edit self) {
+  @start_and_write()
+  @dawdle()
+  var secrets = doorstep.secrets_of(@doorstep())
+  secrets.post.sealed = []
+  plant(edit @state, @visitor("Mina"), secrets)
+}
+
+// The number under which a note was read out.
+fn Friends.number_of(self, text: Str) -> Int {
+  1
+    + (doorstep.secrets_of(@doorstep()).delivered.find_where(note => note.text == text)
+      else panic("it wasn't delivered"))
+}
+
+// ## The street
 
 test "a listener who falls far behind is told so, and then hears the rest in order" {
   var state = State {}
@@ -46,17 +183,10 @@ test "a tin keeps its owner's latest hundred notes" {
 }
 
 test "a full street sweeps an unplayed doorstep after a day, and a played one after a year" {
-  var state = State {}
-  mina = state.open_doorstep("Mina", "key", now)
-  for visitor in [
-    mina,
-    state.join(mina.code, "Ravi", "r", now),
-    state.join(mina.code, "Tom", "t", now),
-  ] {
-    _ = state.act(visitor, :name_place("Home"), now)
-  }
-
-  _ = state.act(mina, :start, now)
+  var friends = Friends(3)
+  friends.act("Mina", :start)
+  mina = friends.visitor("Mina")
+  edit state = friends.state
   idler = state.open_doorstep("Idler", "key", now + 1h)
   expect state.open_doorstep("Zoe", "key", now + 24h, room: 2) fails :street_full
   zoe = state.open_doorstep("Zoe", "key", now + 26h, room: 2)
@@ -83,119 +213,96 @@ test "a connection whose seat was taken over can't see or do anything more" {
 }
 
 test "the secret draw can't be told from what the players did" {
-  var state = State {}, friends = Set<Seat>()
+  var drawn = Set<Seat>()
   for _ in 0..30 {
-    mina = state.open_doorstep("Mina", "key", now)
-    others = doorstep.names[1..3].map(name => state.join(mina.code, name, name, now))
-    for visitor in [mina] + others { _ = state.act(visitor, :name_place("Home"), now) }
-    _ = state.act(mina, :start, now)
-    friends.add(doorstep_of(state, mina).post.errand_of(0) else panic("she has a friend"))
+    var friends = Friends(3)
+    friends.act("Mina", :start)
+    drawn.add(friends.doorstep().post.errand_of(0) else panic("she has a friend"))
   }
 
-  expect friends == Set.of([1, 2])
+  expect drawn == Set.of([1, 2])
 }
 
 // ## Who hears what
 
-// Seats three players who each name a place. A player's key is their name.
-fn gather(edit state: State) -> List<Visitor> {
-  var visitors: List<Visitor> = [state.open_doorstep("Mina", "Mina", now)]
-  for name in doorstep.names[1..3] { visitors.push(state.join(visitors[0].code, name, name, now)) }
-  for visitor in visitors { _ = state.act(visitor, :name_place("Home"), now) }
-  visitors
-}
-
-fn play_to_one_line(edit state: State, visitors: [Visitor], note: Message = "Be well.") {
-  _ = state.act(visitors[0], :start, now)
-  for visitor in visitors { _ = state.act(visitor, :write(note), now) }
-  while doorstep_of(state, visitors[0]).morning() is some(morning) {
-    gap = morning.kolam.gaps().min_by(gap => puzzle.after_bends(morning.kolam, [gap]).loops().size)
-      else panic("a kolam has gaps")
-    bender = visitors.first_where(visitor => visitor.seat == morning.turn) else panic("no turn")
-    _ = state.act(bender, :bend(gap.first, gap.second), now)
-  }
-}
-
 test "a note that's one long word stays on the screen, at dawn and in its tin" {
-  var state = State {}
-  visitors = gather(edit state)
-  play_to_one_line(edit state, visitors, "z".repeat(300))
-  at_dawn = state.look(visitors[0])
-  for visitor in visitors { _ = state.act(visitor, :finish_guessing, now) }
-  tin = state.notes(visitors[0])
+  var friends = Friends(3)
+  friends.start_and_write("z".repeat(300))
+  friends.make_one_line()
+  at_dawn = friends.look("Mina")
+  friends.finish_guessing()
+  tin = friends.notes("Mina")
   expect "{at_dawn}\n{tin}".lines().all(line => line.size <= 78)
   expect at_dawn.count("z") == 3 * 300 and tin.count("z") == 300
 }
 
 test "a player whose return ends the guessing is told who sent what" {
-  var state = State {}
-  visitors = gather(edit state)
-  play_to_one_line(edit state, visitors)
-  _ = state.act(visitors[0], :finish_guessing, now)
-  for visitor in visitors { _ = state.act(visitor, :leave, now) }
+  var friends = Friends(3)
+  friends.start_and_write()
+  friends.make_one_line()
+  friends.act("Mina", :finish_guessing)
+  friends.all_leave()
 
-  var mina = state.come_back(visitors[0].code, "Mina", now)
-  expect doorstep_of(state, mina).phase is :gathering
-  expect state.catch_up(edit mina).contains("Here is who sent what.")
+  _ = friends.come_back("Mina")
+  expect friends.doorstep().phase is :gathering
+  expect friends.hear("Mina").contains("Here is who sent what.")
 }
 
 test "a listener who has missed the start of a morning is still told their secret friend" {
-  var state = State {}
-  var visitors = gather(edit state)
-  _ = state.catch_up(edit visitors[0])
-  _ = state.act(visitors[1], :start, now)
-  for _ in 0..max_news_kept { _ = state.act(visitors[1], :say("la"), now) }
-  expect state.catch_up(edit visitors[0]).contains("Your secret friend is")
+  var friends = Friends(3)
+  _ = friends.hear("Mina")
+  friends.act("Ravi", :start)
+  for _ in 0..max_news_kept { friends.act("Ravi", :say("la")) }
+  expect friends.hear("Mina").contains("Your secret friend is")
 }
 
 test "however far behind a listener is, they end up seeing the game as it stands" {
-  var state = State {}
-  var visitors = gather(edit state)
-  _ = state.catch_up(edit visitors[0])
+  var friends = Friends(3)
+  _ = friends.hear("Mina")
   if each(false, true) {
-    play_to_one_line(edit state, visitors)
+    friends.start_and_write()
+    friends.make_one_line()
   } else {
-    _ = state.act(visitors[1], :start, now)
+    friends.act("Ravi", :start)
   }
 
-  for _ in 0..each(0, 99, 100, 101, 250) { _ = state.act(visitors[1], :say("la"), now) }
-  expect state.catch_up(edit visitors[0]).ends_with("{state.look(visitors[0])}\n")
+  for _ in 0..each(0, 99, 100, 101, 250) { friends.act("Ravi", :say("la")) }
+  expect friends.hear("Mina").ends_with("{friends.look("Mina")}\n")
 }
 
-fn announced_since(state: State, code: Str, count: Int) -> List<News> {
-  state.news.all().under(code).from((code, count)).values()
+fn Friends.announced_since(self, count: Int) -> List<News> {
+  @state.news.all().under(@code).from((@code, count)).values()
 }
 
-fn news_count(state: State, code: Str) -> Int { state.houses.get(code)?.news_count else 0 }
+fn Friends.news_count(self) -> Int { @state.houses.get(@code)?.news_count else 0 }
 
 test "whoever is there is sent all that's announced, even what their own arrival brings" (
   seed: u32,
 ) {
-  var rng = random.new(seed), state = State {}
-  var visitors = gather(edit state)
-  code = visitors[0].code
+  var rng = random.new(seed), friends = Friends(3)
   for serial in 0..40 {
+    names = friends.doorstep().names()
     if rng.chance(0.2) {
-      for visitor in visitors { _ = state.act(visitor, :leave, now) }
+      for name in names { friends.act(name, :leave) }
     }
 
-    for edit visitor in visitors { _ = state.catch_up(edit visitor) }
-    before = doorstep_of(state, visitors[0])
-    var count = news_count(state, code)
+    for name in names { _ = friends.hear(name) }
+    before = friends.doorstep()
+    var count = friends.news_count()
     (seat, command) = doorstep.pick_move(before, serial, edit rng)
     if serial == 20 {
-      visitors.push(state.join(code, "Zoe", "Zoe", now))
+      friends.join("Zoe", "Zoe")
       count += 1  // Nobody needs to be told that they've arrived.
     } else if not before.players[seat].is_here {
-      visitors[seat] = state.come_back(code, before.name(seat), now)
+      _ = friends.come_back(names[seat])
       count += 1
     } else {
-      _ = state.act(visitors[seat], command, now) catch _ { continue }
+      friends.act(names[seat], command) catch _ { continue }
     }
 
-    for listener in doorstep_of(state, visitors[0]).present() {
-      heard = state.catch_up(edit visitors[listener])
-      for news in announced_since(state, code, count) { expect heard.contains(news.text) }
+    for listener in friends.present() {
+      heard = friends.hear(listener)
+      for news in friends.announced_since(count) { expect heard.contains(news.text) }
     }
   }
 }
@@ -213,60 +320,58 @@ test "a stranger who tries codes all year is unlikely to get onto any doorstep o
 const call_off_hint = "Everyone in this morning is away. To call it off, type: skip\n"
 const called_off = "Asha calls off the morning. Sealed notes ride again tomorrow.\n"
 
-// Mina, Ravi and Tom start a morning, the first `writers` of them write, and they all quit. Returns
-// their doorstep's code.
-fn abandon(edit state: State, writers: Int = 3) -> Text {
-  visitors = gather(edit state)
-  _ = state.act(visitors[0], :start, now)
-  for seat in 0..writers {
-    _ = state.act(visitors[seat], :write("Secret of {doorstep.names[seat]}."), now)
-  }
+const latecomers: List<Name> = ["Asha", "Ben", "Cleo"]
 
-  for visitor in visitors { _ = state.act(visitor, :leave, now) }
-  visitors[0].code
+// Mina, Ravi and Tom start a morning, the first `writers` of them write, and they all quit.
+fn with_morning_abandoned(writers: Int = 3) -> Friends {
+  var friends = Friends(3)
+  friends.act("Mina", :start)
+  for name in doorstep.names[..writers] { friends.act(name, :write("Secret of {name}.")) }
+  friends.all_leave()
+  friends
 }
 
-fn seat_latecomers(edit state: State, code: Str) -> List<Visitor> {
-  names: List<Name> = ["Asha", "Ben", "Cleo"]
-  visitors = names.map(name => state.join(code, name, name, now))
-  for visitor in visitors { _ = state.act(visitor, :name_place("Ferry Steps"), now) }
-  visitors
+// After that, three more have joined and named a place.
+fn with_latecomers() -> Friends {
+  var friends = with_morning_abandoned()
+  for name in latecomers { friends.join(name, name) }
+  for name in latecomers { friends.act(name, :name_place("Ferry Steps")) }
+  friends
 }
 
 test "latecomers can call off a morning that its players have left, two minutes after its last move" {
-  var state = State {}
-  code = abandon(edit state)
-  var late = seat_latecomers(edit state, code)
-  expect state.act(late[0], :skip, now + 30s) fails :too_soon(90)
-  expect "{state.look(late[0])}\n".ends_with(call_off_hint)
+  var friends = with_latecomers()
+  friends.now += 30s
+  expect friends.act("Asha", :skip) fails :too_soon(90)
+  expect "{friends.look("Asha")}\n".ends_with(call_off_hint)
 
-  _ = state.act(late[0], :skip, now + 120s)
-  for edit visitor in late {
-    heard = state.catch_up(edit visitor)
+  friends.now += 90s
+  friends.act("Asha", :skip)
+  for name in latecomers {
+    heard = friends.hear(name)
     expect heard.contains(called_off) and heard.ends_with("{view.ready}\n")
     expect not heard.contains("Secret of")
   }
 }
 
 test "a latecomer to a morning that was left half written is told how to call it off" {
-  var state = State {}
-  code = abandon(edit state, writers: 1)
-  var asha = state.join(code, "Asha", "Asha", now)
-  expect state.catch_up(edit asha) == "Asha sits down on the doorstep.\n{call_off_hint}"
+  var friends = with_morning_abandoned(writers: 1)
+  friends.join("Asha")
+  expect friends.hear("Asha") == "Asha sits down on the doorstep.\n{call_off_hint}"
 }
 
 test "the notes of a morning that was called off are delivered with the next one's" {
-  var state = State {}
-  code = abandon(edit state)
-  var late = seat_latecomers(edit state, code)
-  _ = state.act(late[0], :skip, now + 2m)
-  play_to_one_line(edit state, late)
-  heard = state.catch_up(edit late[0])
+  var friends = with_latecomers()
+  friends.now += 2m
+  friends.act("Asha", :skip)
+  friends.start_and_write()
+  friends.make_one_line()
+  heard = friends.hear("Asha")
   expect heard.contains("for morning 2.") and heard.count("a delivery for") == 6
   expect heard.count("\"Secret of") == 3 and heard.count("\"Be well.\"") == 3
 
-  for visitor in late { _ = state.act(visitor, :finish_guessing, now) }
-  senders = state.catch_up(edit late[0])
+  friends.finish_guessing()
+  senders = friends.hear("Asha")
   lines = heard.lines()
   for name in doorstep.names[..3] {
     at = lines.find("    \"Secret of {name}.\"") else panic("it was read aloud")
@@ -275,48 +380,42 @@ test "the notes of a morning that was called off are delivered with the next one
 }
 
 test "a morning goes on if one of its players is back, and it takes a second skip to call it off" {
-  var state = State {}
-  code = abandon(edit state)
-  var asha = copy seat_latecomers(edit state, code)[0]
-  tom = state.come_back(code, "Tom", now + 1h)
-  expect state.look(tom).contains("Your turn.")
-  expect state.catch_up(edit asha).ends_with("It's Tom's turn.\n")
-  expect state.act(asha, :skip, now + 1h + 119s) fails :too_soon(1)
+  var friends = with_latecomers()
+  friends.now += 1h
+  _ = friends.come_back("Tom")
+  expect friends.look("Tom").contains("Your turn.")
+  expect friends.hear("Asha").ends_with("It's Tom's turn.\n")
+  friends.now += 119s
+  expect friends.act("Asha", :skip) fails :too_soon(1)
 
-  later = now + 1h + 2m
-  _ = state.act(asha, :skip, later)
-  heard = state.catch_up(edit asha)
+  friends.now += 1s
+  friends.act("Asha", :skip)
+  heard = friends.hear("Asha")
   expect heard.starts_with("We go on without Tom") and heard.ends_with(call_off_hint)
-  expect state.look(tom).ends_with("is away.\nYou were skipped. To join in, type: wake")
-  expect state.act(tom, :skip, later) fails :nobody_to_skip
+  expect friends.look("Tom").ends_with("is away.\nYou were skipped. To join in, type: wake")
+  expect friends.act("Tom", :skip) fails :nobody_to_skip
 
-  _ = state.act(asha, :skip, later)
-  expect state.catch_up(edit asha).contains(called_off)
+  friends.act("Asha", :skip)
+  expect friends.hear("Asha").contains(called_off)
 }
 
 test "whoever is there is shown a way on, as soon as a morning waits for nobody" (seed: u32) {
-  var rng = random.new(seed), state = State {}
-  var visitors = gather(edit state)
-  code = visitors[0].code
-  _ = state.act(visitors[0], :start, now)
-  visitors.push(state.join(code, "Zoe", "Zoe", now))
-  var was_stuck = false
+  var rng = random.new(seed), friends = Friends(3), was_stuck = false
+  friends.act("Mina", :start)
+  friends.join("Zoe")
   for serial in 0..30 {
-    (seat, command) = doorstep.pick_move(doorstep_of(state, visitors[0]), serial, edit rng)
-    _ = state.act(
-      visitors[seat],
-      if rng.chance(0.4) { :leave } else { command },
-      now + 70s * serial,
-    ) catch _ {
+    friends.now = now + 70s * serial
+    (seat, command) = doorstep.pick_move(friends.doorstep(), serial, edit rng)
+    friends.act(doorstep.names[seat], if rng.chance(0.4) { :leave } else { command }) catch _ {
       continue
     }
 
-    after = doorstep_of(state, visitors[0])
+    after = friends.doorstep()
     is_stuck = after.morning() is not none and after.awaited().is_empty()
-    for listener, player in after.players {
-      heard = state.catch_up(edit visitors[listener])
+    for player in after.players {
+      heard = friends.hear(player.name)
       if not player.is_here { continue }
-      expect "{state.look(visitors[listener])}\n".ends_with(call_off_hint) == is_stuck
+      expect "{friends.look(player.name)}\n".ends_with(call_off_hint) == is_stuck
       if is_stuck and not was_stuck { expect heard.ends_with(call_off_hint) }
     }
 
@@ -325,97 +424,6 @@ test "whoever is there is shown a way on, as soon as a morning waits for nobody"
 }
 
 // ## Taking a seat
-
-// A doorstep whose players are known by their names. A player's first key is their name.
-type Friends { state: State, code: Text, visitors: Map<Text, Visitor>, now: Moment = now }
-
-// Everyone has joined and named a place.
-fn Friends.new(count: Int) -> Friends {
-  var state = State {}
-  mina = state.open_doorstep("Mina", "Mina", now)
-  var friends = Friends { state, code: mina.code, visitors: Map.of_pairs([("Mina", mina)]) }
-  for name in doorstep.names[1..count] { friends.join(name, name) }
-  for name in doorstep.names[..count] { friends.act(name, :name_place("{name}'s Gate")) }
-  friends
-}
-
-fn Friends.visitor(self, name: Str) -> Visitor { @visitors.get(name) else panic("who's {name}?") }
-
-fn Friends.doorstep(self) -> Doorstep { @state.houses.get(@code)?.doorstep else panic("swept") }
-
-fn Friends.join(edit self, name: Name, key: Str = "a new key", replacing: Str? = none) {
-  @visitors[name] = @state.join(@code, name, key, @now, replacing)
-}
-
-fn Friends.act(edit self, name: Str, command: Command) {
-  _ = @state.act(@visitor(name), command, @now)
-}
-
-fn Friends.hear(edit self, name: Str) -> Text {
-  edit visitor = @visitors.get(name) else panic("who's {name}?")
-  @state.catch_up(edit visitor)
-}
-
-// Forgets all that a restart does.
-fn Friends.restart(edit self) { @state.visited.remove(@code) }
-
-fn Friends.look(self, name: Str) -> Text { @state.look(@visitor(name)) }
-
-fn Friends.notes(self, name: Str) -> Text { @state.notes(@visitor(name)) }
-
-fn Friends.present(self) -> List<Name> { @doorstep().present().map(seat => @doorstep().name(seat)) }
-
-// Between mornings, seals a note as if it had been stranded.
-fn Friends.strand(edit self, writer: Str, friend: Str, text: Message) {
-  var secrets = doorstep.secrets_of(@doorstep())
-  secrets.post.sealed.push(Note {
-    sender: :seated(@visitor(writer).seat),
-    friend: @visitor(friend).seat,
-    text,
-    ant: Arc { dot: Dot { row: 0, column: 0 }, corner: :north_east },
-  })
-
-  plant(edit @state, @visitor(writer), secrets)
-}
-
-// The player quits, and Mina and Ravi free their seat.
-fn Friends.free(edit self, name: Name) {
-  @act(name, :leave)
-  for asker in ["Mina", "Ravi"] { @act(asker, :free(name)) }
-}
-
-fn Friends.start_and_write(edit self) {
-  @act(@present()[0], :start)
-  if @doorstep().phase is not :writing(_) { return }  // They all have the morning off.
-  for seat in @doorstep().awaited() { @act(@doorstep().name(seat), :write("Be well.")) }
-}
-
-fn Friends.join_loops(edit self, morning: Morning) {
-  gap = morning.kolam.gaps().min_by(gap => puzzle.after_bends(morning.kolam, [gap]).loops().size)
-    else panic("a kolam has gaps")
-  @act(@doorstep().name(morning.turn), :bend(gap.first, gap.second))
-}
-
-fn Friends.make_one_line(edit self) {
-  while @doorstep().morning() is some(morning) { @join_loops(morning) }
-}
-
-fn Friends.finish_guessing(edit self) {
-  for name in @present() { @act(name, :finish_guessing) }
-}
-
-fn Friends.play_morning(edit self) {
-  @start_and_write()
-  @make_one_line()
-  @finish_guessing()
-}
-
-// The number under which a note was read out.
-fn Friends.number_of(self, text: Str) -> Int {
-  1
-    + (doorstep.secrets_of(@doorstep()).delivered.find_where(note => note.text == text)
-      else panic("it wasn't delivered"))
-}
 
 test "whoever takes a seat back gets its tin and its post, but is a stranger to its old notes" {
   var friends = Friends(4)
@@ -460,7 +468,7 @@ test "a seat can be taken back during a morning, and its old notes give no ant t
   friends.strand("Zoe", "Tom", "For Tom.")
   friends.free("Zoe")
   friends.start_and_write()
-  for name in friends.present() { friends.act(name, :leave) }
+  friends.all_leave()
   friends.join("Zoe")
   expect friends.hear("Zoe").contains("Your turn.") and not friends.look("Zoe").has('@')
   expect friends.act("Zoe", :trace) fails :no_ant
@@ -749,16 +757,6 @@ const mondays = "You make Mondays easier."
 const one_missed = "While you were away, 1 note came for you.\n"
 const missed_mondays = "{one_missed}Morning 2, from Mina:\n    \"{mondays}\"\n"
 
-fn Friends.missed(edit self, name: Str) -> Text {
-  view.missed(@state.hand_over_missed(@visitor(name)))
-}
-
-// The player uses their first key. Returns what they're shown of the notes that they missed.
-fn Friends.come_back(edit self, name: Name) -> Text {
-  @visitors[name] = @state.come_back(@code, name, @now)
-  @missed(name)
-}
-
 // Morning 1 is over, and Mina's note for Zoe is still riding.
 fn with_note_for_zoe(count: Int = 4) -> Friends {
   var friends = Friends(count)
@@ -806,23 +804,6 @@ test "missed notes come oldest first, even to a player who returns during the be
   heard = friends.hear("Zoe")
   expect heard.starts_with("Zoe is back.\n") and heard.contains("turns until dawn")
   expect friends.notes("Zoe").count(", from ") == 3
-}
-
-// Plays the rest of a morning's turns on one gap, which strands every note.
-fn Friends.dawdle(edit self) {
-  while @doorstep().morning() is some(morning) {
-    gap = morning.kolam.gaps()[0]
-    @act(@doorstep().name(morning.turn), :bend(gap.first, gap.second))
-  }
-}
-
-// Plays a morning that delivers nothing, and throws its notes away.
-fn Friends.waste_morning(edit self) {
-  @start_and_write()
-  @dawdle()
-  var secrets = doorstep.secrets_of(@doorstep())
-  secrets.post.sealed = []
-  plant(edit @state, @visitor("Mina"), secrets)
 }
 
 test "a player who quits during the bending misses her note just if it's delivered" {
