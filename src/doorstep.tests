@@ -47,6 +47,40 @@ fn Game.benders(self) -> List<Seat> {
   @events.filter_map(event => if event is :bent(seat, _) { seat } else { none })
 }
 
+// Plays a morning in which every note is delivered, and returns the notes' senders in order.
+fn Game.deliver_all(edit self) -> List<Seat> {
+  @start_and_write()
+  @bend_until_dawn(-1)
+  :guessing(round) = @doorstep.phase else panic("they should be guessing")
+  round.letters(0)
+    .map(letter => Seat(letter.text.cut_last(' ').1?.to_int() else panic("no sender")))
+}
+
+fn Game.last_dawn(self) -> Dawn {
+  @events.filter_map(event => if event is :dawn(dawn) { dawn } else { none }).last()
+    else panic("no dawn")
+}
+
+fn Game.last_news(self) -> Text {
+  announcer.announce(@doorstep, @events.last() else panic("nothing has happened")).text
+}
+
+pub type Stage = gathering | writing | bending | guessing
+
+// Returns a game of four that has just begun to wait for somebody.
+fn waiting_game(stage: Stage) -> Game {
+  var game = Game(if stage is :gathering { 3 } else { 4 })
+  game.now += 1h
+  match stage {
+    :gathering => _ = game.doorstep.join(names[3], game.now)
+    :writing => game.act(0, :start)
+    :bending => game.start_and_write()
+    :guessing => _ = game.deliver_all()
+  }
+
+  game
+}
+
 test "a morning needs three players who are here, and a place from each" {
   var game = Game(2)
   expect game.act(0, :start) fails :too_few_players
@@ -197,11 +231,6 @@ test "a skipped player who owes a note sees her prompt, and only in the bending 
   expect shown.contains("Everyone in this morning is away.") == is_bending
 }
 
-fn Game.last_dawn(self) -> Dawn {
-  @events.filter_map(event => if event is :dawn(dawn) { dawn } else { none }).last()
-    else panic("no dawn")
-}
-
 test "on one line, the ants tour every stop with every note" (company: Company, seed: u32) {
   var game = Game(company, seed)
   game.start_and_write()
@@ -252,10 +281,6 @@ test "the journeys are announced like a tram service" {
       Ant 3, from c2: A scenic circle, calling nowhere.
     We regret the delay to 2 notes. Still sealed, and riding again tomorrow.
     """)
-}
-
-fn Game.last_news(self) -> Text {
-  announcer.announce(@doorstep, @events.last() else panic("nothing has happened")).text
 }
 
 test "the tour announces how many notes it leaves at each stop" {
@@ -315,15 +340,6 @@ fn dawn_after_late_note(seed: u32, bends_before: Int) -> Text {
 
 test "with the same luck, dawn is the same whenever a note was written" (seed: u32) {
   expect dawn_after_late_note(seed, each(1..6)) == dawn_after_late_note(seed, 0)
-}
-
-// Plays a morning in which every note is delivered, and returns the notes' senders in order.
-fn Game.deliver_all(edit self) -> List<Seat> {
-  @start_and_write()
-  @bend_until_dawn(-1)
-  :guessing(round) = @doorstep.phase else panic("they should be guessing")
-  round.letters(0)
-    .map(letter => Seat(letter.text.cut_last(' ').1?.to_int() else panic("no sender")))
 }
 
 test "the senders are named after the last player has finished, with those who guessed them" {
@@ -403,20 +419,6 @@ test "the senders aren't named to an empty doorstep" {
   _ = game.deliver_all()
   for seat in 0..3 { game.act(seat, :leave) }
   expect game.doorstep.phase is :guessing(_)
-}
-
-// Returns a game of four that has just begun to wait for somebody, at one of its four stages.
-fn waiting_game(stage: Int) -> Game {
-  var game = Game(if stage == 0 { 3 } else { 4 })
-  game.now += 1h
-  match stage {
-    0 => _ = game.doorstep.join(names[3], game.now)
-    1 => game.act(0, :start)
-    2 => game.start_and_write()
-    else => _ = game.deliver_all()
-  }
-
-  game
 }
 
 // ## Whole games, against a plain list of notes

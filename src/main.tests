@@ -2,6 +2,7 @@
 import clock { FakeRandom }
 import tasks
 import unicode
+import ./doorstep { Stage }
 import ./grid { Dot }
 import ./kolam { Kolam }
 import ./puzzle
@@ -724,8 +725,6 @@ test "a return that can't be saved doesn't put its player in the draw" {
     expect send("Mina", "look").contains("with 6 turns until dawn")
   })
 }
-
-type Stage = gathering | writing | bending | guessing
 
 // Returns a player whom the game has been waiting for, if it waits for anyone.
 fn stall_at(stage: Stage) -> Text {

@@ -30,7 +30,7 @@ test "a player can't keep the turn for ever by typing wake" {
 test "while the game stands still, nothing that anyone does puts off a skip, or hastens it" (
   seed: u32,
 ) {
-  var rng = random.new(seed), game = waiting_game(rng.below(4))
+  var rng = random.new(seed), game = waiting_game(Stage.all[rng.below(Stage.all.size)])
   sleeper = rng.choice(game.doorstep.awaited()) else panic("it's waiting for somebody")
   skipper: Seat = (sleeper + 1) % 4
   idling: List<Command> = [
@@ -61,7 +61,7 @@ test "while the game stands still, nothing that anyone does puts off a skip, or 
 }
 
 test "a note, a bend or the end of somebody's guessing gives the others two more minutes" {
-  var game = waiting_game(each(1..=3))
+  var game = waiting_game(each(Stage.writing, :bending, :guessing))
   mover = game.doorstep.awaited()[0]
   game.now += 1h
   match game.doorstep.phase {
@@ -74,7 +74,7 @@ test "a note, a bend or the end of somebody's guessing gives the others two more
 }
 
 test "a player who arrives is given two minutes of their own" {
-  var game = waiting_game(each(1, 3))
+  var game = waiting_game(each(Stage.writing, :guessing))
   game.act(2, :leave)
   game.now += 1h
   game.act(2, each(Command.come_back, Command.wake))
@@ -87,7 +87,7 @@ test "a player who arrives is given two minutes of their own" {
 }
 
 test "a newcomer who names no place can't put off a skip by returning" {
-  var game = waiting_game(0)
+  var game = waiting_game(:gathering)
   game.now += 100s
   game.act(3, :come_back)
   expect game.act(0, :skip) fails :too_soon(20)

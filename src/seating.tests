@@ -1,17 +1,19 @@
 import ./view
 
+type Lapse = asker_is_skipped | asker_frees_own_seat | morning_starts
+
 test "a request to free a seat lapses when its asker is skipped or frees their own, or at a start" {
   var game = Game(5)
   game.act(3, :leave)
   asha = game.doorstep.join("Asha", game.now)
   game.act(asha, :free("Zoe"))
-  match each(0..3) {
-    0 => {
+  match each(Lapse.all) {
+    :asker_is_skipped => {
       game.now += 2m
       game.act(0, :skip)
     }
-    1 => game.act(asha, :free("Asha"))
-    else => {
+    :asker_frees_own_seat => game.act(asha, :free("Asha"))
+    :morning_starts => {
       game.act(asha, :name_place("Ferry Steps"))
       _ = game.deliver_all()
       for seat in game.doorstep.present() { game.act(seat, :finish_guessing) }
@@ -45,7 +47,7 @@ test "a request stands if a skipped player, who is already away, hangs up" {
 }
 
 test "no seat is freed from a morning's start until its guessing is over" {
-  var game = waiting_game(each(1..=3))
+  var game = waiting_game(each(Stage.writing, :bending, :guessing))
   game.act(3, :leave)
   expect game.act(0, :free(each("Zoe", "Mina", "Kit"))) fails :morning_under_way
 }

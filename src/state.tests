@@ -54,7 +54,7 @@ fn Friends.come_back(edit self, name: Name) -> Text {
   @missed(name)
 }
 
-// Forgets all that a restart does.
+// Forgets what a restart would.
 fn Friends.restart(edit self) { @state.visited.remove(@code) }
 
 fn Friends.all_leave(edit self) {
@@ -122,9 +122,11 @@ fn Friends.play_morning(edit self) {
 
 // ### Their secrets
 
+fn Friends.secrets(self) -> doorstep.Secrets { doorstep.secrets_of(@doorstep()) }
+
 // Between mornings, seals a note as if it had been stranded.
 fn Friends.strand(edit self, writer: Str, friend: Str, text: Message) {
-  var secrets = doorstep.secrets_of(@doorstep())
+  var secrets = @secrets()
   secrets.post.sealed.push(Note {
     sender: :seated(@visitor(writer).seat),
     friend: @visitor(friend).seat,
@@ -135,20 +137,16 @@ fn Friends.strand(edit self, writer: Str, friend: Str, text: Message) {
   plant(edit @state, @visitor(writer), secrets)
 }
 
-// Plays a morning that delivers nothing, and throws its notes away.
-fn Friends.waste_morning(edit self) {
-  @start_and_write()
-  @dawdle()
-  var secrets = doorstep.secrets_of(@doorstep())
+fn Friends.discard_sealed_notes(edit self) {
+  var secrets = @secrets()
   secrets.post.sealed = []
   plant(edit @state, @visitor("Mina"), secrets)
 }
 
 // The number under which a note was read out.
 fn Friends.number_of(self, text: Str) -> Int {
-  1
-    + (doorstep.secrets_of(@doorstep()).delivered.find_where(note => note.text == text)
-      else panic("it wasn't delivered"))
+  at = @secrets().delivered.find_where(note => note.text == text) else panic("it wasn't delivered")
+  at + 1
 }
 
 // ## The street
@@ -620,7 +618,7 @@ test "a returned note is destroyed with its writer's key, before or after it com
   friends.join("Mina")
   if not is_returned_first { friends.join("Asha", replacing: "Zoe") }
   expect friends.notes("Mina") == tin and friends.state.returned.size() == 0
-  expect doorstep.secrets_of(friends.doorstep()).post.sealed.map(note => note.text) == ["For Tom."]
+  expect friends.secrets().post.sealed.map(note => note.text) == ["For Tom."]
 }
 
 test "a returned note pushes nothing out of a full tin, and isn't pushed out" {
@@ -667,9 +665,7 @@ test "a newcomer gets an unused seat before a free one" {
 
 test "everyone is sent the same about a replacement, whether or not any note was riding" {
   var with_notes = without_zoe(), with_none = copy with_notes
-  var secrets = doorstep.secrets_of(with_none.doorstep())
-  secrets.post.sealed = []
-  plant(edit with_none.state, with_none.visitor("Mina"), secrets)
+  with_none.discard_sealed_notes()
   with_notes.join("Asha", replacing: "Zoe")
   with_none.join("Asha", replacing: "Zoe")
   for name in with_notes.present() {
@@ -717,7 +713,7 @@ test "a replaced name can be guessed even if it had no note riding" {
   friends.start_and_write()
   friends.make_one_line()
   for name in friends.present() {
-    if doorstep.secrets_of(friends.doorstep()).delivered[0].is_by(friends.visitor(name).seat) {
+    if friends.secrets().delivered[0].is_by(friends.visitor(name).seat) {
       expect friends.act(name, :guess(1, "Zoe")) fails :own_note
     } else {
       expect friends.act(name, :guess(1, "Zoe")) succeeds
@@ -786,7 +782,12 @@ test "a player is shown the note that came while she was away, once, and nobody 
 test "missed notes come oldest first, even to a player who returns during the bending" {
   var friends = Friends(4)
   friends.play_morning()
-  for _ in 0..2 { friends.waste_morning() }
+  for _ in 0..2 {
+    friends.start_and_write()
+    friends.dawdle()
+    friends.discard_sealed_notes()
+  }
+
   friends.strand("Mina", "Zoe", mondays)
   friends.act("Zoe", :leave)
   friends.play_morning()
@@ -831,22 +832,24 @@ test "a player who quits after dawn misses her note, even if she finished guessi
   expect friends.come_back("Zoe") == missed_mondays and friends.notes("Zoe").contains(mondays)
 }
 
+type Ending = is_skipped | quits | finishes_and_quits | is_skipped_and_wakes
+
 test "a player who's there at dawn misses her note unless she finishes guessing or wakes" {
   var friends = Friends(4)
   friends.start_and_write()
   friends.make_one_line()
-  ending = each("skipped", "quits", "finishes and quits", "skipped and wakes")
-  if ending.starts_with("finishes") { friends.act("Zoe", :finish_guessing) }
-  if ending.ends_with("quits") { friends.act("Zoe", :leave) }
+  ending = each(Ending.all)
+  if ending is :finishes_and_quits { friends.act("Zoe", :finish_guessing) }
+  if ending is :quits | :finishes_and_quits { friends.act("Zoe", :leave) }
   for name in doorstep.names[..3] { friends.act(name, :finish_guessing) }
   friends.now += 2m
-  if ending.starts_with("skipped") { friends.act("Mina", :skip) }
-  if ending.ends_with("wakes") { friends.act("Zoe", :wake) }
+  if ending is :is_skipped | :is_skipped_and_wakes { friends.act("Mina", :skip) }
+  if ending is :is_skipped_and_wakes { friends.act("Zoe", :wake) }
 
   notes = friends.notes("Zoe")
   expect notes.starts_with("Morning 1, from ") and notes.ends_with(":\n    \"Be well.\"")
   expect friends.come_back("Zoe")
-    == if ending is "skipped" | "quits" { "{one_missed}{notes}\n" } else { "" }
+    == if ending is :is_skipped | :quits { "{one_missed}{notes}\n" } else { "" }
   expect friends.come_back("Zoe") == ""
 }
 
@@ -918,7 +921,8 @@ fn with_zoe_asleep() -> Friends {
   var friends = Friends(4)
   friends.act("Mina", :start)
   for name in doorstep.names[..3] { friends.act(name, :write("Be well.")) }
-  _ = friends.state.act(friends.visitor("Mina"), :skip, now + 2m)
+  friends.now += 2m
+  friends.act("Mina", :skip)
   friends.make_one_line()
   friends
 }
@@ -959,7 +963,8 @@ test "a player who hasn't returned since a restart misses her note" {
   for name in others { _ = friends.come_back(name) }
   friends.make_one_line()
   for name in others { friends.act(name, :finish_guessing) }
-  _ = friends.state.act(friends.visitor(others[0]), :skip, now + 2m)
+  friends.now += 2m
+  friends.act(others[0], :skip)
   expect friends.come_back(absent) == "{one_missed}{friends.notes(absent)}\n"
   for name in others { expect friends.come_back(name) == "" }
 }
@@ -1041,7 +1046,7 @@ test "players who return after a restart have two minutes to guess, and the othe
   others = doorstep.names[1..4]
   for name in others { _ = friends.come_back(name) }
   expect friends.act("Mina", :skip) fails :too_soon(120)
-  notes = doorstep.secrets_of(friends.doorstep()).delivered
+  notes = friends.secrets().delivered
   at = notes.find_where(note => not note.is_by(1)) else panic("Ravi wrote only one")
   friends.act("Ravi", :guess(at + 1, friends.doorstep().name_of(notes[at].sender)))
   for name in others { friends.act(name, :finish_guessing) }
@@ -1075,7 +1080,7 @@ test "a return from a silent connection gives two minutes, once, and once more a
   expect friends.hear("Mina").contains("We go on without Tom")
 }
 
-// When the ticket says that each player's two minutes began.
+// A plain record of when each player's two minutes began, by the rules in NOTES.md.
 type Timekeeper {
   began: List<Moment> = List.filled(4, now),
   has_arrived: Set<Seat> = Set(),  // since both the last move and the last restart
@@ -1205,6 +1210,8 @@ test "a morning waits for one who hasn't returned since a restart, but only unti
   expect friends.doorstep().awaited() == [0, 1, 2]
 }
 
+type AfterRestart = stays_away | comes_back | comes_back_and_quits | is_freed
+
 test "a request stands until its asker returns from a restart and leaves, or loses their seat" {
   var friends = Friends(5)
   friends.act("Zoe", :leave)
@@ -1214,20 +1221,20 @@ test "a request stands until its asker returns from a restart and leaves, or los
     for name in doorstep.names[..2] { _ = friends.come_back(name) }
   }
 
-  anu = each("stays away", "returns", "returns and quits", "is freed")
-  if anu.starts_with("returns") { _ = friends.come_back("Anu") }
-  if anu.ends_with("quits") { friends.act("Anu", :leave) }
-  if anu == "is freed" {
+  anu = each(AfterRestart.all)
+  if anu is :comes_back | :comes_back_and_quits { _ = friends.come_back("Anu") }
+  if anu is :comes_back_and_quits { friends.act("Anu", :leave) }
+  if anu is :is_freed {
     for asker in ["Mina", "Ravi"] { friends.act(asker, :free("Anu")) }
   }
 
   friends.act("Mina", :free("Zoe"))
-  expect friends.doorstep().free_seats.has(3) == (anu is "stays away" | "returns")
+  expect friends.doorstep().free_seats.has(3) == (anu is :stays_away | :comes_back)
 }
 
 // ## Seats changing hands, against a plain list of notes
 
-// Where the ticket says that a note is.
+// Where a note should be, by the rules in NOTES.md.
 type Fate = riding | delivered | returned | gone
 
 data Tracked {
