@@ -1,5 +1,5 @@
 // What's saved: every doorstep on the street, and what has lately been announced on it.
-part keeping
+part news, keeping
 
 import random
 import sha256
@@ -18,7 +18,6 @@ const max_doorsteps = 10_000
 const code_size = 14
 const code_letters = "abcdefghjkmnpqrstuvwxyz"  // without i, l and o, which are easily misread
 
-const max_news_kept = 100  // for each doorstep
 const max_keepsakes = 100  // for each player
 
 // Only the hash of a seat's key is saved, and a free seat has none. Each connection that uses the
@@ -346,69 +345,6 @@ pub fn State.look(self, visitor: Visitor) -> Text { @look_at(@house_of(visitor).
 fn State.look_at(self, take doorstep: Doorstep, visitor: Visitor) -> Text {
   unreturned = @unreturned(visitor.code, doorstep)
   view.look(doorstep.as_it_stands(unreturned), visitor.seat)
-}
-
-// ## News
-
-// The news is saved with the change that it tells of, so everyone hears it in the same order.
-fn State.save(edit self, code: Str, take house: House, events: [Event], now: Moment) {
-  proved require doorstep.climax_comes_last(events)
-  claim @houses.row(code) is some(saved)
-    and identical(saved.doorstep, (old house).doorstep)
-    and saved.latches == (old house).latches
-  claim every other: Text { other == code or is_untouched(old self, self, other) }
-  claim tins_gain(
-    old self,
-    self,
-    code,
-    (old house).doorstep,
-    doorstep.answers_in(events).map(answer => answer.note),
-  )
-  claim misses_as_marked(old self, self, code, (old house).doorstep, doorstep.answers_in(events))
-
-  for i, event in events {
-    invariant identical(house.doorstep, (old house).doorstep) and identical(@houses, old @houses)
-    invariant if i == events.size and events.last() is some(:revealed(answers)) {
-      tins_gain(old self, self, code, house.doorstep, answers.map(answer => answer.note))
-        and misses_as_marked(old self, self, code, house.doorstep, answers)
-        and every other: Text { other == code or is_untouched(old self, self, other) }
-    } else {
-      identical(@tins, old @tins) and identical(@missed, old @missed)
-    }
-
-    @news.insert((code, house.news_count), announcer.announce(house.doorstep, event))
-    @news.remove((code, house.news_count - max_news_kept))
-    house.news_count += 1
-    if event is :revealed(answers) { @file_keepsakes(code, house.doorstep, answers) }
-  }
-
-  house.last_used = now
-  @houses.put(code, house)
-}
-
-// A doorstep that has been swept away counts as news, so that its visitors find out.
-pub fn State.has_news_for(self, visitor: Visitor) -> Bool {
-  @houses.read(visitor.code, house => house.news_count) != visitor.news_heard
-}
-
-// Returns the news that the visitor hasn't heard yet, and then how things stand if that's due.
-pub fn State.catch_up(self, edit visitor: Visitor) -> Text {
-  house = @house_of(visitor)
-  unheard = @news.all().under(visitor.code).from((visitor.code, visitor.news_heard)).values()
-  var lines = ""
-  has_missed_some = unheard.size < house.news_count - visitor.news_heard
-  if has_missed_some {
-    lines.add("(You fell behind, and missed some of what was said.)\n")
-  }
-
-  for news in unheard { lines.add("{news.text}\n") }
-  if not visitor.has_looked or has_missed_some or unheard.any(news => news.reprints) {
-    lines.add("{@look_at(take house.doorstep, visitor)}\n")
-  }
-
-  visitor.news_heard = house.news_count
-  visitor.has_looked = true
-  lines
 }
 
 // ## Keepsakes
