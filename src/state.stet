@@ -1,5 +1,5 @@
 // What's saved: every doorstep on the street, and what has lately been announced on it.
-part news, tins, keeping
+part news, tins, joining, keeping
 
 import random
 import sha256
@@ -137,72 +137,6 @@ pub fn State.open_doorstep(
   @join(code, name, key, now)
 }
 
-pub fn State.join(
-  edit self,
-  code: Str,
-  name: Name,
-  key: Str,
-  now: Moment,
-  replacing: Str? = none,
-) -> Visitor {
-  claim if succeeds {
-    every each: Text {
-      keeps_notes(old self, self, each, now)
-        and keeps_keys(old self, self, each)
-        and keeps_missed(old self, self, each)
-    }
-  }
-
-  claim if succeeds { replaces_only(old self, self, code, replacing) }
-
-  var house = @houses.get(code) else fail Refusal.no_such_doorstep
-  key_hash = sha256.sha256(key)
-  match house.doorstep.vacancy_for(name, replacing) {
-    :unused => {
-      seat = house.doorstep.join(name, now)  // allow(slow-guard): there are at most eight names
-      house.latches.push(Latch { key_hash })
-      visitor = @admit(code, house, seat)
-      @save(code, house, [:joined(seat)], now)
-      visitor
-    }
-    :own(seat) => {
-      house.latches[seat].key_hash = key_hash
-      @welcome_back(code, house, seat, now)
-    }
-    :replacing(seat) => {
-      house.latches[seat] = Latch { key_hash }
-      @replace_player(code, house, seat, name, now)
-    }
-  }
-}
-
-fn State.replace_player(
-  edit self,
-  code: Str,
-  take house: House,
-  seat: Seat,
-  name: Name,
-  now: Moment,
-) -> Visitor {
-  claim every other: Text { other == code or is_untouched(old self, self, other) }
-  claim @houses.row(code) is some(saved)
-    and saved.latches == (old house).latches
-    and replaces_player(old self, self, code, (old house).doorstep, saved.doorstep, seat)
-    and every free in saved.doorstep.free_seats { (old house).doorstep.free_seats.has(free) }
-  claim every other: Seat {
-    other == seat or @missed_by(code, other) == (old self).missed_by(code, other)
-  }
-
-  old_name = house.doorstep.name(seat)
-  recalled = house.doorstep.replace(seat, name, now)
-  @return_unread(code, old_name, recalled)
-  @tins.remove((code, seat))
-  @missed.remove((code, seat))
-  visitor = @admit(code, house, seat)
-  @save(code, house, [:replaced(seat, old_name)], now)
-  visitor
-}
-
 pub fn State.come_back(edit self, code: Str, key: Str, now: Moment) -> Visitor {
   house = @houses.get(code) else fail Refusal.no_such_doorstep
   key_hash = sha256.sha256(key)
@@ -321,21 +255,6 @@ fn State.apply(edit self, code: Str, take house: House, seat: Seat, command: Com
   events = house.doorstep.act(seat, command, now, unreturned, edit rng)
   @lock_free_seats(code, edit house)
   @save(code, house, events, now)
-}
-
-// Whoever takes a free seat may be a stranger, so it has no key and no returned notes.
-fn State.lock_free_seats(edit self, code: Str, edit house: House) {
-  claim locks_free_seats(old house, house)
-  claim every other: Text { other == code or is_untouched(old self, self, other) }
-  claim every seat: Seat {
-    @unread_in(code, seat)
-      == if house.doorstep.free_seats.has(seat) { [] } else { (old self).unread_in(code, seat) }
-  }
-
-  for seat in house.doorstep.free_seats {
-    house.latches[seat].key_hash = none
-    @returned.remove((code, seat))
-  }
 }
 
 pub fn State.look(self, visitor: Visitor) -> Text { @look_at(@house_of(visitor).doorstep, visitor) }
