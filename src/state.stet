@@ -1,5 +1,5 @@
 // What's saved: every doorstep on the street, and what has lately been announced on it.
-part news, tins, joining, keeping
+part news, tins, joining, visits, keeping
 
 import random
 import sha256
@@ -75,17 +75,7 @@ pub State is saved_state.Stored {
 
 pub const database = saved_state.Database<State>.new()
 
-// A connection's right to act for one seat. Only this module can make one.
-pub type Visitor {
-  pub readonly code: Text,
-  seat: Seat,
-  name: Name,
-  latch: Latch,  // as it was when they arrived
-  news_heard: Int,
-  has_looked: Bool = false,
-}
-
-// ## Arriving
+// ## The street
 
 spec fn possible_codes(size: Int) -> Int {
   if size <= 0 { 1 } else { code_letters.size * possible_codes(size - 1) }
@@ -137,57 +127,7 @@ pub fn State.open_doorstep(
   @join(code, name, key, now)
 }
 
-pub fn State.come_back(edit self, code: Str, key: Str, now: Moment) -> Visitor {
-  house = @houses.get(code) else fail Refusal.no_such_doorstep
-  key_hash = sha256.sha256(key)
-  seat: Seat =
-    house.latches.find_where(latch => latch.key_hash == key_hash) else fail Refusal.wrong_key
-  @welcome_back(code, house, seat, now)
-}
-
-fn State.welcome_back(edit self, code: Str, take house: House, seat: Seat, now: Moment) -> Visitor {
-  proved require @houses.row(code) is some(saved) and identical(saved.doorstep, house.doorstep)
-
-  house.latches[seat].visit += 1
-
-  // The rules ask whether this is their first visit since a restart, so it's recorded afterwards.
-  @apply(code, house, seat, :come_back, now)
-  @admit(code, house, seat)
-}
-
-// Pass the house as it was before the arrival was announced, since an arrival can move the game on.
-fn State.admit(edit self, code: Str, house: House, seat: Seat) -> Visitor {
-  var visited = @visited.get(code) else Set()
-  visited.add(seat)
-  @visited.put(code, visited)
-  Visitor {
-    code,
-    seat,
-    name: house.doorstep.name(seat),
-    latch: house.latches[seat],
-    news_heard: house.news_count,
-  }
-}
-
-fn State.unreturned(self, code: Str, doorstep: Doorstep) -> List<Seat> {
-  visited = @visited.get(code) else Set()
-  doorstep.seats().filter(seat => not visited.has(seat))
-}
-
 // ## Playing
-
-// Everything that a visitor does or sees goes through this check.
-fn State.house_of(self, visitor: Visitor) -> House {
-  claim if succeeds {
-    result.latches[visitor.seat].key_hash == visitor.latch.key_hash
-  }
-
-  house = @houses.get(visitor.code) else fail Refusal.swept
-  latch = house.latches[visitor.seat]
-  if latch.key_hash != visitor.latch.key_hash { fail Refusal.seat_freed(visitor.name) }
-  if latch.visit != visitor.latch.visit { fail Refusal.seat_taken_over }
-  house
-}
 
 // Returns the reply that only this visitor gets.
 pub fn State.act(edit self, visitor: Visitor, command: Command, now: Moment) -> Text {
