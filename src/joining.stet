@@ -21,23 +21,27 @@ pub fn State.join(
 
   var house = @houses.get(code) else fail Refusal.no_such_doorstep
   key_hash = sha256.sha256(key)
-  match house.doorstep.vacancy_for(name, replacing) {
+  news_heard = house.news_count
+  taken = match house.doorstep.vacancy_for(name, replacing) {
     :unused => {
-      seat = house.doorstep.join(name, now)  // allow(slow-guard): there are at most eight names
+      seat = house.doorstep.join(name, now)
       house.latches.push(Latch { key_hash })
-      visitor = @admit(code, house, seat)
       @save(code, house, [:joined(seat)], now)
-      visitor
+      seat
     }
     :own(seat) => {
       house.latches[seat].key_hash = key_hash
       @welcome_back(code, house, seat, now)
+      seat
     }
     :replacing(seat) => {
       house.latches[seat] = Latch { key_hash }
       @replace_player(code, house, seat, name, now)
+      seat
     }
   }
+
+  @admit(code, taken, news_heard)
 }
 
 fn State.replace_player(
@@ -47,7 +51,7 @@ fn State.replace_player(
   seat: Seat,
   name: Name,
   now: Moment,
-) -> Visitor {
+) {
   claim every other: Text { other == code or is_untouched(old self, self, other) }
   claim @houses.row(code) is some(saved)
     and saved.latches == (old house).latches
@@ -62,9 +66,7 @@ fn State.replace_player(
   @return_unread(code, old_name, recalled)
   @tins.remove((code, seat))
   @missed.remove((code, seat))
-  visitor = @admit(code, house, seat)
   @save(code, house, [:replaced(seat, old_name)], now)
-  visitor
 }
 
 // Whoever takes a free seat may be a stranger, so it has no key and no returned notes.

@@ -36,6 +36,7 @@ pub fn Doorstep.vacancy_for(self, name: Name, replacing: Str?) -> Vacancy {
 }
 
 // Gives a newcomer an unused seat.
+// allow(slow-guard): it checks the name against at most eight others
 pub fn Doorstep.join(edit self, name: Name, now: Moment) -> Seat {
   require @players.size < max_players and @seat_named(name) is none
 
@@ -49,6 +50,7 @@ pub fn Doorstep.join(edit self, name: Name, now: Moment) -> Seat {
 }
 
 // Gives a newcomer a free seat, and returns the sealed notes that were for its last player.
+// allow(slow-guard): it checks the name against at most eight others
 pub fn Doorstep.replace(edit self, seat: Seat, name: Name, now: Moment) -> List<Note> {
   require @phase is :gathering and @free_seats.has(seat) and @seat_named(name) is none
 

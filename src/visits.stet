@@ -29,31 +29,29 @@ pub fn State.come_back(edit self, code: Str, key: Str, now: Moment) -> Visitor {
   key_hash = sha256.sha256(key)
   seat: Seat =
     house.latches.find_where(latch => latch.key_hash == key_hash) else fail Refusal.wrong_key
+  news_heard = house.news_count
   @welcome_back(code, house, seat, now)
+  @admit(code, seat, news_heard)
 }
 
-fn State.welcome_back(edit self, code: Str, take house: House, seat: Seat, now: Moment) -> Visitor {
+fn State.welcome_back(edit self, code: Str, take house: House, seat: Seat, now: Moment) {
   proved require @houses.row(code) is some(saved) and identical(saved.doorstep, house.doorstep)
 
   house.latches[seat].visit += 1
-
-  // The rules ask whether this is their first visit since a restart, so it's recorded afterwards.
   @apply(code, house, seat, :come_back, now)
-  @admit(code, house, seat)
 }
 
-// Pass the house as it was before the arrival was announced, since an arrival can move the game on.
-fn State.admit(edit self, code: Str, house: House, seat: Seat) -> Visitor {
+// The last step of every arrival, since the rules before it ask whether the seat has been visited.
+// `news_heard` is the count from before the arrival, so that the visitor hears what it brought.
+fn State.admit(edit self, code: Str, seat: Seat, news_heard: Int) -> Visitor {
+  claim identical(self, State { ..old self, visited: @visited })
+
   var visited = @visited.get(code) else Set()
   visited.add(seat)
   @visited.put(code, visited)
-  Visitor {
-    code,
-    seat,
-    name: house.doorstep.name(seat),
-    latch: house.latches[seat],
-    news_heard: house.news_count,
-  }
+  (name, latch) = @houses.read(code, house => (house.doorstep.name(seat), house.latches[seat]))
+    else panic("it has just been saved")
+  Visitor { code, seat, name, latch, news_heard }
 }
 
 fn State.unreturned(self, code: Str, doorstep: Doorstep) -> List<Seat> {
