@@ -119,17 +119,17 @@ pub fn Doorstep.start_refusal(self) -> Refusal? {
 
 // ## Commands
 
-// `unreturned` has the players who hadn't connected since the server started, until this command.
-// If this fails, discard the doorstep, since it may be partly changed.
+// `unvisited` has the seats that nobody had connected to since the server started, until this
+// command. If this fails, discard the doorstep, since it may be partly changed.
 pub fn Doorstep.act(
   edit self,
   seat: Seat,
   command: Command,
   now: Moment,
-  unreturned: [Seat],
+  unvisited: [Seat],
   edit rng: Rng,
 ) -> List<Event> {
-  spec before = (old self).as_it_stands(unreturned)
+  spec before = (old self).as_it_stands(unvisited)
 
   // promises.stet says what each of these rules means.
   claim @players.map(player => player.name) == (old @players).map(player => player.name)
@@ -141,10 +141,10 @@ pub fn Doorstep.act(
 
   claim if succeeds { climax_comes_last(result) }
   claim if succeeds { keeps_company(before, seat, command, now, self) }
-  claim if succeeds { gives_time(before, seat, command, now, unreturned, self) }
+  claim if succeeds { gives_time(before, seat, command, now, unvisited, self) }
   claim if succeeds { frees_fairly(before, seat, command, self) }
   claim if succeeds { asks_fairly(before, seat, command, self) }
-  claim if succeeds { has_no_lapsed_request(self, seat, command, unreturned) }
+  claim if succeeds { has_no_lapsed_request(self, seat, command, unvisited) }
   claim if succeeds { keeps_turns(before, seat, command, self, result) }
   claim if succeeds { calls_off_cleanly(before, seat, command, self, result) }
   claim if succeeds { spares_players(before, self, result) }
@@ -161,25 +161,25 @@ pub fn Doorstep.act(
     any other: Seat { @is_present(other) and not round.finished.has(other) }
   }
 
-  self = @as_it_stands(unreturned)
+  self = @as_it_stands(unvisited)
   was_abandoned = @is_abandoned()
   var events = List<Event>()
-  if @hear_from(seat, command, now, unreturned) is some(event) { events.push(event) }
+  if @hear_from(seat, command, now, unvisited) is some(event) { events.push(event) }
   proof if before.wakes(seat, command) {
     alike_wait_alike(self, before.with_present(seat, now), seat)
   }
 
   if @carry_out(seat, command, now, edit rng) is some(event) { events.push(event) }
-  @drop_lapsed_requests(seat, command, unreturned)
+  @drop_lapsed_requests(seat, command, unvisited)
   while @move_on(edit rng) is some(event) {
     // Dawn and the naming both leave the doorstep at rest, so no event follows either.
     invariant climax_comes_last(events)
     invariant if events.last() is some(:dawn(_) | :revealed(_)) { @is_at_rest() }
     invariant keeps_company(before, seat, command, now, self)
-    invariant gives_time(before, seat, command, now, unreturned, self)
+    invariant gives_time(before, seat, command, now, unvisited, self)
     invariant frees_fairly(before, seat, command, self)
     invariant asks_fairly(before, seat, command, self)
-    invariant has_no_lapsed_request(self, seat, command, unreturned)
+    invariant has_no_lapsed_request(self, seat, command, unvisited)
     invariant keeps_turns(before, seat, command, self, events)
     invariant calls_off_cleanly(before, seat, command, self, events)
     invariant starts_within_reach(before, command, self, events)

@@ -62,8 +62,8 @@ fn State.replace_player(
   }
 
   old_name = house.doorstep.name(seat)
-  recalled = house.doorstep.replace(seat, name, now)
-  @return_unread(code, old_name, recalled)
+  returned = house.doorstep.replace(seat, name, now)
+  @return_to_writers(code, old_name, returned)
   @tins.remove((code, seat))
   @missed.remove((code, seat))
   @save(code, house, [:replaced(seat, old_name)], now)
@@ -74,8 +74,8 @@ fn State.lock_free_seats(edit self, code: Str, edit house: House) {
   claim locks_free_seats(old house, house)
   claim every other: Text { other == code or is_untouched(old self, self, other) }
   claim every seat: Seat {
-    @unread_in(code, seat)
-      == if house.doorstep.free_seats.has(seat) { [] } else { (old self).unread_in(code, seat) }
+    @returned_to(code, seat)
+      == if house.doorstep.free_seats.has(seat) { [] } else { (old self).returned_to(code, seat) }
   }
 
   for seat in house.doorstep.free_seats {

@@ -22,7 +22,7 @@ spec fn moves_notes_along(
 ) -> Bool {
   filed = named(was, doorstep)
   keeps_names(was, doorstep)
-    and keeps_unread(before, after, code, doorstep)
+    and keeps_returned(before, after, code, doorstep)
     and tins_gain(before, after, code, doorstep, filed)
     and every note: Note {
       doorstep.copies_held(note) + copies(note, filed) >= was.copies_held(note)
@@ -44,7 +44,7 @@ spec fn frees_seat(
     and doorstep.free_seats.has(seat)
     and post.is_disowning(was.post.riding(), doorstep.post.riding(), seat, player.name)
     and keeps_names(was, doorstep)
-    and keeps_unread(before, after, code, doorstep)
+    and keeps_returned(before, after, code, doorstep)
     and tins_gain(before, after, code, doorstep, [])
 }
 
@@ -59,14 +59,14 @@ spec fn replaces_player(
   seat: Seat,
 ) -> Bool {
   player = was.players.get(seat) else return false
-  recalled = was.post.riding().filter(note => note.friend == seat)
+  returned = was.post.riding().filter(note => note.friend == seat)
   was.phase is :gathering
     and doorstep.phase is :gathering
     and was.free_seats.has(seat)
     and doorstep.post.riding() == was.post.riding().filter(note => note.friend != seat)
     and after.tin(code, seat) == []
     and after.missed_by(code, seat) == []
-    and unread_gain(before, after, code, player.name, recalled)
+    and returned_gain(before, after, code, player.name, returned)
     and every other: Seat {
       other == seat
         or (after.tin(code, other) == before.tin(code, other)
@@ -89,29 +89,30 @@ spec fn keeps_names(was: Doorstep, doorstep: Doorstep) -> Bool {
   every seat, player in was.players { doorstep.players.get(seat)?.name == player.name }
 }
 
-spec fn State.unread_in(self, code: Str, seat: Seat) -> [Unread] {
+spec fn State.returned_to(self, code: Str, seat: Seat) -> [ReturnedNote] {
   @returned.row((code, seat)) else []
 }
 
 // A returned note is kept until its writer's seat is free.
-spec fn keeps_unread(before: State, after: State, code: Str, doorstep: Doorstep) -> Bool {
+spec fn keeps_returned(before: State, after: State, code: Str, doorstep: Doorstep) -> Bool {
   every seat: Seat {
-    after.unread_in(code, seat) == before.unread_in(code, seat)
-      or (doorstep.free_seats.has(seat) and after.unread_in(code, seat) == [])
+    after.returned_to(code, seat) == before.returned_to(code, seat)
+      or (doorstep.free_seats.has(seat) and after.returned_to(code, seat) == [])
   }
 }
 
-spec fn unread_gain(before: State, after: State, code: Str, friend: Name, notes: [Note]) -> Bool {
+spec fn returned_gain(before: State, after: State, code: Str, friend: Name, notes: [Note]) -> Bool {
   every seat: Seat {
-    after.unread_in(code, seat) == before.unread_in(code, seat) + unread_for(seat, friend, notes)
+    after.returned_to(code, seat)
+      == before.returned_to(code, seat) + returned_for(seat, friend, notes)
   }
 }
 
-spec fn unread_for(writer: Seat, friend: Name, notes: [Note]) -> [Unread] {
+spec fn returned_for(writer: Seat, friend: Name, notes: [Note]) -> [ReturnedNote] {
   note = notes.last() else return []
-  earlier = unread_for(writer, friend, notes[..notes.size - 1])
+  earlier = returned_for(writer, friend, notes[..notes.size - 1])
   if note.sender == :seated(writer) {
-    earlier + [Unread { friend, text: note.text }]
+    earlier + [ReturnedNote { friend, text: note.text }]
   } else {
     earlier
   }
@@ -126,7 +127,7 @@ spec fn keeps_keys(before: State, after: State, code: Str) -> Bool {
     if was.latches.get(seat) is some(earlier) and not was.doorstep.free_seats.has(seat) {
       house.latches.get(seat) is some(latch)
         and if house.doorstep.free_seats.has(seat) {
-          latch.key_hash is none and after.unread_in(code, seat) == []
+          latch.key_hash is none and after.returned_to(code, seat) == []
         } else {
           latch.key_hash == earlier.key_hash
         }
@@ -156,7 +157,7 @@ spec fn is_saved(before: State, after: State, code: Str, writer: Seat, text: Str
 
 // **Nobody is drawn who hasn't been connected since the server last started.** They're away as the
 // morning starts, and neither write nor are written to.
-spec fn leaves_out_unreturned(before: State, after: State, code: Str, starter: Seat) -> Bool {
+spec fn leaves_out_unvisited(before: State, after: State, code: Str, starter: Seat) -> Bool {
   doorstep = after.houses.row(code)?.doorstep else return false
   doorstep.morning() is none or every seat: Seat {
     seat == starter
@@ -279,7 +280,7 @@ spec fn misses_as_marked(
 spec fn tins_are_same(before: State, after: State, code: Str) -> Bool {
   every seat: Seat {
     after.tin(code, seat) == before.tin(code, seat)
-      and after.unread_in(code, seat) == before.unread_in(code, seat)
+      and after.returned_to(code, seat) == before.returned_to(code, seat)
   }
 }
 

@@ -49,13 +49,13 @@ pub fn State.catch_up(self, edit visitor: Visitor) -> Text {
   house = @house_of(visitor)
   unheard = @news.all().under(visitor.code).from((visitor.code, visitor.news_heard)).values()
   var lines = ""
-  has_missed_some = unheard.size < house.news_count - visitor.news_heard
-  if has_missed_some {
+  has_fallen_behind = unheard.size < house.news_count - visitor.news_heard
+  if has_fallen_behind {
     lines.add("(You fell behind, and missed some of what was said.)\n")
   }
 
   for news in unheard { lines.add("{news.text}\n") }
-  if not visitor.has_looked or has_missed_some or unheard.any(news => news.reprints) {
+  if not visitor.has_looked or has_fallen_behind or unheard.any(news => news.reprints) {
     lines.add("{@look_at(take house.doorstep, visitor)}\n")
   }
 

@@ -240,11 +240,11 @@ pub fn Post.disown(edit self, writer: Seat, name: Name) {
   }
 }
 
-// Takes out the notes for a friend who is being replaced.
-pub fn Post.recall(edit self, friend: Seat) -> List<Note> {
-  recalled = @sealed.filter(note => note.friend == friend)
+// Takes out the notes for a friend who is being replaced, which are returned to their writers.
+pub fn Post.take_returned(edit self, friend: Seat) -> List<Note> {
+  returned = @sealed.filter(note => note.friend == friend)
   @sealed.retain(note => note.friend != friend)
-  recalled
+  returned
 }
 
 // ## At dawn

@@ -55,23 +55,23 @@ fn Doorstep.hear_from(
   seat: Seat,
   command: Command,
   now: Moment,
-  unreturned: [Seat],
+  unvisited: [Seat],
 ) -> Event? {
   wakes = @wakes(seat, command)
 
   // If every return gave two more minutes, a player could stall for ever.
-  is_first_return = command is :come_back and (unreturned.has(seat) or not @arrivals.has(seat))
+  is_first_return = command is :come_back and (unvisited.has(seat) or not @arrivals.has(seat))
   if wakes or is_first_return { @arrive(seat, now) }
   if wakes or command is :come_back | :wake { :came_back(seat) } else { none }
 }
 
 // What's saved may be from before a restart. Between mornings, whoever hasn't returned since then
 // is away. A morning that was under way at the restart still waits for them.
-pub fn Doorstep.as_it_stands(take self, unreturned: [Seat]) -> Doorstep {
+pub fn Doorstep.as_it_stands(take self, unvisited: [Seat]) -> Doorstep {
   claim identical(result, Doorstep { ..old self, players: result.players })
   claim result.players.size == (old @players).size and every seat, player in old @players {
     result.players[seat]
-      == if result.phase is :gathering and unreturned.has(Seat(seat)) {
+      == if result.phase is :gathering and unvisited.has(Seat(seat)) {
         Player { ..player, is_here: false }
       } else {
         player
@@ -80,7 +80,7 @@ pub fn Doorstep.as_it_stands(take self, unreturned: [Seat]) -> Doorstep {
 
   if @phase is not :gathering { return self }
   for seat, edit player in @players {
-    if unreturned.has(Seat(seat)) { player.is_here = false }
+    if unvisited.has(Seat(seat)) { player.is_here = false }
   }
 
   self

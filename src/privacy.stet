@@ -19,9 +19,9 @@ pub proof fn look_keeps_secrets(a: Doorstep, b: Doorstep, viewer: Seat) {
 }
 
 // Who is counted away after a restart depends on no secret, so the other proofs still apply.
-pub proof fn restarts_keep_secrets(a: Doorstep, b: Doorstep, viewer: Seat, unreturned: [Seat]) {
+pub proof fn restarts_keep_secrets(a: Doorstep, b: Doorstep, viewer: Seat, unvisited: [Seat]) {
   require a.is_alike(b, viewer)
-  claim a.as_it_stands(unreturned).is_alike(b.as_it_stands(unreturned), viewer)
+  claim a.as_it_stands(unvisited).is_alike(b.as_it_stands(unvisited), viewer)
 }
 
 // An announcement tells no more than its event does.

@@ -58,11 +58,11 @@ spec fn gives_time(
   seat: Seat,
   command: Command,
   now: Moment,
-  unreturned: [Seat],
+  unvisited: [Seat],
   after: Doorstep,
 ) -> Bool {
   arrives = if before.is_present(seat) {
-    command is :come_back and (unreturned.has(seat) or not before.arrivals.has(seat))
+    command is :come_back and (unvisited.has(seat) or not before.arrivals.has(seat))
   } else {
     command is not :leave
   }
@@ -115,10 +115,10 @@ spec fn has_no_lapsed_request(
   after: Doorstep,
   seat: Seat,
   command: Command,
-  unreturned: [Seat],
+  unvisited: [Seat],
 ) -> Bool {
   every owner, asker in after.requests {
-    (after.is_present(asker) or (unreturned.has(asker) and not after.free_seats.has(asker)))
+    (after.is_present(asker) or (unvisited.has(asker) and not after.free_seats.has(asker)))
       and (owner != seat or command is :leave)
       and after.phase is :gathering
       and not after.free_seats.has(owner)

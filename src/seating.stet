@@ -71,7 +71,7 @@ pub fn Doorstep.replace(edit self, seat: Seat, name: Name, now: Moment) -> List<
   @free_seats.retain(free => free != seat)
   @players[seat] = Player { name }
   @arrive(seat, now)
-  @post.recall(seat)
+  @post.take_returned(seat)
 }
 
 // ## Freeing a seat
@@ -118,15 +118,15 @@ fn Doorstep.free(edit self, seat: Seat, name: Name) -> Event {
 
 // A request to free a seat lapses if its asker goes away, its owner comes back or a morning starts.
 // Any command but leaving shows that its player is back. A restart isn't the asker's going away.
-fn Doorstep.drop_lapsed_requests(edit self, seat: Seat, command: Command, unreturned: [Seat]) {
+fn Doorstep.drop_lapsed_requests(edit self, seat: Seat, command: Command, unvisited: [Seat]) {
   claim every owner, asker in @requests { (old @requests).get(owner) == asker }
-  claim has_no_lapsed_request(self, seat, command, unreturned)
+  claim has_no_lapsed_request(self, seat, command, unvisited)
 
   present = @present()
   is_between_mornings = @phase is :gathering
   @requests.retain(
     (owner, asker) => is_between_mornings
-      and (present.has(asker) or (unreturned.has(asker) and not @free_seats.has(asker)))
+      and (present.has(asker) or (unvisited.has(asker) and not @free_seats.has(asker)))
       and (owner != seat or command is :leave)
       and not @free_seats.has(owner)
   )

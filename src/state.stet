@@ -1,4 +1,4 @@
-// What's saved: every doorstep on the street, and what has lately been announced on it.
+// What's saved, which is every doorstep on the street, and how a visitor's command changes it.
 part news, tins, joining, visits, keeping
 
 import random
@@ -11,7 +11,7 @@ import ./guessing { Answer }
 import ./post { copies, Note }
 import ./refusal { Refusal }
 import ./seat { max_players, Seat }
-import ./view { Keepsake, Unread }
+import ./view { Keepsake, ReturnedNote }
 import ./words { Name }
 
 const max_doorsteps = 10_000
@@ -29,6 +29,8 @@ data House {
   last_used: Moment,
 }
 
+// Houses once recorded who was away at dawn, when that decided who had missed a note. Old data
+// still has the field, and can only be read while it's listed here.
 House is store.Row { removed = ["missed_dawn"] }
 
 // A doorstep is kept for at least this long. After that, it's swept only if the street is full.
@@ -50,7 +52,7 @@ pub type State {
 
   // The notes that came back to a seat. If they shared the tin's hundred places, the gaps that they
   // left would tell the seat's next holder of them.
-  returned: store.Table<(Text, Int), List<Unread>> = store.Table(),
+  returned: store.Table<(Text, Int), List<ReturnedNote>> = store.Table(),
 
   // A copy of each note that a seat's player has missed, from when its sender is named until
   // they're shown it.
@@ -178,7 +180,7 @@ fn State.apply(edit self, code: Str, take house: House, seat: Seat, command: Com
   }
 
   claim if succeeds and command is :write(text) { is_saved(old self, self, code, seat, text) }
-  claim if succeeds and command is :start { leaves_out_unreturned(old self, self, code, seat) }
+  claim if succeeds and command is :start { leaves_out_unvisited(old self, self, code, seat) }
   claim if succeeds {
     every other: Text { other == code or is_untouched(old self, self, other) }
   }
@@ -186,13 +188,13 @@ fn State.apply(edit self, code: Str, take house: House, seat: Seat, command: Com
   claim if succeeds {
     @houses.row(code) is some(saved)
       and locks_free_seats(old house, saved)
-      and every free in saved.doorstep.free_seats { @unread_in(code, free) == [] }
+      and every free in saved.doorstep.free_seats { @returned_to(code, free) == [] }
   }
 
   // Each command has a fresh seed, so nothing that players have seen predicts a secret draw.
   var rng = random.new(Random.bytes(8).load_le64(0))
-  unreturned = @unreturned(code, house.doorstep)
-  events = house.doorstep.act(seat, command, now, unreturned, edit rng)
+  unvisited = @unvisited(code, house.doorstep)
+  events = house.doorstep.act(seat, command, now, unvisited, edit rng)
   @lock_free_seats(code, edit house)
   @save(code, house, events, now)
 }
@@ -200,6 +202,6 @@ fn State.apply(edit self, code: Str, take house: House, seat: Seat, command: Com
 pub fn State.look(self, visitor: Visitor) -> Text { @look_at(@house_of(visitor).doorstep, visitor) }
 
 fn State.look_at(self, take doorstep: Doorstep, visitor: Visitor) -> Text {
-  unreturned = @unreturned(visitor.code, doorstep)
-  view.look(doorstep.as_it_stands(unreturned), visitor.seat)
+  unvisited = @unvisited(visitor.code, doorstep)
+  view.look(doorstep.as_it_stands(unvisited), visitor.seat)
 }

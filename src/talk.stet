@@ -25,13 +25,13 @@ pub const options: listener.Options = listener.Options {
 
 pub fn handle_connection(edit connection: listener.Connection) {
   connection.send("{view.greeting}\n")
-  arrival = admit(edit connection) else return
-  presence = Presence { visitor: arrival.visitor }
-  connection.send(take arrival.welcome)  // With missed notes, it's too large to keep for the visit.
+  welcome = wait_for_seat(edit connection) else return
+  presence = Presence { visitor: welcome.visitor }
+  connection.send(take welcome.text)  // With missed notes, it's too large to keep for the visit.
 
   // A player may sit and listen for as long as they like. TCP keepalive drops a dead connection.
   connection.idle_timeout = forever
-  var visitor = copy arrival.visitor
+  var visitor = copy welcome.visitor
   play(edit connection, edit visitor)
   presence.cancel_cleanup()  // They have quit, or the seat is no longer theirs.
 }
@@ -49,22 +49,22 @@ fn drop_out(visitor: Visitor) {
 
 // ## At the gate
 
-// The welcome is left for the caller to send, since sending can fail once the seat is taken.
-data Arrival { visitor: Visitor, welcome: Text }
+// The text is left for the caller to send, since sending can fail once the seat is taken.
+data Welcome { visitor: Visitor, text: Text }
 
-type Answer = seated(Arrival) | ask_again | hang_up
+type KnockOutcome = seated(Welcome) | ask_again | hang_up
 
-fn admit(edit connection: listener.Connection) -> Arrival? {
+fn wait_for_seat(edit connection: listener.Connection) -> Welcome? {
   for _ in 0..max_knocks {
     connection.mark_idle()
     line = connection.read_line(max_line_size)
-    answer = answer_knock(edit connection, line) catch Refusal(reason) {
+    outcome = answer_knock(edit connection, line) catch Refusal(reason) {
       connection.send("{reason.message()}\n")
-      if reason is :wrong_key { Answer.hang_up } else { Answer.ask_again }
+      if reason is :wrong_key { KnockOutcome.hang_up } else { KnockOutcome.ask_again }
     }
 
-    match answer {
-      :seated(arrival) => return arrival
+    match outcome {
+      :seated(welcome) => return welcome
       :ask_again => {}
       :hang_up => return none
     }
@@ -74,7 +74,7 @@ fn admit(edit connection: listener.Connection) -> Arrival? {
   none
 }
 
-fn answer_knock(edit connection: listener.Connection, line: [u8]) -> Answer {
+fn answer_knock(edit connection: listener.Connection, line: [u8]) -> KnockOutcome {
   match protocol.parse_knock(decode(line)) {
     :open(name) => {
       if not rate.spend(new_doorsteps, "{connection.source()}", 1) {
@@ -82,13 +82,13 @@ fn answer_knock(edit connection: listener.Connection, line: [u8]) -> Answer {
       }
 
       key = new_key()
-      welcome(arrive((state, tx) => state.open_doorstep(name, key, tx.now)), key)
+      with_key(sit_down((state, tx) => state.open_doorstep(name, key, tx.now)), key)
     }
     :join(code, name, replacing) => {
       key = new_key()
-      welcome(arrive((state, tx) => state.join(code, name, key, tx.now, replacing)), key)
+      with_key(sit_down((state, tx) => state.join(code, name, key, tx.now, replacing)), key)
     }
-    :come_back(code, key) => :seated(arrive((state, tx) => state.come_back(code, key, tx.now)))
+    :come_back(code, key) => :seated(sit_down((state, tx) => state.come_back(code, key, tx.now)))
     :help => {
       connection.send("{view.greeting}\n")
       :ask_again
@@ -101,18 +101,18 @@ fn new_key() -> Text { codec.hex(Random.bytes(16)) }
 
 // The change that seats a player also hands over their missed notes, so only one connection gets
 // them.
-fn arrive(take_seat: saved_state.Edit<State, Visitor, Refusal>) -> Arrival {
+fn sit_down(take_seat: saved_state.Edit<State, Visitor, Refusal>) -> Welcome {
   change((state, tx) => {
     visitor = take_seat(edit state, edit tx)
-    Arrival { visitor, welcome: view.missed(state.hand_over_missed(visitor)) }
+    Welcome { visitor, text: view.missed(state.hand_over_missed(visitor)) }
   })
 }
 
-fn welcome(arrival: Arrival, key: Str) -> Answer {
-  code = arrival.visitor.code
-  :seated(Arrival {
-    ..arrival,
-    welcome: "{view.key_card(code, key)}\n{view.invitation(code)}\n{arrival.welcome}",
+fn with_key(welcome: Welcome, key: Str) -> KnockOutcome {
+  code = welcome.visitor.code
+  :seated(Welcome {
+    ..welcome,
+    text: "{view.key_card(code, key)}\n{view.invitation(code)}\n{welcome.text}",
   })
 }
 

@@ -4,7 +4,7 @@ part of state
 const max_keepsakes = 100  // for each player
 
 pub fn State.notes(self, visitor: Visitor) -> Text {
-  view.tin(@keepsakes(visitor), @unread(visitor))
+  view.tin(@keepsakes(visitor), @returned_notes(visitor))
 }
 
 // ## Keepsakes
@@ -78,24 +78,24 @@ pub fn State.hand_over_missed(edit self, visitor: Visitor) -> List<Keepsake> {
 // ## Returned notes
 
 // A note whose writer's key no longer fits has nobody to go back to.
-fn State.return_unread(edit self, code: Str, friend: Name, notes: [Note]) {
-  claim unread_gain(old self, self, code, friend, notes)
+fn State.return_to_writers(edit self, code: Str, friend: Name, notes: [Note]) {
+  claim returned_gain(old self, self, code, friend, notes)
   claim every other: Text { other == code or is_untouched(old self, self, other) }
 
   for i, note in notes {
-    invariant unread_gain(old self, self, code, friend, notes[..i])
+    invariant returned_gain(old self, self, code, friend, notes[..i])
     invariant every other: Text { other == code or is_untouched(old self, self, other) }
 
     :seated(writer) = note.sender else continue
-    var unread = @returned.get((code, writer)) else []
-    unread.push(Unread { friend, text: note.text })
-    @returned.put((code, writer), unread)
+    var returned = @returned.get((code, writer)) else []
+    returned.push(ReturnedNote { friend, text: note.text })
+    @returned.put((code, writer), returned)
   }
 }
 
-fn State.unread(self, visitor: Visitor) -> List<Unread> {
+fn State.returned_notes(self, visitor: Visitor) -> List<ReturnedNote> {
   // A player is handed only the notes that came back to their own seat.
-  claim if succeeds { result == @unread_in(visitor.code, visitor.seat) }
+  claim if succeeds { result == @returned_to(visitor.code, visitor.seat) }
 
   _ = @house_of(visitor)
   @returned.get((visitor.code, visitor.seat)) else []

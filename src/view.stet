@@ -209,17 +209,16 @@ pub fn acknowledge(doorstep: Doorstep, viewer: Seat, command: Command) -> Text {
 pub data Keepsake { morning: Int, sender: Name, text: Message }
 
 // A note that has come back to its writer, since its friend was replaced.
-pub data Unread { friend: Name, text: Message }
+pub data ReturnedNote { friend: Name, text: Message }
 
-pub fn tin(keepsakes: [Keepsake], unread: [Unread]) -> Text {
-  if keepsakes.is_empty() and unread.is_empty() {
+pub fn tin(keepsakes: [Keepsake], returned: [ReturnedNote]) -> Text {
+  if keepsakes.is_empty() and returned.is_empty() {
     return "Your tin is empty so far. The ants are doing their best."
   }
 
-  delivered =
-    keepsakes.map(kept => "Morning {kept.morning}, from {kept.sender}:\n{quote(kept.text)}")
-  returned = unread.map(note => "Returned unread, for {note.friend}:\n{quote(note.text)}")
-  (delivered + returned).join("\n")
+  entries = keepsakes.map(kept => "Morning {kept.morning}, from {kept.sender}:\n{quote(kept.text)}")
+    + returned.map(note => "Returned unread, for {note.friend}:\n{quote(note.text)}")
+  entries.join("\n")
 }
 
 // What a player is shown as they come back, which is nothing if they've missed nothing.

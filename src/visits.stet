@@ -54,7 +54,8 @@ fn State.admit(edit self, code: Str, seat: Seat, news_heard: Int) -> Visitor {
   Visitor { code, seat, name, latch, news_heard }
 }
 
-fn State.unreturned(self, code: Str, doorstep: Doorstep) -> List<Seat> {
+// The seats that nobody has connected to since the server started.
+fn State.unvisited(self, code: Str, doorstep: Doorstep) -> List<Seat> {
   visited = @visited.get(code) else Set()
   doorstep.seats().filter(seat => not visited.has(seat))
 }
