@@ -64,7 +64,7 @@ fn State.replace_player(
   old_name = house.doorstep.name(seat)
   returned = house.doorstep.replace(seat, name, now)
   @return_to_writers(code, old_name, returned)
-  @tins.remove((code, seat))
+  @keepsakes.remove((code, seat))
   @missed.remove((code, seat))
   @save(code, house, [:replaced(seat, old_name)], now)
 }

@@ -23,7 +23,7 @@ spec fn moves_notes_along(
   filed = named(was, doorstep)
   keeps_names(was, doorstep)
     and keeps_returned(before, after, code, doorstep)
-    and tins_gain(before, after, code, doorstep, filed)
+    and keepsakes_gain(before, after, code, doorstep, filed)
     and every note: Note {
       doorstep.copies_held(note) + copies(note, filed) >= was.copies_held(note)
     }
@@ -45,7 +45,7 @@ spec fn frees_seat(
     and post.is_disowning(was.post.riding(), doorstep.post.riding(), seat, player.name)
     and keeps_names(was, doorstep)
     and keeps_returned(before, after, code, doorstep)
-    and tins_gain(before, after, code, doorstep, [])
+    and keepsakes_gain(before, after, code, doorstep, [])
 }
 
 // Only a free seat gets a new name. Its tin and its missed notes are emptied, and each note for it
@@ -64,12 +64,12 @@ spec fn replaces_player(
     and doorstep.phase is :gathering
     and was.free_seats.has(seat)
     and doorstep.post.riding() == was.post.riding().filter(note => note.friend != seat)
-    and after.tin(code, seat) == []
+    and after.keepsakes_in(code, seat) == []
     and after.missed_by(code, seat) == []
     and returned_gain(before, after, code, player.name, returned)
     and every other: Seat {
       other == seat
-        or (after.tin(code, other) == before.tin(code, other)
+        or (after.keepsakes_in(code, other) == before.keepsakes_in(code, other)
           and doorstep.players.get(other) == was.players.get(other))
     }
 }
@@ -168,11 +168,13 @@ spec fn leaves_out_unvisited(before: State, after: State, code: Str, starter: Se
   }
 }
 
-spec fn State.tin(self, code: Str, seat: Seat) -> [Keepsake] { @tins.row((code, seat)) else [] }
+spec fn State.keepsakes_in(self, code: Str, seat: Seat) -> [Keepsake] {
+  @keepsakes.row((code, seat)) else []
+}
 
-// Each tin has gained just those of these notes that are for its owner, and kept its latest
+// Each seat's keepsakes have gained just those of these notes that are for it, and kept the latest
 // hundred.
-spec fn tins_gain(
+spec fn keepsakes_gain(
   before: State,
   after: State,
   code: Str,
@@ -180,12 +182,13 @@ spec fn tins_gain(
   notes: [Note],
 ) -> Bool {
   every seat: Seat {
-    after.tin(code, seat) == topped_up(before.tin(code, seat), keepsakes_for(seat, doorstep, notes))
+    after.keepsakes_in(code, seat)
+      == topped_up(before.keepsakes_in(code, seat), keepsakes_for(seat, doorstep, notes))
   }
 }
 
-spec fn topped_up(tin: [Keepsake], added: [Keepsake]) -> [Keepsake] {
-  if added.size == 0 { tin } else { (tin + added)[max(tin.size + added.size - 100, 0)..] }
+spec fn topped_up(kept: [Keepsake], added: [Keepsake]) -> [Keepsake] {
+  if added.size == 0 { kept } else { (kept + added)[max(kept.size + added.size - 100, 0)..] }
 }
 
 spec fn keepsakes_for(seat: Seat, doorstep: Doorstep, notes: [Note]) -> [Keepsake] {
@@ -279,7 +282,7 @@ spec fn misses_as_marked(
 
 spec fn tins_are_same(before: State, after: State, code: Str) -> Bool {
   every seat: Seat {
-    after.tin(code, seat) == before.tin(code, seat)
+    after.keepsakes_in(code, seat) == before.keepsakes_in(code, seat)
       and after.returned_to(code, seat) == before.returned_to(code, seat)
   }
 }

@@ -10,7 +10,7 @@ fn State.save(edit self, code: Str, take house: House, events: [Event], now: Mom
     and identical(saved.doorstep, (old house).doorstep)
     and saved.latches == (old house).latches
   claim every other: Text { other == code or is_untouched(old self, self, other) }
-  claim tins_gain(
+  claim keepsakes_gain(
     old self,
     self,
     code,
@@ -22,11 +22,11 @@ fn State.save(edit self, code: Str, take house: House, events: [Event], now: Mom
   for i, event in events {
     invariant identical(house.doorstep, (old house).doorstep) and identical(@houses, old @houses)
     invariant if i == events.size and events.last() is some(:revealed(answers)) {
-      tins_gain(old self, self, code, house.doorstep, answers.map(answer => answer.note))
+      keepsakes_gain(old self, self, code, house.doorstep, answers.map(answer => answer.note))
         and misses_as_marked(old self, self, code, house.doorstep, answers)
         and every other: Text { other == code or is_untouched(old self, self, other) }
     } else {
-      identical(@tins, old @tins) and identical(@missed, old @missed)
+      identical(@keepsakes, old @keepsakes) and identical(@missed, old @missed)
     }
 
     @news.insert((code, house.news_count), announcer.announce(house.doorstep, event))

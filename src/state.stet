@@ -48,10 +48,12 @@ pub type State {
   houses: store.Table<Text, House, store.InMemory, HouseIndexes> =
     store.Table(max_rows: max_doorsteps),
   news: store.Table<(Text, Int), News> = store.Table(),
-  tins: store.Table<(Text, Int), List<Keepsake>> = store.Table(),  // the notes that a seat received
 
-  // The notes that came back to a seat. If they shared the tin's hundred places, the gaps that they
-  // left would tell the seat's next holder of them.
+  // A seat's tin is its keepsakes, which are the notes that it received, and its returned notes.
+  keepsakes: store.Table<(Text, Int), List<Keepsake>> = store.Table(),
+
+  // If these shared the keepsakes' hundred places, the gaps that they left would tell the seat's
+  // next holder of them.
   returned: store.Table<(Text, Int), List<ReturnedNote>> = store.Table(),
 
   // A copy of each note that a seat's player has missed, from when its sender is named until
@@ -62,7 +64,7 @@ pub type State {
   visited: store.Table<Text, Set<Seat>, store.Unsaved> = store.Table(),
 }
 
-pub State is store.Tables
+pub State is store.Tables { keepsakes as "tins" }
 
 pub State is saved_state.Stored {
   // This is proved of every change that the server can make, and costs nothing as it runs.
@@ -110,7 +112,7 @@ fn State.sweep_one(edit self, now: Moment) {
   @visited.remove(code)
   for key in @news.all().under(code).keys() { @news.remove(key) }
   for seat in 0..max_players {
-    @tins.remove((code, seat))
+    @keepsakes.remove((code, seat))
     @missed.remove((code, seat))
     @returned.remove((code, seat))
   }

@@ -4,7 +4,7 @@ part of state
 const max_keepsakes = 100  // for each player
 
 pub fn State.notes(self, visitor: Visitor) -> Text {
-  view.tin(@keepsakes(visitor), @returned_notes(visitor))
+  view.tin(@keepsakes_of(visitor), @returned_notes_of(visitor))
 }
 
 // ## Keepsakes
@@ -12,13 +12,13 @@ pub fn State.notes(self, visitor: Visitor) -> Text {
 
 fn State.file_keepsakes(edit self, code: Str, doorstep: Doorstep, answers: [Answer]) {
   claim identical(@houses, old @houses)
-  claim tins_gain(old self, self, code, doorstep, answers.map(answer => answer.note))
+  claim keepsakes_gain(old self, self, code, doorstep, answers.map(answer => answer.note))
   claim misses_as_marked(old self, self, code, doorstep, answers)
   claim every other: Text { other == code or is_untouched(old self, self, other) }
 
   for i, answer in answers {
     invariant identical(@houses, old @houses)
-    invariant tins_gain(old self, self, code, doorstep, answers[..i].map(each => each.note))
+    invariant keepsakes_gain(old self, self, code, doorstep, answers[..i].map(each => each.note))
     invariant misses_as_marked(old self, self, code, doorstep, answers[..i])
     invariant every other: Text { other == code or is_untouched(old self, self, other) }
 
@@ -29,7 +29,10 @@ fn State.file_keepsakes(edit self, code: Str, doorstep: Doorstep, answers: [Answ
       text: note.text,
     }
 
-    @tins.put((code, note.friend), with_latest(@tins.get((code, note.friend)) else [], keepsake))
+    @keepsakes.put(
+      (code, note.friend),
+      with_latest(@keepsakes.get((code, note.friend)) else [], keepsake),
+    )
     if answer.is_missed {
       @missed.put(
         (code, note.friend),
@@ -44,12 +47,12 @@ fn with_latest(take keepsakes: List<Keepsake>, latest: Keepsake) -> List<Keepsak
   copy keepsakes.last_items(max_keepsakes)
 }
 
-fn State.keepsakes(self, visitor: Visitor) -> List<Keepsake> {
-  // A player is handed their own tin, and nobody else's.
-  claim if succeeds { result == @tin(visitor.code, visitor.seat) }
+fn State.keepsakes_of(self, visitor: Visitor) -> List<Keepsake> {
+  // A player is handed their own keepsakes, and nobody else's.
+  claim if succeeds { result == @keepsakes_in(visitor.code, visitor.seat) }
 
   _ = @house_of(visitor)
-  @tins.get((visitor.code, visitor.seat)) else []
+  @keepsakes.get((visitor.code, visitor.seat)) else []
 }
 
 // ## Missed notes
@@ -93,7 +96,7 @@ fn State.return_to_writers(edit self, code: Str, friend: Name, notes: [Note]) {
   }
 }
 
-fn State.returned_notes(self, visitor: Visitor) -> List<ReturnedNote> {
+fn State.returned_notes_of(self, visitor: Visitor) -> List<ReturnedNote> {
   // A player is handed only the notes that came back to their own seat.
   claim if succeeds { result == @returned_to(visitor.code, visitor.seat) }
 

@@ -12,8 +12,8 @@ test "a tin keeps its owner's latest hundred notes" {
   })
 
   state.save(mina.code, state.house_of(mina), [:revealed(answers)], now)
-  expect state.keepsakes(mina).map(kept => kept.text) == List.filled_by(100, i => "{i + 1}")
-  expect state.keepsakes(mina)[0].sender == "Ravi" and state.keepsakes(ravi) == []
+  expect state.keepsakes_of(mina).map(kept => kept.text) == List.filled_by(100, i => "{i + 1}")
+  expect state.keepsakes_of(mina)[0].sender == "Ravi" and state.keepsakes_of(ravi) == []
 }
 
 test "a note that's one long word stays on the screen, at dawn and in its tin" {

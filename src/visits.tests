@@ -3,10 +3,10 @@ test "a connection whose seat was taken over can't see or do anything more" {
   var first = state.open_doorstep("Mina", "key", now)
   second = state.come_back(first.code, "key", now)
   expect state.look(first) fails :seat_taken_over
-  expect state.keepsakes(first) fails :seat_taken_over
+  expect state.keepsakes_of(first) fails :seat_taken_over
   expect state.catch_up(edit first) fails :seat_taken_over
   expect state.act(first, :say("boo"), now) fails :seat_taken_over
-  expect state.keepsakes(second) == []
+  expect state.keepsakes_of(second) == []
 }
 
 // ## A returning player's two minutes
