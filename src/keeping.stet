@@ -1,9 +1,24 @@
-// What every saved change promises about the notes on each doorstep.
+// What every saved change promises about the notes on each doorstep. The promises begin in bold,
+// and the rest are their terms. The steps toward proving them are in proofs/state.stet.
 part of state
+
+// ## Notes
+
+// **A note that's accepted is saved,** from its writer to their secret friend.
+spec fn is_saved(before: State, after: State, code: Str, writer: Seat, text: Str) -> Bool {
+  was = before.houses.row(code)?.doorstep else return false
+  doorstep = after.houses.row(code)?.doorstep else return false
+  friend = was.post.errand_of(writer) else return false
+  every note: Note {
+    if note.is_by(writer) and note.friend == friend and note.text == text {
+      doorstep.copies_held(note) == was.copies_held(note) + 1
+    }
+  }
+}
 
 // **No note is lost from the store.** It stays on its doorstep, sealed or read out, until the
 // guessing ends, and then it goes into its friend's tin. Nothing else goes into a doorstep's tins.
-// Freeing a seat and replacing its player have rules of their own.
+// Freeing a seat, replacing its player and sweeping the doorstep have rules of their own.
 spec fn keeps_notes(before: State, after: State, code: Str, now: Moment) -> Bool {
   was = before.houses.row(code)?.doorstep else return tins_are_same(before, after, code)
   doorstep = after.houses.row(code)?.doorstep else return is_swept(before, after, code, now)
@@ -74,6 +89,57 @@ spec fn replaces_player(
     }
 }
 
+// A doorstep only goes, and its notes with it, once it has been unused for a year, or for a day if
+// it never had a morning.
+spec fn is_swept(before: State, after: State, code: Str, now: Moment) -> Bool {
+  after.houses.row(code) is none
+    and before.houses.row(code) is some(house)
+    and now > house.last_used + if house.doorstep.mornings == 0 { 24h } else { 24h * 365 }
+}
+
+// The notes whose senders were named between the two.
+spec fn named(was: Doorstep, doorstep: Doorstep) -> [Note] {
+  if doorstep.phase is :guessing(_) { [] } else { was.delivered() }
+}
+
+spec fn keeps_names(was: Doorstep, doorstep: Doorstep) -> Bool {
+  every seat, player in was.players { doorstep.players.get(seat)?.name == player.name }
+}
+
+// ## Missed notes
+
+// **A missed note is set aside once,** as its sender is named, and only for its friend, if they
+// haven't finished guessing. All else that can happen to a seat's missed notes is that they're
+// emptied.
+spec fn keeps_missed(before: State, after: State, code: Str) -> Bool {
+  if before.houses.row(code) is none or after.houses.row(code) is none { return true }
+  every seat: Seat {
+    after.missed_by(code, seat) == [] or sets_aside_missed(before, after, code, seat)
+  }
+}
+
+// Unless its player had finished guessing, the seat's missed notes have gained just those for it
+// whose senders were named, and kept the latest hundred. Anyone who was there then had finished.
+spec fn sets_aside_missed(before: State, after: State, code: Str, seat: Seat) -> Bool {
+  was = before.houses.row(code)?.doorstep else return false
+  doorstep = after.houses.row(code)?.doorstep else return false
+  has_finished = (was.phase is :guessing(round) and round.finished.has(seat))
+    or doorstep.players.get(seat)?.is_here == true
+  earlier = before.missed_by(code, seat)
+  after.missed_by(code, seat)
+    == if has_finished {
+      earlier
+    } else {
+      topped_up(earlier, keepsakes_for(seat, doorstep, named(was, doorstep)))
+    }
+}
+
+pub spec fn State.missed_by(self, code: Str, seat: Seat) -> [Keepsake] {
+  @missed.row((code, seat)) else []
+}
+
+// ## Seats
+
 // **Nobody is replaced unless the newcomer named them.** Every other seat, free or not, keeps its
 // name, its tin and its post.
 spec fn replaces_only(before: State, after: State, code: Str, old_name: Str?) -> Bool {
@@ -83,39 +149,6 @@ spec fn replaces_only(before: State, after: State, code: Str, old_name: Str?) ->
     or (old_name is some(name)
       and was.seat_named(name) is some(seat)
       and replaces_player(before, after, code, was, doorstep, seat))
-}
-
-spec fn keeps_names(was: Doorstep, doorstep: Doorstep) -> Bool {
-  every seat, player in was.players { doorstep.players.get(seat)?.name == player.name }
-}
-
-spec fn State.returned_to(self, code: Str, seat: Seat) -> [ReturnedNote] {
-  @returned.row((code, seat)) else []
-}
-
-// A returned note is kept until its writer's seat is free.
-spec fn keeps_returned(before: State, after: State, code: Str, doorstep: Doorstep) -> Bool {
-  every seat: Seat {
-    after.returned_to(code, seat) == before.returned_to(code, seat)
-      or (doorstep.free_seats.has(seat) and after.returned_to(code, seat) == [])
-  }
-}
-
-spec fn returned_gain(before: State, after: State, code: Str, friend: Name, notes: [Note]) -> Bool {
-  every seat: Seat {
-    after.returned_to(code, seat)
-      == before.returned_to(code, seat) + returned_for(seat, friend, notes)
-  }
-}
-
-spec fn returned_for(writer: Seat, friend: Name, notes: [Note]) -> [ReturnedNote] {
-  note = notes.last() else return []
-  earlier = returned_for(writer, friend, notes[..notes.size - 1])
-  if note.sender == :seated(writer) {
-    earlier + [ReturnedNote { friend, text: note.text }]
-  } else {
-    earlier
-  }
 }
 
 // **A key** is only changed while its seat is free, and freeing a seat leaves it with no key and no
@@ -135,26 +168,6 @@ spec fn keeps_keys(before: State, after: State, code: Str) -> Bool {
   }
 }
 
-// The other exception is a doorstep that has been unused for a year, or for a day if it never had a
-// morning.
-spec fn is_swept(before: State, after: State, code: Str, now: Moment) -> Bool {
-  after.houses.row(code) is none
-    and before.houses.row(code) is some(house)
-    and now > house.last_used + if house.doorstep.mornings == 0 { 24h } else { 24h * 365 }
-}
-
-// A note that's accepted is saved, from its writer to their secret friend.
-spec fn is_saved(before: State, after: State, code: Str, writer: Seat, text: Str) -> Bool {
-  was = before.houses.row(code)?.doorstep else return false
-  doorstep = after.houses.row(code)?.doorstep else return false
-  friend = was.post.errand_of(writer) else return false
-  every note: Note {
-    if note.is_by(writer) and note.friend == friend and note.text == text {
-      doorstep.copies_held(note) == was.copies_held(note) + 1
-    }
-  }
-}
-
 // **Nobody is drawn who hasn't been connected since the server last started.** They're away as the
 // morning starts, and neither write nor are written to.
 spec fn leaves_out_unvisited(before: State, after: State, code: Str, starter: Seat) -> Bool {
@@ -165,6 +178,15 @@ spec fn leaves_out_unvisited(before: State, after: State, code: Str, starter: Se
       or (doorstep.players.get(seat)?.is_here != true
         and doorstep.post.errand_of(seat) is none
         and every writer: Seat { doorstep.post.errand_of(writer) != seat })
+  }
+}
+
+// ## What's in a tin
+
+spec fn tins_are_same(before: State, after: State, code: Str) -> Bool {
+  every seat: Seat {
+    after.keepsakes_in(code, seat) == before.keepsakes_in(code, seat)
+      and after.returned_to(code, seat) == before.returned_to(code, seat)
   }
 }
 
@@ -208,96 +230,31 @@ spec fn signature(doorstep: Doorstep, note: Note) -> Name? {
   }
 }
 
-spec fn State.missed_by(self, code: Str, seat: Seat) -> [Keepsake] {
-  @missed.row((code, seat)) else []
+spec fn State.returned_to(self, code: Str, seat: Seat) -> [ReturnedNote] {
+  @returned.row((code, seat)) else []
 }
 
-pub spec fn State.waiting_for(self, visitor: Visitor) -> [Keepsake] {
-  @missed_by(visitor.code, visitor.seat)
-}
-
-// **A missed note is set aside once,** as its sender is named, and only for its friend, if they
-// haven't finished guessing. All else that can happen to a seat's missed notes is that they're
-// emptied.
-spec fn keeps_missed(before: State, after: State, code: Str) -> Bool {
-  was = before.houses.row(code) else return true
-  doorstep = after.houses.row(code)?.doorstep else return true
+// A returned note is kept until its writer's seat is free.
+spec fn keeps_returned(before: State, after: State, code: Str, doorstep: Doorstep) -> Bool {
   every seat: Seat {
-    after.missed_by(code, seat) == []
-      or misses(
-        before,
-        after,
-        code,
-        doorstep,
-        named(was.doorstep, doorstep),
-        not has_finished(was.doorstep, doorstep, seat),
-        seat,
-      )
+    after.returned_to(code, seat) == before.returned_to(code, seat)
+      or (doorstep.free_seats.has(seat) and after.returned_to(code, seat) == [])
   }
 }
 
-// Whether the player had typed `done` as the senders were named. Anyone who was there then had.
-spec fn has_finished(was: Doorstep, doorstep: Doorstep, seat: Seat) -> Bool {
-  (was.phase is :guessing(round) and round.finished.has(seat))
-    or doorstep.players.get(seat)?.is_here == true
-}
-
-// The notes whose senders were named between the two.
-spec fn named(was: Doorstep, doorstep: Doorstep) -> [Note] {
-  if doorstep.phase is :guessing(_) { [] } else { was.delivered() }
-}
-
-// If the seat misses them, its missed notes have gained just those of these that are for it, and
-// kept the latest hundred.
-spec fn misses(
-  before: State,
-  after: State,
-  code: Str,
-  doorstep: Doorstep,
-  notes: [Note],
-  is_missing: Bool,
-  seat: Seat,
-) -> Bool {
-  earlier = before.missed_by(code, seat)
-  after.missed_by(code, seat)
-    == if is_missing { topped_up(earlier, keepsakes_for(seat, doorstep, notes)) } else { earlier }
-}
-
-// Each seat misses the notes that are for it if they're marked as missed, and not otherwise.
-spec fn misses_as_marked(
-  before: State,
-  after: State,
-  code: Str,
-  doorstep: Doorstep,
-  answers: [Answer],
-) -> Bool {
+spec fn returned_gain(before: State, after: State, code: Str, friend: Name, notes: [Note]) -> Bool {
   every seat: Seat {
-    every is_missing: Bool {
-      if every answer in answers { answer.note.friend != seat or answer.is_missed == is_missing } {
-        misses(before, after, code, doorstep, answers.map(answer => answer.note), is_missing, seat)
-      }
-    }
+    after.returned_to(code, seat)
+      == before.returned_to(code, seat) + returned_for(seat, friend, notes)
   }
 }
 
-spec fn tins_are_same(before: State, after: State, code: Str) -> Bool {
-  every seat: Seat {
-    after.keepsakes_in(code, seat) == before.keepsakes_in(code, seat)
-      and after.returned_to(code, seat) == before.returned_to(code, seat)
-  }
-}
-
-spec fn is_untouched(before: State, after: State, code: Str) -> Bool {
-  identical(after.houses.row(code), before.houses.row(code))
-    and tins_are_same(before, after, code)
-    and every seat: Seat { after.missed_by(code, seat) == before.missed_by(code, seat) }
-}
-
-spec fn locks_free_seats(was: House, house: House) -> Bool {
-  house.latches.size == was.latches.size and every seat: Seat {
-    if house.latches.get(seat) is some(latch) {
-      latch.key_hash
-        == if house.doorstep.free_seats.has(seat) { none } else { was.latches[seat].key_hash }
-    }
+spec fn returned_for(writer: Seat, friend: Name, notes: [Note]) -> [ReturnedNote] {
+  note = notes.last() else return []
+  earlier = returned_for(writer, friend, notes[..notes.size - 1])
+  if note.sender == :seated(writer) {
+    earlier + [ReturnedNote { friend, text: note.text }]
+  } else {
+    earlier
   }
 }

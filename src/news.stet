@@ -17,13 +17,19 @@ fn State.save(edit self, code: Str, take house: House, events: [Event], now: Mom
     (old house).doorstep,
     doorstep.answers_in(events).map(answer => answer.note),
   )
-  claim misses_as_marked(old self, self, code, (old house).doorstep, doorstep.answers_in(events))
+  claim follows_missed_marks(
+    old self,
+    self,
+    code,
+    (old house).doorstep,
+    doorstep.answers_in(events),
+  )
 
   for i, event in events {
     invariant identical(house.doorstep, (old house).doorstep) and identical(@houses, old @houses)
     invariant if i == events.size and events.last() is some(:revealed(answers)) {
       keepsakes_gain(old self, self, code, house.doorstep, answers.map(answer => answer.note))
-        and misses_as_marked(old self, self, code, house.doorstep, answers)
+        and follows_missed_marks(old self, self, code, house.doorstep, answers)
         and every other: Text { other == code or is_untouched(old self, self, other) }
     } else {
       identical(@keepsakes, old @keepsakes) and identical(@missed, old @missed)

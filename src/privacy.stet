@@ -80,7 +80,7 @@ pub proof fn replies_keep_secrets(a: Doorstep, b: Doorstep, viewer: Seat, comman
 // What a returning player is handed depends on nothing but their own missed notes, and
 // `keeps_missed` says that those have had their senders named. The states may differ in all else.
 pub fn missed_notes_keep_secrets(edit a: State, edit b: State, visitor: Visitor) -> Bool {
-  proved require a.waiting_for(visitor) == b.waiting_for(visitor)
+  proved require a.missed_by(visitor.code, visitor.seat) == b.missed_by(visitor.code, visitor.seat)
   claim if succeeds { result }
 
   a.hand_over_missed(visitor) == b.hand_over_missed(visitor)

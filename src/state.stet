@@ -1,5 +1,5 @@
 // What's saved, which is every doorstep on the street, and how a visitor's command changes it.
-part news, tins, joining, visits, keeping
+part news, tins, joining, visits, keeping, proofs/state
 
 import random
 import sha256
@@ -168,17 +168,7 @@ fn State.apply(edit self, code: Str, take house: House, seat: Seat, command: Com
   claim if succeeds and command is not :free(_) { replaces_only(old self, self, code, none) }
 
   claim if succeeds {
-    @houses.row(code) is some(saved) and every each: Seat {
-      misses(
-        old self,
-        self,
-        code,
-        saved.doorstep,
-        named((old house).doorstep, saved.doorstep),
-        not has_finished((old house).doorstep, saved.doorstep, each),
-        each,
-      )
-    }
+    every each: Seat { sets_aside_missed(old self, self, code, each) }
   }
 
   claim if succeeds and command is :write(text) { is_saved(old self, self, code, seat, text) }

@@ -13,13 +13,13 @@ pub fn State.notes(self, visitor: Visitor) -> Text {
 fn State.file_keepsakes(edit self, code: Str, doorstep: Doorstep, answers: [Answer]) {
   claim identical(@houses, old @houses)
   claim keepsakes_gain(old self, self, code, doorstep, answers.map(answer => answer.note))
-  claim misses_as_marked(old self, self, code, doorstep, answers)
+  claim follows_missed_marks(old self, self, code, doorstep, answers)
   claim every other: Text { other == code or is_untouched(old self, self, other) }
 
   for i, answer in answers {
     invariant identical(@houses, old @houses)
     invariant keepsakes_gain(old self, self, code, doorstep, answers[..i].map(each => each.note))
-    invariant misses_as_marked(old self, self, code, doorstep, answers[..i])
+    invariant follows_missed_marks(old self, self, code, doorstep, answers[..i])
     invariant every other: Text { other == code or is_untouched(old self, self, other) }
 
     note = answer.note
@@ -61,7 +61,8 @@ fn State.keepsakes_of(self, visitor: Visitor) -> List<Keepsake> {
 pub fn State.hand_over_missed(edit self, visitor: Visitor) -> List<Keepsake> {
   // **A player is handed their own missed notes, once.** Nothing else changes, so no tin does.
   claim if succeeds {
-    result == (old self).waiting_for(visitor) and @waiting_for(visitor) == []
+    result == (old self).missed_by(visitor.code, visitor.seat)
+      and @missed_by(visitor.code, visitor.seat) == []
   }
 
   claim identical(self, State { ..old self, missed: @missed })

@@ -4,7 +4,7 @@ part of state
 // A connection's right to act for one seat. Only this module can make one.
 pub type Visitor {
   pub readonly code: Text,
-  seat: Seat,
+  pub readonly seat: Seat,
   name: Name,
   latch: Latch,  // as it was when they arrived
   news_heard: Int,
