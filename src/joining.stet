@@ -41,6 +41,9 @@ pub fn State.join(
     }
   }
 
+  // Without these steps, the proof takes a long search.
+  prove every other: Text { other == code or is_untouched(old self, self, other) }
+  prove replaces_only(old self, self, code, replacing)
   @admit(code, taken, news_heard)
 }
 
