@@ -3,7 +3,7 @@ import ./dawn { Dawn, Ride }
 import ./doorstep { Doorstep, Event }
 import ./guessing { Answer }
 import ./morning { Bend }
-import ./prose { wrap, wrap_if_wide, wrap_remark }
+import ./prose { wrap }
 import ./seat { Seat }
 import ./view
 
@@ -24,8 +24,9 @@ pub fn announce(doorstep: Doorstep, event: Event) -> News {
   match event {
     :joined(seat) => aside("{doorstep.name(seat)} sits down on the doorstep.")
     :replaced(seat, old_name) => News {
-      text: wrap_if_wide(
-        "{doorstep.name(seat)} sits down in {old_name}'s old seat. Any notes for {old_name} go back to their writers."
+      text: wrap(
+        "{doorstep.name(seat)} sits down in {old_name}'s old seat. Any notes for {old_name} go back to their writers.",
+        :one_liner,
       ),
     }
     :left(seat) => departure(doorstep, [seat], "{doorstep.name(seat)} steps indoors.")
@@ -37,7 +38,7 @@ pub fn announce(doorstep: Doorstep, event: Event) -> News {
     )
     :called_off(seat) =>
       headline("{doorstep.name(seat)} calls off the morning. Sealed notes ride again tomorrow.")
-    :said(seat, message) => News { text: wrap_remark("{doorstep.name(seat)} says: {message}") }
+    :said(seat, message) => News { text: wrap("{doorstep.name(seat)} says: {message}", :remark) }
     :named(seat, place) => {
       is_ready = doorstep.start_refusal() is none
       aside(
@@ -92,7 +93,7 @@ fn announce_rides(doorstep: Doorstep, rides: [Ride]) -> List<Text> {
     "Ding ding! Dawn. Stand clear of the rice flour for the morning service.",
   ]
   for i, ride in rides {
-    lines.push(wrap("Ant {i + 1}, from {ride.from.name()}: {route(doorstep, ride)}", "  "))
+    lines.push(wrap("Ant {i + 1}, from {ride.from.name()}: {route(doorstep, ride)}", :item))
   }
 
   stranded = rides.count(ride => not ride.is_delivery)
@@ -127,7 +128,7 @@ fn announce_tour(doorstep: Doorstep, stops: [Seat], friends: [Seat]) -> List<Tex
       count => "{count} deliveries for"
     }
 
-    lines.push(wrap("{doorstep.place(seat)}, {call} {doorstep.name(seat)}.", "  "))
+    lines.push(wrap("{doorstep.place(seat)}, {call} {doorstep.name(seat)}.", :item))
   }
 
   lines + ["This line has no end. Thank you for riding."]
@@ -140,7 +141,7 @@ fn announce_senders(doorstep: Doorstep, answers: [Answer]) -> Text {
   for i, answer in answers {
     (friend, sender) = (doorstep.name(answer.note.friend), doorstep.name_of(answer.note.sender))
     guessers = view.names(doorstep, answer.guessed_by)
-    lines.push(wrap("Note {i + 1}, for {friend}, was from {sender}. Guessed by {guessers}.", "  "))
+    lines.push(wrap("Note {i + 1}, for {friend}, was from {sender}. Guessed by {guessers}.", :item))
   }
 
   scores = doorstep.seats().map(seat => answers.count(answer => answer.guessed_by.has(seat)))

@@ -1,40 +1,72 @@
-// Small helpers for sentences.
+// Lays out text for a screen that's 78 columns wide. A new message should use plain `wrap(text)`,
+// unless it's an item in a list, or quotes a note or a remark.
 import unicode
 import unicode/wrapping
 
 const line_width = 78
 
-// Begins each line of a remark after its first, and no other line.
-const remark_margin = "  | "
-
-// Later lines are indented further. A word that's wider than a line is left whole.
-pub fn wrap(text: Str, indent: Str = "") -> Text {
-  width = F64(line_width - indent.size - 2)
-  lines = wrapping.at_spaces(text, width, part => F64(unicode.display_width(part)))
-  "{indent}{lines.join("\n{indent}  ")}".lines().map(line => unlike_remark(line)).join("\n")
+// How each kind of text begins its first line, and its later ones.
+pub table Style | first_margin: Str | margin: Str {
+  sentence      | ""                | "  "
+  item          | "  "              | "    "  // of a list
+  one_liner     | ""                | "  "    // a sentence that's left unwrapped if it fits
+  note          | "    "            | "      "
+  remark        | ""                | "  | "  // No other line may begin as its later ones do.
 }
 
-// Like `wrap`, but a text that fits on one line may fill it.
-pub fn wrap_if_wide(text: Str) -> Text {
-  if unicode.display_width(text) <= line_width { text } else { wrap(text) }
+// Only a note or a remark ever has a word broken, since names and places are kept whole.
+pub fn wrap(text: Str, style: Style = :sentence) -> Text {
+  match style {
+    :sentence | :item => keep_words_whole(text, style)
+    :one_liner => if fits(text) { text } else { keep_words_whole(text, style) }
+    :note => if has_room_for_words(text, style) {
+      keep_words_whole(text, style)
+    } else {
+      break_long_words(text, style)
+    }
+    :remark => break_long_words(text, style)
+  }
 }
 
 // A name or a place may have a bar in it. If that falls where a remark's would, it's moved along.
 pub fn unlike_remark(line: Str) -> Text {
-  if line.starts_with(remark_margin) { " {line}" } else { line }
+  if line.starts_with(Style.remark.margin) { " {line}" } else { line }
 }
 
-pub fn wrap_remark(text: Str) -> Text { fill(text, "", remark_margin) }
-
-// Like `wrap`, but breaks a word that's wider than a line.
-pub fn wrap_note(text: Str, indent: Str) -> Text {
-  wrapped = wrap(text, indent)
-  if wrapped.lines().all(line => unicode.display_width(line) <= line_width) { return wrapped }
-  fill(text, indent, "{indent}  ")
+pub fn listing(items: [Text]) -> Text {
+  last = items.last() else return "nobody"
+  if items.size == 1 { last } else { "{items[..items.size - 1].join(", ")} and {last}" }
 }
 
-// No line is wider than the screen, whose own wrapping would begin a row with no margin.
-fn fill(text: Str, first_margin: Str, margin: Str) -> Text {
+// ## Filling lines
+
+fn fits(text: Str, margin: Str = "") -> Bool {
+  margin.size + unicode.display_width(text) <= line_width
+}
+
+// Whether each word would fit, if it began a line.
+fn has_room_for_words(text: Str, style: Style) -> Bool {
+  for i, word in text.words() {
+    if not fits(word, if i == 0 { style.first_margin } else { style.margin }) { return false }
+  }
+
+  true
+}
+
+// Every line gets the room that's left beside the later lines' margin. That's the wider one, so the
+// first line stops two columns short.
+fn keep_words_whole(text: Str, style: Style) -> Text {
+  room = F64(line_width - style.margin.size)
+  lines = wrapping.at_spaces(text, room, word => F64(unicode.display_width(word)))
+  "{style.first_margin}{lines.join("\n{style.margin}")}".lines()
+    .map(line => unlike_remark(line))
+    .join("\n")
+}
+
+// Every line may fill the screen, but none is wider, since the screen's own wrapping would begin a
+// row with no margin.
+fn break_long_words(text: Str, style: Style) -> Text {
+  (first_margin, margin) = (style.first_margin, style.margin)
   var filled: Text = first_margin, column = first_margin.size, gap: Str = ""
   for word in text.words() {
     for piece in pieces(word, line_width - margin.size) {
@@ -55,6 +87,8 @@ fn fill(text: Str, first_margin: Str, margin: Str) -> Text {
 
   filled
 }
+
+// ## Breaking a word
 
 // Where a word may be broken, from best to worst. A grapheme, or a letter with its marks, can
 // itself be made wider than a line.
@@ -105,11 +139,6 @@ fn is_mark(c: Char) -> Bool {
 }
 
 fn has_no_width(c: Char) -> Bool { unicode.char_width(c) == 0 }
-
-pub fn listing(items: [Text]) -> Text {
-  last = items.last() else return "nobody"
-  if items.size == 1 { last } else { "{items[..items.size - 1].join(", ")} and {last}" }
-}
 
 expect wrap("ding ".repeat(16)) == "{"ding ".repeat(14)}ding\n  ding"
 expect listing(["Mina"]) == "Mina" and listing(["Mina", "Ravi", "Tom"]) == "Mina, Ravi and Tom"

@@ -100,7 +100,7 @@ test "a remark of one line, and a note whose words fit, are wrapped like any oth
     message = awkward_words(letters + scraps, edit rng)
     remark = wrap("Ravi says: {message}")
     if not remark.has('\n') { expect remark_by("Ravi", message) == remark }
-    note = wrap("\"{message}\"", "    ")
+    note = keep_words_whole("\"{message}\"", :note)
     if fits_screen(note) { expect note_saying(message) == note }
   }
 }
@@ -145,4 +145,18 @@ test "an endless conjunct is broken between its letters, and keeps its last vowe
   for size in 60..149 {
     expect remark_by("Ravi", "{"क्".repeat(size)}का").ends_with("का")
   }
+}
+
+test "a sentence's first line holds 76 columns, and a one-liner's 78 if that's all of it" {
+  expect wrap("{"z".repeat(73)} ok") == "{"z".repeat(73)} ok"
+  expect wrap("{"z".repeat(74)} ok") == "{"z".repeat(74)}\n  ok"
+  expect wrap("{"z".repeat(75)} ok", :one_liner) == "{"z".repeat(75)} ok"
+  expect wrap("{"z".repeat(75)} ok go", :one_liner) == "{"z".repeat(75)}\n  ok go"
+}
+
+test "a note's first word may be 74 columns wide, and a later one 72, before it's broken" {
+  expect wrap("z".repeat(74), :note) == "    {"z".repeat(74)}"
+  expect wrap("z".repeat(75), :note) == "    {"z".repeat(74)}\n      z"
+  expect wrap("a {"z".repeat(72)}", :note) == "    a\n      {"z".repeat(72)}"
+  expect wrap("a {"z".repeat(73)}", :note) == "    a {"z".repeat(72)}\n      z"
 }

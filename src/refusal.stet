@@ -1,5 +1,5 @@
 // Why a command was refused. A refused command changes nothing, and only its sender hears of it.
-import ./prose { listing, wrap_if_wide }
+import ./prose { listing, wrap }
 import ./seat { max_players }
 import ./words { max_message_size, max_name_size, max_place_size, Name }
 
@@ -57,7 +57,7 @@ pub fn Refusal.message(self) -> Text {
     :street_full => "The street has no room for another doorstep."
     :no_such_doorstep => "No doorstep has that code."
     :doorstep_full => "That doorstep already has {max_players} players."
-    :every_seat_used(free) => wrap_if_wide("Every seat is used. Free now: {listing(free)}.")
+    :every_seat_used(free) => wrap("Every seat is used. Free now: {listing(free)}.", :one_liner)
       + "\nIf one is yours, join under that name, spelt just so."
       + "\nTo replace one, and empty their tin, type: join CODE NAME replacing OLDNAME"
     :name_taken => "Somebody there has that name already. If it's you, type: return CODE KEY\n"

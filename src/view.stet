@@ -7,7 +7,7 @@ import ./grid { Arc }
 import ./guessing { Letter, Round }
 import ./morning { Morning }
 import ./post { Note }
-import ./prose { listing, unlike_remark, wrap, wrap_note }
+import ./prose { listing, unlike_remark, wrap }
 import ./seat { Seat }
 import ./words { Message, Name }
 
@@ -228,7 +228,7 @@ pub fn missed(keepsakes: [Keepsake]) -> Text {
   "While you were away, {count} came for you.\n{tin(keepsakes, [])}\n"
 }
 
-fn quote(text: Message) -> Text { wrap_note("\"{text}\"", "    ") }
+fn quote(text: Message) -> Text { wrap("\"{text}\"", :note) }
 
 fn label(player: Player, is_free: Bool) -> Text {
   if is_free { return "{player.name} (seat free)" }
