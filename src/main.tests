@@ -14,8 +14,24 @@ import server/scenarios {
 
 with scenarios
 
+// ## The server and its connections
+
 fn with_server(scenario: fn()) {
   scenarios.run(main, settings: ["--listen", "127.0.0.1:8090"], scenario)
+}
+
+type Stop = sigterm | kill | power_loss
+
+// Closes those connections too, so that their names can be used for new ones.
+fn restart(connected: [Text], stop: Stop = :sigterm) {
+  match stop {
+    :sigterm => send_sigterm()
+    :kill => kill()
+    :power_loss => power_loss()
+  }
+
+  start([])
+  for name in connected { close(name) }
 }
 
 // Sends a line on the named connection, which stays open, and returns all that has arrived on it.
@@ -34,7 +50,142 @@ fn word_after(text: Str, label: Str) -> Text {
   rest.words().first() else panic("nothing follows {label}")
 }
 
+// ## Seating players
+
+const trio: List<Text> = ["Mina", "Ravi", "Tom"]
+const quartet: List<Text> = trio + ["Zoe"]
+
 fn open_doorstep(name: Str) -> Text { word_after(send(name, "new {name}"), "with: join ") }
+
+// Returns the line that the player was told to keep.
+fn way_back(welcome: Str) -> Text {
+  welcome.lines().last_where(line => line.starts_with("  return ") and not line.contains("CODE"))
+    else panic("no key is in: {welcome}")
+}
+
+fn code_in(way_back: Str) -> Text { word_after(way_back, "return ") }
+
+// Seats three players who each name a place, and returns their ways back.
+fn gather() -> List<Text> {
+  var welcomes: List<Text> = [send("Mina", "new Mina")]
+  code = word_after(welcomes[0], "with: join ")
+  for name in trio[1..] { welcomes.push(send(name, "join {code} {name}")) }
+  for name in trio { _ = send(name, "place {name}'s Gate") }
+  welcomes.map(welcome => way_back(welcome))
+}
+
+// Seats the trio and Zoe, and returns their ways back. Nobody has anything left to read.
+fn gather_with_zoe() -> List<Text> {
+  var ways_back = gather()
+  ways_back.push(way_back(send("Zoe", "join {code_in(ways_back[0])} Zoe")))
+  _ = send("Zoe", "place Ferry Steps")
+  for name in trio { _ = receive(name) }
+  ways_back
+}
+
+// Seats three more players on that doorstep, who each name a place.
+fn seat_latecomers(code: Str) -> List<Text> {
+  names: List<Text> = ["Asha", "Ben", "Cleo"]
+  for name in names {
+    expect not send(name, "join {code} {name}").contains("Still writing")
+    _ = send(name, "place Ferry Steps")
+  }
+
+  names
+}
+
+// Uses all eight seats, and frees Zoe's. Returns the doorstep's code.
+fn fill_doorstep_and_free_zoe() -> Text {
+  code = open_doorstep("Mina")
+  for i in 0..6 { _ = send("p{i}", "join {code} P{i}") }
+  _ = send("first", "join {code} Zoe\nfree Zoe")
+  code
+}
+
+fn quit(name: Str) {
+  _ = send(name, "quit")
+  close(name)
+  for other in trio.filter(other => other != name) { _ = receive(other) }
+}
+
+// ## Playing their mornings
+
+// Each player writes a note that has their name in it. Nobody has anything left to read.
+fn start_and_write(players: [Text]) {
+  _ = send("Mina", "start")
+  for name in players { _ = send(name, "write {name} thinks the world of you.") }
+  for name in players { _ = receive(name) }
+}
+
+fn gather_and_write() -> List<Text> {
+  ways_back = gather()
+  start_and_write(trio)
+  ways_back
+}
+
+fn whose_turn(players: [Text]) -> Text? {
+  players.first_where(name => send(name, "look").ends_with("as in: bend b2 c2\n"))
+}
+
+// Plays the rest of a morning's turns on one gap, which leaves the pattern as it began. Returns all
+// that each player was sent in reply.
+fn dawdle(players: [Text]) -> List<Text> {
+  var heard = List.filled(players.size, Text(""))
+  for _ in 0..3 {
+    for i, name in players { heard[i].add(send(name, "bend b2 c2")) }
+  }
+
+  heard
+}
+
+// The trio start a morning, write, and bend gap after gap until dawn.
+fn play_blindly() {
+  _ = send("Mina", "start")
+  for name in trio { _ = send(name, "write Be well.") }
+  for gap in [
+    "b2 c2", "b2 b3", "c2 c3", "b3 c3", "c2 d2", "c3 d3", "a2 b2", "b1 b2", "c1 c2", "a3 b3",
+  ] {
+    name = whose_turn(trio) else break
+    _ = send(name, "bend {gap}")
+  }
+}
+
+// Reads the pattern back from the characters of a player's `look`.
+fn kolam_in(shown: Str) -> Kolam {
+  lines = shown.lines()
+  rows = lines[2..].split_where(line => line.is_empty())[0]
+  var dots = List<Dot>()
+  for row in 0..rows.size / 4 {
+    for column in 0..26 {
+      if rows[2 + 4 * row].get(7 + 8 * column) is some('o' | '1'..='8') {
+        dots.push(Dot { row, column })
+      }
+    }
+  }
+
+  var kolam = Kolam(dots)
+  for gap in kolam.gaps() {
+    y = 2 + 2 * (gap.first.row + gap.second.row)
+    if rows[y][7 + 4 * (gap.first.column + gap.second.column)] == 'X' { kolam.bend(gap) }
+  }
+
+  kolam
+}
+
+// The four write, and make one line. Returns their ways back, with nothing left to read.
+fn gather_and_guess() -> List<Text> {
+  ways_back = gather_with_zoe()
+  start_and_write(quartet)
+  while whose_turn(quartet) is some(name) {
+    gap = puzzle.gap_that_changes_loops(kolam_in(send(name, "look")), -1)
+    _ = send(name, "bend {gap.first.name()} {gap.second.name()}")
+  }
+
+  for name in quartet { _ = receive(name) }
+  ways_back
+}
+
+// ## Sitting down and talking
 
 test "friends who share a doorstep hear each other, and strangers don't" {
   with_server(() => {
@@ -98,12 +249,6 @@ test "when nine friends arrive at once, eight get a seat" {
     expect replies.count(reply => reply.contains("Friends can join you")) == 7
     expect replies.count(reply => reply.contains("already has 8 players")) == 1
   })
-}
-
-// Returns the line that the player was told to keep.
-fn way_back(welcome: Str) -> Text {
-  welcome.lines().last_where(line => line.starts_with("  return ") and not line.contains("CODE"))
-    else panic("no key is in: {welcome}")
 }
 
 const keep_this_line = "Keep this line to yourself. It's your way back to this seat:"
@@ -209,16 +354,7 @@ test "wherever a line is broken off, its player hears the news, and then gets on
   })
 }
 
-const trio: List<Text> = ["Mina", "Ravi", "Tom"]
-
-// Seats three players who each name a place, and returns their ways back.
-fn gather() -> List<Text> {
-  var welcomes: List<Text> = [send("Mina", "new Mina")]
-  code = word_after(welcomes[0], "with: join ")
-  for name in trio[1..] { welcomes.push(send(name, "join {code} {name}")) }
-  for name in trio { _ = send(name, "place {name}'s Gate") }
-  welcomes.map(welcome => way_back(welcome))
-}
+// ## Mornings
 
 test "each player learns their own friend, and sees just their own ant" {
   with_server(() => {
@@ -236,14 +372,6 @@ test "each player learns their own friend, and sees just their own ant" {
       expect picture.contains("has a note for {friends[i]}")
     }
   })
-}
-
-fn gather_and_write() -> List<Text> {
-  ways_back = gather()
-  _ = send("Mina", "start")
-  for name in trio { _ = send(name, "write {name} thinks the world of you.") }
-  for name in trio { _ = receive(name) }
-  ways_back
 }
 
 fn benders_in(text: Str) -> List<Text> {
@@ -288,25 +416,16 @@ test "turmeric shows one player their loop, once, and until the next bend" {
   })
 }
 
-// Plays the rest of a morning's turns on one gap, which leaves the pattern as it began.
-fn dawdle() {
-  for _ in 0..3 {
-    for name in trio { _ = send(name, "bend b2 c2") }
-  }
-}
-
 const too_few = "A morning needs three players on the doorstep.\n"
 
 test "stranded notes stay sealed through a power cut, and ride again with tomorrow's" {
   with_server(() => {
     ways_back = gather_and_write()
-    dawdle()
+    _ = dawdle(trio)
     for name in trio { expect not receive(name).contains("thinks the world") }
 
-    power_loss()
-    start([])
+    restart(trio, :power_loss)
     for i, name in trio {
-      close(name)
       expect send(name, ways_back[i])
         .ends_with(if i < 2 { too_few } else { "When everyone is here, type: start\n" })
     }
@@ -320,30 +439,17 @@ test "stranded notes stay sealed through a power cut, and ride again with tomorr
   })
 }
 
-// Seats three more players on the doorstep of that key, who each name a place.
-fn seat_latecomers(key: Str) -> List<Text> {
-  names: List<Text> = ["Asha", "Ben", "Cleo"]
-  for name in names {
-    expect not send(name, "join {word_after(key, "return ")} {name}").contains("Still writing")
-    _ = send(name, "place Ferry Steps")
-  }
-
-  names
-}
-
 test "a morning stays called off after a crash, and its one note rides again" {
   with_server(() => {
     ways_back = gather()
     _ = send("Mina", "start")
     _ = send("Mina", "write Be well.")
     for name in trio { _ = send(name, "quit") }
-    _ = seat_latecomers(ways_back[0])
+    _ = seat_latecomers(code_in(ways_back[0]))
     wait(2m)
     expect send("Asha", "skip").contains("Asha calls off the morning.")
 
-    kill()
-    start([])
-    for name in trio { close(name) }
+    restart(trio, :kill)
     expect send("Ravi", ways_back[1]).ends_with(too_few)
     expect send("Ravi", "write Too late.") == "You have no note to write just now.\n"
     for i in [0, 2] { _ = send(trio[i], ways_back[i]) }
@@ -361,7 +467,7 @@ test "when skips race a player's return, the morning is called off once, or else
   with_server(() => {
     ways_back = gather_and_write()
     for name in trio { _ = send(name, "quit") }
-    late = seat_latecomers(ways_back[0])
+    late = seat_latecomers(code_in(ways_back[0]))
     wait(2m)
     lines = late.map(name => (name, "skip")) + [("Tom again", ways_back[2])]
     replies =
@@ -397,13 +503,7 @@ fn ravis_mornings(minas_note: Str) -> Text {
         heard.add(send("Ravi", line))
       }
 
-      for _ in 0..3 {
-        for name in trio {
-          reply = send(name, "bend b2 c2")
-          if name == "Ravi" { heard.add(reply) }
-        }
-      }
-
+      heard.add(dawdle(trio)[1])
       heard.add(send("Ravi", "notes"))
     }
   })
@@ -421,12 +521,8 @@ test "a restart leaves the pattern, the ants and the turn as they were" {
   with_server(() => {
     ways_back = gather_and_write()
     before = trio.map(name => send(name, "look"))
-    send_sigterm()
-    start([])
-    for i, name in trio {
-      close(name)
-      expect send(name, ways_back[i]).ends_with(before[i])
-    }
+    restart(trio)
+    for i, name in trio { expect send(name, ways_back[i]).ends_with(before[i]) }
   })
 }
 
@@ -446,6 +542,8 @@ test "whatever fails, a note that was announced is kept, and none is kept by hal
     expect send("again", "look").count("Your ant") == 1
   })
 }
+
+// ## The server's limits
 
 test "one address can only open 60 doorsteps at a time" {
   with_server(() => {
@@ -478,21 +576,6 @@ const zoe_is_free = "Zoe's seat is free.\n"
 
 fn asks_for_zoe(name: Str) -> Text { "{name} asks to free Zoe's seat. To agree, type: free Zoe\n" }
 
-// Seats the trio and Zoe, and returns their ways back. Nobody has anything left to read.
-fn gather_with_zoe() -> List<Text> {
-  var ways_back = gather()
-  ways_back.push(way_back(send("Zoe", "join {word_after(ways_back[0], "return ")} Zoe")))
-  _ = send("Zoe", "place Ferry Steps")
-  for name in trio { _ = receive(name) }
-  ways_back
-}
-
-fn quit(name: Str) {
-  _ = send(name, "quit")
-  close(name)
-  for other in trio.filter(other => other != name) { _ = receive(other) }
-}
-
 test "two players free the seat of one who's away, and her key never fits again" {
   with_server(() => {
     ways_back = gather_with_zoe()
@@ -509,8 +592,7 @@ test "two players free the seat of one who's away, and her key never fits again"
     expect send("Tom", "free Zoe") == "That seat is free already.\n"
 
     expect send("Zoe", ways_back[3]).ends_with("That key doesn't fit.\n")
-    kill()
-    start([])
+    restart([], :kill)
     expect send("Zoe again", ways_back[3]).ends_with("That key doesn't fit.\n")
   })
 }
@@ -540,7 +622,7 @@ test "a player who frees their own seat hears so, and their connection closes" {
 
 test "a skipped player whose seat is freed hears so, and their connection closes" {
   with_server(() => {
-    _ = send("Zoe", "join {word_after(gather()[0], "return ")} Zoe")
+    _ = send("Zoe", "join {code_in(gather()[0])} Zoe")
     wait(2m)
     expect send("Mina", "skip").contains("We go on without Zoe")
     for name in trio[..2] { _ = send(name, "free Zoe") }
@@ -570,7 +652,7 @@ test "when two join under a free seat's name at once, one takes it, with a new k
   with_server(() => {
     old_way = gather_with_zoe()[3].trim()
     _ = send("Zoe", "free Zoe")
-    knock = "join {word_after(old_way, "return ")} Zoe"
+    knock = "join {code_in(old_way)} Zoe"
     replies = simulate(only: [], () => tasks.map_index(2, i => send_and_linger("p{i}", knock)))
     [welcome] = replies.filter(reply => not reply.contains("has that name already"))[..]
       else panic("one should get in: {replies}")
@@ -583,9 +665,7 @@ test "when two join under a free seat's name at once, one takes it, with a new k
 test "when two newcomers race a player for her free seat, just one of them gets it" {
   set_time_limit(120s)
   with_server(() => {
-    code = open_doorstep("Mina")
-    for i in 0..6 { _ = send("p{i}", "join {code} P{i}") }
-    _ = send("first", "join {code} Zoe\nfree Zoe")
+    code = fill_doorstep_and_free_zoe()
     names: List<Text> = ["Asha", "Cleo", "Zoe"]
     replies = simulate(
       only: [],
@@ -598,9 +678,7 @@ test "when two newcomers race a player for her free seat, just one of them gets 
 
 test "a newcomer to a full doorstep is given no key until they name a free seat" {
   with_server(() => {
-    code = open_doorstep("Mina")
-    for i in 0..6 { _ = send("p{i}", "join {code} P{i}") }
-    _ = send("first", "join {code} Zoe\nfree Zoe")
+    code = fill_doorstep_and_free_zoe()
     for name in ["Mina", "Asha"] { _ = receive(name) }
     expect send(
       "Asha",
@@ -617,18 +695,12 @@ test "a newcomer to a full doorstep is given no key until they name a free seat"
   })
 }
 
-fn restart(connected: [Text]) {
-  send_sigterm()
-  start([])
-  for name in connected { close(name) }
-}
-
 test "a player who hasn't returned since a restart can have their seat freed" {
   with_server(() => {
     ways_back = gather_with_zoe()
-    restart(trio + ["Zoe"])
+    restart(quartet)
     for i in 0..2 { _ = send(trio[i], ways_back[i]) }
-    expect send("Zoe", "join {word_after(ways_back[0], "return ")} Zoe")
+    expect send("Zoe", "join {code_in(ways_back[0])} Zoe")
       .ends_with("return CODE KEY\nIf you've lost the key, two players can type: free NAME\n")
     expect send("Mina", "free Zoe").ends_with(asks_for_zoe("Mina"))
     expect send("Ravi", "free Zoe").ends_with(zoe_is_free)
@@ -640,7 +712,7 @@ test "a player who hasn't returned since a restart can have their seat freed" {
 test "a request outlasts a restart, but not its seat's player's return after one" {
   with_server(() => {
     ways_back = gather_with_zoe()
-    restart(trio + ["Zoe"])
+    restart(quartet)
     _ = send("Mina", ways_back[0])
     _ = send("Mina", "free Zoe")
     has_returned = each(false, true)
@@ -682,7 +754,7 @@ test "a player whose quit can't be saved is told so, and stays connected" {
   with_server(() => {
     _ = gather_with_zoe()
     _ = send("Mina", "start")
-    for name in trio + ["Zoe"] { _ = send(name, "write Be well.") }
+    for name in quartet { _ = send(name, "write Be well.") }
     for name in trio { _ = receive(name) }
     pattern = send("Zoe", "look")
 
@@ -714,7 +786,7 @@ test "a player who's cut off while saves fail has to be skipped" {
 test "a return that can't be saved doesn't put its player in the draw" {
   with_server(() => {
     ways_back = gather_with_zoe()
-    restart(trio + ["Zoe"])
+    restart(quartet)
     set_disk_fault(:full)
     expect send("Zoe", ways_back[3]).ends_with(not_saved)
     set_disk_fault(:ok)
@@ -736,7 +808,7 @@ fn stall_at(stage: Stage) -> Text {
 
   wait(2m)
   for name in trio { _ = receive(name) }
-  trio.first_where(name => send(name, "look").contains("Your turn.")) else "Mina"
+  whose_turn(trio) else "Mina"
 }
 
 test "whatever a player types while saves fail, she's told so, unless there's nothing to save" {
@@ -767,28 +839,13 @@ test "whatever a player types while saves fail, she's told so, unless there's no
 
 const while_away = "While you were away, "
 
-// The trio start a morning, write, and bend gap after gap until dawn.
-fn play_blindly() {
-  _ = send("Mina", "start")
-  for name in trio { _ = send(name, "write Be well.") }
-  for gap in [
-    "b2 c2", "b2 b3", "c2 c3", "b3 c3", "c2 d2", "c3 d3", "a2 b2", "b1 b2", "c1 c2", "a3 b3",
-  ] {
-    name = trio.first_where(each => send(each, "look").ends_with("as in: bend b2 c2\n")) else break
-    _ = send(name, "bend {gap}")
-  }
-}
-
 // Zoe's one note is written, she types `farewell`, and the others play until it's delivered.
 // Returns her way back, and what she has missed.
 fn miss_a_note(farewell: Str = "quit") -> (Text, Text) {
   zoe = gather_with_zoe()[3].trim()
   _ = send("Mina", "start")
-  for name in trio + ["Zoe"] { _ = send(name, "write You make Mondays easier.") }
-  for _ in 0..3 {
-    for name in trio + ["Zoe"] { _ = send(name, "bend b2 c2") }
-  }
-
+  for name in quartet { _ = send(name, "write You make Mondays easier.") }
+  _ = dawdle(quartet)
   _ = send("Zoe", farewell)
   close("Zoe")
   for morning in 2..50 {
@@ -807,11 +864,7 @@ test "a missed note is shown once, just before its friend is back, whenever the 
   with_server(() => {
     (zoe, missed) = miss_a_note()
     is_killed_first = each(false, true)
-    if is_killed_first {
-      kill()
-      start([])
-    }
-
+    if is_killed_first { restart([], :kill) }
     expect send("Zoe", zoe).contains("seat again\n{missed}Zoe is back.\nOn the doorstep:\n")
     if not is_killed_first {
       for name in trio { expect receive(name) == "Zoe is back.\n" }
@@ -820,8 +873,7 @@ test "a missed note is shown once, just before its friend is back, whenever the 
     expect send("Zoe", "notes").count("Mondays") == 1
     _ = send("Zoe", "quit")
     expect send("second", zoe).contains("seat again\nZoe is back.\n")
-    kill()
-    start([])
+    restart([], :kill)
     expect send("third", zoe).contains("seat again\nZoe is back.\n")
   })
 }
@@ -829,7 +881,7 @@ test "a missed note is shown once, just before its friend is back, whenever the 
 test "a player who takes her seat back gets her key, the invitation and then her missed note" {
   with_server(() => {
     (zoe, missed) = miss_a_note("free Zoe")
-    code = word_after(zoe, "return ")
+    code = code_in(zoe)
     welcome = send("Zoe", "join {code} Zoe")
     invitation = "Friends can join you with: join {code} NAME"
     expect welcome.contains(
@@ -908,55 +960,6 @@ test "an empty line is a look, and nobody else hears a player's slips" {
 
 // ## Turns and guesses
 
-const quartet: List<Text> = ["Mina", "Ravi", "Tom", "Zoe"]
-
-// Reads the pattern back from the characters of a player's `look`.
-fn kolam_in(shown: Str) -> Kolam {
-  lines = shown.lines()
-  rows = lines[2..].split_where(line => line.is_empty())[0]
-  var dots = List<Dot>()
-  for row in 0..rows.size / 4 {
-    for column in 0..26 {
-      if rows[2 + 4 * row].get(7 + 8 * column) is some('o' | '1'..='8') {
-        dots.push(Dot { row, column })
-      }
-    }
-  }
-
-  var kolam = Kolam(dots)
-  for gap in kolam.gaps() {
-    y = 2 + 2 * (gap.first.row + gap.second.row)
-    if rows[y][7 + 4 * (gap.first.column + gap.second.column)] == 'X' { kolam.bend(gap) }
-  }
-
-  kolam
-}
-
-// Each of the four writes a note that has their name in it. Returns their ways back.
-fn gather_four_and_write() -> List<Text> {
-  ways_back = gather_with_zoe()
-  _ = send("Mina", "start")
-  for name in quartet { _ = send(name, "write {name} thinks the world of you.") }
-  for name in quartet { _ = receive(name) }
-  ways_back
-}
-
-fn whose_turn(players: [Text]) -> Text? {
-  players.first_where(name => send(name, "look").ends_with("as in: bend b2 c2\n"))
-}
-
-// The four write, and make one line. Returns their ways back, with nothing left to read.
-fn gather_and_guess() -> List<Text> {
-  ways_back = gather_four_and_write()
-  while whose_turn(quartet) is some(name) {
-    gap = puzzle.gap_that_changes_loops(kolam_in(send(name, "look")), -1)
-    _ = send(name, "bend {gap.first.name()} {gap.second.name()}")
-  }
-
-  for name in quartet { _ = receive(name) }
-  ways_back
-}
-
 // The number under which the writer's note was read out.
 fn number_of_note_by(writer: Str) -> Int {
   (earlier, _) = send("Mina", "look").cut_text("\"{writer} thinks")
@@ -1004,7 +1007,7 @@ test "the cap is shared in the order of the seats, and isn't mentioned if nobody
 test "a newcomer to the guessing is shown every note, is waited for, and can win the cap" {
   with_server(() => {
     ways_back = gather_and_guess()
-    welcome = send("Asha", "join {word_after(ways_back[0], "return ")} Asha")
+    welcome = send("Asha", "join {code_in(ways_back[0])} Asha")
     expect welcome.count("thinks the world of you.") == 4 and not welcome.contains("(yours)")
     _ = receive("Mina")
     expect send("Mina", "place Tea Stall") == "Mina names a dot: Tea Stall.\n"
@@ -1019,7 +1022,8 @@ test "a newcomer to the guessing is shown every note, is waited for, and can win
 
 test "when a player quits on his turn, the next is told so and shown the pattern" {
   with_server(() => {
-    ways_back = gather_four_and_write()
+    ways_back = gather_with_zoe()
+    start_and_write(quartet)
 
     // The first turn is drawn, so it's passed along to Tom by players who quit and return.
     while whose_turn(quartet) is some(name) and name != "Tom" {

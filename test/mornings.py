@@ -40,6 +40,9 @@ class Player:
         self.ask("")
         return self.ask("look")
 
+    def code(self):
+        return re.search(r"with: join (\w+)", self.welcome)[1]
+
 
 def read_picture(text):
     """Returns the characters of the last picture by (y, x), with the first dot's place at (0, 0)."""
@@ -114,7 +117,7 @@ def play_morning(players, morning, rng, is_careful):
 
 def gather():
     players = [Player(f"new {NAMES[0]}")]
-    code = re.search(r"with: join (\w+)", players[0].welcome)[1]
+    code = players[0].code()
     players += [Player(f"join {code} {name}") for name in NAMES[1:]]
     for player in players:
         player.ask("place " + "\U0001f3e1" * 40)
@@ -157,12 +160,17 @@ def strand(players, morning):
         players[(turn + taken) % 8].ask("bend c2 d2")
 
 
-def longest_backlog(_):
-    """Strands every note for ten mornings, and then delivers all eighty on one line."""
+def gather_with_backlog():
+    """Strands every note for ten mornings, so that eighty are riding."""
     players = gather()
     for morning in range(10):
         strand(players, morning)
+    return players
 
+
+def longest_backlog(_):
+    """Delivers all eighty notes on one line."""
+    players = gather_with_backlog()
     play_morning(players, 10, random.Random(0), is_careful=True)
     assert "You have no note to write" in players[0].heard
     assert [player.ask("notes").count(", from ") for player in players] == [10] * 8
@@ -170,7 +178,7 @@ def longest_backlog(_):
 
 def hand_over(player, name, next_name):
     """The player frees their seat. Returns whoever then joins under the next name."""
-    code = re.search(r"with: join (\w+)", player.welcome)[1]
+    code = player.code()
     player.socket.sendall(f"free {name}\n".encode())
     assert player.lines.read().endswith(f"{name}'s seat is free.\n")
     newcomer = Player(f"join {code} {next_name} replacing {name}")
@@ -180,10 +188,7 @@ def hand_over(player, name, next_name):
 
 def changing_hands(_):
     """With eighty notes riding, one seat is taken back, and another goes through fifty names."""
-    players = gather()
-    for morning in range(10):
-        strand(players, morning)
-
+    players = gather_with_backlog()
     players[6] = hand_over(players[6], NAMES[6], NAMES[6])
     guests = [NAMES[7]] + [f"{i}".ljust(20, "\u732b") for i in range(50)]
     for name, next_name in zip(guests, guests[1:]):
@@ -203,7 +208,7 @@ def changing_hands(_):
 def longest_refusal(_):
     """Every seat is free, and the newcomer's lines are as long as they can be."""
     players = gather()
-    code = re.search(r"with: join (\w+)", players[0].welcome)[1]
+    code = players[0].code()
     for name, player in reversed(list(zip(NAMES, players))):
         player.socket.sendall(f"free {name}\n".encode())
         player.lines.read()
@@ -216,10 +221,7 @@ def longest_refusal(_):
 
 def longest_absence(_):
     """One player stays away while all the notes that can ride for them are delivered."""
-    players = gather()
-    for morning in range(10):
-        strand(players, morning)
-
+    players = gather_with_backlog()
     away = players.pop()
     away.socket.sendall(b"quit\n")
     away.lines.read()
