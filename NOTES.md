@@ -30,8 +30,8 @@ None.
 ### A morning
 - A gap's pair of curves always keeps each line with its own dot. A turn can't be passed.
 - "Tomorrow" is the next morning that's started on the doorstep, be it a minute or a month later.
-- The layout, the stops' dots, the prompt and the first player are drawn afresh each morning.
-- A place keeps its name until its player changes it, which they can't do between the start and dawn.
+- A place keeps its name until its player changes it, which they can't do between the start and
+  dawn.
 - A morning starts with two or three more loops than players, so it takes more bends than there are
   players to make one line, and there's at least one turn to spare.
 - An ant starts on a loop of the morning's opening pattern that misses its stop, wherever its
@@ -57,8 +57,6 @@ None.
   drawn can still write if they're back before the morning ends.
 - Somebody who joins during a morning can talk and guess, and plays from the next one.
 - Using a key closes its earlier connection.
-- After a restart, a morning that was under way waits for those who haven't returned until they're
-  skipped. Those who are away between mornings stay so in the morning that then starts.
 - **The two minutes** before a skip run from the game's last move, or from a player's own arrival if
   that's later. A player arrives by joining, by waking after a skip, or by a `return` that rule 8
   counts, and does so before any move that the arrival brings about, such as the turn passing to
@@ -74,21 +72,21 @@ None.
   words whatever is sealed. The morning keeps its number, but has no dawn and no guessing. Even a
   note whose way was clear rides again, and one that wasn't written is no longer owed.
 - **Missed notes.** It doesn't matter where a player was at dawn. They're shown their latest 100
-  missed notes, oldest first, just before "Zoe is back." Those are then no longer missed, even if the
-  connection fails before they're read. A skipped player who wakes on the same connection has none
-  left, and whoever replaces a player has none.
+  missed notes, oldest first, just before "Zoe is back." Those are then no longer missed, even if
+  the connection fails before they're read. A skipped player who wakes on the same connection has
+  none left, and whoever replaces a player has none.
 
 ### Freeing and replacing
 - **Freeing** closes the seat's connection. Until it's taken, the seat counts as an away player's,
-  and is labelled "Zoe (seat free)". An unwelcome guest who stays can't be put out. A request to free
-  a seat lapses if its player comes back, if a morning starts, or if the asker goes away. A restart
-  doesn't count as the asker's going away, but losing their own seat does.
+  and is labelled "Zoe (seat free)". An unwelcome guest who stays can't be put out. A request to
+  free a seat lapses if its player comes back, if a morning starts, or if the asker goes away. A
+  restart doesn't count as the asker's going away, but losing their own seat does.
 - **Taking back.** Anyone with the code can join under a free seat's name, at any time. They get a
   new key, and its place, its tin and the notes riding for it. The name keeps its old spelling.
 - **Replacing.** Any other name gets an unused seat. Failing that, between mornings only, it's
-  refused with a list of the free seats in the order that they were freed, unless `replacing OLDNAME`
-  names one. The newcomer then starts at that stop number, with no place. Wherever a plain `join`
-  would get another answer, those two words are ignored.
+  refused with a list of the free seats in the order that they were freed, unless
+  `replacing OLDNAME` names one. The newcomer then starts at that stop number, with no place.
+  Wherever a plain `join` would get another answer, those two words are ignored.
 - **Returned notes** are listed last by `notes`, and don't count toward a tin's 100, so they push no
   note out and are never pushed out. Freeing a seat destroys those that came back to it, and any
   that would come back to its old key are destroyed unread.
@@ -110,13 +108,13 @@ None.
 ### The server
 - A doorstep's code has 14 letters. Some older doorsteps have 8, and a stranger could find one of a
   hundred such codes in a few hours.
-- A player whose client stops reading for over 100 announcements misses the older ones. They're told,
-  and shown how things stand.
+- A player whose client stops reading for over 100 announcements misses the older ones. They're
+  told, and shown how things stand.
 - A client that has no seat is disconnected after 20 lines, ten silent minutes, a wrong key or a
   line of over 2,048 bytes.
 - An address can open 60 doorsteps an hour, and the server holds 10,000. Only when it's full, a new
-  one replaces one that has been unused for a year, or for a day if it never had a morning. Its notes
-  go with it.
+  one replaces one that has been unused for a year, or for a day if it never had a morning. Its
+  notes go with it.
 - The server is for people who trust one another. `new` needs no password, so one address can fill
   the street in a week, and one person with two seats counts as two players. A seated player's
   commands have no limit on their pace, and each saves the whole doorstep, which can be 100 KB.

@@ -20,6 +20,14 @@ fn with_server(scenario: fn()) {
   scenarios.run(main, settings: ["--listen", "127.0.0.1:8090"], scenario)
 }
 
+fn main_with_fixed_luck() -> u8 {
+  with Random = FakeRandom.new() { main() }
+}
+
+fn with_fixed_luck(scenario: fn()) {
+  scenarios.run(main_with_fixed_luck, settings: ["--listen", "127.0.0.1:8090"], scenario)
+}
+
 type Stop = sigterm | kill | power_loss
 
 // Closes those connections too, so that their names can be used for new ones.
@@ -481,14 +489,10 @@ test "when skips race a player's return, the morning is called off once, or else
   })
 }
 
-fn main_with_fixed_luck() -> u8 {
-  with Random = FakeRandom.new() { main() }
-}
-
 // Returns all that Ravi is sent over two mornings on which Mina's notes are stranded.
 fn ravis_mornings(minas_note: Str) -> Text {
   var heard = ""
-  scenarios.run(main_with_fixed_luck, settings: ["--listen", "127.0.0.1:8090"], () => {
+  with_fixed_luck(() => {
     _ = gather()
     for _ in 0..2 {
       _ = send("Mina", "start")
@@ -1037,5 +1041,46 @@ test "when a player quits on his turn, the next is told so and shown the pattern
     expect heard == "Tom steps indoors.\n\nThe flour passes to Zoe.\n{send("Zoe", "look")}"
     expect heard.contains("Gate: Tom (away)\n")
       and heard.contains("with 8 turns until dawn.\nYour turn.")
+  })
+}
+
+// ## The example in README.md
+
+const readme: [u8] = embed "../README.md"
+
+// A line that a player types, and what they then see.
+data Exchange { player: Text, line: Text, shown: Text = "" }
+
+fn readme_example() -> List<Exchange> {
+  var exchanges = List<Exchange>(), is_in_example = false
+  for line in readme.utf8_lossy().lines() {
+    if line.starts_with("```") {
+      is_in_example = line == "```text"
+    } else if is_in_example and line.cut_text("> ") is (player, some(typed)) {
+      exchanges.push(Exchange { player, line: typed })
+    } else if is_in_example and edit exchanges.last() is some(last) {
+      last.shown.add("{line}\n")
+    }
+  }
+
+  exchanges
+}
+
+// Whether the reply is just what's shown, where `...` stands for any lines.
+fn is_as_shown(reply: Str, shown: Str) -> Bool {
+  (start, some(rest)) = shown.cut_text("...\n") else return reply == shown
+  after = reply.strip_prefix(start) else return false
+  any at in 1..=after.size { after[at - 1] == '\n' and is_as_shown(after[at..], rest) }
+}
+
+// A change to how the server uses its luck will change the example's code, pattern and bends.
+test "the example in README.md is what the server says, with one draw of its luck" {
+  example = readme_example()
+  expect example.first()?.line == "new Mina" and example.last()?.line == "notes"
+  with_fixed_luck(() => {
+    for exchange in example {
+      _ = receive(exchange.player)
+      expect is_as_shown(send(exchange.player, exchange.line), exchange.shown)
+    }
   })
 }
