@@ -129,9 +129,8 @@ pub fn Doorstep.act(
   unvisited: [Seat],
   edit rng: Rng,
 ) -> List<Event> {
+  // promises.stet says what each of these rules means. They start from the doorstep as it stands.
   spec before = (old self).as_it_stands(unvisited)
-
-  // promises.stet says what each of these rules means.
   claim @players.map(player => player.name) == (old @players).map(player => player.name)
   claim if fails reason {
     before.refusal(seat, command, now) == reason
@@ -153,7 +152,6 @@ pub fn Doorstep.act(
   claim if succeeds { dawn_is_on_time(command, self, result) }
   claim if succeeds { loses_no_note(before, seat, command, self, result) }
   claim if succeeds { opens_notes_on_arrival(before, seat, command, self, result) }
-
   claim if succeeds { names_senders_when_done(before, seat, command, self, result) }
 
   // The senders aren't held back once everyone who's there has finished.

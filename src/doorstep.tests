@@ -1,3 +1,4 @@
+// The helpers here also serve the tests of doorstep's parts.
 import ./announcer
 import ./dawn { Ride }
 import ./view

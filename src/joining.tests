@@ -1,3 +1,5 @@
+import ./words { Message }
+
 // ## Taking a seat
 
 test "whoever takes a seat back gets its tin and its post, but is a stranger to its old notes" {
@@ -332,7 +334,7 @@ type Fate = riding | delivered | returned | gone
 data Tracked {
   writer: Name,
   friend: Name,
-  text: words.Message,
+  text: Message,
   key_fits: Bool = true,
   fate: Fate = :riding,
   is_missed: Bool = false,

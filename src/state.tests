@@ -1,3 +1,4 @@
+// The helpers here also serve the tests of state's parts, and src/privacy.tests.
 import ./grid { Arc, Dot, Gap }
 import ./morning { Morning }
 import ./post { Note }
